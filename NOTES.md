@@ -1,0 +1,16 @@
+# Notes
+
+## Open questions about the spec
+- **Which key is in force after a repeat sign?** Here it's the last key change that was *played*, not the last one to the left on the page. So a key change inside a repeat is still in force when the band goes back to the top.
+- **May a repeat hold another repeat, or cross from one section to the next?** Here it may not, and there are no segno or coda jumps. To repeat a verse and a chorus together, join them into one section.
+- **How large can a chart be?** The spec gives no limit, so there's none. Memory grows with the number of bars that are played, so a host should question a repeat count in the millions before it passes it on.
+
+## Rules that must always hold
+1. When I change one pass through a repeat, every other bar is played as it was.
+2. Folding or unfolding a repeat never changes the chords, beats or keys that are played.
+3. Every chord is spelled from the key in force at its bar, and sounds at the pitch that its number says.
+4. Every played bar points to the written bar that the band is reading, and every written bar gets played.
+5. The running time counts every beat that's played, once for each time that it's played.
+6. An edit that's refused leaves my chart as it was.
+
+## Other rules
