@@ -14,3 +14,6 @@
 6. An edit that's refused leaves my chart as it was.
 
 ## Other rules
+- A chord's root always has the letter that its number counts up to, even if that takes a double flat: b6 in Db is Bbb.
+- Numbers count up the major scale. A minor song is written around 6m, or around 1m with b3, b6 and b7.
+- A quality that begins with `b` or `#` is put in parentheses in a name's text, as in C(b5).

@@ -1,0 +1,41 @@
+// What's written in a bar, and what it's called in a key.
+
+import ./pitch { Degree, Key, Note }
+
+// A chord in numbers. `quality` is what follows the root in its name, such as "m7" or "sus4", and
+// is empty for a major triad. `bass` is the number under the slash, which also counts from the key.
+pub data Chord { root: Degree, quality: Text = "", bass: Degree? = none }
+
+// A chord in letters. `text` is its whole name in ASCII, such as "F#m7/C#". The other fields are
+// for a host that sets its own sharps, flats and superscripts.
+pub data ChordName { text: Text, root: Note, quality: Text, bass: Note? }
+
+// Whether `name` is `chord` in `key`.
+pub spec fn names_chord(name: ChordName, key: Key, chord: Chord) -> Bool {
+  has_bass = match chord.bass {
+    some(degree) => name.bass is some(note) and pitch.spells(note, key, degree)
+    none => name.bass is none
+  }
+
+  pitch.spells(name.root, key, chord.root) and name.quality == chord.quality and has_bass
+}
+
+// Returns the chord's name in a key.
+export fn Chord.name(self, key: Key) -> ChordName {
+  claim names_chord(result, key, self)
+
+  root = key.note(@root)
+  bass = @bass.map(degree => key.note(degree))
+  ChordName { text: chord_text(root, @quality, bass), root, quality: @quality, bass }
+}
+
+fn chord_text(root: Note, quality: Str, bass: Note?) -> Text {
+  var text = root.name()
+
+  // Without the parentheses, a C with a flat five would read as a C flat power chord.
+  looks_like_accidental = quality.starts_with("b") or quality.starts_with("#")
+  if looks_like_accidental { text.add("({quality})") } else { text.add(quality) }
+
+  if bass is some(note) { text.add("/{note.name()}") }
+  text
+}

@@ -1,0 +1,85 @@
+// Turns scale numbers into notes.
+//
+// Spelling is done on the line of fifths (… Bb F C G D A E B F# …), where C is 0 and each step to
+// the right is a fifth higher. Unlike a count of semitones, it tells F# from Gb, and moving by an
+// interval is still just an addition.
+
+pub table Letter | semitones: Int | fifths: Int | symbol: Str {
+  c              | 0              | 0           | "C"
+  d              | 2              | 2           | "D"
+  e              | 4              | 4           | "E"
+  f              | 5              | -1          | "F"
+  g              | 7              | 1           | "G"
+  a              | 9              | 3           | "A"
+  b              | 11             | 5           | "B"
+}
+
+// `natural` comes first, so that it's what a C initializer gets by leaving the field out.
+pub table Accidental | sharps: Int {
+  natural            | 0
+  flat               | -1
+  sharp              | 1
+}
+
+// A key, named by the note that's its 1. Numbers always count up that note's major scale.
+pub data Key { letter: Letter, accidental: Accidental = :natural }
+
+pub type Number = Int where 1 <= it <= 7
+
+// A step of the scale, such as 4 or b7.
+pub data Degree { number: Number, accidental: Accidental = :natural }
+
+// A spelled note. `sharps` is negative for flats, so B double flat has -2.
+pub data Note { letter: Letter, sharps: Int }
+
+const letters_by_fifths: [Letter; 7] = [:f, :c, :g, :d, :a, :e, :b]
+
+fn Key.fifths(self) -> Int { @letter.fifths + 7 * @accidental.sharps }
+
+table major_scale_fifths(number: Number) -> Int {
+  1 => 0
+  2 => 2
+  3 => 4
+  4 => -1
+  5 => 1
+  6 => 3
+  7 => 5
+}
+
+fn Degree.fifths(self) -> Int { major_scale_fifths(@number) + 7 * @accidental.sharps }
+
+fn note_at(fifths: Int) -> Note {
+  from_f = fifths + 1
+  Note { letter: letters_by_fifths[from_f.floor_mod(7)], sharps: from_f.floor_div(7) }
+}
+
+// How many semitones a step of the major scale is above its 1.
+pub spec fn major_scale_semitones(number: Int) -> Int {
+  if number <= 3 { 2 * (number - 1) } else { 2 * (number - 1) - 1 }
+}
+
+// The piano key, from 0 for C to 11 for B, that `degree` stands for in `key`.
+pub spec fn pitch_of(key: Key, degree: Degree) -> Int {
+  above = major_scale_semitones(degree.number) + degree.accidental.sharps
+  (key.letter.semitones + key.accidental.sharps + above).floor_mod(12)
+}
+
+// Whether `note` has the letter that's reached by counting up from the key's, and the right pitch.
+pub spec fn spells(note: Note, key: Key, degree: Degree) -> Bool {
+  Int(note.letter) == (Int(key.letter) + degree.number - 1).floor_mod(7)
+    and (note.letter.semitones + note.sharps).floor_mod(12) == pitch_of(key, degree)
+    and -3 <= note.sharps <= 3
+}
+
+// Returns the note that a degree stands for in this key.
+pub fn Key.note(self, degree: Degree) -> Note {
+  claim spells(result, self, degree)
+
+  note_at(@fifths() + degree.fifths())
+}
+
+// Returns the note's name in ASCII, such as "F#" or "Bbb".
+pub fn Note.name(self) -> Text {
+  sign = if @sharps < 0 { "b" } else { "#" }
+  "{@letter.symbol}{sign.repeat(@sharps.abs())}"
+}
