@@ -1,10 +1,20 @@
 // What's written in a bar, and what it's called in a key.
 
-import ./pitch { Degree, Key, Note }
+import ./pitch { Degree, Key, KeyChange, Note }
 
 // A chord in numbers. `quality` is what follows the root in its name, such as "m7" or "sus4", and
 // is empty for a major triad. `bass` is the number under the slash, which also counts from the key.
 pub data Chord { root: Degree, quality: Text = "", bass: Degree? = none }
+
+pub type Beats = u32 where it >= 1
+
+// A chord and how long it's held. With no chord, it's a rest (N.C.).
+pub data Slot { chord: Chord?, beats: Beats }
+
+// A bar is as long as its slots, so bars in different meters need no other mark. A key change takes
+// effect on the bar's first beat.
+pub data Bar { slots: List<Slot>, key_change: KeyChange? = none }
+  where not slots.is_empty(), "a bar needs a chord or a rest"
 
 // A chord in letters. `text` is its whole name in ASCII, such as "F#m7/C#". The other fields are
 // for a host that sets its own sharps, flats and superscripts.

@@ -1,3 +1,4 @@
 // An editable chord chart that's written in scale numbers.
 
 import ./bar
+import ./performance

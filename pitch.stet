@@ -32,6 +32,11 @@ pub data Degree { number: Number, accidental: Accidental = :natural }
 // A spelled note. `sharps` is negative for flats, so B double flat has -2.
 pub data Note { letter: Letter, sharps: Int }
 
+// A change of key, which makes a degree the new 1. `by` counts from the key in force, so `by` 2
+// goes up a whole step each time that it's played. `to` counts from the key that the song began in,
+// so `to` 1 goes back there.
+pub type KeyChange = by(Degree) | to(Degree)
+
 const letters_by_fifths: [Letter; 7] = [:f, :c, :g, :d, :a, :e, :b]
 
 fn Key.fifths(self) -> Int { @letter.fifths + 7 * @accidental.sharps }
@@ -83,3 +88,35 @@ pub fn Note.name(self) -> Text {
   sign = if @sharps < 0 { "b" } else { "#" }
   "{@letter.symbol}{sign.repeat(@sharps.abs())}"
 }
+
+// Returns the key after this change, in a song that began in `home` and is now in `current`.
+pub fn KeyChange.new_key(self, home: Key, current: Key) -> Key {
+  claim pitch_of(result, Degree { number: 1 }) == match self {
+    :by(degree) => pitch_of(current, degree)
+    :to(degree) => pitch_of(home, degree)
+  }
+
+  var fifths = match self {
+    :by(degree) => current.fifths() + degree.fifths()
+    :to(degree) => home.fifths() + degree.fifths()
+  }
+
+  // Twelve fifths come back to the same pitch, so these only choose how the key is spelled.
+  if (fifths - home.fifths()).floor_mod(12) == 0 { return home }
+  if fifths > 6 { fifths = 6 - (6 - fifths).floor_mod(12) }
+  if fifths < -6 { fifths = (fifths + 6).floor_mod(12) - 6 }
+
+  note = note_at(fifths)
+  accidental: Accidental = if note.sharps < 0 {
+    :flat
+  } else if note.sharps > 0 {
+    :sharp
+  } else {
+    :natural
+  }
+
+  Key { letter: note.letter, accidental }
+}
+
+// Returns the key's name in ASCII, such as "Eb".
+export fn Key.name(self) -> Text { note_at(@fifths()).name() }
