@@ -2,3 +2,4 @@
 
 import ./bar
 import ./performance
+import ./block

@@ -1,0 +1,169 @@
+// A section is a row of blocks, each of which is one plain bar or one whole repeat. This module
+// says what a block looks like on the page, and what's played for it.
+
+import ./bar { Bar }
+
+// The ending that a pass takes, as a position in its repeat's endings, or none for a pass that's
+// just the body.
+pub type Pass = Size?
+
+// The body is written first, and then each ending, in the order that they're first played.
+pub type Repeat {
+  pub readonly body: List<Bar>,
+  pub readonly endings: List<List<Bar>>,
+  pub readonly passes: List<Pass>,
+}
+  claim @body.size >= 1 and @passes.size >= 2
+  claim has_endings(@passes, @endings.size)
+
+  // No ending is empty, or written but never played.
+  claim every at, ending in @endings { ending.size >= 1 and @passes.has(at) }
+
+pub type Block = plain(Bar) | repeat(Repeat)
+
+pub spec fn has_endings(passes: [Pass], count: Int) -> Bool {
+  every pass in passes {
+    if pass is some(at) { at < count }
+  }
+}
+
+pub spec fn ending_of(endings: [List<Bar>], pass: Pass) -> [Bar] {
+  if pass is some(at) and at < endings.size { endings[at] } else { [] }
+}
+
+// What's played for a repeat: for each pass, the body and then that pass's ending.
+pub spec fn repeated(body: [Bar], endings: [List<Bar>], passes: [Pass]) -> [Bar] {
+  passes.flat_map(pass => body + ending_of(endings, pass))
+}
+
+pub spec fn played_for(block: Block) -> [Bar] {
+  match block {
+    :plain(bar) => [bar]
+    :repeat(repeat) => repeated(repeat.body, repeat.endings, repeat.passes)
+  }
+}
+
+pub spec fn played_in(blocks: [Block]) -> [Bar] { blocks.flat_map(block => played_for(block)) }
+
+pub spec fn written_for(block: Block) -> [Bar] {
+  match block {
+    :plain(bar) => [bar]
+    :repeat(repeat) => repeat.body + repeat.endings.flat_map(ending => ending)
+  }
+}
+
+pub spec fn written_in(blocks: [Block]) -> [Bar] { blocks.flat_map(block => written_for(block)) }
+
+// Returns the bars that are played for some blocks, in order.
+pub fn played(blocks: [Block]) -> List<Bar> {
+  claim result == played_in(blocks)
+
+  blocks.flat_map(block => block.played())
+}
+
+pub fn Block.played(self) -> List<Bar> {
+  claim result == played_for(self)
+
+  match self {
+    :plain(bar) => [bar]
+    :repeat(repeat) => write_out(repeat.body, repeat.endings, repeat.passes)
+  }
+}
+
+// Returns the bars of some blocks as they stand on the page.
+pub fn written(blocks: [Block]) -> List<Bar> {
+  claim result == written_in(blocks)
+
+  blocks.flat_map(block => block.written())
+}
+
+pub fn Block.written(self) -> List<Bar> {
+  claim result == written_for(self)
+
+  match self {
+    :plain(bar) => [bar]
+    :repeat(repeat) => repeat.body + repeat.endings.flat_map(ending => ending)
+  }
+}
+
+fn write_out(body: [Bar], endings: [List<Bar>], passes: [Pass]) -> List<Bar> {
+  proved require has_endings(passes, endings.size)
+  claim result == repeated(body, endings, passes)
+
+  var bars = List<Bar>()
+  for done, pass in passes {
+    invariant bars == repeated(body, endings, passes[..done])
+
+    bars.extend(body)
+    if pass is some(at) { bars.extend(endings[at]) }
+  }
+
+  bars
+}
+
+pub fn plain_blocks(bars: [Bar]) -> List<Block> {
+  claim played_in(result) == bars and written_in(result) == bars
+
+  bars.map(bar => Block.plain(bar))
+}
+
+// Returns the blocks that play `body` once for each pass, followed by that pass's ending. That's a
+// repeat, unless there's no body or no second pass. Every repeat is made here, so an edit can leave
+// an ending empty or unused, and it won't reach the page.
+pub fn notate(body: [Bar], endings: [List<Bar>], passes: [Pass]) -> List<Block> {
+  proved require has_endings(passes, endings.size)
+  claim played_in(result) == repeated(body, endings, passes)
+
+  if body.is_empty() or passes.size < 2 { return plain_blocks(write_out(body, endings, passes)) }
+
+  used = used_endings(endings, passes)
+  repeat = Repeat {
+    body,
+    endings: used.map(at => endings[at]),
+    passes: passes.map(pass => renumbered(pass, used)),
+  }
+
+  proof same_endings(body, endings, passes, repeat.endings, repeat.passes)
+  [:repeat(repeat)]
+}
+
+// Returns the position of each ending that has bars and is played, in the order of first use.
+fn used_endings(endings: [List<Bar>], passes: [Pass]) -> List<Size> {
+  proved require has_endings(passes, endings.size)
+  claim every at in result {
+    at < endings.size and endings[at].size >= 1 and passes.has(at)
+  }
+
+  claim every pass in passes {
+    if pass is some(at) and endings[at].size >= 1 { result.has(at) }
+  }
+
+  claim every i, at in result {
+    every j in 0..i { result[j] != at }
+  }
+
+  var used = List<Size>()
+  for pass in passes {
+    if pass is some(at) and not endings[at].is_empty() { used.push_unique(at) }
+  }
+
+  used
+}
+
+fn renumbered(pass: Pass, used: [Size]) -> Pass { used.find(try pass) }
+
+// What's played depends on the bars of each pass's ending, and not on how the endings are numbered.
+proof fn same_endings(
+  body: [Bar],
+  endings: [List<Bar>],
+  passes: [Pass],
+  other_endings: [List<Bar>],
+  other_passes: [Pass],
+) {
+  require passes.size == other_passes.size
+  require every i in 0..passes.size {
+    ending_of(endings, passes[i]) == ending_of(other_endings, other_passes[i])
+  }
+
+  claim repeated(body, endings, passes) == repeated(body, other_endings, other_passes)
+}
