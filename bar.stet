@@ -16,6 +16,10 @@ pub data Slot { chord: Chord?, beats: Beats }
 pub data Bar { slots: List<Slot>, key_change: KeyChange? = none }
   where not slots.is_empty(), "a bar needs a chord or a rest"
 
+// Returns the bar's length in beats. Like any call, this one stops if its argument breaks a type's
+// rule. It touches no chart, so a host can use it to try out a bar that a user has typed.
+export fn Bar.beats(self) -> Int { @slots.sum(slot => Int(slot.beats)) }
+
 // A chord in letters. `text` is its whole name in ASCII, such as "F#m7/C#". The other fields are
 // for a host that sets its own sharps, flats and superscripts.
 pub data ChordName { text: Text, root: Note, quality: Text, bass: Note? }

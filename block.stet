@@ -86,6 +86,13 @@ pub fn Block.written(self) -> List<Bar> {
   }
 }
 
+pub fn Block.written_size(self) -> Size {
+  match self {
+    :plain(_) => 1
+    :repeat(repeat) => repeat.body.size + repeat.endings.sum(ending => ending.size)
+  }
+}
+
 fn write_out(body: [Bar], endings: [List<Bar>], passes: [Pass]) -> List<Bar> {
   proved require has_endings(passes, endings.size)
   claim result == repeated(body, endings, passes)

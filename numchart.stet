@@ -1,5 +1,74 @@
-// An editable chord chart that's written in scale numbers.
+// An editable chord chart that's written in scale numbers. It keeps the bars as they stand on the
+// page, and works out from them the bars that are played.
+//
+// Every position counts from 0. Results are copies, so they don't follow later edits.
 
-import ./bar
-import ./performance
+import ./bar { Bar }
 import ./block
+import ./performance { NamedBar }
+import ./pitch { Key }
+import ./problem { Problem }
+import ./section { Section }
+
+// A written bar: its section, and its position among the bars that are written there. A repeat's
+// body comes first, and then its endings.
+pub data Place { section: Int, bar: Int }
+
+pub type Chart { sections: List<Section> }
+  // **A refused edit changes nothing.**
+  claim every method {
+    if fails { identical(self, old self) }
+  }
+
+// The bars that are played for some sections, in order.
+pub spec fn song(sections: [Section]) -> [Bar] {
+  sections.flat_map(section => block.played_in(section.blocks))
+}
+
+// Returns a chart with no sections.
+export fn Chart.new() -> Chart { Chart { sections: [] } }
+
+fn Chart.checked_section(self, section: Int) -> Size fails Problem {
+  if not 0 <= section < @sections.size { fail :no_such_section }
+  section
+}
+
+// Adds an empty section at the end of the chart, and returns its position.
+export fn Chart.add_section(edit self, name: Str) -> Size {
+  @sections.push(Section { name })
+  @sections.size - 1
+}
+
+// Writes bars that are played once, so that the first of them is at `place`. That may be one past
+// the section's last bar, but not inside a repeat.
+export fn Chart.add_bars(edit self, place: Place, bars: [Bar]) fails Problem {
+  at = @checked_section(place.section)
+  @sections[at].add_bars(place.bar, bars)
+}
+
+// Returns the bars that are played, in order and in numbers.
+export fn Chart.played(self) -> List<Bar> {
+  claim result == song(@sections)
+
+  @sections.flat_map(section => block.played(section.blocks))
+}
+
+// Returns the bars that are played, in order and in letters, for a song that begins in `key`.
+export fn Chart.names(self, key: Key) -> List<NamedBar> {
+  // **Chords are spelled from the key in force.**
+  claim performance.names_bars(result, key, song(@sections))
+
+  performance.name_bars(@played(), key)
+}
+
+// Returns how long the song lasts at `tempo` beats per minute, rounded down to a microsecond.
+export fn Chart.running_time(self, tempo: Int) -> Duration fails Problem {
+  // **Every played beat is counted.**
+  spec beats = performance.total_beats(song(@sections))
+
+  claim fails == (tempo < 1 or beats * 60_000_000 / tempo > 1 << 60)
+  claim if succeeds { result.micros() == beats * 60_000_000 / tempo }
+
+  if tempo < 1 { fail :bad_tempo }
+  performance.running_time(@played(), tempo) else fail :too_long
+}

@@ -80,6 +80,6 @@ pub fn running_time(played: [Bar], tempo: Tempo) -> Duration? {
 
   claim if result is some(time) { time.micros() == micros } else { micros > 1 << 60 }
 
-  beats = played.sum(bar => bar.slots.sum(slot => Int(slot.beats)))
+  beats = played.sum(bar => bar.beats())
   Duration.checked_from_micros(try beats.mul_div(micros_per_minute, tempo, :floor))
 }

@@ -1,0 +1,106 @@
+// Calls the library from C. The musical rules are tested in Stet, so these tests are about what
+// crosses the boundary: values, refusals and who frees what.
+#include <stdio.h>
+#include <stdlib.h>
+#include <string.h>
+#include "numchart.h"
+
+#define EXPECT(condition) \
+  ((condition) ? (void)0 : (fprintf(stderr, "test.c:%d: %s\n", __LINE__, #condition), exit(1)))
+#define EXPECT_OK(call) EXPECT((call).kind == numchart_NothingOrProblem_ok)
+#define EXPECT_REFUSED(call, problem)                           \
+  do {                                                          \
+    numchart_NothingOrProblem answer = (call);                  \
+    EXPECT(answer.kind == numchart_NothingOrProblem_failed);    \
+    EXPECT(answer.failed == numchart_Problem_##problem);        \
+  } while (0)
+#define AT(s, b) (&(numchart_Place){.section = (s), .bar = (b)})
+
+static const numchart_Key E_FLAT = {.letter = numchart_Letter_e, .accidental = numchart_Accidental_flat};
+
+static bool has_text(numchart_Text text, const char *expected) {
+  return text.size == strlen(expected) && memcmp(text.data, expected, text.size) == 0;
+}
+
+// Four beats of a major chord.
+static numchart_Slot slot_of(int number) {
+  return (numchart_Slot){.chord = {.is_some = true, .value = {.root = {.number = number}}}, .beats = 4};
+}
+
+// Makes a chart with one section, which has a bar for each digit.
+static void make_chart(numchart_Chart *chart, const char *digits) {
+  numchart_Chart_new(chart);
+  EXPECT(numchart_Chart_add_section(chart, (numchart_Str){"Verse", 5}) == 0);
+  for (int i = 0; digits[i]; i++) {
+    numchart_Slot slot = slot_of(digits[i] - '0');
+    numchart_Bar bar = {.slots = {&slot, 1, 0}};
+    EXPECT_OK(numchart_Chart_add_bars(chart, AT(0, i), (numchart_BarSlice){&bar, 1}));
+  }
+}
+
+// Whether the played bars begin with the chords that `digits` lists.
+static bool plays(const numchart_Chart *chart, const char *digits) {
+  numchart_BarList played = numchart_Chart_played(chart);
+  bool is_same = played.size == strlen(digits);
+  for (size_t i = 0; is_same && i < played.size; i++) {
+    is_same = played.data[i].slots.data[0].chord.value.root.number == digits[i] - '0';
+  }
+  numchart_drop_BarList(&played);
+  return is_same;
+}
+
+static void test_names_and_time(void) {
+  numchart_Chart chart;
+  make_chart(&chart, "14");
+
+  char quality[] = "m7";
+  numchart_Slot slots[] = {slot_of(6), {.beats = 2}};
+  slots[0].chord.value.quality = (numchart_Text){quality, 2, 0};
+  slots[0].chord.value.bass = (numchart_DegreeOrNone){true, {.number = 3}};
+  numchart_Bar bar = {.slots = {slots, 2, 0},
+                      .key_change = {true, {.kind = numchart_KeyChange_by, .by = {.number = 2}}}};
+  EXPECT_OK(numchart_Chart_add_bars(&chart, AT(0, 2), (numchart_BarSlice){&bar, 1}));
+  quality[0] = '?';  // The chart has its own copy.
+
+  numchart_NamedBarList names = numchart_Chart_names(&chart, &E_FLAT);
+  EXPECT(names.size == 3 && has_text(names.data[1].slots.data[0].chord.value.text, "Ab"));
+  EXPECT(names.data[2].key.letter == numchart_Letter_f);
+  EXPECT(has_text(names.data[2].slots.data[0].chord.value.text, "Dm7/A"));
+  EXPECT(!names.data[2].slots.data[1].chord.is_some && names.data[2].slots.data[1].beats == 2);
+
+  numchart_DurationOrProblem time = numchart_Chart_running_time(&chart, 120);
+  EXPECT(time.kind == numchart_DurationOrProblem_ok && time.ok == 7000000);
+
+  numchart_drop_Chart(&chart);
+  EXPECT(has_text(names.data[0].slots.data[0].chord.value.text, "Eb"));  // Results outlive the chart.
+  numchart_drop_NamedBarList(&names);
+}
+
+static void test_refusals(void) {
+  numchart_Chart chart;
+  make_chart(&chart, "14");
+  numchart_BarSlice no_bars = {NULL, 0};
+  EXPECT_REFUSED(numchart_Chart_add_bars(&chart, AT(-1, 0), no_bars), no_such_section);
+  EXPECT_REFUSED(numchart_Chart_add_bars(&chart, AT(0, 3), no_bars), no_such_bar);
+
+  numchart_Text message = numchart_Problem_describe(numchart_Problem_no_such_bar);
+  EXPECT(has_text(message, "the chart has no such bar"));
+  numchart_drop_Text(&message);
+
+  // A bar that breaks its type's rules can be found without risking a chart.
+  numchart_Slot slots[] = {slot_of(7), slot_of(8), {.beats = 0}};
+  numchart_Bar good = {.slots = {slots, 1, 0}};
+  numchart_Bar bad[] = {{.slots = {&slots[1], 1, 0}}, {.slots = {&slots[2], 1, 0}}, {.slots = {NULL, 0, 0}}};
+  int64_t beats;
+  EXPECT(numchart_try_Bar_beats(NULL, &good, &beats) == numchart_RETURNED && beats == 4);
+  for (int i = 0; i < 3; i++) EXPECT(numchart_try_Bar_beats(NULL, &bad[i], &beats) == numchart_PANICKED);
+
+  EXPECT(plays(&chart, "14"));
+  numchart_drop_Chart(&chart);
+}
+
+int main(void) {
+  test_names_and_time();
+  test_refusals();
+  puts("The C tests passed.");
+}

@@ -1,0 +1,11 @@
+// Why a call was refused. A call that's refused changes nothing.
+pub table Problem | message: Str {
+  no_such_section | "the chart has no such section"
+  no_such_bar     | "the chart has no such bar"
+  inside_repeat   | "that would cut through a repeat"
+  bad_tempo       | "a tempo has to be at least one beat per minute"
+  too_long        | "the running time is too long to count"
+}
+
+// Returns a sentence to show for a problem.
+export fn Problem.describe(self) -> Text { @message }

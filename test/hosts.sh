@@ -1,0 +1,15 @@
+#!/bin/sh
+# Builds the library for C, and runs its C callers. The sanitizers fail a leak or a bad pointer.
+set -eu
+
+out=$(mktemp -d)
+trap 'rm -rf "$out"' EXIT
+stet build --lib c numchart.stet -o "$out"
+
+compile() {
+  cc -g -Wall -Werror -fsanitize=address,undefined -fno-sanitize-recover=all -iquote "$out" \
+    "hosts/c/$1.c" "$out/numchart_rt.c" "$out/numchart_try.c" "$out/libnumchart.a" -pthread -o "$out/$1"
+}
+
+compile test
+"$out/test"
