@@ -87,6 +87,8 @@ pub fn Block.written(self) -> List<Bar> {
 }
 
 pub fn Block.written_size(self) -> Size {
+  claim result == written_for(self).size
+
   match self {
     :plain(_) => 1
     :repeat(repeat) => repeat.body.size + repeat.endings.sum(ending => ending.size)

@@ -2,6 +2,7 @@
 // a bar's four beats between two chords. A prefix such as `byb2:` or `to1:` is a key change.
 
 import ./bar { Bar, Beats, Chord, Slot }
+import ./layout { SectionLayout }
 import ./pitch { Accidental, Degree, KeyChange, Number }
 
 // Returns the degree at the start of `text`, and what follows it.
@@ -40,3 +41,35 @@ pub fn one_bar(text: Str) -> Bar {
 }
 
 pub fn bars(text: Str) -> List<Bar> { text.words().map(word => one_bar(word)) }
+
+fn degree_text(degree: Degree) -> Text {
+  "{["b", "", "#"][degree.accidental.sharps + 1]}{degree.number}"
+}
+
+fn bar_text(bar: Bar) -> Text {
+  change = match bar.key_change {
+    some(:by(degree)) => "by{degree_text(degree)}:"
+    some(:to(degree)) => "to{degree_text(degree)}:"
+    none => ""
+  }
+
+  chords = bar.slots.map(slot => {
+    slot.chord.map(chord => "{degree_text(chord.root)}{chord.quality}") else "x"
+  })
+
+  change + chords.join("_")
+}
+
+// Shows a section as in "|: 1 4 [0,1] 5 [2] 1 :|x3", where brackets list an ending's passes.
+pub fn page(section: SectionLayout) -> Text {
+  var words = section.bars.map(bar => bar_text(bar))
+  for repeat in section.repeats {
+    words[repeat.first].insert(0, "|: ")
+    words[repeat.first + repeat.size - 1].add(" :|x{repeat.passes}")
+    for ending in repeat.endings {
+      words[ending.first].insert(0, "[{ending.passes.map(pass => "{pass}").join(",")}] ")
+    }
+  }
+
+  words.join(" ")
+}

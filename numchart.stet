@@ -5,6 +5,7 @@
 
 import ./bar { Bar }
 import ./block
+import ./layout { SectionLayout }
 import ./performance { NamedBar }
 import ./pitch { Key }
 import ./problem { Problem }
@@ -44,6 +45,39 @@ export fn Chart.add_section(edit self, name: Str) -> Size {
 export fn Chart.add_bars(edit self, place: Place, bars: [Bar]) fails Problem {
   at = @checked_section(place.section)
   @sections[at].add_bars(place.bar, bars)
+}
+
+// Puts repeat signs around `count` plain bars, from `first` on, so that they're played `passes`
+// times in all.
+export fn Chart.add_repeat(edit self, first: Place, count: Int, passes: Int) fails Problem {
+  at = @checked_section(first.section)
+  @sections[at].add_repeat(first.bar, count, passes)
+}
+
+// Rubs out the signs of the repeat that holds a bar. Its body and endings stay on the page, and
+// are each played once.
+export fn Chart.remove_repeat(edit self, place: Place) fails Problem {
+  at = @checked_section(place.section)
+  @sections[at].remove_repeat(place.bar)
+}
+
+// Sets how many times the repeat that holds a bar is played, by adding or dropping its last passes.
+// A new pass has no ending. It's refused if an ending would never be played.
+export fn Chart.set_passes(edit self, place: Place, passes: Int) fails Problem {
+  at = @checked_section(place.section)
+  @sections[at].set_passes(place.bar, passes)
+}
+
+// Gives some passes a new ending in place of the ones they had, in the repeat that holds a bar.
+// With no bars, those passes have no ending. An ending that has lost all its passes is removed.
+export fn Chart.set_ending(edit self, place: Place, passes: [Int], bars: [Bar]) fails Problem {
+  at = @checked_section(place.section)
+  @sections[at].set_ending(place.bar, passes, bars)
+}
+
+// Returns what there is to print for each section.
+export fn Chart.layout(self) -> List<SectionLayout> {
+  @sections.map(section => layout.of_section(section))
 }
 
 // Returns the bars that are played, in order and in numbers.

@@ -14,6 +14,17 @@ fn Chart.in_g(self) -> Text {
   @names(Key { letter: :g }).map(bar => bar.slots[0].chord?.text else "N.C.").join(" ")
 }
 
+fn Chart.page(self) -> Text { @layout().map(section => notation.page(section)).join(" / ") }
+
+// Returns the chart "6m |: 1 4 [0,1] 5 [2] 2m 5 :|x3 1".
+fn with_endings() -> Chart {
+  var chart = chart_of(["6m 1 4 1"])
+  chart.add_repeat(at(0, 1), 2, 3)
+  chart.set_ending(at(0, 1), [2], bars("2m 5"))
+  chart.set_ending(at(0, 1), [1, 0], bars("5"))
+  chart
+}
+
 test "an empty chart plays nothing" {
   chart = Chart.new()
   expect chart.played().is_empty() and chart.running_time(120) == 0s
@@ -45,4 +56,62 @@ test "a running time needs a tempo, and has to fit in a Duration" {
   longest = Bar { slots: [bar.Slot { chord: none, beats: u32.max_value() }] }
   chart.add_bars(at(0, 0), List.filled(5, longest))
   expect chart.running_time(1) fails :too_long
+}
+
+test "a repeat is written once, and played with each pass's ending" {
+  chart = with_endings()
+  expect chart.page() == "6m |: 1 4 [0,1] 5 [2] 2m 5 :|x3 1"
+  expect chart.played() == bars("6m  1 4 5  1 4 5  1 4 2m 5  1")
+  expect chart.running_time(60) == 48s
+}
+
+test "a repeat needs plain bars and two passes" {
+  var chart = with_endings()
+  expect chart.add_repeat(at(0, 0), 1, each(-1, 0, 1)) fails :too_few_passes
+  expect chart.add_repeat(at(0, 6), each(-1, 0, 2, Int.max_value()), 2) fails :no_such_bar
+  expect chart.add_repeat(at(0, 0), 2, 2) fails :inside_repeat
+  expect chart.add_repeat(at(0, 0), 7, 2) fails :nested_repeat
+  expect chart.add_bars(at(0, 2), bars("1")) fails :inside_repeat
+}
+
+test "an ending can be replaced or removed, for any of its passes" {
+  var chart = with_endings()
+  chart.set_ending(at(0, 5), [0, 2], bars("b7"))
+  expect chart.page() == "6m |: 1 4 [0,2] b7 [1] 5 :|x3 1"
+  chart.set_ending(at(0, 1), [1], [])
+  expect chart.page() == "6m |: 1 4 [0,2] b7 :|x3 1"
+
+  expect chart.set_ending(at(0, 1), [0, each(-1, 3)], bars("5")) fails :no_such_pass
+  expect chart.set_ending(at(0, 1), [], bars("5")) fails :no_such_pass
+  expect chart.set_ending(at(0, 0), [0], bars("5")) fails :no_repeat
+}
+
+test "passes are added and dropped at the end, but never with their ending" {
+  var chart = with_endings()
+  chart.set_passes(at(0, 2), 4)
+  expect chart.played() == bars("6m  1 4 5  1 4 5  1 4 2m 5  1 4  1")
+  chart.set_passes(at(0, 2), 3)
+  expect chart == with_endings()
+  expect chart.set_passes(at(0, 2), 2) fails :ending_in_use
+  expect chart.set_passes(at(0, 2), 1) fails :too_few_passes
+}
+
+test "removing a repeat keeps its written bars" {
+  var chart = with_endings()
+  chart.remove_repeat(at(0, 3))
+  expect chart.page() == "6m 1 4 5 2m 5 1"
+}
+
+test "the key in force follows the played order" {
+  var rising = chart_of(["1 by2:5"])
+  rising.add_repeat(at(0, 0), 2, 3)
+  expect rising.in_g() == "G E A F# B Ab"
+
+  // The second ending's key change isn't in force before then, and the first's outlasts its pass.
+  var chart = chart_of(["1 1"])
+  chart.add_repeat(at(0, 0), 1, 2)
+  chart.set_ending(at(0, 0), [1], bars("to4:5"))
+  expect chart.in_g() == "G G G C"
+  chart.set_ending(at(0, 0), [0], bars("to2:5"))
+  expect chart.in_g() == "G E A G C"
 }

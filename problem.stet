@@ -3,6 +3,11 @@ pub table Problem | message: Str {
   no_such_section | "the chart has no such section"
   no_such_bar     | "the chart has no such bar"
   inside_repeat   | "that would cut through a repeat"
+  no_such_pass    | "the repeat has no such pass"
+  no_repeat       | "that bar isn't in a repeat"
+  nested_repeat   | "a repeat can't hold another repeat"
+  too_few_passes  | "a repeat needs at least two passes"
+  ending_in_use   | "that would drop the only passes that play an ending"
   bad_tempo       | "a tempo has to be at least one beat per minute"
   too_long        | "the running time is too long to count"
 }

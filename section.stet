@@ -2,7 +2,7 @@
 // among the section's written bars, which this module turns into blocks.
 
 import ./bar { Bar }
-import ./block { Block, played_in }
+import ./block { Block, Pass, Repeat, notate, written_in }
 import ./problem { Problem }
 
 pub data Section { name: Text, blocks: List<Block> = [] }
@@ -10,12 +10,16 @@ pub data Section { name: Text, blocks: List<Block> = [] }
 // Returns the position of the block that begins at a written bar. One past the last bar counts as
 // one past the last block.
 fn Section.boundary(self, bar: Int) -> Size fails Problem {
-  claim if succeeds { result <= @blocks.size }
+  claim if succeeds {
+    result <= @blocks.size and written_in(@blocks[..result]).size == bar
+  }
 
   if bar < 0 { fail :no_such_bar }
 
   var left = bar
   for at, block in @blocks {
+    invariant left >= 0 and left + written_in(@blocks[..at]).size == bar
+
     if left == 0 { return at }
     left -= block.written_size()
     if left < 0 { fail :inside_repeat }
@@ -25,7 +29,78 @@ fn Section.boundary(self, bar: Int) -> Size fails Problem {
   @blocks.size
 }
 
+// Returns the blocks that hold `count` written bars, from `first` on, as a start and an end.
+fn Section.blocks_holding(self, first: Int, count: Int) -> (Size, Size) fails Problem {
+  claim if succeeds { result.0 <= result.1 <= @blocks.size }
+
+  if count < 1 { fail :no_such_bar }
+  end = first.checked_add(count) else fail :no_such_bar
+  (@boundary(first), @boundary(end))
+}
+
+// Returns the block that holds a written bar, and the bar's position among that block's.
+fn Section.find_written(self, bar: Int) -> (Size, Size) fails Problem {
+  claim if succeeds { result.0 < @blocks.size }
+
+  if bar < 0 { fail :no_such_bar }
+
+  var left = bar
+  for at, block in @blocks {
+    size = block.written_size()
+    if left < size { return (at, left) }
+    left -= size
+  }
+
+  fail :no_such_bar
+}
+
+// Returns the repeat that holds a written bar, and its position among the blocks.
+fn Section.find_repeat(self, bar: Int) -> (Size, Repeat) fails Problem {
+  (at, _) = @find_written(bar)
+  :repeat(repeat) = @blocks[at] else fail :no_repeat
+  (at, repeat)
+}
+
 pub fn Section.add_bars(edit self, before: Int, bars: [Bar]) fails Problem {
   at = @boundary(before)
   @blocks.replace_range(at, at, block.plain_blocks(bars))
+}
+
+pub fn Section.add_repeat(edit self, first: Int, count: Int, passes: Int) fails Problem {
+  (from, to) = @blocks_holding(first, count)
+  if @blocks[from..to].any(block => block is :repeat(_)) { fail :nested_repeat }
+  if passes < 2 { fail :too_few_passes }
+
+  body = block.written(@blocks[from..to])
+  @blocks.replace_range(from, to, notate(body, [], List<Pass>.filled(passes, none)))
+}
+
+pub fn Section.remove_repeat(edit self, bar: Int) fails Problem {
+  (at, _) = @find_repeat(bar)
+  @blocks.replace_range(at, at + 1, block.plain_blocks(@blocks[at].written()))
+}
+
+pub fn Section.set_passes(edit self, bar: Int, count: Int) fails Problem {
+  (at, repeat) = @find_repeat(bar)
+  if count < 2 { fail :too_few_passes }
+
+  passes = List<Pass>.filled_by(count, pass => repeat.passes.get(pass) else none)
+  for ending in 0..repeat.endings.size {
+    if not passes.has(ending) { fail :ending_in_use }
+  }
+
+  @blocks.replace_range(at, at + 1, notate(repeat.body, repeat.endings, passes))
+}
+
+pub fn Section.set_ending(edit self, bar: Int, chosen: [Int], bars: [Bar]) fails Problem {
+  (at, repeat) = @find_repeat(bar)
+  if chosen.is_empty() { fail :no_such_pass }
+
+  var passes = copy repeat.passes
+  for pass in chosen {
+    if not 0 <= pass < passes.size { fail :no_such_pass }
+    passes[pass] = repeat.endings.size
+  }
+
+  @blocks.replace_range(at, at + 1, notate(repeat.body, repeat.endings + [copy bars], passes))
 }

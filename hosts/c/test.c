@@ -99,8 +99,29 @@ static void test_refusals(void) {
   numchart_drop_Chart(&chart);
 }
 
+static void test_layout(void) {
+  numchart_Chart chart;
+  make_chart(&chart, "614");
+  numchart_Slot five = slot_of(5);
+  numchart_Bar ending = {.slots = {&five, 1, 0}};
+  int64_t passes[] = {0, 2};
+  EXPECT_OK(numchart_Chart_add_repeat(&chart, AT(0, 1), 2, 3));
+  EXPECT_OK(numchart_Chart_set_ending(&chart, AT(0, 1), (numchart_IntSlice){passes, 2},
+                                      (numchart_BarSlice){&ending, 1}));
+  EXPECT(plays(&chart, "614514145"));
+
+  numchart_SectionLayoutList layout = numchart_Chart_layout(&chart);
+  EXPECT(layout.size == 1 && has_text(layout.data[0].name, "Verse") && layout.data[0].bars.size == 4);
+  numchart_RepeatSigns repeat = layout.data[0].repeats.data[0];
+  EXPECT(repeat.first == 1 && repeat.size == 3 && repeat.passes == 3 && repeat.endings.size == 1);
+  EXPECT(repeat.endings.data[0].first == 3 && repeat.endings.data[0].passes.data[1] == 2);
+  numchart_drop_SectionLayoutList(&layout);
+  numchart_drop_Chart(&chart);
+}
+
 int main(void) {
   test_names_and_time();
   test_refusals();
+  test_layout();
   puts("The C tests passed.");
 }
