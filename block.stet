@@ -95,6 +95,27 @@ pub fn Block.written_size(self) -> Size {
   }
 }
 
+// Returns where each ending begins among the repeat's written bars.
+pub fn Repeat.ending_starts(self) -> List<Size> {
+  spec written = written_for(:repeat(self))
+
+  claim result.size == @endings.size
+  claim every at, start in result {
+    start + @endings[at].size <= written.size
+      and written[start..start + @endings[at].size] == @endings[at]
+  }
+
+  var starts = List<Size>(), start = @body.size
+  for at, ending in @endings {
+    invariant start == @body.size + @endings[..at].flat_map(bars => bars).size
+
+    starts.push(start)
+    start += ending.size
+  }
+
+  starts
+}
+
 fn write_out(body: [Bar], endings: [List<Bar>], passes: [Pass]) -> List<Bar> {
   proved require has_endings(passes, endings.size)
   claim result == repeated(body, endings, passes)

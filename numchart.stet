@@ -6,6 +6,7 @@
 import ./bar { Bar }
 import ./block
 import ./layout { SectionLayout }
+import ./order
 import ./performance { NamedBar }
 import ./pitch { Key }
 import ./problem { Problem }
@@ -14,6 +15,9 @@ import ./section { Section }
 // A written bar: its section, and its position among the bars that are written there. A repeat's
 // body comes first, and then its endings.
 pub data Place { section: Int, bar: Int }
+
+// The written bar that a played bar is read from, and on which pass. That's 0 outside a repeat.
+pub data Link { written: Place, pass: Size }
 
 pub type Chart { sections: List<Section> }
   // **A refused edit changes nothing.**
@@ -24,6 +28,12 @@ pub type Chart { sections: List<Section> }
 // The bars that are played for some sections, in order.
 pub spec fn song(sections: [Section]) -> [Bar] {
   sections.flat_map(section => block.played_in(section.blocks))
+}
+
+// Whether `bar` is written at `place`.
+pub spec fn is_written_at(sections: [Section], place: Place, bar: Bar) -> Bool {
+  0 <= place.section < sections.size
+    and block.written_in(sections[place.section].blocks).get(place.bar) == bar
 }
 
 // Returns a chart with no sections.
@@ -85,6 +95,40 @@ export fn Chart.played(self) -> List<Bar> {
   claim result == song(@sections)
 
   @sections.flat_map(section => block.played(section.blocks))
+}
+
+// Returns a link for each played bar, in order.
+export fn Chart.order(self) -> List<Link> {
+  // **Every played bar points to its written bar.**
+  claim result.size == song(@sections).size
+  claim every i, link in result { is_written_at(@sections, link.written, song(@sections)[i]) }
+
+  var links = List<Link>()
+  for at, section in @sections {
+    invariant links.size == song(@sections[..at]).size
+    invariant every i, link in links {
+      is_written_at(@sections, link.written, song(@sections[..at])[i])
+    }
+
+    links.append(order.steps(section.blocks).map(step => {
+      Link { written: Place { section: at, bar: step.bar }, pass: step.pass }
+    }))
+  }
+
+  links
+}
+
+// Returns the position of each played bar that's read from a written one, in order.
+export fn Chart.plays_of(self, place: Place) -> List<Size> fails Problem {
+  at = @checked_section(place.section)
+  _ = @sections[at].find_written(place.bar)
+
+  var positions = List<Size>()
+  for position, link in @order() {
+    if link.written == place { positions.push(position) }
+  }
+
+  positions
 }
 
 // Returns the bars that are played, in order and in letters, for a song that begins in `key`.

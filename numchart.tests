@@ -115,3 +115,18 @@ test "the key in force follows the played order" {
   chart.set_ending(at(0, 0), [0], bars("to2:5"))
   expect chart.in_g() == "G E A G C"
 }
+
+test "played bars and written bars point to each other" {
+  var chart = with_endings()
+  chart.add_bars(at(chart.add_section("Tag"), 0), bars("1"))
+
+  links = chart.order()
+  expect links.map(link => link.written.bar) == [0, 1, 2, 3, 1, 2, 3, 1, 2, 4, 5, 6, 0]
+  expect links.map(link => link.pass) == [0, 0, 0, 0, 1, 1, 1, 2, 2, 2, 2, 0, 0]
+  expect links[11].written.section == 0 and links[12].written.section == 1
+
+  expect chart.plays_of(at(0, 1)) == [1, 4, 7]
+  expect chart.plays_of(at(0, 3)) == [3, 6]
+  expect chart.plays_of(at(1, 0)) == [12]
+  expect chart.plays_of(at(0, each(-1, 7))) fails :no_such_bar
+}

@@ -39,7 +39,7 @@ fn Section.blocks_holding(self, first: Int, count: Int) -> (Size, Size) fails Pr
 }
 
 // Returns the block that holds a written bar, and the bar's position among that block's.
-fn Section.find_written(self, bar: Int) -> (Size, Size) fails Problem {
+pub fn Section.find_written(self, bar: Int) -> (Size, Size) fails Problem {
   claim if succeeds { result.0 < @blocks.size }
 
   if bar < 0 { fail :no_such_bar }

@@ -116,6 +116,10 @@ static void test_layout(void) {
   EXPECT(repeat.first == 1 && repeat.size == 3 && repeat.passes == 3 && repeat.endings.size == 1);
   EXPECT(repeat.endings.data[0].first == 3 && repeat.endings.data[0].passes.data[1] == 2);
   numchart_drop_SectionLayoutList(&layout);
+
+  numchart_LinkList order = numchart_Chart_order(&chart);
+  EXPECT(order.size == 9 && order.data[8].written.bar == 3 && order.data[8].pass == 2);
+  numchart_drop_LinkList(&order);
   numchart_drop_Chart(&chart);
 }
 
