@@ -116,6 +116,24 @@ pub fn Repeat.ending_starts(self) -> List<Size> {
   starts
 }
 
+// Returns this block with one written bar replaced by any number of others, on every pass.
+pub fn Block.with_bars(self, at: Size, bars: [Bar]) -> List<Block> {
+  require at < @written_size()
+
+  :repeat(repeat) = self else return plain_blocks(bars)
+  var body = copy repeat.body, endings = copy repeat.endings
+  if at < body.size {
+    body.replace_range(at, at + 1, copy bars)
+  } else {
+    starts = repeat.ending_starts()
+    ending = starts.find_last_where(start => start <= at) else panic("the bar is in an ending")
+    offset = at - starts[ending]
+    endings[ending].replace_range(offset, offset + 1, copy bars)
+  }
+
+  notate(body, endings, repeat.passes)
+}
+
 fn write_out(body: [Bar], endings: [List<Bar>], passes: [Pass]) -> List<Bar> {
   proved require has_endings(passes, endings.size)
   claim result == repeated(body, endings, passes)

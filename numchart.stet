@@ -57,6 +57,19 @@ export fn Chart.add_bars(edit self, place: Place, bars: [Bar]) fails Problem {
   @sections[at].add_bars(place.bar, bars)
 }
 
+// Returns a written bar.
+export fn Chart.bar(self, place: Place) -> Bar fails Problem {
+  @sections[@checked_section(place.section)].written_bar(place.bar)
+}
+
+// Replaces a written bar with any number of others, on every pass that plays it. They go where it
+// was, be that a repeat's body or an ending. So to insert a bar there, pass it along with its
+// neighbor, and to remove one, pass no bars.
+export fn Chart.replace_bar(edit self, place: Place, bars: [Bar]) fails Problem {
+  at = @checked_section(place.section)
+  @sections[at].replace_bar(place.bar, bars)
+}
+
 // Puts repeat signs around `count` plain bars, from `first` on, so that they're played `passes`
 // times in all.
 export fn Chart.add_repeat(edit self, first: Place, count: Int, passes: Int) fails Problem {

@@ -130,3 +130,38 @@ test "played bars and written bars point to each other" {
   expect chart.plays_of(at(1, 0)) == [12]
   expect chart.plays_of(at(0, each(-1, 7))) fails :no_such_bar
 }
+
+fn replaced(bar: Int, text: Str) -> Text {
+  var chart = with_endings()
+  chart.replace_bar(at(0, bar), bars(text))
+  chart.page()
+}
+
+test replaced {
+  0, "1 3m"  => "1 3m |: 1 4 [0,1] 5 [2] 2m 5 :|x3 1"
+  1, "3m 1"  => "6m |: 3m 1 4 [0,1] 5 [2] 2m 5 :|x3 1"
+  2, "4 4m"  => "6m |: 1 4 4m [0,1] 5 [2] 2m 5 :|x3 1"
+  3, "by2:5" => "6m |: 1 4 [0,1] by2:5 [2] 2m 5 :|x3 1"
+  5, "5 x"   => "6m |: 1 4 [0,1] 5 [2] 2m 5 x :|x3 1"
+  3, ""      => "6m |: 1 4 [2] 2m 5 :|x3 1"
+  6, ""      => "6m |: 1 4 [0,1] 5 [2] 2m 5 :|x3"
+}
+
+test "two endings stay apart when they come to have the same bars" {
+  expect replaced(4, "") == "6m |: 1 4 [0,1] 5 [2] 5 :|x3 1"
+}
+
+test "a repeat that loses its whole body has its endings written out" {
+  var chart = with_endings()
+  for _ in 0..2 { chart.replace_bar(at(0, 1), []) }
+  expect chart.page() == "6m 5 5 2m 5 1"
+}
+
+test "only a bar that's written can be read or replaced" {
+  var chart = with_endings()
+  expect chart.bar(at(0, 4)) == notation.one_bar("2m")
+
+  missing = at(0, each(-1, 7))
+  expect chart.bar(missing) fails :no_such_bar
+  expect chart.replace_bar(missing, []) fails :no_such_bar
+}

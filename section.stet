@@ -66,6 +66,16 @@ pub fn Section.add_bars(edit self, before: Int, bars: [Bar]) fails Problem {
   @blocks.replace_range(at, at, block.plain_blocks(bars))
 }
 
+pub fn Section.written_bar(self, bar: Int) -> Bar fails Problem {
+  (at, offset) = @find_written(bar)
+  @blocks[at].written()[offset]
+}
+
+pub fn Section.replace_bar(edit self, bar: Int, bars: [Bar]) fails Problem {
+  (at, offset) = @find_written(bar)
+  @blocks.replace_range(at, at + 1, @blocks[at].with_bars(offset, bars))
+}
+
 pub fn Section.add_repeat(edit self, first: Int, count: Int, passes: Int) fails Problem {
   (from, to) = @blocks_holding(first, count)
   if @blocks[from..to].any(block => block is :repeat(_)) { fail :nested_repeat }
