@@ -21,3 +21,4 @@
 - Beats and tempos are whole numbers, and a song has one tempo. Running time is rounded down to a microsecond.
 - If an ending's last bar is removed, its passes have no ending. If a body's last bar is removed, the repeat goes, and its endings are written out as they were played.
 - Endings are written in the order that they're first played, so an edit to their passes can reorder them.
+- A key change belongs to its bar, so it's moved, copied and removed with that bar.

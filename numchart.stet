@@ -50,6 +50,51 @@ export fn Chart.add_section(edit self, name: Str) -> Size {
   @sections.size - 1
 }
 
+export fn Chart.rename_section(edit self, section: Int, name: Str) fails Problem {
+  at = @checked_section(section)
+  @sections[at].name = name
+}
+
+// Removes a section, with all its bars.
+export fn Chart.remove_section(edit self, section: Int) fails Problem {
+  @sections.remove(@checked_section(section))
+}
+
+// Moves a section, so that its position is then `to`.
+export fn Chart.move_section(edit self, section: Int, to: Int) fails Problem {
+  (from, target) = (@checked_section(section), @checked_section(to))
+  moved = @sections.remove(from)
+  @sections.insert(target, moved)
+}
+
+// Adds a copy of a section at the end of the chart, and returns its position. Editing one of the
+// two doesn't change the other.
+export fn Chart.copy_section(edit self, section: Int) -> Size fails Problem {
+  @sections.push(@sections[@checked_section(section)])
+  @sections.size - 1
+}
+
+// Begins a new section at `first`, with the rest of that section's bars. It can't begin inside a
+// repeat.
+export fn Chart.split_section(edit self, first: Place, name: Str) fails Problem {
+  claim song(@sections) == song(old @sections)
+
+  at = @checked_section(first.section)
+  rest = @sections[at].split_off(first.bar, name)
+  @sections.insert(at + 1, rest)
+  proof joining_keeps_song(@sections, old @sections, at)
+}
+
+// Moves the next section's bars to the end of this one, and removes that section.
+export fn Chart.join_sections(edit self, section: Int) fails Problem {
+  claim song(@sections) == song(old @sections)
+
+  at = @checked_section(section)
+  next = @sections.remove(@checked_section(at + 1))
+  @sections[at].blocks.append(next.blocks)
+  proof joining_keeps_song(old @sections, @sections, at)
+}
+
 // Writes bars that are played once, so that the first of them is at `place`. That may be one past
 // the section's last bar, but not inside a repeat.
 export fn Chart.add_bars(edit self, place: Place, bars: [Bar]) fails Problem {
@@ -162,4 +207,22 @@ export fn Chart.running_time(self, tempo: Int) -> Duration fails Problem {
 
   if tempo < 1 { fail :bad_tempo }
   performance.running_time(@played(), tempo) else fail :too_long
+}
+
+// The song is what comes before a section, then that section, and then the rest.
+proof fn song_around(sections: [Section], at: Int) {
+  require 0 <= at < sections.size
+  claim song(sections)
+    == song(sections[..at]) + block.played_in(sections[at].blocks) + song(sections[at + 1..])
+}
+
+proof fn joining_keeps_song(apart: [Section], joined: [Section], at: Int) {
+  require 0 <= at < joined.size and apart.size == joined.size + 1
+  require apart[..at] == joined[..at] and apart[at + 2..] == joined[at + 1..]
+  require joined[at].blocks == apart[at].blocks + apart[at + 1].blocks
+  claim song(apart) == song(joined)
+
+  song_around(joined, at)
+  song_around(apart, at)
+  song_around(apart[at + 1..], 0)
 }

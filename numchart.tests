@@ -165,3 +165,40 @@ test "only a bar that's written can be read or replaced" {
   expect chart.bar(missing) fails :no_such_bar
   expect chart.replace_bar(missing, []) fails :no_such_bar
 }
+
+test "sections can be copied, moved, renamed and removed" {
+  var chart = chart_of(["1", "4", "5"])
+  chart.add_repeat(at(1, 0), 1, 2)
+  expect chart.copy_section(1) == 3
+  chart.replace_bar(at(3, 0), bars("4m"))
+  chart.move_section(0, 2)
+  expect chart.page() == "|: 4 :|x2 / 5 / 1 / |: 4m :|x2"
+
+  chart.move_section(3, 0)
+  chart.remove_section(2)
+  chart.rename_section(0, "Intro")
+  expect chart.played() == bars("4m 4m 4 4 1")
+  expect chart.layout().map(section => section.name) == ["Intro", "4", "1"]
+}
+
+test "a section can be split between repeats, and joined again" {
+  var chart = with_endings()
+  expect chart.split_section(at(0, 2), "Tag") fails :inside_repeat
+  chart.split_section(at(0, 6), "Tag")
+  expect chart.page() == "6m |: 1 4 [0,1] 5 [2] 2m 5 :|x3 / 1" and chart.layout()[1].name == "Tag"
+
+  expect chart.join_sections(1) fails :no_such_section
+  chart.join_sections(0)
+  expect chart == with_endings()
+}
+
+test "a section that isn't there can't be edited" {
+  var chart = chart_of(["1", "4"])
+  missing = each(-1, 2, Int.max_value())
+  expect chart.rename_section(missing, "Tag") fails :no_such_section
+  expect chart.remove_section(missing) fails :no_such_section
+  expect chart.copy_section(missing) fails :no_such_section
+  expect chart.join_sections(missing) fails :no_such_section
+  expect chart.move_section(missing, 0) fails :no_such_section
+  expect chart.move_section(0, missing) fails :no_such_section
+}

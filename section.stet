@@ -66,6 +66,11 @@ pub fn Section.add_bars(edit self, before: Int, bars: [Bar]) fails Problem {
   @blocks.replace_range(at, at, block.plain_blocks(bars))
 }
 
+// Removes the bars from `first` on, and returns them as a section of their own.
+pub fn Section.split_off(edit self, first: Int, name: Str) -> Section fails Problem {
+  Section { name, blocks: @blocks.split_off(@boundary(first)) }
+}
+
 pub fn Section.written_bar(self, bar: Int) -> Bar fails Problem {
   (at, offset) = @find_written(bar)
   @blocks[at].written()[offset]
