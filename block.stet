@@ -95,6 +95,24 @@ pub fn Block.written_size(self) -> Size {
   }
 }
 
+pub fn Block.played_size(self) -> Size {
+  claim result == played_for(self).size
+
+  :repeat(repeat) = self else return 1
+  var size = 0
+  for done, pass in repeat.passes {
+    invariant size == repeated(repeat.body, repeat.endings, repeat.passes[..done]).size
+
+    size += repeat.pass_size(pass)
+  }
+
+  size
+}
+
+pub fn Repeat.pass_size(self, pass: Pass) -> Size {
+  @body.size + if pass is some(at) { @endings[at].size } else { 0 }
+}
+
 // Returns where each ending begins among the repeat's written bars.
 pub fn Repeat.ending_starts(self) -> List<Size> {
   spec written = written_for(:repeat(self))
@@ -201,7 +219,7 @@ fn used_endings(endings: [List<Bar>], passes: [Pass]) -> List<Size> {
 fn renumbered(pass: Pass, used: [Size]) -> Pass { used.find(try pass) }
 
 // What's played depends on the bars of each pass's ending, and not on how the endings are numbered.
-proof fn same_endings(
+pub proof fn same_endings(
   body: [Bar],
   endings: [List<Bar>],
   passes: [Pass],
