@@ -22,3 +22,4 @@
 - If an ending's last bar is removed, its passes have no ending. If a body's last bar is removed, the repeat goes, and its endings are written out as they were played.
 - Endings are written in the order that they're first played, so an edit to their passes can reorder them.
 - A key change belongs to its bar, so it's moved, copied and removed with that bar.
+- Changing a bar to the chords that it already has doesn't split its repeat.

@@ -3,11 +3,11 @@
 //
 // Every position counts from 0. Results are copies, so they don't follow later edits.
 
-import ./bar { Bar }
+import ./bar { Bar, Slot }
 import ./block
 import ./layout { SectionLayout }
 import ./order
-import ./performance { NamedBar }
+import ./performance { NamedBar, key_after }
 import ./pitch { Key }
 import ./problem { Problem }
 import ./section { Section }
@@ -141,6 +141,81 @@ export fn Chart.set_passes(edit self, place: Place, passes: Int) fails Problem {
 export fn Chart.set_ending(edit self, place: Place, passes: [Int], bars: [Bar]) fails Problem {
   at = @checked_section(place.section)
   @sections[at].set_ending(place.bar, passes, bars)
+}
+
+// Returns the section that has a played bar, and the bar's position among that section's.
+fn Chart.find_played(self, position: Int) -> (Size, Size) fails Problem {
+  claim succeeds == (0 <= position < song(@sections).size)
+  claim if succeeds {
+    result.0 < @sections.size
+      and result.1 < block.played_in(@sections[result.0].blocks).size
+      and song(@sections[..result.0]).size + result.1 == position
+  }
+
+  if position < 0 { fail :no_such_bar }
+
+  var left = position
+  for at, section in @sections {
+    invariant left >= 0 and song(@sections[..at]).size + left == position
+
+    size = section.played_size()
+    proof song_around(@sections, at)
+    if left < size { return (at, left) }
+    left -= size
+  }
+
+  fail :no_such_bar
+}
+
+// Changes the chords of the played bar at `position`, and of no other. If other passes read the
+// same written bar, the repeat is split, as by `split_pass`. The bar keeps its key change.
+export fn Chart.change_pass(edit self, position: Int, slots: [Slot]) fails Problem {
+  spec before = song(old @sections)
+
+  // **Changing one pass leaves every other played bar the same.**
+  claim succeeds == (0 <= position < before.size and slots.size >= 1)
+  claim song(@sections).size == before.size
+  claim every i, bar in song(@sections) {
+    if succeeds and i == position {
+      bar.slots == slots and bar.key_change == before[i].key_change
+    } else {
+      bar == before[i]
+    }
+  }
+
+  // Nor does any bar end up in another key.
+  claim every home: Key {
+    every n in 0..=before.size {
+      key_after(song(@sections)[..n], home) == key_after(before[..n], home)
+    }
+  }
+
+  (at, offset) = @find_played(position)
+  if slots.is_empty() { fail :empty_bar }
+
+  proof song_around(@sections, at)
+  current = @sections[at].played_bar(offset)
+  if current.slots == slots { return }
+  @sections[at].set_played_bar(offset, Bar { slots, key_change: current.key_change })
+  proof song_around(@sections, at)
+  prove song(@sections)
+    == before.with_item_at(position, Bar { slots, key_change: current.key_change })
+  proof performance.same_keys(song(@sections), before)
+}
+
+// Gives the played bar at `position` a written bar of its own, and returns where that is. Use it
+// to make any other edit to just one pass, such as a key change or an extra bar. If the bar is in a
+// repeat's body, its whole pass is written out, between repeats for the passes on each side. If
+// it's in a shared ending, its pass gets a copy of that ending.
+export fn Chart.split_pass(edit self, position: Int) -> Place fails Problem {
+  claim succeeds == (0 <= position < song(old @sections).size)
+  claim song(@sections) == song(old @sections)
+
+  (at, offset) = @find_played(position)
+  proof song_around(@sections, at)
+  @sections[at].set_played_bar(offset, @sections[at].played_bar(offset))
+  proof song_around(@sections, at)
+  Place { section: at, bar: order.steps(@sections[at].blocks)[offset].bar }
 }
 
 // Returns what there is to print for each section.

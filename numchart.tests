@@ -202,3 +202,39 @@ test "a section that isn't there can't be edited" {
   expect chart.move_section(missing, 0) fails :no_such_section
   expect chart.move_section(0, missing) fails :no_such_section
 }
+
+test "changing one pass splits its repeat" {
+  var chart = chart_of(["5", "", "1 4"])
+  chart.add_repeat(at(2, 0), 2, 5)
+  chart.change_pass(6, notation.one_bar("4_4m").slots)
+  expect chart.page() == "5 /  / |: 1 4 :|x2 1 4_4m |: 1 4 :|x2"
+}
+
+test "a change to the chords that are already there splits nothing" {
+  var chart = with_endings()
+  chart.change_pass(4, notation.one_bar("1").slots)
+  expect chart == with_endings()
+}
+
+test "a changed bar keeps its key change" {
+  var chart = chart_of(["by2:1 5"])
+  chart.add_repeat(at(0, 0), 2, 2)
+  chart.change_pass(0, notation.one_bar("6m").slots)
+  expect chart.in_g() == "F#m E B F#"
+}
+
+test "only a bar that's played can be changed, and not to nothing" {
+  var chart = with_endings()
+  missing = each(-1, 12)
+  expect chart.change_pass(missing, notation.one_bar("1").slots) fails :no_such_bar
+  expect chart.split_pass(missing) fails :no_such_bar
+  expect chart.change_pass(0, []) fails :empty_bar
+}
+
+test "the last chorus alone can go up a step" {
+  var chart = chart_of(["1 5"])
+  chart.add_repeat(at(0, 0), 2, 3)
+  chart.replace_bar(chart.split_pass(4), bars("by2:1"))
+  expect chart.page() == "|: 1 5 :|x2 by2:1 5"
+  expect chart.in_g() == "G D G D A E"
+}

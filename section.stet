@@ -2,8 +2,9 @@
 // among the section's written bars, which this module turns into blocks.
 
 import ./bar { Bar }
-import ./block { Block, Pass, Repeat, notate, written_in }
+import ./block { Block, Pass, Repeat, notate, played_for, played_in, written_in }
 import ./problem { Problem }
+import ./split
 
 pub data Section { name: Text, blocks: List<Block> = [] }
 
@@ -118,4 +119,61 @@ pub fn Section.set_ending(edit self, bar: Int, chosen: [Int], bars: [Bar]) fails
   }
 
   @blocks.replace_range(at, at + 1, notate(repeat.body, repeat.endings + [copy bars], passes))
+}
+
+pub fn Section.played_size(self) -> Size {
+  claim result == played_in(@blocks).size
+
+  var size = 0
+  for at, block in @blocks {
+    invariant size == played_in(@blocks[..at]).size
+
+    size += block.played_size()
+  }
+
+  size
+}
+
+// Returns the block that has one of the section's played bars, and the bar's position among those
+// that are played for that block.
+fn Section.find_played(self, position: Size) -> (Size, Size) {
+  proved require position < played_in(@blocks).size
+  claim result.0 < @blocks.size and result.1 < played_for(@blocks[result.0]).size
+  claim played_in(@blocks[..result.0]).size + result.1 == position
+
+  var left = position
+  for at, block in @blocks {
+    invariant played_in(@blocks[..at]).size + left == position
+
+    size = block.played_size()
+    if left < size { return (at, left) }
+    left -= size
+  }
+
+  panic("the bar is played in the section")
+}
+
+pub fn Section.played_bar(self, position: Size) -> Bar {
+  proved require position < played_in(@blocks).size
+  claim result == played_in(@blocks)[position]
+
+  (at, offset) = @find_played(position)
+  proof played_around(@blocks, at)
+  split.played_bar(@blocks[at], offset)
+}
+
+pub fn Section.set_played_bar(edit self, position: Size, bar: Bar) {
+  proved require position < played_in(@blocks).size
+  claim played_in(@blocks) == played_in(old @blocks).with_item_at(position, bar)
+
+  (at, offset) = @find_played(position)
+  proof played_around(@blocks, at)
+  @blocks.replace_range(at, at + 1, split.with_played_bar(@blocks[at], offset, bar))
+}
+
+// What's played is what comes before a block, then that block, and then the rest.
+proof fn played_around(blocks: [Block], at: Int) {
+  require 0 <= at < blocks.size
+  claim played_in(blocks)
+    == played_in(blocks[..at]) + played_for(blocks[at]) + played_in(blocks[at + 1..])
 }

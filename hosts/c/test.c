@@ -123,9 +123,27 @@ static void test_layout(void) {
   numchart_drop_Chart(&chart);
 }
 
+static void test_one_pass(void) {
+  numchart_Chart chart;
+  make_chart(&chart, "14");
+  EXPECT_OK(numchart_Chart_add_repeat(&chart, AT(0, 0), 2, 4));
+
+  numchart_Slot five = slot_of(5);
+  EXPECT_OK(numchart_Chart_change_pass(&chart, 5, (numchart_SlotSlice){&five, 1}));
+  EXPECT_REFUSED(numchart_Chart_change_pass(&chart, 8, (numchart_SlotSlice){&five, 1}), no_such_bar);
+  EXPECT(plays(&chart, "14141514"));
+
+  numchart_PlaceOrProblem place = numchart_Chart_split_pass(&chart, 2);
+  EXPECT(place.kind == numchart_PlaceOrProblem_ok);
+  EXPECT_OK(numchart_Chart_replace_bar(&chart, &place.ok, (numchart_BarSlice){NULL, 0}));
+  EXPECT(plays(&chart, "1441514"));
+  numchart_drop_Chart(&chart);
+}
+
 int main(void) {
   test_names_and_time();
   test_refusals();
   test_layout();
+  test_one_pass();
   puts("The C tests passed.");
 }
