@@ -5,6 +5,7 @@
 
 import ./bar { Bar, Slot }
 import ./block
+import ./fold { Shape }
 import ./layout { SectionLayout }
 import ./order
 import ./performance { NamedBar, key_after }
@@ -18,6 +19,9 @@ pub data Place { section: Int, bar: Int }
 
 // The written bar that a played bar is read from, and on which pass. That's 0 outside a repeat.
 pub data Link { written: Place, pass: Size }
+
+// `count` written bars, from `first` on, and the shape of a repeat that plays the same as they do.
+pub data Passage { first: Place, count: Int, shape: Shape }
 
 pub type Chart { sections: List<Section> }
   // **A refused edit changes nothing.**
@@ -216,6 +220,29 @@ export fn Chart.split_pass(edit self, position: Int) -> Place fails Problem {
   @sections[at].set_played_bar(offset, @sections[at].played_bar(offset))
   proof song_around(@sections, at)
   Place { section: at, bar: order.steps(@sections[at].blocks)[offset].bar }
+}
+
+// Writes out the repeat that holds a bar, pass after pass.
+export fn Chart.unfold(edit self, place: Place) fails Problem {
+  // **Unfolding never changes what's played.**
+  claim song(@sections) == song(old @sections)
+
+  at = @checked_section(place.section)
+  proof song_around(@sections, at)
+  @sections[at].unfold(place.bar)
+  proof song_around(@sections, at)
+}
+
+// Rewrites a passage as one repeat. The passage may include whole repeats. It's refused if the new
+// repeat would play anything different.
+export fn Chart.fold(edit self, passage: Passage) fails Problem {
+  // **Folding never changes what's played.**
+  claim song(@sections) == song(old @sections)
+
+  at = @checked_section(passage.first.section)
+  proof song_around(@sections, at)
+  @sections[at].fold(passage.first.bar, passage.count, passage.shape)
+  proof song_around(@sections, at)
 }
 
 // Returns what there is to print for each section.

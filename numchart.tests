@@ -238,3 +238,38 @@ test "the last chorus alone can go up a step" {
   expect chart.page() == "|: 1 5 :|x2 by2:1 5"
   expect chart.in_g() == "G D G D A E"
 }
+
+fn passage(first: Int, count: Int, body: Int, endings: [Int]) -> Passage {
+  Passage { first: at(0, first), count, shape: Shape { body, endings } }
+}
+
+test "a repeat unfolds, and folds back as it was" {
+  var chart = with_endings()
+  expect chart.unfold(at(0, 0)) fails :no_repeat
+  chart.unfold(at(0, 3))
+  expect chart.page() == "6m 1 4 5 1 4 5 1 4 2m 5 1"
+  chart.fold(passage(1, 10, 2, [1, 1, 2]))
+  expect chart == with_endings()
+}
+
+test "a fold can take in whole repeats, but not part of one" {
+  var chart = chart_of(["1 4 1 4"])
+  chart.add_repeat(at(0, 0), 2, 3)
+  expect chart.fold(passage(1, 3, 2, [0, 0])) fails :inside_repeat
+  chart.fold(passage(0, 4, 2, [0, 0, 0, 0]))
+  expect chart.page() == "|: 1 4 :|x4"
+}
+
+test "a fold is refused if the bodies differ in a chord, its beats or a key change" {
+  var chart = chart_of([each("1 4 1 5", "1 4 1 4m", "1 4 1 4_4", "1 4 by2:1 4")])
+  expect chart.fold(passage(0, 4, 2, [0, 0])) fails :not_repeated
+}
+
+test "a fold is refused unless its shape covers the passage exactly" {
+  var chart = chart_of(["1 1 1 1"])
+  bad_body = each(Int.min_value(), 0, 1, 3, Int.max_value())
+  expect chart.fold(passage(0, 4, bad_body, [0, 0])) fails :not_repeated
+  expect chart.fold(passage(0, 4, 4, [0])) fails :not_repeated
+  expect chart.fold(passage(0, 4, 2, [-1, 1])) fails :not_repeated
+  expect chart.fold(passage(0, 4, 2, [0, Int.max_value()])) fails :not_repeated
+}

@@ -8,6 +8,7 @@ pub table Problem | message: Str {
   nested_repeat   | "a repeat can't hold another repeat"
   too_few_passes  | "a repeat needs at least two passes"
   ending_in_use   | "that would drop the only passes that play an ending"
+  not_repeated    | "those bars don't repeat in that way"
   empty_bar       | "a bar needs a chord or a rest"
   bad_tempo       | "a tempo has to be at least one beat per minute"
   too_long        | "the running time is too long to count"

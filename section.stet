@@ -3,6 +3,7 @@
 
 import ./bar { Bar }
 import ./block { Block, Pass, Repeat, notate, played_for, played_in, written_in }
+import ./fold { Shape }
 import ./problem { Problem }
 import ./split
 
@@ -119,6 +120,22 @@ pub fn Section.set_ending(edit self, bar: Int, chosen: [Int], bars: [Bar]) fails
   }
 
   @blocks.replace_range(at, at + 1, notate(repeat.body, repeat.endings + [copy bars], passes))
+}
+
+pub fn Section.unfold(edit self, bar: Int) fails Problem {
+  claim played_in(@blocks) == played_in(old @blocks)
+
+  (at, _) = @find_repeat(bar)
+  proof played_around(@blocks, at)
+  @blocks.replace_range(at, at + 1, block.plain_blocks(@blocks[at].played()))
+}
+
+pub fn Section.fold(edit self, first: Int, count: Int, shape: Shape) fails Problem {
+  claim played_in(@blocks) == played_in(old @blocks)
+
+  (from, to) = @blocks_holding(first, count)
+  repeat = fold.folded(block.played(@blocks[from..to]), shape) else fail :not_repeated
+  @blocks.replace_range(from, to, repeat)
 }
 
 pub fn Section.played_size(self) -> Size {
