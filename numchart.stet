@@ -11,6 +11,7 @@ import ./order
 import ./performance { NamedBar, key_after }
 import ./pitch { Key }
 import ./problem { Problem }
+import ./search
 import ./section { Section }
 
 // A written bar: its section, and its position among the bars that are written there. A repeat's
@@ -22,6 +23,9 @@ pub data Link { written: Place, pass: Size }
 
 // `count` written bars, from `first` on, and the shape of a repeat that plays the same as they do.
 pub data Passage { first: Place, count: Int, shape: Shape }
+
+// A passage that could be folded, and how many written bars that would save.
+pub data Suggestion { passage: Passage, saved: Size }
 
 pub type Chart { sections: List<Section> }
   // **A refused edit changes nothing.**
@@ -243,6 +247,21 @@ export fn Chart.fold(edit self, passage: Passage) fails Problem {
   proof song_around(@sections, at)
   @sections[at].fold(passage.first.bar, passage.count, passage.shape)
   proof song_around(@sections, at)
+}
+
+// Returns passages that would be at least two bars shorter as repeats. They're in order, and don't
+// overlap. Folding one moves the bars after it, so to fold several, begin with the last.
+export fn Chart.foldable(self) -> List<Suggestion> {
+  var suggestions = List<Suggestion>()
+  for at, section in @sections {
+    for found in search.find_folds(section.blocks) {
+      first = Place { section: at, bar: found.first }
+      passage = Passage { first, count: found.count, shape: found.shape }
+      suggestions.push(Suggestion { passage, saved: found.saved })
+    }
+  }
+
+  suggestions
 }
 
 // Returns what there is to print for each section.

@@ -273,3 +273,50 @@ test "a fold is refused unless its shape covers the passage exactly" {
   expect chart.fold(passage(0, 4, 2, [-1, 1])) fails :not_repeated
   expect chart.fold(passage(0, 4, 2, [0, Int.max_value()])) fails :not_repeated
 }
+
+fn Chart.fold_all(edit self) {
+  for _, suggestion in reverse @foldable() { @fold(suggestion.passage) }
+}
+
+fn all_folded(text: Str) -> Text {
+  var chart = chart_of([text])
+  chart.fold_all()
+  chart.page()
+}
+
+test all_folded {
+  ""                          => ""
+  "1 4 5 1"                   => "1 4 5 1"
+  "1 1 4 5"                   => "1 1 4 5"
+  "1 4 1 5 1 6m"              => "1 4 1 5 1 6m"
+  "1 1 1 1"                   => "|: 1 :|x4"
+  "1 4 1 4 1 4 1 4"           => "|: 1 4 :|x4"
+  "1 1 4 5 6m 1 4 5 6m"       => "1 |: 1 4 5 6m :|x2"
+  "1 1 1 1 4 4 1 1 1 1 4 4"   => "|: 1 1 1 1 4 4 :|x2"
+  "1 4 6m 5 1 4 6m 1 x"       => "|: 1 4 6m [0] 5 [1] 1 :|x2 x"
+  "1 4 6m 5 1 4 6m"           => "|: 1 4 6m [0] 5 :|x2"
+  "1 4 5 1 4 2m 1 4 5 1 4 6m" => "|: 1 4 [0,2] 5 [1] 2m [3] 6m :|x4"
+  "1 4 1 4 x 5 6m 5 6m"       => "|: 1 4 :|x2 x |: 5 6m :|x2"
+  "by2:1 5 by2:1 5"           => "|: by2:1 5 :|x2"
+  "by2:1 5 1 5"               => "by2:1 5 1 5"
+}
+
+test "suggestions stay inside their sections, and say what they save" {
+  expect chart_of(["1 4 5", "1 4 5"]).foldable().is_empty()
+  expect chart_of(["1", "x 1 4 5 1 4 5"]).foldable()
+    == [Suggestion { passage: Passage { ..passage(0, 6, 3, [0, 0]), first: at(1, 1) }, saved: 3 }]
+}
+
+test "a split repeat folds back once its pass is put right" {
+  var chart = with_endings()
+  expect chart.foldable().is_empty()
+
+  chart = chart_of(["1 4"])
+  chart.add_repeat(at(0, 0), 2, 5)
+  position = each(0..10)
+  original = chart.played()[position]
+  chart.change_pass(position, notation.one_bar("b7").slots)
+  chart.change_pass(position, original.slots)
+  chart.fold_all()
+  expect chart.page() == "|: 1 4 :|x5"
+}

@@ -140,10 +140,28 @@ static void test_one_pass(void) {
   numchart_drop_Chart(&chart);
 }
 
+static void test_folding(void) {
+  numchart_Chart chart;
+  make_chart(&chart, "14651461");
+
+  numchart_SuggestionList found = numchart_Chart_foldable(&chart);
+  EXPECT(found.size == 1 && found.data[0].saved == 3 && found.data[0].passage.shape.body == 3);
+  EXPECT_OK(numchart_Chart_fold(&chart, &found.data[0].passage));
+  EXPECT_REFUSED(numchart_Chart_fold(&chart, &found.data[0].passage), no_such_bar);
+  numchart_drop_SuggestionList(&found);
+
+  EXPECT(plays(&chart, "14651461"));
+  EXPECT_OK(numchart_Chart_unfold(&chart, AT(0, 0)));
+  EXPECT_REFUSED(numchart_Chart_unfold(&chart, AT(0, 0)), no_repeat);
+  EXPECT(plays(&chart, "14651461"));
+  numchart_drop_Chart(&chart);
+}
+
 int main(void) {
   test_names_and_time();
   test_refusals();
   test_layout();
   test_one_pass();
+  test_folding();
   puts("The C tests passed.");
 }

@@ -1,0 +1,139 @@
+// Finds passages that would be shorter as repeats. It only proposes them, and `fold.folded` checks
+// each one again when it's applied, so a slip here can't change the music.
+//
+// The search runs over the played bars, so that it sees through the repeats that are already there.
+// It tries each start with each length of pass, which takes a little over quadratic time.
+
+import ./bar { Bar }
+import ./block { Block }
+import ./fold { Shape }
+
+// `count` written bars from `first` on, which would be `saved` fewer as a repeat of this shape.
+pub data Found { first: Size, count: Size, shape: Shape, saved: Size }
+
+// A repeat's signs take about as much reading as a bar, so a fold has to save more than that. It
+// also makes one long repeat win over several tiny ones.
+const cost_of_signs = 1
+
+// A way to fold the played bars `start..end`. Each pass has `period` bars, except that the last
+// may stop after the body. The repeat would have `written` bars.
+data Candidate { start: Size, end: Size, period: Size, body: Size, written: Size }
+
+// Returns the passages that save the most between them. They're in order, and don't overlap.
+pub fn find_folds(blocks: [Block]) -> List<Found> {
+  ids = bar_ids(block.played(blocks))
+  written_before = block_edges(blocks)
+
+  // `gain[i]` is the most that can be gained from played bar i on, and `choice[i]` is the fold
+  // that begins there in order to gain it.
+  var gain = List.filled(ids.size + 1, 0), choice = List<Candidate?>.filled(ids.size, none)
+  for start in reverse 0..ids.size {
+    gain[start] = gain[start + 1]
+    first = written_before[start] else continue
+    each_candidate(ids, start, candidate => {
+      last = written_before[candidate.end] else return
+      worth = last - first - candidate.written - cost_of_signs
+      total = worth + gain[candidate.end]
+
+      // On a tie, the longer passage wins, so that a first ending is followed by a second.
+      if worth > 0 and (total, candidate.end) > (gain[start], choice[start]?.end else 0) {
+        (gain[start], choice[start]) = (total, candidate)
+      }
+    })
+  }
+
+  var found = List<Found>(), at = 0
+  while at < ids.size {
+    if choice[at] is some(candidate) {
+      found.push(candidate.on_page(written_before))
+      at = candidate.end
+    } else {
+      at += 1
+    }
+  }
+
+  found
+}
+
+// Numbers the bars, so that two have the same number only if they're equal.
+fn bar_ids(bars: [Bar]) -> List<Size> {
+  var ids = Map<Bar, Size>()
+  bars.map(bar => ids.get_or_insert(bar, ids.size))
+}
+
+// For each gap around the played bars, returns how many written bars come before it, or none if
+// it's inside a repeat.
+fn block_edges(blocks: [Block]) -> List<Size?> {
+  var edges: List<Size?> = [0], written = 0
+  for part in blocks {
+    edges.grow_by(part.played_size() - 1, none)
+    written += part.written_size()
+    edges.push(written)
+  }
+
+  edges
+}
+
+// Visits each repeat that could begin at `start` and has passes of one length.
+fn each_candidate(ids: [Size], start: Size, visit: fn(Candidate)) {
+  rest = ids[start..]
+  matched = prefix_matches(rest)
+
+  // Where each pass begins whose ending isn't the same as an earlier one's.
+  var distinct = List<Size>()
+  for period in 1..rest.size {
+    distinct.clear()
+    distinct.push(0)
+
+    var body = period, pass = period
+    while pass < rest.size {
+      body = min(body, matched[pass])
+      ending = period - body
+      if not is_readable(body, ending) { break }
+
+      if ending > 0 {
+        written = body + distinct.size * ending
+        visit(Candidate { start, end: start + pass + body, period, body, written })
+      }
+
+      if pass + period > rest.size { break }
+      bars = rest[pass + body..pass + period]
+      if not distinct.any(other => rest[other + body..other + period] == bars) {
+        distinct.push(pass)
+      }
+
+      written = body + distinct.size * ending
+      visit(Candidate { start, end: start + pass + period, period, body, written })
+      pass += period
+    }
+  }
+}
+
+// Without this, any chord that comes back would count as a repeat with long endings.
+fn is_readable(body: Size, ending: Size) -> Bool { ending == 0 or (body >= 2 and ending <= body) }
+
+// For each position, returns how many items from there on match the list's first ones. This is the
+// Z algorithm, which takes linear time by reusing the match that reaches furthest.
+fn prefix_matches(ids: [Size]) -> List<Size> {
+  var matched = List<Size>.filled(ids.size, ids.size), from = 0, to = 0
+  for at in 1..ids.size {
+    var size = if at < to { min(matched[at - from], to - at) } else { 0 }
+    while at + size < ids.size and ids[size] == ids[at + size] { size += 1 }
+    matched[at] = size
+    if at + size > to { (from, to) = (at, at + size) }
+  }
+
+  matched
+}
+
+fn Candidate.on_page(self, written_before: [Size?]) -> Found {
+  first = written_before[@start] else panic("a chosen fold begins between blocks")
+  last = written_before[@end] else panic("a chosen fold ends between blocks")
+
+  played = @end - @start
+  var endings = List<Int>.filled(played / @period, @period - @body)
+  if played % @period != 0 { endings.push(0) }
+
+  count = last - first
+  Found { first, count, shape: Shape { body: @body, endings }, saved: count - @written }
+}
