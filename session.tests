@@ -1,0 +1,221 @@
+// Makes generated edits to a chart. A model reads the printed page as a player would, and says what
+// should be played after each edit. It uses nothing of the library's but its types.
+
+import ./bar { Bar }
+import ./layout { RepeatSigns, SectionLayout }
+import ./notation { one_bar }
+import ./numchart { Chart, Link, Place }
+
+// With so few bars, passages often repeat by chance.
+table Word | text: Str {
+  one      | "1"
+  four     | "4"
+  split    | "4_5"
+  lifted   | "by2:1"
+}
+
+type Words = List<Word> where it.size <= 3
+type Few = Int where 0 <= it <= 4
+
+// A u8 picks a written or played bar, by its remainder.
+type Edit =
+  | add_bars(u8, Words)
+  | replace_bar(u8, Words)
+  | add_repeat(u8, Few, Few)
+  | remove_repeat(u8)
+  | set_passes(u8, Few)
+  | set_ending(u8, Few, Few, Words)
+  | change_pass(u8, Word)
+  | split_pass(u8)
+  | unfold(u8)
+  | fold_each
+
+type Edits = List<Edit> where it.size <= 20
+
+fn bars_of(words: [Word]) -> List<Bar> { words.map(word => one_bar(word.text)) }
+
+// Returns the written bars that are read on one pass of a repeat.
+fn read_pass(repeat: RepeatSigns, pass: Int) -> List<Int> {
+  var positions = List<Int>()
+  for bar in repeat.first..repeat.first + repeat.size {
+    bracket = repeat.endings.first_where(ending => ending.first <= bar < ending.first + ending.size)
+    if bracket.map(ending => ending.passes.has(pass)) else true { positions.push(bar) }
+  }
+
+  positions
+}
+
+fn read_page(page: [SectionLayout]) -> List<Link> {
+  var links = List<Link>()
+  for section, part in page {
+    var next = 0
+    while next < part.bars.size {
+      repeat = part.repeats.first_where(signs => signs.first == next)
+        else RepeatSigns { first: next, size: 1, passes: 1, endings: [] }
+      for pass in 0..repeat.passes {
+        for bar in read_pass(repeat, pass) {
+          links.push(Link { written: Place { section, bar }, pass })
+        }
+      }
+
+      next += repeat.size
+    }
+  }
+
+  links
+}
+
+fn bar_at(page: [SectionLayout], place: Place) -> Bar { page[place.section].bars[place.bar] }
+
+fn play(page: [SectionLayout]) -> List<Bar> {
+  read_page(page).map(link => bar_at(page, link.written))
+}
+
+fn places(page: [SectionLayout]) -> List<Place> {
+  var all = List<Place>()
+  for section, part in page {
+    for bar in 0..part.bars.size { all.push(Place { section, bar }) }
+  }
+
+  all
+}
+
+fn repeat_holding(page: [SectionLayout], place: Place) -> Size? {
+  page[place.section].repeats.find_where(signs => {
+    signs.first <= place.bar < signs.first + signs.size
+  })
+}
+
+// Returns what should be played after an edit at `place`, or none if it should be refused.
+fn expected(before: [SectionLayout], change: Edit, place: Place) -> List<Bar>? {
+  var page = copy before
+  links = read_page(before)
+  holder = repeat_holding(before, place)
+  edit section = page[place.section]
+  match change {
+    :add_bars(_, words) => {
+      if holder is some(at) and section.repeats[at].first != place.bar { return none }
+      position = try links.find_where(link => link.written == place)
+      return play(before)[..position] + bars_of(words) + play(before)[position..]
+    }
+    :replace_bar(_, words) => return links.flat_map(link => {
+      if link.written == place { bars_of(words) } else { [bar_at(before, link.written)] }
+    })
+    :add_repeat(_, size, passes) => {
+      end = place.bar + size
+      if size < 1 or passes < 2 or end > section.bars.size { return none }
+      if section.repeats.any(signs => signs.first < end and place.bar < signs.first + signs.size) {
+        return none
+      }
+
+      section.repeats.push(RepeatSigns { first: place.bar, size, passes, endings: [] })
+    }
+    :remove_repeat(_) => section.repeats.remove(try holder)
+    :set_passes(_, passes) => {
+      edit repeat = section.repeats[try holder]
+      if passes < 2 or repeat.endings.any(ending => ending.passes[0] >= passes) { return none }
+      repeat.passes = passes
+    }
+    :set_ending(_, one, other, words) => {
+      repeat = section.repeats[try holder]
+      if max(one, other) >= repeat.passes { return none }
+
+      body_end = repeat.endings.first()?.first else (repeat.first + repeat.size)
+      return links.flat_map(link => {
+        bar = link.written.bar
+        is_chosen = link.written.section == place.section
+          and repeat.first <= bar < repeat.first + repeat.size
+          and (link.pass == one or link.pass == other)
+        var bars: List<Bar> = [bar_at(before, link.written)]
+        if is_chosen and bar >= body_end { bars.clear() }
+        if is_chosen and bar == body_end - 1 { bars.append(bars_of(words)) }
+        bars
+      })
+    }
+    :change_pass(pick, word) => {
+      var played = play(before)
+      played[Int(pick) % links.size].slots = one_bar(word.text).slots
+      return played
+    }
+    :unfold(_) => if holder is none { return none }
+    :split_pass(_) | :fold_each => {}
+  }
+
+  play(page)
+}
+
+fn make(edit chart: Chart, change: Edit, place: Place) {
+  match change {
+    :add_bars(_, words) => chart.add_bars(place, bars_of(words))
+    :replace_bar(_, words) => chart.replace_bar(place, bars_of(words))
+    :add_repeat(_, size, passes) => chart.add_repeat(place, size, passes)
+    :remove_repeat(_) => chart.remove_repeat(place)
+    :set_passes(_, passes) => chart.set_passes(place, passes)
+    :set_ending(_, one, other, words) => chart.set_ending(place, [one, other], bars_of(words))
+    :change_pass(pick, word) => {
+      chart.change_pass(Int(pick) % chart.played().size, one_bar(word.text).slots)
+    }
+    :split_pass(pick) => {
+      position = Int(pick) % chart.played().size
+      own = chart.split_pass(position)
+      expect chart.plays_of(own) == [position]
+    }
+    :unfold(_) => {
+      repeats = chart.layout()[place.section].repeats.size
+      chart.unfold(place)
+      expect chart.layout()[place.section].repeats.size == repeats - 1
+    }
+    :fold_each => for _, suggestion in reverse chart.foldable() {
+      written = places(chart.layout()).size
+      chart.fold(suggestion.passage)
+      expect suggestion.saved >= 2 and places(chart.layout()).size == written - suggestion.saved
+    }
+  }
+}
+
+fn pick_of(change: Edit) -> Int {
+  match change {
+    :add_bars(pick, _) | :replace_bar(pick, _) | :add_repeat(pick, _, _) => pick
+    :remove_repeat(pick) | :set_passes(pick, _) | :set_ending(pick, _, _, _) | :unfold(pick) => pick
+    :change_pass(_, _) | :split_pass(_) | :fold_each => 0
+  }
+}
+
+// Returns "|: 1 4 [0,2] 5 [1] 1 4 :|x4 1 / 1 4 1 4 by2:1 |: 4 :|x3".
+fn starting_chart() -> Chart {
+  var chart = Chart.new()
+  verse = Place { section: chart.add_section("Verse"), bar: 0 }
+  chart.add_bars(verse, notation.bars("1 4 1"))
+  chart.add_repeat(verse, 2, 4)
+  chart.set_ending(verse, [0, 2], notation.bars("5"))
+  chart.set_ending(verse, [1], notation.bars("1 4"))
+
+  chorus = Place { section: chart.add_section("Chorus"), bar: 0 }
+  chart.add_bars(chorus, notation.bars("1 4 1 4 by2:1 4"))
+  chart.add_repeat(Place { ..chorus, bar: 5 }, 1, 3)
+  chart
+}
+
+test "after any edits, the chart plays what a player would read from its page" (edits: Edits) {
+  var chart = starting_chart()
+  for change in edits {
+    before = chart.layout()
+    written = places(before)
+    if written.is_empty() { return }
+
+    place = written[pick_of(change) % written.size]
+    if expected(before, change, place) is some(played) {
+      make(edit chart, change, place)
+      expect chart.played() == played
+    } else {
+      expect make(edit chart, change, place) fails _
+      expect chart.layout() == before
+    }
+
+    page = chart.layout()
+    links = read_page(page)
+    expect chart.order() == links and chart.played() == play(page)
+    expect places(page).all(each => links.any(link => link.written == each))
+    expect places(page).all(each => chart.bar(each) == bar_at(page, each))
+  }
+}
