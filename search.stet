@@ -2,7 +2,8 @@
 // each one again when it's applied, so a slip here can't change the music.
 //
 // The search runs over the played bars, so that it sees through the repeats that are already there.
-// It tries each start with each length of pass, which takes a little over quadratic time.
+// It tries each start with each length of pass, so its time grows at least with the square of a
+// section's length.
 
 import ./bar { Bar }
 import ./block { Block }

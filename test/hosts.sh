@@ -13,3 +13,6 @@ compile() {
 
 compile test
 "$out/test"
+
+compile large
+"$out/large"

@@ -1,0 +1,88 @@
+// Runs each kind of call on charts far larger than any song, and prints how long that takes.
+#include <stdio.h>
+#include <stdlib.h>
+#include <time.h>
+#include "numchart.h"
+
+#define EXPECT(condition) \
+  ((condition) ? (void)0 : (fprintf(stderr, "large.c:%d: %s\n", __LINE__, #condition), exit(1)))
+#define EXPECT_OK(call) EXPECT((call).kind == numchart_NothingOrProblem_ok)
+
+static const numchart_Place START = {.section = 0, .bar = 0};
+
+static void report(const char *what) {
+  static clock_t last;
+  printf("%8.3f s  %s\n", (double)(clock() - last) / CLOCKS_PER_SEC, what);
+  last = clock();
+}
+
+static numchart_Slot slot_of(int number) {
+  return (numchart_Slot){.chord = {.is_some = true, .value = {.root = {.number = number}}}, .beats = 4};
+}
+
+// Makes one section of 1s, in which about one bar in `rarity` has a random chord.
+static void make_chart(numchart_Chart *chart, int size, int rarity) {
+  numchart_Chart_new(chart);
+  numchart_Chart_add_section(chart, (numchart_Str){"Jam", 3});
+  for (int i = 0; i < size; i++) {
+    numchart_Slot slot = slot_of(rand() % rarity == 0 ? 1 + rand() % 7 : 1);
+    numchart_Bar bar = {.slots = {&slot, 1, 0}};
+    EXPECT_OK(numchart_Chart_add_bars(chart, &(numchart_Place){0, i}, (numchart_BarSlice){&bar, 1}));
+  }
+}
+
+static void expect_bars(const numchart_Chart *chart, int64_t count) {
+  numchart_DurationOrProblem time = numchart_Chart_running_time(chart, 240);
+  EXPECT(time.kind == numchart_DurationOrProblem_ok && time.ok == count * 1000000);
+}
+
+static void many_passes(void) {
+  enum { BODY = 8, PASSES = 125000, PLAYED = BODY * PASSES };
+  numchart_Chart chart;
+  make_chart(&chart, BODY, 1);
+  EXPECT_OK(numchart_Chart_add_repeat(&chart, &START, BODY, PASSES));
+  numchart_Slot rest = {.beats = 4};
+  EXPECT_OK(numchart_Chart_change_pass(&chart, PLAYED / 2, (numchart_SlotSlice){&rest, 1}));
+  report("a million played bars: change one pass");
+
+  numchart_LinkList order = numchart_Chart_order(&chart);
+  numchart_NamedBarList names = numchart_Chart_names(&chart, &(numchart_Key){.letter = numchart_Letter_a});
+  EXPECT(order.size == PLAYED && order.data[PLAYED - 1].written.bar == 3 * BODY - 1);
+  EXPECT(names.size == PLAYED && !names.data[PLAYED / 2].slots.data[0].chord.is_some);
+  numchart_drop_LinkList(&order);
+  numchart_drop_NamedBarList(&names);
+  expect_bars(&chart, PLAYED);
+  report("a million played bars: order, names and running time");
+
+  numchart_SuggestionList found = numchart_Chart_foldable(&chart);
+  numchart_drop_SuggestionList(&found);
+  report("a million played bars: search for folds");
+
+  EXPECT_OK(numchart_Chart_unfold(&chart, &START));
+  numchart_SectionLayoutList layout = numchart_Chart_layout(&chart);
+  EXPECT(layout.data[0].bars.size == PLAYED / 2 + 2 * BODY);
+  numchart_drop_SectionLayoutList(&layout);
+  numchart_drop_Chart(&chart);
+  report("a million played bars: unfold and lay out");
+}
+
+static void long_section(int size, int rarity, const char *what) {
+  numchart_Chart chart;
+  make_chart(&chart, size, rarity);
+  numchart_SuggestionList found = numchart_Chart_foldable(&chart);
+  EXPECT(found.size > 0);
+  for (size_t i = found.size; i-- > 0;) EXPECT_OK(numchart_Chart_fold(&chart, &found.data[i].passage));
+  expect_bars(&chart, size);
+  numchart_drop_SuggestionList(&found);
+  numchart_drop_Chart(&chart);
+  report(what);
+}
+
+// A number on the command line sets the size of the long sections.
+int main(int argc, char **argv) {
+  int size = argc > 1 ? atoi(argv[1]) : 2000;
+  many_passes();
+  long_section(size, 1, "one long section of random chords: fold all");
+  long_section(size, 200, "one long section that's nearly all one chord: fold all");
+  long_section(size, RAND_MAX, "one long section of one chord: fold all");
+}
