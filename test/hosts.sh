@@ -14,5 +14,9 @@ compile() {
 compile test
 "$out/test"
 
+compile demo
+"$out/demo" >"$out/demo.txt"
+diff hosts/c/demo.txt "$out/demo.txt"
+
 compile large
 "$out/large"
