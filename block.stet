@@ -100,11 +100,7 @@ pub fn Block.played_size(self) -> Size {
 
   :repeat(repeat) = self else return 1
   var size = 0
-  for done, pass in repeat.passes {
-    invariant size == repeated(repeat.body, repeat.endings, repeat.passes[..done]).size
-
-    size += repeat.pass_size(pass)
-  }
+  for pass in repeat.passes { size += repeat.pass_size(pass) }
 
   size
 }
@@ -157,9 +153,7 @@ fn write_out(body: [Bar], endings: [List<Bar>], passes: [Pass]) -> List<Bar> {
   claim result == repeated(body, endings, passes)
 
   var bars = List<Bar>()
-  for done, pass in passes {
-    invariant bars == repeated(body, endings, passes[..done])
-
+  for pass in passes {
     bars.extend(body)
     if pass is some(at) { bars.extend(endings[at]) }
   }

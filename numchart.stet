@@ -167,7 +167,6 @@ fn Chart.find_played(self, position: Int) -> (Size, Size) fails Problem {
     invariant left >= 0 and song(@sections[..at]).size + left == position
 
     size = section.played_size()
-    proof song_around(@sections, at)
     if left < size { return (at, left) }
     left -= size
   }
@@ -206,9 +205,6 @@ export fn Chart.change_pass(edit self, position: Int, slots: [Slot]) fails Probl
   if current.slots == slots { return }
   @sections[at].set_played_bar(offset, Bar { slots, key_change: current.key_change })
   proof song_around(@sections, at)
-  prove song(@sections)
-    == before.with_item_at(position, Bar { slots, key_change: current.key_change })
-  proof performance.same_keys(song(@sections), before)
 }
 
 // Gives the played bar at `position` a written bar of its own, and returns where that is. Use it
@@ -220,9 +216,7 @@ export fn Chart.split_pass(edit self, position: Int) -> Place fails Problem {
   claim song(@sections) == song(old @sections)
 
   (at, offset) = @find_played(position)
-  proof song_around(@sections, at)
   @sections[at].set_played_bar(offset, @sections[at].played_bar(offset))
-  proof song_around(@sections, at)
   Place { section: at, bar: order.steps(@sections[at].blocks)[offset].bar }
 }
 
@@ -232,9 +226,7 @@ export fn Chart.unfold(edit self, place: Place) fails Problem {
   claim song(@sections) == song(old @sections)
 
   at = @checked_section(place.section)
-  proof song_around(@sections, at)
   @sections[at].unfold(place.bar)
-  proof song_around(@sections, at)
 }
 
 // Rewrites a passage as one repeat. The passage may include whole repeats. It's refused if the new
@@ -244,9 +236,7 @@ export fn Chart.fold(edit self, passage: Passage) fails Problem {
   claim song(@sections) == song(old @sections)
 
   at = @checked_section(passage.first.section)
-  proof song_around(@sections, at)
   @sections[at].fold(passage.first.bar, passage.count, passage.shape)
-  proof song_around(@sections, at)
 }
 
 // Returns passages that would be at least two bars shorter as repeats. They're in order, and don't
@@ -345,5 +335,4 @@ proof fn joining_keeps_song(apart: [Section], joined: [Section], at: Int) {
 
   song_around(joined, at)
   song_around(apart, at)
-  song_around(apart[at + 1..], 0)
 }

@@ -46,7 +46,6 @@ pub fn name_bars(played: [Bar], home: Key) -> List<NamedBar> {
   var named = List<NamedBar>(), key = home
   for at, bar in played {
     invariant key == key_after(played[..at], home)
-    invariant names_bars(named, home, played[..at])
 
     if bar.key_change is some(change) { key = change.new_key(home, key) }
     named.push(name_bar(bar, key))
@@ -82,13 +81,4 @@ pub fn running_time(played: [Bar], tempo: Tempo) -> Duration? {
 
   beats = played.sum(bar => bar.beats())
   Duration.checked_from_micros(try beats.mul_div(micros_per_minute, tempo, :floor))
-}
-
-// The keys depend on nothing but the key changes.
-pub proof fn same_keys(a: [Bar], b: [Bar]) {
-  require a.size == b.size
-  require every i, bar in a { bar.key_change == b[i].key_change }
-  claim every home: Key {
-    every n in 0..=a.size { key_after(a[..n], home) == key_after(b[..n], home) }
-  }
 }

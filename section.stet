@@ -126,7 +126,6 @@ pub fn Section.unfold(edit self, bar: Int) fails Problem {
   claim played_in(@blocks) == played_in(old @blocks)
 
   (at, _) = @find_repeat(bar)
-  proof played_around(@blocks, at)
   @blocks.replace_range(at, at + 1, block.plain_blocks(@blocks[at].played()))
 }
 
@@ -142,11 +141,7 @@ pub fn Section.played_size(self) -> Size {
   claim result == played_in(@blocks).size
 
   var size = 0
-  for at, block in @blocks {
-    invariant size == played_in(@blocks[..at]).size
-
-    size += block.played_size()
-  }
+  for block in @blocks { size += block.played_size() }
 
   size
 }
@@ -160,6 +155,7 @@ fn Section.find_played(self, position: Size) -> (Size, Size) {
 
   var left = position
   for at, block in @blocks {
+    // `left` is the bar's position among those that are played from this block on.
     invariant played_in(@blocks[..at]).size + left == position
 
     size = block.played_size()
@@ -175,7 +171,6 @@ pub fn Section.played_bar(self, position: Size) -> Bar {
   claim result == played_in(@blocks)[position]
 
   (at, offset) = @find_played(position)
-  proof played_around(@blocks, at)
   split.played_bar(@blocks[at], offset)
 }
 
@@ -184,13 +179,5 @@ pub fn Section.set_played_bar(edit self, position: Size, bar: Bar) {
   claim played_in(@blocks) == played_in(old @blocks).with_item_at(position, bar)
 
   (at, offset) = @find_played(position)
-  proof played_around(@blocks, at)
   @blocks.replace_range(at, at + 1, split.with_played_bar(@blocks[at], offset, bar))
-}
-
-// What's played is what comes before a block, then that block, and then the rest.
-proof fn played_around(blocks: [Block], at: Int) {
-  require 0 <= at < blocks.size
-  claim played_in(blocks)
-    == played_in(blocks[..at]) + played_for(blocks[at]) + played_in(blocks[at + 1..])
 }

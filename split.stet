@@ -14,7 +14,6 @@ pub fn with_played_bar(part: Block, at: Size, bar: Bar) -> List<Block> {
   var bars = pass_bars(repeat, pass)
   bars[offset] = bar
 
-  proof repeated_around(repeat.body, repeat.endings, repeat.passes, pass)
   if offset < repeat.body.size { return with_pass_written_out(repeat, pass, bars) }
 
   // The body is the same as ever, so only the ending has to be split.
@@ -30,7 +29,6 @@ pub fn played_bar(part: Block, at: Size) -> Bar {
     :plain(bar) => bar
     :repeat(repeat) => {
       (pass, offset) = find_pass(repeat, at)
-      proof repeated_around(repeat.body, repeat.endings, repeat.passes, pass)
       pass_bars(repeat, pass)[offset]
     }
   }
@@ -62,8 +60,6 @@ fn find_pass(repeat: Repeat, at: Size) -> (Size, Size) {
 
   var left = at
   for number, pass in repeat.passes {
-    invariant played_before(repeat, number).size + left == at
-
     size = repeat.pass_size(pass)
     if left < size { return (number, left) }
     left -= size
@@ -99,7 +95,6 @@ fn with_own_ending(repeat: Repeat, pass: Size, ending: [Bar]) -> List<Block> {
   passes[pass] = repeat.endings.size
 
   proof {
-    repeated_around(repeat.body, endings, passes, pass)
     block.same_endings(repeat.body, endings, passes[..pass], repeat.endings, repeat.passes[..pass])
     block.same_endings(
       repeat.body,
@@ -111,13 +106,4 @@ fn with_own_ending(repeat: Repeat, pass: Size, ending: [Bar]) -> List<Block> {
   }
 
   notate(repeat.body, endings, passes)
-}
-
-// A repeat plays the passes before a given one, then that pass, and then the rest.
-proof fn repeated_around(body: [Bar], endings: [List<Bar>], passes: [Pass], at: Int) {
-  require 0 <= at < passes.size
-  claim repeated(body, endings, passes)
-    == repeated(body, endings, passes[..at])
-      + (body + block.ending_of(endings, passes[at]))
-      + repeated(body, endings, passes[at + 1..])
 }
