@@ -58,7 +58,7 @@ Each name begins with `numchart_Chart_`, and dist/c/numchart.h describes it. A w
 
 ## What's proved
 These hold for every call that returns.
-- `change_pass` gives that played bar its new chords, and leaves every other played bar, and the key at every bar, as it was. It's only refused for a bar that isn't played, or for no chords at all.
+- `change_pass` gives that played bar its new chords, and leaves every other played bar, and the key at every bar, as it was. It's only refused for a bar that isn't played, or for an empty list of slots.
 - `fold`, `unfold`, `split_pass`, `split_section` and `join_sections` never change the played bars: their chords, beats, key changes or order.
 - In `names`, each root and bass note has the letter and pitch that its number has in the key in force, and each key change leads to the right pitch.
 - `order` has a link for each played bar, to a written bar with the same contents.
