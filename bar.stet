@@ -1,6 +1,6 @@
 // What's written in a bar, and what it's called in a key.
 
-import ./pitch { Degree, Key, KeyChange, Note }
+import ./pitch { Degree, Key, KeyChange, Note, note_text }
 
 // A chord in numbers. `quality` is what follows the root in its name, such as "m7" or "sus4", and
 // is empty for a major triad. `bass` is the number under the slash, which also counts from the key.
@@ -24,14 +24,24 @@ export fn Bar.beats(self) -> Int { @slots.sum(slot => Int(slot.beats)) }
 // for a host that sets its own sharps, flats and superscripts.
 pub data ChordName { text: Text, root: Note, quality: Text, bass: Note? }
 
-// Whether `name` is `chord` in `key`.
+// A chord in print: its root, its quality, and any bass note after a slash.
+pub spec fn printed(root: Note, quality: [u8], bass: Note?) -> [u8] {
+  set_apart = if quality.first() is some('b' | '#') { ['('] + quality + [')'] } else { quality }
+  slash = if bass is some(note) { ['/'] + note_text(note.letter, note.sharps) } else { [] }
+  note_text(root.letter, root.sharps) + set_apart + slash
+}
+
+// Whether `name` is `chord` in `key`, both in its parts and in its text.
 pub spec fn names_chord(name: ChordName, key: Key, chord: Chord) -> Bool {
   has_bass = match chord.bass {
     some(degree) => name.bass is some(note) and pitch.spells(note, key, degree)
     none => name.bass is none
   }
 
-  pitch.spells(name.root, key, chord.root) and name.quality == chord.quality and has_bass
+  pitch.spells(name.root, key, chord.root)
+    and name.quality == chord.quality
+    and has_bass
+    and name.text == printed(name.root, name.quality, name.bass)
 }
 
 // Returns the chord's name in a key.
@@ -44,6 +54,8 @@ export fn Chord.name(self, key: Key) -> ChordName {
 }
 
 fn chord_text(root: Note, quality: Str, bass: Note?) -> Text {
+  claim result == printed(root, quality, bass)
+
   var text = root.name()
 
   // Without the parentheses, a C with a flat five would read as a C flat power chord.

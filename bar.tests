@@ -12,3 +12,18 @@ test in_a {
   4, "#11", none  => "D(#11)"
   5, "7b9", none  => "E7b9"
 }
+
+fn over(key: Key, root: pitch.Number, quality: Str, bass: Degree) -> Text {
+  Chord { root: Degree { number: root }, quality, bass }.name(key).text
+}
+
+const d_flat = Key { letter: :d, accidental: :flat }
+const g_sharp = Key { letter: :g, accidental: :sharp }
+
+// A bass note keeps all its flats and sharps.
+test over {
+  d_flat, 2, "m", Degree { number: 4 }                      => "Ebm/Gb"
+  d_flat, 4, "m", Degree { number: 6, accidental: :flat }   => "Gbm/Bbb"
+  d_flat, 1, "b5", Degree { number: 4, accidental: :sharp } => "Db(b5)/G"
+  g_sharp, 5, "7", Degree { number: 7 }                     => "D#7/F##"
+}

@@ -83,8 +83,16 @@ pub fn Key.note(self, degree: Degree) -> Note {
   note_at(@fifths() + degree.fifths())
 }
 
+// A note in print: its letter, and then a sign for each sharp or flat.
+pub spec fn note_text(letter: Letter, sharps: Int) -> [u8] {
+  signs = if sharps < 0 { repeated_byte('b', -sharps) } else { repeated_byte('#', sharps) }
+  ["CDEFGAB"[Int(letter)]] + signs
+}
+
 // Returns the note's name in ASCII, such as "F#" or "Bbb".
 pub fn Note.name(self) -> Text {
+  claim result == note_text(@letter, @sharps)
+
   sign = if @sharps < 0 { "b" } else { "#" }
   "{@letter.symbol}{sign.repeat(@sharps.abs())}"
 }
@@ -119,4 +127,8 @@ pub fn KeyChange.new_key(self, home: Key, current: Key) -> Key {
 }
 
 // Returns the key's name in ASCII, such as "Eb".
-export fn Key.name(self) -> Text { note_at(@fifths()).name() }
+export fn Key.name(self) -> Text {
+  claim result == note_text(@letter, @accidental.sharps)
+
+  note_at(@fifths()).name()
+}
