@@ -97,11 +97,37 @@ pub fn Note.name(self) -> Text {
   "{@letter.symbol}{sign.repeat(@sharps.abs())}"
 }
 
+// Whether a note is the name of a major key that has at most six sharps or flats.
+pub spec fn is_usual_key(letter: Letter, sharps: Int) -> Bool {
+  match sharps {
+    -1 => letter is :g | :d | :a | :e | :b
+    0 => true
+    1 => letter is :f
+    else => false
+  }
+}
+
 // Returns the key after this change, in a song that began in `home` and is now in `current`.
 pub fn KeyChange.new_key(self, home: Key, current: Key) -> Key {
-  claim pitch_of(result, Degree { number: 1 }) == match self {
+  spec tonic = Degree { number: 1 }
+  spec counted = match self {
+    :by(degree) => current.note(degree)
+    :to(degree) => home.note(degree)
+  }
+
+  claim pitch_of(result, tonic) == match self {
     :by(degree) => pitch_of(current, degree)
     :to(degree) => pitch_of(home, degree)
+  }
+
+  // The opening pitch has the opening key's name. Any other has a usual name, which is the one
+  // that's reached by counting, if that's usual.
+  claim if pitch_of(result, tonic) == pitch_of(home, tonic) {
+    result == home
+  } else if is_usual_key(counted.letter, counted.sharps) {
+    result.letter == counted.letter and result.accidental.sharps == counted.sharps
+  } else {
+    is_usual_key(result.letter, result.accidental.sharps)
   }
 
   var fifths = match self {
