@@ -1,5 +1,6 @@
 // A short way to write bars in tests, such as "1 4_5 by2:6m". Spaces separate bars, and `_` splits
-// a bar's four beats between two chords. A prefix such as `byb2:` or `to1:` is a key change.
+// a bar's four beats between two chords. A prefix such as `byb2:` or `to1:` is a key change. A
+// chord may have a bass note and its own number of beats, as in "5/7*3".
 
 import ./bar { Bar, Beats, Chord, Slot }
 import ./layout { SectionLayout }
@@ -18,10 +19,15 @@ fn read_degree(text: Str) -> (Degree, Str) {
   (Degree { number, accidental }, text[at + 1..])
 }
 
-fn read_slot(text: Str, beats: Beats) -> Slot {
-  if text == "x" { return Slot { chord: none, beats } }
-  (root, quality) = read_degree(text)
-  Slot { chord: Chord { root, quality }, beats }
+fn read_slot(text: Str, usual_beats: Beats) -> Slot {
+  (chord, count) = text.cut('*')
+  beats =
+    count.map(digits => Beats(u32(digits.to_int() else panic("not a count")))) else usual_beats
+  if chord == "x" { return Slot { chord: none, beats } }
+
+  (upper, bass) = chord.cut('/')
+  (root, quality) = read_degree(upper)
+  Slot { chord: Chord { root, quality, bass: bass.map(degree => read_degree(degree).0) }, beats }
 }
 
 pub fn one_bar(text: Str) -> Bar {
@@ -42,8 +48,31 @@ pub fn one_bar(text: Str) -> Bar {
 
 pub fn bars(text: Str) -> List<Bar> { text.words().map(word => one_bar(word)) }
 
+// Bars that are easy to take for one another. Each differs from some other in just one respect.
+pub table Lookalike | text: Str {
+  even              | "4_5"
+  uneven            | "4*3_5*1"
+  short             | "4_5*1"
+  swapped           | "5_4"
+  flat              | "4_b5"
+  minor             | "4_5m"
+  inverted          | "4_5/7"
+  other_bass        | "4_5/2"
+  flat_bass         | "4_5/b7"
+  rest              | "4_x"
+  half              | "4*2"
+  lifted            | "by2:4_5"
+  higher            | "by3:4_5"
+  moved             | "to2:4_5"
+}
+
 fn degree_text(degree: Degree) -> Text {
   "{["b", "", "#"][degree.accidental.sharps + 1]}{degree.number}"
+}
+
+fn chord_text(chord: Chord) -> Text {
+  bass = chord.bass.map(degree => "/{degree_text(degree)}") else ""
+  "{degree_text(chord.root)}{chord.quality}{bass}"
 }
 
 fn bar_text(bar: Bar) -> Text {
@@ -54,7 +83,8 @@ fn bar_text(bar: Bar) -> Text {
   }
 
   chords = bar.slots.map(slot => {
-    slot.chord.map(chord => "{degree_text(chord.root)}{chord.quality}") else "x"
+    beats = if Int(slot.beats) * bar.slots.size == 4 { "" } else { "*{slot.beats}" }
+    (slot.chord.map(chord => chord_text(chord)) else "x") + beats
   })
 
   change + chords.join("_")

@@ -299,6 +299,9 @@ test all_folded {
   "1 4 1 4 x 5 6m 5 6m"       => "|: 1 4 :|x2 x |: 5 6m :|x2"
   "by2:1 5 by2:1 5"           => "|: by2:1 5 :|x2"
   "by2:1 5 1 5"               => "by2:1 5 1 5"
+  "1 5/7*3 1 5/7*3"           => "|: 1 5/7*3 :|x2"
+  "1 5/7*3 1 5/7"             => "1 5/7*3 1 5/7"
+  "1 5/7 1 5/b7"              => "1 5/7 1 5/b7"
 }
 
 test "suggestions stay inside their sections, and say what they save" {

@@ -20,7 +20,7 @@ const cost_of_signs = 1
 // may stop after the body. The repeat would have `written` bars.
 data Candidate { start: Size, end: Size, period: Size, body: Size, written: Size }
 
-// Returns the passages that save the most between them. They're in order, and don't overlap.
+// Returns the candidates that save the most between them. They're in order, and don't overlap.
 pub fn find_folds(blocks: [Block]) -> List<Found> {
   ids = bar_ids(block.played(blocks))
   written_before = block_edges(blocks)
@@ -56,10 +56,23 @@ pub fn find_folds(blocks: [Block]) -> List<Found> {
   found
 }
 
-// Numbers the bars, so that two have the same number only if they're equal.
+// Numbers the bars, so that two have the same number exactly if they're equal.
 fn bar_ids(bars: [Bar]) -> List<Size> {
-  var ids = Map<Bar, Size>()
-  bars.map(bar => ids.get_or_insert(bar, ids.size))
+  claim result.size == bars.size
+  claim every i in 0..bars.size {
+    every j in 0..bars.size { (result[i] == result[j]) == (bars[i] == bars[j]) }
+  }
+
+  var ids = List<Size>(), known = Map<Bar, Size>()
+  for at, bar in bars {
+    // A bar's number is where it's first played.
+    invariant every other, id in known { id < at and bars[id] == other }
+    invariant ids.size == at and every i, id in ids { known.get(bars[i]) == id }
+
+    ids.push(known.get_or_insert(bar, at))
+  }
+
+  ids
 }
 
 // For each gap around the played bars, returns how many written bars come before it, or none if
@@ -75,7 +88,8 @@ fn block_edges(blocks: [Block]) -> List<Size?> {
   edges
 }
 
-// Visits each repeat that could begin at `start` and has passes of one length.
+// Visits each repeat that could begin at `start` and has passes of one length. Its body is all that
+// the passes have in common.
 fn each_candidate(ids: [Size], start: Size, visit: fn(Candidate)) {
   rest = ids[start..]
   matched = prefix_matches(rest)

@@ -1,4 +1,5 @@
-import ./notation { bars }
+import ./notation { Lookalike, bars, one_bar }
+import ./section { Section }
 
 test "prefix_matches agrees with a plain count" (bits: List<Bool>) {
   ids: List<Size> = bits.map(bit => if bit { 1 } else { 0 })
@@ -27,5 +28,103 @@ test "a fold saves what it says, however its passes share their endings" (ending
     repeat = fold.folded(played[passage.first..passage.first + passage.count], passage.shape)
       else panic("the fold was refused")
     expect block.written(repeat).size == passage.count - passage.saved
+  }
+}
+
+test "two bars are only taken to be the same if they are in every respect" {
+  (one, other) = (each(Lookalike.all), each(Lookalike.all))
+  found = find_folds(block.plain_blocks(bars("{one.text} {other.text} {one.text}")))
+  expect found.size == if one == other { 1 } else { 0 }
+}
+
+// Whether NOTES.md lets a repeat of this shape be suggested.
+fn may_be_suggested(shape: Shape) -> Bool {
+  ending = shape.endings[0]
+  last = shape.endings[shape.endings.size - 1]
+  shape.endings[..shape.endings.size - 1].all(size => size == ending)
+    and (last == ending or last == 0)
+    and (ending == 0 or (shape.body >= 2 and ending <= shape.body))
+}
+
+// Returns the most that folding all of `played` could save, by offering `fold` each shape. `next`
+// is the bar that's played afterward.
+fn most_saved(played: [Bar], next: Bar?) -> Int {
+  var most = 0
+  for period in 1..played.size {
+    for body in 1..=period {
+      var endings = List.filled(played.size / period, period - body)
+      if played.size % period != 0 {
+        // A body doesn't stop while all its passes go on alike.
+        if body < period and played.chunks(period).all(pass => (pass.get(body) else next) == next) {
+          continue
+        }
+
+        endings.push(0)
+      }
+
+      shape = Shape { body, endings }
+      if may_be_suggested(shape) and fold.folded(played, shape) is some(repeat) {
+        most = max(most, played.size - block.written(repeat).size)
+      }
+    }
+  }
+
+  most
+}
+
+// Returns the most bars that any folds could save between them, less one for each repeat's signs.
+fn best_gain(blocks: [Block]) -> Int {
+  var best: List<Int> = [0]
+  for end in 1..=blocks.size {
+    var gain = best[end - 1]
+    for start in 0..end {
+      (written, played) = (block.written(blocks[start..end]), block.played(blocks[start..end]))
+      saved = most_saved(played, block.played(blocks[end..]).first()) - (played.size - written.size)
+      gain = max(gain, best[start] + saved - 1)
+    }
+
+    best.push(gain)
+  }
+
+  best[blocks.size]
+}
+
+// Each Bool picks one of two bars.
+type Picks = List<Bool> where it.size <= 3
+type Part = plain(Picks) | twice(Picks) | repeat(Picks, Picks)
+type Parts = List<Part> where it.size <= 4
+
+fn blocks_of(parts: [Part], one: Bar, other: Bar) -> List<Block> {
+  parts.flat_map(part => match part {
+    :plain(picks) => block.plain_blocks(picked(picks, one, other))
+    :twice(picks) => block.plain_blocks(picked(picks + picks, one, other))
+    :repeat(body, ending) => {
+      block.notate(picked(body, one, other), [picked(ending, one, other)], [0, none])
+    }
+  })
+}
+
+fn picked(picks: [Bool], one: Bar, other: Bar) -> List<Bar> {
+  picks.map(pick => if pick { one } else { other })
+}
+
+test "every suggestion can be folded, and no others would save more" (
+  parts: Parts,
+  one: Lookalike,
+  other: Lookalike,
+) {
+  blocks = blocks_of(parts, one_bar(one.text), one_bar(other.text))
+  found = find_folds(blocks)
+  expect found.sum(passage => passage.saved - 1) == best_gain(blocks)
+
+  var section = Section { name: "", blocks }
+  var end = block.written(blocks).size
+  for _, passage in reverse found {
+    expect may_be_suggested(passage.shape) and passage.first + passage.count <= end
+    end = passage.first
+
+    written = block.written(section.blocks).size
+    section.fold(passage.first, passage.count, passage.shape)
+    expect block.written(section.blocks).size == written - passage.saved
   }
 }

@@ -6,11 +6,13 @@ import ./layout { RepeatSigns, SectionLayout }
 import ./notation { one_bar }
 import ./numchart { Chart, Link, Place }
 
-// With so few bars, passages often repeat by chance.
+// With so few bars, passages often repeat by chance, or differ only in their beats or a bass note.
 table Word | text: Str {
   one      | "1"
   four     | "4"
   split    | "4_5"
+  uneven   | "4*3_5*1"
+  inverted | "4_5/b7"
   lifted   | "by2:1"
 }
 
@@ -181,7 +183,7 @@ fn pick_of(change: Edit) -> Int {
   }
 }
 
-// Returns "|: 1 4 [0,2] 5 [1] 1 4 :|x4 1 / 1 4 1 4 by2:1 |: 4 :|x3".
+// Returns "|: 1 4 [0,2] 5 [1] 1 4 :|x4 1 / 1 4 1 4 by2:1 |: 4 :|x3", and a tag that nearly repeats.
 fn starting_chart() -> Chart {
   var chart = Chart.new()
   verse = Place { section: chart.add_section("Verse"), bar: 0 }
@@ -193,6 +195,9 @@ fn starting_chart() -> Chart {
   chorus = Place { section: chart.add_section("Chorus"), bar: 0 }
   chart.add_bars(chorus, notation.bars("1 4 1 4 by2:1 4"))
   chart.add_repeat(Place { ..chorus, bar: 5 }, 1, 3)
+
+  tag = Place { section: chart.add_section("Tag"), bar: 0 }
+  chart.add_bars(tag, notation.bars("4_5 4*3_5*1 4_5 4_5/b7 4_5"))
   chart
 }
 
