@@ -44,6 +44,17 @@ pub spec fn is_written_at(sections: [Section], place: Place, bar: Bar) -> Bool {
     and block.written_in(sections[place.section].blocks).get(place.bar) == bar
 }
 
+// Whether `joined` is `apart`, but with the bars of the section after `at` moved to the end of that
+// one.
+pub spec fn is_joined(joined: [Section], apart: [Section], at: Int) -> Bool {
+  0 <= at < joined.size
+    and apart.size == joined.size + 1
+    and apart[..at] == joined[..at]
+    and apart[at + 2..] == joined[at + 1..]
+    and joined[at].name == apart[at].name
+    and joined[at].blocks == apart[at].blocks + apart[at + 1].blocks
+}
+
 // Returns a chart with no sections.
 export fn Chart.new() -> Chart { Chart { sections: [] } }
 
@@ -54,22 +65,42 @@ fn Chart.checked_section(self, section: Int) -> Size fails Problem {
 
 // Adds an empty section at the end of the chart, and returns its position.
 export fn Chart.add_section(edit self, name: Str) -> Size {
+  claim result == (old @sections).size and @sections == old @sections + [Section { name }]
+
   @sections.push(Section { name })
   @sections.size - 1
 }
 
 export fn Chart.rename_section(edit self, section: Int, name: Str) fails Problem {
+  spec before = old @sections
+
+  claim succeeds == (0 <= section < before.size)
+  claim if succeeds {
+    @sections == before.with_item_at(section, Section { ..before[section], name })
+  }
+
   at = @checked_section(section)
   @sections[at].name = name
 }
 
 // Removes a section, with all its bars.
 export fn Chart.remove_section(edit self, section: Int) fails Problem {
+  claim succeeds == (0 <= section < (old @sections).size)
+  claim if succeeds { @sections == (old @sections).without(section) }
+
   @sections.remove(@checked_section(section))
 }
 
 // Moves a section, so that its position is then `to`.
 export fn Chart.move_section(edit self, section: Int, to: Int) fails Problem {
+  spec before = old @sections
+
+  claim succeeds == (0 <= section < before.size and 0 <= to < before.size)
+  claim @sections.size == before.size
+  claim if succeeds {
+    @sections[to] == before[section] and @sections.without(to) == before.without(section)
+  }
+
   (from, target) = (@checked_section(section), @checked_section(to))
   moved = @sections.remove(from)
   @sections.insert(target, moved)
@@ -78,6 +109,13 @@ export fn Chart.move_section(edit self, section: Int, to: Int) fails Problem {
 // Adds a copy of a section at the end of the chart, and returns its position. Editing one of the
 // two doesn't change the other.
 export fn Chart.copy_section(edit self, section: Int) -> Size fails Problem {
+  spec before = old @sections
+
+  claim succeeds == (0 <= section < before.size)
+  claim if succeeds {
+    result == before.size and @sections == before + [before[section]]
+  }
+
   @sections.push(@sections[@checked_section(section)])
   @sections.size - 1
 }
@@ -86,6 +124,11 @@ export fn Chart.copy_section(edit self, section: Int) -> Size fails Problem {
 // repeat.
 export fn Chart.split_section(edit self, first: Place, name: Str) fails Problem {
   claim song(@sections) == song(old @sections)
+  claim if succeeds {
+    is_joined(old @sections, @sections, first.section)
+      and block.written_in(@sections[first.section].blocks).size == first.bar
+      and @sections[first.section + 1].name == name
+  }
 
   at = @checked_section(first.section)
   rest = @sections[at].split_off(first.bar, name)
@@ -96,6 +139,8 @@ export fn Chart.split_section(edit self, first: Place, name: Str) fails Problem 
 // Moves the next section's bars to the end of this one, and removes that section.
 export fn Chart.join_sections(edit self, section: Int) fails Problem {
   claim song(@sections) == song(old @sections)
+  claim succeeds == (0 <= section < (old @sections).size - 1)
+  claim if succeeds { is_joined(@sections, old @sections, section) }
 
   at = @checked_section(section)
   next = @sections.remove(@checked_section(at + 1))
@@ -328,9 +373,7 @@ proof fn song_around(sections: [Section], at: Int) {
 }
 
 proof fn joining_keeps_song(apart: [Section], joined: [Section], at: Int) {
-  require 0 <= at < joined.size and apart.size == joined.size + 1
-  require apart[..at] == joined[..at] and apart[at + 2..] == joined[at + 1..]
-  require joined[at].blocks == apart[at].blocks + apart[at + 1].blocks
+  require is_joined(joined, apart, at)
   claim song(apart) == song(joined)
 
   song_around(joined, at)

@@ -2,7 +2,7 @@
 // should be played after each edit. It uses nothing of the library's but its types.
 
 import ./bar { Bar }
-import ./layout { RepeatSigns, SectionLayout }
+import ./layout { EndingBracket, RepeatSigns, SectionLayout }
 import ./notation { one_bar }
 import ./numchart { Chart, Link, Place }
 
@@ -201,26 +201,140 @@ fn starting_chart() -> Chart {
   chart
 }
 
+// Makes an edit to bars or repeats, and compares what's then played with the model's answer.
+fn check_edit(edit chart: Chart, change: Edit) {
+  before = chart.layout()
+  written = places(before)
+  if written.is_empty() { return }
+
+  place = written[pick_of(change) % written.size]
+  if expected(before, change, place) is some(played) {
+    make(edit chart, change, place)
+    expect chart.played() == played
+  } else {
+    expect make(edit chart, change, place) fails _
+    expect chart.layout() == before
+  }
+
+  page = chart.layout()
+  expect page.map(section => section.name) == before.map(section => section.name)
+  if change is not (:change_pass(_, _) | :split_pass(_) | :fold_each) {
+    for at, section in page { expect at == place.section or section == before[at] }
+  }
+}
+
+fn check_page(chart: Chart) {
+  page = chart.layout()
+  links = read_page(page)
+  expect chart.order() == links and chart.played() == play(page)
+  for place in places(page) {
+    plays = chart.plays_of(place)
+    expect chart.bar(place) == bar_at(page, place) and not plays.is_empty()
+    for position, link in links { expect plays.has(position) == (link.written == place) }
+  }
+}
+
 test "after any edits, the chart plays what a player would read from its page" (edits: Edits) {
   var chart = starting_chart()
   for change in edits {
-    before = chart.layout()
-    written = places(before)
-    if written.is_empty() { return }
+    check_edit(edit chart, change)
+    check_page(chart)
+  }
+}
 
-    place = written[pick_of(change) % written.size]
-    if expected(before, change, place) is some(played) {
-      make(edit chart, change, place)
-      expect chart.played() == played
-    } else {
-      expect make(edit chart, change, place) fails _
-      expect chart.layout() == before
+// A section or a bar that may not be there.
+type Position = Int where -1 <= it <= 7
+
+type SectionEdit =
+  | add
+  | rename(Few)
+  | remove(Few)
+  | move(Few, Few)
+  | duplicate(Few)
+  | split(Few, Position)
+  | join(Few)
+
+type Step = bars(Edit) | sections(SectionEdit)
+type Steps = List<Step> where it.size <= 20
+
+fn moved_by(repeats: [RepeatSigns], bars: Int) -> List<RepeatSigns> {
+  repeats.map(signs => RepeatSigns {
+    ..signs,
+    first: signs.first + bars,
+    endings: signs.endings.map(ending => EndingBracket { ..ending, first: ending.first + bars }),
+  })
+}
+
+// Returns the page after an edit to its sections, or none if it should be refused.
+fn expected_page(page: [SectionLayout], change: SectionEdit, name: Str) -> List<SectionLayout>? {
+  match change {
+    :add => page + [SectionLayout { name, bars: [], repeats: [] }]
+    :rename(at) => {
+      renamed = SectionLayout { ..(try page.get(at)), name }
+      page[..at] + [renamed] + page[at + 1..]
+    }
+    :remove(at) => if at < page.size { page[..at] + page[at + 1..] } else { none }
+    :move(from, to) => {
+      if max(from, to) >= page.size { return none }
+      others = page[..from] + page[from + 1..]
+      others[..to] + [page[from]] + others[to..]
+    }
+    :duplicate(at) => page + [try page.get(at)]
+    :split(at, bar) => {
+      whole = try page.get(at)
+      if not 0 <= bar <= whole.bars.size { return none }
+      if whole.repeats.any(signs => signs.first < bar < signs.first + signs.size) { return none }
+
+      earlier = whole.repeats.filter(signs => signs.first < bar)
+      later = moved_by(whole.repeats[earlier.size..], -bar)
+      head = SectionLayout { name: whole.name, bars: whole.bars[..bar], repeats: earlier }
+      tail = SectionLayout { name, bars: whole.bars[bar..], repeats: later }
+      page[..at] + [head, tail] + page[at + 1..]
+    }
+    :join(at) => {
+      head = try page.get(at)
+      tail = try page.get(at + 1)
+      repeats = head.repeats + moved_by(tail.repeats, head.bars.size)
+      page[..at] + [SectionLayout { ..head, bars: head.bars + tail.bars, repeats }] + page[at + 2..]
+    }
+  }
+}
+
+fn make_in_sections(edit chart: Chart, change: SectionEdit, name: Str) {
+  end = chart.layout().size
+  match change {
+    :add => { expect chart.add_section(name) == end }
+    :rename(at) => chart.rename_section(at, name)
+    :remove(at) => chart.remove_section(at)
+    :move(from, to) => chart.move_section(from, to)
+    :duplicate(at) => {
+      position = chart.copy_section(at)
+      expect position == end
+    }
+    :split(section, bar) => chart.split_section(Place { section, bar }, name)
+    :join(at) => chart.join_sections(at)
+  }
+}
+
+fn check_section_edit(edit chart: Chart, change: SectionEdit, name: Str) {
+  before = chart.layout()
+  if expected_page(before, change, name) is some(page) {
+    make_in_sections(edit chart, change, name)
+    expect chart.layout() == page
+  } else {
+    expect make_in_sections(edit chart, change, name) fails _
+    expect chart.layout() == before
+  }
+}
+
+test "edits to sections carry their names, bars and signs along" (steps: Steps) {
+  var chart = starting_chart()
+  for number, step in steps {
+    match step {
+      :bars(change) => check_edit(edit chart, change)
+      :sections(change) => check_section_edit(edit chart, change, "Part {number}")
     }
 
-    page = chart.layout()
-    links = read_page(page)
-    expect chart.order() == links and chart.played() == play(page)
-    expect places(page).all(each => links.any(link => link.written == each))
-    expect places(page).all(each => chart.bar(each) == bar_at(page, each))
+    check_page(chart)
   }
 }
