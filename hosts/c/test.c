@@ -15,6 +15,7 @@
     EXPECT(answer.failed == numchart_Problem_##problem);        \
   } while (0)
 #define AT(s, b) (&(numchart_Place){.section = (s), .bar = (b)})
+#define STR(literal) ((numchart_Str){literal, sizeof literal - 1})
 
 static const numchart_Key E_FLAT = {.letter = numchart_Letter_e, .accidental = numchart_Accidental_flat};
 
@@ -47,6 +48,42 @@ static bool plays(const numchart_Chart *chart, const char *digits) {
   }
   numchart_drop_BarList(&played);
   return is_same;
+}
+
+// Whether the sections have these names and numbers of written bars, as in "Verse:4 Tag:1".
+static bool has_sections(const numchart_Chart *chart, const char *expected) {
+  numchart_SectionLayoutList layout = numchart_Chart_layout(chart);
+  char line[200] = "";
+  for (size_t i = 0; i < layout.size; i++) {
+    const numchart_SectionLayout *section = &layout.data[i];
+    size_t used = strlen(line);
+    snprintf(line + used, sizeof line - used, "%s%.*s:%zu", i == 0 ? "" : " ", (int)section->name.size,
+             section->name.data, section->bars.size);
+  }
+  numchart_drop_SectionLayoutList(&layout);
+  return strcmp(line, expected) == 0;
+}
+
+static void test_chord_name(void) {
+  char quality[] = "m";
+  numchart_Chord chord = {.root = {.number = 1},
+                          .quality = {quality, 1, 0},
+                          .bass = {true, {.number = 3, .accidental = numchart_Accidental_flat}}};
+  numchart_ChordName name = numchart_Chord_name(&chord, &E_FLAT);
+  quality[0] = '?';  // The name has its own copy.
+  EXPECT(has_text(name.text, "Ebm/Gb") && has_text(name.quality, "m"));
+  EXPECT(name.root.letter == numchart_Letter_e && name.root.sharps == -1);
+  EXPECT(name.bass.is_some && name.bass.value.letter == numchart_Letter_g && name.bass.value.sharps == -1);
+  numchart_drop_ChordName(&name);
+
+  // Fields that are left out mean a natural, major chord with no bass note.
+  name = numchart_Chord_name(&(numchart_Chord){.root = {.number = 7}}, &(numchart_Key){.letter = numchart_Letter_g});
+  EXPECT(has_text(name.text, "F#") && name.root.sharps == 1 && name.quality.size == 0 && !name.bass.is_some);
+  numchart_drop_ChordName(&name);
+
+  numchart_Text key = numchart_Key_name(&E_FLAT);
+  EXPECT(has_text(key, "Eb"));
+  numchart_drop_Text(&key);
 }
 
 static void test_names_and_time(void) {
@@ -123,6 +160,68 @@ static void test_layout(void) {
   numchart_drop_Chart(&chart);
 }
 
+static void test_sections(void) {
+  numchart_Chart chart;
+  make_chart(&chart, "14562");
+  EXPECT_OK(numchart_Chart_add_repeat(&chart, AT(0, 3), 2, 2));
+
+  char name[] = "Chorus";
+  EXPECT_REFUSED(numchart_Chart_split_section(&chart, AT(0, 4), STR(name)), inside_repeat);
+  EXPECT_OK(numchart_Chart_split_section(&chart, AT(0, 3), STR(name)));
+  numchart_IntOrProblem copy = numchart_Chart_copy_section(&chart, 1);
+  EXPECT(copy.kind == numchart_IntOrProblem_ok && copy.ok == 2);
+  name[0] = '?';  // The chart has its own copy.
+  EXPECT(has_sections(&chart, "Verse:3 Chorus:2 Chorus:2") && plays(&chart, "14562626262"));
+
+  char new_name[] = "Intró";
+  EXPECT_OK(numchart_Chart_rename_section(&chart, 2, STR(new_name)));
+  new_name[0] = '?';
+  EXPECT_OK(numchart_Chart_move_section(&chart, 2, 0));
+  EXPECT(has_sections(&chart, "Intró:2 Verse:3 Chorus:2") && plays(&chart, "62621456262"));
+
+  // The copy outlives the section that it was made from.
+  EXPECT_OK(numchart_Chart_remove_section(&chart, 2));
+  EXPECT_OK(numchart_Chart_join_sections(&chart, 0));
+
+  copy = numchart_Chart_copy_section(&chart, 1);
+  EXPECT(copy.kind == numchart_IntOrProblem_failed && copy.failed == numchart_Problem_no_such_section);
+  EXPECT_REFUSED(numchart_Chart_rename_section(&chart, 1, STR("Tag")), no_such_section);
+  EXPECT_REFUSED(numchart_Chart_move_section(&chart, 0, 1), no_such_section);
+  EXPECT_REFUSED(numchart_Chart_remove_section(&chart, INT64_MIN), no_such_section);
+  EXPECT_REFUSED(numchart_Chart_join_sections(&chart, 0), no_such_section);
+  EXPECT(has_sections(&chart, "Intró:5") && plays(&chart, "6262145"));
+  numchart_drop_Chart(&chart);
+}
+
+static void test_repeats(void) {
+  numchart_Chart chart;
+  make_chart(&chart, "614");
+  EXPECT_OK(numchart_Chart_add_repeat(&chart, AT(0, 1), 2, 2));
+  EXPECT_OK(numchart_Chart_set_passes(&chart, AT(0, 2), 3));
+  EXPECT_REFUSED(numchart_Chart_set_passes(&chart, AT(0, 2), 1), too_few_passes);
+  EXPECT(plays(&chart, "6141414"));
+
+  numchart_IntListOrProblem found = numchart_Chart_plays_of(&chart, AT(0, 2));
+  EXPECT(found.kind == numchart_IntListOrProblem_ok && found.ok.size == 3);
+  EXPECT(found.ok.data[0] == 2 && found.ok.data[1] == 4 && found.ok.data[2] == 6);
+  numchart_drop_IntList(&found.ok);
+  found = numchart_Chart_plays_of(&chart, AT(0, 3));
+  EXPECT(found.kind == numchart_IntListOrProblem_failed && found.failed == numchart_Problem_no_such_bar);
+
+  // A bar that the library made can be passed back, and is still the caller's to free.
+  numchart_BarOrProblem six = numchart_Chart_bar(&chart, AT(0, 0));
+  EXPECT(six.kind == numchart_BarOrProblem_ok && numchart_Bar_beats(&six.ok) == 4);
+  EXPECT_OK(numchart_Chart_set_ending(&chart, AT(0, 1), (numchart_IntSlice){&(int64_t){2}, 1},
+                                      (numchart_BarSlice){&six.ok, 1}));
+  numchart_drop_Bar(&six.ok);
+  EXPECT_REFUSED(numchart_Chart_set_passes(&chart, AT(0, 1), 2), ending_in_use);
+
+  EXPECT_OK(numchart_Chart_remove_repeat(&chart, AT(0, 3)));
+  EXPECT_REFUSED(numchart_Chart_remove_repeat(&chart, AT(0, 3)), no_repeat);
+  EXPECT(plays(&chart, "6146"));
+  numchart_drop_Chart(&chart);
+}
+
 static void test_one_pass(void) {
   numchart_Chart chart;
   make_chart(&chart, "14");
@@ -158,9 +257,12 @@ static void test_folding(void) {
 }
 
 int main(void) {
+  test_chord_name();
   test_names_and_time();
   test_refusals();
   test_layout();
+  test_sections();
+  test_repeats();
   test_one_pass();
   test_folding();
   puts("The C tests passed.");
