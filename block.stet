@@ -54,6 +54,13 @@ pub spec fn written_for(block: Block) -> [Bar] {
 
 pub spec fn written_in(blocks: [Block]) -> [Bar] { blocks.flat_map(block => written_for(block)) }
 
+// Where an ending begins among its repeat's written bars.
+pub spec fn ending_start(repeat: Repeat, at: Int) -> Int {
+  require 0 <= at <= repeat.endings.size
+
+  repeat.body.size + repeat.endings[..at].flat_map(ending => ending).size
+}
+
 // Returns the bars that are played for some blocks, in order.
 pub fn played(blocks: [Block]) -> List<Bar> {
   claim result == played_in(blocks)
@@ -114,6 +121,7 @@ pub fn Repeat.ending_starts(self) -> List<Size> {
   spec written = written_for(:repeat(self))
 
   claim result.size == @endings.size
+  claim every at, start in result { start == ending_start(self, at) }
   claim every at, start in result {
     start + @endings[at].size <= written.size
       and written[start..start + @endings[at].size] == @endings[at]
@@ -121,7 +129,7 @@ pub fn Repeat.ending_starts(self) -> List<Size> {
 
   var starts = List<Size>(), start = @body.size
   for at, ending in @endings {
-    invariant start == @body.size + @endings[..at].flat_map(bars => bars).size
+    invariant start == ending_start(self, at)
 
     starts.push(start)
     start += ending.size

@@ -7,7 +7,7 @@ import ./bar { Bar, Slot }
 import ./block
 import ./fold { Shape }
 import ./layout { SectionLayout }
-import ./order
+import ./order { Visit }
 import ./performance { NamedBar, key_after }
 import ./pitch { Key }
 import ./problem { Problem }
@@ -36,6 +36,28 @@ pub type Chart { sections: List<Section> }
 // The bars that are played for some sections, in order.
 pub spec fn song(sections: [Section]) -> [Bar] {
   sections.flat_map(section => block.played_in(section.blocks))
+}
+
+// A `Link` for claims, whose numbers have no limit.
+pub spec data Reading { section: Int, bar: Int, pass: Int }
+
+pub spec fn readings(links: [Link]) -> [Reading] {
+  links.map(link => Reading {
+    section: link.written.section,
+    bar: link.written.bar,
+    pass: link.pass,
+  })
+}
+
+pub spec fn in_section(section: Int, visits: [Visit]) -> [Reading] {
+  visits.map(visit => Reading { section, bar: visit.bar, pass: visit.pass })
+}
+
+// The way that the band goes through some sections.
+pub spec fn song_route(sections: [Section]) -> [Reading] {
+  last = sections.last() else return []
+  at = sections.size - 1
+  song_route(sections[..at]) + in_section(at, order.route(last.blocks))
 }
 
 // Whether `bar` is written at `place`.
@@ -314,11 +336,13 @@ export fn Chart.played(self) -> List<Bar> {
 // Returns a link for each played bar, in order.
 export fn Chart.order(self) -> List<Link> {
   // **Every played bar points to its written bar.**
+  claim readings(result) == song_route(@sections)
   claim result.size == song(@sections).size
   claim every i, link in result { is_written_at(@sections, link.written, song(@sections)[i]) }
 
   var links = List<Link>()
   for at, section in @sections {
+    invariant readings(links) == song_route(@sections[..at])
     invariant links.size == song(@sections[..at]).size
     invariant every i, link in links {
       is_written_at(@sections, link.written, song(@sections[..at])[i])

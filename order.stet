@@ -1,59 +1,116 @@
 // Links each played bar to the written bar that it's read from.
 
 import ./bar { Bar }
-import ./block { Block, Repeat, played_for, played_in, repeated, written_for, written_in }
+import ./block {
+  Block, Repeat, ending_start, played_for, played_in, repeated, written_for, written_in,
+}
 
 // A played bar: its position among the written bars, and its pass, which is 0 outside a repeat.
 pub data Step { bar: Size, pass: Size }
 
-// Whether following `steps` through `written` plays `played`.
-pub spec fn reads(steps: [Step], written: [Bar], played: [Bar]) -> Bool {
-  steps.size == played.size
-    and every i, step in steps { step.bar < written.size and written[step.bar] == played[i] }
+// The same for claims, whose numbers have no limit.
+pub spec data Visit { bar: Int, pass: Int }
+
+pub spec fn visits(steps: [Step]) -> [Visit] {
+  steps.map(step => Visit { bar: step.bar, pass: step.pass })
+}
+
+// Reading `count` bars straight through, from `first` on.
+pub spec fn straight(first: Int, count: Int, pass: Int) -> [Visit] {
+  range_list(first, first + count).map(bar => Visit { bar, pass })
+}
+
+// One pass through a repeat that's written at `first`: its body, and then that pass's ending.
+pub spec fn pass_route(repeat: Repeat, first: Int, pass: Int) -> [Visit] {
+  body = straight(first, repeat.body.size, pass)
+  if 0 <= pass < repeat.passes.size
+      and repeat.passes[pass] is some(at)
+      and at < repeat.endings.size {
+    body + straight(first + ending_start(repeat, at), repeat.endings[at].size, pass)
+  } else {
+    body
+  }
+}
+
+pub spec fn block_route(block: Block, first: Int) -> [Visit] {
+  match block {
+    :plain(_) => [Visit { bar: first, pass: 0 }]
+    :repeat(repeat) =>
+      range_list(0, repeat.passes.size).flat_map(pass => pass_route(repeat, first, pass))
+  }
+}
+
+// The way that the band goes through some blocks. It depends on where bars are written, and not on
+// what they hold, so it tells equal bars apart.
+pub spec fn route(blocks: [Block]) -> [Visit] {
+  last = blocks.last() else return []
+  before = blocks[..blocks.size - 1]
+  route(before) + block_route(last, written_in(before).size)
+}
+
+// Whether following `steps` through `written`, which begins at `first`, plays `played`.
+pub spec fn reads(steps: [Step], first: Int, written: [Bar], played: [Bar]) -> Bool {
+  steps.size == played.size and every i, step in steps {
+    first <= step.bar < first + written.size and written[step.bar - first] == played[i]
+  }
 }
 
 // Returns a step for each bar that's played for some blocks.
 pub fn steps(blocks: [Block]) -> List<Step> {
-  claim reads(result, written_in(blocks), played_in(blocks))
+  claim visits(result) == route(blocks)
+  claim reads(result, 0, written_in(blocks), played_in(blocks))
 
   var all = List<Step>(), first = 0
   for at, block in blocks {
     invariant first == written_in(blocks[..at]).size
-    invariant reads(all, written_in(blocks[..at]), played_in(blocks[..at]))
+    invariant visits(all) == route(blocks[..at])
+    invariant reads(all, 0, written_in(blocks[..at]), played_in(blocks[..at]))
 
-    all.append(block_steps(block).map(step => Step { ..step, bar: first + step.bar }))
+    all.append(block_steps(block, first))
     first += block.written_size()
   }
 
   all
 }
 
-fn block_steps(block: Block) -> List<Step> {
-  claim reads(result, written_for(block), played_for(block))
+fn block_steps(block: Block, first: Size) -> List<Step> {
+  claim visits(result) == block_route(block, first)
+  claim reads(result, first, written_for(block), played_for(block))
 
   match block {
-    :plain(_) => [Step { bar: 0, pass: 0 }]
-    :repeat(repeat) => repeat_steps(repeat)
+    :plain(_) => [Step { bar: first, pass: 0 }]
+    :repeat(repeat) => repeat_steps(repeat, first)
   }
 }
 
-fn repeat_steps(repeat: Repeat) -> List<Step> {
+fn repeat_steps(repeat: Repeat, first: Size) -> List<Step> {
   spec written = written_for(:repeat(repeat))
 
-  claim reads(result, written, played_for(:repeat(repeat)))
+  claim visits(result) == block_route(:repeat(repeat), first)
+  claim reads(result, first, written, played_for(:repeat(repeat)))
 
   starts = repeat.ending_starts()
   var all = List<Step>()
   for number, pass in repeat.passes {
-    invariant reads(all, written, repeated(repeat.body, repeat.endings, repeat.passes[..number]))
+    invariant visits(all) == range_list(0, number).flat_map(done => pass_route(repeat, first, done))
+    invariant reads(
+      all,
+      first,
+      written,
+      repeated(repeat.body, repeat.endings, repeat.passes[..number]),
+    )
 
-    all.append(run(0, repeat.body.size, number))
-    if pass is some(at) { all.append(run(starts[at], repeat.endings[at].size, number)) }
+    all.append(run(first, repeat.body.size, number))
+    if pass is some(at) {
+      all.append(run(first + starts[at], repeat.endings[at].size, number))
+    }
   }
 
   all
 }
 
 fn run(first: Size, count: Size, pass: Size) -> List<Step> {
+  claim visits(result) == straight(first, count, pass)
+
   List.filled_by(count, i => Step { bar: first + i, pass })
 }
