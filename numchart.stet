@@ -60,6 +60,13 @@ pub spec fn song_route(sections: [Section]) -> [Reading] {
   song_route(sections[..at]) + in_section(at, order.route(last.blocks))
 }
 
+// The way that a player would go through a printed chart.
+pub spec fn read_page(page: [SectionLayout]) -> [Reading] {
+  last = page.last() else return []
+  at = page.size - 1
+  read_page(page[..at]) + in_section(at, layout.read_signs(last.repeats, last.bars.size))
+}
+
 // Whether `bar` is written at `place`.
 pub spec fn is_written_at(sections: [Section], place: Place, bar: Bar) -> Bool {
   0 <= place.section < sections.size
@@ -323,7 +330,16 @@ export fn Chart.foldable(self) -> List<Suggestion> {
 
 // Returns what there is to print for each section.
 export fn Chart.layout(self) -> List<SectionLayout> {
-  @sections.map(section => layout.of_section(section))
+  // **The printed signs lead a player the same way as `order` does.**
+  claim read_page(result) == song_route(@sections)
+  claim result.size == @sections.size
+  claim every at, section in @sections {
+    result[at].name == section.name and result[at].bars == block.written_in(section.blocks)
+  }
+
+  page = @sections.map(section => layout.of_section(section))
+  prove every n in 0..=page.size { read_page(page[..n]) == song_route(@sections[..n]) }
+  page
 }
 
 // Returns the bars that are played, in order and in numbers.
