@@ -67,6 +67,15 @@ pub spec fn read_page(page: [SectionLayout]) -> [Reading] {
   read_page(page[..at]) + in_section(at, layout.read_signs(last.repeats, last.bars.size))
 }
 
+pub spec fn has_bar(sections: [Section], place: Place) -> Bool {
+  0 <= place.section < sections.size
+    and 0 <= place.bar < block.written_in(sections[place.section].blocks).size
+}
+
+pub spec fn is_at(reading: Reading, place: Place) -> Bool {
+  reading.section == place.section and reading.bar == place.bar
+}
+
 // Whether `bar` is written at `place`.
 pub spec fn is_written_at(sections: [Section], place: Place, bar: Bar) -> Bool {
   0 <= place.section < sections.size
@@ -186,6 +195,9 @@ export fn Chart.add_bars(edit self, place: Place, bars: [Bar]) fails Problem {
 
 // Returns a written bar.
 export fn Chart.bar(self, place: Place) -> Bar fails Problem {
+  claim succeeds == has_bar(@sections, place)
+  claim if succeeds { is_written_at(@sections, place, result) }
+
   @sections[@checked_section(place.section)].written_bar(place.bar)
 }
 
@@ -374,6 +386,18 @@ export fn Chart.order(self) -> List<Link> {
 
 // Returns the position of each played bar that's read from a written one, in order.
 export fn Chart.plays_of(self, place: Place) -> List<Size> fails Problem {
+  spec route = song_route(@sections)
+
+  claim succeeds == has_bar(@sections, place)
+  claim if succeeds {
+    result == range_list(0, route.size).filter(i => is_at(route[i], place))
+  }
+
+  // **Every written bar gets played.**
+  claim if succeeds { result.size >= 1 } by {
+    if succeeds { song_reaches(@sections, place) }
+  }
+
   at = @checked_section(place.section)
   _ = @sections[at].find_written(place.bar)
 
@@ -418,4 +442,16 @@ proof fn joining_keeps_song(apart: [Section], joined: [Section], at: Int) {
 
   song_around(joined, at)
   song_around(apart, at)
+}
+
+proof fn song_reaches(sections: [Section], place: Place) {
+  require has_bar(sections, place)
+  claim song_route(sections).any(reading => is_at(reading, place))
+
+  last = sections.size - 1
+  if place.section < last {
+    song_reaches(sections[..last], place)
+  } else {
+    order.route_reaches(sections[last].blocks, place.bar)
+  }
 }

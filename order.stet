@@ -114,3 +114,44 @@ fn run(first: Size, count: Size, pass: Size) -> List<Step> {
 
   List.filled_by(count, i => Step { bar: first + i, pass })
 }
+
+pub spec fn reaches(way: [Visit], bar: Int) -> Bool { way.any(visit => visit.bar == bar) }
+
+// The band comes to every bar that's written.
+pub proof fn route_reaches(blocks: [Block], bar: Int) {
+  require 0 <= bar < written_in(blocks).size
+  claim reaches(route(blocks), bar)
+
+  before = blocks[..blocks.size - 1]
+  first = written_in(before).size
+  if bar < first {
+    route_reaches(before, bar)
+  } else if blocks[blocks.size - 1] is :repeat(repeat) {
+    repeat_reaches(repeat, first, bar, repeat.endings.size)
+  }
+}
+
+// It comes to a repeat's body on the first pass, and to each of its first `count` endings on a pass
+// that takes it.
+proof fn repeat_reaches(repeat: Repeat, first: Int, bar: Int, count: Int) {
+  require 0 <= count <= repeat.endings.size and first <= bar < first + ending_start(repeat, count)
+  decreases count
+  claim reaches(block_route(:repeat(repeat), first), bar)
+
+  if count == 0 {
+    prove pass_route(repeat, first, 0)[bar - first].bar == bar
+    pass_reaches(repeat, first, bar, 0)
+  } else if bar < first + ending_start(repeat, count - 1) {
+    repeat_reaches(repeat, first, bar, count - 1)
+  } else if repeat.passes.find_where(pass => pass is some(at) and at == count - 1) is some(pass) {
+    prove pass_route(repeat, first, pass)[
+      repeat.body.size + bar - first - ending_start(repeat, count - 1)
+    ].bar == bar
+    pass_reaches(repeat, first, bar, pass)
+  }
+}
+
+proof fn pass_reaches(repeat: Repeat, first: Int, bar: Int, pass: Int) {
+  require 0 <= pass < repeat.passes.size and reaches(pass_route(repeat, first, pass), bar)
+  claim reaches(block_route(:repeat(repeat), first), bar)
+}

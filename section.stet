@@ -2,7 +2,7 @@
 // among the section's written bars, which this module turns into blocks.
 
 import ./bar { Bar }
-import ./block { Block, Pass, Repeat, notate, played_for, played_in, written_in }
+import ./block { Block, Pass, Repeat, notate, played_for, played_in, written_for, written_in }
 import ./fold { Shape }
 import ./problem { Problem }
 import ./split
@@ -42,12 +42,19 @@ fn Section.blocks_holding(self, first: Int, count: Int) -> (Size, Size) fails Pr
 
 // Returns the block that holds a written bar, and the bar's position among that block's.
 pub fn Section.find_written(self, bar: Int) -> (Size, Size) fails Problem {
-  claim if succeeds { result.0 < @blocks.size }
+  claim succeeds == (0 <= bar < written_in(@blocks).size)
+  claim if succeeds {
+    result.0 < @blocks.size
+      and result.1 < written_for(@blocks[result.0]).size
+      and written_in(@blocks[..result.0]).size + result.1 == bar
+  }
 
   if bar < 0 { fail :no_such_bar }
 
   var left = bar
   for at, block in @blocks {
+    invariant left >= 0 and written_in(@blocks[..at]).size + left == bar
+
     size = block.written_size()
     if left < size { return (at, left) }
     left -= size
