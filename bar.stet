@@ -1,6 +1,7 @@
 // What's written in a bar, and what it's called in a key.
 
 import ./pitch { Degree, Key, KeyChange, Note, note_text }
+import ./tally
 
 // A chord in numbers. `quality` is what follows the root in its name, such as "m7" or "sus4", and
 // is empty for a major triad. `bass` is the number under the slash, which also counts from the key.
@@ -18,7 +19,14 @@ pub data Bar { slots: List<Slot>, key_change: KeyChange? = none }
 
 // Returns the bar's length in beats. Like any call, this one stops if its argument breaks a type's
 // rule. It touches no chart, so a host can use it to try out a bar that a user has typed.
-export fn Bar.beats(self) -> Int { @slots.sum(slot => Int(slot.beats)) }
+export fn Bar.beats(self) -> Int {
+  claim result == @slots.sum(slot => Int(slot.beats))
+
+  var beats = 0
+  for slot in @slots { beats = tally.add_beats(beats, slot.beats) }
+
+  beats
+}
 
 // A chord in letters. `text` is its whole name in ASCII, such as "F#m7/C#". The other fields are
 // for a host that sets its own sharps, flats and superscripts.

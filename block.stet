@@ -2,6 +2,7 @@
 // says what a block looks like on the page, and what's played for it.
 
 import ./bar { Bar }
+import ./tally
 
 // The ending that a pass takes, as a position in its repeat's endings, or none for a pass that's
 // just the body.
@@ -96,23 +97,30 @@ pub fn Block.written(self) -> List<Bar> {
 pub fn Block.written_size(self) -> Size {
   claim result == written_for(self).size
 
-  match self {
-    :plain(_) => 1
-    :repeat(repeat) => repeat.body.size + repeat.endings.sum(ending => ending.size)
+  :repeat(repeat) = self else return 1
+  var size: Size = repeat.body.size
+  for at, ending in repeat.endings {
+    invariant size == ending_start(repeat, at)
+
+    size = tally.add_bars(size, ending.size)
   }
+
+  size
 }
 
 pub fn Block.played_size(self) -> Size {
   claim result == played_for(self).size
 
   :repeat(repeat) = self else return 1
-  var size = 0
-  for pass in repeat.passes { size += repeat.pass_size(pass) }
+  var size: Size = 0
+  for pass in repeat.passes { size = tally.add_bars(size, repeat.pass_size(pass)) }
 
   size
 }
 
 pub fn Repeat.pass_size(self, pass: Pass) -> Size {
+  proved require if pass is some(at) { at < @endings.size }
+
   @body.size + if pass is some(at) { @endings[at].size } else { 0 }
 }
 
@@ -127,12 +135,12 @@ pub fn Repeat.ending_starts(self) -> List<Size> {
       and written[start..start + @endings[at].size] == @endings[at]
   }
 
-  var starts = List<Size>(), start = @body.size
+  var starts = List<Size>(), start: Size = @body.size
   for at, ending in @endings {
     invariant start == ending_start(self, at)
 
     starts.push(start)
-    start += ending.size
+    start = tally.add_bars(start, ending.size)
   }
 
   starts

@@ -4,6 +4,7 @@ import ./bar { Bar }
 import ./block { Repeat, ending_start, written_for, written_in }
 import ./order { Visit, block_route, pass_route, route, straight }
 import ./section { Section }
+import ./tally
 
 // The bracket over an ending's `size` bars, and the passes that take it, in rising order.
 pub data EndingBracket { first: Size, size: Size, passes: List<Size> }
@@ -48,14 +49,14 @@ pub fn of_section(section: Section) -> SectionLayout {
   claim result.name == section.name and result.bars == written_in(section.blocks)
   claim read_signs(result.repeats, result.bars.size) == route(section.blocks)
 
-  var repeats = List<RepeatSigns>(), first = 0
+  var repeats = List<RepeatSigns>(), first: Size = 0
   for at, part in section.blocks {
     invariant first == written_in(section.blocks[..at]).size
     invariant if repeats.last() is some(last) { last.first + last.size <= first }
     invariant read_signs(repeats, first) == route(section.blocks[..at])
 
     if part is :repeat(repeat) { repeats.push(signs(repeat, first)) }
-    first += part.written_size()
+    first = tally.add_bars(first, part.written_size())
   }
 
   SectionLayout { name: section.name, bars: block.written(section.blocks), repeats }
@@ -80,7 +81,7 @@ fn signs(repeat: Repeat, first: Size) -> RepeatSigns {
   claim result.first == first and result.size == written_for(:repeat(repeat)).size
   claim read_repeat(result) == block_route(:repeat(repeat), first)
 
-  var endings = List<EndingBracket>(), size = repeat.body.size
+  var endings = List<EndingBracket>(), size: Size = repeat.body.size
   for at, ending in repeat.endings {
     invariant size == ending_start(repeat, at) and endings.size == at
     invariant every i, bracket in endings {
@@ -89,8 +90,13 @@ fn signs(repeat: Repeat, first: Size) -> RepeatSigns {
         and bracket.passes.is_empty()
     }
 
-    endings.push(EndingBracket { first: first + size, size: ending.size, passes: [] })
-    size += ending.size
+    endings.push(EndingBracket {
+      first: tally.add_bars(first, size),
+      size: ending.size,
+      passes: [],
+    })
+
+    size = tally.add_bars(size, ending.size)
   }
 
   for number, pass in repeat.passes {

@@ -4,6 +4,7 @@ import ./bar { Bar }
 import ./block {
   Block, Repeat, ending_start, played_for, played_in, repeated, written_for, written_in,
 }
+import ./tally
 
 // A played bar: its position among the written bars, and its pass, which is 0 outside a repeat.
 pub data Step { bar: Size, pass: Size }
@@ -60,14 +61,14 @@ pub fn steps(blocks: [Block]) -> List<Step> {
   claim visits(result) == route(blocks)
   claim reads(result, 0, written_in(blocks), played_in(blocks))
 
-  var all = List<Step>(), first = 0
+  var all = List<Step>(), first: Size = 0
   for at, block in blocks {
     invariant first == written_in(blocks[..at]).size
     invariant visits(all) == route(blocks[..at])
     invariant reads(all, 0, written_in(blocks[..at]), played_in(blocks[..at]))
 
     all.append(block_steps(block, first))
-    first += block.written_size()
+    first = tally.add_bars(first, block.written_size())
   }
 
   all
@@ -102,7 +103,7 @@ fn repeat_steps(repeat: Repeat, first: Size) -> List<Step> {
 
     all.append(run(first, repeat.body.size, number))
     if pass is some(at) {
-      all.append(run(first + starts[at], repeat.endings[at].size, number))
+      all.append(run(tally.add_bars(first, starts[at]), repeat.endings[at].size, number))
     }
   }
 
@@ -112,7 +113,7 @@ fn repeat_steps(repeat: Repeat, first: Size) -> List<Step> {
 fn run(first: Size, count: Size, pass: Size) -> List<Step> {
   claim visits(result) == straight(first, count, pass)
 
-  List.filled_by(count, i => Step { bar: first + i, pass })
+  List.filled_by(count, i => Step { bar: tally.add_bars(first, i), pass })
 }
 
 pub spec fn reaches(way: [Visit], bar: Int) -> Bool { way.any(visit => visit.bar == bar) }

@@ -3,6 +3,7 @@
 
 import ./bar { Bar, Beats, ChordName, Slot, names_chord }
 import ./pitch { Key }
+import ./tally
 
 // A slot in letters. With no chord, it's a rest.
 pub data NamedSlot { chord: ChordName?, beats: Beats }
@@ -79,6 +80,8 @@ pub fn running_time(played: [Bar], tempo: Tempo) -> Duration? {
 
   claim if result is some(time) { time.micros() == micros } else { micros > 1 << 60 }
 
-  beats = played.sum(bar => bar.beats())
+  var beats = 0
+  for bar in played { beats = tally.add_beats(beats, bar.beats()) }
+
   Duration.checked_from_micros(try beats.mul_div(micros_per_minute, tempo, :floor))
 }

@@ -29,8 +29,11 @@ pub type Number = Int where 1 <= it <= 7
 // A step of the scale, such as 4 or b7.
 pub data Degree { number: Number, accidental: Accidental = :natural }
 
-// A spelled note. `sharps` is negative for flats, so B double flat has -2.
-pub data Note { letter: Letter, sharps: Int }
+// Negative for flats, so B double flat has -2. The most is three, as for #7 in G#.
+pub type Sharps = Int where -3 <= it <= 3
+
+// A spelled note.
+pub data Note { letter: Letter, sharps: Sharps }
 
 // A change of key, which makes a degree the new 1. `by` counts from the key in force, so `by` 2
 // goes up a whole step each time that it's played. `to` counts from the key that the song began in,
@@ -54,6 +57,9 @@ table major_scale_fifths(number: Number) -> Int {
 fn Degree.fifths(self) -> Int { major_scale_fifths(@number) + 7 * @accidental.sharps }
 
 fn note_at(fifths: Int) -> Note {
+  // From F triple flat to B triple sharp.
+  require -22 <= fifths <= 26
+
   from_f = fifths + 1
   Note { letter: letters_by_fifths[from_f.floor_mod(7)], sharps: from_f.floor_div(7) }
 }

@@ -6,6 +6,7 @@ import ./block { Block, Pass, Repeat, notate, played_for, played_in, written_for
 import ./fold { Shape }
 import ./problem { Problem }
 import ./split
+import ./tally
 
 pub data Section { name: Text, blocks: List<Block> = [] }
 
@@ -147,8 +148,8 @@ pub fn Section.fold(edit self, first: Int, count: Int, shape: Shape) fails Probl
 pub fn Section.played_size(self) -> Size {
   claim result == played_in(@blocks).size
 
-  var size = 0
-  for block in @blocks { size += block.played_size() }
+  var size: Size = 0
+  for block in @blocks { size = tally.add_bars(size, block.played_size()) }
 
   size
 }

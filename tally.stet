@@ -1,0 +1,17 @@
+// Adds up bars and beats. Only memory limits a chart's size, and the prover can't see that limit,
+// so this is the one place where the library assumes that a number fits.
+
+// That takes more than 2^56 bars or 2^63 beats.
+pub fn too_large() -> never { panic("the chart is too large to count") }
+
+pub fn add_bars(so_far: Size, more: Size) -> Size {
+  claim result == so_far + more
+
+  Size.of(so_far + more) else too_large()
+}
+
+pub fn add_beats(so_far: Int, more: Int) -> Int {
+  claim result == so_far + more
+
+  so_far.checked_add(more) else too_large()
+}
