@@ -3,6 +3,9 @@
 //
 // Every position counts from 0. Results are copies, so they don't follow later edits.
 
+// A panic would end the host's program, and lose the chart.
+must only panic explicitly
+
 import ./bar { Bar, Slot }
 import ./block
 import ./fold { Shape }

@@ -8,6 +8,7 @@
 import ./bar { Bar }
 import ./block { Block }
 import ./fold { Shape }
+import ./tally
 
 // `count` written bars from `first` on, which would be `saved` fewer as a repeat of this shape.
 pub data Found { first: Size, count: Size, shape: Shape, saved: Size }
@@ -19,6 +20,11 @@ const cost_of_signs = 1
 // A way to fold the played bars `start..end`. Each pass has `period` bars, except that the last
 // may stop after the body. The repeat would have `written` bars.
 data Candidate { start: Size, end: Size, period: Size, body: Size, written: Size }
+  where start < end and period >= 1
+
+// A candidate that's worth folding, with the `count` bars from `first` on that are written for it
+// now.
+data Choice { candidate: Candidate, first: Size, count: Size } where candidate.written < count
 
 // Returns the candidates that save the most between them. They're in order, and don't overlap.
 pub fn find_folds(blocks: [Block]) -> List<Found> {
@@ -27,27 +33,28 @@ pub fn find_folds(blocks: [Block]) -> List<Found> {
 
   // `gain[i]` is the most that can be gained from played bar i on, and `choice[i]` is the fold
   // that begins there in order to gain it.
-  var gain = List.filled(ids.size + 1, 0), choice = List<Candidate?>.filled(ids.size, none)
+  var gain = List<Size>.filled(ids.size + 1, 0), choice = List<Choice?>.filled(ids.size, none)
   for start in reverse 0..ids.size {
     gain[start] = gain[start + 1]
     first = written_before[start] else continue
     each_candidate(ids, start, candidate => {
       last = written_before[candidate.end] else return
       worth = last - first - candidate.written - cost_of_signs
-      total = worth + gain[candidate.end]
+      if worth <= 0 { return }
 
       // On a tie, the longer passage wins, so that a first ending is followed by a second.
-      if worth > 0 and (total, candidate.end) > (gain[start], choice[start]?.end else 0) {
-        (gain[start], choice[start]) = (total, candidate)
+      total = tally.add_bars(worth, gain[candidate.end])
+      if (total, candidate.end) > (gain[start], choice[start]?.candidate.end else 0) {
+        (gain[start], choice[start]) = (total, Choice { candidate, first, count: last - first })
       }
     })
   }
 
   var found = List<Found>(), at = 0
   while at < ids.size {
-    if choice[at] is some(candidate) {
-      found.push(candidate.on_page(written_before))
-      at = candidate.end
+    if choice[at] is some(chosen) {
+      found.push(chosen.on_page())
+      at = chosen.candidate.end
     } else {
       at += 1
     }
@@ -78,10 +85,14 @@ fn bar_ids(bars: [Bar]) -> List<Size> {
 // For each gap around the played bars, returns how many written bars come before it, or none if
 // it's inside a repeat.
 fn block_edges(blocks: [Block]) -> List<Size?> {
-  var edges: List<Size?> = [0], written = 0
-  for part in blocks {
+  claim result.size == block.played_in(blocks).size + 1
+
+  var edges: List<Size?> = [0], written: Size = 0
+  for at, part in blocks {
+    invariant edges.size == block.played_in(blocks[..at]).size + 1
+
     edges.grow_by(part.played_size() - 1, none)
-    written += part.written_size()
+    written = tally.add_bars(written, part.written_size())
     edges.push(written)
   }
 
@@ -90,7 +101,7 @@ fn block_edges(blocks: [Block]) -> List<Size?> {
 
 // Visits each repeat that could begin at `start` and has passes of one length. Its body is all that
 // the passes have in common.
-fn each_candidate(ids: [Size], start: Size, visit: fn(Candidate)) {
+inline fn each_candidate(ids: [Size], start: Size, visit: fn(Candidate)) {
   rest = ids[start..]
   matched = prefix_matches(rest)
 
@@ -102,6 +113,9 @@ fn each_candidate(ids: [Size], start: Size, visit: fn(Candidate)) {
 
     var body = period, pass = period
     while pass < rest.size {
+      invariant 0 <= body <= period and distinct.size * period <= pass
+      invariant every other in distinct { other + period <= pass }
+
       body = min(body, matched[pass])
       ending = period - body
       if not is_readable(body, ending) { break }
@@ -130,8 +144,12 @@ fn is_readable(body: Size, ending: Size) -> Bool { ending == 0 or (body >= 2 and
 // For each position, returns how many items from there on match the list's first ones. This is the
 // Z algorithm, which takes linear time by reusing the match that reaches furthest.
 fn prefix_matches(ids: [Size]) -> List<Size> {
+  claim result.size == ids.size and every at, size in result { at + size <= ids.size }
+
   var matched = List<Size>.filled(ids.size, ids.size), from = 0, to = 0
   for at in 1..ids.size {
+    invariant to <= ids.size and every i, size in matched { i >= at or i + size <= ids.size }
+
     var size = if at < to { min(matched[at - from], to - at) } else { 0 }
     while at + size < ids.size and ids[size] == ids[at + size] { size += 1 }
     matched[at] = size
@@ -141,14 +159,10 @@ fn prefix_matches(ids: [Size]) -> List<Size> {
   matched
 }
 
-fn Candidate.on_page(self, written_before: [Size?]) -> Found {
-  first = written_before[@start] else panic("a chosen fold begins between blocks")
-  last = written_before[@end] else panic("a chosen fold ends between blocks")
+fn Choice.on_page(self) -> Found {
+  Candidate { start, end, period, body, written } = @candidate
+  var endings = List<Int>.filled((end - start) / period, period - body)
+  if (end - start) % period != 0 { endings.push(0) }
 
-  played = @end - @start
-  var endings = List<Int>.filled(played / @period, @period - @body)
-  if played % @period != 0 { endings.push(0) }
-
-  count = last - first
-  Found { first, count, shape: Shape { body: @body, endings }, saved: count - @written }
+  Found { first: @first, count: @count, shape: Shape { body, endings }, saved: @count - written }
 }
