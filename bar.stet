@@ -20,6 +20,7 @@ pub data Bar { slots: List<Slot>, key_change: KeyChange? = none }
 // Returns the bar's length in beats. Like any call, this one stops if its argument breaks a type's
 // rule. It touches no chart, so a host can use it to try out a bar that a user has typed.
 export fn Bar.beats(self) -> Int {
+  claim never panics except [tally.too_large]
   claim result == @slots.sum(slot => Int(slot.beats))
 
   var beats = 0
@@ -54,6 +55,7 @@ pub spec fn names_chord(name: ChordName, key: Key, chord: Chord) -> Bool {
 
 // Returns the chord's name in a key.
 export fn Chord.name(self, key: Key) -> ChordName {
+  claim never panics
   claim names_chord(result, key, self)
 
   root = key.note(@root)

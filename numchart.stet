@@ -16,6 +16,7 @@ import ./pitch { Key }
 import ./problem { Problem }
 import ./search
 import ./section { Section }
+import ./tally { too_large }
 
 // A written bar: its section, and its position among the bars that are written there. A repeat's
 // body comes first, and then its endings.
@@ -97,7 +98,11 @@ pub spec fn is_joined(joined: [Section], apart: [Section], at: Int) -> Bool {
 }
 
 // Returns a chart with no sections.
-export fn Chart.new() -> Chart { Chart { sections: [] } }
+export fn Chart.new() -> Chart {
+  claim never panics
+
+  Chart { sections: [] }
+}
 
 fn Chart.checked_section(self, section: Int) -> Size fails Problem {
   if not 0 <= section < @sections.size { fail :no_such_section }
@@ -106,6 +111,7 @@ fn Chart.checked_section(self, section: Int) -> Size fails Problem {
 
 // Adds an empty section at the end of the chart, and returns its position.
 export fn Chart.add_section(edit self, name: Str) -> Size {
+  claim never panics
   claim result == (old @sections).size and @sections == old @sections + [Section { name }]
 
   @sections.push(Section { name })
@@ -115,6 +121,7 @@ export fn Chart.add_section(edit self, name: Str) -> Size {
 export fn Chart.rename_section(edit self, section: Int, name: Str) fails Problem {
   spec before = old @sections
 
+  claim never panics
   claim succeeds == (0 <= section < before.size)
   claim if succeeds {
     @sections == before.with_item_at(section, Section { ..before[section], name })
@@ -126,6 +133,7 @@ export fn Chart.rename_section(edit self, section: Int, name: Str) fails Problem
 
 // Removes a section, with all its bars.
 export fn Chart.remove_section(edit self, section: Int) fails Problem {
+  claim never panics
   claim succeeds == (0 <= section < (old @sections).size)
   claim if succeeds { @sections == (old @sections).without(section) }
 
@@ -136,6 +144,7 @@ export fn Chart.remove_section(edit self, section: Int) fails Problem {
 export fn Chart.move_section(edit self, section: Int, to: Int) fails Problem {
   spec before = old @sections
 
+  claim never panics
   claim succeeds == (0 <= section < before.size and 0 <= to < before.size)
   claim @sections.size == before.size
   claim if succeeds {
@@ -152,6 +161,7 @@ export fn Chart.move_section(edit self, section: Int, to: Int) fails Problem {
 export fn Chart.copy_section(edit self, section: Int) -> Size fails Problem {
   spec before = old @sections
 
+  claim never panics
   claim succeeds == (0 <= section < before.size)
   claim if succeeds {
     result == before.size and @sections == before + [before[section]]
@@ -164,6 +174,7 @@ export fn Chart.copy_section(edit self, section: Int) -> Size fails Problem {
 // Begins a new section at `first`, with the rest of that section's bars. It can't begin inside a
 // repeat.
 export fn Chart.split_section(edit self, first: Place, name: Str) fails Problem {
+  claim never panics except [too_large]
   claim song(@sections) == song(old @sections)
   claim if succeeds {
     is_joined(old @sections, @sections, first.section)
@@ -179,6 +190,7 @@ export fn Chart.split_section(edit self, first: Place, name: Str) fails Problem 
 
 // Moves the next section's bars to the end of this one, and removes that section.
 export fn Chart.join_sections(edit self, section: Int) fails Problem {
+  claim never panics
   claim song(@sections) == song(old @sections)
   claim succeeds == (0 <= section < (old @sections).size - 1)
   claim if succeeds { is_joined(@sections, old @sections, section) }
@@ -192,12 +204,15 @@ export fn Chart.join_sections(edit self, section: Int) fails Problem {
 // Writes bars that are played once, so that the first of them is at `place`. That may be one past
 // the section's last bar, but not inside a repeat.
 export fn Chart.add_bars(edit self, place: Place, bars: [Bar]) fails Problem {
+  claim never panics except [too_large]
+
   at = @checked_section(place.section)
   @sections[at].add_bars(place.bar, bars)
 }
 
 // Returns a written bar.
 export fn Chart.bar(self, place: Place) -> Bar fails Problem {
+  claim never panics except [too_large]
   claim succeeds == has_bar(@sections, place)
   claim if succeeds { is_written_at(@sections, place, result) }
 
@@ -208,6 +223,8 @@ export fn Chart.bar(self, place: Place) -> Bar fails Problem {
 // was, be that a repeat's body or an ending. So to insert a bar there, pass it along with its
 // neighbor, and to remove one, pass no bars.
 export fn Chart.replace_bar(edit self, place: Place, bars: [Bar]) fails Problem {
+  claim never panics except [too_large]
+
   at = @checked_section(place.section)
   @sections[at].replace_bar(place.bar, bars)
 }
@@ -215,6 +232,8 @@ export fn Chart.replace_bar(edit self, place: Place, bars: [Bar]) fails Problem 
 // Puts repeat signs around `count` plain bars, from `first` on, so that they're played `passes`
 // times in all.
 export fn Chart.add_repeat(edit self, first: Place, count: Int, passes: Int) fails Problem {
+  claim never panics except [too_large]
+
   at = @checked_section(first.section)
   @sections[at].add_repeat(first.bar, count, passes)
 }
@@ -222,6 +241,8 @@ export fn Chart.add_repeat(edit self, first: Place, count: Int, passes: Int) fai
 // Rubs out the signs of the repeat that holds a bar. Its body and endings stay on the page, and
 // are each played once.
 export fn Chart.remove_repeat(edit self, place: Place) fails Problem {
+  claim never panics except [too_large]
+
   at = @checked_section(place.section)
   @sections[at].remove_repeat(place.bar)
 }
@@ -229,6 +250,8 @@ export fn Chart.remove_repeat(edit self, place: Place) fails Problem {
 // Sets how many times the repeat that holds a bar is played, by adding or dropping its last passes.
 // A new pass has no ending. It's refused if an ending would never be played.
 export fn Chart.set_passes(edit self, place: Place, passes: Int) fails Problem {
+  claim never panics except [too_large]
+
   at = @checked_section(place.section)
   @sections[at].set_passes(place.bar, passes)
 }
@@ -236,6 +259,8 @@ export fn Chart.set_passes(edit self, place: Place, passes: Int) fails Problem {
 // Gives some passes a new ending in place of the ones they had, in the repeat that holds a bar.
 // With no bars, those passes have no ending. An ending that has lost all its passes is removed.
 export fn Chart.set_ending(edit self, place: Place, passes: [Int], bars: [Bar]) fails Problem {
+  claim never panics except [too_large]
+
   at = @checked_section(place.section)
   @sections[at].set_ending(place.bar, passes, bars)
 }
@@ -267,6 +292,8 @@ fn Chart.find_played(self, position: Int) -> (Size, Size) fails Problem {
 // same written bar, the repeat is split, as by `split_pass`. The bar keeps its key change.
 export fn Chart.change_pass(edit self, position: Int, slots: [Slot]) fails Problem {
   spec before = song(old @sections)
+
+  claim never panics except [too_large]
 
   // **Changing one pass leaves every other played bar the same.**
   claim succeeds == (0 <= position < before.size and slots.size >= 1)
@@ -301,6 +328,7 @@ export fn Chart.change_pass(edit self, position: Int, slots: [Slot]) fails Probl
 // repeat's body, its whole pass is written out, between repeats for the passes on each side. If
 // it's in a shared ending, its pass gets a copy of that ending.
 export fn Chart.split_pass(edit self, position: Int) -> Place fails Problem {
+  claim never panics except [too_large]
   claim succeeds == (0 <= position < song(old @sections).size)
   claim song(@sections) == song(old @sections)
 
@@ -311,6 +339,8 @@ export fn Chart.split_pass(edit self, position: Int) -> Place fails Problem {
 
 // Writes out the repeat that holds a bar, pass after pass.
 export fn Chart.unfold(edit self, place: Place) fails Problem {
+  claim never panics except [too_large]
+
   // **Unfolding never changes what's played.**
   claim song(@sections) == song(old @sections)
 
@@ -321,6 +351,8 @@ export fn Chart.unfold(edit self, place: Place) fails Problem {
 // Rewrites a passage as one repeat. The passage may include whole repeats. It's refused if the new
 // repeat would play anything different.
 export fn Chart.fold(edit self, passage: Passage) fails Problem {
+  claim never panics except [too_large]
+
   // **Folding never changes what's played.**
   claim song(@sections) == song(old @sections)
 
@@ -331,6 +363,8 @@ export fn Chart.fold(edit self, passage: Passage) fails Problem {
 // Returns passages that would be at least two bars shorter as repeats. They're in order, and don't
 // overlap. Folding one moves the bars after it, so to fold several, begin with the last.
 export fn Chart.foldable(self) -> List<Suggestion> {
+  claim never panics except [too_large]
+
   var suggestions = List<Suggestion>()
   for at, section in @sections {
     for found in search.find_folds(section.blocks) {
@@ -345,6 +379,8 @@ export fn Chart.foldable(self) -> List<Suggestion> {
 
 // Returns what there is to print for each section.
 export fn Chart.layout(self) -> List<SectionLayout> {
+  claim never panics except [too_large]
+
   // **The printed signs lead a player the same way as `order` does.**
   claim read_page(result) == song_route(@sections)
   claim result.size == @sections.size
@@ -359,6 +395,7 @@ export fn Chart.layout(self) -> List<SectionLayout> {
 
 // Returns the bars that are played, in order and in numbers.
 export fn Chart.played(self) -> List<Bar> {
+  claim never panics
   claim result == song(@sections)
 
   @sections.flat_map(section => block.played(section.blocks))
@@ -366,6 +403,8 @@ export fn Chart.played(self) -> List<Bar> {
 
 // Returns a link for each played bar, in order.
 export fn Chart.order(self) -> List<Link> {
+  claim never panics except [too_large]
+
   // **Every played bar points to its written bar.**
   claim readings(result) == song_route(@sections)
   claim result.size == song(@sections).size
@@ -391,6 +430,7 @@ export fn Chart.order(self) -> List<Link> {
 export fn Chart.plays_of(self, place: Place) -> List<Size> fails Problem {
   spec route = song_route(@sections)
 
+  claim never panics except [too_large]
   claim succeeds == has_bar(@sections, place)
   claim if succeeds {
     result == range_list(0, route.size).filter(i => is_at(route[i], place))
@@ -414,6 +454,8 @@ export fn Chart.plays_of(self, place: Place) -> List<Size> fails Problem {
 
 // Returns the bars that are played, in order and in letters, for a song that begins in `key`.
 export fn Chart.names(self, key: Key) -> List<NamedBar> {
+  claim never panics
+
   // **Chords are spelled from the key in force.**
   claim performance.names_bars(result, key, song(@sections))
 
@@ -422,6 +464,8 @@ export fn Chart.names(self, key: Key) -> List<NamedBar> {
 
 // Returns how long the song lasts at `tempo` beats per minute, rounded down to a microsecond.
 export fn Chart.running_time(self, tempo: Int) -> Duration fails Problem {
+  claim never panics except [too_large]
+
   // **Every played beat is counted.**
   spec beats = performance.total_beats(song(@sections))
 

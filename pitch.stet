@@ -160,6 +160,7 @@ pub fn KeyChange.new_key(self, home: Key, current: Key) -> Key {
 
 // Returns the key's name in ASCII, such as "Eb".
 export fn Key.name(self) -> Text {
+  claim never panics
   claim result == note_text(@letter, @accidental.sharps)
 
   note_at(@fifths()).name()

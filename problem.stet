@@ -15,4 +15,8 @@ pub table Problem | message: Str {
 }
 
 // Returns a sentence to show for a problem.
-export fn Problem.describe(self) -> Text { @message }
+export fn Problem.describe(self) -> Text {
+  claim never panics
+
+  @message
+}

@@ -60,6 +60,8 @@ fn find_pass(repeat: Repeat, at: Size) -> (Size, Size) {
 
   var left = at
   for number, pass in repeat.passes {
+    invariant left >= 0 and played_before(repeat, number).size + left == at
+
     size = repeat.pass_size(pass)
     if left < size { return (number, left) }
     left -= size
