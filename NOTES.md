@@ -3,7 +3,7 @@
 ## Open questions about the spec
 - **Which key is in force after a repeat sign?** Here it's the last key change that was *played*, not the last one to the left on the page. So a key change inside a repeat is still in force when the band goes back to the top.
 - **May a repeat hold another repeat, or cross from one section to the next?** Here it may not, and there are no segno or coda jumps. To repeat a verse and a chorus together, join them into one section.
-- **How large can a chart be?** The spec gives no limit, so there's none. Memory grows with the number of bars that are played, so a host should question a repeat count in the millions before it passes it on.
+- **How large can a chart be?** The spec gives no limit. Here `add_repeat` and `set_passes` refuse more than a million passes, so that one mistyped number can't end the program, and nothing else is limited. Is a million right? Memory still grows with the number of bars that are played, so a long body with that many passes can use it up.
 
 ## Rules that must always hold
 1. When I change one pass through a repeat, every other bar is played as it was.

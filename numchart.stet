@@ -230,7 +230,7 @@ export fn Chart.replace_bar(edit self, place: Place, bars: [Bar]) fails Problem 
 }
 
 // Puts repeat signs around `count` plain bars, from `first` on, so that they're played `passes`
-// times in all.
+// times in all, which is from 2 to `max_passes`.
 export fn Chart.add_repeat(edit self, first: Place, count: Int, passes: Int) fails Problem {
   claim never panics except [too_large]
 
@@ -248,7 +248,7 @@ export fn Chart.remove_repeat(edit self, place: Place) fails Problem {
 }
 
 // Sets how many times the repeat that holds a bar is played, by adding or dropping its last passes.
-// A new pass has no ending. It's refused if an ending would never be played.
+// A new pass has no ending. It's refused past `max_passes`, or if an ending would never be played.
 export fn Chart.set_passes(edit self, place: Place, passes: Int) fails Problem {
   claim never panics except [too_large]
 

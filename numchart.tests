@@ -96,6 +96,13 @@ test "passes are added and dropped at the end, but never with their ending" {
   expect chart.set_passes(at(0, 2), 1) fails :too_few_passes
 }
 
+test "a mistyped number of passes is refused, before it can use up memory" {
+  var chart = with_endings()
+  passes = each(1_000_001, 4_444_444_444_444, Int.max_value())
+  expect chart.add_repeat(at(0, 0), 1, passes) fails :too_many_passes
+  expect chart.set_passes(at(0, 2), passes) fails :too_many_passes
+}
+
 test "removing a repeat keeps its written bars" {
   var chart = with_endings()
   chart.remove_repeat(at(0, 3))

@@ -8,6 +8,10 @@ import ./problem { Problem }
 import ./split
 import ./tally
 
+// The most passes that a repeat can be asked for. Each takes memory, so without a limit one
+// mistyped number would end the host's program.
+export const max_passes = 1_000_000
+
 pub data Section { name: Text, blocks: List<Block> = [] }
 
 // Returns the position of the block that begins at a written bar. One past the last bar counts as
@@ -95,6 +99,7 @@ pub fn Section.add_repeat(edit self, first: Int, count: Int, passes: Int) fails 
   (from, to) = @blocks_holding(first, count)
   if @blocks[from..to].any(block => block is :repeat(_)) { fail :nested_repeat }
   if passes < 2 { fail :too_few_passes }
+  if passes > max_passes { fail :too_many_passes }
 
   body = block.written(@blocks[from..to])
   @blocks.replace_range(from, to, notate(body, [], List<Pass>.filled(passes, none)))
@@ -108,6 +113,7 @@ pub fn Section.remove_repeat(edit self, bar: Int) fails Problem {
 pub fn Section.set_passes(edit self, bar: Int, count: Int) fails Problem {
   (at, repeat) = @find_repeat(bar)
   if count < 2 { fail :too_few_passes }
+  if count > max_passes { fail :too_many_passes }
 
   passes = List<Pass>.filled_by(count, pass => repeat.passes.get(pass) else none)
   for ending in 0..repeat.endings.size {

@@ -66,6 +66,17 @@ static void many_passes(void) {
   report("a million played bars: unfold and lay out");
 }
 
+static void most_passes(void) {
+  numchart_Chart chart;
+  make_chart(&chart, 1, 1);
+  EXPECT_OK(numchart_Chart_add_repeat(&chart, &START, 1, numchart_max_passes));
+  EXPECT_OK(numchart_Chart_set_passes(&chart, &START, 2));
+  EXPECT_OK(numchart_Chart_set_passes(&chart, &START, numchart_max_passes));
+  expect_bars(&chart, 1000000);
+  numchart_drop_Chart(&chart);
+  report("a repeat with the most passes");
+}
+
 static void long_section(int size, int rarity, const char *what) {
   numchart_Chart chart;
   make_chart(&chart, size, rarity);
@@ -82,6 +93,7 @@ static void long_section(int size, int rarity, const char *what) {
 int main(int argc, char **argv) {
   int size = argc > 1 ? atoi(argv[1]) : 2000;
   many_passes();
+  most_passes();
   long_section(size, 1, "one long section of random chords: fold all");
   long_section(size, 200, "one long section that's nearly all one chord: fold all");
   long_section(size, RAND_MAX, "one long section of one chord: fold all");
