@@ -156,6 +156,10 @@ test replaced {
 
 test "two endings stay apart when they come to have the same bars" {
   expect replaced(4, "") == "6m |: 1 4 [0,1] 5 [2] 5 :|x3 1"
+
+  var chart = with_endings()
+  chart.set_ending(at(0, 1), [2], bars("5"))
+  expect chart.page() == "6m |: 1 4 [0,1] 5 [2] 5 :|x3 1"
 }
 
 test "a repeat that loses its whole body has its endings written out" {

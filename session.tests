@@ -227,6 +227,11 @@ fn check_page(chart: Chart) {
   page = chart.layout()
   links = read_page(page)
   expect chart.order() == links and chart.played() == play(page)
+  for repeat in page.flat_map(section => section.repeats) {
+    expect repeat.endings.all(ending => ending.passes.is_sorted())
+    expect repeat.endings.map(ending => ending.passes[0]).is_sorted()
+  }
+
   for place in places(page) {
     plays = chart.plays_of(place)
     expect chart.bar(place) == bar_at(page, place) and not plays.is_empty()
