@@ -99,11 +99,7 @@ pub fn Block.written_size(self) -> Size {
 
   :repeat(repeat) = self else return 1
   var size: Size = repeat.body.size
-  for at, ending in repeat.endings {
-    invariant size == ending_start(repeat, at)
-
-    size = tally.add_bars(size, ending.size)
-  }
+  for ending in repeat.endings { size = tally.add_bars(size, ending.size) }
 
   size
 }

@@ -65,7 +65,6 @@ pub fn steps(blocks: [Block]) -> List<Step> {
   for at, block in blocks {
     invariant first == written_in(blocks[..at]).size
     invariant visits(all) == route(blocks[..at])
-    invariant reads(all, 0, written_in(blocks[..at]), played_in(blocks[..at]))
 
     all.append(block_steps(block, first))
     first = tally.add_bars(first, block.written_size())
@@ -93,7 +92,6 @@ fn repeat_steps(repeat: Repeat, first: Size) -> List<Step> {
   starts = repeat.ending_starts()
   var all = List<Step>()
   for number, pass in repeat.passes {
-    invariant visits(all) == range_list(0, number).flat_map(done => pass_route(repeat, first, done))
     invariant reads(
       all,
       first,
@@ -148,6 +146,8 @@ proof fn repeat_reaches(repeat: Repeat, first: Int, bar: Int, count: Int) {
     prove pass_route(repeat, first, pass)[
       repeat.body.size + bar - first - ending_start(repeat, count - 1)
     ].bar == bar
+
+    // The bar is on that pass, so it's on the way through the whole repeat.
     pass_reaches(repeat, first, bar, pass)
   }
 }

@@ -88,9 +88,7 @@ fn block_edges(blocks: [Block]) -> List<Size?> {
   claim result.size == block.played_in(blocks).size + 1
 
   var edges: List<Size?> = [0], written: Size = 0
-  for at, part in blocks {
-    invariant edges.size == block.played_in(blocks[..at]).size + 1
-
+  for part in blocks {
     edges.grow_by(part.played_size() - 1, none)
     written = tally.add_bars(written, part.written_size())
     edges.push(written)
