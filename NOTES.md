@@ -12,6 +12,7 @@
 4. Every played bar points to the written bar that the band is reading, and every written bar gets played.
 5. The running time counts every beat that's played, once for each time that it's played.
 6. An edit that's refused leaves my chart as it was.
+7. No call ends my program, if its arguments fit their types and there's memory for the chart.
 
 ## Other rules
 - A chord's root always has the letter that its number counts up to, even if that takes a double flat: b6 in Db is Bbb.

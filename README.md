@@ -57,19 +57,27 @@ Each name begins with `numchart_Chart_`, and dist/c/numchart.h describes it. A w
 - A million played bars take about a second to name. `foldable` is slower on a very long section: up to 0.3 s for 2,000 written bars, and 6 s for 10,000.
 
 ## What's proved
-These hold for every call that returns.
+**No call panics** on arguments that fit their types, except at two run-time checks on the size of a count, which are listed last. That covers every index and sum. It doesn't cover running out of memory, or say how long a call takes.
+
+The rest hold for every call that returns.
 - `change_pass` gives that played bar its new chords, and leaves every other played bar, and the key at every bar, as it was. It's only refused for a bar that isn't played, or for an empty list of slots.
 - `fold`, `unfold`, `split_pass`, `split_section` and `join_sections` never change the played bars: their chords, beats, key changes or order.
-- In `names`, each root and bass note has the letter and pitch that its number has in the key in force, and each key change leads to the right pitch.
-- `order` has a link for each played bar, to a written bar with the same contents.
+- In `names` and `numchart_Chord_name`, each root and bass note has the letter and pitch that its number has in the key in force. The text is that root, the quality and that bass note, with all their sharps and flats. Each key change leads to the right pitch, under the name that NOTES.md gives it.
+- `order` lists the very bars and passes that a player would read by following the repeat signs and brackets in `layout`, even where bars are alike. Each of those written bars has the same contents as its played bar.
+- Every written bar is played. `plays_of` lists just the played bars that link to it, and `bar` returns it. Both are only refused for a bar that isn't written.
+- Each edit to sections does what it says to their names, bars and repeats, and leaves the other sections as they were. All but `split_section` are only refused for a section that isn't there.
 - `running_time` counts every played beat.
 - A refused edit changes nothing.
 
 ## What's only tested
-- What the other edits do, how a split repeat is written, where the signs go, and that a fold that fits is accepted.
-- That a link names the very bar and pass that a player would be reading, that `plays_of` agrees, and that every written bar is played. These and the edits to bars and repeats are compared with a model that reads the printed page.
-- Which passages `foldable` finds, and what they save.
-- The text of a chord's name, and which of its two names a new key gets.
-- The C interface, which test/hosts.sh runs under sanitizers.
+- What the edits to bars, repeats and endings do, and when they and `split_section` are refused. Generated edits to bars, repeats and sections are compared with a model that reads the printed page.
+- How the page looks after `change_pass`, `split_pass`, `fold` and `unfold`. So it's only tested that a fold that fits is accepted and leaves a repeat, that `unfold` removes one, and that `split_pass` returns a bar that no other pass reads.
+- The order of a repeat's endings, and of the passes on a bracket.
+- Which passages `foldable` finds, what they save, and that `fold` accepts them. It's compared with a model that tries every shape, on bars that differ only in their beats, a bass note or the like.
+- That a flat lowers a number or a key and a sharp raises it, since the code and the proofs read that from one table.
+- Which `Problem` a refusal gives, and its words.
+- The C interface. test/hosts.sh calls every export under sanitizers, and fails if one is left out.
 
-Indexes and arithmetic that aren't proved safe are checked at run time.
+## What's checked at run time
+- That each value from C fits its type. One that doesn't aborts the process, as described above.
+- That a count of bars is at most 2^56, and a count of beats is below 2^63. Those two checks are all of [tally.stet](tally.stet), and it takes a chart of many gigabytes to fail one.
