@@ -27,3 +27,6 @@ diff hosts/c/demo.txt "$out/demo.txt"
 
 compile large
 "$out/large"
+
+compile memory
+"$out/memory"
