@@ -465,6 +465,7 @@ export fn Chart.names(self, key: Key) -> List<NamedBar> {
 // Returns how long the song lasts at `tempo` beats per minute, rounded down to a microsecond.
 export fn Chart.running_time(self, tempo: Int) -> Duration fails Problem {
   claim never panics except [too_large]
+  claim never allocates
 
   // **Every played beat is counted.**
   spec beats = performance.total_beats(song(@sections))

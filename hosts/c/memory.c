@@ -39,7 +39,29 @@ static int failures;
     numchart_free_heap(&heap);                                                           \
   } while (0)
 
+// These calls take memory for each played bar, as README.md says. test/hosts.sh reads the list, and
+// fails if any other call on a chart is left out of this file.
+// EXPANDS: played order names unfold fold foldable
 int main(void) {
+  numchart_Str name = {"Tag", 3};
+  numchart_BarSlice bars = {&BAR, 1};
+  numchart_Slot short_rest = {.beats = 2};
+
   FITS(numchart_Chart_running_time(&chart, 240).ok == PLAYED * INT64_C(1000000));
+  FITS(numchart_Chart_plays_of(&chart, AT(TAG)).ok.data[0] == PLAYED - 1);
+  FITS(numchart_Chart_plays_of(&chart, AT(1)).ok.size == PASSES);
+  FITS(numchart_Chart_layout(&chart).data[0].bars.size == TAG + 1);
+  FITS(OK(numchart_Chart_bar(&chart, AT(BODY))));
+
+  FITS(numchart_Chart_split_pass(&chart, 5 * BODY + 1).ok.bar == BODY + 1);
+  FITS(OK(numchart_Chart_change_pass(&chart, PLAYED / 2, (numchart_SlotSlice){&short_rest, 1})));
+  FITS(OK(numchart_Chart_replace_bar(&chart, AT(0), bars)));
+  FITS(OK(numchart_Chart_set_passes(&chart, AT(0), PASSES + 1)));
+  FITS(OK(numchart_Chart_remove_repeat(&chart, AT(0))));
+
+  FITS(OK(numchart_Chart_rename_section(&chart, 0, name)));
+  FITS(OK(numchart_Chart_remove_section(&chart, 0)));
+  FITS(OK(numchart_Chart_copy_section(&chart, 0)) && OK(numchart_Chart_move_section(&chart, 0, 1)));
+  FITS(OK(numchart_Chart_split_section(&chart, AT(TAG), name)) && OK(numchart_Chart_join_sections(&chart, 0)));
   return failures > 0;
 }
