@@ -57,7 +57,7 @@ Each name begins with `numchart_Chart_`, and dist/c/numchart.h describes it. A w
 - A million played bars take about a second to name. `foldable` is slower on a very long section: up to 0.3 s for 2,000 written bars, and 6 s for 10,000.
 
 ## What's proved
-**No call panics** on arguments that fit their types, except at two run-time checks on the size of a count, which are listed last. That covers every index and sum. It doesn't cover running out of memory, or say how long a call takes.
+**No call panics** on arguments that fit their types, except at the run-time checks on the size of a count, which are listed last. That covers every index and sum. It doesn't cover running out of memory, or say how long a call takes.
 
 The rest hold for every call that returns.
 - `change_pass` gives that played bar its new chords, and leaves every other played bar, and the key at every bar, as it was. It's only refused for a bar that isn't played, or for an empty list of slots.
@@ -80,4 +80,4 @@ The rest hold for every call that returns.
 
 ## What's checked at run time
 - That each value from C fits its type. One that doesn't aborts the process, as described above.
-- That a count of bars is at most 2^56, and a count of beats is below 2^63. Those two checks are all of [tally.stet](tally.stet), and it takes a chart of many gigabytes to fail one.
+- That a count of bars is at most 2^56, that a bar has fewer than 2^63 beats, and that the song has at most 2^100. Those checks are all of [tally.stet](tally.stet), and it takes a chart of many gigabytes to fail one.

@@ -2,7 +2,8 @@
 // says what a block looks like on the page, and what's played for it.
 
 import ./bar { Bar }
-import ./tally
+import ./performance { count_beats, total_beats }
+import ./tally { PlayedBeats }
 
 // The ending that a pass takes, as a position in its repeat's endings, or none for a pass that's
 // just the body.
@@ -112,6 +113,30 @@ pub fn Block.played_size(self) -> Size {
   for pass in repeat.passes { size = tally.add_bars(size, repeat.pass_size(pass)) }
 
   size
+}
+
+pub fn Block.played_beats(self) -> PlayedBeats {
+  claim result == total_beats(played_for(self))
+
+  match self {
+    :plain(bar) => bar.beats()
+    :repeat(repeat) => repeat.played_beats()
+  }
+}
+
+fn Repeat.played_beats(self) -> PlayedBeats {
+  claim result == total_beats(repeated(@body, @endings, @passes))
+
+  body = count_beats(@body)
+  var beats: PlayedBeats = 0
+  for pass in @passes {
+    beats = tally.add_played_beats(beats, body)
+    if pass is some(at) {
+      beats = tally.add_played_beats(beats, count_beats(@endings[at]))
+    }
+  }
+
+  beats
 }
 
 pub fn Repeat.pass_size(self, pass: Pass) -> Size {

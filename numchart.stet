@@ -16,7 +16,7 @@ import ./pitch { Key }
 import ./problem { Problem }
 import ./search
 import ./section { Section }
-import ./tally { too_large }
+import ./tally { PlayedBeats, too_large }
 
 // A written bar: its section, and its position among the bars that are written there. A repeat's
 // body comes first, and then its endings.
@@ -474,7 +474,15 @@ export fn Chart.running_time(self, tempo: Int) -> Duration fails Problem {
   claim if succeeds { result.micros() == beats * 60_000_000 / tempo }
 
   if tempo < 1 { fail :bad_tempo }
-  performance.running_time(@played(), tempo) else fail :too_long
+
+  var total: PlayedBeats = 0
+  for at, section in @sections {
+    invariant total == performance.total_beats(song(@sections[..at]))
+
+    total = tally.add_played_beats(total, section.played_beats())
+  }
+
+  performance.running_time(total, tempo) else fail :too_long
 }
 
 // The song is what comes before a section, then that section, and then the rest.

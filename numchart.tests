@@ -58,6 +58,15 @@ test "a running time needs a tempo, and has to fit in a Duration" {
   expect chart.running_time(1) fails :too_long
 }
 
+test "a small chart can play more beats than an Int holds" {
+  slots = List.filled(5_000, bar.Slot { chord: none, beats: 1 << 31 })
+  var chart = chart_of([""])
+  chart.add_bars(at(0, 0), [Bar { slots }])
+  chart.add_repeat(at(0, 0), 1, 1_000_000)
+  expect chart.running_time(120) fails :too_long
+  expect chart.running_time(1 << 31) == 5_000_000_000 * 1m
+}
+
 test "a repeat is written once, and played with each pass's ending" {
   chart = with_endings()
   expect chart.page() == "6m |: 1 4 [0,1] 5 [2] 2m 5 :|x3 1"

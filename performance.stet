@@ -3,7 +3,7 @@
 
 import ./bar { Bar, Beats, ChordName, Slot, names_chord }
 import ./pitch { Key }
-import ./tally
+import ./tally { PlayedBeats }
 
 // A slot in letters. With no chord, it's a rest.
 pub data NamedSlot { chord: ChordName?, beats: Beats }
@@ -71,17 +71,23 @@ pub spec fn total_beats(played: [Bar]) -> Int {
   played.sum(bar => bar.slots.sum(slot => Int(slot.beats)))
 }
 
+pub fn count_beats(played: [Bar]) -> PlayedBeats {
+  claim result == total_beats(played)
+
+  var beats: PlayedBeats = 0
+  for bar in played { beats = tally.add_played_beats(beats, bar.beats()) }
+
+  beats
+}
+
 pub const micros_per_minute = 60_000_000
 
-// Returns how long the bars last, rounded down to a microsecond, or none if that's more than a
+// Returns how long the beats last, rounded down to a microsecond, or none if that's more than a
 // Duration can hold.
-pub fn running_time(played: [Bar], tempo: Tempo) -> Duration? {
-  spec micros = total_beats(played) * micros_per_minute / tempo
+pub fn running_time(beats: PlayedBeats, tempo: Tempo) -> Duration? {
+  spec micros = beats * micros_per_minute / tempo
 
   claim if result is some(time) { time.micros() == micros } else { micros > 1 << 60 }
 
-  var beats = 0
-  for bar in played { beats = tally.add_beats(beats, bar.beats()) }
-
-  Duration.checked_from_micros(try beats.mul_div(micros_per_minute, tempo, :floor))
+  Duration.checked_from_micros(try Int.of(beats * micros_per_minute / tempo))
 }

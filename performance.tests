@@ -36,14 +36,14 @@ test "a key change never leads to a key with more than six sharps or flats, exce
 
 test "running time counts rests and short bars, and rounds only once" {
   short = Bar { slots: [Slot { chord: none, beats: 2 }] }
-  expect running_time(bars("1 4_5 x") + [short], 120) == 7s
-  expect running_time(bars("1 1 1 1 1 1 1"), 7) == 4m
-  expect running_time([], 120) == 0s
+  expect running_time(count_beats(bars("1 4_5 x") + [short]), 120) == 7s
+  expect running_time(count_beats(bars("1 1 1 1 1 1 1")), 7) == 4m
+  expect running_time(count_beats([]), 120) == 0s
 }
 
 test "a time that's too long to hold is none" {
   longest = Bar { slots: [Slot { chord: none, beats: u32.max_value() }] }
-  expect running_time(List.filled(4, longest), 1) is not none
-  expect running_time(List.filled(5, longest), 1) is none
-  expect running_time(List.filled(500, longest), 1) is none
+  expect running_time(count_beats(List.filled(4, longest)), 1) is not none
+  expect running_time(count_beats(List.filled(5, longest)), 1) is none
+  expect running_time(count_beats(List.filled(500, longest)), 1) is none
 }

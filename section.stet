@@ -4,9 +4,10 @@
 import ./bar { Bar }
 import ./block { Block, Pass, Repeat, notate, played_for, played_in, written_for, written_in }
 import ./fold { Shape }
+import ./performance { total_beats }
 import ./problem { Problem }
 import ./split
-import ./tally
+import ./tally { PlayedBeats }
 
 // The most passes that a repeat can be asked for. Each takes memory, so without a limit one
 // mistyped number would end the host's program.
@@ -158,6 +159,15 @@ pub fn Section.played_size(self) -> Size {
   for block in @blocks { size = tally.add_bars(size, block.played_size()) }
 
   size
+}
+
+pub fn Section.played_beats(self) -> PlayedBeats {
+  claim result == total_beats(played_in(@blocks))
+
+  var beats: PlayedBeats = 0
+  for block in @blocks { beats = tally.add_played_beats(beats, block.played_beats()) }
+
+  beats
 }
 
 // Returns the block that has one of the section's played bars, and the bar's position among those

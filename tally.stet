@@ -1,7 +1,11 @@
 // Adds up bars and beats. Only memory limits a chart's size, and the prover can't see that limit,
 // so this is the one place where the library assumes that a number fits.
 
-// That takes more than 2^56 bars or 2^63 beats.
+// A repeat multiplies its beats without taking memory for them, so even a small chart can play more
+// than an Int holds.
+pub type PlayedBeats = i128 where 0 <= it <= 1 << 100
+
+// That takes more than 2^56 bars, 2^63 beats in one bar, or 2^100 beats in all.
 pub fn too_large() -> never { panic("the chart is too large to count") }
 
 pub fn add_bars(so_far: Size, more: Size) -> Size {
@@ -14,4 +18,10 @@ pub fn add_beats(so_far: Int, more: Int) -> Int {
   claim result == so_far + more
 
   so_far.checked_add(more) else too_large()
+}
+
+pub fn add_played_beats(so_far: PlayedBeats, more: PlayedBeats) -> PlayedBeats {
+  claim result == so_far + more
+
+  PlayedBeats.of(so_far + more) else too_large()
 }
