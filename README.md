@@ -53,7 +53,7 @@ Each name begins with `numchart_Chart_`, and dist/c/numchart.h describes it. A w
 - The chart copies what you pass in. Leave `capacity` 0 in your own lists and texts, and free each result with its `numchart_drop_` function. Don't use a chart from another thread while it's being edited.
 - An edit that can't be made returns a `Problem`, and `numchart_Problem_describe` words it.
 - A value outside its type aborts the process. That's a chord number outside 1 to 7, no beats, a bar with no slots, an unknown enum value, or text that isn't UTF-8. To test a user's bar first, call `numchart_try_Bar_beats(NULL, &bar, &beats)`, which is in numchart_try.c and returns a status.
-- Running out of memory also aborts. More than `numchart_max_passes` passes, which is a million, are refused, but a call that follows the song or unfolds a repeat takes memory for each played bar. `numchart_TRY` can catch that, but the chart that was being edited is lost.
+- Running out of memory also aborts. More than `numchart_max_passes` passes, which is a million, are refused, but `played`, `order`, `names`, `unfold`, `fold` and `foldable` take memory for each played bar, up to about 300 bytes for a bar with one chord. So does removing a repeat's whole body, for its endings. `running_time` takes none, so you can ask it first whether a song is absurdly long. `numchart_TRY` can catch a lack of memory, but the chart may be lost.
 - A million played bars take about a second to name. `foldable` is slower on a very long section: up to 0.3 s for 2,000 written bars, and 6 s for 10,000.
 
 ## What's proved

@@ -80,6 +80,11 @@ pub spec fn is_at(reading: Reading, place: Place) -> Bool {
   reading.section == place.section and reading.bar == place.bar
 }
 
+// Where `way` comes to a written bar.
+pub spec fn positions_at(way: [Reading], place: Place) -> [Int] {
+  range_list(0, way.size).filter(i => is_at(way[i], place))
+}
+
 // Whether `bar` is written at `place`.
 pub spec fn is_written_at(sections: [Section], place: Place, bar: Bar) -> Bool {
   0 <= place.section < sections.size
@@ -334,7 +339,7 @@ export fn Chart.split_pass(edit self, position: Int) -> Place fails Problem {
 
   (at, offset) = @find_played(position)
   @sections[at].set_played_bar(offset, @sections[at].played_bar(offset))
-  Place { section: at, bar: order.steps(@sections[at].blocks)[offset].bar }
+  Place { section: at, bar: order.written_at(@sections[at].blocks, offset) }
 }
 
 // Writes out the repeat that holds a bar, pass after pass.
@@ -428,13 +433,9 @@ export fn Chart.order(self) -> List<Link> {
 
 // Returns the position of each played bar that's read from a written one, in order.
 export fn Chart.plays_of(self, place: Place) -> List<Size> fails Problem {
-  spec route = song_route(@sections)
-
   claim never panics except [too_large]
   claim succeeds == has_bar(@sections, place)
-  claim if succeeds {
-    result == range_list(0, route.size).filter(i => is_at(route[i], place))
-  }
+  claim if succeeds { result == positions_at(song_route(@sections), place) }
 
   // **Every written bar gets played.**
   claim if succeeds { result.size >= 1 } by {
@@ -444,9 +445,26 @@ export fn Chart.plays_of(self, place: Place) -> List<Size> fails Problem {
   at = @checked_section(place.section)
   _ = @sections[at].find_written(place.bar)
 
-  var positions = List<Size>()
-  for position, link in @order() {
-    if link.written == place { positions.push(position) }
+  var positions = List<Size>(), played: Size = 0
+  for number, section in @sections {
+    invariant played == song_route(@sections[..number]).size
+    invariant positions == positions_at(song_route(@sections[..number]), place)
+
+    runs = order.runs(section.blocks)
+    spec earlier = song_route(@sections[..number])
+    for i, run in runs {
+      invariant played == earlier.size + order.through(runs[..i]).size
+      invariant positions
+        == positions_at(earlier + in_section(number, order.through(runs[..i])), place)
+
+      spec way = earlier + in_section(number, order.through(runs[..i]))
+      proof one_more_run(way, number, run.first, run.count, run.pass, place)
+      if number == at and run.first <= place.bar < run.first + run.count {
+        positions.push(tally.add_bars(played, place.bar - run.first))
+      }
+
+      played = tally.add_bars(played, run.count)
+    }
   }
 
   positions
@@ -510,4 +528,37 @@ proof fn song_reaches(sections: [Section], place: Place) {
   } else {
     order.route_reaches(sections[last].blocks, place.bar)
   }
+}
+
+// Reading straight through some bars comes to `place` once if it's among them, and otherwise never.
+proof fn one_more_run(
+  way: [Reading],
+  section: Int,
+  first: Int,
+  count: Int,
+  pass: Int,
+  place: Place,
+) {
+  require count >= 0
+  decreases count
+
+  spec is_among = section == place.section and first <= place.bar < first + count
+  claim positions_at(way + in_section(section, order.straight(first, count, pass)), place)
+    == positions_at(way, place) + if is_among { [way.size + place.bar - first] } else { [] }
+
+  if count > 0 {
+    one_more_run(way, section, first, count - 1, pass, place)
+    before = way + in_section(section, order.straight(first, count - 1, pass))
+    last = Reading { section, bar: first + count - 1, pass }
+    prove way + in_section(section, order.straight(first, count, pass)) == before + [last]
+    one_more_reading(before, last, place)
+  }
+}
+
+proof fn one_more_reading(way: [Reading], last: Reading, place: Place) {
+  claim positions_at(way + [last], place)
+    == positions_at(way, place) + if is_at(last, place) { [way.size] } else { [] }
+
+  longer = way + [last]
+  filter_same(range_list(0, way.size), i => is_at(way[i], place), i => is_at(longer[i], place))
 }

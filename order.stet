@@ -49,69 +49,106 @@ pub spec fn route(blocks: [Block]) -> [Visit] {
   route(before) + block_route(last, written_in(before).size)
 }
 
-// Whether following `steps` through `written`, which begins at `first`, plays `played`.
-pub spec fn reads(steps: [Step], first: Int, written: [Bar], played: [Bar]) -> Bool {
-  steps.size == played.size and every i, step in steps {
-    first <= step.bar < first + written.size and written[step.bar - first] == played[i]
+// Whether going this way through `written`, which begins at `first`, plays `played`.
+pub spec fn reads(way: [Visit], first: Int, written: [Bar], played: [Bar]) -> Bool {
+  way.size == played.size and every i, visit in way {
+    first <= visit.bar < first + written.size and written[visit.bar - first] == played[i]
   }
+}
+
+// `count` written bars, from `first` on, that are read straight through on one pass. A pass has at
+// most two runs, however many bars it has.
+pub data Run { first: Size, count: Size, pass: Size }
+
+pub spec fn through(runs: [Run]) -> [Visit] {
+  runs.flat_map(run => straight(run.first, run.count, run.pass))
 }
 
 // Returns a step for each bar that's played for some blocks.
 pub fn steps(blocks: [Block]) -> List<Step> {
   claim visits(result) == route(blocks)
-  claim reads(result, 0, written_in(blocks), played_in(blocks))
+  claim reads(visits(result), 0, written_in(blocks), played_in(blocks))
 
-  var all = List<Step>(), first: Size = 0
+  var all = List<Step>()
+  for run in runs(blocks) { all.append(run.steps()) }
+
+  all
+}
+
+fn Run.steps(self) -> List<Step> {
+  claim visits(result) == straight(@first, @count, @pass)
+
+  List.filled_by(@count, i => Step { bar: tally.add_bars(@first, i), pass: @pass })
+}
+
+// Returns the written bar that's read for the played bar at `position`.
+pub fn written_at(blocks: [Block], position: Size) -> Size {
+  proved require position < played_in(blocks).size
+  claim position < route(blocks).size and result == route(blocks)[position].bar
+
+  all = runs(blocks)
+  var left = position
+  for at, run in all {
+    invariant through(all[..at]).size + left == position
+
+    if left < run.count { return tally.add_bars(run.first, left) }
+    left -= run.count
+  }
+
+  panic("the bar is played in the blocks")
+}
+
+// Returns the runs that are played for some blocks, in order.
+pub fn runs(blocks: [Block]) -> List<Run> {
+  claim through(result) == route(blocks)
+  claim reads(through(result), 0, written_in(blocks), played_in(blocks))
+
+  var all = List<Run>(), first: Size = 0
   for at, block in blocks {
     invariant first == written_in(blocks[..at]).size
-    invariant visits(all) == route(blocks[..at])
+    invariant through(all) == route(blocks[..at])
 
-    all.append(block_steps(block, first))
+    all.append(block_runs(block, first))
     first = tally.add_bars(first, block.written_size())
   }
 
   all
 }
 
-fn block_steps(block: Block, first: Size) -> List<Step> {
-  claim visits(result) == block_route(block, first)
-  claim reads(result, first, written_for(block), played_for(block))
+fn block_runs(block: Block, first: Size) -> List<Run> {
+  claim through(result) == block_route(block, first)
+  claim reads(through(result), first, written_for(block), played_for(block))
 
   match block {
-    :plain(_) => [Step { bar: first, pass: 0 }]
-    :repeat(repeat) => repeat_steps(repeat, first)
+    :plain(_) => [Run { first, count: 1, pass: 0 }]
+    :repeat(repeat) => repeat_runs(repeat, first)
   }
 }
 
-fn repeat_steps(repeat: Repeat, first: Size) -> List<Step> {
+fn repeat_runs(repeat: Repeat, first: Size) -> List<Run> {
   spec written = written_for(:repeat(repeat))
 
-  claim visits(result) == block_route(:repeat(repeat), first)
-  claim reads(result, first, written, played_for(:repeat(repeat)))
+  claim through(result) == block_route(:repeat(repeat), first)
+  claim reads(through(result), first, written, played_for(:repeat(repeat)))
 
   starts = repeat.ending_starts()
-  var all = List<Step>()
+  var all = List<Run>()
   for number, pass in repeat.passes {
     invariant reads(
-      all,
+      through(all),
       first,
       written,
       repeated(repeat.body, repeat.endings, repeat.passes[..number]),
     )
 
-    all.append(run(first, repeat.body.size, number))
+    all.push(Run { first, count: repeat.body.size, pass: number })
     if pass is some(at) {
-      all.append(run(tally.add_bars(first, starts[at]), repeat.endings[at].size, number))
+      start = tally.add_bars(first, starts[at])
+      all.push(Run { first: start, count: repeat.endings[at].size, pass: number })
     }
   }
 
   all
-}
-
-fn run(first: Size, count: Size, pass: Size) -> List<Step> {
-  claim visits(result) == straight(first, count, pass)
-
-  List.filled_by(count, i => Step { bar: tally.add_bars(first, i), pass })
 }
 
 pub spec fn reaches(way: [Visit], bar: Int) -> Bool { way.any(visit => visit.bar == bar) }
