@@ -11,6 +11,10 @@ test in_a {
   1, "b5", none   => "A(b5)"
   4, "#11", none  => "D(#11)"
   5, "7b9", none  => "E7b9"
+  1, "♭5", none   => "A(♭5)"
+  4, "♯11", none  => "D(♯11)"
+  5, "7♭9", none  => "E7♭9"
+  7, "°7", none   => "G#°7"
 }
 
 fn over(key: Key, root: pitch.Number, quality: Str, bass: Degree) -> Text {
