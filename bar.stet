@@ -40,6 +40,17 @@ pub spec fn printed(root: Note, quality: [u8], bass: Note?) -> [u8] {
   note_text(root.letter, root.sharps) + set_apart + slash
 }
 
+// Whether a player would take the start of `text` for a sign on the note before it.
+pub spec fn begins_with_sign(text: [u8]) -> Bool {
+  text.starts_with("b")
+    or text.starts_with("#")
+    or text.starts_with("♭")
+    or text.starts_with("♯")
+    or text.starts_with("♮")
+    or text.starts_with("𝄫")
+    or text.starts_with("𝄪")
+}
+
 // Whether `name` is `chord` in `key`, both in its parts and in its text.
 pub spec fn names_chord(name: ChordName, key: Key, chord: Chord) -> Bool {
   has_bass = match chord.bass {
@@ -57,6 +68,11 @@ pub spec fn names_chord(name: ChordName, key: Key, chord: Chord) -> Bool {
 export fn Chord.name(self, key: Key) -> ChordName {
   claim never panics
   claim names_chord(result, key, self)
+
+  // **Nothing after the root makes it read as another note.**
+  claim not begins_with_sign(
+    result.text.bytes[note_text(result.root.letter, result.root.sharps).size..]
+  )
 
   root = key.note(@root)
   bass = @bass.map(degree => key.note(degree))
