@@ -29,13 +29,13 @@ export fn Bar.beats(self) -> Int {
   beats
 }
 
-// A chord in letters. `text` is its whole name in ASCII, such as "F#m7/C#". The other fields are
-// for a host that sets its own sharps, flats and superscripts.
+// A chord in letters. `text` is its whole name, such as "F#m7/C#", with its notes in ASCII. The
+// other fields are for a host that sets its own sharps, flats and superscripts.
 pub data ChordName { text: Text, root: Note, quality: Text, bass: Note? }
 
 // A chord in print: its root, its quality, and any bass note after a slash.
 pub spec fn printed(root: Note, quality: [u8], bass: Note?) -> [u8] {
-  set_apart = if quality.first() is some('b' | '#') { ['('] + quality + [')'] } else { quality }
+  set_apart = if begins_with_sign(quality) { ['('] + quality + [')'] } else { quality }
   slash = if bass is some(note) { ['/'] + note_text(note.letter, note.sharps) } else { [] }
   note_text(root.letter, root.sharps) + set_apart + slash
 }
@@ -79,13 +79,15 @@ export fn Chord.name(self, key: Key) -> ChordName {
   ChordName { text: chord_text(root, @quality, bass), root, quality: @quality, bass }
 }
 
+const accidental_signs: List<Text> = ["b", "#", "♭", "♯", "♮", "𝄫", "𝄪"]
+
 fn chord_text(root: Note, quality: Str, bass: Note?) -> Text {
   claim result == printed(root, quality, bass)
 
   var text = root.name()
 
   // Without the parentheses, a C with a flat five would read as a C flat power chord.
-  looks_like_accidental = quality.starts_with("b") or quality.starts_with("#")
+  looks_like_accidental = accidental_signs.any(sign => quality.starts_with(sign))
   if looks_like_accidental { text.add("({quality})") } else { text.add(quality) }
 
   if bass is some(note) { text.add("/{note.name()}") }
