@@ -324,6 +324,14 @@ test all_folded {
   "1 5/7 1 5/b7"              => "1 5/7 1 5/b7"
 }
 
+test "a verse is suggested even if the repeat after it begins like its first ending" {
+  chorus = each("2m 5", "4 5")
+  var chart = chart_of(["1 6m 2m 5 4 1 1 6m 2m 5 {chorus}"])
+  chart.add_repeat(at(0, 10), 2, 4)
+  chart.fold_all()
+  expect chart.page() == "|: 1 6m 2m 5 [0] 4 1 :|x2 |: {chorus} :|x4"
+}
+
 test "suggestions stay inside their sections, and say what they save" {
   expect chart_of(["1 4 5", "1 4 5"]).foldable().is_empty()
   expect chart_of(["1", "x 1 4 5 1 4 5"]).foldable()
