@@ -46,21 +46,13 @@ fn may_be_suggested(shape: Shape) -> Bool {
     and (ending == 0 or (shape.body >= 2 and ending <= shape.body))
 }
 
-// Returns the most that folding all of `played` could save, by offering `fold` each shape. `next`
-// is the bar that's played afterward.
-fn most_saved(played: [Bar], next: Bar?) -> Int {
+// Returns the most that folding all of `played` could save, by offering `fold` each shape.
+fn most_saved(played: [Bar]) -> Int {
   var most = 0
   for period in 1..played.size {
     for body in 1..=period {
       var endings = List.filled(played.size / period, period - body)
-      if played.size % period != 0 {
-        // A body doesn't stop while all its passes go on alike.
-        if body < period and played.chunks(period).all(pass => (pass.get(body) else next) == next) {
-          continue
-        }
-
-        endings.push(0)
-      }
+      if played.size % period != 0 { endings.push(0) }
 
       shape = Shape { body, endings }
       if may_be_suggested(shape) and fold.folded(played, shape) is some(repeat) {
@@ -79,7 +71,7 @@ fn best_gain(blocks: [Block]) -> Int {
     var gain = best[end - 1]
     for start in 0..end {
       (written, played) = (block.written(blocks[start..end]), block.played(blocks[start..end]))
-      saved = most_saved(played, block.played(blocks[end..]).first()) - (played.size - written.size)
+      saved = most_saved(played) - (played.size - written.size)
       gain = max(gain, best[start] + saved - 1)
     }
 
