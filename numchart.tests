@@ -317,6 +317,7 @@ test all_folded {
   "1 4 6m 5 1 4 6m"           => "|: 1 4 6m [0] 5 :|x2"
   "1 4 5 1 4 2m 1 4 5 1 4 6m" => "|: 1 4 [0,2] 5 [1] 2m [3] 6m :|x4"
   "1 4 1 4 x 5 6m 5 6m"       => "|: 1 4 :|x2 x |: 5 6m :|x2"
+  "1 1 4 1 1 4 1 4 1 4 1"     => "|: 1 1 [0] 4 :|x2 |: 4 1 :|x3"
   "by2:1 5 by2:1 5"           => "|: by2:1 5 :|x2"
   "by2:1 5 1 5"               => "by2:1 5 1 5"
   "1 5/7*3 1 5/7*3"           => "|: 1 5/7*3 :|x2"

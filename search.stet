@@ -26,6 +26,31 @@ data Candidate { start: Size, end: Size, period: Size, body: Size, written: Size
 // now.
 data Choice { candidate: Candidate, first: Size, count: Size } where candidate.written < count
 
+// A last pass with no ending may stop before its bars stop matching, so as to leave the rest to
+// another repeat. To try every such stop would take cubic time, so this links each gap between
+// played bars to the nearest earlier one that scores higher, and only those are tried.
+type Stops {
+  better: List<Size>,  // It's 0 for a gap that has none.
+  unlinked: List<Stop> = [],
+}
+  claim every gap, earlier in @better { earlier <= gap }
+  claim every stop in @unlinked { stop.gap < @better.size }
+
+data Stop { gap: Size, score: Int }
+
+// Adds the gap before all those that have been added.
+fn Stops.add(edit self, stop: Stop) {
+  proved require stop.gap < @better.size and every later in @unlinked { stop.gap < later.gap }
+  claim @better.size == (old @better).size and every later in @unlinked { stop.gap <= later.gap }
+
+  while @unlinked.last() is some(later) and later.score < stop.score {
+    @better[later.gap] = stop.gap
+    _ = @unlinked.pop()
+  }
+
+  @unlinked.push(stop)
+}
+
 // Returns the candidates that save the most between them. They're in order, and don't overlap.
 pub fn find_folds(blocks: [Block]) -> List<Found> {
   ids = bar_ids(block.played(blocks))
@@ -34,10 +59,18 @@ pub fn find_folds(blocks: [Block]) -> List<Found> {
   // `gain[i]` is the most that can be gained from played bar i on, and `choice[i]` is the fold
   // that begins there in order to gain it.
   var gain = List<Size>.filled(ids.size + 1, 0), choice = List<Choice?>.filled(ids.size, none)
+  var stops = Stops { better: List.filled(ids.size + 1, 0) }
   for start in reverse 0..ids.size {
+    invariant stops.better.size == ids.size + 1
+      and every stop in stops.unlinked { start < stop.gap }
+
+    // A fold that ends at a gap gains the bars up to it, and what can be gained after it.
+    score = written_before[start + 1].map(written => written + gain[start + 1]) else -1
+    stops.add(Stop { gap: start + 1, score })
+
     gain[start] = gain[start + 1]
     first = written_before[start] else continue
-    each_candidate(ids, start, candidate => {
+    each_candidate(ids, start, stops, candidate => {
       last = written_before[candidate.end] else return
       worth = last - first - candidate.written - cost_of_signs
       if worth <= 0 { return }
@@ -98,8 +131,10 @@ fn block_edges(blocks: [Block]) -> List<Size?> {
 }
 
 // Visits each repeat that could begin at `start` and has passes of one length. Its body is all that
-// the passes have in common.
-inline fn each_candidate(ids: [Size], start: Size, visit: fn(Candidate)) {
+// the passes have in common, unless the last pass has no ending and a better place to stop.
+inline fn each_candidate(ids: [Size], start: Size, stops: Stops, visit: fn(Candidate)) {
+  require stops.better.size == ids.size + 1
+
   rest = ids[start..]
   matched = prefix_matches(rest)
 
@@ -118,9 +153,14 @@ inline fn each_candidate(ids: [Size], start: Size, visit: fn(Candidate)) {
       ending = period - body
       if not is_readable(body, ending) { break }
 
-      if ending > 0 {
-        written = body + distinct.size * ending
-        visit(Candidate { start, end: start + pass + body, period, body, written })
+      var short = min(body, period - 1)
+      while short > 0 and is_readable(short, period - short) {
+        invariant short <= body and short < period
+
+        end = start + pass + short
+        written = short + distinct.size * (period - short)
+        visit(Candidate { start, end, period, body: short, written })
+        short = stops.better[end] - start - pass
       }
 
       if pass + period > rest.size { break }
