@@ -55,6 +55,7 @@ fn Stops.add(edit self, stop: Stop) {
 pub fn find_folds(blocks: [Block]) -> List<Found> {
   ids = bar_ids(block.played(blocks))
   written_before = block_edges(blocks)
+  on_page = block.written(blocks).size
 
   // `gain[i]` is the most that can be gained from played bar i on, and `choice[i]` is the fold
   // that begins there in order to gain it.
@@ -70,7 +71,10 @@ pub fn find_folds(blocks: [Block]) -> List<Found> {
 
     gain[start] = gain[start + 1]
     first = written_before[start] else continue
-    each_candidate(ids, start, stops, candidate => {
+
+    // A whole pass gets written, so one that's longer than the rest of the page can't save
+    // anything.
+    each_candidate(ids, start, on_page - first, stops, candidate => {
       last = written_before[candidate.end] else return
       worth = last - first - candidate.written - cost_of_signs
       if worth <= 0 { return }
@@ -130,9 +134,16 @@ fn block_edges(blocks: [Block]) -> List<Size?> {
   edges
 }
 
-// Visits each repeat that could begin at `start` and has passes of one length. Its body is all that
-// the passes have in common, unless the last pass has no ending and a better place to stop.
-inline fn each_candidate(ids: [Size], start: Size, stops: Stops, visit: fn(Candidate)) {
+// Visits each repeat that could begin at `start` and has passes of one length, below `longest`. Its
+// body is all that the passes have in common, unless the last pass has no ending and a better place
+// to stop.
+inline fn each_candidate(
+  ids: [Size],
+  start: Size,
+  longest: Int,
+  stops: Stops,
+  visit: fn(Candidate),
+) {
   require stops.better.size == ids.size + 1
 
   rest = ids[start..]
@@ -140,7 +151,7 @@ inline fn each_candidate(ids: [Size], start: Size, stops: Stops, visit: fn(Candi
 
   // Where each pass begins whose ending isn't the same as an earlier one's.
   var distinct = List<Size>()
-  for period in 1..rest.size {
+  for period in 1..min(rest.size, longest) {
     distinct.clear()
     distinct.push(0)
 
