@@ -61,7 +61,7 @@ Each name begins with `numchart_Chart_`, and dist/c/numchart.h describes it. A w
 
 The rest hold for every call that returns.
 - `change_pass` gives that played bar its new chords, and leaves every other played bar, and the key at every bar, as it was. It's only refused for a bar that isn't played, or for an empty list of slots.
-- `fold`, `unfold`, `split_pass`, `split_section` and `join_sections` never change the played bars: their chords, beats, key changes or order.
+- `fold`, `unfold`, `split_pass`, `split_section` and `join_sections` never change the played bars: their chords, beats, key changes or order. The first three, and `change_pass`, also keep each bar in its section, and each section's name.
 - In `names` and `numchart_Chord_name`, each root and bass note has the letter and pitch that its number has in the key in force. The text is that root, the quality and that bass note, with all their sharps and flats, and a quality's own sharp or flat never stands next to the root. Each key change leads to the right pitch, under the name that NOTES.md gives it.
 - `order` lists the very bars and passes that a player would read by following the repeat signs and brackets in `layout`, even where bars are alike. Each of those written bars has the same contents as its played bar.
 - Every written bar is played. `plays_of` lists just the played bars that link to it, and `bar` returns it. Both are only refused for a bar that isn't written.

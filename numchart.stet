@@ -102,6 +102,14 @@ pub spec fn is_joined(joined: [Section], apart: [Section], at: Int) -> Bool {
     and joined[at].blocks == apart[at].blocks + apart[at + 1].blocks
 }
 
+// Whether the sections have the names that they had, and each plays as many bars as it did.
+pub spec fn keeps_sections(sections: [Section], before: [Section]) -> Bool {
+  sections.size == before.size and every at, section in sections {
+    section.name == before[at].name
+      and block.played_in(section.blocks).size == block.played_in(before[at].blocks).size
+  }
+}
+
 // Returns a chart with no sections.
 export fn Chart.new() -> Chart {
   claim never panics
@@ -303,6 +311,7 @@ export fn Chart.change_pass(edit self, position: Int, slots: [Slot]) fails Probl
   // **Changing one pass leaves every other played bar the same.**
   claim succeeds == (0 <= position < before.size and slots.size >= 1)
   claim song(@sections).size == before.size
+  claim keeps_sections(@sections, old @sections)
   claim every i, bar in song(@sections) {
     if succeeds and i == position {
       bar.slots == slots and bar.key_change == before[i].key_change
@@ -336,6 +345,7 @@ export fn Chart.split_pass(edit self, position: Int) -> Place fails Problem {
   claim never panics except [too_large]
   claim succeeds == (0 <= position < song(old @sections).size)
   claim song(@sections) == song(old @sections)
+  claim keeps_sections(@sections, old @sections)
 
   (at, offset) = @find_played(position)
   @sections[at].set_played_bar(offset, @sections[at].played_bar(offset))
@@ -348,6 +358,7 @@ export fn Chart.unfold(edit self, place: Place) fails Problem {
 
   // **Unfolding never changes what's played.**
   claim song(@sections) == song(old @sections)
+  claim keeps_sections(@sections, old @sections)
 
   at = @checked_section(place.section)
   @sections[at].unfold(place.bar)
@@ -360,6 +371,7 @@ export fn Chart.fold(edit self, passage: Passage) fails Problem {
 
   // **Folding never changes what's played.**
   claim song(@sections) == song(old @sections)
+  claim keeps_sections(@sections, old @sections)
 
   at = @checked_section(passage.first.section)
   @sections[at].fold(passage.first.bar, passage.count, passage.shape)
