@@ -24,5 +24,5 @@
 - Endings are written in the order that they're first played, so an edit to their passes can reorder them.
 - A key change belongs to its bar, so it's moved, copied and removed with that bar.
 - Changing a bar to the chords that it already has doesn't split its repeat.
-- A suggested fold has passes of one length, though the last may have no ending. If it has endings, its body is at least two bars and no shorter than they are. Of such folds, those are suggested that save the most bars between them, where each repeat's signs count as one bar. `fold` itself accepts any shape that plays the same.
+- A suggested fold has passes of one length, though the last may have no ending. If it has endings, its body is at least two bars and no shorter than they are. Of such folds, those are suggested that save the most bars between them, where each repeat's signs count as one bar. On a tie, the one that begins first wins, then the longer passage, and then the shorter pass. `fold` itself accepts any shape that plays the same.
 - Bars only count as the same for folding if their key changes are too. So a phrase that's played twice, with a key change on just the first, doesn't fold from its first bar.

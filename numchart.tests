@@ -333,6 +333,12 @@ test "a verse is suggested even if the repeat after it begins like its first end
   expect chart.page() == "|: 1 6m 2m 5 [0] 4 1 :|x2 |: {chorus} :|x4"
 }
 
+test "of folds that save as much, the earlier wins, then the longer, then the shorter pass" {
+  expect all_folded("1 1 1 4 1 4") == "|: 1 :|x3 4 1 4"
+  expect all_folded("1 4 5 1 4 6m") == "|: 1 4 [0] 5 [1] 6m :|x2"
+  expect all_folded("1 1 4 1 1 1") == "|: 1 1 [0] 4 [1] 1 :|x2"
+}
+
 test "suggestions stay inside their sections, and say what they save" {
   expect chart_of(["1 4 5", "1 4 5"]).foldable().is_empty()
   expect chart_of(["1", "x 1 4 5 1 4 5"]).foldable()
