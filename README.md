@@ -52,9 +52,9 @@ Each name begins with `numchart_Chart_`, and dist/c/numchart.h describes it. A w
 
 - The chart copies what you pass in. Leave `capacity` 0 in your own lists and texts, and free each result with its `numchart_drop_` function. Don't use a chart from another thread while it's being edited.
 - An edit that can't be made returns a `Problem`, and `numchart_Problem_describe` words it.
-- A value outside its type aborts the process. That's a chord number outside 1 to 7, no beats, a bar with no slots, an unknown enum value, or text that isn't UTF-8. To test a user's bar first, call `numchart_try_Bar_beats(NULL, &bar, &beats)`, which is in numchart_try.c and returns a status.
-- Running out of memory also aborts. More than `numchart_max_passes` passes, which is a million, are refused, but `played`, `order`, `names`, `unfold`, `fold` and `foldable` take memory for each played bar, up to about 300 bytes for a bar with one chord. So does removing a repeat's whole body, for its endings. `running_time` takes none, so you can ask it first whether a song is absurdly long. `numchart_TRY` can catch a lack of memory, but the chart may be lost.
-- A million played bars take about a second to name. `foldable` is slower on a very long section: up to 0.3 s for 2,000 written bars, and 6 s for 10,000.
+- A value outside its type aborts the process. That's a chord number outside 1 to 7, no beats, a bar with no slots, an unknown enum value, or text that isn't UTF-8. To test a user's bar first, call `numchart_try_Bar_beats(NULL, &bar, &beats)`, which is in numchart_try.c and returns a status. Check a section's name for UTF-8 yourself.
+- Running out of memory also aborts. More than `numchart_max_passes` passes, which is a million, are refused, but `played`, `order`, `names`, `unfold`, `fold` and `foldable` take memory for each played bar, a few hundred bytes for a bar with one chord. So does removing a repeat's whole body, for its endings. `running_time` takes none, so you can ask it first whether a song is absurdly long. `numchart_TRY` can catch a lack of memory, but the chart may be lost.
+- A million played bars take about a second to name. `foldable` is slower, since its time grows with a section's written bars times its played bars, or faster. It took up to 0.2 s for 2,000 plain bars, 10 s for 10,000, and 3 s for 64 that end in a million passes.
 
 ## What's proved
 **No call panics** on arguments that fit their types, except at the run-time checks on the size of a count, which are listed last. That covers every index and sum. It doesn't cover running out of memory, or say how long a call takes.
@@ -66,16 +66,17 @@ The rest hold for every call that returns.
 - `order` lists the very bars and passes that a player would read by following the repeat signs and brackets in `layout`, even where bars are alike. Each of those written bars has the same contents as its played bar.
 - Every written bar is played. `plays_of` lists just the played bars that link to it, and `bar` returns it. Both are only refused for a bar that isn't written.
 - Each edit to sections does what it says to their names, bars and repeats, and leaves the other sections as they were. All but `split_section` are only refused for a section that isn't there.
-- `running_time` counts every played beat.
+- `running_time` counts every played beat, and allocates no memory.
 - A refused edit changes nothing.
 
 ## What's only tested
 - What the edits to bars, repeats and endings do, and when they and `split_section` are refused. Generated edits to bars, repeats and sections are compared with a model that reads the printed page.
 - How the page looks after `change_pass`, `split_pass`, `fold` and `unfold`. So it's only tested that a fold that fits is accepted and leaves a repeat, that `unfold` removes one, and that `split_pass` returns a bar that no other pass reads.
-- The order of a repeat's endings, and of the passes on a bracket.
+- The order of a repeat's endings and of the passes on a bracket, and that no pass is on two brackets.
 - Which passages `foldable` finds, what they save, and that `fold` accepts them. It's compared with a model that tries every shape, on bars that differ only in their beats, a bass note or the like.
 - That a flat lowers a number or a key and a sharp raises it, since the code and the proofs read that from one table.
 - Which `Problem` a refusal gives, and its words.
+- That no calls but those listed above take memory for each played bar.
 - The C interface. test/hosts.sh calls every export under sanitizers, and fails if one is left out.
 
 ## What's checked at run time

@@ -358,3 +358,10 @@ test "a split repeat folds back once its pass is put right" {
   chart.fold_all()
   expect chart.page() == "|: 1 4 :|x5"
 }
+
+test "endings of mixed lengths can be folded, but aren't suggested" {
+  var chart = chart_of(["1 4 5  1 4 2m 5  1 4 6m"])
+  expect chart.foldable().all(suggestion => suggestion.passage.shape.endings.size == 2)
+  chart.fold(passage(0, 10, 2, [1, 2, 1]))
+  expect chart.page() == "|: 1 4 [0] 5 [1] 2m 5 [2] 6m :|x3"
+}
