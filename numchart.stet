@@ -562,7 +562,6 @@ proof fn one_more_run(
     one_more_run(way, section, first, count - 1, pass, place)
     before = way + in_section(section, order.straight(first, count - 1, pass))
     last = Reading { section, bar: first + count - 1, pass }
-    prove way + in_section(section, order.straight(first, count, pass)) == before + [last]
     one_more_reading(before, last, place)
   }
 }

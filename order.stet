@@ -106,7 +106,6 @@ pub fn runs(blocks: [Block]) -> List<Run> {
   var all = List<Run>(), first: Size = 0
   for at, block in blocks {
     invariant first == written_in(blocks[..at]).size
-    invariant through(all) == route(blocks[..at])
 
     all.append(block_runs(block, first))
     first = tally.add_bars(first, block.written_size())

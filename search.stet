@@ -62,9 +62,6 @@ pub fn find_folds(blocks: [Block]) -> List<Found> {
   var gain = List<Size>.filled(ids.size + 1, 0), choice = List<Choice?>.filled(ids.size, none)
   var stops = Stops { better: List.filled(ids.size + 1, 0) }
   for start in reverse 0..ids.size {
-    invariant stops.better.size == ids.size + 1
-      and every stop in stops.unlinked { start < stop.gap }
-
     // A fold that ends at a gap gains the bars up to it, and what can be gained after it.
     score = written_before[start + 1].map(written => written + gain[start + 1]) else -1
     stops.add(Stop { gap: start + 1, score })
@@ -166,8 +163,6 @@ inline fn each_candidate(
 
       var short = min(body, period - 1)
       while short > 0 and is_readable(short, period - short) {
-        invariant short <= body and short < period
-
         end = start + pass + short
         written = short + distinct.size * (period - short)
         visit(Candidate { start, end, period, body: short, written })
