@@ -36,6 +36,9 @@ type Stops {
   claim every gap, earlier in @better { earlier <= gap }
   claim every stop in @unlinked { stop.gap < @better.size }
 
+// `score` is the written bars before the gap plus what can be gained after it, or -1 inside a
+// repeat. A shorter body never makes a repeat shorter, so stopping earlier only pays at a higher
+// score.
 data Stop { gap: Size, score: Int }
 
 // Adds the gap before all those that have been added.
@@ -62,7 +65,6 @@ pub fn find_folds(blocks: [Block]) -> List<Found> {
   var gain = List<Size>.filled(ids.size + 1, 0), choice = List<Choice?>.filled(ids.size, none)
   var stops = Stops { better: List.filled(ids.size + 1, 0) }
   for start in reverse 0..ids.size {
-    // A fold that ends at a gap gains the bars up to it, and what can be gained after it.
     score = written_before[start + 1].map(written => written + gain[start + 1]) else -1
     stops.add(Stop { gap: start + 1, score })
 
