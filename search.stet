@@ -65,6 +65,10 @@ pub fn find_folds(blocks: [Block]) -> List<Found> {
   var gain = List<Size>.filled(ids.size + 1, 0), choice = List<Choice?>.filled(ids.size, none)
   var stops = Stops { better: List.filled(ids.size + 1, 0) }
   for start in reverse 0..ids.size {
+    // Gaps are added from the end, so those that wait for a link all come after `start`.
+    invariant stops.better.size == ids.size + 1
+      and every stop in stops.unlinked { start < stop.gap }
+
     score = written_before[start + 1].map(written => written + gain[start + 1]) else -1
     stops.add(Stop { gap: start + 1, score })
 
@@ -165,6 +169,9 @@ inline fn each_candidate(
 
       var short = min(body, period - 1)
       while short > 0 and is_readable(short, period - short) {
+        // Each stop is before the last, so the passes still match as far as it.
+        invariant short <= body and short < period
+
         end = start + pass + short
         written = short + distinct.size * (period - short)
         visit(Candidate { start, end, period, body: short, written })
