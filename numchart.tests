@@ -112,6 +112,12 @@ test "a mistyped number of passes is refused, before it can use up memory" {
   expect chart.set_passes(at(0, 2), passes) fails :too_many_passes
 }
 
+test "a chorus can't be given so many passes that the song is too long" {
+  var chart = chart_of(["1 4 5 1 ".repeat(8)])
+  expect chart.add_repeat(at(0, 0), 32, each(444_444, Int.max_value(), 313)) fails _
+  expect chart.played().size == 32
+}
+
 test "removing a repeat keeps its written bars" {
   var chart = with_endings()
   chart.remove_repeat(at(0, 3))
