@@ -32,6 +32,9 @@ pub data Passage { first: Place, count: Int, shape: Shape }
 pub data Suggestion { passage: Passage, saved: Size }
 
 pub type Chart { sections: List<Section> }
+  // **No series of edits makes the song longer than 10,000 played bars.**
+  claim song(@sections).size <= 10_000
+
   // **A refused edit changes nothing.**
   claim every method {
     if fails { identical(self, old self) }

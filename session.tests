@@ -343,3 +343,53 @@ test "edits to sections carry their names, bars and signs along" (steps: Steps) 
     check_page(chart)
   }
 }
+
+// Returns the chart with a last section that leaves room for just `room` more played bars.
+fn nearly_full(chart: Chart, room: Int) -> Chart {
+  var full = copy chart
+  vamp = Place { section: full.add_section("Vamp"), bar: 0 }
+  full.add_bars(vamp, notation.bars("1"))
+  full.add_repeat(vamp, 1, 10_000 - chart.played().size - room)
+  full
+}
+
+// Makes a step, and returns the words of its refusal, if there is one.
+fn refusal(edit chart: Chart, step: Step, place: Place) -> Text? {
+  {
+    match step {
+      :bars(change) => make(edit chart, change, place)
+      :sections(change) => make_in_sections(edit chart, change, "Part")
+    }
+  } catch problem {
+    return problem.describe()
+  }
+
+  none
+}
+
+// The tests above say what a step does to a short song. This one makes it again in a long song.
+test "an edit is too long exactly if it would pass the limit, and has no other fault" (
+  steps: Steps,
+) {
+  var chart = starting_chart()
+  for step in steps {
+    before = copy chart
+    written = places(before.layout())
+    if written.is_empty() { return }
+
+    place = written[if step is :bars(change) { pick_of(change) % written.size } else { 0 }]
+    reason = refusal(edit chart, step, place)
+    added = max(chart.played().size - before.played().size, 0)
+
+    // A section that isn't there in the short song could be the long one's vamp.
+    if step is :sections(_) and reason is not none { continue }
+
+    var roomy = nearly_full(before, added)
+    expect refusal(edit roomy, step, place) == reason
+    if added == 0 { continue }
+
+    var tight = nearly_full(before, added - 1)
+    expect refusal(edit tight, step, place) is some(words) and words.contains("10,000")
+    expect tight == nearly_full(before, added - 1)
+  }
+}

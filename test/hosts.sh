@@ -18,10 +18,9 @@ for name in $exports; do
   grep -q "numchart_$name(" hosts/c/test.c || { echo "hosts/c/test.c doesn't call $name" >&2; exit 1; }
 done
 
-# Every call on a chart has to work in little memory, unless memory.c lists it as one that doesn't.
-for name in $(echo "$exports" | sed -n 's/^Chart_//p'); do
-  grep -Eq "numchart_Chart_$name\(|EXPANDS:.* $name( |\$)" hosts/c/memory.c ||
-    { echo "hosts/c/memory.c doesn't call $name" >&2; exit 1; }
+# Every call on a chart has to fit in the memory that README.md gives.
+for name in $(echo "$exports" | grep '^Chart_'); do
+  grep -q "numchart_$name(" hosts/c/memory.c || { echo "hosts/c/memory.c doesn't call $name" >&2; exit 1; }
 done
 
 compile test

@@ -1,5 +1,5 @@
-// Makes calls on a short chart with a mistyped number of passes, in a heap that has room for the
-// chart several times over, but not for even one number for each bar that's played.
+// Makes every call on the longest songs, with the fullest bars, in the memory that README.md gives.
+// test/hosts.sh fails if a call on a chart is left out of this file.
 #include <stdio.h>
 #include <stdlib.h>
 #include "numchart.h"
@@ -7,61 +7,167 @@
 #define EXPECT(condition) \
   ((condition) ? (void)0 : (fprintf(stderr, "memory.c:%d: %s\n", __LINE__, #condition), exit(1)))
 #define OK(call) ((call).kind == 0)  // `ok` is the first case of every result.
-#define AT(b) (&(numchart_Place){.section = 0, .bar = (b)})
+#define AT(s, b) (&(numchart_Place){.section = (s), .bar = (b)})
+#define BARS(count) ((numchart_BarSlice){bars, (count)})
+#define PASS(number) ((numchart_IntSlice){&(int64_t){number}, 1})
 
-enum { BODY = 32, PASSES = 444444, TAG = BODY + 1, PLAYED = BODY * PASSES + 2, LIMIT = 64 << 20 };
+enum { LONGEST = 10000, HALF = LONGEST / 2, CHORDS = 8, QUALITY = 16, MEMORY = 64000000 };
 
-static numchart_Slot rest = {.beats = 4};
-static const numchart_Bar BAR = {.slots = {&rest, 1, 0}};
+static const numchart_Str NAME = {"Chorus", 6};
+static const numchart_Key KEY = {.letter = numchart_Letter_c, .accidental = numchart_Accidental_sharp};
 
-// Makes a repeat with an ending on its last pass, and then a bar at TAG.
-static void make_chart(numchart_Chart *chart) {
-  numchart_BarSlice bars = {&BAR, 1};
-  numchart_Chart_new(chart);
-  numchart_Chart_add_section(chart, (numchart_Str){"Vamp", 4});
-  for (int i = 0; i <= BODY; i++) EXPECT(OK(numchart_Chart_add_bars(chart, AT(i), bars)));
-  EXPECT(OK(numchart_Chart_add_repeat(chart, AT(0), BODY, PASSES)));
-  EXPECT(OK(numchart_Chart_set_ending(chart, AT(0), (numchart_IntSlice){&(int64_t){PASSES - 1}, 1}, bars)));
+// No two of these are the same. Their names are long too, with parentheses and a bass note.
+static numchart_Bar bars[LONGEST];
+
+static void make_bars(void) {
+  static char qualities[LONGEST][QUALITY + 1];
+  static numchart_Slot slots[LONGEST][CHORDS];
+  numchart_Degree degree = {.number = 7, .accidental = numchart_Accidental_sharp};
+  for (int i = 0; i < LONGEST; i++) {
+    snprintf(qualities[i], sizeof qualities[i], "b%015d", i);
+    numchart_Chord chord = {.root = degree, .quality = {qualities[i], QUALITY, 0}, .bass = {true, degree}};
+    for (int k = 0; k < CHORDS; k++) slots[i][k] = (numchart_Slot){.chord = {true, chord}, .beats = 1};
+    bars[i] = (numchart_Bar){.slots = {slots[i], CHORDS, 0}};
+  }
 }
+
+// ---- Songs. Each fills a chart that has one empty section, so that it plays `size` bars. ----
+
+static void plain(numchart_Chart *chart, int size) {
+  EXPECT(OK(numchart_Chart_add_bars(chart, AT(0, 0), BARS(size))));
+}
+
+static void many_passes(numchart_Chart *chart, int size) {
+  plain(chart, 1);
+  EXPECT(OK(numchart_Chart_add_repeat(chart, AT(0, 0), 1, size)));
+}
+
+static void long_body(numchart_Chart *chart, int size) {
+  plain(chart, size / 2);
+  EXPECT(OK(numchart_Chart_add_repeat(chart, AT(0, 0), size / 2, 2)));
+}
+
+static void long_ending(numchart_Chart *chart, int size) {
+  many_passes(chart, 2);
+  EXPECT(OK(numchart_Chart_set_ending(chart, AT(0, 0), PASS(1), BARS(size - 2))));
+}
+
+static void many_endings(numchart_Chart *chart, int size) {
+  static numchart_Bar played[LONGEST];
+  static int64_t endings[HALF];
+  for (int i = 0; i < size; i++) played[i] = bars[i % 2 == 0 ? 0 : i];
+  for (int i = 0; i < size / 2; i++) endings[i] = 1;
+  numchart_Passage passage = {.count = size, .shape = {.body = 1, .endings = {endings, size / 2, 0}}};
+  EXPECT(OK(numchart_Chart_add_bars(chart, AT(0, 0), (numchart_BarSlice){played, size})));
+  EXPECT(OK(numchart_Chart_fold(chart, &passage)));
+}
+
+static void many_repeats(numchart_Chart *chart, int size) {
+  plain(chart, size / 2);
+  for (int i = 0; i < size / 2; i++) EXPECT(OK(numchart_Chart_add_repeat(chart, AT(0, i), 1, 2)));
+}
+
+static void many_sections(numchart_Chart *chart, int size) {
+  plain(chart, 1);
+  for (int i = 1; i < size; i++) EXPECT(OK(numchart_Chart_copy_section(chart, 0)));
+}
+
+// ---- Checks ----
+
+typedef void Song(numchart_Chart *chart, int size);
 
 static int failures;
 
-// Checks a condition on a new `chart`. Freeing the heap frees the chart and any results.
-#define FITS(...)                                                                        \
-  do {                                                                                   \
-    numchart_Heap heap = {.limit = LIMIT};                                               \
-    numchart_Chart chart;                                                                \
-    EXPECT(numchart_TRY(&heap, make_chart(&chart)) == numchart_RETURNED);                \
-    if (numchart_TRY(&heap, EXPECT((__VA_ARGS__))) != numchart_RETURNED) {               \
-      fprintf(stderr, "memory.c:%d: %s: %s\n", __LINE__, numchart_stopped(), #__VA_ARGS__); \
-      failures++;                                                                        \
-    }                                                                                    \
-    numchart_free_heap(&heap);                                                           \
+static void make_chart(numchart_Chart *chart, Song *song, int size) {
+  numchart_Chart_new(chart);
+  numchart_Chart_add_section(chart, NAME);
+  song(chart, size);
+}
+
+// Checks a condition on a new `chart`, in a heap of `room` bytes. Freeing the heap frees the chart
+// and any results.
+#define FITS_IN(room, song, size, ...)                                                        \
+  do {                                                                                        \
+    numchart_Heap heap = {.limit = (room)};                                                   \
+    numchart_Chart chart;                                                                     \
+    bool holds = false;                                                                       \
+    bool returned = numchart_TRY(&heap, make_chart(&chart, song, size)) == numchart_RETURNED  \
+                 && numchart_TRY(&heap, holds = (__VA_ARGS__)) == numchart_RETURNED;          \
+    if (!returned || !holds) {                                                                \
+      const char *why = returned ? "false" : numchart_stopped();                              \
+      fprintf(stderr, "memory.c:%d: %s: %s: %s\n", __LINE__, what, why, #__VA_ARGS__);        \
+      failures++;                                                                             \
+    }                                                                                         \
+    numchart_free_heap(&heap);                                                                \
   } while (0)
+#define FITS(...) FITS_IN(MEMORY, song, LONGEST, __VA_ARGS__)
 
-// These calls take memory for each played bar, as README.md says. test/hosts.sh reads the list, and
-// fails if any other call on a chart is left out of this file.
-// EXPANDS: played order names unfold fold foldable
+static void any_song(Song *song, const char *what) {
+  FITS(numchart_Chart_played(&chart).size == LONGEST);
+  FITS(numchart_Chart_order(&chart).size == LONGEST);
+  FITS(numchart_Chart_names(&chart, &KEY).size == LONGEST);
+  FITS(numchart_Chart_foldable(&chart).size == 0);
+  FITS(numchart_Chart_layout(&chart).size >= 1);
+  FITS(numchart_Chart_running_time(&chart, 60 * CHORDS).ok == LONGEST * INT64_C(1000000) &&
+       OK(numchart_Chart_plays_of(&chart, AT(0, 0))) && OK(numchart_Chart_bar(&chart, AT(0, 0))));
+
+  FITS(OK(numchart_Chart_split_pass(&chart, 0)));
+  FITS(OK(numchart_Chart_change_pass(&chart, LONGEST - 1, (numchart_SlotSlice){bars[1].slots.data, CHORDS})));
+  FITS(OK(numchart_Chart_replace_bar(&chart, AT(0, 0), BARS(1))) &&
+       OK(numchart_Chart_replace_bar(&chart, AT(0, 0), BARS(0))));
+
+  FITS(OK(numchart_Chart_split_section(&chart, AT(0, 0), NAME)) && OK(numchart_Chart_move_section(&chart, 1, 0)) &&
+       OK(numchart_Chart_rename_section(&chart, 0, NAME)) && OK(numchart_Chart_join_sections(&chart, 0)) &&
+       OK(numchart_Chart_remove_section(&chart, 0)));
+
+  FITS_IN(MEMORY, song, HALF, OK(numchart_Chart_add_bars(&chart, AT(0, 0), BARS(HALF))) &&
+                                  !OK(numchart_Chart_add_bars(&chart, AT(0, 0), BARS(1))));
+}
+
+// The song begins with a repeat of `passes` passes.
+static void song_with_repeat(Song *song, int passes, const char *what) {
+  any_song(song, what);
+  FITS(OK(numchart_Chart_unfold(&chart, AT(0, 0))));
+  FITS(OK(numchart_Chart_remove_repeat(&chart, AT(0, 0))));
+  FITS(OK(numchart_Chart_set_passes(&chart, AT(0, 0), passes)));
+  FITS(OK(numchart_Chart_set_ending(&chart, AT(0, 0), PASS(0), BARS(0))));
+}
+
+// These edits each write a whole song's bars at once.
+static void largest_edits(const char *what) {
+  numchart_Passage again = {.count = LONGEST - 1, .shape = {1, {(int64_t[]){0, LONGEST - 2}, 2, 0}}};
+  FITS_IN(MEMORY, long_ending, LONGEST, OK(numchart_Chart_fold(&chart, &again)));
+  FITS_IN(MEMORY, long_ending, LONGEST, OK(numchart_Chart_set_ending(&chart, AT(0, 0), PASS(1), BARS(LONGEST - 2))));
+  FITS_IN(MEMORY, long_ending, 3, OK(numchart_Chart_replace_bar(&chart, AT(0, 1), BARS(LONGEST - 2))));
+  FITS_IN(MEMORY, plain, HALF, OK(numchart_Chart_copy_section(&chart, 0)));
+}
+
+// Asks for too much on a short song, in a heap that has no room for what's asked.
+static void too_much(const char *what) {
+  enum { LITTLE = 100000 };
+  int64_t counts[] = {LONGEST + 1, 444444, INT64_MAX};
+  for (int i = 0; i < 3; i++) {
+    FITS_IN(LITTLE, plain, 2, !OK(numchart_Chart_add_repeat(&chart, AT(0, 0), 2, counts[i])));
+    FITS_IN(LITTLE, long_body, 4, !OK(numchart_Chart_set_passes(&chart, AT(0, 0), counts[i])));
+  }
+
+  FITS_IN(LITTLE, plain, 2, !OK(numchart_Chart_add_bars(&chart, AT(0, 0), BARS(LONGEST))));
+  FITS_IN(LITTLE, plain, 2, !OK(numchart_Chart_replace_bar(&chart, AT(0, 0), BARS(LONGEST))));
+  FITS_IN(LITTLE, long_body, 4, !OK(numchart_Chart_replace_bar(&chart, AT(0, 0), BARS(HALF))));
+  FITS_IN(LITTLE, long_ending, 3, !OK(numchart_Chart_replace_bar(&chart, AT(0, 1), BARS(LONGEST))));
+  FITS_IN(LITTLE, long_body, 4, !OK(numchart_Chart_set_ending(&chart, AT(0, 0), PASS(0), BARS(LONGEST))));
+}
+
 int main(void) {
-  numchart_Str name = {"Tag", 3};
-  numchart_BarSlice bars = {&BAR, 1};
-  numchart_Slot short_rest = {.beats = 2};
-
-  FITS(numchart_Chart_running_time(&chart, 240).ok == PLAYED * INT64_C(1000000));
-  FITS(numchart_Chart_plays_of(&chart, AT(TAG)).ok.data[0] == PLAYED - 1);
-  FITS(numchart_Chart_plays_of(&chart, AT(1)).ok.size == PASSES);
-  FITS(numchart_Chart_layout(&chart).data[0].bars.size == TAG + 1);
-  FITS(OK(numchart_Chart_bar(&chart, AT(BODY))));
-
-  FITS(numchart_Chart_split_pass(&chart, 5 * BODY + 1).ok.bar == BODY + 1);
-  FITS(OK(numchart_Chart_change_pass(&chart, PLAYED / 2, (numchart_SlotSlice){&short_rest, 1})));
-  FITS(OK(numchart_Chart_replace_bar(&chart, AT(0), bars)));
-  FITS(OK(numchart_Chart_set_passes(&chart, AT(0), PASSES + 1)));
-  FITS(OK(numchart_Chart_remove_repeat(&chart, AT(0))));
-
-  FITS(OK(numchart_Chart_rename_section(&chart, 0, name)));
-  FITS(OK(numchart_Chart_remove_section(&chart, 0)));
-  FITS(OK(numchart_Chart_copy_section(&chart, 0)) && OK(numchart_Chart_move_section(&chart, 0, 1)));
-  FITS(OK(numchart_Chart_split_section(&chart, AT(TAG), name)) && OK(numchart_Chart_join_sections(&chart, 0)));
+  make_bars();
+  any_song(plain, "plain bars");
+  any_song(many_sections, "many sections");
+  song_with_repeat(many_passes, LONGEST, "many passes");
+  song_with_repeat(long_body, 2, "a long body");
+  song_with_repeat(long_ending, 2, "a long ending");
+  song_with_repeat(many_endings, HALF, "many endings");
+  song_with_repeat(many_repeats, 2, "many repeats");
+  largest_edits("the largest edits");
+  too_much("too much");
   return failures > 0;
 }
