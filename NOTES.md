@@ -3,7 +3,6 @@
 ## Open questions about the spec
 - **Which key is in force after a repeat sign?** Here it's the last key change that was *played*, not the last one to the left on the page. So a key change inside a repeat is still in force when the band goes back to the top.
 - **May a repeat hold another repeat, or cross from one section to the next?** Here it may not, and there are no segno or coda jumps. To repeat a verse and a chorus together, join them into one section.
-- **Should the number of played bars be limited?** The spec gives no limit. Here `add_repeat` and `set_passes` refuse more than a million passes, and nothing else is limited. So a mistyped count can still end the program: 32 bars with 444444 passes take 4.5 GB in `names`, and 2.8 GB in `foldable`. Refusing an edit that takes a song past, say, 100,000 played bars would prevent that, and would rule out any longer song.
 - **Should a bad value from C be refused, and not abort?** Here a chord number of 8, or a section's name in Latin-1, ends the program unless the caller tests for it first. The calls could take plain numbers and bytes and return a `Problem`, but that changes the C interface.
 - **Should `foldable` suggest more shapes?** It keeps to those under "Other rules". So it doesn't suggest three passes whose endings are 1, 2 and 1 bars long, though `fold` accepts them.
 
@@ -14,7 +13,8 @@
 4. Every played bar points to the written bar that the band is reading, and every written bar gets played.
 5. The running time counts every beat that's played, once for each time that it's played.
 6. An edit that's refused leaves my chart as it was.
-7. No call ends my program, if its arguments fit their types and there's memory for the chart. The calls that README.md lists also need memory for each played bar, and no others do.
+7. No call ends my program, if its arguments fit their types and there's enough memory. On the longest song, with up to eight chords in a bar and qualities of up to 16 bytes, the chart and any one call fit in 64 MB.
+8. No series of edits makes my song longer than 10,000 played bars, and none is refused as too long unless it would be.
 
 ## Other rules
 - A chord's root always has the letter that its number counts up to, even if that takes a double flat: b6 in Db is Bbb.

@@ -52,9 +52,10 @@ Each name begins with `numchart_Chart_`, and dist/c/numchart.h describes it. A w
 
 - The chart copies what you pass in. Leave `capacity` 0 in your own lists and texts, and free each result with its `numchart_drop_` function. Don't use a chart from another thread while it's being edited.
 - An edit that can't be made returns a `Problem`, and `numchart_Problem_describe` words it.
+- A song may have at most `numchart_max_played_bars` played bars, which is 10,000, over all its sections, passes and endings. An edit that would leave more is refused with `too_many_bars`, before it takes memory for them, unless there's another reason to refuse it. A full song can still be edited in any way that doesn't lengthen it.
 - A value outside its type aborts the process. That's a chord number outside 1 to 7, no beats, a bar with no slots, an unknown enum value, or text that isn't UTF-8. To test a user's bar first, call `numchart_try_Bar_beats(NULL, &bar, &beats)`, which is in numchart_try.c and returns a status. Check a section's name for UTF-8 yourself.
-- Running out of memory also aborts. More than `numchart_max_passes` passes, which is a million, are refused, but `played`, `order`, `names`, `unfold`, `fold` and `foldable` take memory for each played bar, a few hundred bytes for a bar with one chord. So does removing a repeat's whole body, for its endings. `running_time` takes none, so you can ask it first whether a song is absurdly long. `numchart_TRY` can catch a lack of memory, but the chart may be lost.
-- A million played bars take about a second to name. `foldable` is slower, since its time grows with a section's written bars times its played bars, or faster. It took up to 0.2 s for 2,000 plain bars, 10 s for 10,000, and 3 s for 64 that end in a million passes.
+- Running out of memory also aborts, but 64 MB is enough for the chart and any one call, on the longest song with up to eight chords in a bar and qualities of up to 16 bytes. `numchart_TRY` can catch a lack of memory, but the chart may be lost.
+- The longest song takes under 0.1 s to name. `foldable` is slower, since its time grows with a section's written bars times its played bars, or faster. It took up to 0.2 s for 2,000 plain bars, and 10 s for 10,000.
 
 ## What's proved
 **No call panics** on arguments that fit their types, except at the run-time checks on the size of a count, which are listed last. That covers every index and sum. It doesn't cover running out of memory, or say how long a call takes.
@@ -65,7 +66,7 @@ The rest hold for every call that returns.
 - In `names` and `numchart_Chord_name`, each root and bass note has the letter and pitch that its number has in the key in force. The text is that root, the quality and that bass note, with all their sharps and flats, and a quality's own sharp or flat never stands next to the root. Each key change leads to the right pitch, under the name that NOTES.md gives it.
 - `order` lists the very bars and passes that a player would read by following the repeat signs and brackets in `layout`, even where bars are alike. Each of those written bars has the same contents as its played bar.
 - Every written bar is played. `plays_of` lists just the played bars that link to it, and `bar` returns it. Both are only refused for a bar that isn't written.
-- Each edit to sections does what it says to their names, bars and repeats, and leaves the other sections as they were. All but `split_section` are only refused for a section that isn't there.
+- Each edit to sections does what it says to their names, bars and repeats, and leaves the other sections as they were. All but `split_section` are only refused for a section that isn't there, or a copy that would make the song too long.
 - `running_time` counts every played beat, and allocates no memory.
 - A refused edit changes nothing.
 
@@ -76,7 +77,7 @@ The rest hold for every call that returns.
 - Which passages `foldable` finds, what they save, and that `fold` accepts them. It's compared with a model that tries every shape, on bars that differ only in their beats, a bass note or the like.
 - That a flat lowers a number or a key and a sharp raises it, since the code and the proofs read that from one table.
 - Which `Problem` a refusal gives, and its words.
-- That no calls but those listed above take memory for each played bar.
+- That every call fits in 64 MB, and that a song that's too long is refused without taking memory for it.
 - The C interface. test/hosts.sh calls every export under sanitizers, and fails if one is left out.
 
 ## What's checked at run time

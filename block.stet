@@ -167,6 +167,26 @@ pub fn Repeat.ending_starts(self) -> List<Size> {
   starts
 }
 
+// Returns the ending that holds one of the written bars after the body, and the bar's position in
+// it.
+fn Repeat.find_ending(self, at: Size) -> (Size, Size) {
+  proved require @body.size <= at < written_for(:repeat(self)).size
+
+  starts = @ending_starts()
+  ending = starts.find_last_where(start => start <= at) else panic("the bar is in an ending")
+  (ending, at - starts[ending])
+}
+
+// Returns how many passes play one of the block's written bars.
+pub fn Block.times_played(self, at: Size) -> Size {
+  require at < @written_size()
+
+  :repeat(repeat) = self else return 1
+  if at < repeat.body.size { return repeat.passes.size }
+  (ending, _) = repeat.find_ending(at)
+  repeat.passes.count(pass => pass == ending)
+}
+
 // Returns this block with one written bar replaced by any number of others, on every pass.
 pub fn Block.with_bars(self, at: Size, bars: [Bar]) -> List<Block> {
   require at < @written_size()
@@ -176,9 +196,7 @@ pub fn Block.with_bars(self, at: Size, bars: [Bar]) -> List<Block> {
   if at < body.size {
     body.replace_range(at, at + 1, copy bars)
   } else {
-    starts = repeat.ending_starts()
-    ending = starts.find_last_where(start => start <= at) else panic("the bar is in an ending")
-    offset = at - starts[ending]
+    (ending, offset) = repeat.find_ending(at)
     endings[ending].replace_range(offset, offset + 1, copy bars)
   }
 

@@ -15,8 +15,12 @@ import ./performance { NamedBar, key_after }
 import ./pitch { Key }
 import ./problem { Problem }
 import ./search
-import ./section { Section }
+import ./section { Section, check_room }
 import ./tally { PlayedBeats, too_large }
+
+// The most played bars that a song may have, over all its sections, passes and endings. Some calls
+// take memory for each one, so without a limit a mistyped number would end the host's program.
+export const max_played_bars = 10_000
 
 // A written bar: its section, and its position among the bars that are written there. A repeat's
 // body comes first, and then its endings.
@@ -125,6 +129,20 @@ fn Chart.checked_section(self, section: Int) -> Size fails Problem {
   section
 }
 
+// Returns how many more played bars the song may have.
+fn Chart.room(self) -> Size {
+  claim result == 10_000 - song(@sections).size
+
+  var room: Size = max_played_bars
+  for at, section in @sections {
+    invariant room == max_played_bars - song(@sections[..at]).size
+
+    room -= section.played_size()
+  }
+
+  room
+}
+
 // Adds an empty section at the end of the chart, and returns its position.
 export fn Chart.add_section(edit self, name: Str) -> Size {
   claim never panics
@@ -178,12 +196,14 @@ export fn Chart.copy_section(edit self, section: Int) -> Size fails Problem {
   spec before = old @sections
 
   claim never panics
-  claim succeeds == (0 <= section < before.size)
+  claim succeeds == (0 <= section < before.size and song(before + [before[section]]).size <= 10_000)
   claim if succeeds {
     result == before.size and @sections == before + [before[section]]
   }
 
-  @sections.push(@sections[@checked_section(section)])
+  at = @checked_section(section)
+  check_room(@sections[at].played_size(), @room())
+  @sections.push(@sections[at])
   @sections.size - 1
 }
 
@@ -223,7 +243,7 @@ export fn Chart.add_bars(edit self, place: Place, bars: [Bar]) fails Problem {
   claim never panics except [too_large]
 
   at = @checked_section(place.section)
-  @sections[at].add_bars(place.bar, bars)
+  @sections[at].add_bars(place.bar, bars, @room())
 }
 
 // Returns a written bar.
@@ -242,16 +262,16 @@ export fn Chart.replace_bar(edit self, place: Place, bars: [Bar]) fails Problem 
   claim never panics except [too_large]
 
   at = @checked_section(place.section)
-  @sections[at].replace_bar(place.bar, bars)
+  @sections[at].replace_bar(place.bar, bars, @room())
 }
 
 // Puts repeat signs around `count` plain bars, from `first` on, so that they're played `passes`
-// times in all, which is from 2 to `max_passes`.
+// times in all, which is at least 2.
 export fn Chart.add_repeat(edit self, first: Place, count: Int, passes: Int) fails Problem {
   claim never panics except [too_large]
 
   at = @checked_section(first.section)
-  @sections[at].add_repeat(first.bar, count, passes)
+  @sections[at].add_repeat(first.bar, count, passes, @room())
 }
 
 // Rubs out the signs of the repeat that holds a bar. Its body and endings stay on the page, and
@@ -264,12 +284,12 @@ export fn Chart.remove_repeat(edit self, place: Place) fails Problem {
 }
 
 // Sets how many times the repeat that holds a bar is played, by adding or dropping its last passes.
-// A new pass has no ending. It's refused past `max_passes`, or if an ending would never be played.
+// A new pass has no ending. It's refused if an ending would never be played.
 export fn Chart.set_passes(edit self, place: Place, passes: Int) fails Problem {
   claim never panics except [too_large]
 
   at = @checked_section(place.section)
-  @sections[at].set_passes(place.bar, passes)
+  @sections[at].set_passes(place.bar, passes, @room())
 }
 
 // Gives some passes a new ending in place of the ones they had, in the repeat that holds a bar.
@@ -278,7 +298,7 @@ export fn Chart.set_ending(edit self, place: Place, passes: [Int], bars: [Bar]) 
   claim never panics except [too_large]
 
   at = @checked_section(place.section)
-  @sections[at].set_ending(place.bar, passes, bars)
+  @sections[at].set_ending(place.bar, passes, bars, @room())
 }
 
 // Returns the section that has a played bar, and the bar's position among that section's.

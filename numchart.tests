@@ -59,10 +59,10 @@ test "a running time needs a tempo, and has to fit in a Duration" {
 }
 
 test "a small chart can play more beats than an Int holds" {
-  slots = List.filled(5_000, bar.Slot { chord: none, beats: 1 << 31 })
+  slots = List.filled(500_000, bar.Slot { chord: none, beats: 1 << 31 })
   var chart = chart_of([""])
   chart.add_bars(at(0, 0), [Bar { slots }])
-  chart.add_repeat(at(0, 0), 1, 1_000_000)
+  chart.add_repeat(at(0, 0), 1, 10_000)
   expect chart.running_time(120) fails :too_long
   expect chart.running_time(1 << 31) == 5_000_000_000 * 1m
 }
@@ -107,15 +107,62 @@ test "passes are added and dropped at the end, but never with their ending" {
 
 test "a mistyped number of passes is refused, before it can use up memory" {
   var chart = with_endings()
-  passes = each(1_000_001, 4_444_444_444_444, Int.max_value())
-  expect chart.add_repeat(at(0, 0), 1, passes) fails :too_many_passes
-  expect chart.set_passes(at(0, 2), passes) fails :too_many_passes
+  passes = each(10_001, 1_000_001, 4_444_444_444_444, Int.max_value())
+  expect chart.add_repeat(at(0, 0), 1, passes) fails :too_many_bars
+  expect chart.set_passes(at(0, 2), passes) fails :too_many_bars
 }
 
 test "a chorus can't be given so many passes that the song is too long" {
   var chart = chart_of(["1 4 5 1 ".repeat(8)])
-  expect chart.add_repeat(at(0, 0), 32, each(444_444, Int.max_value(), 313)) fails _
+  expect chart.add_repeat(at(0, 0), 32, each(444_444, Int.max_value(), 313)) fails :too_many_bars
   expect chart.played().size == 32
+  expect Problem.too_many_bars.describe().contains(max_played_bars.with_commas())
+}
+
+test "a song can be filled to the limit, and then edited in any way that doesn't lengthen it" {
+  var chart = chart_of(["1 4 5 1 ".repeat(8), ""])
+  chart.add_repeat(at(0, 0), 32, 312)
+  expect chart.names(Key { letter: :g }).size == 9_984
+
+  chart.add_bars(at(1, 0), bars("1 ".repeat(16)))
+  expect chart.add_bars(at(1, 16), bars("1")) fails :too_many_bars
+  expect chart.running_time(120) == 20_000s
+
+  chart.replace_bar(at(0, 0), bars("6m"))
+  chart.change_pass(40, notation.one_bar("2m").slots)
+  chart.unfold(at(0, 64))
+  expect chart.layout()[0].bars.size == 9_984 and chart.played().size == 10_000
+}
+
+test "a new bar counts once for each pass that plays it, less the ending that it replaces" {
+  var chart = chart_of(["1 4"])
+  chart.add_repeat(at(0, 0), 2, 4_000)
+  expect chart.replace_bar(at(0, 0), bars("1 5")) fails :too_many_bars
+  expect chart.set_passes(at(0, 0), 5_001) fails :too_many_bars
+
+  chart.set_ending(at(0, 0), List.filled_by(2_000, pass => pass), bars("5"))
+  chart.set_ending(at(0, 0), [0], bars("6m"))
+  expect chart.set_ending(at(0, 0), [0], bars("6m 5")) fails :too_many_bars
+  expect chart.played().size == 10_000
+}
+
+test "an ending can lengthen some passes of a full song, if it shortens others as much" {
+  var chart = chart_of(["1"])
+  chart.add_repeat(at(0, 0), 1, 9_998)
+  chart.set_ending(at(0, 0), [1], bars("4 5"))
+  chart.set_ending(at(0, 0), [0, 0, 1], bars("6m"))
+  expect chart.page() == "|: 1 [0,1] 6m :|x9998"
+}
+
+test "a copy counts toward the limit, and any other reason to refuse an edit comes first" {
+  var chart = chart_of(["1"])
+  chart.add_repeat(at(0, 0), 1, 5_000)
+  expect chart.copy_section(0) == 1
+  expect chart.copy_section(0) fails :too_many_bars
+
+  expect chart.add_repeat(at(0, 0), 1, 444_444) fails :nested_repeat
+  expect chart.set_ending(at(0, 0), [0, 5_000], bars("5")) fails :no_such_pass
+  expect chart.copy_section(2) fails :no_such_section
 }
 
 test "removing a repeat keeps its written bars" {

@@ -12,7 +12,7 @@ pub table Problem | message: Str {
   empty_bar       | "a bar needs a chord or a rest"
   bad_tempo       | "a tempo has to be at least one beat per minute"
   too_long        | "the running time is too long to count"
-  too_many_passes | "a repeat can't be given more than a million passes"
+  too_many_bars   | "a song can't have more than 10,000 played bars"
 }
 
 // Returns a sentence to show for a problem.

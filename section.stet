@@ -9,11 +9,13 @@ import ./problem { Problem }
 import ./split
 import ./tally { PlayedBeats }
 
-// The most passes that a repeat can be asked for. Each takes memory, so without a limit one
-// mistyped number would end the host's program.
-export const max_passes = 1_000_000
-
 pub data Section { name: Text, blocks: List<Block> = [] }
+
+// Refuses to add more played bars than the song has `room` for. An edit calls this after its other
+// checks, and before it takes memory for what it adds.
+pub fn check_room(added: i128, room: Size) fails Problem {
+  if added > room { fail :too_many_bars }
+}
 
 // Returns the position of the block that begins at a written bar. One past the last bar counts as
 // one past the last block.
@@ -76,8 +78,9 @@ fn Section.find_repeat(self, bar: Int) -> (Size, Repeat) fails Problem {
   (at, repeat)
 }
 
-pub fn Section.add_bars(edit self, before: Int, bars: [Bar]) fails Problem {
+pub fn Section.add_bars(edit self, before: Int, bars: [Bar], room: Size) fails Problem {
   at = @boundary(before)
+  check_room(bars.size, room)
   @blocks.replace_range(at, at, block.plain_blocks(bars))
 }
 
@@ -91,16 +94,18 @@ pub fn Section.written_bar(self, bar: Int) -> Bar fails Problem {
   @blocks[at].written()[offset]
 }
 
-pub fn Section.replace_bar(edit self, bar: Int, bars: [Bar]) fails Problem {
+pub fn Section.replace_bar(edit self, bar: Int, bars: [Bar], room: Size) fails Problem {
   (at, offset) = @find_written(bar)
+  check_room((bars.size - 1) * @blocks[at].times_played(offset), room)
   @blocks.replace_range(at, at + 1, @blocks[at].with_bars(offset, bars))
 }
 
-pub fn Section.add_repeat(edit self, first: Int, count: Int, passes: Int) fails Problem {
+pub fn Section.add_repeat(edit self, first: Int, count: Int, passes: Int, room: Size)
+    fails Problem {
   (from, to) = @blocks_holding(first, count)
   if @blocks[from..to].any(block => block is :repeat(_)) { fail :nested_repeat }
   if passes < 2 { fail :too_few_passes }
-  if passes > max_passes { fail :too_many_passes }
+  check_room((passes - 1) * count, room)
 
   body = block.written(@blocks[from..to])
   @blocks.replace_range(from, to, notate(body, [], List<Pass>.filled(passes, none)))
@@ -111,10 +116,12 @@ pub fn Section.remove_repeat(edit self, bar: Int) fails Problem {
   @blocks.replace_range(at, at + 1, block.plain_blocks(@blocks[at].written()))
 }
 
-pub fn Section.set_passes(edit self, bar: Int, count: Int) fails Problem {
+pub fn Section.set_passes(edit self, bar: Int, count: Int, room: Size) fails Problem {
   (at, repeat) = @find_repeat(bar)
   if count < 2 { fail :too_few_passes }
-  if count > max_passes { fail :too_many_passes }
+
+  // Only more passes can be too many, and only fewer can drop an ending.
+  check_room((count - repeat.passes.size) * repeat.body.size, room)
 
   passes = List<Pass>.filled_by(count, pass => repeat.passes.get(pass) else none)
   for ending in 0..repeat.endings.size {
@@ -124,7 +131,8 @@ pub fn Section.set_passes(edit self, bar: Int, count: Int) fails Problem {
   @blocks.replace_range(at, at + 1, notate(repeat.body, repeat.endings, passes))
 }
 
-pub fn Section.set_ending(edit self, bar: Int, chosen: [Int], bars: [Bar]) fails Problem {
+pub fn Section.set_ending(edit self, bar: Int, chosen: [Int], bars: [Bar], room: Size)
+    fails Problem {
   (at, repeat) = @find_repeat(bar)
   if chosen.is_empty() { fail :no_such_pass }
 
@@ -134,6 +142,15 @@ pub fn Section.set_ending(edit self, bar: Int, chosen: [Int], bars: [Bar]) fails
     passes[pass] = repeat.endings.size
   }
 
+  // A pass may be chosen twice, so this goes by the passes that changed.
+  var added: i128 = 0
+  for number, pass in repeat.passes {
+    if passes[number] != pass {
+      added += repeat.body.size + bars.size - repeat.pass_size(pass)
+    }
+  }
+
+  check_room(added, room)
   @blocks.replace_range(at, at + 1, notate(repeat.body, repeat.endings + [copy bars], passes))
 }
 

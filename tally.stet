@@ -1,5 +1,5 @@
-// Adds up bars and beats. Only memory limits a chart's size, and the prover can't see that limit,
-// so this is the one place where the library assumes that a number fits.
+// Adds up bars and beats. Only memory limits a bar's slots, and only the whole chart knows the
+// limit on bars, so this is the one place where the library assumes that a number fits.
 
 // A repeat multiplies its beats without taking memory for them, so even a small chart can play more
 // than an Int holds.

@@ -1,4 +1,4 @@
-// Runs each kind of call on charts far larger than any song, and prints how long that takes.
+// Runs each kind of call on the longest songs, and prints how long that takes.
 #include <stdio.h>
 #include <stdlib.h>
 #include <time.h>
@@ -37,13 +37,13 @@ static void expect_bars(const numchart_Chart *chart, int64_t count) {
 }
 
 static void many_passes(void) {
-  enum { BODY = 8, PASSES = 125000, PLAYED = BODY * PASSES };
+  enum { BODY = 8, PASSES = numchart_max_played_bars / BODY, PLAYED = BODY * PASSES };
   numchart_Chart chart;
   make_chart(&chart, BODY, 1);
   EXPECT_OK(numchart_Chart_add_repeat(&chart, &START, BODY, PASSES));
   numchart_Slot rest = {.beats = 4};
   EXPECT_OK(numchart_Chart_change_pass(&chart, PLAYED / 2, (numchart_SlotSlice){&rest, 1}));
-  report("a million played bars: change one pass");
+  report("the most played bars: change one pass");
 
   numchart_LinkList order = numchart_Chart_order(&chart);
   numchart_NamedBarList names = numchart_Chart_names(&chart, &(numchart_Key){.letter = numchart_Letter_a});
@@ -52,27 +52,27 @@ static void many_passes(void) {
   numchart_drop_LinkList(&order);
   numchart_drop_NamedBarList(&names);
   expect_bars(&chart, PLAYED);
-  report("a million played bars: order, names and running time");
+  report("the most played bars: order, names and running time");
 
   numchart_SuggestionList found = numchart_Chart_foldable(&chart);
   numchart_drop_SuggestionList(&found);
-  report("a million played bars: search for folds");
+  report("the most played bars: search for folds");
 
   EXPECT_OK(numchart_Chart_unfold(&chart, &START));
   numchart_SectionLayoutList layout = numchart_Chart_layout(&chart);
   EXPECT(layout.data[0].bars.size == PLAYED / 2 + 2 * BODY);
   numchart_drop_SectionLayoutList(&layout);
   numchart_drop_Chart(&chart);
-  report("a million played bars: unfold and lay out");
+  report("the most played bars: unfold and lay out");
 }
 
 static void most_passes(void) {
   numchart_Chart chart;
   make_chart(&chart, 1, 1);
-  EXPECT_OK(numchart_Chart_add_repeat(&chart, &START, 1, numchart_max_passes));
+  EXPECT_OK(numchart_Chart_add_repeat(&chart, &START, 1, numchart_max_played_bars));
   EXPECT_OK(numchart_Chart_set_passes(&chart, &START, 2));
-  EXPECT_OK(numchart_Chart_set_passes(&chart, &START, numchart_max_passes));
-  expect_bars(&chart, 1000000);
+  EXPECT_OK(numchart_Chart_set_passes(&chart, &START, numchart_max_played_bars));
+  expect_bars(&chart, 10000);
   numchart_drop_Chart(&chart);
   report("a repeat with the most passes");
 }

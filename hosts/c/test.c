@@ -199,8 +199,8 @@ static void test_repeats(void) {
   EXPECT_OK(numchart_Chart_add_repeat(&chart, AT(0, 1), 2, 2));
   EXPECT_OK(numchart_Chart_set_passes(&chart, AT(0, 2), 3));
   EXPECT_REFUSED(numchart_Chart_set_passes(&chart, AT(0, 2), 1), too_few_passes);
-  EXPECT_REFUSED(numchart_Chart_set_passes(&chart, AT(0, 2), INT64_MAX), too_many_passes);
-  EXPECT_REFUSED(numchart_Chart_add_repeat(&chart, AT(0, 0), 1, numchart_max_passes + 1), too_many_passes);
+  EXPECT_REFUSED(numchart_Chart_set_passes(&chart, AT(0, 2), INT64_MAX), too_many_bars);
+  EXPECT_REFUSED(numchart_Chart_add_repeat(&chart, AT(0, 0), 1, numchart_max_played_bars - 5), too_many_bars);
   EXPECT(plays(&chart, "6141414"));
 
   numchart_IntListOrProblem found = numchart_Chart_plays_of(&chart, AT(0, 2));
