@@ -68,15 +68,16 @@ The rest hold for every call that returns.
 - Every written bar is played. `plays_of` lists just the played bars that link to it, and `bar` returns it. Both are only refused for a bar that isn't written.
 - Each edit to sections does what it says to their names, bars and repeats, and leaves the other sections as they were. All but `split_section` are only refused for a section that isn't there, or a copy that would make the song too long.
 - `running_time` counts every played beat, and allocates no memory.
+- No series of edits makes a song longer than 10,000 played bars. Only `add_bars`, `replace_bar`, `add_repeat`, `set_passes`, `set_ending` and `copy_section` are ever refused as too long, and only if the song would pass that limit.
 - A refused edit changes nothing.
 
 ## What's only tested
-- What the edits to bars, repeats and endings do, and when they and `split_section` are refused. Generated edits to bars, repeats and sections are compared with a model that reads the printed page.
+- What the edits to bars, repeats and endings do, beyond how many played bars they add, and for what other reasons they and `split_section` are refused. Generated edits to bars, repeats and sections are compared with a model that reads the printed page.
 - How the page looks after `change_pass`, `split_pass`, `fold` and `unfold`. So it's only tested that a fold that fits is accepted and leaves a repeat, that `unfold` removes one, and that `split_pass` returns a bar that no other pass reads.
 - The order of a repeat's endings and of the passes on a bracket, and that no pass is on two brackets.
 - Which passages `foldable` finds, what they save, and that `fold` accepts them. It's compared with a model that tries every shape, on bars that differ only in their beats, a bass note or the like.
 - That a flat lowers a number or a key and a sharp raises it, since the code and the proofs read that from one table.
-- Which `Problem` a refusal gives, and its words.
+- Which `Problem` a refusal gives, and its words. So it's only tested that any other reason comes before `too_many_bars`.
 - That every call fits in 64 MB, and that a song that's too long is refused without taking memory for it.
 - The C interface. test/hosts.sh calls every export under sanitizers, and fails if one is left out.
 

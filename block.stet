@@ -2,6 +2,7 @@
 // says what a block looks like on the page, and what's played for it.
 
 import ./bar { Bar }
+import ./growth
 import ./performance { count_beats, total_beats }
 import ./tally { PlayedBeats }
 
@@ -106,11 +107,13 @@ pub fn Block.written_size(self) -> Size {
 }
 
 pub fn Block.played_size(self) -> Size {
+  proved require played_for(self).size <= 1 << 56
+  claim never panics
   claim result == played_for(self).size
 
   :repeat(repeat) = self else return 1
   var size: Size = 0
-  for pass in repeat.passes { size = tally.add_bars(size, repeat.pass_size(pass)) }
+  for pass in repeat.passes { size += repeat.pass_size(pass) }
 
   size
 }
@@ -171,8 +174,12 @@ pub fn Repeat.ending_starts(self) -> List<Size> {
 // it.
 fn Repeat.find_ending(self, at: Size) -> (Size, Size) {
   proved require @body.size <= at < written_for(:repeat(self)).size
+  claim never panics except [tally.too_large]
+  claim result.0 < @endings.size and result.1 < @endings[result.0].size
+  claim ending_start(self, result.0) + result.1 == at
 
   starts = @ending_starts()
+  prove starts.size >= 1 and starts[0] <= at
   ending = starts.find_last_where(start => start <= at) else panic("the bar is in an ending")
   (ending, at - starts[ending])
 }
@@ -180,6 +187,7 @@ fn Repeat.find_ending(self, at: Size) -> (Size, Size) {
 // Returns how many passes play one of the block's written bars.
 pub fn Block.times_played(self, at: Size) -> Size {
   require at < @written_size()
+  claim result == growth.times_played(self, at)
 
   :repeat(repeat) = self else return 1
   if at < repeat.body.size { return repeat.passes.size }
@@ -190,14 +198,18 @@ pub fn Block.times_played(self, at: Size) -> Size {
 // Returns this block with one written bar replaced by any number of others, on every pass.
 pub fn Block.with_bars(self, at: Size, bars: [Bar]) -> List<Block> {
   require at < @written_size()
+  claim played_in(result).size
+    == played_for(self).size + (bars.size - 1) * growth.times_played(self, at)
 
   :repeat(repeat) = self else return plain_blocks(bars)
   var body = copy repeat.body, endings = copy repeat.endings
   if at < body.size {
     body.replace_range(at, at + 1, copy bars)
+    proof growth.with_other_body(repeat.body, body, endings, repeat.passes)
   } else {
     (ending, offset) = repeat.find_ending(at)
     endings[ending].replace_range(offset, offset + 1, copy bars)
+    proof growth.with_other_ending(body, repeat.endings, ending, endings[ending], repeat.passes)
   }
 
   notate(body, endings, repeat.passes)

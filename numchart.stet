@@ -7,8 +7,9 @@
 must only panic explicitly
 
 import ./bar { Bar, Slot }
-import ./block
+import ./block { Block }
 import ./fold { Shape }
+import ./growth
 import ./layout { SectionLayout }
 import ./order { Visit }
 import ./performance { NamedBar, key_after }
@@ -38,6 +39,18 @@ pub data Suggestion { passage: Passage, saved: Size }
 pub type Chart { sections: List<Section> }
   // **No series of edits makes the song longer than 10,000 played bars.**
   claim song(@sections).size <= 10_000
+
+  // **Nothing is refused as too long unless it would be.** The exceptions each claim that for
+  // themselves.
+  claim every method except [
+    add_section,
+    copy_section,
+    add_bars,
+    replace_bar,
+    add_repeat,
+    set_passes,
+    set_ending,
+  ] { never fails :too_many_bars }
 
   // **A refused edit changes nothing.**
   claim every method {
@@ -81,6 +94,11 @@ pub spec fn read_page(page: [SectionLayout]) -> [Reading] {
 pub spec fn has_bar(sections: [Section], place: Place) -> Bool {
   0 <= place.section < sections.size
     and 0 <= place.bar < block.written_in(sections[place.section].blocks).size
+}
+
+// The blocks of the section that `place` is in, if there is one.
+pub spec fn blocks_of(sections: [Section], place: Place) -> [Block] {
+  if 0 <= place.section < sections.size { sections[place.section].blocks } else { [] }
 }
 
 pub spec fn is_at(reading: Reading, place: Place) -> Bool {
@@ -131,12 +149,14 @@ fn Chart.checked_section(self, section: Int) -> Size fails Problem {
 
 // Returns how many more played bars the song may have.
 fn Chart.room(self) -> Size {
+  claim never panics
   claim result == 10_000 - song(@sections).size
 
   var room: Size = max_played_bars
   for at, section in @sections {
     invariant room == max_played_bars - song(@sections[..at]).size
 
+    proof song_around(@sections, at)
     room -= section.played_size()
   }
 
@@ -188,6 +208,8 @@ export fn Chart.move_section(edit self, section: Int, to: Int) fails Problem {
   (from, target) = (@checked_section(section), @checked_section(to))
   moved = @sections.remove(from)
   @sections.insert(target, moved)
+  proof song_around(old @sections, from)
+  proof song_around(@sections, target)
 }
 
 // Adds a copy of a section at the end of the chart, and returns its position. Editing one of the
@@ -197,11 +219,13 @@ export fn Chart.copy_section(edit self, section: Int) -> Size fails Problem {
 
   claim never panics
   claim succeeds == (0 <= section < before.size and song(before + [before[section]]).size <= 10_000)
+  claim if fails :too_many_bars { 0 <= section < before.size }
   claim if succeeds {
     result == before.size and @sections == before + [before[section]]
   }
 
   at = @checked_section(section)
+  proof song_around(@sections, at)
   check_room(@sections[at].played_size(), @room())
   @sections.push(@sections[at])
   @sections.size - 1
@@ -242,8 +266,14 @@ export fn Chart.join_sections(edit self, section: Int) fails Problem {
 export fn Chart.add_bars(edit self, place: Place, bars: [Bar]) fails Problem {
   claim never panics except [too_large]
 
+  spec size = song(old @sections).size + bars.size
+
+  claim if succeeds { song(@sections).size == size }
+  claim if fails :too_many_bars { size > 10_000 }
+
   at = @checked_section(place.section)
   @sections[at].add_bars(place.bar, bars, @room())
+  proof song_grows(@sections, old @sections, at)
 }
 
 // Returns a written bar.
@@ -261,8 +291,15 @@ export fn Chart.bar(self, place: Place) -> Bar fails Problem {
 export fn Chart.replace_bar(edit self, place: Place, bars: [Bar]) fails Problem {
   claim never panics except [too_large]
 
+  spec size = song(old @sections).size
+    + growth.by_replacing(blocks_of(old @sections, place), place.bar, bars.size)
+
+  claim if succeeds { song(@sections).size == size }
+  claim if fails :too_many_bars { size > 10_000 }
+
   at = @checked_section(place.section)
   @sections[at].replace_bar(place.bar, bars, @room())
+  proof song_grows(@sections, old @sections, at)
 }
 
 // Puts repeat signs around `count` plain bars, from `first` on, so that they're played `passes`
@@ -270,8 +307,14 @@ export fn Chart.replace_bar(edit self, place: Place, bars: [Bar]) fails Problem 
 export fn Chart.add_repeat(edit self, first: Place, count: Int, passes: Int) fails Problem {
   claim never panics except [too_large]
 
+  spec size = song(old @sections).size + (passes - 1) * count
+
+  claim if succeeds { song(@sections).size == size }
+  claim if fails :too_many_bars { size > 10_000 }
+
   at = @checked_section(first.section)
   @sections[at].add_repeat(first.bar, count, passes, @room())
+  proof song_grows(@sections, old @sections, at)
 }
 
 // Rubs out the signs of the repeat that holds a bar. Its body and endings stay on the page, and
@@ -288,8 +331,15 @@ export fn Chart.remove_repeat(edit self, place: Place) fails Problem {
 export fn Chart.set_passes(edit self, place: Place, passes: Int) fails Problem {
   claim never panics except [too_large]
 
+  spec size =
+    song(old @sections).size + growth.by_passes(blocks_of(old @sections, place), place.bar, passes)
+
+  claim if succeeds { song(@sections).size == size }
+  claim if fails :too_many_bars { size > 10_000 }
+
   at = @checked_section(place.section)
   @sections[at].set_passes(place.bar, passes, @room())
+  proof song_grows(@sections, old @sections, at)
 }
 
 // Gives some passes a new ending in place of the ones they had, in the repeat that holds a bar.
@@ -297,8 +347,15 @@ export fn Chart.set_passes(edit self, place: Place, passes: Int) fails Problem {
 export fn Chart.set_ending(edit self, place: Place, passes: [Int], bars: [Bar]) fails Problem {
   claim never panics except [too_large]
 
+  spec size = song(old @sections).size
+    + growth.by_ending(blocks_of(old @sections, place), place.bar, passes, bars.size)
+
+  claim if succeeds { song(@sections).size == size }
+  claim if fails :too_many_bars { size > 10_000 }
+
   at = @checked_section(place.section)
   @sections[at].set_ending(place.bar, passes, bars, @room())
+  proof song_grows(@sections, old @sections, at)
 }
 
 // Returns the section that has a played bar, and the bar's position among that section's.
@@ -329,7 +386,7 @@ fn Chart.find_played(self, position: Int) -> (Size, Size) fails Problem {
 export fn Chart.change_pass(edit self, position: Int, slots: [Slot]) fails Problem {
   spec before = song(old @sections)
 
-  claim never panics except [too_large]
+  claim never panics
 
   // **Changing one pass leaves every other played bar the same.**
   claim succeeds == (0 <= position < before.size and slots.size >= 1)
@@ -543,6 +600,17 @@ proof fn song_around(sections: [Section], at: Int) {
   require 0 <= at < sections.size
   claim song(sections)
     == song(sections[..at]) + block.played_in(sections[at].blocks) + song(sections[at + 1..])
+}
+
+// If just one section is edited, the song grows by as much as that one does.
+proof fn song_grows(sections: [Section], before: [Section], at: Int) {
+  require 0 <= at < before.size and sections.size == before.size
+  require sections[..at] == before[..at] and sections[at + 1..] == before[at + 1..]
+  claim song(sections).size - song(before).size
+    == block.played_in(sections[at].blocks).size - block.played_in(before[at].blocks).size
+
+  song_around(sections, at)
+  song_around(before, at)
 }
 
 proof fn joining_keeps_song(apart: [Section], joined: [Section], at: Int) {

@@ -4,6 +4,7 @@
 import ./bar { Bar }
 import ./block { Block, Pass, Repeat, notate, played_for, played_in, written_for, written_in }
 import ./fold { Shape }
+import ./growth { holder }
 import ./performance { total_beats }
 import ./problem { Problem }
 import ./split
@@ -41,7 +42,9 @@ fn Section.boundary(self, bar: Int) -> Size fails Problem {
 
 // Returns the blocks that hold `count` written bars, from `first` on, as a start and an end.
 fn Section.blocks_holding(self, first: Int, count: Int) -> (Size, Size) fails Problem {
+  claim never fails :too_many_bars
   claim if succeeds { result.0 <= result.1 <= @blocks.size }
+  claim if succeeds { written_in(@blocks[result.0..result.1]).size == count }
 
   if count < 1 { fail :no_such_bar }
   end = first.checked_add(count) else fail :no_such_bar
@@ -55,6 +58,9 @@ pub fn Section.find_written(self, bar: Int) -> (Size, Size) fails Problem {
     result.0 < @blocks.size
       and result.1 < written_for(@blocks[result.0]).size
       and written_in(@blocks[..result.0]).size + result.1 == bar
+      and holder(@blocks, bar) is some((block, offset))
+      and block == @blocks[result.0]
+      and offset == result.1
   }
 
   if bar < 0 { fail :no_such_bar }
@@ -62,6 +68,7 @@ pub fn Section.find_written(self, bar: Int) -> (Size, Size) fails Problem {
   var left = bar
   for at, block in @blocks {
     invariant left >= 0 and written_in(@blocks[..at]).size + left == bar
+    invariant holder(@blocks[at..], left) == holder(@blocks, bar)
 
     size = block.written_size()
     if left < size { return (at, left) }
@@ -73,12 +80,29 @@ pub fn Section.find_written(self, bar: Int) -> (Size, Size) fails Problem {
 
 // Returns the repeat that holds a written bar, and its position among the blocks.
 fn Section.find_repeat(self, bar: Int) -> (Size, Repeat) fails Problem {
+  claim never fails :too_many_bars
+  claim if succeeds {
+    result.0 < @blocks.size and @blocks[result.0] == :repeat(result.1)
+  }
+
+  claim if succeeds {
+    holder(@blocks, bar) is some((:repeat(repeat), _)) and repeat == result.1
+  }
+
   (at, _) = @find_written(bar)
   :repeat(repeat) = @blocks[at] else fail :no_repeat
   (at, repeat)
 }
 
 pub fn Section.add_bars(edit self, before: Int, bars: [Bar], room: Size) fails Problem {
+  spec added = bars.size
+
+  claim if succeeds {
+    played_in(@blocks).size == played_in(old @blocks).size + added and added <= room
+  }
+
+  claim if fails :too_many_bars { added > room }
+
   at = @boundary(before)
   check_room(bars.size, room)
   @blocks.replace_range(at, at, block.plain_blocks(bars))
@@ -95,6 +119,14 @@ pub fn Section.written_bar(self, bar: Int) -> Bar fails Problem {
 }
 
 pub fn Section.replace_bar(edit self, bar: Int, bars: [Bar], room: Size) fails Problem {
+  spec added = growth.by_replacing(old @blocks, bar, bars.size)
+
+  claim if succeeds {
+    played_in(@blocks).size == played_in(old @blocks).size + added and added <= room
+  }
+
+  claim if fails :too_many_bars { added > room }
+
   (at, offset) = @find_written(bar)
   check_room((bars.size - 1) * @blocks[at].times_played(offset), room)
   @blocks.replace_range(at, at + 1, @blocks[at].with_bars(offset, bars))
@@ -102,21 +134,44 @@ pub fn Section.replace_bar(edit self, bar: Int, bars: [Bar], room: Size) fails P
 
 pub fn Section.add_repeat(edit self, first: Int, count: Int, passes: Int, room: Size)
     fails Problem {
+  spec added = (passes - 1) * count
+
+  claim if succeeds {
+    played_in(@blocks).size == played_in(old @blocks).size + added and added <= room
+  }
+
+  claim if fails :too_many_bars { added > room }
+
   (from, to) = @blocks_holding(first, count)
   if @blocks[from..to].any(block => block is :repeat(_)) { fail :nested_repeat }
   if passes < 2 { fail :too_few_passes }
   check_room((passes - 1) * count, room)
 
   body = block.written(@blocks[from..to])
+  proof growth.without_endings(body, [], List<Pass>.filled(passes, none))
+  proof growth.plain_plays_written(@blocks[from..to])
+  prove body.size == count
+  prove played_in(@blocks) == played_in(@blocks[..from]) + body + played_in(@blocks[to..])
   @blocks.replace_range(from, to, notate(body, [], List<Pass>.filled(passes, none)))
 }
 
 pub fn Section.remove_repeat(edit self, bar: Int) fails Problem {
+  claim played_in(@blocks).size <= played_in(old @blocks).size
+
   (at, _) = @find_repeat(bar)
+  proof growth.plays_all_written(@blocks[at])
   @blocks.replace_range(at, at + 1, block.plain_blocks(@blocks[at].written()))
 }
 
 pub fn Section.set_passes(edit self, bar: Int, count: Int, room: Size) fails Problem {
+  spec added = growth.by_passes(old @blocks, bar, count)
+
+  claim if succeeds {
+    played_in(@blocks).size == played_in(old @blocks).size + added and added <= room
+  }
+
+  claim if fails :too_many_bars { added > room }
+
   (at, repeat) = @find_repeat(bar)
   if count < 2 { fail :too_few_passes }
 
@@ -128,16 +183,45 @@ pub fn Section.set_passes(edit self, bar: Int, count: Int, room: Size) fails Pro
     if not passes.has(ending) { fail :ending_in_use }
   }
 
+  proof growth.without_endings(
+    repeat.body,
+    repeat.endings,
+    passes[min(count, repeat.passes.size)..],
+  )
+  spec kept = min(count, repeat.passes.size)
+  prove passes[..kept] == repeat.passes[..kept]
+  prove block.repeated(repeat.body, repeat.endings, passes).size
+      == played_for(@blocks[at]).size + added by {
+    cases count >= repeat.passes.size
+  }
+
   @blocks.replace_range(at, at + 1, notate(repeat.body, repeat.endings, passes))
 }
 
 pub fn Section.set_ending(edit self, bar: Int, chosen: [Int], bars: [Bar], room: Size)
     fails Problem {
+  spec more = growth.by_ending(old @blocks, bar, chosen, bars.size)
+
+  claim if succeeds {
+    played_in(@blocks).size == played_in(old @blocks).size + more and more <= room
+  }
+
+  claim if fails :too_many_bars { more > room }
+
   (at, repeat) = @find_repeat(bar)
   if chosen.is_empty() { fail :no_such_pass }
 
   var passes = copy repeat.passes
-  for pass in chosen {
+  for done, pass in chosen {
+    invariant passes.size == repeat.passes.size
+    invariant every i in 0..passes.size {
+      if chosen[..done].has(i) {
+        passes[i] == repeat.endings.size
+      } else {
+        passes[i] == repeat.passes[i]
+      }
+    }
+
     if not 0 <= pass < passes.size { fail :no_such_pass }
     passes[pass] = repeat.endings.size
   }
@@ -145,6 +229,10 @@ pub fn Section.set_ending(edit self, bar: Int, chosen: [Int], bars: [Bar], room:
   // A pass may be chosen twice, so this goes by the passes that changed.
   var added: i128 = 0
   for number, pass in repeat.passes {
+    invariant added == growth.on_passes(repeat, number, chosen, bars.size)
+    invariant block.repeated(repeat.body, repeat.endings + [bars], passes[..number]).size
+      == block.repeated(repeat.body, repeat.endings, repeat.passes[..number]).size + added
+
     if passes[number] != pass {
       added += repeat.body.size + bars.size - repeat.pass_size(pass)
     }
@@ -170,10 +258,12 @@ pub fn Section.fold(edit self, first: Int, count: Int, shape: Shape) fails Probl
 }
 
 pub fn Section.played_size(self) -> Size {
+  proved require played_in(@blocks).size <= 1 << 56
+  claim never panics
   claim result == played_in(@blocks).size
 
   var size: Size = 0
-  for block in @blocks { size = tally.add_bars(size, block.played_size()) }
+  for block in @blocks { size += block.played_size() }
 
   size
 }
@@ -190,7 +280,7 @@ pub fn Section.played_beats(self) -> PlayedBeats {
 // Returns the block that has one of the section's played bars, and the bar's position among those
 // that are played for that block.
 fn Section.find_played(self, position: Size) -> (Size, Size) {
-  proved require position < played_in(@blocks).size
+  proved require position < played_in(@blocks).size <= 1 << 56
   claim result.0 < @blocks.size and result.1 < played_for(@blocks[result.0]).size
   claim played_in(@blocks[..result.0]).size + result.1 == position
 
@@ -208,7 +298,7 @@ fn Section.find_played(self, position: Size) -> (Size, Size) {
 }
 
 pub fn Section.played_bar(self, position: Size) -> Bar {
-  proved require position < played_in(@blocks).size
+  proved require position < played_in(@blocks).size <= 1 << 56
   claim result == played_in(@blocks)[position]
 
   (at, offset) = @find_played(position)
@@ -216,7 +306,7 @@ pub fn Section.played_bar(self, position: Size) -> Bar {
 }
 
 pub fn Section.set_played_bar(edit self, position: Size, bar: Bar) {
-  proved require position < played_in(@blocks).size
+  proved require position < played_in(@blocks).size <= 1 << 56
   claim played_in(@blocks) == played_in(old @blocks).with_item_at(position, bar)
 
   (at, offset) = @find_played(position)
