@@ -72,6 +72,11 @@ static void many_sections(numchart_Chart *chart, int size) {
   for (int i = 1; i < size; i++) EXPECT(OK(numchart_Chart_copy_section(chart, 0)));
 }
 
+static void cut_into_choruses(numchart_Chart *chart, int size) {
+  plain(chart, size);
+  for (int i = 0; i < size / 32; i++) EXPECT(OK(numchart_Chart_split_section(chart, AT(i, 32), NAME)));
+}
+
 // ---- Checks ----
 
 typedef void Song(numchart_Chart *chart, int size);
@@ -162,6 +167,7 @@ int main(void) {
   make_bars();
   any_song(plain, "plain bars");
   any_song(many_sections, "many sections");
+  any_song(cut_into_choruses, "cut into choruses");
   song_with_repeat(many_passes, LONGEST, "many passes");
   song_with_repeat(long_body, 2, "a long body");
   song_with_repeat(long_ending, 2, "a long ending");
