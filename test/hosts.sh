@@ -33,5 +33,8 @@ diff hosts/c/demo.txt "$out/demo.txt"
 compile large
 "$out/large"
 
+compile history
+"$out/history"
+
 compile memory
 "$out/memory"
