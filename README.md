@@ -78,7 +78,7 @@ The rest hold for every call that returns.
 - Which passages `foldable` finds, what they save, and that `fold` accepts them. It's compared with a model that tries every shape, on bars that differ only in their beats, a bass note or the like.
 - That a flat lowers a number or a key and a sharp raises it, since the code and the proofs read that from one table.
 - Which `Problem` a refusal gives, and its words. So it's only tested that any other reason comes before `too_many_bars`.
-- That every call fits in 64 MB, and that a song that's too long is refused without taking memory for it.
+- That every call fits in 64 MB, that a section gives back memory as it shrinks, and that a song that's too long is refused without taking memory for it.
 - The C interface. test/hosts.sh calls every export under sanitizers, and fails if one is left out.
 
 ## What's checked at run time

@@ -94,6 +94,22 @@ fn Section.find_repeat(self, bar: Int) -> (Size, Repeat) fails Problem {
   (at, repeat)
 }
 
+// A list keeps its capacity, so without shrinking, every section could take the memory of the
+// longest song.
+fn Section.replace_blocks(edit self, from: Int, to: Int, take blocks: List<Block>) {
+  spec before = old @blocks
+
+  require 0 <= from <= to <= @blocks.size
+  claim played_in(@blocks)
+    == played_in(before[..from]) + played_in(blocks) + played_in(before[to..])
+  claim played_in(before)
+    == played_in(before[..from]) + played_in(before[from..to]) + played_in(before[to..])
+
+  is_shorter = blocks.size < to - from
+  @blocks.replace_range(from, to, blocks)
+  if is_shorter { @blocks.shrink_to_fit() }
+}
+
 pub fn Section.add_bars(edit self, before: Int, bars: [Bar], room: Size) fails Problem {
   spec added = bars.size
 
@@ -105,12 +121,14 @@ pub fn Section.add_bars(edit self, before: Int, bars: [Bar], room: Size) fails P
 
   at = @boundary(before)
   check_room(bars.size, room)
-  @blocks.replace_range(at, at, block.plain_blocks(bars))
+  @replace_blocks(at, at, block.plain_blocks(bars))
 }
 
 // Removes the bars from `first` on, and returns them as a section of their own.
 pub fn Section.split_off(edit self, first: Int, name: Str) -> Section fails Problem {
-  Section { name, blocks: @blocks.split_off(@boundary(first)) }
+  rest = @blocks.split_off(@boundary(first))
+  @blocks.shrink_to_fit()
+  Section { name, blocks: rest }
 }
 
 pub fn Section.written_bar(self, bar: Int) -> Bar fails Problem {
@@ -129,7 +147,7 @@ pub fn Section.replace_bar(edit self, bar: Int, bars: [Bar], room: Size) fails P
 
   (at, offset) = @find_written(bar)
   check_room((bars.size - 1) * @blocks[at].times_played(offset), room)
-  @blocks.replace_range(at, at + 1, @blocks[at].with_bars(offset, bars))
+  @replace_blocks(at, at + 1, @blocks[at].with_bars(offset, bars))
 }
 
 pub fn Section.add_repeat(edit self, first: Int, count: Int, passes: Int, room: Size)
@@ -152,7 +170,7 @@ pub fn Section.add_repeat(edit self, first: Int, count: Int, passes: Int, room: 
   proof growth.plain_plays_written(@blocks[from..to])
   prove body.size == count
   prove played_in(@blocks) == played_in(@blocks[..from]) + body + played_in(@blocks[to..])
-  @blocks.replace_range(from, to, notate(body, [], List<Pass>.filled(passes, none)))
+  @replace_blocks(from, to, notate(body, [], List<Pass>.filled(passes, none)))
 }
 
 pub fn Section.remove_repeat(edit self, bar: Int) fails Problem {
@@ -160,7 +178,7 @@ pub fn Section.remove_repeat(edit self, bar: Int) fails Problem {
 
   (at, _) = @find_repeat(bar)
   proof growth.plays_all_written(@blocks[at])
-  @blocks.replace_range(at, at + 1, block.plain_blocks(@blocks[at].written()))
+  @replace_blocks(at, at + 1, block.plain_blocks(@blocks[at].written()))
 }
 
 pub fn Section.set_passes(edit self, bar: Int, count: Int, room: Size) fails Problem {
@@ -195,7 +213,7 @@ pub fn Section.set_passes(edit self, bar: Int, count: Int, room: Size) fails Pro
     cases count >= repeat.passes.size
   }
 
-  @blocks.replace_range(at, at + 1, notate(repeat.body, repeat.endings, passes))
+  @replace_blocks(at, at + 1, notate(repeat.body, repeat.endings, passes))
 }
 
 pub fn Section.set_ending(edit self, bar: Int, chosen: [Int], bars: [Bar], room: Size)
@@ -239,14 +257,14 @@ pub fn Section.set_ending(edit self, bar: Int, chosen: [Int], bars: [Bar], room:
   }
 
   check_room(added, room)
-  @blocks.replace_range(at, at + 1, notate(repeat.body, repeat.endings + [copy bars], passes))
+  @replace_blocks(at, at + 1, notate(repeat.body, repeat.endings + [copy bars], passes))
 }
 
 pub fn Section.unfold(edit self, bar: Int) fails Problem {
   claim played_in(@blocks) == played_in(old @blocks)
 
   (at, _) = @find_repeat(bar)
-  @blocks.replace_range(at, at + 1, block.plain_blocks(@blocks[at].played()))
+  @replace_blocks(at, at + 1, block.plain_blocks(@blocks[at].played()))
 }
 
 pub fn Section.fold(edit self, first: Int, count: Int, shape: Shape) fails Problem {
@@ -254,7 +272,7 @@ pub fn Section.fold(edit self, first: Int, count: Int, shape: Shape) fails Probl
 
   (from, to) = @blocks_holding(first, count)
   repeat = fold.folded(block.played(@blocks[from..to]), shape) else fail :not_repeated
-  @blocks.replace_range(from, to, repeat)
+  @replace_blocks(from, to, repeat)
 }
 
 pub fn Section.played_size(self) -> Size {
@@ -310,5 +328,5 @@ pub fn Section.set_played_bar(edit self, position: Size, bar: Bar) {
   claim played_in(@blocks) == played_in(old @blocks).with_item_at(position, bar)
 
   (at, offset) = @find_played(position)
-  @blocks.replace_range(at, at + 1, split.with_played_bar(@blocks[at], offset, bar))
+  @replace_blocks(at, at + 1, split.with_played_bar(@blocks[at], offset, bar))
 }
