@@ -398,6 +398,11 @@ test "suggestions stay inside their sections, and say what they save" {
     == [Suggestion { passage: Passage { ..passage(0, 6, 3, [0, 0]), first: at(1, 1) }, saved: 3 }]
 }
 
+test "a fold is suggested in a third section" {
+  expect chart_of(["1", "4", "1 4 5 1 4 5"]).foldable()
+    == [Suggestion { passage: Passage { ..passage(0, 6, 3, [0, 0]), first: at(2, 0) }, saved: 3 }]
+}
+
 test "a split repeat folds back once its pass is put right" {
   var chart = with_endings()
   expect chart.foldable().is_empty()
