@@ -66,6 +66,7 @@ The rest hold for every call that returns.
 - In `names` and `numchart_Chord_name`, each root and bass note has the letter and pitch that its number has in the key in force. The text is that root, the quality and that bass note, with all their sharps and flats, and a quality's own sharp or flat never stands next to the root. Each key change leads to the right pitch, under the name that NOTES.md gives it.
 - `order` lists the very bars and passes that a player would read by following the repeat signs and brackets in `layout`, even where bars are alike. Each of those written bars has the same contents as its played bar.
 - Every written bar is played. `plays_of` lists just the played bars that link to it, and `bar` returns it. Both are only refused for a bar that isn't written.
+- `foldable` searches every section, and suggests all that it finds there. The search itself is only tested.
 - Each edit to sections does what it says to their names, bars and repeats, and leaves the other sections as they were. All but `split_section` are only refused for a section that isn't there, or a copy that would make the song too long.
 - `running_time` counts every played beat, and allocates no memory.
 - No series of edits makes a song longer than 10,000 played bars. Only `add_bars`, `replace_bar`, `add_repeat`, `set_passes`, `set_ending` and `copy_section` are ever refused as too long, and only if the song would pass that limit.
@@ -75,7 +76,7 @@ The rest hold for every call that returns.
 - What the edits to bars, repeats and endings do, beyond how many played bars they add, and for what other reasons they and `split_section` are refused. Generated edits to bars, repeats and sections are compared with a model that reads the printed page.
 - How the page looks after `change_pass`, `split_pass`, `fold` and `unfold`. So it's only tested that a fold that fits is accepted and leaves a repeat, that `unfold` removes one, and that `split_pass` returns a bar that no other pass reads.
 - The order of a repeat's endings and of the passes on a bracket, and that no pass is on two brackets.
-- Which passages `foldable` finds, what they save, and that `fold` accepts them. It's compared with a model that tries every shape, on bars that differ only in their beats, a bass note or the like.
+- Which passages `foldable` finds in a section, their order, what they save, and that `fold` accepts them. It's compared with a model that tries every shape, on bars that differ only in their beats, a bass note or the like.
 - That a flat lowers a number or a key and a sharp raises it, since the code and the proofs read that from one table.
 - Which `Problem` a refusal gives, and its words. So it's only tested that any other reason comes before `too_many_bars`.
 - That every call fits in 64 MB, that a section gives back memory as it shrinks, and that a song that's too long is refused without taking memory for it.

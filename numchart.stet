@@ -15,7 +15,7 @@ import ./order { Visit }
 import ./performance { NamedBar, key_after }
 import ./pitch { Key }
 import ./problem { Problem }
-import ./search
+import ./search { Found }
 import ./section { Section, check_room }
 import ./tally { PlayedBeats, too_large }
 
@@ -133,6 +133,15 @@ pub spec fn keeps_sections(sections: [Section], before: [Section]) -> Bool {
     section.name == before[at].name
       and block.played_in(section.blocks).size == block.played_in(before[at].blocks).size
   }
+}
+
+// Whether `suggestion` is the fold that was found in a section.
+pub spec fn suggests(suggestion: Suggestion, section: Int, found: Found) -> Bool {
+  suggestion.passage.first.section == section
+    and suggestion.passage.first.bar == found.first
+    and suggestion.passage.count == found.count
+    and suggestion.passage.shape == found.shape
+    and suggestion.saved == found.saved
 }
 
 // Returns a chart with no sections.
@@ -462,8 +471,21 @@ export fn Chart.fold(edit self, passage: Passage) fails Problem {
 export fn Chart.foldable(self) -> List<Suggestion> {
   claim never panics except [too_large]
 
+  // **Every section is searched, and all that's found there is suggested.**
+  claim every at, section in @sections {
+    every found in search.find_folds(section.blocks) {
+      result.any(suggestion => suggests(suggestion, at, found))
+    }
+  }
+
   var suggestions = List<Suggestion>()
   for at, section in @sections {
+    invariant every i in 0..at {
+      every found in search.find_folds(@sections[i].blocks) {
+        suggestions.any(suggestion => suggests(suggestion, i, found))
+      }
+    }
+
     for found in search.find_folds(section.blocks) {
       first = Place { section: at, bar: found.first }
       passage = Passage { first, count: found.count, shape: found.shape }

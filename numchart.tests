@@ -403,6 +403,38 @@ test "a fold is suggested in a third section" {
     == [Suggestion { passage: Passage { ..passage(0, 6, 3, [0, 0]), first: at(2, 0) }, saved: 3 }]
 }
 
+// A phrase of so many bars, played twice. It's too short to fold if it has fewer than two.
+type Phrase = Int where 0 <= it <= 12
+type Phrases = List<Phrase> where it.size <= 4
+
+// Writes each phrase twice, with chords of its own, and expects a suggestion for each that's long
+// enough.
+fn check_suggestions(sections: [List<Int>]) {
+  var chart = Chart.new(), expected = List<Suggestion>()
+  for phrases in sections {
+    var end = at(chart.add_section("Part"), 0)
+    for number, size in phrases {
+      phrase = List.filled_by(size, i => notation.one_bar("1m{number}.{i}"))
+      chart.add_bars(end, phrase + phrase)
+      whole = Passage { first: end, count: 2 * size, shape: Shape { body: size, endings: [0, 0] } }
+      if size >= 2 { expected.push(Suggestion { passage: whole, saved: size }) }
+      end.bar += 2 * size
+    }
+  }
+
+  expect chart.foldable() == expected
+}
+
+test "every phrase that's played twice is suggested, in any section" (sections: List<Phrases>) {
+  check_suggestions(sections.map(phrases => phrases.map(size => Int(size))))
+}
+
+test "nothing is missed among many sections or many phrases, or for being long" {
+  check_suggestions(List.filled(2_500, [2]))
+  check_suggestions([List.filled(500, 2)])
+  check_suggestions([[1_000]])
+}
+
 test "a split repeat folds back once its pass is put right" {
   var chart = with_endings()
   expect chart.foldable().is_empty()
