@@ -347,6 +347,12 @@ test "a fold is refused unless its shape covers the passage exactly" {
   expect chart.fold(passage(0, 4, 2, [0, Int.max_value()])) fails :not_repeated
 }
 
+test "a fold may have an ending that's longer than its body" {
+  var chart = chart_of(["1 4 5 6m 2m 1 4 1"])
+  chart.fold(passage(0, 8, 2, [3, 1]))
+  expect chart.page() == "|: 1 4 [0] 5 6m 2m [1] 1 :|x2"
+}
+
 fn Chart.fold_all(edit self) {
   for _, suggestion in reverse @foldable() { @fold(suggestion.passage) }
 }
