@@ -63,6 +63,7 @@ Each name begins with `numchart_Chart_`, and dist/c/numchart.h describes it. A w
 The rest hold for every call that returns.
 - `change_pass` gives that played bar its new chords, and leaves every other played bar, and the key at every bar, as it was. It's only refused for a bar that isn't played, or for an empty list of slots.
 - `fold`, `unfold`, `split_pass`, `split_section` and `join_sections` never change the played bars: their chords, beats, key changes or order. The first three, and `change_pass`, also keep each bar in its section, and each section's name.
+- `fold` is accepted exactly if its passage cuts through no repeat, and plays as two or more passes of that shape with the same body.
 - In `names` and `numchart_Chord_name`, each root and bass note has the letter and pitch that its number has in the key in force. The text is that root, the quality and that bass note, with all their sharps and flats, and a quality's own sharp or flat never stands next to the root. Each key change leads to the right pitch, under the name that NOTES.md gives it.
 - `order` lists the very bars and passes that a player would read by following the repeat signs and brackets in `layout`, even where bars are alike. Each of those written bars has the same contents as its played bar.
 - Every written bar is played. `plays_of` lists just the played bars that link to it, and `bar` returns it. Both are only refused for a bar that isn't written.
@@ -74,7 +75,7 @@ The rest hold for every call that returns.
 
 ## What's only tested
 - What the edits to bars, repeats and endings do, beyond how many played bars they add, and for what other reasons they and `split_section` are refused. Generated edits to bars, repeats and sections are compared with a model that reads the printed page.
-- How the page looks after `change_pass`, `split_pass`, `fold` and `unfold`. So it's only tested that a fold that fits is accepted and leaves a repeat, that `unfold` removes one, and that `split_pass` returns a bar that no other pass reads.
+- How the page looks after `change_pass`, `split_pass`, `fold` and `unfold`. So it's only tested that a fold leaves a repeat of its shape, that `unfold` removes one, and that `split_pass` returns a bar that no other pass reads.
 - The order of a repeat's endings and of the passes on a bracket, and that no pass is on two brackets.
 - Which passages `foldable` finds in a section, their order, what they save, and that `fold` accepts them. It's compared with a model that tries every shape, on bars that differ only in their beats, a bass note or the like.
 - That a flat lowers a number or a key and a sharp raises it, since the code and the proofs read that from one table.

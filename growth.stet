@@ -93,11 +93,12 @@ pub proof fn without_endings(body: [Bar], endings: [List<Bar>], passes: [Pass]) 
   if passes.size > 0 { without_endings(body, endings, passes[..passes.size - 1]) }
 }
 
-// A block plays at least as many bars as it has on the page.
-pub proof fn plays_all_written(part: Block) {
-  claim written_for(part).size <= block.played_for(part).size
+// Blocks play at least as many bars as they have on the page.
+pub proof fn plays_all_written(blocks: [Block]) {
+  claim block.written_in(blocks).size <= block.played_in(blocks).size
 
-  if part is :repeat(repeat) {
+  if blocks.size > 0 { plays_all_written(blocks[..blocks.size - 1]) }
+  if blocks.last() is some(:repeat(repeat)) {
     plays_endings(repeat.body, repeat.endings, repeat.passes, repeat.endings.size)
   }
 }

@@ -462,7 +462,17 @@ export fn Chart.fold(edit self, passage: Passage) fails Problem {
   claim song(@sections) == song(old @sections)
   claim keeps_sections(@sections, old @sections)
 
+  // **Any shape that plays the same is accepted.**
+  claim succeeds == section.can_fold(
+    blocks_of(old @sections, passage.first),
+    passage.first.bar,
+    passage.count,
+    passage.shape,
+  )
+
   at = @checked_section(passage.first.section)
+  proof song_around(@sections, at)
+  proof growth.plays_all_written(@sections[at].blocks)
   @sections[at].fold(passage.first.bar, passage.count, passage.shape)
 }
 

@@ -353,6 +353,35 @@ test "a fold may have an ending that's longer than its body" {
   expect chart.page() == "|: 1 4 [0] 5 6m 2m [1] 1 :|x2"
 }
 
+type Length = Int where 0 <= it <= 6
+
+// An ending's bars, which are so many of one chord.
+data Ending { size: Length, is_minor: Bool }
+
+test "a repeat of any shape can be unfolded, and folded again" (
+  body: Length,
+  first: Ending,
+  second: Ending,
+  others: List<Ending>,
+) {
+  var chart = chart_of(["x", "x {"1 ".repeat(body + 1)} x"])
+  endings = [first, second] + others
+  chart.add_repeat(at(1, 1), body + 1, endings.size)
+
+  // Passes with the same bars share an ending, as they do after a fold.
+  for ending in endings {
+    passes = List.filled_by(endings.size, pass => pass).filter(pass => endings[pass] == ending)
+    chord = if ending.is_minor { "6m " } else { "1 " }
+    chart.set_ending(at(1, 1), passes, bars(chord.repeat(ending.size)))
+  }
+
+  original = copy chart
+  chart.unfold(at(1, 1))
+  shape = Shape { body: body + 1, endings: endings.map(ending => Int(ending.size)) }
+  chart.fold(Passage { first: at(1, 1), count: chart.played().size - 3, shape })
+  expect chart == original
+}
+
 fn Chart.fold_all(edit self) {
   for _, suggestion in reverse @foldable() { @fold(suggestion.passage) }
 }

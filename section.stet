@@ -18,6 +18,18 @@ pub fn check_room(added: i128, room: Size) fails Problem {
   if added > room { fail :too_many_bars }
 }
 
+// Whether `count` written bars, from `first` on, are whole blocks that play as a repeat of this
+// shape could.
+pub spec fn can_fold(blocks: [Block], first: Int, count: Int, shape: Shape) -> Bool {
+  any to in 0..=blocks.size {
+    any from in 0..to {
+      written_in(blocks[..from]).size == first
+        and written_in(blocks[..to]).size == first + count
+        and fold.fits(played_in(blocks[from..to]), shape)
+    }
+  }
+}
+
 // Returns the position of the block that begins at a written bar. One past the last bar counts as
 // one past the last block.
 fn Section.boundary(self, bar: Int) -> Size fails Problem {
@@ -25,6 +37,11 @@ fn Section.boundary(self, bar: Int) -> Size fails Problem {
     result <= @blocks.size and written_in(@blocks[..result]).size == bar
   }
 
+  claim every at in 0..=@blocks.size {
+    if written_in(@blocks[..at]).size == bar { succeeds and result == at }
+  }
+
+  proof written_grows(@blocks)
   if bar < 0 { fail :no_such_bar }
 
   var left = bar
@@ -45,7 +62,23 @@ fn Section.blocks_holding(self, first: Int, count: Int) -> (Size, Size) fails Pr
   claim never fails :too_many_bars
   claim if succeeds { result.0 <= result.1 <= @blocks.size }
   claim if succeeds { written_in(@blocks[result.0..result.1]).size == count }
+  claim if succeeds {
+    result.0 < result.1
+      and written_in(@blocks[..result.0]).size == first
+      and written_in(@blocks[..result.1]).size == first + count
+  }
 
+  claim every to in 0..=@blocks.size {
+    every from in 0..to {
+      if written_in(@blocks[..from]).size == first
+          and written_in(@blocks[..to]).size == first + count
+          and first + count <= 1 << 56 {
+        succeeds and result.0 == from and result.1 == to
+      }
+    }
+  }
+
+  proof written_grows(@blocks)
   if count < 1 { fail :no_such_bar }
   end = first.checked_add(count) else fail :no_such_bar
   (@boundary(first), @boundary(end))
@@ -177,7 +210,7 @@ pub fn Section.remove_repeat(edit self, bar: Int) fails Problem {
   claim played_in(@blocks).size <= played_in(old @blocks).size
 
   (at, _) = @find_repeat(bar)
-  proof growth.plays_all_written(@blocks[at])
+  proof growth.plays_all_written(@blocks[at..at + 1])
   @replace_blocks(at, at + 1, block.plain_blocks(@blocks[at].written()))
 }
 
@@ -268,6 +301,7 @@ pub fn Section.unfold(edit self, bar: Int) fails Problem {
 }
 
 pub fn Section.fold(edit self, first: Int, count: Int, shape: Shape) fails Problem {
+  claim if first + count <= 1 << 56 { succeeds == can_fold(old @blocks, first, count, shape) }
   claim played_in(@blocks) == played_in(old @blocks)
 
   (from, to) = @blocks_holding(first, count)
@@ -329,4 +363,15 @@ pub fn Section.set_played_bar(edit self, position: Size, bar: Bar) {
 
   (at, offset) = @find_played(position)
   @replace_blocks(at, at + 1, split.with_played_bar(@blocks[at], offset, bar))
+}
+
+// Every block has a written bar, so no two begin at the same one.
+proof fn written_grows(blocks: [Block]) {
+  claim every to in 0..=blocks.size {
+    every from in 0..to {
+      written_in(blocks[..from]).size < written_in(blocks[..to]).size
+    }
+  }
+
+  if blocks.size > 0 { written_grows(blocks[..blocks.size - 1]) }
 }
