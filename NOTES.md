@@ -3,7 +3,6 @@
 ## Open questions about the spec
 - **Which key is in force after a repeat sign?** Here it's the last key change that was *played*, not the last one to the left on the page. So a key change inside a repeat is still in force when the band goes back to the top.
 - **May a repeat hold another repeat, or cross from one section to the next?** Here it may not, and there are no segno or coda jumps. To repeat a verse and a chorus together, join them into one section.
-- **Should a bad value from C be refused, and not abort?** Here a chord number of 8, or a section's name in Latin-1, ends the program unless the caller tests for it first. The calls could take plain numbers and bytes and return a `Problem`, but that changes the C interface.
 - **Should `foldable` suggest more shapes?** It keeps to those under "Other rules". So it doesn't suggest three passes whose endings are 1, 2 and 1 bars long, though `fold` accepts them.
 
 ## Rules that must always hold

@@ -53,7 +53,14 @@ Each name begins with `numchart_Chart_`, and dist/c/numchart.h describes it. A w
 - The chart copies what you pass in. Leave `capacity` 0 in your own lists and texts, and free each result with its `numchart_drop_` function. Don't use a chart from another thread while it's being edited.
 - An edit that can't be made returns a `Problem`, and `numchart_Problem_describe` words it.
 - A song may have at most `numchart_max_played_bars` played bars, which is 10,000, over all its sections, passes and endings. An edit that would leave more is refused with `too_many_bars`, before it takes memory for them, unless there's another reason to refuse it. A full song can still be edited in any way that doesn't lengthen it.
-- A value outside its type aborts the process. That's a chord number outside 1 to 7, no beats, a bar with no slots, an unknown enum value, or text that isn't UTF-8. To test a user's bar first, call `numchart_try_Bar_beats(NULL, &bar, &beats)`, which is in numchart_try.c and returns a status. Check a section's name for UTF-8 yourself.
+- A value outside its type aborts the process. That's a chord number outside 1 to 7, no beats, a bar with no slots, an unknown enum value, or text that isn't UTF-8. To test a user's bar first, call `numchart_try_Bar_beats(NULL, &bar, &beats)`, which is in numchart_try.c and returns a status. To test a section's name, which may be in Latin-1 or cut short in the middle of a letter, call `numchart_is_section_name`. It takes any bytes, and touches no chart:
+  ```c
+  if (numchart_is_section_name((numchart_Bytes){(const uint8_t *)typed, size})) {
+    numchart_Chart_add_section(&chart, (numchart_Str){typed, size});
+  } else {
+    puts("That name isn't UTF-8.");
+  }
+  ```
 - Running out of memory also aborts, but 64 MB is enough for the chart and any one call, on the longest song with up to eight chords in a bar and qualities of up to 16 bytes. `numchart_TRY` can catch a lack of memory, but the chart may be lost.
 - The longest song takes under 0.1 s to name. `foldable` is slower, since its time grows with a section's written bars times its played bars, or faster. It took up to 0.2 s for 2,000 plain bars, and 10 s for 10,000.
 
@@ -81,6 +88,7 @@ The rest hold for every call that returns.
 - That a flat lowers a number or a key and a sharp raises it, since the code and the proofs read that from one table.
 - Which `Problem` a refusal gives, and its words. So it's only tested that any other reason comes before `too_many_bars`.
 - That every call fits in 64 MB, that a section gives back memory as it shrinks, and that a song that's too long is refused without taking memory for it.
+- That `numchart_is_section_name` accepts just the names that an edit takes.
 - The C interface. test/hosts.sh calls every export under sanitizers, and fails if one is left out.
 
 ## What's checked at run time

@@ -12,6 +12,15 @@ import ./tally { PlayedBeats }
 
 pub data Section { name: Text, blocks: List<Block> = [] }
 
+// Returns whether some bytes can be a section's name, which is whether they're UTF-8. Any other
+// call stops on a name that isn't, but this one takes any bytes, and touches no chart.
+export fn is_section_name(name: [u8]) -> Bool {
+  claim never panics
+  claim never allocates
+
+  name.utf8() is not none
+}
+
 // Refuses to add more played bars than the song has `room` for. An edit calls this after its other
 // checks, and before it takes memory for what it adds.
 pub fn check_room(added: i128, room: Size) fails Problem {

@@ -193,6 +193,37 @@ static void test_sections(void) {
   numchart_drop_Chart(&chart);
 }
 
+static bool is_name(const char *bytes, size_t size) {
+  return numchart_is_section_name((numchart_Bytes){(const uint8_t *)bytes, size});
+}
+
+// Whether a chart takes this name, and doesn't stop.
+static bool is_taken(const char *bytes, size_t size) {
+  numchart_Heap heap = {0};
+  numchart_Chart chart;
+  EXPECT(numchart_TRY(&heap, numchart_Chart_new(&chart)) == numchart_RETURNED);
+  numchart_TryStatus status = numchart_TRY(&heap, numchart_Chart_add_section(&chart, (numchart_Str){bytes, size}));
+  numchart_free_heap(&heap);
+  return status == numchart_RETURNED;
+}
+
+static void test_section_names(void) {
+  numchart_Chart chart;
+  make_chart(&chart, "14");
+  EXPECT(is_name("Refr\xC3\xA3o", 7) && is_name(NULL, 0));
+  EXPECT(!is_name("Refr\xE3o", 6));      // In Latin-1.
+  EXPECT(!is_name("Refr\xC3\xA3o", 5));  // Cut short.
+  EXPECT(has_sections(&chart, "Verse:2") && plays(&chart, "14"));
+  numchart_drop_Chart(&chart);
+
+  // The test agrees with the edits, on bytes from each side of UTF-8's boundaries.
+  const char edges[] = "\x00\x7F\x80\x8F\x90\x9F\xA0\xBF\xC1\xC2\xE0\xED\xF0\xF4\xF5\xFF";
+  for (int i = 0; i < 1 << 16; i++) {
+    char name[] = {edges[i & 15], edges[i >> 4 & 15], edges[i >> 8 & 15], edges[i >> 12]};
+    EXPECT(is_name(name, 4) == is_taken(name, 4));
+  }
+}
+
 static void test_repeats(void) {
   numchart_Chart chart;
   make_chart(&chart, "614");
@@ -264,6 +295,7 @@ int main(void) {
   test_refusals();
   test_layout();
   test_sections();
+  test_section_names();
   test_repeats();
   test_one_pass();
   test_folding();
