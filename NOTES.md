@@ -1,9 +1,7 @@
 # Notes
 
 ## Open questions about the spec
-- **Which key is in force after a repeat sign?** Here it's the last key change that was *played*, not the last one to the left on the page. So a key change inside a repeat is still in force when the band goes back to the top.
-- **May a repeat hold another repeat, or cross from one section to the next?** Here it may not, and there are no segno or coda jumps. To repeat a verse and a chorus together, join them into one section.
-- **Should `foldable` suggest more shapes?** It keeps to those under "Other rules". So it doesn't suggest three passes whose endings are 1, 2 and 1 bars long, though `fold` accepts them.
+- **Should sections and their names be limited too?** Here they aren't, and an empty section has no played bars. So a few hundred thousand empty sections, or megabytes of names, would take a chart past rule 7's 64 MB.
 
 ## Rules that must always hold
 1. When I change one pass through a repeat, every other bar is played as it was.
@@ -21,6 +19,7 @@
 - A quality that begins with an accidental (`b`, `#`, ♭, ♯, ♮, 𝄫 or 𝄪) is put in parentheses in a name's text, as in C(b5).
 - A new key that would have more than six sharps or flats takes its simpler name (B, not Cb). One that comes back to the song's opening pitch takes the opening key's name.
 - Beats and tempos are whole numbers, and a song has one tempo. Running time is rounded down to a microsecond.
+- A repeat can't hold another repeat or cross from one section to the next, and there are no segno or coda jumps. To repeat a verse and a chorus together, join them into one section.
 - If an ending's last bar is removed, its passes have no ending. If a body's last bar is removed, the repeat goes, and its endings are written out as they were played.
 - Endings are written in the order that they're first played, so an edit to their passes can reorder them.
 - A key change belongs to its bar, so it's moved, copied and removed with that bar.

@@ -52,6 +52,7 @@ Each name begins with `numchart_Chart_`, and dist/c/numchart.h describes it. A w
 
 - The chart copies what you pass in. Leave `capacity` 0 in your own lists and texts, and free each result with its `numchart_drop_` function. Don't use a chart from another thread while it's being edited.
 - An edit that can't be made returns a `Problem`, and `numchart_Problem_describe` words it.
+- The key in force is the last one that was played. So **a `by` key change inside a repeat climbs on every pass**: in G, `by` 2 leads to A, then B, and then Db. To avoid that, use `to`, which counts from the song's opening key, so `to` 2 is A on every pass.
 - A song may have at most `numchart_max_played_bars` played bars, which is 10,000, over all its sections, passes and endings. An edit that would leave more is refused with `too_many_bars`, before it takes memory for them, unless there's another reason to refuse it. A full song can still be edited in any way that doesn't lengthen it.
 - A value outside its type aborts the process. That's a chord number outside 1 to 7, no beats, a bar with no slots, an unknown enum value, or text that isn't UTF-8. To test a user's bar first, call `numchart_try_Bar_beats(NULL, &bar, &beats)`, which is in numchart_try.c and returns a status. To test a section's name, which may be in Latin-1 or cut short in the middle of a letter, call `numchart_is_section_name`. It takes any bytes, and touches no chart:
   ```c
@@ -61,7 +62,7 @@ Each name begins with `numchart_Chart_`, and dist/c/numchart.h describes it. A w
     puts("That name isn't UTF-8.");
   }
   ```
-- Running out of memory also aborts, but 64 MB is enough for the chart and any one call, on the longest song with up to eight chords in a bar and qualities of up to 16 bytes. `numchart_TRY` can catch a lack of memory, but the chart may be lost.
+- Running out of memory also aborts, but 64 MB is enough for the chart and any one call, on the longest song with up to eight chords in a bar and qualities of up to 16 bytes. That leaves room for a section with a short name at every bar, but sections and names aren't limited. `numchart_TRY` can catch a lack of memory, but the chart may be lost.
 - The longest song takes under 0.1 s to name. `foldable` is slower, since its time grows with a section's written bars times its played bars, or faster. It took up to 0.2 s for 2,000 plain bars, and 10 s for 10,000.
 
 ## What's proved

@@ -185,6 +185,13 @@ test "the key in force follows the played order" {
   expect chart.in_g() == "G E A G C"
 }
 
+test "a key change in a repeat climbs on every pass with `by`, and not with `to`" {
+  (change, played) = each(("by2:1", "A B Db"), ("to2:1", "A A A"))
+  var chart = chart_of([change])
+  chart.add_repeat(at(0, 0), 1, 3)
+  expect chart.in_g() == played
+}
+
 test "played bars and written bars point to each other" {
   var chart = with_endings()
   chart.add_bars(at(chart.add_section("Tag"), 0), bars("1"))
