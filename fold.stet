@@ -47,7 +47,6 @@ pub fn folded(played: [Bar], shape: Shape) -> List<Block>? {
     invariant 0 <= done <= played.size and has_endings(passes, endings.size)
     invariant repeated(body, endings, passes) == played[..done]
 
-    prove pass_start(shape, pass + 1) == done + body.size + size
     if not 0 <= size <= played.size - done - body.size { return none }
     if played[done..done + body.size] != body { return none }
 

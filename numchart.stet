@@ -165,7 +165,6 @@ fn Chart.room(self) -> Size {
   for at, section in @sections {
     invariant room == max_played_bars - song(@sections[..at]).size
 
-    proof song_around(@sections, at)
     room -= section.played_size()
   }
 
@@ -217,7 +216,6 @@ export fn Chart.move_section(edit self, section: Int, to: Int) fails Problem {
   (from, target) = (@checked_section(section), @checked_section(to))
   moved = @sections.remove(from)
   @sections.insert(target, moved)
-  proof song_around(old @sections, from)
   proof song_around(@sections, target)
 }
 
@@ -490,12 +488,6 @@ export fn Chart.foldable(self) -> List<Suggestion> {
 
   var suggestions = List<Suggestion>()
   for at, section in @sections {
-    invariant every i in 0..at {
-      every found in search.find_folds(@sections[i].blocks) {
-        suggestions.any(suggestion => suggests(suggestion, i, found))
-      }
-    }
-
     for found in search.find_folds(section.blocks) {
       first = Place { section: at, bar: found.first }
       passage = Passage { first, count: found.count, shape: found.shape }
@@ -640,9 +632,6 @@ proof fn song_grows(sections: [Section], before: [Section], at: Int) {
   require sections[..at] == before[..at] and sections[at + 1..] == before[at + 1..]
   claim song(sections).size - song(before).size
     == block.played_in(sections[at].blocks).size - block.played_in(before[at].blocks).size
-
-  song_around(sections, at)
-  song_around(before, at)
 }
 
 proof fn joining_keeps_song(apart: [Section], joined: [Section], at: Int) {

@@ -87,7 +87,6 @@ fn Section.blocks_holding(self, first: Int, count: Int) -> (Size, Size) fails Pr
     }
   }
 
-  proof written_grows(@blocks)
   if count < 1 { fail :no_such_bar }
   end = first.checked_add(count) else fail :no_such_bar
   (@boundary(first), @boundary(end))
@@ -110,7 +109,6 @@ pub fn Section.find_written(self, bar: Int) -> (Size, Size) fails Problem {
   var left = bar
   for at, block in @blocks {
     invariant left >= 0 and written_in(@blocks[..at]).size + left == bar
-    invariant holder(@blocks[at..], left) == holder(@blocks, bar)
 
     size = block.written_size()
     if left < size { return (at, left) }
@@ -248,8 +246,6 @@ pub fn Section.set_passes(edit self, bar: Int, count: Int, room: Size) fails Pro
     repeat.endings,
     passes[min(count, repeat.passes.size)..],
   )
-  spec kept = min(count, repeat.passes.size)
-  prove passes[..kept] == repeat.passes[..kept]
   prove block.repeated(repeat.body, repeat.endings, passes).size
       == played_for(@blocks[at]).size + added by {
     cases count >= repeat.passes.size
