@@ -82,7 +82,7 @@ The rest hold for every call that returns.
 - A refused edit changes nothing.
 
 ## What's only tested
-- What the edits to bars, repeats and endings do, beyond how many played bars they add, and for what other reasons they and `split_section` are refused. Generated edits to bars, repeats and sections are compared with a model that reads the printed page.
+- What the edits to bars, repeats and endings do, apart from keeping to the limit, and for what other reasons they and `split_section` are refused. Generated edits to bars, repeats and sections are compared with a model that reads the printed page.
 - How the page looks after `change_pass`, `split_pass`, `fold` and `unfold`. So it's only tested that a fold leaves a repeat of its shape, that `unfold` removes one, and that `split_pass` returns a bar that no other pass reads.
 - The order of a repeat's endings and of the passes on a bracket, and that no pass is on two brackets.
 - Which passages `foldable` finds in a section, their order, what they save, and that `fold` accepts them. It's compared with a model that tries every shape, on bars that differ only in their beats, a bass note or the like.
@@ -94,4 +94,4 @@ The rest hold for every call that returns.
 
 ## What's checked at run time
 - That each value from C fits its type. One that doesn't aborts the process, as described above.
-- That a count of bars is at most 2^56, that a bar has fewer than 2^63 beats, and that the song has at most 2^100. Those checks are all of [tally.stet](tally.stet), and it takes a chart of many gigabytes to fail one.
+- That a count of bars is at most 2^56, that a bar has fewer than 2^63 beats, and that the song has at most 2^100. Those checks are all of [tally.stet](tally.stet), and within the limit on played bars, it takes a bar of many gigabytes to fail one.

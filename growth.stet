@@ -124,12 +124,6 @@ proof fn plays_endings(body: [Bar], endings: [List<Bar>], passes: [Pass], count:
   }
 }
 
-// Endings don't overlap on the page.
-pub proof fn endings_in_order(repeat: Repeat, earlier: Int, later: Int) {
-  require 0 <= earlier <= later <= repeat.endings.size
-  claim block.ending_start(repeat, earlier) <= block.ending_start(repeat, later)
-}
-
 // Without a repeat, each written bar is played once.
 pub proof fn plain_plays_written(blocks: [Block]) {
   require every part in blocks { part is :plain(_) }

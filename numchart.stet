@@ -40,8 +40,8 @@ pub type Chart { sections: List<Section> }
   // **No series of edits makes the song longer than 10,000 played bars.**
   claim song(@sections).size <= 10_000
 
-  // **Nothing is refused as too long unless it would be.** The exceptions each claim that for
-  // themselves.
+  // **Nothing is refused as too long unless it would be.** `add_section` can't be refused, and the
+  // other exceptions each claim that for themselves.
   claim every method except [
     add_section,
     copy_section,

@@ -91,7 +91,7 @@ static void long_section(int size, int rarity, const char *what) {
 
 // A number on the command line sets the size of the long sections.
 int main(int argc, char **argv) {
-  int size = argc > 1 ? atoi(argv[1]) : 2000;
+  int size = argc > 1 ? atoi(argv[1]) : numchart_max_played_bars;
   many_passes();
   most_passes();
   long_section(size, 1, "one long section of random chords: fold all");
