@@ -365,11 +365,14 @@ type Length = Int where 0 <= it <= 6
 // An ending's bars, which are so many of one chord.
 data Ending { size: Length, is_minor: Bool }
 
+// With more passes than this, the song could be too long.
+type Endings = List<Ending> where it.size <= 700
+
 test "a repeat of any shape can be unfolded, and folded again" (
   body: Length,
   first: Ending,
   second: Ending,
-  others: List<Ending>,
+  others: Endings,
 ) {
   var chart = chart_of(["x", "x {"1 ".repeat(body + 1)} x"])
   endings = [first, second] + others
@@ -448,6 +451,7 @@ test "a fold is suggested in a third section" {
 // A phrase of so many bars, played twice. It's too short to fold if it has fewer than two.
 type Phrase = Int where 0 <= it <= 12
 type Phrases = List<Phrase> where it.size <= 4
+type Song = List<Phrases> where it.size <= max_played_bars / (4 * 2 * 12)
 
 // Writes each phrase twice, with chords of its own, and expects a suggestion for each that's long
 // enough.
@@ -467,7 +471,7 @@ fn check_suggestions(sections: [List<Int>]) {
   expect chart.foldable() == expected
 }
 
-test "every phrase that's played twice is suggested, in any section" (sections: List<Phrases>) {
+test "every phrase that's played twice is suggested, in any section" (sections: Song) {
   check_suggestions(sections.map(phrases => phrases.map(size => Int(size))))
 }
 
