@@ -3,7 +3,7 @@
 import ./bar { Bar }
 import ./block { Repeat, ending_start, written_for, written_in }
 import ./order { Visit, block_route, pass_route, route, straight }
-import ./section { Section }
+import ./section { Recall, Section }
 import ./tally
 
 // The bracket over an ending's `size` bars, and the passes that take it, in rising order.
@@ -13,8 +13,13 @@ pub data EndingBracket { first: Size, size: Size, passes: List<Size> }
 // has any, and the rest are its body.
 pub data RepeatSigns { first: Size, size: Size, passes: Size, endings: List<EndingBracket> }
 
-// Each `first` in `repeats` is a position in `bars`.
-pub data SectionLayout { name: Text, bars: List<Bar>, repeats: List<RepeatSigns> }
+// Each `first` in `repeats` is a position in `bars`. A recall has no bars or repeats.
+pub data SectionLayout {
+  name: Text,
+  bars: List<Bar>,
+  repeats: List<RepeatSigns>,
+  recall: Recall? = none,
+}
 
 // What a player reads on one pass: up to the first bracket, and then the bracket that lists the
 // pass.
@@ -47,6 +52,7 @@ pub spec fn read_signs(repeats: [RepeatSigns], size: Int) -> [Visit] {
 
 pub fn of_section(section: Section) -> SectionLayout {
   claim result.name == section.name and result.bars == written_in(section.blocks)
+  claim result.recall == section.recall
   claim read_signs(result.repeats, result.bars.size) == route(section.blocks)
 
   var repeats = List<RepeatSigns>(), first: Size = 0
@@ -59,7 +65,12 @@ pub fn of_section(section: Section) -> SectionLayout {
     first = tally.add_bars(first, part.written_size())
   }
 
-  SectionLayout { name: section.name, bars: block.written(section.blocks), repeats }
+  SectionLayout {
+    name: section.name,
+    bars: block.written(section.blocks),
+    repeats,
+    recall: section.recall,
+  }
 }
 
 // Whether `brackets` are over the repeat's endings, and each lists those of the first `passes`

@@ -90,8 +90,11 @@ fn bar_text(bar: Bar) -> Text {
   change + chords.join("_")
 }
 
-// Shows a section as in "|: 1 4 [0,1] 5 [2] 1 :|x3", where brackets list an ending's passes.
+// Shows a section as in "|: 1 4 [0,1] 5 [2] 1 :|x3", where brackets list an ending's passes. A
+// recall of section 2 is shown as "(2)".
 pub fn page(section: SectionLayout) -> Text {
+  if section.recall is some(recall) { return "({recall.source})" }
+
   var words = section.bars.map(bar => bar_text(bar))
   for repeat in section.repeats {
     words[repeat.first].insert(0, "|: ")

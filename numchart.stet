@@ -15,12 +15,17 @@ import ./order { Visit }
 import ./performance { NamedBar, key_after }
 import ./pitch { Key }
 import ./problem { Problem }
+import ./recall {
+  after_move, after_removal, are_linked, blocks_read, is_carried, is_ordinary, part, parts,
+  song_before, stands_alone, times_heard, written_by,
+}
 import ./search { Found }
-import ./section { Section, check_room }
+import ./section { Recall, Section, check_room }
 import ./tally { PlayedBeats, too_large }
 
-// The most played bars that a song may have, over all its sections, passes and endings. Some calls
-// take memory for each one, so without a limit a mistyped number would end the host's program.
+// The most played bars that a song may have, over all its sections, recalls, passes and endings.
+// Some calls take memory for each one, so without a limit a mistyped number would end the host's
+// program.
 export const max_played_bars = 10_000
 
 // A written bar: its section, and its position among the bars that are written there. A repeat's
@@ -28,7 +33,8 @@ export const max_played_bars = 10_000
 pub data Place { section: Int, bar: Int }
 
 // The written bar that a played bar is read from, and on which pass. That's 0 outside a repeat.
-pub data Link { written: Place, pass: Size }
+// `playing` is the section that's being played, so in a recall it isn't the written bar's section.
+pub data Link { written: Place, pass: Size, playing: Size }
 
 // `count` written bars, from `first` on, and the shape of a repeat that plays the same as they do.
 pub data Passage { first: Place, count: Int, shape: Shape }
@@ -37,6 +43,8 @@ pub data Passage { first: Place, count: Int, shape: Shape }
 pub data Suggestion { passage: Passage, saved: Size }
 
 pub type Chart { sections: List<Section> }
+  claim are_linked(@sections)
+
   // **No series of edits makes the song longer than 10,000 played bars.**
   claim song(@sections).size <= 10_000
 
@@ -44,6 +52,7 @@ pub type Chart { sections: List<Section> }
   // other exceptions each claim that for themselves.
   claim every method except [
     add_section,
+    add_recall,
     copy_section,
     add_bars,
     replace_bar,
@@ -58,37 +67,41 @@ pub type Chart { sections: List<Section> }
   }
 
 // The bars that are played for some sections, in order.
-pub spec fn song(sections: [Section]) -> [Bar] {
-  sections.flat_map(section => block.played_in(section.blocks))
-}
+pub spec fn song(sections: [Section]) -> [Bar] { parts(sections).flat_map(bars => bars) }
 
 // A `Link` for claims, whose numbers have no limit.
-pub spec data Reading { section: Int, bar: Int, pass: Int }
+pub spec data Reading { section: Int, bar: Int, pass: Int, playing: Int }
 
 pub spec fn readings(links: [Link]) -> [Reading] {
   links.map(link => Reading {
     section: link.written.section,
     bar: link.written.bar,
     pass: link.pass,
+    playing: link.playing,
   })
 }
 
-pub spec fn in_section(section: Int, visits: [Visit]) -> [Reading] {
-  visits.map(visit => Reading { section, bar: visit.bar, pass: visit.pass })
+pub spec fn in_section(section: Int, playing: Int, visits: [Visit]) -> [Reading] {
+  visits.map(visit => Reading { section, bar: visit.bar, pass: visit.pass, playing })
 }
 
-// The way that the band goes through some sections.
-pub spec fn song_route(sections: [Section]) -> [Reading] {
-  last = sections.last() else return []
-  at = sections.size - 1
-  song_route(sections[..at]) + in_section(at, order.route(last.blocks))
+// The way that the band goes through the first `count` sections.
+pub spec fn song_route(sections: [Section], count: Int) -> [Reading] {
+  if count <= 0 { return [] }
+  at = count - 1
+  song_route(sections, at)
+    + in_section(written_by(sections, at), at, order.route(blocks_read(sections, at)))
 }
 
-// The way that a player would go through a printed chart.
-pub spec fn read_page(page: [SectionLayout]) -> [Reading] {
-  last = page.last() else return []
-  at = page.size - 1
-  read_page(page[..at]) + in_section(at, layout.read_signs(last.repeats, last.bars.size))
+// The way that a player would go through the first `count` sections of a printed chart. At a
+// recall, they turn to its source.
+pub spec fn read_page(page: [SectionLayout], count: Int) -> [Reading] {
+  if not 0 < count <= page.size { return [] }
+  at = count - 1
+  source = if page[at].recall is some(recall) { recall.source } else { at }
+  written = page.get(source) else return []
+  read_page(page, at)
+    + in_section(source, at, layout.read_signs(written.repeats, written.bars.size))
 }
 
 pub spec fn has_bar(sections: [Section], place: Place) -> Bool {
@@ -121,17 +134,24 @@ pub spec fn is_written_at(sections: [Section], place: Place, bar: Bar) -> Bool {
 pub spec fn is_joined(joined: [Section], apart: [Section], at: Int) -> Bool {
   0 <= at < joined.size
     and apart.size == joined.size + 1
-    and apart[..at] == joined[..at]
-    and apart[at + 2..] == joined[at + 1..]
     and joined[at].name == apart[at].name
     and joined[at].blocks == apart[at].blocks + apart[at + 1].blocks
+    and joined[at].recall is none
+    and every i, was in apart {
+      i == at
+        or i == at + 1
+        or is_carried(
+          joined[after_removal(i, at + 1)],
+          was,
+          after_removal(written_by(apart, i), at + 1),
+        )
+    }
 }
 
 // Whether the sections have the names that they had, and each plays as many bars as it did.
 pub spec fn keeps_sections(sections: [Section], before: [Section]) -> Bool {
   sections.size == before.size and every at, section in sections {
-    section.name == before[at].name
-      and block.played_in(section.blocks).size == block.played_in(before[at].blocks).size
+    section.name == before[at].name and part(sections, at).size == part(before, at).size
   }
 }
 
@@ -156,20 +176,44 @@ fn Chart.checked_section(self, section: Int) -> Size fails Problem {
   section
 }
 
+// The same, for a call that needs the section's own bars.
+fn Chart.ordinary_section(self, section: Int) -> Size fails Problem {
+  at = @checked_section(section)
+  if @sections[at].recall is not none { fail :is_recall }
+  at
+}
+
+// The same, for an edit that can't be made to a source either.
+fn Chart.lone_section(self, section: Int) -> Size fails Problem {
+  at = @ordinary_section(section)
+  if recall.count_recalls(@sections, at) > 0 { fail :has_recalls }
+  at
+}
+
+// Returns the section whose written bars are read for this one.
+fn Chart.source(self, at: Size) -> read Section {
+  proved require at < @sections.size
+
+  @sections[recall.source_of(@sections, at)]
+}
+
 // Returns how many more played bars the song may have.
 fn Chart.room(self) -> Size {
   claim never panics
   claim result == 10_000 - song(@sections).size
 
   var room: Size = max_played_bars
-  for at, section in @sections {
-    invariant room == max_played_bars - song(@sections[..at]).size
+  for at in 0..@sections.size {
+    invariant room == max_played_bars - song_before(@sections, at).size
 
-    room -= section.played_size()
+    room -= @source(at).played_size()
   }
 
   room
 }
+
+// Returns how many more an ordinary section may have, since each is played in its recalls too.
+fn Chart.room_in(self, at: Size) -> Size { @room() / (1 + recall.count_recalls(@sections, at)) }
 
 // Adds an empty section at the end of the chart, and returns its position.
 export fn Chart.add_section(edit self, name: Str) -> Size {
@@ -177,6 +221,22 @@ export fn Chart.add_section(edit self, name: Str) -> Size {
   claim result == (old @sections).size and @sections == old @sections + [Section { name }]
 
   @sections.push(Section { name })
+  @sections.size - 1
+}
+
+// Adds a section at the end of the chart that plays `source` again, and returns its position. If
+// `source` is itself a recall, that means its source.
+export fn Chart.add_recall(edit self, name: Str, source: Int) -> Size fails Problem {
+  spec before = old @sections
+
+  claim never panics
+  claim succeeds
+    == (0 <= source < before.size and song(before).size + part(before, source).size <= 10_000)
+  claim if fails :too_many_bars { 0 <= source < before.size }
+
+  at = recall.source_of(@sections, @checked_section(source))
+  check_room(@sections[at].played_size(), @room())
+  @sections.push(Section { name, recall: Recall { source: at } })
   @sections.size - 1
 }
 
@@ -196,10 +256,10 @@ export fn Chart.rename_section(edit self, section: Int, name: Str) fails Problem
 // Removes a section, with all its bars.
 export fn Chart.remove_section(edit self, section: Int) fails Problem {
   claim never panics
-  claim succeeds == (0 <= section < (old @sections).size)
-  claim if succeeds { @sections == (old @sections).without(section) }
+  claim succeeds == stands_alone(old @sections, section)
+  claim if succeeds { parts(@sections) == parts(old @sections).without(section) }
 
-  @sections.remove(@checked_section(section))
+  recall.remove(edit @sections, @lone_section(section))
 }
 
 // Moves a section, so that its position is then `to`.
@@ -210,17 +270,27 @@ export fn Chart.move_section(edit self, section: Int, to: Int) fails Problem {
   claim succeeds == (0 <= section < before.size and 0 <= to < before.size)
   claim @sections.size == before.size
   claim if succeeds {
-    @sections[to] == before[section] and @sections.without(to) == before.without(section)
+    every at, was in before {
+      is_carried(
+        @sections[after_move(at, section, to)],
+        was,
+        after_move(written_by(before, at), section, to),
+      )
+    }
+  }
+
+  // **Every section plays what it did, wherever it or its source is moved.**
+  claim if succeeds {
+    parts(@sections)[to] == parts(before)[section]
+      and parts(@sections).without(to) == parts(before).without(section)
   }
 
   (from, target) = (@checked_section(section), @checked_section(to))
-  moved = @sections.remove(from)
-  @sections.insert(target, moved)
-  proof song_around(@sections, target)
+  recall.move(edit @sections, from, target)
 }
 
 // Adds a copy of a section at the end of the chart, and returns its position. Editing one of the
-// two doesn't change the other.
+// two doesn't change the other. A copy of a recall is a recall of the same source.
 export fn Chart.copy_section(edit self, section: Int) -> Size fails Problem {
   spec before = old @sections
 
@@ -232,8 +302,7 @@ export fn Chart.copy_section(edit self, section: Int) -> Size fails Problem {
   }
 
   at = @checked_section(section)
-  proof song_around(@sections, at)
-  check_room(@sections[at].played_size(), @room())
+  check_room(@source(at).played_size(), @room())
   @sections.push(@sections[at])
   @sections.size - 1
 }
@@ -249,23 +318,24 @@ export fn Chart.split_section(edit self, first: Place, name: Str) fails Problem 
       and @sections[first.section + 1].name == name
   }
 
-  at = @checked_section(first.section)
+  at = @lone_section(first.section)
   rest = @sections[at].split_off(first.bar, name)
-  @sections.insert(at + 1, rest)
-  proof joining_keeps_song(@sections, old @sections, at)
+  recall.insert(edit @sections, at + 1, rest)
 }
 
-// Moves the next section's bars to the end of this one, and removes that section.
+// Moves the next section's bars to the end of this one, and removes that section. Neither may be a
+// recall, or have one.
 export fn Chart.join_sections(edit self, section: Int) fails Problem {
   claim never panics
   claim song(@sections) == song(old @sections)
-  claim succeeds == (0 <= section < (old @sections).size - 1)
+  claim succeeds
+    == (stands_alone(old @sections, section) and stands_alone(old @sections, section + 1))
   claim if succeeds { is_joined(@sections, old @sections, section) }
 
-  at = @checked_section(section)
-  next = @sections.remove(@checked_section(at + 1))
-  @sections[at].blocks.append(next.blocks)
-  proof joining_keeps_song(old @sections, @sections, at)
+  if not 0 <= section < @sections.size - 1 { fail :no_such_section }
+  (at, next) = (@lone_section(section), @lone_section(section + 1))
+  removed = recall.remove(edit @sections, next)
+  @sections[at].blocks.append(removed.blocks)
 }
 
 // Writes bars that are played once, so that the first of them is at `place`. That may be one past
@@ -273,13 +343,13 @@ export fn Chart.join_sections(edit self, section: Int) fails Problem {
 export fn Chart.add_bars(edit self, place: Place, bars: [Bar]) fails Problem {
   claim never panics except [too_large]
 
-  spec size = song(old @sections).size + bars.size
+  spec size = song(old @sections).size + times_heard(old @sections, place.section) * bars.size
 
   claim if succeeds { song(@sections).size == size }
   claim if fails :too_many_bars { size > 10_000 }
 
-  at = @checked_section(place.section)
-  @sections[at].add_bars(place.bar, bars, @room())
+  at = @ordinary_section(place.section)
+  @sections[at].add_bars(place.bar, bars, @room_in(at))
   proof song_grows(@sections, old @sections, at)
 }
 
@@ -289,7 +359,7 @@ export fn Chart.bar(self, place: Place) -> Bar fails Problem {
   claim succeeds == has_bar(@sections, place)
   claim if succeeds { is_written_at(@sections, place, result) }
 
-  @sections[@checked_section(place.section)].written_bar(place.bar)
+  @sections[@ordinary_section(place.section)].written_bar(place.bar)
 }
 
 // Replaces a written bar with any number of others, on every pass that plays it. They go where it
@@ -299,13 +369,17 @@ export fn Chart.replace_bar(edit self, place: Place, bars: [Bar]) fails Problem 
   claim never panics except [too_large]
 
   spec size = song(old @sections).size
-    + growth.by_replacing(blocks_of(old @sections, place), place.bar, bars.size)
+    + times_heard(old @sections, place.section) * growth.by_replacing(
+      blocks_of(old @sections, place),
+      place.bar,
+      bars.size,
+    )
 
   claim if succeeds { song(@sections).size == size }
   claim if fails :too_many_bars { size > 10_000 }
 
-  at = @checked_section(place.section)
-  @sections[at].replace_bar(place.bar, bars, @room())
+  at = @ordinary_section(place.section)
+  @sections[at].replace_bar(place.bar, bars, @room_in(at))
   proof song_grows(@sections, old @sections, at)
 }
 
@@ -314,13 +388,14 @@ export fn Chart.replace_bar(edit self, place: Place, bars: [Bar]) fails Problem 
 export fn Chart.add_repeat(edit self, first: Place, count: Int, passes: Int) fails Problem {
   claim never panics except [too_large]
 
-  spec size = song(old @sections).size + (passes - 1) * count
+  spec size =
+    song(old @sections).size + times_heard(old @sections, first.section) * ((passes - 1) * count)
 
   claim if succeeds { song(@sections).size == size }
   claim if fails :too_many_bars { size > 10_000 }
 
-  at = @checked_section(first.section)
-  @sections[at].add_repeat(first.bar, count, passes, @room())
+  at = @ordinary_section(first.section)
+  @sections[at].add_repeat(first.bar, count, passes, @room_in(at))
   proof song_grows(@sections, old @sections, at)
 }
 
@@ -329,7 +404,7 @@ export fn Chart.add_repeat(edit self, first: Place, count: Int, passes: Int) fai
 export fn Chart.remove_repeat(edit self, place: Place) fails Problem {
   claim never panics except [too_large]
 
-  at = @checked_section(place.section)
+  at = @ordinary_section(place.section)
   @sections[at].remove_repeat(place.bar)
 }
 
@@ -338,14 +413,18 @@ export fn Chart.remove_repeat(edit self, place: Place) fails Problem {
 export fn Chart.set_passes(edit self, place: Place, passes: Int) fails Problem {
   claim never panics except [too_large]
 
-  spec size =
-    song(old @sections).size + growth.by_passes(blocks_of(old @sections, place), place.bar, passes)
+  spec size = song(old @sections).size
+    + times_heard(old @sections, place.section) * growth.by_passes(
+      blocks_of(old @sections, place),
+      place.bar,
+      passes,
+    )
 
   claim if succeeds { song(@sections).size == size }
   claim if fails :too_many_bars { size > 10_000 }
 
-  at = @checked_section(place.section)
-  @sections[at].set_passes(place.bar, passes, @room())
+  at = @ordinary_section(place.section)
+  @sections[at].set_passes(place.bar, passes, @room_in(at))
   proof song_grows(@sections, old @sections, at)
 }
 
@@ -355,13 +434,18 @@ export fn Chart.set_ending(edit self, place: Place, passes: [Int], bars: [Bar]) 
   claim never panics except [too_large]
 
   spec size = song(old @sections).size
-    + growth.by_ending(blocks_of(old @sections, place), place.bar, passes, bars.size)
+    + times_heard(old @sections, place.section) * growth.by_ending(
+      blocks_of(old @sections, place),
+      place.bar,
+      passes,
+      bars.size,
+    )
 
   claim if succeeds { song(@sections).size == size }
   claim if fails :too_many_bars { size > 10_000 }
 
-  at = @checked_section(place.section)
-  @sections[at].set_ending(place.bar, passes, bars, @room())
+  at = @ordinary_section(place.section)
+  @sections[at].set_ending(place.bar, passes, bars, @room_in(at))
   proof song_grows(@sections, old @sections, at)
 }
 
@@ -370,17 +454,17 @@ fn Chart.find_played(self, position: Int) -> (Size, Size) fails Problem {
   claim succeeds == (0 <= position < song(@sections).size)
   claim if succeeds {
     result.0 < @sections.size
-      and result.1 < block.played_in(@sections[result.0].blocks).size
-      and song(@sections[..result.0]).size + result.1 == position
+      and result.1 < part(@sections, result.0).size
+      and song_before(@sections, result.0).size + result.1 == position
   }
 
   if position < 0 { fail :no_such_bar }
 
   var left = position
-  for at, section in @sections {
-    invariant left >= 0 and song(@sections[..at]).size + left == position
+  for at in 0..@sections.size {
+    invariant left >= 0 and song_before(@sections, at).size + left == position
 
-    size = section.played_size()
+    size = @source(at).played_size()
     if left < size { return (at, left) }
     left -= size
   }
@@ -418,6 +502,7 @@ export fn Chart.change_pass(edit self, position: Int, slots: [Slot]) fails Probl
   if slots.is_empty() { fail :empty_bar }
 
   proof song_around(@sections, at)
+  _ = @lone_section(at)
   current = @sections[at].played_bar(offset)
   if current.slots == slots { return }
   @sections[at].set_played_bar(offset, Bar { slots, key_change: current.key_change })
@@ -435,6 +520,7 @@ export fn Chart.split_pass(edit self, position: Int) -> Place fails Problem {
   claim keeps_sections(@sections, old @sections)
 
   (at, offset) = @find_played(position)
+  _ = @lone_section(at)
   @sections[at].set_played_bar(offset, @sections[at].played_bar(offset))
   Place { section: at, bar: order.written_at(@sections[at].blocks, offset) }
 }
@@ -447,7 +533,7 @@ export fn Chart.unfold(edit self, place: Place) fails Problem {
   claim song(@sections) == song(old @sections)
   claim keeps_sections(@sections, old @sections)
 
-  at = @checked_section(place.section)
+  at = @ordinary_section(place.section)
   @sections[at].unfold(place.bar)
 }
 
@@ -468,7 +554,7 @@ export fn Chart.fold(edit self, passage: Passage) fails Problem {
     passage.shape,
   )
 
-  at = @checked_section(passage.first.section)
+  at = @ordinary_section(passage.first.section)
   proof song_around(@sections, at)
   proof growth.plays_all_written(@sections[at].blocks)
   @sections[at].fold(passage.first.bar, passage.count, passage.shape)
@@ -503,14 +589,16 @@ export fn Chart.layout(self) -> List<SectionLayout> {
   claim never panics except [too_large]
 
   // **The printed signs lead a player the same way as `order` does.**
-  claim read_page(result) == song_route(@sections)
+  claim read_page(result, result.size) == song_route(@sections, @sections.size)
   claim result.size == @sections.size
   claim every at, section in @sections {
-    result[at].name == section.name and result[at].bars == block.written_in(section.blocks)
+    result[at].name == section.name
+      and result[at].bars == block.written_in(section.blocks)
+      and result[at].recall == section.recall
   }
 
   page = @sections.map(section => layout.of_section(section))
-  prove every n in 0..=page.size { read_page(page[..n]) == song_route(@sections[..n]) }
+  prove every n in 0..=page.size { read_page(page, n) == song_route(@sections, n) }
   page
 }
 
@@ -519,7 +607,10 @@ export fn Chart.played(self) -> List<Bar> {
   claim never panics
   claim result == song(@sections)
 
-  @sections.flat_map(section => block.played(section.blocks))
+  var bars = List<Bar>()
+  for at in 0..@sections.size { bars.append(recall.played(@sections, at)) }
+
+  bars
 }
 
 // Returns a link for each played bar, in order.
@@ -527,55 +618,60 @@ export fn Chart.order(self) -> List<Link> {
   claim never panics except [too_large]
 
   // **Every played bar points to its written bar.**
-  claim readings(result) == song_route(@sections)
+  claim readings(result) == song_route(@sections, @sections.size)
   claim result.size == song(@sections).size
   claim every i, link in result { is_written_at(@sections, link.written, song(@sections)[i]) }
 
   var links = List<Link>()
-  for at, section in @sections {
-    invariant readings(links) == song_route(@sections[..at])
-    invariant links.size == song(@sections[..at]).size
+  for at in 0..@sections.size {
+    invariant readings(links) == song_route(@sections, at)
+    invariant links.size == song_before(@sections, at).size
     invariant every i, link in links {
-      is_written_at(@sections, link.written, song(@sections[..at])[i])
+      is_written_at(@sections, link.written, song_before(@sections, at)[i])
     }
 
-    links.append(order.steps(section.blocks).map(step => {
-      Link { written: Place { section: at, bar: step.bar }, pass: step.pass }
+    source = recall.source_of(@sections, at)
+    links.append(order.steps(@sections[source].blocks).map(step => {
+      Link { written: Place { section: source, bar: step.bar }, pass: step.pass, playing: at }
     }))
   }
 
   links
 }
 
-// Returns the position of each played bar that's read from a written one, in order.
+// Returns the position of each played bar that's read from a written one, in order. That
+// includes those in its section's recalls.
 export fn Chart.plays_of(self, place: Place) -> List<Size> fails Problem {
   claim never panics except [too_large]
   claim succeeds == has_bar(@sections, place)
-  claim if succeeds { result == positions_at(song_route(@sections), place) }
+  claim if succeeds {
+    result == positions_at(song_route(@sections, @sections.size), place)
+  }
 
   // **Every written bar gets played.**
   claim if succeeds { result.size >= 1 } by {
-    if succeeds { song_reaches(@sections, place) }
+    if succeeds { song_reaches(@sections, @sections.size, place) }
   }
 
-  at = @checked_section(place.section)
+  at = @ordinary_section(place.section)
   _ = @sections[at].find_written(place.bar)
 
   var positions = List<Size>(), played: Size = 0
-  for number, section in @sections {
-    invariant played == song_route(@sections[..number]).size
-    invariant positions == positions_at(song_route(@sections[..number]), place)
+  for number in 0..@sections.size {
+    invariant played == song_route(@sections, number).size
+    invariant positions == positions_at(song_route(@sections, number), place)
 
-    runs = order.runs(section.blocks)
-    spec earlier = song_route(@sections[..number])
+    source = recall.source_of(@sections, number)
+    runs = order.runs(@sections[source].blocks)
+    spec earlier = song_route(@sections, number)
     for i, run in runs {
       invariant played == earlier.size + order.through(runs[..i]).size
       invariant positions
-        == positions_at(earlier + in_section(number, order.through(runs[..i])), place)
+        == positions_at(earlier + in_section(source, number, order.through(runs[..i])), place)
 
-      spec way = earlier + in_section(number, order.through(runs[..i]))
-      proof one_more_run(way, number, run.first, run.count, run.pass, place)
-      if number == at and run.first <= place.bar < run.first + run.count {
+      spec way = earlier + in_section(source, number, order.through(runs[..i]))
+      proof one_more_run(way, source, number, run.first, run.count, run.pass, place)
+      if source == at and run.first <= place.bar < run.first + run.count {
         positions.push(tally.add_bars(played, place.bar - run.first))
       }
 
@@ -610,10 +706,10 @@ export fn Chart.running_time(self, tempo: Int) -> Duration fails Problem {
   if tempo < 1 { fail :bad_tempo }
 
   var total: PlayedBeats = 0
-  for at, section in @sections {
-    invariant total == performance.total_beats(song(@sections[..at]))
+  for at in 0..@sections.size {
+    invariant total == performance.total_beats(song_before(@sections, at))
 
-    total = tally.add_played_beats(total, section.played_beats())
+    total = tally.add_played_beats(total, @source(at).played_beats())
   }
 
   performance.running_time(total, tempo) else fail :too_long
@@ -634,21 +730,15 @@ proof fn song_grows(sections: [Section], before: [Section], at: Int) {
     == block.played_in(sections[at].blocks).size - block.played_in(before[at].blocks).size
 }
 
-proof fn joining_keeps_song(apart: [Section], joined: [Section], at: Int) {
-  require is_joined(joined, apart, at)
-  claim song(apart) == song(joined)
+proof fn song_reaches(sections: [Section], count: Int, place: Place) {
+  require is_ordinary(sections, place.section)
+    and has_bar(sections, place)
+    and place.section < count
+  claim song_route(sections, count).any(reading => is_at(reading, place))
 
-  song_around(joined, at)
-  song_around(apart, at)
-}
-
-proof fn song_reaches(sections: [Section], place: Place) {
-  require has_bar(sections, place)
-  claim song_route(sections).any(reading => is_at(reading, place))
-
-  last = sections.size - 1
+  last = count - 1
   if place.section < last {
-    song_reaches(sections[..last], place)
+    song_reaches(sections, last, place)
   } else {
     order.route_reaches(sections[last].blocks, place.bar)
   }
@@ -658,6 +748,7 @@ proof fn song_reaches(sections: [Section], place: Place) {
 proof fn one_more_run(
   way: [Reading],
   section: Int,
+  playing: Int,
   first: Int,
   count: Int,
   pass: Int,
@@ -667,13 +758,13 @@ proof fn one_more_run(
   decreases count
 
   spec is_among = section == place.section and first <= place.bar < first + count
-  claim positions_at(way + in_section(section, order.straight(first, count, pass)), place)
+  claim positions_at(way + in_section(section, playing, order.straight(first, count, pass)), place)
     == positions_at(way, place) + if is_among { [way.size + place.bar - first] } else { [] }
 
   if count > 0 {
-    one_more_run(way, section, first, count - 1, pass, place)
-    before = way + in_section(section, order.straight(first, count - 1, pass))
-    last = Reading { section, bar: first + count - 1, pass }
+    one_more_run(way, section, playing, first, count - 1, pass, place)
+    before = way + in_section(section, playing, order.straight(first, count - 1, pass))
+    last = Reading { section, bar: first + count - 1, pass, playing }
     one_more_reading(before, last, place)
   }
 }

@@ -13,6 +13,8 @@ pub table Problem | message: Str {
   bad_tempo       | "a tempo has to be at least one beat per minute"
   too_long        | "the running time is too long to count"
   too_many_bars   | "a song can't have more than 10,000 played bars"
+  is_recall       | "that section is a recall, and has no written bars of its own"
+  has_recalls     | "that section is the source of a recall"
 }
 
 // Returns a sentence to show for a problem.

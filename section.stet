@@ -10,7 +10,11 @@ import ./problem { Problem }
 import ./split
 import ./tally { PlayedBeats }
 
-pub data Section { name: Text, blocks: List<Block> = [] }
+// What a section plays in place of bars of its own. `source` is the position of an ordinary
+// section, which is one that isn't a recall.
+pub data Recall { source: Size }
+
+pub data Section { name: Text, blocks: List<Block> = [], recall: Recall? = none }
 
 // Returns whether some bytes can be a section's name, which is whether they're UTF-8. Any other
 // call stops on a name that isn't, but this one takes any bytes, and touches no chart.

@@ -56,7 +56,7 @@ fn read_page(page: [SectionLayout]) -> List<Link> {
         else RepeatSigns { first: next, size: 1, passes: 1, endings: [] }
       for pass in 0..repeat.passes {
         for bar in read_pass(repeat, pass) {
-          links.push(Link { written: Place { section, bar }, pass })
+          links.push(Link { written: Place { section, bar }, pass, playing: section })
         }
       }
 

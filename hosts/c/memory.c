@@ -145,6 +145,7 @@ static void largest_edits(const char *what) {
   FITS_IN(MEMORY, long_ending, LONGEST, OK(numchart_Chart_set_ending(&chart, AT(0, 0), PASS(1), BARS(LONGEST - 2))));
   FITS_IN(MEMORY, long_ending, 3, OK(numchart_Chart_replace_bar(&chart, AT(0, 1), BARS(LONGEST - 2))));
   FITS_IN(MEMORY, plain, HALF, OK(numchart_Chart_copy_section(&chart, 0)));
+  FITS_IN(MEMORY, plain, HALF, OK(numchart_Chart_add_recall(&chart, NAME, 0)));
 }
 
 // Asks for too much on a short song, in a heap that has no room for what's asked.

@@ -289,6 +289,29 @@ static void test_folding(void) {
   numchart_drop_Chart(&chart);
 }
 
+static void test_recalls(void) {
+  numchart_Chart chart;
+  make_chart(&chart, "14");
+  char name[] = "Again";
+  numchart_IntOrProblem added = numchart_Chart_add_recall(&chart, STR(name), 0);
+  name[0] = '?';  // The chart has its own copy.
+  EXPECT(added.kind == numchart_IntOrProblem_ok && added.ok == 1);
+  EXPECT_OK(numchart_Chart_move_section(&chart, 1, 0));
+  EXPECT_REFUSED(numchart_Chart_unfold(&chart, AT(0, 0)), is_recall);
+  EXPECT(has_sections(&chart, "Again:0 Verse:2") && plays(&chart, "1414"));
+
+  numchart_SectionLayoutList layout = numchart_Chart_layout(&chart);
+  EXPECT(layout.data[0].recall.is_some && !layout.data[1].recall.is_some);
+  numchart_Recall recall = layout.data[0].recall.value;
+  EXPECT(recall.source == 1);
+  numchart_drop_SectionLayoutList(&layout);
+
+  numchart_LinkList order = numchart_Chart_order(&chart);
+  EXPECT(order.data[1].playing == 0 && order.data[1].written.section == 1 && order.data[1].written.bar == 1);
+  numchart_drop_LinkList(&order);
+  numchart_drop_Chart(&chart);
+}
+
 int main(void) {
   test_chord_name();
   test_names_and_time();
@@ -299,5 +322,6 @@ int main(void) {
   test_repeats();
   test_one_pass();
   test_folding();
+  test_recalls();
   puts("The C tests passed.");
 }

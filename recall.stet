@@ -1,0 +1,148 @@
+// Works out what each section plays, whether it's written or recalled, and keeps each recall with
+// its source as sections come and go.
+
+import ./bar { Bar }
+import ./block { Block, played_in }
+import ./section { Recall, Section }
+
+// Whether each recall has no bars of its own, and has an ordinary section as its source.
+pub spec fn are_linked(sections: [Section]) -> Bool {
+  every section in sections {
+    if section.recall is some(recall) {
+      section.blocks.is_empty()
+        and recall.source < sections.size
+        and sections[recall.source].recall is none
+    }
+  }
+}
+
+pub spec fn is_ordinary(sections: [Section], at: Int) -> Bool {
+  0 <= at < sections.size and sections[at].recall is none
+}
+
+pub spec fn is_recall_of(section: Section, source: Int) -> Bool {
+  section.recall is some(recall) and recall.source == source
+}
+
+// Whether a section is ordinary, and has no recalls.
+pub spec fn stands_alone(sections: [Section], at: Int) -> Bool {
+  is_ordinary(sections, at) and every section in sections { not is_recall_of(section, at) }
+}
+
+// How many sections play an ordinary one's bars, itself included.
+pub spec fn times_heard(sections: [Section], at: Int) -> Int {
+  1 + sections.count(section => is_recall_of(section, at))
+}
+
+// The section whose written bars are read for the one at `at`.
+pub spec fn written_by(sections: [Section], at: Int) -> Int {
+  if sections.get(at) is some(section) and section.recall is some(recall) {
+    recall.source
+  } else {
+    at
+  }
+}
+
+// The blocks that are read for a section.
+pub spec fn blocks_read(sections: [Section], at: Int) -> [Block] {
+  source = written_by(sections, at)
+  if 0 <= source < sections.size { sections[source].blocks } else { [] }
+}
+
+// The bars that are played for a section.
+pub spec fn part(sections: [Section], at: Int) -> [Bar] { played_in(blocks_read(sections, at)) }
+
+// The same for each section, in order.
+pub spec fn parts(sections: [Section]) -> [[Bar]] {
+  range_list(0, sections.size).map(at => part(sections, at))
+}
+
+// The bars that are played before a section begins.
+pub spec fn song_before(sections: [Section], at: Int) -> [Bar] {
+  require 0 <= at <= sections.size
+
+  parts(sections)[..at].flat_map(bars => bars)
+}
+
+// Whether `now` is `was`, except that if it's a recall, its source is at `source`.
+pub spec fn is_carried(now: Section, was: Section, source: Int) -> Bool {
+  now.name == was.name and now.blocks == was.blocks and match was.recall {
+    some(_) => is_recall_of(now, source)
+    none => now.recall is none
+  }
+}
+
+// Returns the position of a recall's source, or an ordinary section's own.
+pub fn source_of(sections: [Section], at: Size) -> Size {
+  proved require are_linked(sections) and at < sections.size
+  claim result == written_by(sections, at) and is_ordinary(sections, result)
+
+  sections[at].recall?.source else at
+}
+
+pub fn count_recalls(sections: [Section], source: Size) -> Size {
+  claim result == times_heard(sections, source) - 1
+
+  sections.count(section => section.recall?.source == source)
+}
+
+// Returns the bars that are played for a section.
+pub fn played(sections: [Section], at: Size) -> List<Bar> {
+  proved require are_linked(sections) and at < sections.size
+  claim result == part(sections, at)
+
+  block.played(sections[source_of(sections, at)].blocks)
+}
+
+// Points each recall at the position that `moved` gives for its source.
+fn renumber(edit sections: List<Section>, moved: pure fn(Size) -> Size) {
+  for edit section in sections {
+    if edit section.recall is some(recall) { recall.source = moved(recall.source) }
+  }
+}
+
+// Where the section at `at` ends up, when the one at `from` is moved to `to`.
+pub spec fn after_move(at: Int, from: Int, to: Int) -> Int {
+  if at == from { return to }
+  among_others = if at > from { at - 1 } else { at }
+  if among_others >= to { among_others + 1 } else { among_others }
+}
+
+pub fn move(edit sections: List<Section>, from: Size, to: Size) {
+  proved require are_linked(sections) and from < sections.size and to < sections.size
+
+  renumber(edit sections, at => {
+    if at == from {
+      to
+    } else if from < at <= to {
+      at - 1
+    } else if to <= at < from {
+      at + 1
+    } else {
+      at
+    }
+  })
+
+  moved = sections.remove(from)
+  sections.insert(to, moved)
+}
+
+// Where the section at `at` ends up, when another is removed.
+pub spec fn after_removal(at: Int, removed: Int) -> Int {
+  if at > removed { at - 1 } else { at }
+}
+
+// Removes a section that has no recalls, and returns it.
+pub fn remove(edit sections: List<Section>, removed: Size) -> ignorable Section {
+  proved require are_linked(sections) and removed < sections.size
+
+  section = sections.remove(removed)
+  renumber(edit sections, at => if at > removed { at - 1 } else { at })
+  section
+}
+
+// Adds an ordinary section.
+pub fn insert(edit sections: List<Section>, added: Size, take section: Section) {
+  renumber(edit sections, at => if at >= added { at + 1 } else { at })
+  sections.insert(added, section)
+}

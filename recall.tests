@@ -1,0 +1,110 @@
+import ./fold { Shape }
+import ./notation { bars }
+import ./numchart { Chart, Link, Passage, Place }
+import ./pitch { Key }
+
+fn at(section: Int, bar: Int) -> Place { Place { section, bar } }
+
+// Makes a chart with a section for each text, and names them A, B, C and so on. A text such as
+// "(2)" is a recall of that section.
+fn chart_of(sections: [Str]) -> Chart {
+  var chart = Chart.new()
+  for number, text in sections {
+    name = "ABCDEFGH"[number..number + 1]
+    if text.strip_prefix("(")?.strip_suffix(")") is some(source) {
+      _ = chart.add_recall(name, source.to_int() else panic("not a position"))
+    } else {
+      chart.add_bars(at(chart.add_section(name), 0), bars(text))
+    }
+  }
+
+  chart
+}
+
+fn in_g(chart: Chart) -> Text {
+  chart.names(Key { letter: :g }).map(bar => bar.slots[0].chord?.text else "N.C.").join(" ")
+}
+
+fn page(chart: Chart) -> Text {
+  chart.layout().map(section => notation.page(section)).join(" / ")
+}
+
+fn titles(chart: Chart) -> Text { chart.layout().map(section => section.name).join(" ") }
+
+test "a recall plays its source's repeats, endings and key changes, as they're edited" {
+  var chart = chart_of(["", "6m"])
+  expect chart.add_recall("Again", 0) == 2
+  expect in_g(chart) == "Em"
+
+  chart.add_bars(at(0, 0), bars("1"))
+  chart.add_repeat(at(0, 0), 1, 2)
+  chart.set_ending(at(0, 0), [1], bars("by2:5"))
+  expect page(chart) == "|: 1 [1] by2:5 :|x2 / 6m / (0)" and titles(chart) == "A B Again"
+  expect in_g(chart) == "G G E F#m A A F#" and chart.running_time(120) == 14s
+  expect chart.order()[6] == Link { written: at(0, 1), pass: 1, playing: 2 }
+  expect chart.plays_of(at(0, 0)) == [0, 1, 4, 5]
+  expect chart.layout()[2].bars.is_empty() and chart.layout()[2].repeats.is_empty()
+}
+
+test "a recall of a recall, or a copy of one, has the same source" {
+  var chart = chart_of(["5", "1 4", "(1)", "(2)"])
+  expect chart.copy_section(3) == 4 and chart.copy_section(1) == 5
+  chart.rename_section(2, "Tag")
+  expect page(chart) == "5 / 1 4 / (1) / (1) / (1) / 1 4" and titles(chart) == "A B Tag D D B"
+  expect chart.add_recall("Tag", each(-1, 6, Int.max_value())) fails :no_such_section
+}
+
+test "a recall keeps its source as sections are moved, split, joined and removed" {
+  var chart = chart_of(["1 5", "4", "(1)"])
+  chart.move_section(2, 0)
+  expect page(chart) == "(2) / 1 5 / 4"
+  chart.split_section(at(1, 1), "Tag")
+  expect page(chart) == "(3) / 1 / 5 / 4"
+  chart.join_sections(1)
+  expect page(chart) == "(2) / 1 5 / 4"
+  chart.remove_section(1)
+  expect page(chart) == "(1) / 4" and in_g(chart) == "C C"
+}
+
+test "a recall has no written places" {
+  var chart = chart_of(["1 1 1", "(0)"])
+  chart.add_repeat(at(0, 0), 1, 2)
+  place = at(1, each(-1, 0, 1))
+  expect chart.bar(place) fails :is_recall
+  expect chart.plays_of(place) fails :is_recall
+  expect chart.add_bars(place, bars("5")) fails :is_recall
+  expect chart.replace_bar(place, bars("5")) fails :is_recall
+  expect chart.add_repeat(place, 1, 2) fails :is_recall
+  expect chart.remove_repeat(place) fails :is_recall
+  expect chart.set_passes(place, 3) fails :is_recall
+  expect chart.set_ending(place, [0], bars("5")) fails :is_recall
+  expect chart.unfold(place) fails :is_recall
+  expect chart.split_section(place, "Tag") fails :is_recall
+  expect chart.fold(Passage {
+    first: place,
+    count: 2,
+    shape: Shape { body: 1, endings: [0, 0] },
+  }) fails :is_recall
+
+  expect chart.foldable().map(suggestion => suggestion.passage.first) == [at(0, 0)]
+}
+
+test "a recall or a source can't be joined to either neighbor" {
+  var chart = chart_of(["1", "4", "5", "(1)", "6m", "(1)"])
+  expect chart.join_sections(each(0, 1)) fails :has_recalls
+  expect chart.join_sections(each(2, 3)) fails :is_recall
+  expect chart.join_sections(5) fails :no_such_section
+}
+
+// Case 8.
+test "a recall's bars count toward the limit" {
+  var chart = chart_of(["1"])
+  chart.add_repeat(at(0, 0), 1, 2_499)
+  for position in 1..=3 { expect chart.add_recall("Again", 0) == position }
+  expect chart.add_recall("Again", 0) fails :too_many_bars
+  expect chart.copy_section(1) fails :too_many_bars
+  expect chart.add_bars(at(0, 1), bars("4 5")) fails :too_many_bars
+
+  chart.add_bars(at(0, 1), bars("4"))
+  expect chart.played().size == 10_000
+}
