@@ -75,25 +75,27 @@ fn chord_text(chord: Chord) -> Text {
   "{degree_text(chord.root)}{chord.quality}{bass}"
 }
 
-fn bar_text(bar: Bar) -> Text {
-  change = match bar.key_change {
+fn change_text(change: KeyChange?) -> Text {
+  match change {
     some(:by(degree)) => "by{degree_text(degree)}:"
     some(:to(degree)) => "to{degree_text(degree)}:"
     none => ""
   }
+}
 
+fn bar_text(bar: Bar) -> Text {
   chords = bar.slots.map(slot => {
     beats = if Int(slot.beats) * bar.slots.size == 4 { "" } else { "*{slot.beats}" }
     (slot.chord.map(chord => chord_text(chord)) else "x") + beats
   })
 
-  change + chords.join("_")
+  change_text(bar.key_change) + chords.join("_")
 }
 
 // Shows a section as in "|: 1 4 [0,1] 5 [2] 1 :|x3", where brackets list an ending's passes. A
-// recall of section 2 is shown as "(2)".
+// recall of section 2 is shown as "(2)", after any key change.
 pub fn page(section: SectionLayout) -> Text {
-  if section.recall is some(recall) { return "({recall.source})" }
+  if section.recall is some(recall) { return "{change_text(recall.key_change)}({recall.source})" }
 
   var words = section.bars.map(bar => bar_text(bar))
   for repeat in section.repeats {

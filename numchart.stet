@@ -13,7 +13,7 @@ import ./growth
 import ./layout { SectionLayout }
 import ./order { Visit }
 import ./performance { NamedBar, key_after }
-import ./pitch { Key }
+import ./pitch { Key, KeyChange }
 import ./problem { Problem }
 import ./recall {
   after_move, after_removal, are_linked, blocks_read, is_carried, is_ordinary, part, parts,
@@ -129,6 +129,16 @@ pub spec fn is_written_at(sections: [Section], place: Place, bar: Bar) -> Bool {
     and block.written_in(sections[place.section].blocks).get(place.bar) == bar
 }
 
+// Whether `bar`, which is played at `position`, is the written bar that `link` gives. Only a
+// recall's first played bar may differ, by having the recall's key change.
+pub spec fn is_read_from(sections: [Section], link: Link, position: Int, bar: Bar) -> Bool {
+  written =
+    block.written_in(blocks_of(sections, link.written)).get(link.written.bar) else return false
+  is_first = link.playing < sections.size and position == song_before(sections, link.playing).size
+  change = if is_first { recall.own_change(sections, link.playing) } else { none }
+  bar.slots == written.slots and bar.key_change == (change else written.key_change)
+}
+
 // Whether `joined` is `apart`, but with the bars of the section after `at` moved to the end of that
 // one.
 pub spec fn is_joined(joined: [Section], apart: [Section], at: Int) -> Bool {
@@ -225,7 +235,7 @@ export fn Chart.add_section(edit self, name: Str) -> Size {
 }
 
 // Adds a section at the end of the chart that plays `source` again, and returns its position. If
-// `source` is itself a recall, that means its source.
+// `source` is itself a recall, that means its source, and its key change is left out.
 export fn Chart.add_recall(edit self, name: Str, source: Int) -> Size fails Problem {
   spec before = old @sections
 
@@ -238,6 +248,25 @@ export fn Chart.add_recall(edit self, name: Str, source: Int) -> Size fails Prob
   check_room(@sections[at].played_size(), @room())
   @sections.push(Section { name, recall: Recall { source: at } })
   @sections.size - 1
+}
+
+// Sets or clears a recall's key change. It replaces any on the recall's first played bar, but not
+// on later passes.
+export fn Chart.set_recall_key(edit self, section: Int, key_change: KeyChange?) fails Problem {
+  spec before = old @sections
+
+  claim never panics
+  claim succeeds == (0 <= section < before.size and before[section].recall is not none)
+  claim if succeeds and before[section].recall is some(was) {
+    @sections == before.with_item_at(section, Section {
+      ..before[section],
+      recall: Recall { ..was, key_change },
+    })
+  }
+
+  at = @checked_section(section)
+  edit recalled = @sections[at].recall else fail :not_recall
+  recalled.key_change = key_change
 }
 
 export fn Chart.rename_section(edit self, section: Int, name: Str) fails Problem {
@@ -290,7 +319,7 @@ export fn Chart.move_section(edit self, section: Int, to: Int) fails Problem {
 }
 
 // Adds a copy of a section at the end of the chart, and returns its position. Editing one of the
-// two doesn't change the other. A copy of a recall is a recall of the same source.
+// two doesn't change the other. A copy of a recall has the same source and key change.
 export fn Chart.copy_section(edit self, section: Int) -> Size fails Problem {
   spec before = old @sections
 
@@ -620,14 +649,14 @@ export fn Chart.order(self) -> List<Link> {
   // **Every played bar points to its written bar.**
   claim readings(result) == song_route(@sections, @sections.size)
   claim result.size == song(@sections).size
-  claim every i, link in result { is_written_at(@sections, link.written, song(@sections)[i]) }
+  claim every i, link in result { is_read_from(@sections, link, i, song(@sections)[i]) }
 
   var links = List<Link>()
   for at in 0..@sections.size {
     invariant readings(links) == song_route(@sections, at)
     invariant links.size == song_before(@sections, at).size
     invariant every i, link in links {
-      is_written_at(@sections, link.written, song_before(@sections, at)[i])
+      is_read_from(@sections, link, i, song_before(@sections, at)[i])
     }
 
     source = recall.source_of(@sections, at)

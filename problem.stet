@@ -15,6 +15,7 @@ pub table Problem | message: Str {
   too_many_bars   | "a song can't have more than 10,000 played bars"
   is_recall       | "that section is a recall, and has no written bars of its own"
   has_recalls     | "that section is the source of a recall"
+  not_recall      | "that section isn't a recall"
 }
 
 // Returns a sentence to show for a problem.

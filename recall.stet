@@ -3,6 +3,7 @@
 
 import ./bar { Bar }
 import ./block { Block, played_in }
+import ./pitch { KeyChange }
 import ./section { Recall, Section }
 
 // Whether each recall has no bars of its own, and has an ordinary section as its source.
@@ -49,8 +50,21 @@ pub spec fn blocks_read(sections: [Section], at: Int) -> [Block] {
   if 0 <= source < sections.size { sections[source].blocks } else { [] }
 }
 
+// A recall's own key change.
+pub spec fn own_change(sections: [Section], at: Int) -> KeyChange? {
+  sections.get(at)?.recall?.key_change
+}
+
+// `bars`, but beginning with `change`, if there is one.
+pub spec fn opened_by(change: KeyChange?, bars: [Bar]) -> [Bar] {
+  if change is none or bars.size == 0 { return bars }
+  bars.with_item_at(0, Bar { ..bars[0], key_change: change })
+}
+
 // The bars that are played for a section.
-pub spec fn part(sections: [Section], at: Int) -> [Bar] { played_in(blocks_read(sections, at)) }
+pub spec fn part(sections: [Section], at: Int) -> [Bar] {
+  opened_by(own_change(sections, at), played_in(blocks_read(sections, at)))
+}
 
 // The same for each section, in order.
 pub spec fn parts(sections: [Section]) -> [[Bar]] {
@@ -67,7 +81,7 @@ pub spec fn song_before(sections: [Section], at: Int) -> [Bar] {
 // Whether `now` is `was`, except that if it's a recall, its source is at `source`.
 pub spec fn is_carried(now: Section, was: Section, source: Int) -> Bool {
   now.name == was.name and now.blocks == was.blocks and match was.recall {
-    some(_) => is_recall_of(now, source)
+    some(recall) => is_recall_of(now, source) and now.recall?.key_change == recall.key_change
     none => now.recall is none
   }
 }
@@ -91,7 +105,12 @@ pub fn played(sections: [Section], at: Size) -> List<Bar> {
   proved require are_linked(sections) and at < sections.size
   claim result == part(sections, at)
 
-  block.played(sections[source_of(sections, at)].blocks)
+  var bars = block.played(sections[source_of(sections, at)].blocks)
+  if sections[at].recall?.key_change is some(change) and not bars.is_empty() {
+    bars[0].key_change = change
+  }
+
+  bars
 }
 
 // Points each recall at the position that `moved` gives for its source.

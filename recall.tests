@@ -1,18 +1,22 @@
 import ./fold { Shape }
-import ./notation { bars }
+import ./notation { bars, one_bar }
 import ./numchart { Chart, Link, Passage, Place }
-import ./pitch { Key }
+import ./pitch { Key, KeyChange }
 
 fn at(section: Int, bar: Int) -> Place { Place { section, bar } }
 
+fn change(text: Str) -> KeyChange? { one_bar("{text}:1").key_change }
+
 // Makes a chart with a section for each text, and names them A, B, C and so on. A text such as
-// "(2)" is a recall of that section.
+// "(2)" is a recall of that section, and "by2:(2)" is one with a key change.
 fn chart_of(sections: [Str]) -> Chart {
   var chart = Chart.new()
   for number, text in sections {
     name = "ABCDEFGH"[number..number + 1]
-    if text.strip_prefix("(")?.strip_suffix(")") is some(source) {
-      _ = chart.add_recall(name, source.to_int() else panic("not a position"))
+    (prefix, rest) = text.cut('(')
+    if rest is some(source) {
+      added = chart.add_recall(name, source.trim_suffix(")").to_int() else panic("not a position"))
+      chart.set_recall_key(added, one_bar("{prefix}1").key_change)
     } else {
       chart.add_bars(at(chart.add_section(name), 0), bars(text))
     }
@@ -107,4 +111,42 @@ test "a recall's bars count toward the limit" {
 
   chart.add_bars(at(0, 1), bars("4"))
   expect chart.played().size == 10_000
+}
+
+// Case 6.
+test "a recall's key change replaces the one on its first bar, until it's cleared" {
+  var chart = chart_of(["by2:1 4", "(0)"])
+  expect in_g(chart) == "A D B E"
+  chart.set_recall_key(1, change("by4"))
+  expect in_g(chart) == "A D D G" and page(chart) == "by2:1 4 / by4:(0)"
+  chart.set_recall_key(1, change("to4"))
+  expect in_g(chart) == "A D C F"
+  chart.set_recall_key(1, none)
+  expect in_g(chart) == "A D B E"
+}
+
+test "a recall's key change isn't on later passes, and its key lasts" {
+  var chart = chart_of(["by2:1", "to1:(0)", "1"])
+  chart.add_repeat(at(0, 0), 1, 2)
+  expect chart.played() == bars("by2:1 by2:1 to1:1 by2:1 1")
+  expect in_g(chart_of(["1", "by2:(0)", "1"])) == "G A A"
+}
+
+test "a recall's key change waits for its source to have a bar" {
+  var chart = chart_of(["", "by2:(0)", "1"])
+  expect in_g(chart) == "G"
+  chart.add_bars(at(0, 0), bars("5"))
+  expect in_g(chart) == "D E A"
+}
+
+test "a copy of a recall has its key change, and a recall of it doesn't" {
+  var chart = chart_of(["1", "by2:(0)", "(1)"])
+  expect chart.copy_section(1) == 3
+  expect page(chart) == "1 / by2:(0) / (0) / by2:(0)"
+}
+
+test "only a recall has a key change of its own" {
+  var chart = chart_of(["1", "(0)"])
+  expect chart.set_recall_key(0, each(change("by2"), none)) fails :not_recall
+  expect chart.set_recall_key(each(-1, 2), none) fails :no_such_section
 }

@@ -6,13 +6,14 @@ import ./block { Block, Pass, Repeat, notate, played_for, played_in, written_for
 import ./fold { Shape }
 import ./growth { holder }
 import ./performance { total_beats }
+import ./pitch { KeyChange }
 import ./problem { Problem }
 import ./split
 import ./tally { PlayedBeats }
 
 // What a section plays in place of bars of its own. `source` is the position of an ordinary
-// section, which is one that isn't a recall.
-pub data Recall { source: Size }
+// section, which is one that isn't a recall. A key change replaces any on the first played bar.
+pub data Recall { source: Size, key_change: KeyChange? = none }
 
 pub data Section { name: Text, blocks: List<Block> = [], recall: Recall? = none }
 

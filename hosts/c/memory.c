@@ -15,6 +15,7 @@ enum { LONGEST = 10000, HALF = LONGEST / 2, CHORDS = 8, QUALITY = 16, MEMORY = 6
 
 static const numchart_Str NAME = {"Chorus", 6};
 static const numchart_Key KEY = {.letter = numchart_Letter_c, .accidental = numchart_Accidental_sharp};
+static const numchart_KeyChangeOrNone UP = {true, {.kind = numchart_KeyChange_by, .by = {.number = 2}}};
 
 // No two of these are the same. Their names are long too, with parentheses and a bass note.
 static numchart_Bar bars[LONGEST];
@@ -145,7 +146,8 @@ static void largest_edits(const char *what) {
   FITS_IN(MEMORY, long_ending, LONGEST, OK(numchart_Chart_set_ending(&chart, AT(0, 0), PASS(1), BARS(LONGEST - 2))));
   FITS_IN(MEMORY, long_ending, 3, OK(numchart_Chart_replace_bar(&chart, AT(0, 1), BARS(LONGEST - 2))));
   FITS_IN(MEMORY, plain, HALF, OK(numchart_Chart_copy_section(&chart, 0)));
-  FITS_IN(MEMORY, plain, HALF, OK(numchart_Chart_add_recall(&chart, NAME, 0)));
+  FITS_IN(MEMORY, plain, HALF, OK(numchart_Chart_add_recall(&chart, NAME, 0)) &&
+                                   OK(numchart_Chart_set_recall_key(&chart, 1, UP)));
 }
 
 // Asks for too much on a short song, in a heap that has no room for what's asked.

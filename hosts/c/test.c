@@ -296,6 +296,9 @@ static void test_recalls(void) {
   numchart_IntOrProblem added = numchart_Chart_add_recall(&chart, STR(name), 0);
   name[0] = '?';  // The chart has its own copy.
   EXPECT(added.kind == numchart_IntOrProblem_ok && added.ok == 1);
+  numchart_KeyChangeOrNone up = {true, {.kind = numchart_KeyChange_by, .by = {.number = 2}}};
+  EXPECT_OK(numchart_Chart_set_recall_key(&chart, 1, up));
+  EXPECT_REFUSED(numchart_Chart_set_recall_key(&chart, 0, up), not_recall);
   EXPECT_OK(numchart_Chart_move_section(&chart, 1, 0));
   EXPECT_REFUSED(numchart_Chart_unfold(&chart, AT(0, 0)), is_recall);
   EXPECT(has_sections(&chart, "Again:0 Verse:2") && plays(&chart, "1414"));
@@ -303,7 +306,7 @@ static void test_recalls(void) {
   numchart_SectionLayoutList layout = numchart_Chart_layout(&chart);
   EXPECT(layout.data[0].recall.is_some && !layout.data[1].recall.is_some);
   numchart_Recall recall = layout.data[0].recall.value;
-  EXPECT(recall.source == 1);
+  EXPECT(recall.source == 1 && recall.key_change.is_some && recall.key_change.value.by.number == 2);
   numchart_drop_SectionLayoutList(&layout);
 
   numchart_LinkList order = numchart_Chart_order(&chart);
