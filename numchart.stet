@@ -269,6 +269,27 @@ export fn Chart.set_recall_key(edit self, section: Int, key_change: KeyChange?) 
   recalled.key_change = key_change
 }
 
+// Makes a recall an ordinary section, with a copy of its source's bars and repeats. Its key change
+// goes on its first bar. If that changes a bar in a repeat, the first pass is split off.
+export fn Chart.write_out(edit self, section: Int) fails Problem {
+  spec before = old @sections
+
+  claim never panics
+  claim succeeds == (0 <= section < before.size and before[section].recall is not none)
+  claim if succeeds {
+    is_ordinary(@sections, section)
+      and @sections == before.with_item_at(section, @sections[section])
+  }
+
+  // **Writing out never changes what's played.**
+  claim song(@sections) == song(before)
+  claim keeps_sections(@sections, before)
+
+  at = @checked_section(section)
+  if @sections[at].recall is none { fail :not_recall }
+  recall.write_out(edit @sections, at)
+}
+
 export fn Chart.rename_section(edit self, section: Int, name: Str) fails Problem {
   spec before = old @sections
 

@@ -2,7 +2,7 @@
 // knows about repeats, so two charts that play the same bars always get the same answers.
 
 import ./bar { Bar, Beats, ChordName, Slot, names_chord }
-import ./pitch { Key }
+import ./pitch { Key, KeyChange }
 import ./tally { PlayedBeats }
 
 // A slot in letters. With no chord, it's a rest.
@@ -19,6 +19,12 @@ pub spec fn key_after(played: [Bar], home: Key) -> Key {
   last = played.last() else return home
   before = key_after(played[..played.size - 1], home)
   if last.key_change is some(change) { change.new_key(home, before) } else { before }
+}
+
+// `bars`, but beginning with `change`, if there is one.
+pub spec fn opened_by(change: KeyChange?, bars: [Bar]) -> [Bar] {
+  if change is none or bars.size == 0 { return bars }
+  bars.with_item_at(0, Bar { ..bars[0], key_change: change })
 }
 
 pub spec fn names_slot(named: NamedSlot, key: Key, slot: Slot) -> Bool {

@@ -3,6 +3,7 @@
 
 import ./bar { Bar }
 import ./block { Block, played_in }
+import ./performance { opened_by }
 import ./pitch { KeyChange }
 import ./section { Recall, Section }
 
@@ -55,12 +56,6 @@ pub spec fn own_change(sections: [Section], at: Int) -> KeyChange? {
   sections.get(at)?.recall?.key_change
 }
 
-// `bars`, but beginning with `change`, if there is one.
-pub spec fn opened_by(change: KeyChange?, bars: [Bar]) -> [Bar] {
-  if change is none or bars.size == 0 { return bars }
-  bars.with_item_at(0, Bar { ..bars[0], key_change: change })
-}
-
 // The bars that are played for a section.
 pub spec fn part(sections: [Section], at: Int) -> [Bar] {
   opened_by(own_change(sections, at), played_in(blocks_read(sections, at)))
@@ -111,6 +106,21 @@ pub fn played(sections: [Section], at: Size) -> List<Bar> {
   }
 
   bars
+}
+
+// Makes a recall an ordinary section, with a copy of its source's blocks.
+pub fn write_out(edit sections: List<Section>, at: Size) {
+  spec before = old sections
+
+  proved require are_linked(sections) and at < sections.size and part(sections, at).size <= 1 << 56
+  claim are_linked(sections) and parts(sections) == parts(before)
+  claim is_ordinary(sections, at) and sections[at].name == before[at].name
+  claim sections == before.with_item_at(at, sections[at])
+
+  recall = sections[at].recall else return
+  var section = Section { name: sections[at].name, blocks: sections[recall.source].blocks }
+  if recall.key_change is some(change) { section.open_with(change) }
+  sections[at] = section
 }
 
 // Points each recall at the position that `moved` gives for its source.

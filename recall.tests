@@ -150,3 +150,31 @@ test "only a recall has a key change of its own" {
   expect chart.set_recall_key(0, each(change("by2"), none)) fails :not_recall
   expect chart.set_recall_key(each(-1, 2), none) fails :no_such_section
 }
+
+// Writes out a recall of "|: … [1] 5 :|x3", which has this key change and body.
+fn written_out(prefix: Str, body: Str) -> Text {
+  var chart = chart_of([body, "{prefix}(0)", "(0)"])
+  chart.add_repeat(at(0, 0), 2, 3)
+  chart.set_ending(at(0, 0), [1], bars("5"))
+  before = copy chart
+  chart.write_out(1)
+  expect chart.played() == before.played() and titles(chart) == "A B C"
+  expect chart.layout()[0] == before.layout()[0] and chart.layout()[2] == before.layout()[2]
+  notation.page(chart.layout()[1])
+}
+
+test written_out {
+  "", "1 4"         => "|: 1 4 [1] 5 :|x3"
+  "", "by2:1 4"     => "|: by2:1 4 [1] 5 :|x3"
+  "by2:", "1 4"     => "by2:1 4 |: 1 4 [0] 5 :|x2"
+  "by2:", "by2:1 4" => "|: by2:1 4 [1] 5 :|x3"
+  "to2:", "by2:1 4" => "to2:1 4 |: by2:1 4 [0] 5 :|x2"
+}
+
+test "a recall of an empty section is written out as an empty section" {
+  var chart = chart_of(["", "by2:(0)", "1"])
+  chart.write_out(1)
+  expect chart == chart_of(["", "", "1"])
+  expect chart.write_out(each(0, 1)) fails :not_recall
+  expect chart.write_out(each(-1, 3)) fails :no_such_section
+}

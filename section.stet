@@ -375,6 +375,16 @@ pub fn Section.set_played_bar(edit self, position: Size, bar: Bar) {
   @replace_blocks(at, at + 1, split.with_played_bar(@blocks[at], offset, bar))
 }
 
+// Puts a key change on the first played bar, if there is one, and on no other pass.
+pub fn Section.open_with(edit self, change: KeyChange) {
+  proved require played_in(@blocks).size <= 1 << 56
+  claim played_in(@blocks) == performance.opened_by(change, played_in(old @blocks))
+
+  if @played_size() == 0 { return }
+  first = @played_bar(0)
+  if first.key_change != change { @set_played_bar(0, Bar { ..first, key_change: change }) }
+}
+
 // Every block has a written bar, so no two begin at the same one.
 proof fn written_grows(blocks: [Block]) {
   claim every to in 0..=blocks.size {

@@ -312,6 +312,10 @@ static void test_recalls(void) {
   numchart_LinkList order = numchart_Chart_order(&chart);
   EXPECT(order.data[1].playing == 0 && order.data[1].written.section == 1 && order.data[1].written.bar == 1);
   numchart_drop_LinkList(&order);
+
+  EXPECT_OK(numchart_Chart_write_out(&chart, 0));
+  EXPECT_REFUSED(numchart_Chart_write_out(&chart, 0), not_recall);
+  EXPECT(has_sections(&chart, "Again:2 Verse:2") && plays(&chart, "1414"));
   numchart_drop_Chart(&chart);
 }
 
