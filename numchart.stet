@@ -16,8 +16,8 @@ import ./performance { NamedBar, key_after }
 import ./pitch { Key, KeyChange }
 import ./problem { Problem }
 import ./recall {
-  after_move, after_removal, are_linked, blocks_read, is_carried, is_ordinary, part, parts,
-  song_before, stands_alone, times_heard, written_by,
+  after_move, after_removal, are_linked, blocks_read, is_carried, is_ordinary, is_recall_of, part,
+  parts, song_before, stands_alone, times_heard, written_by,
 }
 import ./search { Found }
 import ./section { Recall, Section, check_room }
@@ -303,13 +303,35 @@ export fn Chart.rename_section(edit self, section: Int, name: Str) fails Problem
   @sections[at].name = name
 }
 
-// Removes a section, with all its bars.
+// Removes a section, with all its bars. A source first hands its recalls over: the first that has
+// no key change is written out, and becomes the source of the others. If all have key changes, all
+// are written out.
 export fn Chart.remove_section(edit self, section: Int) fails Problem {
-  claim never panics
-  claim succeeds == stands_alone(old @sections, section)
-  claim if succeeds { parts(@sections) == parts(old @sections).without(section) }
+  spec before = old @sections
 
-  recall.remove(edit @sections, @lone_section(section))
+  claim never panics
+  claim succeeds == (0 <= section < before.size)
+  claim if succeeds {
+    @sections.size == before.size - 1 and every at, was in before {
+      at == section
+        or if is_recall_of(was, section) {
+          @sections[after_removal(at, section)].name == was.name
+        } else {
+          is_carried(
+            @sections[after_removal(at, section)],
+            was,
+            after_removal(written_by(before, at), section),
+          )
+        }
+    }
+  }
+
+  // **Every other section plays what it did.**
+  claim if succeeds { parts(@sections) == parts(before).without(section) }
+
+  at = @checked_section(section)
+  recall.hand_over(edit @sections, at)
+  recall.remove(edit @sections, at)
 }
 
 // Moves a section, so that its position is then `to`.
@@ -522,8 +544,9 @@ fn Chart.find_played(self, position: Int) -> (Size, Size) fails Problem {
   fail :no_such_bar
 }
 
-// Changes the chords of the played bar at `position`, and of no other. If other passes read the
-// same written bar, the repeat is split, as by `split_pass`. The bar keeps its key change.
+// Changes the chords of the played bar at `position`, and of no other. If other passes or
+// sections read the same written bar, it first gets its own, as by `split_pass`. The bar keeps its
+// key change.
 export fn Chart.change_pass(edit self, position: Int, slots: [Slot]) fails Problem {
   spec before = song(old @sections)
 
@@ -552,9 +575,9 @@ export fn Chart.change_pass(edit self, position: Int, slots: [Slot]) fails Probl
   if slots.is_empty() { fail :empty_bar }
 
   proof song_around(@sections, at)
-  _ = @lone_section(at)
-  current = @sections[at].played_bar(offset)
+  current = recall.played_bar(@sections, at, offset)
   if current.slots == slots { return }
+  recall.set_apart(edit @sections, at)
   @sections[at].set_played_bar(offset, Bar { slots, key_change: current.key_change })
   proof song_around(@sections, at)
 }
@@ -562,7 +585,8 @@ export fn Chart.change_pass(edit self, position: Int, slots: [Slot]) fails Probl
 // Gives the played bar at `position` a written bar of its own, and returns where that is. Use it
 // to make any other edit to just one pass, such as a key change or an extra bar. If the bar is in a
 // repeat's body, its whole pass is written out, between repeats for the passes on each side. If
-// it's in a shared ending, its pass gets a copy of that ending.
+// it's in a shared ending, its pass gets a copy of that ending. Before that, a recall is written
+// out, and a source hands its recalls over, as in `remove_section`.
 export fn Chart.split_pass(edit self, position: Int) -> Place fails Problem {
   claim never panics except [too_large]
   claim succeeds == (0 <= position < song(old @sections).size)
@@ -570,7 +594,7 @@ export fn Chart.split_pass(edit self, position: Int) -> Place fails Problem {
   claim keeps_sections(@sections, old @sections)
 
   (at, offset) = @find_played(position)
-  _ = @lone_section(at)
+  recall.set_apart(edit @sections, at)
   @sections[at].set_played_bar(offset, @sections[at].played_bar(offset))
   Place { section: at, bar: order.written_at(@sections[at].blocks, offset) }
 }

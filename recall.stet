@@ -108,6 +108,18 @@ pub fn played(sections: [Section], at: Size) -> List<Bar> {
   bars
 }
 
+// Returns one of those bars.
+pub fn played_bar(sections: [Section], at: Size, position: Size) -> Bar {
+  proved require are_linked(sections)
+    and at < sections.size
+    and position < part(sections, at).size <= 1 << 56
+  claim result == part(sections, at)[position]
+
+  var bar = sections[source_of(sections, at)].played_bar(position)
+  if position == 0 and sections[at].recall?.key_change is some(change) { bar.key_change = change }
+  bar
+}
+
 // Makes a recall an ordinary section, with a copy of its source's blocks.
 pub fn write_out(edit sections: List<Section>, at: Size) {
   spec before = old sections
@@ -121,6 +133,42 @@ pub fn write_out(edit sections: List<Section>, at: Size) {
   var section = Section { name: sections[at].name, blocks: sections[recall.source].blocks }
   if recall.key_change is some(change) { section.open_with(change) }
   sections[at] = section
+}
+
+// Leaves a section with no recalls. The first that has no key change is written out, and becomes
+// the source of the others. If there's none, all are written out, since a recall of one that had
+// a key change would play that too.
+pub fn hand_over(edit sections: List<Section>, source: Size) {
+  spec before = old sections
+
+  proved require are_linked(sections)
+    and source < sections.size
+    and part(sections, source).size <= 1 << 56
+  claim are_linked(sections) and parts(sections) == parts(before)
+  claim sections.size == before.size and every at, section in sections {
+    section.name == before[at].name
+      and not is_recall_of(section, source)
+      and (is_recall_of(before[at], source) or section == before[at])
+  }
+
+  if sections.find_where(section => section.recall == Recall { source }) is some(heir) {
+    write_out(edit sections, heir)
+    renumber(edit sections, at => if at == source { heir } else { at })
+    return
+  }
+
+  for at in 0..sections.size {
+    if sections[at].recall?.source == source { write_out(edit sections, at) }
+  }
+}
+
+// Gives a section bars that no other plays, so that they can be edited alone.
+pub fn set_apart(edit sections: List<Section>, at: Size) {
+  if sections[at].recall is none {
+    hand_over(edit sections, at)
+  } else {
+    write_out(edit sections, at)
+  }
 }
 
 // Points each recall at the position that `moved` gives for its source.

@@ -111,6 +111,8 @@ test "a recall's bars count toward the limit" {
 
   chart.add_bars(at(0, 1), bars("4"))
   expect chart.played().size == 10_000
+  chart.change_pass(9_999, one_bar("5").slots)
+  expect page(chart) == "|: 1 :|x2499 4 / (0) / (0) / |: 1 :|x2499 5"
 }
 
 // Case 6.
@@ -177,4 +179,65 @@ test "a recall of an empty section is written out as an empty section" {
   expect chart == chart_of(["", "", "1"])
   expect chart.write_out(each(0, 1)) fails :not_recall
   expect chart.write_out(each(-1, 3)) fails :no_such_section
+}
+
+// The chart of cases 3 and 4.
+fn three_recalls() -> Chart {
+  var chart = chart_of(["1 4", "(0)", "(1)", "(0)"])
+  chart.set_recall_key(1, change("by2"))
+  expect page(chart) == "1 4 / by2:(0) / (0) / (0)" and in_g(chart) == "G C A D A D A D"
+  chart
+}
+
+fn changed(position: Int, chord: Str) -> (Text, Text) {
+  var chart = three_recalls()
+  chart.change_pass(position, one_bar(chord).slots)
+  expect titles(chart) == "A B C D"
+  (page(chart), in_g(chart))
+}
+
+// The first three are case 3.
+test changed {
+  5, "4" => ("1 4 / by2:(0) / (0) / (0)", "G C A D A D A D")
+  5, "5" => ("1 4 / by2:(0) / 1 5 / (0)", "G C A D A E A D")
+  1, "5" => ("1 5 / by2:(2) / 1 4 / (2)", "G D A D A D A D")
+  0, "1" => ("1 4 / by2:(0) / (0) / (0)", "G C A D A D A D")
+  2, "1" => ("1 4 / by2:(0) / (0) / (0)", "G C A D A D A D")
+  2, "5" => ("1 4 / by2:5 4 / (0) / (0)", "G C E D A D A D")
+}
+
+test "splitting a pass gives it a written bar that no other section plays" {
+  var chart = three_recalls()
+  position = each(0..8)
+  expect chart.plays_of(chart.split_pass(position)) == [position]
+  expect chart.played() == three_recalls().played()
+}
+
+// Case 4.
+test "removing a source hands its recalls over" {
+  var chart = three_recalls()
+  chart.remove_section(0)
+  expect page(chart) == "by2:(1) / 1 4 / (1)" and titles(chart) == "B C D"
+  expect in_g(chart) == "A D A D A D"
+
+  chart = three_recalls()
+  for section in [3, 2, 0] { chart.remove_section(section) }
+  expect page(chart) == "by2:1 4" and titles(chart) == "B"
+}
+
+test "if all of a source's recalls have key changes, all are written out" {
+  var chart = chart_of(["by2:1 4", "by2:(0)", "5", "to4:(0)", "(2)"])
+  chart.move_section(0, 2)
+  chart.remove_section(2)
+  expect page(chart) == "by2:1 4 / 5 / to4:1 4 / (1)"
+}
+
+// Case 4.
+test "a refusal leaves the recalls as they were" {
+  var chart = three_recalls()
+  expect chart.add_bars(at(1, 0), bars("5")) fails :is_recall
+  expect chart.join_sections(0) fails :has_recalls
+  expect chart.write_out(0) fails :not_recall
+  expect chart.change_pass(each(0, 2), []) fails :empty_bar
+  expect chart == three_recalls()
 }
