@@ -380,19 +380,23 @@ export fn Chart.copy_section(edit self, section: Int) -> Size fails Problem {
 }
 
 // Begins a new section at `first`, with the rest of that section's bars. It can't begin inside a
-// repeat.
+// repeat. The section's recalls are split too, and each second half takes the new name. A recall's
+// key change stays on its first half, or moves to the second if the first is empty.
 export fn Chart.split_section(edit self, first: Place, name: Str) fails Problem {
   claim never panics except [too_large]
+
+  // **Splitting never changes what's played.**
   claim song(@sections) == song(old @sections)
-  claim if succeeds {
+  claim if succeeds and stands_alone(old @sections, first.section) {
     is_joined(old @sections, @sections, first.section)
       and block.written_in(@sections[first.section].blocks).size == first.bar
       and @sections[first.section + 1].name == name
   }
 
-  at = @lone_section(first.section)
+  at = @ordinary_section(first.section)
   rest = @sections[at].split_off(first.bar, name)
   recall.insert(edit @sections, at + 1, rest)
+  recall.split_recalls(edit @sections, at, name)
 }
 
 // Moves the next section's bars to the end of this one, and removes that section. Neither may be a

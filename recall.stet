@@ -223,3 +223,30 @@ pub fn insert(edit sections: List<Section>, added: Size, take section: Section) 
   renumber(edit sections, at => if at >= added { at + 1 } else { at })
   sections.insert(added, section)
 }
+
+// Splits each recall of a section whose later bars have just been moved to the next one.
+pub fn split_recalls(edit sections: List<Section>, source: Size, name: Str) {
+  if count_recalls(sections, source) == 0 { return }
+
+  is_first_empty = sections[source].blocks.is_empty()
+  var halved = List<Section>(), positions = List<Size>()
+  for section in sections.take() {
+    positions.push(halved.size)
+    if section.recall is some(recall) and recall.source == source {
+      var first = Recall { source }, second = Recall { source: source + 1 }
+      if is_first_empty {
+        second.key_change = recall.key_change
+      } else {
+        first.key_change = recall.key_change
+      }
+
+      halved.push(Section { name: section.name, recall: first })
+      halved.push(Section { name, recall: second })
+    } else {
+      halved.push(section)
+    }
+  }
+
+  renumber(edit halved, at => positions[at])
+  sections = halved
+}

@@ -241,3 +241,26 @@ test "a refusal leaves the recalls as they were" {
   expect chart.change_pass(each(0, 2), []) fails :empty_bar
   expect chart == three_recalls()
 }
+
+fn split_at(bar: Int) -> Text {
+  var chart = chart_of(["1 4 2m 5", "by2:(0)"])
+  chart.split_section(at(0, bar), "Channel")
+  expect titles(chart) == "A Channel B Channel" and in_g(chart) == "G C Am D A D Bm E"
+  page(chart)
+}
+
+// The first two are case 7.
+test split_at {
+  2 => "1 4 / 2m 5 / by2:(0) / (1)"
+  0 => " / 1 4 2m 5 / (0) / by2:(1)"
+  4 => "1 4 2m 5 /  / by2:(0) / (1)"
+}
+
+test "a split reaches recalls on each side of their source, and no others" {
+  var chart = chart_of(["1 4", "6m", "(0)", "to2:(0)", "by2:(1)"])
+  chart.move_section(3, 0)
+  chart.move_section(2, 4)
+  chart.split_section(at(1, 1), "Tag")
+  expect page(chart) == "to2:(2) / (3) / 1 / 4 / (2) / (3) / by2:(7) / 6m"
+  expect titles(chart) == "D Tag A Tag C Tag E B"
+}
