@@ -8,6 +8,7 @@ must only panic explicitly
 
 import ./bar { Bar, Slot }
 import ./block { Block }
+import ./duplicates { can_recall }
 import ./fold { Shape }
 import ./growth
 import ./layout { SectionLayout }
@@ -288,6 +289,42 @@ export fn Chart.write_out(edit self, section: Int) fails Problem {
   at = @checked_section(section)
   if @sections[at].recall is none { fail :not_recall }
   recall.write_out(edit @sections, at)
+}
+
+// Turns an ordinary section that has no recalls into a recall of `source`, or of its source if
+// that's a recall. It keeps its name, and only gets a key change if it needs one. It's refused if
+// no such recall plays the same bars.
+export fn Chart.make_recall(edit self, section: Int, source: Int) fails Problem {
+  spec before = old @sections
+  spec original = written_by(before, source)
+
+  claim never panics
+  claim succeeds
+    == (stands_alone(before, section)
+      and 0 <= source < before.size
+      and original != section
+      and can_recall(part(before, section), part(before, original)))
+  claim if succeeds {
+    is_recall_of(@sections[section], original)
+      and (recall.own_change(@sections, section) is none)
+        == (part(before, section) == part(before, original))
+      and @sections == before.with_item_at(section, @sections[section])
+  }
+
+  // **Turning a section into a recall never changes what's played.**
+  claim song(@sections) == song(before)
+  claim keeps_sections(@sections, before)
+
+  from = recall.source_of(@sections, @checked_section(source))
+  at = @lone_section(section)
+  if at == from { fail :own_source }
+
+  recalled = duplicates.as_recall(
+    recall.played(@sections, at),
+    from,
+    recall.played(@sections, from),
+  ) else fail :not_the_same
+  @sections[at] = Section { name: @sections[at].name, recall: recalled }
 }
 
 export fn Chart.rename_section(edit self, section: Int, name: Str) fails Problem {

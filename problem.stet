@@ -16,6 +16,8 @@ pub table Problem | message: Str {
   is_recall       | "that section is a recall, and has no written bars of its own"
   has_recalls     | "that section is the source of a recall"
   not_recall      | "that section isn't a recall"
+  own_source      | "a section can't recall itself"
+  not_the_same    | "a recall of that source can't play the same bars"
 }
 
 // Returns a sentence to show for a problem.

@@ -264,3 +264,44 @@ test "a split reaches recalls on each side of their source, and no others" {
   expect page(chart) == "to2:(2) / (3) / 1 / 4 / (2) / (3) / by2:(7) / 6m"
   expect titles(chart) == "D Tag A Tag C Tag E B"
 }
+
+// Turns the first of two sections into a recall of the second.
+fn turned(own: Str, source: Str) -> Text {
+  var chart = chart_of([own, source])
+  chart.make_recall(0, 1) catch :not_the_same { return "refused" }
+  expect chart.played() == bars("{own} {source}") and titles(chart) == "A B"
+  page(chart)
+}
+
+// The first two are case 6.
+test turned {
+  "1 4", "by2:1 4"     => "refused"
+  "by2:1 4", "1 4"     => "by2:(1) / 1 4"
+  "by2:1 4", "by2:1 4" => "(1) / by2:1 4"
+  "to2:1 4", "by2:1 4" => "to2:(1) / by2:1 4"
+  "1 4", "1 4"         => "(1) / 1 4"
+  "", ""               => "(1) / "
+  "1 by2:4", "1 4"     => "refused"
+  "by2:5 4", "1 4"     => "refused"
+  "by2:1 4", "1 4*3"   => "refused"
+  "by2:1 4", "1 4 4"   => "refused"
+  "by2:1", ""          => "refused"
+  "", "1"              => "refused"
+}
+
+test "a section is turned into a recall of a recall's source, however each is folded" {
+  var chart = chart_of(["1 4", "by2:(0)", "1 4 1 4"])
+  chart.add_repeat(at(0, 0), 2, 2)
+  chart.make_recall(2, 1)
+  expect page(chart) == "|: 1 4 :|x2 / by2:(0) / (0)"
+}
+
+test "only an ordinary section that has no recalls can be turned, and not into its own recall" {
+  var chart = chart_of(["1", "(0)", "1"])
+  expect chart.make_recall(0, each(1, 2)) fails :has_recalls
+  expect chart.make_recall(1, 2) fails :is_recall
+  expect chart.make_recall(2, 2) fails :own_source
+  missing = each(-1, 3)
+  expect chart.make_recall(missing, 0) fails :no_such_section
+  expect chart.make_recall(2, missing) fails :no_such_section
+}

@@ -147,7 +147,8 @@ static void largest_edits(const char *what) {
   FITS_IN(MEMORY, long_ending, 3, OK(numchart_Chart_replace_bar(&chart, AT(0, 1), BARS(LONGEST - 2))));
   FITS_IN(MEMORY, plain, HALF, OK(numchart_Chart_copy_section(&chart, 0)));
   FITS_IN(MEMORY, plain, HALF, OK(numchart_Chart_add_recall(&chart, NAME, 0)) &&
-                                   OK(numchart_Chart_set_recall_key(&chart, 1, UP)) && OK(numchart_Chart_write_out(&chart, 1)));
+                                   OK(numchart_Chart_set_recall_key(&chart, 1, UP)) && OK(numchart_Chart_write_out(&chart, 1)) &&
+                                   OK(numchart_Chart_make_recall(&chart, 1, 0)));
 }
 
 // Asks for too much on a short song, in a heap that has no room for what's asked.

@@ -316,6 +316,10 @@ static void test_recalls(void) {
   EXPECT_OK(numchart_Chart_write_out(&chart, 0));
   EXPECT_REFUSED(numchart_Chart_write_out(&chart, 0), not_recall);
   EXPECT(has_sections(&chart, "Again:2 Verse:2") && plays(&chart, "1414"));
+
+  EXPECT_REFUSED(numchart_Chart_make_recall(&chart, 1, 0), not_the_same);
+  EXPECT_OK(numchart_Chart_make_recall(&chart, 0, 1));
+  EXPECT(has_sections(&chart, "Again:0 Verse:2") && plays(&chart, "1414"));
   numchart_drop_Chart(&chart);
 }
 
