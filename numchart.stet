@@ -8,7 +8,7 @@ must only panic explicitly
 
 import ./bar { Bar, Slot }
 import ./block { Block }
-import ./duplicates { can_recall }
+import ./duplicates { Duplicate, can_recall }
 import ./fold { Shape }
 import ./growth
 import ./layout { SectionLayout }
@@ -697,6 +697,26 @@ export fn Chart.foldable(self) -> List<Suggestion> {
   }
 
   suggestions
+}
+
+// Returns the sections that have bars and could be turned into recalls, in order. Each comes with
+// the earliest ordinary section before it that would do. They can all be turned, in any order.
+export fn Chart.recallable(self) -> List<Duplicate> {
+  claim never panics
+
+  // **Just the sections that could recall an earlier one are listed.**
+  claim every found in result { duplicates.is_duplicate(@sections, found) }
+  claim every at in 0..@sections.size {
+    every source in 0..at {
+      if duplicates.is_candidate(@sections, at) and duplicates.would_do(@sections, at, source) {
+        result.any(found => found.section == at)
+      }
+    }
+  }
+
+  claim every i in 1..result.size { result[i - 1].section < result[i].section }
+
+  duplicates.find_all(@sections)
 }
 
 // Returns what there is to print for each section.

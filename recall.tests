@@ -305,3 +305,53 @@ test "only an ordinary section that has no recalls can be turned, and not into i
   expect chart.make_recall(missing, 0) fails :no_such_section
   expect chart.make_recall(2, missing) fails :no_such_section
 }
+
+// Lists each section that could be a recall, with its source and the bars that it would save.
+fn listed(chart: Chart) -> List<(Int, Int, Int)> {
+  chart.recallable().map(found => (Int(found.section), Int(found.source), Int(found.saved)))
+}
+
+// Cases 1 and 2.
+test "a song's repeated sections are found and turned, and then each is corrected once" {
+  var chart = chart_of(["1 5", "1 4 1 5", "4 5 1", "1 5", "1 4 1 5", "4 5 1", "by2:4 5 1"])
+  expect listed(chart) == [(3, 0, 2), (4, 1, 4), (5, 2, 3), (6, 2, 3)]
+  for found in chart.recallable() { chart.make_recall(found.section, found.source) }
+  expect page(chart) == "1 5 / 1 4 1 5 / 4 5 1 / (0) / (1) / (2) / by2:(2)"
+  expect chart.layout().sum(section => section.bars.size) == 9 and chart.played().size == 21
+  expect in_g(chart).ends_with(" D E A") and chart.running_time(120) == 42s
+
+  expect chart.order()[19] == Link { written: at(2, 1), pass: 0, playing: 6 }
+  expect chart.plays_of(at(2, 1)) == [7, 16, 19]
+  chart.replace_bar(at(2, 2), bars("6m 1"))
+  expect chart.played().size == 24 and in_g(chart).ends_with(" D E F#m A")
+
+  chart.move_section(2, 6)
+  expect page(chart) == "1 5 / 1 4 1 5 / (0) / (1) / (6) / by2:(6) / 4 5 6m 1"
+  expect titles(chart) == "A B D E F G C"
+  expect in_g(chart).ends_with(" C D Em G D E F#m A D E F#m A")
+}
+
+// Case 5.
+test "a recall that's written out is found again, and turns back as it was" {
+  var chart = chart_of(["1 4", "by2:(0)"])
+  chart.add_repeat(at(0, 0), 2, 3)
+  expect in_g(chart) == "G C G C G C A D A D A D"
+
+  original = copy chart
+  chart.write_out(1)
+  expect page(chart) == "|: 1 4 :|x3 / by2:1 4 |: 1 4 :|x2" and in_g(chart) == in_g(original)
+  expect listed(chart) == [(1, 0, 4)]
+  chart.make_recall(1, 0)
+  expect chart == original
+}
+
+// The first is case 6.
+test "a section with no key change needs an earlier source with none" {
+  expect listed(chart_of(["by2:1 4", "1 4"])).is_empty()
+  expect listed(chart_of(["by2:1 4", "1 4", "1 4", "to4:1 4", "1 4"]))
+    == [(2, 1, 2), (3, 0, 2), (4, 1, 2)]
+}
+
+test "an empty section, a recall or a source isn't listed" {
+  expect listed(chart_of(["", "", "1", "(2)", "1", "(4)", "1"])) == [(6, 2, 1)]
+}

@@ -113,6 +113,7 @@ static void any_song(Song *song, const char *what) {
   FITS(numchart_Chart_order(&chart).size == LONGEST);
   FITS(numchart_Chart_names(&chart, &KEY).size == LONGEST);
   FITS(numchart_Chart_foldable(&chart).size == 0);
+  FITS(numchart_Chart_recallable(&chart).size < LONGEST);
   FITS(numchart_Chart_layout(&chart).size >= 1);
   FITS(numchart_Chart_running_time(&chart, 60 * CHORDS).ok == LONGEST * INT64_C(1000000) &&
        OK(numchart_Chart_plays_of(&chart, AT(0, 0))) && OK(numchart_Chart_bar(&chart, AT(0, 0))));

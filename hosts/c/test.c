@@ -318,8 +318,12 @@ static void test_recalls(void) {
   EXPECT(has_sections(&chart, "Again:2 Verse:2") && plays(&chart, "1414"));
 
   EXPECT_REFUSED(numchart_Chart_make_recall(&chart, 1, 0), not_the_same);
-  EXPECT_OK(numchart_Chart_make_recall(&chart, 0, 1));
-  EXPECT(has_sections(&chart, "Again:0 Verse:2") && plays(&chart, "1414"));
+  EXPECT_OK(numchart_Chart_move_section(&chart, 0, 1));
+  numchart_DuplicateList found = numchart_Chart_recallable(&chart);
+  EXPECT(found.size == 1 && found.data[0].section == 1 && found.data[0].source == 0 && found.data[0].saved == 2);
+  EXPECT_OK(numchart_Chart_make_recall(&chart, found.data[0].section, found.data[0].source));
+  numchart_drop_DuplicateList(&found);
+  EXPECT(has_sections(&chart, "Verse:2 Again:0") && plays(&chart, "1414"));
   numchart_drop_Chart(&chart);
 }
 
