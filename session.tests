@@ -5,6 +5,8 @@ import ./bar { Bar }
 import ./layout { EndingBracket, RepeatSigns, SectionLayout }
 import ./notation { one_bar }
 import ./numchart { Chart, Link, Place }
+import ./pitch { KeyChange }
+import ./section { Recall }
 
 // With so few bars, passages often repeat by chance, or differ only in their beats or a bass note.
 table Word | text: Str {
@@ -47,16 +49,24 @@ fn read_pass(repeat: RepeatSigns, pass: Int) -> List<Int> {
   positions
 }
 
+fn source_of(page: [SectionLayout], at: Int) -> Int { page[at].recall?.source else at }
+
+fn is_source(page: [SectionLayout], at: Int) -> Bool {
+  page.any(section => section.recall?.source == at)
+}
+
 fn read_page(page: [SectionLayout]) -> List<Link> {
   var links = List<Link>()
-  for section, part in page {
+  for playing in 0..page.size {
+    section = source_of(page, playing)
+    part = page[section]
     var next = 0
     while next < part.bars.size {
       repeat = part.repeats.first_where(signs => signs.first == next)
         else RepeatSigns { first: next, size: 1, passes: 1, endings: [] }
       for pass in 0..repeat.passes {
         for bar in read_pass(repeat, pass) {
-          links.push(Link { written: Place { section, bar }, pass, playing: section })
+          links.push(Link { written: Place { section, bar }, pass, playing })
         }
       }
 
@@ -69,9 +79,27 @@ fn read_page(page: [SectionLayout]) -> List<Link> {
 
 fn bar_at(page: [SectionLayout], place: Place) -> Bar { page[place.section].bars[place.bar] }
 
-fn play(page: [SectionLayout]) -> List<Bar> {
-  read_page(page).map(link => bar_at(page, link.written))
+// Returns what's played for each section, if each time that a bar is read, it's heard as `hear`
+// says.
+fn play_as(page: [SectionLayout], hear: fn(Link) -> List<Bar>) -> List<List<Bar>> {
+  var parts = List.filled(page.size, List<Bar>())
+  for link in read_page(page) { parts[link.playing].append(hear(link)) }
+  for at, section in page {
+    if section.recall?.key_change is some(change) and not parts[at].is_empty() {
+      parts[at][0].key_change = change
+    }
+  }
+
+  parts
 }
+
+fn play_each(page: [SectionLayout]) -> List<List<Bar>> {
+  play_as(page, link => [bar_at(page, link.written)])
+}
+
+fn play(page: [SectionLayout]) -> List<Bar> { joined(play_each(page)) }
+
+fn joined(parts: [List<Bar>]) -> List<Bar> { parts.flat_map(bars => bars) }
 
 fn places(page: [SectionLayout]) -> List<Place> {
   var all = List<Place>()
@@ -97,12 +125,14 @@ fn expected(before: [SectionLayout], change: Edit, place: Place) -> List<Bar>? {
   match change {
     :add_bars(_, words) => {
       if holder is some(at) and section.repeats[at].first != place.bar { return none }
-      position = try links.find_where(link => link.written == place)
-      return play(before)[..position] + bars_of(words) + play(before)[position..]
+      return joined(play_as(before, link => {
+        added = if link.written == place and link.pass == 0 { bars_of(words) } else { [] }
+        added + [bar_at(before, link.written)]
+      }))
     }
-    :replace_bar(_, words) => return links.flat_map(link => {
+    :replace_bar(_, words) => return joined(play_as(before, link => {
       if link.written == place { bars_of(words) } else { [bar_at(before, link.written)] }
-    })
+    }))
     :add_repeat(_, size, passes) => {
       end = place.bar + size
       if size < 1 or passes < 2 or end > section.bars.size { return none }
@@ -123,7 +153,7 @@ fn expected(before: [SectionLayout], change: Edit, place: Place) -> List<Bar>? {
       if max(one, other) >= repeat.passes { return none }
 
       body_end = repeat.endings.first()?.first else (repeat.first + repeat.size)
-      return links.flat_map(link => {
+      return joined(play_as(before, link => {
         bar = link.written.bar
         is_chosen = link.written.section == place.section
           and repeat.first <= bar < repeat.first + repeat.size
@@ -132,7 +162,7 @@ fn expected(before: [SectionLayout], change: Edit, place: Place) -> List<Bar>? {
         if is_chosen and bar >= body_end { bars.clear() }
         if is_chosen and bar == body_end - 1 { bars.append(bars_of(words)) }
         bars
-      })
+      }))
     }
     :change_pass(pick, word) => {
       var played = play(before)
@@ -221,6 +251,105 @@ fn check_edit(edit chart: Chart, change: Edit) {
   if change is not (:change_pass(_, _) | :split_pass(_) | :fold_each) {
     for at, section in page { expect at == place.section or section == before[at] }
   }
+
+  if change is :change_pass(pick, _) | :split_pass(pick) {
+    if change is :change_pass(_, _) and play(page) == play(before) {
+      expect page == before
+      return
+    }
+
+    links = read_page(before)
+    playing = links[Int(pick) % links.size].playing
+    for at, section in handed_over(before, playing) {
+      expect if at == playing { page[at].recall is none } else { page[at] == section }
+    }
+  }
+}
+
+// Returns a section that begins with a repeat, with that repeat's first pass split off.
+fn first_pass_split(section: SectionLayout) -> SectionLayout {
+  repeat = section.repeats[0]
+  var bars = read_pass(repeat, 0).map(bar => section.bars[bar]), repeats = List<RepeatSigns>()
+  if repeat.passes == 2 {
+    bars.append(read_pass(repeat, 1).map(bar => section.bars[bar]))
+  } else {
+    first = bars.size
+    bars.extend(section.bars[..repeat.endings.first()?.first else repeat.size])
+    var endings = List<EndingBracket>()
+    for pass in 1..repeat.passes {
+      for ending in repeat.endings {
+        passes: List<Size> = ending.passes.filter_map(listed => Size.of(listed - 1))
+        if passes.first() != pass - 1 { continue }
+        endings.push(EndingBracket { first: bars.size, size: ending.size, passes })
+        bars.extend(section.bars[ending.first..ending.first + ending.size])
+      }
+    }
+
+    repeats.push(RepeatSigns { first, size: bars.size - first, passes: repeat.passes - 1, endings })
+  }
+
+  repeats.append(moved_by(section.repeats[1..], bars.size - repeat.size))
+  SectionLayout { name: section.name, bars: bars + section.bars[repeat.size..], repeats }
+}
+
+fn written_out(page: [SectionLayout], at: Int) -> SectionLayout {
+  var section = SectionLayout { ..page[source_of(page, at)], name: page[at].name }
+  change = page[at].recall?.key_change else return section
+  if section.bars.is_empty() or section.bars[0].key_change == change { return section }
+  if section.repeats.first()?.first == 0 { section = first_pass_split(section) }
+  section.bars[0].key_change = change
+  section
+}
+
+fn handed_over(before: [SectionLayout], source: Int) -> List<SectionLayout> {
+  var page = copy before
+  recalls = positions(page).filter(at => page[at].recall?.source == source)
+  heir = recalls.first_where(at => before[at].recall?.key_change is none)
+  for at in recalls {
+    if heir is some(other) and other != at {
+      page[at].recall = Recall { source: other, key_change: before[at].recall?.key_change }
+    } else {
+      page[at] = written_out(before, at)
+    }
+  }
+
+  page
+}
+
+fn positions(page: [SectionLayout]) -> List<Int> { List.filled_by(page.size, at => at) }
+
+// Returns a recall of an ordinary section that plays as the one at `at` does, by trying it with no
+// key change, and then with each that's played.
+fn recall_playing(page: [SectionLayout], at: Int, source: Int) -> Recall? {
+  if page[at].recall is not none or is_source(page, at) or at == source { return none }
+
+  played = play_each(page)
+  var changes: List<KeyChange?> = [none], turned = copy page
+  for bar in played[at] { changes.push_unique(bar.key_change) }
+  for key_change in changes {
+    turned[at] = recall_named("", Recall { source, key_change })
+    if play_each(turned) == played { return turned[at].recall }
+  }
+
+  none
+}
+
+fn recall_named(name: Str, recall: Recall) -> SectionLayout {
+  SectionLayout { name, bars: [], repeats: [], recall }
+}
+
+fn check_recallable(chart: Chart) {
+  page = chart.layout()
+  listed = positions(page).filter_map(at => {
+    if page[at].bars.is_empty() { return none }
+    source = try positions(page[..at]).find_where(
+      earlier => page[earlier].recall is none and recall_playing(page, at, earlier) is not none
+    )
+    (at, Int(source), Int(page[at].bars.size))
+  })
+
+  expect chart.recallable().map(found => (Int(found.section), Int(found.source), Int(found.saved)))
+    == listed
 }
 
 fn check_page(chart: Chart) {
@@ -258,6 +387,17 @@ type SectionEdit =
   | duplicate(Few)
   | split(Few, Position)
   | join(Few)
+  | recall(Position)
+  | set_key(Position, Lift)
+  | write_out(Position)
+  | turn(Position, Position)
+
+// Each is a bar with that key change.
+table Lift | text: Str {
+  cleared  | "1"
+  by_two   | "by2:1"
+  to_four  | "to4:1"
+}
 
 type Step = bars(Edit) | sections(SectionEdit)
 type Steps = List<Step> where it.size <= 20
@@ -270,37 +410,99 @@ fn moved_by(repeats: [RepeatSigns], bars: Int) -> List<RepeatSigns> {
   })
 }
 
+// Returns the sections at some positions, in that order, with each recall following its source.
+fn arranged(page: [SectionLayout], order: [Int]) -> List<SectionLayout> {
+  order.map(at => {
+    recall = page[at].recall else return page[at]
+    source = order.find(recall.source) else panic("a recall has lost its source")
+    recall_named(page[at].name, Recall { ..recall, source })
+  })
+}
+
+// Returns the page with a section's two halves in its place, and its recalls split to match.
+fn halved(
+  before: [SectionLayout],
+  source: Int,
+  head: SectionLayout,
+  tail: SectionLayout,
+) -> List<SectionLayout> {
+  var page = replaced(before, source, head) + [tail], order = List<Int>()
+  for at, section in before {
+    order.push(at)
+    if at == source { order.push(before.size) }
+    if section.recall?.source != source { continue }
+
+    var second = Recall { source: before.size }
+    if head.bars.is_empty() {
+      second.key_change = section.recall?.key_change
+      page[at].recall = Recall { source }
+    }
+
+    order.push(page.size)
+    page.push(recall_named(tail.name, second))
+  }
+
+  arranged(page, order)
+}
+
+fn replaced(page: [SectionLayout], at: Int, section: SectionLayout) -> List<SectionLayout> {
+  page[..at] + [section] + page[at + 1..]
+}
+
 // Returns the page after an edit to its sections, or none if it should be refused.
 fn expected_page(page: [SectionLayout], change: SectionEdit, name: Str) -> List<SectionLayout>? {
+  all = positions(page)
   match change {
     :add => page + [SectionLayout { name, bars: [], repeats: [] }]
     :rename(at) => {
       renamed = SectionLayout { ..(try page.get(at)), name }
       page[..at] + [renamed] + page[at + 1..]
     }
-    :remove(at) => if at < page.size { page[..at] + page[at + 1..] } else { none }
+    :remove(at) => if at < page.size {
+      arranged(handed_over(page, at), all[..at] + all[at + 1..])
+    } else {
+      none
+    }
     :move(from, to) => {
       if max(from, to) >= page.size { return none }
-      others = page[..from] + page[from + 1..]
-      others[..to] + [page[from]] + others[to..]
+      others = all[..from] + all[from + 1..]
+      arranged(page, others[..to] + [all[from]] + others[to..])
     }
     :duplicate(at) => page + [try page.get(at)]
     :split(at, bar) => {
       whole = try page.get(at)
-      if not 0 <= bar <= whole.bars.size { return none }
+      if whole.recall is not none or not 0 <= bar <= whole.bars.size { return none }
       if whole.repeats.any(signs => signs.first < bar < signs.first + signs.size) { return none }
 
       earlier = whole.repeats.filter(signs => signs.first < bar)
       later = moved_by(whole.repeats[earlier.size..], -bar)
       head = SectionLayout { name: whole.name, bars: whole.bars[..bar], repeats: earlier }
       tail = SectionLayout { name, bars: whole.bars[bar..], repeats: later }
-      page[..at] + [head, tail] + page[at + 1..]
+      halved(page, at, head, tail)
     }
     :join(at) => {
       head = try page.get(at)
       tail = try page.get(at + 1)
+      if head.recall is not none or tail.recall is not none { return none }
+      if is_source(page, at) or is_source(page, at + 1) { return none }
+
       repeats = head.repeats + moved_by(tail.repeats, head.bars.size)
-      page[..at] + [SectionLayout { ..head, bars: head.bars + tail.bars, repeats }] + page[at + 2..]
+      whole = SectionLayout { ..head, bars: head.bars + tail.bars, repeats }
+      arranged(replaced(page, at, whole), all[..at + 1] + all[at + 2..])
+    }
+    :recall(at) => page + [recall_named(name, Recall { source: source_of(page, try all.get(at)) })]
+    :set_key(at, lift) => {
+      recall = Recall { ..(try page.get(at)?.recall), key_change: one_bar(lift.text).key_change }
+      replaced(page, at, recall_named(page[at].name, recall))
+    }
+    :write_out(at) => if page.get(at)?.recall is none {
+      none
+    } else {
+      replaced(page, at, written_out(page, at))
+    }
+    :turn(at, source) => {
+      recall = try recall_playing(page, try all.get(at), source_of(page, try all.get(source)))
+      replaced(page, at, recall_named(page[at].name, recall))
     }
   }
 }
@@ -318,6 +520,13 @@ fn make_in_sections(edit chart: Chart, change: SectionEdit, name: Str) {
     }
     :split(section, bar) => chart.split_section(Place { section, bar }, name)
     :join(at) => chart.join_sections(at)
+    :recall(source) => {
+      position = chart.add_recall(name, source)
+      expect position == end
+    }
+    :set_key(at, lift) => chart.set_recall_key(at, one_bar(lift.text).key_change)
+    :write_out(at) => chart.write_out(at)
+    :turn(at, source) => chart.make_recall(at, source)
   }
 }
 
@@ -326,14 +535,29 @@ fn check_section_edit(edit chart: Chart, change: SectionEdit, name: Str) {
   if expected_page(before, change, name) is some(page) {
     make_in_sections(edit chart, change, name)
     expect chart.layout() == page
+    if change is :write_out(_) | :turn(_, _) | :split(_, _) {
+      expect chart.played() == play(before)
+    }
   } else {
     expect make_in_sections(edit chart, change, name) fails _
     expect chart.layout() == before
   }
 }
 
-test "edits to sections carry their names, bars and signs along" (steps: Steps) {
+// Returns "by2:(2) / Verse / Chorus / (2) / (1) / to4:(1) / Verse / Tag".
+fn chart_with_recalls() -> Chart {
   var chart = starting_chart()
+  for source in [1, 0, 0] { _ = chart.add_recall("Recall of {source}", source) }
+  chart.set_recall_key(5, one_bar("to4:1").key_change)
+  _ = chart.copy_section(0)
+  chart.move_section(2, 6)
+  chart.set_recall_key(chart.add_recall("Intro", 1), one_bar("by2:1").key_change)
+  chart.move_section(7, 0)
+  chart
+}
+
+fn check_steps(start: Chart, steps: [Step]) {
+  var chart = copy start
   for number, step in steps {
     match step {
       :bars(change) => check_edit(edit chart, change)
@@ -341,7 +565,16 @@ test "edits to sections carry their names, bars and signs along" (steps: Steps) 
     }
 
     check_page(chart)
+    check_recallable(chart)
   }
+}
+
+test "edits to sections carry their names, bars and signs along" (steps: Steps) {
+  check_steps(starting_chart(), steps)
+}
+
+test "edits to a chart with recalls leave the page that the model gives" (steps: Steps) {
+  check_steps(chart_with_recalls(), steps)
 }
 
 // Returns the chart with a last section that leaves room for just `room` more played bars.
@@ -367,11 +600,9 @@ fn refusal(edit chart: Chart, step: Step, place: Place) -> Text? {
   none
 }
 
-// The tests above say what a step does to a short song. This one makes it again in a long song.
-test "an edit is too long exactly if it would pass the limit, and has no other fault" (
-  steps: Steps,
-) {
-  var chart = starting_chart()
+// The tests above say what a step does to a short song. This makes it again in a long song.
+fn check_limit(start: Chart, steps: [Step]) {
+  var chart = copy start
   for step in steps {
     before = copy chart
     written = places(before.layout())
@@ -392,4 +623,14 @@ test "an edit is too long exactly if it would pass the limit, and has no other f
     expect refusal(edit tight, step, place) is some(words) and words.contains("10,000")
     expect tight == nearly_full(before, added - 1)
   }
+}
+
+test "an edit is too long exactly if it would pass the limit, and has no other fault" (
+  steps: Steps,
+) {
+  check_limit(starting_chart(), steps)
+}
+
+test "an edit to a source counts toward the limit once more for each recall" (steps: Steps) {
+  check_limit(chart_with_recalls(), steps)
 }
