@@ -30,11 +30,14 @@ compile demo
 "$out/demo" >"$out/demo.txt"
 diff hosts/c/demo.txt "$out/demo.txt"
 
-compile large
-"$out/large"
-
 compile history
 "$out/history"
 
+# These two are the slow ones, so they run side by side.
+compile large
 compile memory
-"$out/memory"
+"$out/memory" &
+status=0
+"$out/large" || status=$?
+wait $!
+exit $status

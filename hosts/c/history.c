@@ -46,7 +46,7 @@ static const char *edit(numchart_Chart *chart) {
   numchart_Passage passage = {place, count, {.body = 1, .endings = {no_endings, count, 0}}};
 
 #define MAKE(call, ...) return (void)numchart_Chart_##call(chart, __VA_ARGS__), #call
-  switch (rand() % 15) {
+  switch (rand() % 18) {
     case 0: MAKE(add_section, name);
     case 1: MAKE(remove_section, place.section);
     case 2: MAKE(copy_section, place.section);
@@ -61,6 +61,9 @@ static const char *edit(numchart_Chart *chart) {
     case 11: MAKE(split_pass, count);
     case 12: MAKE(unfold, &place);
     case 13: MAKE(fold, &passage);
+    case 14: MAKE(add_recall, name, place.section);
+    case 15: MAKE(write_out, place.section);
+    case 16: MAKE(make_recall, place.section, rand() % 4);
     default:
       for (int i = 1; i < count; i++) (void)numchart_Chart_replace_bar(chart, &place, none);
       MAKE(replace_bar, &place, none);

@@ -77,6 +77,36 @@ static void most_passes(void) {
   report("a repeat with the most passes");
 }
 
+static void most_recalls(void) {
+  enum { SECTIONS = numchart_max_played_bars };
+  numchart_Str name = {"Again", 5};
+  numchart_KeyChangeOrNone up = {true, {.kind = numchart_KeyChange_by, .by = {.number = 2}}};
+  numchart_Chart chart;
+  make_chart(&chart, 1, 1);
+  for (int i = 1; i < SECTIONS; i++) {
+    EXPECT(numchart_Chart_add_recall(&chart, name, i - 1).kind == numchart_IntOrProblem_ok);
+    EXPECT_OK(numchart_Chart_set_recall_key(&chart, i, up));
+  }
+  report("the most recalls: add them");
+
+  EXPECT_OK(numchart_Chart_split_section(&chart, &START, name));
+  EXPECT_OK(numchart_Chart_remove_section(&chart, 0));
+  EXPECT(numchart_Chart_split_pass(&chart, 0).kind == numchart_PlaceOrProblem_ok);
+  report("the most recalls: split their source, and write them all out");
+
+  numchart_DuplicateList found = numchart_Chart_recallable(&chart);
+  EXPECT(found.size == SECTIONS - 1);
+  report("the most recalls: find them again");
+
+  for (size_t i = 0; i < found.size; i++) {
+    EXPECT_OK(numchart_Chart_make_recall(&chart, found.data[i].section, found.data[i].source));
+  }
+  expect_bars(&chart, SECTIONS);
+  numchart_drop_DuplicateList(&found);
+  numchart_drop_Chart(&chart);
+  report("the most recalls: turn them all");
+}
+
 static void long_section(int size, int rarity, const char *what) {
   numchart_Chart chart;
   make_chart(&chart, size, rarity);
@@ -94,6 +124,7 @@ int main(int argc, char **argv) {
   int size = argc > 1 ? atoi(argv[1]) : numchart_max_played_bars;
   many_passes();
   most_passes();
+  most_recalls();
   long_section(size, 1, "one long section of random chords: fold all");
   long_section(size, 200, "one long section that's nearly all one chord: fold all");
   long_section(size, RAND_MAX, "one long section of one chord: fold all");

@@ -1,5 +1,5 @@
-// Makes every call on the longest songs, with the fullest bars, in the memory that README.md gives.
-// test/hosts.sh fails if a call on a chart is left out of this file.
+// Makes every call on the longest songs, with the fullest bars and the most sections, in the memory
+// that README.md gives. test/hosts.sh fails if a call on a chart is left out of this file.
 #include <stdio.h>
 #include <stdlib.h>
 #include "numchart.h"
@@ -11,9 +11,9 @@
 #define BARS(count) ((numchart_BarSlice){bars, (count)})
 #define PASS(number) ((numchart_IntSlice){&(int64_t){number}, 1})
 
-enum { LONGEST = 10000, HALF = LONGEST / 2, CHORDS = 8, QUALITY = 16, MEMORY = 64000000 };
+enum { LONGEST = 10000, HALF = LONGEST / 2, CHORDS = 8, QUALITY = 16, SECTIONS = 10000, MEMORY = 64000000 };
 
-static const numchart_Str NAME = {"Chorus", 6};
+static const numchart_Str NAME = {"The last chorus, with the long tag and everybody on the harmony.", 64};
 static const numchart_Key KEY = {.letter = numchart_Letter_c, .accidental = numchart_Accidental_sharp};
 static const numchart_KeyChangeOrNone UP = {true, {.kind = numchart_KeyChange_by, .by = {.number = 2}}};
 
@@ -33,6 +33,8 @@ static void make_bars(void) {
 }
 
 // ---- Songs. Each fills a chart that has one empty section, so that it plays `size` bars. ----
+
+typedef void Song(numchart_Chart *chart, int size);
 
 static void plain(numchart_Chart *chart, int size) {
   EXPECT(OK(numchart_Chart_add_bars(chart, AT(0, 0), BARS(size))));
@@ -78,16 +80,47 @@ static void cut_into_choruses(numchart_Chart *chart, int size) {
   for (int i = 0; i < size / 32; i++) EXPECT(OK(numchart_Chart_split_section(chart, AT(i, 32), NAME)));
 }
 
-// ---- Checks ----
+static void many_recalls(numchart_Chart *chart, int size) {
+  plain(chart, 1);
+  for (int i = 1; i < size; i++) EXPECT(OK(numchart_Chart_add_recall(chart, NAME, 0)));
+}
 
-typedef void Song(numchart_Chart *chart, int size);
+// With a key change on each, all the recalls are written out when they're handed over.
+static void many_lifted_recalls(numchart_Chart *chart, int size) {
+  many_recalls(chart, size);
+  for (int i = 1; i < size; i++) EXPECT(OK(numchart_Chart_set_recall_key(chart, i, UP)));
+}
+
+static void many_different_sections(numchart_Chart *chart, int size) {
+  plain(chart, 1);
+  for (int i = 1; i < size; i++) {
+    numchart_Place place = {.section = numchart_Chart_add_section(chart, NAME)};
+    EXPECT(OK(numchart_Chart_add_bars(chart, &place, (numchart_BarSlice){&bars[i], 1})));
+  }
+}
+
+static void recalled(Song *song, numchart_Chart *chart, int size) {
+  song(chart, size / 2);
+  EXPECT(OK(numchart_Chart_add_recall(chart, NAME, 0)) && OK(numchart_Chart_set_recall_key(chart, 1, UP)));
+}
+
+static void plain_recalled(numchart_Chart *chart, int size) { recalled(plain, chart, size); }
+
+static void long_ending_recalled(numchart_Chart *chart, int size) { recalled(long_ending, chart, size); }
+
+// ---- Checks ----
 
 static int failures;
 
-static void make_chart(numchart_Chart *chart, Song *song, int size) {
+static void make_chart(numchart_Chart *chart, Song *song, int size, bool has_most_sections) {
   numchart_Chart_new(chart);
   numchart_Chart_add_section(chart, NAME);
   song(chart, size);
+  if (!has_most_sections) return;
+
+  // Empty sections make up the rest of the most that the memory is promised for.
+  while (numchart_Chart_add_section(chart, NAME) < SECTIONS) continue;
+  EXPECT(OK(numchart_Chart_remove_section(chart, SECTIONS)));
 }
 
 // Checks a condition on a new `chart`, in a heap of `room` bytes. Freeing the heap frees the chart
@@ -97,7 +130,9 @@ static void make_chart(numchart_Chart *chart, Song *song, int size) {
     numchart_Heap heap = {.limit = (room)};                                                   \
     numchart_Chart chart;                                                                     \
     bool holds = false;                                                                       \
-    bool returned = numchart_TRY(&heap, make_chart(&chart, song, size)) == numchart_RETURNED  \
+    bool is_full = heap.limit == MEMORY;                                                      \
+    bool returned = numchart_TRY(&heap, make_chart(&chart, song, size, is_full))              \
+                        == numchart_RETURNED                                                  \
                  && numchart_TRY(&heap, holds = (__VA_ARGS__)) == numchart_RETURNED;          \
     if (!returned || !holds) {                                                                \
       const char *why = returned ? "false" : numchart_stopped();                              \
@@ -108,7 +143,7 @@ static void make_chart(numchart_Chart *chart, Song *song, int size) {
   } while (0)
 #define FITS(...) FITS_IN(MEMORY, song, LONGEST, __VA_ARGS__)
 
-static void any_song(Song *song, const char *what) {
+static void calls_on_any_song(Song *song, const char *what) {
   FITS(numchart_Chart_played(&chart).size == LONGEST);
   FITS(numchart_Chart_order(&chart).size == LONGEST);
   FITS(numchart_Chart_names(&chart, &KEY).size == LONGEST);
@@ -122,7 +157,11 @@ static void any_song(Song *song, const char *what) {
   FITS(OK(numchart_Chart_change_pass(&chart, LONGEST - 1, (numchart_SlotSlice){bars[1].slots.data, CHORDS})));
   FITS(OK(numchart_Chart_replace_bar(&chart, AT(0, 0), BARS(1))) &&
        OK(numchart_Chart_replace_bar(&chart, AT(0, 0), BARS(0))));
+  FITS(OK(numchart_Chart_remove_section(&chart, 0)));
+}
 
+static void any_song(Song *song, const char *what) {
+  calls_on_any_song(song, what);
   FITS(OK(numchart_Chart_split_section(&chart, AT(0, 0), NAME)) && OK(numchart_Chart_move_section(&chart, 1, 0)) &&
        OK(numchart_Chart_rename_section(&chart, 0, NAME)) && OK(numchart_Chart_join_sections(&chart, 0)) &&
        OK(numchart_Chart_remove_section(&chart, 0)));
@@ -140,6 +179,14 @@ static void song_with_repeat(Song *song, int passes, const char *what) {
   FITS(OK(numchart_Chart_set_ending(&chart, AT(0, 0), PASS(0), BARS(0))));
 }
 
+// The second section is a recall of the first.
+static void song_with_recalls(Song *song, const char *what) {
+  calls_on_any_song(song, what);
+  FITS(OK(numchart_Chart_split_section(&chart, AT(0, 0), NAME)) && OK(numchart_Chart_move_section(&chart, 1, 0)));
+  FITS(OK(numchart_Chart_write_out(&chart, 1)) && numchart_Chart_recallable(&chart).size == 1);
+  FITS(OK(numchart_Chart_write_out(&chart, 1)) && OK(numchart_Chart_make_recall(&chart, 1, 0)));
+}
+
 // These edits each write a whole song's bars at once.
 static void largest_edits(const char *what) {
   numchart_Passage again = {.count = LONGEST - 1, .shape = {1, {(int64_t[]){0, LONGEST - 2}, 2, 0}}};
@@ -147,9 +194,7 @@ static void largest_edits(const char *what) {
   FITS_IN(MEMORY, long_ending, LONGEST, OK(numchart_Chart_set_ending(&chart, AT(0, 0), PASS(1), BARS(LONGEST - 2))));
   FITS_IN(MEMORY, long_ending, 3, OK(numchart_Chart_replace_bar(&chart, AT(0, 1), BARS(LONGEST - 2))));
   FITS_IN(MEMORY, plain, HALF, OK(numchart_Chart_copy_section(&chart, 0)));
-  FITS_IN(MEMORY, plain, HALF, OK(numchart_Chart_add_recall(&chart, NAME, 0)) &&
-                                   OK(numchart_Chart_set_recall_key(&chart, 1, UP)) && OK(numchart_Chart_write_out(&chart, 1)) &&
-                                   OK(numchart_Chart_make_recall(&chart, 1, 0)));
+  FITS_IN(MEMORY, plain, HALF, OK(numchart_Chart_add_recall(&chart, NAME, 0)));
 }
 
 // Asks for too much on a short song, in a heap that has no room for what's asked.
@@ -172,12 +217,17 @@ int main(void) {
   make_bars();
   any_song(plain, "plain bars");
   any_song(many_sections, "many sections");
+  any_song(many_different_sections, "many different sections");
   any_song(cut_into_choruses, "cut into choruses");
   song_with_repeat(many_passes, LONGEST, "many passes");
   song_with_repeat(long_body, 2, "a long body");
   song_with_repeat(long_ending, 2, "a long ending");
   song_with_repeat(many_endings, HALF, "many endings");
   song_with_repeat(many_repeats, 2, "many repeats");
+  song_with_recalls(many_recalls, "many recalls");
+  song_with_recalls(many_lifted_recalls, "many recalls with key changes");
+  song_with_recalls(plain_recalled, "plain bars, recalled");
+  song_with_recalls(long_ending_recalled, "a long ending, recalled");
   largest_edits("the largest edits");
   too_much("too much");
   return failures > 0;
