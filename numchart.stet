@@ -17,8 +17,9 @@ import ./performance { NamedBar, key_after }
 import ./pitch { Key, KeyChange }
 import ./problem { Problem }
 import ./recall {
-  after_move, after_removal, are_linked, blocks_read, is_carried, is_ordinary, is_recall_of, part,
-  parts, song_before, stands_alone, times_heard, written_by,
+  after_move, after_removal, are_linked, blocks_read, in_turn, is_carried, is_ordinary,
+  is_recall_of, part, parts, song, song_around, song_before, song_grows, stands_alone, times_heard,
+  written_by,
 }
 import ./search { Found }
 import ./section { Recall, Section, check_room }
@@ -66,9 +67,6 @@ pub type Chart { sections: List<Section> }
   claim every method {
     if fails { identical(self, old self) }
   }
-
-// The bars that are played for some sections, in order.
-pub spec fn song(sections: [Section]) -> [Bar] { parts(sections).flat_map(bars => bars) }
 
 // A `Link` for claims, whose numbers have no limit.
 pub spec data Reading { section: Int, bar: Int, pass: Int, playing: Int }
@@ -204,7 +202,10 @@ fn Chart.lone_section(self, section: Int) -> Size fails Problem {
 // Returns the section whose written bars are read for this one.
 fn Chart.source(self, at: Size) -> read Section {
   proved require at < @sections.size
+  claim result.blocks == blocks_read(@sections, at)
+  claim block.played_in(result.blocks).size == part(@sections, at).size <= 10_000
 
+  proof song_around(@sections, at)
   @sections[recall.source_of(@sections, at)]
 }
 
@@ -217,6 +218,7 @@ fn Chart.room(self) -> Size {
   for at in 0..@sections.size {
     invariant room == max_played_bars - song_before(@sections, at).size
 
+    proof song_around(@sections, at)
     room -= @source(at).played_size()
   }
 
@@ -224,13 +226,21 @@ fn Chart.room(self) -> Size {
 }
 
 // Returns how many more an ordinary section may have, since each is played in its recalls too.
-fn Chart.room_in(self, at: Size) -> Size { @room() / (1 + recall.count_recalls(@sections, at)) }
+fn Chart.room_in(self, at: Size) -> Size {
+  spec times = times_heard(@sections, at)
+
+  claim never panics
+  claim times * result <= 10_000 - song(@sections).size < times * (result + 1)
+
+  @room() / (1 + recall.count_recalls(@sections, at))
+}
 
 // Adds an empty section at the end of the chart, and returns its position.
 export fn Chart.add_section(edit self, name: Str) -> Size {
   claim never panics
   claim result == (old @sections).size and @sections == old @sections + [Section { name }]
 
+  proof recall.song_pushed(@sections, Section { name })
   @sections.push(Section { name })
   @sections.size - 1
 }
@@ -244,9 +254,18 @@ export fn Chart.add_recall(edit self, name: Str, source: Int) -> Size fails Prob
   claim succeeds
     == (0 <= source < before.size and song(before).size + part(before, source).size <= 10_000)
   claim if fails :too_many_bars { 0 <= source < before.size }
+  claim if succeeds {
+    result == before.size
+      and @sections.size == result + 1
+      and @sections[..result] == before
+      and @sections[result].name == name
+      and is_recall_of(@sections[result], written_by(before, source))
+      and recall.own_change(@sections, result) is none
+  }
 
   at = recall.source_of(@sections, @checked_section(source))
-  check_room(@sections[at].played_size(), @room())
+  check_room(@source(at).played_size(), @room())
+  proof recall.song_pushed(@sections, Section { name, recall: Recall { source: at } })
   @sections.push(Section { name, recall: Recall { source: at } })
   @sections.size - 1
 }
@@ -268,6 +287,7 @@ export fn Chart.set_recall_key(edit self, section: Int, key_change: KeyChange?) 
   at = @checked_section(section)
   edit recalled = @sections[at].recall else fail :not_recall
   recalled.key_change = key_change
+  proof recall.same_sizes(@sections, before)
 }
 
 // Makes a recall an ordinary section, with a copy of its source's bars and repeats. Its key change
@@ -288,6 +308,7 @@ export fn Chart.write_out(edit self, section: Int) fails Problem {
 
   at = @checked_section(section)
   if @sections[at].recall is none { fail :not_recall }
+  proof recall.parts_fit(@sections)
   recall.write_out(edit @sections, at)
 }
 
@@ -325,6 +346,8 @@ export fn Chart.make_recall(edit self, section: Int, source: Int) fails Problem 
     recall.played(@sections, from),
   ) else fail :not_the_same
   @sections[at] = Section { name: @sections[at].name, recall: recalled }
+  prove every i in 0..before.size { part(@sections, i) == part(before, i) }
+  prove parts(@sections) == parts(before)
 }
 
 export fn Chart.rename_section(edit self, section: Int, name: Str) fails Problem {
@@ -338,6 +361,7 @@ export fn Chart.rename_section(edit self, section: Int, name: Str) fails Problem
 
   at = @checked_section(section)
   @sections[at].name = name
+  proof recall.same_sizes(@sections, before)
 }
 
 // Removes a section, with all its bars. A source first hands its recalls over: the first that has
@@ -367,6 +391,8 @@ export fn Chart.remove_section(edit self, section: Int) fails Problem {
   claim if succeeds { parts(@sections) == parts(before).without(section) }
 
   at = @checked_section(section)
+  proof recall.parts_fit(@sections)
+  proof song_around(@sections, at)
   recall.hand_over(edit @sections, at)
   recall.remove(edit @sections, at)
 }
@@ -396,6 +422,11 @@ export fn Chart.move_section(edit self, section: Int, to: Int) fails Problem {
 
   (from, target) = (@checked_section(section), @checked_section(to))
   recall.move(edit @sections, from, target)
+  proof song_around(@sections, target)
+  proof song_around(before, from)
+  prove song(@sections).size
+    == in_turn(parts(@sections).without(to)).size + part(@sections, to).size
+  prove song(before).size == in_turn(parts(before).without(from)).size + part(before, from).size
 }
 
 // Adds a copy of a section at the end of the chart, and returns its position. Editing one of the
@@ -411,6 +442,7 @@ export fn Chart.copy_section(edit self, section: Int) -> Size fails Problem {
   }
 
   at = @checked_section(section)
+  proof recall.song_pushed(@sections, @sections[at])
   check_room(@source(at).played_size(), @room())
   @sections.push(@sections[at])
   @sections.size - 1
@@ -432,7 +464,15 @@ export fn Chart.split_section(edit self, first: Place, name: Str) fails Problem 
 
   at = @ordinary_section(first.section)
   rest = @sections[at].split_off(first.bar, name)
+  spec cut = @sections
+  prove recall.is_edited(cut, old @sections, at)
+  proof song_grows(cut, old @sections, at)
   recall.insert(edit @sections, at + 1, rest)
+  proof recall.splitting_keeps_song(@sections, cut, old @sections, at)
+  prove if stands_alone(old @sections, at) {
+    stands_alone(@sections, at) and is_joined(old @sections, @sections, at)
+  }
+
   recall.split_recalls(edit @sections, at, name)
 }
 
@@ -448,7 +488,11 @@ export fn Chart.join_sections(edit self, section: Int) fails Problem {
   if not 0 <= section < @sections.size - 1 { fail :no_such_section }
   (at, next) = (@lone_section(section), @lone_section(section + 1))
   removed = recall.remove(edit @sections, next)
+  spec shorter = @sections
+  prove stands_alone(shorter, at)
   @sections[at].blocks.append(removed.blocks)
+  proof recall.others_stay(@sections, shorter, at)
+  proof recall.joining_keeps_song(parts(old @sections), parts(@sections), at)
 }
 
 // Writes bars that are played once, so that the first of them is at `place`. That may be one past
@@ -519,6 +563,7 @@ export fn Chart.remove_repeat(edit self, place: Place) fails Problem {
 
   at = @ordinary_section(place.section)
   @sections[at].remove_repeat(place.bar)
+  proof song_grows(@sections, old @sections, at)
 }
 
 // Sets how many times the repeat that holds a bar is played, by adding or dropping its last passes.
@@ -577,6 +622,7 @@ fn Chart.find_played(self, position: Int) -> (Size, Size) fails Problem {
   for at in 0..@sections.size {
     invariant left >= 0 and song_before(@sections, at).size + left == position
 
+    proof song_around(@sections, at)
     size = @source(at).played_size()
     if left < size { return (at, left) }
     left -= size
@@ -618,8 +664,13 @@ export fn Chart.change_pass(edit self, position: Int, slots: [Slot]) fails Probl
   proof song_around(@sections, at)
   current = recall.played_bar(@sections, at, offset)
   if current.slots == slots { return }
+  proof recall.parts_fit(@sections)
   recall.set_apart(edit @sections, at)
+  spec apart = @sections
   @sections[at].set_played_bar(offset, Bar { slots, key_change: current.key_change })
+  proof recall.others_stay(@sections, apart, at)
+  prove parts(@sections)[..at] == parts(old @sections)[..at]
+    and parts(@sections)[at + 1..] == parts(old @sections)[at + 1..]
   proof song_around(@sections, at)
 }
 
@@ -635,8 +686,13 @@ export fn Chart.split_pass(edit self, position: Int) -> Place fails Problem {
   claim keeps_sections(@sections, old @sections)
 
   (at, offset) = @find_played(position)
+  proof recall.parts_fit(@sections)
   recall.set_apart(edit @sections, at)
+  spec apart = @sections
+  prove part(apart, at) == part(old @sections, at)
   @sections[at].set_played_bar(offset, @sections[at].played_bar(offset))
+  proof recall.others_stay(@sections, apart, at)
+  prove parts(@sections) == parts(old @sections)
   Place { section: at, bar: order.written_at(@sections[at].blocks, offset) }
 }
 
@@ -650,6 +706,8 @@ export fn Chart.unfold(edit self, place: Place) fails Problem {
 
   at = @ordinary_section(place.section)
   @sections[at].unfold(place.bar)
+  proof recall.others_stay(@sections, old @sections, at)
+  prove parts(@sections) == parts(old @sections)
 }
 
 // Rewrites a passage as one repeat. The passage may include whole repeats. It's refused if the new
@@ -673,6 +731,8 @@ export fn Chart.fold(edit self, passage: Passage) fails Problem {
   proof song_around(@sections, at)
   proof growth.plays_all_written(@sections[at].blocks)
   @sections[at].fold(passage.first.bar, passage.count, passage.shape)
+  proof recall.others_stay(@sections, old @sections, at)
+  prove parts(@sections) == parts(old @sections)
 }
 
 // Returns passages that would be at least two bars shorter as repeats. They're in order, and don't
@@ -685,6 +745,11 @@ export fn Chart.foldable(self) -> List<Suggestion> {
     every found in search.find_folds(section.blocks) {
       result.any(suggestion => suggests(suggestion, at, found))
     }
+  }
+
+  proof recall.parts_fit(@sections)
+  prove every at, section in @sections {
+    block.played_in(section.blocks).size <= parts(@sections)[at].size
   }
 
   var suggestions = List<Suggestion>()
@@ -706,14 +771,7 @@ export fn Chart.recallable(self) -> List<Duplicate> {
 
   // **Just the sections that could recall an earlier one are listed.**
   claim every found in result { duplicates.is_duplicate(@sections, found) }
-  claim every at in 0..@sections.size {
-    every source in 0..at {
-      if duplicates.is_candidate(@sections, at) and duplicates.would_do(@sections, at, source) {
-        result.any(found => found.section == at)
-      }
-    }
-  }
-
+  claim duplicates.lists_all(result, @sections, @sections.size)
   claim every i in 1..result.size { result[i - 1].section < result[i].section }
 
   duplicates.find_all(@sections)
@@ -743,7 +801,12 @@ export fn Chart.played(self) -> List<Bar> {
   claim result == song(@sections)
 
   var bars = List<Bar>()
-  for at in 0..@sections.size { bars.append(recall.played(@sections, at)) }
+  for at in 0..@sections.size {
+    invariant bars == song_before(@sections, at)
+
+    proof song_around(@sections, at)
+    bars.append(recall.played(@sections, at))
+  }
 
   bars
 }
@@ -765,6 +828,7 @@ export fn Chart.order(self) -> List<Link> {
       is_read_from(@sections, link, i, song_before(@sections, at)[i])
     }
 
+    proof song_around(@sections, at)
     source = recall.source_of(@sections, at)
     links.append(order.steps(@sections[source].blocks).map(step => {
       Link { written: Place { section: source, bar: step.bar }, pass: step.pass, playing: at }
@@ -844,25 +908,13 @@ export fn Chart.running_time(self, tempo: Int) -> Duration fails Problem {
   for at in 0..@sections.size {
     invariant total == performance.total_beats(song_before(@sections, at))
 
+    proof song_around(@sections, at)
+    prove performance.total_beats(part(@sections, at))
+      == performance.total_beats(block.played_in(blocks_read(@sections, at)))
     total = tally.add_played_beats(total, @source(at).played_beats())
   }
 
   performance.running_time(total, tempo) else fail :too_long
-}
-
-// The song is what comes before a section, then that section, and then the rest.
-proof fn song_around(sections: [Section], at: Int) {
-  require 0 <= at < sections.size
-  claim song(sections)
-    == song(sections[..at]) + block.played_in(sections[at].blocks) + song(sections[at + 1..])
-}
-
-// If just one section is edited, the song grows by as much as that one does.
-proof fn song_grows(sections: [Section], before: [Section], at: Int) {
-  require 0 <= at < before.size and sections.size == before.size
-  require sections[..at] == before[..at] and sections[at + 1..] == before[at + 1..]
-  claim song(sections).size - song(before).size
-    == block.played_in(sections[at].blocks).size - block.played_in(before[at].blocks).size
 }
 
 proof fn song_reaches(sections: [Section], count: Int, place: Place) {

@@ -7,15 +7,15 @@ import ./performance { opened_by }
 import ./pitch { KeyChange }
 import ./section { Recall, Section }
 
-// Whether each recall has no bars of its own, and has an ordinary section as its source.
-pub spec fn are_linked(sections: [Section]) -> Bool {
-  every section in sections {
-    if section.recall is some(recall) {
-      section.blocks.is_empty()
-        and recall.source < sections.size
-        and sections[recall.source].recall is none
-    }
+// Whether a recall has no bars of its own, and has an ordinary section as its source.
+pub spec fn is_linked(section: Section, sections: [Section]) -> Bool {
+  if section.recall is some(recall) {
+    section.blocks.is_empty() and is_ordinary(sections, recall.source)
   }
+}
+
+pub spec fn are_linked(sections: [Section]) -> Bool {
+  every section in sections { is_linked(section, sections) }
 }
 
 pub spec fn is_ordinary(sections: [Section], at: Int) -> Bool {
@@ -56,21 +56,44 @@ pub spec fn own_change(sections: [Section], at: Int) -> KeyChange? {
   sections.get(at)?.recall?.key_change
 }
 
-// The bars that are played for a section.
+// The bars that are played for a section. A recall plays what its source among `sections` does,
+// apart from its own key change.
+pub spec fn music(section: Section, sections: [Section]) -> [Bar] {
+  recall = section.recall else return played_in(section.blocks)
+  source = sections.get(recall.source) else return []
+  opened_by(recall.key_change, played_in(source.blocks))
+}
+
+// The same for the section at `at`.
 pub spec fn part(sections: [Section], at: Int) -> [Bar] {
-  opened_by(own_change(sections, at), played_in(blocks_read(sections, at)))
+  if 0 <= at < sections.size { music(sections[at], sections) } else { [] }
 }
 
 // The same for each section, in order.
 pub spec fn parts(sections: [Section]) -> [[Bar]] {
+  opaque
+
+  claim result.size == sections.size
+  claim every at in 0..sections.size { result[at] == part(sections, at) }
+
   range_list(0, sections.size).map(at => part(sections, at))
 }
+
+pub spec fn in_turn(parts: [[Bar]]) -> [Bar] { parts.flat_map(bars => bars) }
+
+// The bars that are played for some sections, in order.
+pub spec fn song(sections: [Section]) -> [Bar] { in_turn(parts(sections)) }
 
 // The bars that are played before a section begins.
 pub spec fn song_before(sections: [Section], at: Int) -> [Bar] {
   require 0 <= at <= sections.size
 
-  parts(sections)[..at].flat_map(bars => bars)
+  in_turn(parts(sections)[..at])
+}
+
+// Whether each section's played bars can be counted in a Size.
+pub spec fn is_countable(sections: [Section]) -> Bool {
+  every bars in parts(sections) { bars.size <= 1 << 56 }
 }
 
 // Whether `now` is `was`, except that if it's a recall, its source is at `source`.
@@ -124,7 +147,7 @@ pub fn played_bar(sections: [Section], at: Size, position: Size) -> Bar {
 pub fn write_out(edit sections: List<Section>, at: Size) {
   spec before = old sections
 
-  proved require are_linked(sections) and at < sections.size and part(sections, at).size <= 1 << 56
+  proved require are_linked(sections) and at < sections.size and is_countable(sections)
   claim are_linked(sections) and parts(sections) == parts(before)
   claim is_ordinary(sections, at) and sections[at].name == before[at].name
   claim sections == before.with_item_at(at, sections[at])
@@ -133,6 +156,8 @@ pub fn write_out(edit sections: List<Section>, at: Size) {
   var section = Section { name: sections[at].name, blocks: sections[recall.source].blocks }
   if recall.key_change is some(change) { section.open_with(change) }
   sections[at] = section
+  prove part(before, at) == played_in(sections[at].blocks)
+  prove every i in 0..before.size { part(sections, i) == part(before, i) }
 }
 
 // Leaves a section with no recalls. The first that has no key change is written out, and becomes
@@ -141,9 +166,7 @@ pub fn write_out(edit sections: List<Section>, at: Size) {
 pub fn hand_over(edit sections: List<Section>, source: Size) {
   spec before = old sections
 
-  proved require are_linked(sections)
-    and source < sections.size
-    and part(sections, source).size <= 1 << 56
+  proved require are_linked(sections) and source < sections.size and is_countable(sections)
   claim are_linked(sections) and parts(sections) == parts(before)
   claim sections.size == before.size and every at, section in sections {
     section.name == before[at].name
@@ -151,19 +174,51 @@ pub fn hand_over(edit sections: List<Section>, source: Size) {
       and (is_recall_of(before[at], source) or section == before[at])
   }
 
+  if count_recalls(sections, source) == 0 { return }
+
   if sections.find_where(section => section.recall == Recall { source }) is some(heir) {
     write_out(edit sections, heir)
+    spec written = sections
+    prove part(written, heir) == part(before, heir)
+    prove played_in(written[heir].blocks) == played_in(written[source].blocks)
     renumber(edit sections, at => if at == source { heir } else { at })
+    prove every at in 0..before.size {
+      is_carried(
+        sections[at],
+        written[at],
+        if written_by(written, at) == source { heir } else { written_by(written, at) },
+      )
+    }
+
+    prove every at in 0..before.size { part(sections, at) == part(written, at) }
     return
   }
 
   for at in 0..sections.size {
+    invariant sections.size == before.size
+      and are_linked(sections)
+      and parts(sections) == parts(before)
+    invariant every i in 0..before.size {
+      if i < at and is_recall_of(before[i], source) {
+        sections[i].name == before[i].name and sections[i].recall is none
+      } else {
+        sections[i] == before[i]
+      }
+    }
+
     if sections[at].recall?.source == source { write_out(edit sections, at) }
   }
 }
 
 // Gives a section bars that no other plays, so that they can be edited alone.
 pub fn set_apart(edit sections: List<Section>, at: Size) {
+  spec before = old sections
+
+  proved require are_linked(sections) and at < sections.size and is_countable(sections)
+  claim are_linked(sections) and parts(sections) == parts(before) and stands_alone(sections, at)
+  claim sections.size == before.size
+    and every i, section in sections { section.name == before[i].name }
+
   if sections[at].recall is none {
     hand_over(edit sections, at)
   } else {
@@ -172,8 +227,18 @@ pub fn set_apart(edit sections: List<Section>, at: Size) {
 }
 
 // Points each recall at the position that `moved` gives for its source.
-fn renumber(edit sections: List<Section>, moved: pure fn(Size) -> Size) {
-  for edit section in sections {
+inline fn renumber(edit sections: List<Section>, moved: pure fn(Size) -> Size) {
+  spec before = sections
+  for at, edit section in sections {
+    invariant sections.size == before.size
+    invariant every i in 0..before.size {
+      if i < at and before[i].recall is some(was) {
+        is_carried(sections[i], before[i], moved(was.source))
+      } else {
+        sections[i] == before[i]
+      }
+    }
+
     if edit section.recall is some(recall) { recall.source = moved(recall.source) }
   }
 }
@@ -185,8 +250,23 @@ pub spec fn after_move(at: Int, from: Int, to: Int) -> Int {
   if among_others >= to { among_others + 1 } else { among_others }
 }
 
+// Whether `now` is `before` with one section moved, and each recall following its source.
+pub spec fn is_moved(now: [Section], before: [Section], from: Int, to: Int) -> Bool {
+  now.size == before.size
+    and 0 <= from < now.size
+    and 0 <= to < now.size
+    and every at, was in before {
+      is_carried(now[after_move(at, from, to)], was, after_move(written_by(before, at), from, to))
+    }
+}
+
 pub fn move(edit sections: List<Section>, from: Size, to: Size) {
+  spec before = old sections
+
   proved require are_linked(sections) and from < sections.size and to < sections.size
+  claim are_linked(sections) and is_moved(sections, before, from, to)
+  claim parts(sections)[to] == parts(before)[from]
+    and parts(sections).without(to) == parts(before).without(from)
 
   renumber(edit sections, at => {
     if at == from {
@@ -202,6 +282,8 @@ pub fn move(edit sections: List<Section>, from: Size, to: Size) {
 
   moved = sections.remove(from)
   sections.insert(to, moved)
+  prove is_moved(sections, before, from, to)
+  proof moving_keeps_parts(sections, before, from, to)
 }
 
 // Where the section at `at` ends up, when another is removed.
@@ -209,28 +291,92 @@ pub spec fn after_removal(at: Int, removed: Int) -> Int {
   if at > removed { at - 1 } else { at }
 }
 
+// Whether `now` is `before` without one section, and each recall following its source.
+pub spec fn is_removed(now: [Section], before: [Section], removed: Int) -> Bool {
+  now.size == before.size - 1 and 0 <= removed < before.size and every at, was in before {
+    at == removed
+      or is_carried(
+        now[after_removal(at, removed)],
+        was,
+        after_removal(written_by(before, at), removed),
+      )
+  }
+}
+
 // Removes a section that has no recalls, and returns it.
 pub fn remove(edit sections: List<Section>, removed: Size) -> ignorable Section {
+  spec before = old sections
+
   proved require are_linked(sections) and removed < sections.size
+  proved require every section in sections { not is_recall_of(section, removed) }
+  claim result == before[removed] and is_removed(sections, before, removed)
+  claim are_linked(sections) and parts(sections) == parts(before).without(removed)
 
   section = sections.remove(removed)
   renumber(edit sections, at => if at > removed { at - 1 } else { at })
+  prove is_removed(sections, before, removed)
+  proof removing_keeps_parts(sections, before, removed)
   section
 }
 
 // Adds an ordinary section.
 pub fn insert(edit sections: List<Section>, added: Size, take section: Section) {
+  spec before = old sections
+
+  proved require are_linked(sections) and added <= sections.size and section.recall is none
+  claim is_removed(before, sections, added) and sections[added] == section
+  claim are_linked(sections) and stands_alone(sections, added)
+
   renumber(edit sections, at => if at >= added { at + 1 } else { at })
   sections.insert(added, section)
 }
 
+// What each section would play if the recalls of `source` went on through the section after it.
+pub spec fn whole_parts(sections: [Section], source: Int) -> [[Bar]] {
+  opaque
+
+  claim result.size == sections.size
+  claim every at in 0..sections.size { result[at] == whole_part(sections, source, at) }
+
+  range_list(0, sections.size).map(at => whole_part(sections, source, at))
+}
+
+pub spec fn whole_part(sections: [Section], source: Int, at: Int) -> [Bar] {
+  if 0 <= at < sections.size and is_recall_of(sections[at], source) {
+    opened_by(own_change(sections, at), part(sections, source) + part(sections, source + 1))
+  } else {
+    part(sections, at)
+  }
+}
+
+// Whether each of `positions` has the ordinary section, if it is one, that `before` has there.
+spec fn are_found_at(now: [Section], positions: [Size], before: [Section]) -> Bool {
+  positions.size <= before.size and every at, position in positions {
+    position < now.size and (before[at].recall is not none or now[position] == before[at])
+  }
+}
+
 // Splits each recall of a section whose later bars have just been moved to the next one.
 pub fn split_recalls(edit sections: List<Section>, source: Size, name: Str) {
+  spec before = old sections
+
+  proved require are_linked(sections)
+    and is_ordinary(sections, source)
+    and is_ordinary(sections, source + 1)
+  claim are_linked(sections)
+  claim song(sections) == in_turn(whole_parts(before, source))
+  claim if stands_alone(before, source) { sections == before }
+
   if count_recalls(sections, source) == 0 { return }
 
   is_first_empty = sections[source].blocks.is_empty()
   var halved = List<Section>(), positions = List<Size>()
-  for section in sections.take() {
+  for at, section in sections.take() {
+    invariant positions.size == at and are_found_at(halved, positions, before)
+    invariant every half in halved { is_linked(half, before) }
+    invariant in_turn(halved.map(half => music(half, before)))
+      == in_turn(whole_parts(before, source)[..at])
+
     positions.push(halved.size)
     if section.recall is some(recall) and recall.source == source {
       var first = Recall { source }, second = Recall { source: source + 1 }
@@ -247,6 +393,207 @@ pub fn split_recalls(edit sections: List<Section>, source: Size, name: Str) {
     }
   }
 
+  spec unnumbered = halved
   renumber(edit halved, at => positions[at])
+  proof renumbering_keeps_parts(halved, unnumbered, positions, before)
   sections = halved
+}
+
+// The song is what comes before a section, then that section, and then the rest.
+pub proof fn song_around(sections: [Section], at: Int) {
+  require 0 <= at < sections.size
+  claim song_before(sections, at + 1) == song_before(sections, at) + part(sections, at)
+  claim song(sections)
+    == song_before(sections, at) + part(sections, at) + in_turn(parts(sections)[at + 1..])
+}
+
+pub proof fn parts_fit(sections: [Section]) {
+  claim every bars in parts(sections) { bars.size <= song(sections).size }
+
+  prove every at in 0..sections.size { parts(sections)[at].size <= song(sections).size } by {
+    song_around(sections, at)
+  }
+}
+
+// Adding a section at the end adds what it plays.
+pub proof fn song_pushed(before: [Section], last: Section) {
+  require are_linked(before) and is_linked(last, before)
+  claim are_linked(before + [last])
+  claim parts(before + [last]) == parts(before) + [music(last, before)]
+  claim song(before + [last]) == song(before) + music(last, before)
+
+  prove every at in 0..before.size { part(before + [last], at) == part(before, at) }
+}
+
+// Whether the sections are as they were, but for an ordinary one's blocks.
+pub spec fn is_edited(now: [Section], before: [Section], at: Int) -> Bool {
+  now.size == before.size
+    and is_ordinary(now, at)
+    and is_ordinary(before, at)
+    and every i in 0..now.size { i == at or now[i] == before[i] }
+}
+
+// If just one section is edited, the song grows by as much each time that it's heard.
+pub proof fn song_grows(now: [Section], before: [Section], at: Int) {
+  require are_linked(before) and is_edited(now, before, at)
+
+  spec added = played_in(now[at].blocks).size - played_in(before[at].blocks).size
+  claim are_linked(now)
+  claim song(now).size == song(before).size + times_heard(before, at) * added
+
+  start_grows(now, before, at, added, before.size)
+}
+
+proof fn start_grows(now: [Section], before: [Section], at: Int, added: Int, count: Int) {
+  require are_linked(before) and is_edited(now, before, at) and 0 <= count <= before.size
+  require played_in(now[at].blocks).size == played_in(before[at].blocks).size + added
+  decreases count
+
+  spec heard = before[..count].count(section => is_recall_of(section, at))
+    + if at < count { 1 } else { 0 }
+  claim song_before(now, count).size == song_before(before, count).size + heard * added
+
+  if count > 0 {
+    last = count - 1
+    start_grows(now, before, at, added, last)
+    song_around(now, last)
+    song_around(before, last)
+    if last == at or is_recall_of(before[last], at) {
+      prove part(now, last).size == part(before, last).size + added
+    } else {
+      prove part(now, last).size == part(before, last).size
+    }
+  }
+}
+
+// An edit is heard in no other section, unless it's made to a source and changes what that plays.
+pub proof fn others_stay(now: [Section], before: [Section], at: Int) {
+  require are_linked(before) and is_edited(now, before, at)
+  require stands_alone(before, at) or played_in(now[at].blocks) == played_in(before[at].blocks)
+  claim are_linked(now)
+  claim parts(now) == parts(before).with_item_at(at, played_in(now[at].blocks))
+
+  prove every i in 0..now.size { i == at or part(now, i) == part(before, i) }
+}
+
+proof fn moving_keeps_parts(now: [Section], before: [Section], from: Int, to: Int) {
+  require are_linked(before) and is_moved(now, before, from, to)
+  claim are_linked(now)
+  claim parts(now)[to] == parts(before)[from]
+    and parts(now).without(to) == parts(before).without(from)
+
+  prove every at in 0..now.size {
+    is_linked(now[at], now) and part(now, at) == part(before, after_move(at, to, from))
+  } by {
+    was = after_move(at, to, from)
+    source = written_by(before, was)
+    prove is_carried(now[at], before[was], after_move(source, from, to))
+    prove is_ordinary(before, source)
+    prove is_carried(now[after_move(source, from, to)], before[source], 0)
+  }
+}
+
+pub proof fn removing_keeps_parts(now: [Section], before: [Section], removed: Int) {
+  require are_linked(before) and is_removed(now, before, removed)
+  require every section in before { not is_recall_of(section, removed) }
+  claim are_linked(now) and parts(now) == parts(before).without(removed)
+
+  prove every at in 0..now.size {
+    is_linked(now[at], now)
+      and part(now, at) == part(before, if at < removed { at } else { at + 1 })
+  } by {
+    was = if at < removed { at } else { at + 1 }
+    source = written_by(before, was)
+    prove is_carried(now[at], before[was], after_removal(source, removed))
+    prove is_ordinary(before, source) and source != removed
+    prove is_carried(now[after_removal(source, removed)], before[source], 0)
+  }
+}
+
+proof fn renumbering_keeps_parts(
+  now: [Section],
+  halved: [Section],
+  positions: [Size],
+  before: [Section],
+) {
+  require positions.size == before.size and are_found_at(halved, positions, before)
+  require every half in halved { is_linked(half, before) }
+  require now.size == halved.size and every at, half in halved {
+    if half.recall is some(was) {
+      is_carried(now[at], half, positions[was.source])
+    } else {
+      now[at] == half
+    }
+  }
+
+  claim are_linked(now) and parts(now) == halved.map(half => music(half, before))
+
+  prove every at in 0..now.size {
+    is_linked(now[at], now) and part(now, at) == music(halved[at], before)
+  } by {
+    if halved[at].recall is some(was) {
+      prove halved[positions[was.source]] == before[was.source]
+      prove now[positions[was.source]] == before[was.source]
+    }
+  }
+}
+
+// Splitting an ordinary section, and then its recalls, keeps the song.
+pub proof fn splitting_keeps_song(now: [Section], cut: [Section], before: [Section], at: Int) {
+  require are_linked(before) and is_edited(cut, before, at)
+  require are_linked(now) and is_removed(cut, now, at + 1) and stands_alone(now, at + 1)
+  require before[at].blocks == cut[at].blocks + now[at + 1].blocks
+  claim in_turn(whole_parts(now, at)) == song(before)
+
+  removing_keeps_parts(cut, now, at + 1)
+  whole = whole_parts(now, at)
+  prove is_carried(cut[at], now[at], 0)
+  prove whole[at] + whole[at + 1] == parts(before)[at]
+  prove every i in 0..before.size {
+    i == at or whole[if i < at { i } else { i + 1 }] == part(before, i)
+  } by {
+    j = if i <= at { i } else { i + 1 }
+    prove is_carried(cut[i], now[j], after_removal(written_by(now, j), at + 1))
+    prove part(now, j) == part(cut, i)
+  }
+
+  joining_keeps_song(whole, parts(before), at)
+}
+
+pub proof fn joining_keeps_song(apart: [[Bar]], joined: [[Bar]], at: Int) {
+  require 0 <= at < joined.size and apart.size == joined.size + 1
+  require joined[at] == apart[at] + apart[at + 1]
+  require every i in 0..joined.size {
+    i == at or apart[if i < at { i } else { i + 1 }] == joined[i]
+  }
+
+  claim in_turn(apart) == in_turn(joined)
+
+  prove apart == joined[..at] + [apart[at], apart[at + 1]] + joined[at + 1..]
+  prove joined == joined[..at] + [joined[at]] + joined[at + 1..]
+}
+
+// The song is as long as it was, if each section is.
+pub proof fn same_sizes(now: [Section], before: [Section]) {
+  require now.size == before.size
+  require every at in 0..now.size {
+    now[at].blocks == before[at].blocks and now[at].recall?.source == before[at].recall?.source
+  }
+
+  claim song(now).size == song(before).size
+  claim are_linked(now) == are_linked(before)
+
+  prove every at in 0..now.size { parts(now)[at].size == parts(before)[at].size }
+
+  same_total(parts(now), parts(before))
+}
+
+proof fn same_total(some_parts: [[Bar]], others: [[Bar]]) {
+  require some_parts.size == others.size
+    and every at, bars in some_parts { bars.size == others[at].size }
+  claim in_turn(some_parts).size == in_turn(others).size
+
+  if others.size > 0 {
+    same_total(some_parts[..others.size - 1], others[..others.size - 1])
+  }
 }
