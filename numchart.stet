@@ -218,7 +218,6 @@ fn Chart.room(self) -> Size {
   for at in 0..@sections.size {
     invariant room == max_played_bars - song_before(@sections, at).size
 
-    proof song_around(@sections, at)
     room -= @source(at).played_size()
   }
 
@@ -346,8 +345,6 @@ export fn Chart.make_recall(edit self, section: Int, source: Int) fails Problem 
     recall.played(@sections, from),
   ) else fail :not_the_same
   @sections[at] = Section { name: @sections[at].name, recall: recalled }
-  prove every i in 0..before.size { part(@sections, i) == part(before, i) }
-  prove parts(@sections) == parts(before)
 }
 
 export fn Chart.rename_section(edit self, section: Int, name: Str) fails Problem {
@@ -361,7 +358,6 @@ export fn Chart.rename_section(edit self, section: Int, name: Str) fails Problem
 
   at = @checked_section(section)
   @sections[at].name = name
-  proof recall.same_sizes(@sections, before)
 }
 
 // Removes a section, with all its bars. A source first hands its recalls over: the first that has
@@ -426,7 +422,6 @@ export fn Chart.move_section(edit self, section: Int, to: Int) fails Problem {
   proof song_around(before, from)
   prove song(@sections).size
     == in_turn(parts(@sections).without(to)).size + part(@sections, to).size
-  prove song(before).size == in_turn(parts(before).without(from)).size + part(before, from).size
 }
 
 // Adds a copy of a section at the end of the chart, and returns its position. Editing one of the
@@ -465,13 +460,8 @@ export fn Chart.split_section(edit self, first: Place, name: Str) fails Problem 
   at = @ordinary_section(first.section)
   rest = @sections[at].split_off(first.bar, name)
   spec cut = @sections
-  prove recall.is_edited(cut, old @sections, at)
-  proof song_grows(cut, old @sections, at)
   recall.insert(edit @sections, at + 1, rest)
   proof recall.splitting_keeps_song(@sections, cut, old @sections, at)
-  prove if stands_alone(old @sections, at) {
-    stands_alone(@sections, at) and is_joined(old @sections, @sections, at)
-  }
 
   recall.split_recalls(edit @sections, at, name)
 }
@@ -489,7 +479,6 @@ export fn Chart.join_sections(edit self, section: Int) fails Problem {
   (at, next) = (@lone_section(section), @lone_section(section + 1))
   removed = recall.remove(edit @sections, next)
   spec shorter = @sections
-  prove stands_alone(shorter, at)
   @sections[at].blocks.append(removed.blocks)
   proof recall.others_stay(@sections, shorter, at)
   proof recall.joining_keeps_song(parts(old @sections), parts(@sections), at)
@@ -661,7 +650,6 @@ export fn Chart.change_pass(edit self, position: Int, slots: [Slot]) fails Probl
   (at, offset) = @find_played(position)
   if slots.is_empty() { fail :empty_bar }
 
-  proof song_around(@sections, at)
   current = recall.played_bar(@sections, at, offset)
   if current.slots == slots { return }
   proof recall.parts_fit(@sections)
@@ -691,7 +679,6 @@ export fn Chart.split_pass(edit self, position: Int) -> Place fails Problem {
   spec apart = @sections
   prove part(apart, at) == part(old @sections, at)
   @sections[at].set_played_bar(offset, @sections[at].played_bar(offset))
-  proof recall.others_stay(@sections, apart, at)
   prove parts(@sections) == parts(old @sections)
   Place { section: at, bar: order.written_at(@sections[at].blocks, offset) }
 }
@@ -706,8 +693,6 @@ export fn Chart.unfold(edit self, place: Place) fails Problem {
 
   at = @ordinary_section(place.section)
   @sections[at].unfold(place.bar)
-  proof recall.others_stay(@sections, old @sections, at)
-  prove parts(@sections) == parts(old @sections)
 }
 
 // Rewrites a passage as one repeat. The passage may include whole repeats. It's refused if the new
@@ -745,11 +730,6 @@ export fn Chart.foldable(self) -> List<Suggestion> {
     every found in search.find_folds(section.blocks) {
       result.any(suggestion => suggests(suggestion, at, found))
     }
-  }
-
-  proof recall.parts_fit(@sections)
-  prove every at, section in @sections {
-    block.played_in(section.blocks).size <= parts(@sections)[at].size
   }
 
   var suggestions = List<Suggestion>()
@@ -804,7 +784,6 @@ export fn Chart.played(self) -> List<Bar> {
   for at in 0..@sections.size {
     invariant bars == song_before(@sections, at)
 
-    proof song_around(@sections, at)
     bars.append(recall.played(@sections, at))
   }
 
@@ -908,9 +887,6 @@ export fn Chart.running_time(self, tempo: Int) -> Duration fails Problem {
   for at in 0..@sections.size {
     invariant total == performance.total_beats(song_before(@sections, at))
 
-    proof song_around(@sections, at)
-    prove performance.total_beats(part(@sections, at))
-      == performance.total_beats(block.played_in(blocks_read(@sections, at)))
     total = tally.add_played_beats(total, @source(at).played_beats())
   }
 

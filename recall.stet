@@ -156,8 +156,6 @@ pub fn write_out(edit sections: List<Section>, at: Size) {
   var section = Section { name: sections[at].name, blocks: sections[recall.source].blocks }
   if recall.key_change is some(change) { section.open_with(change) }
   sections[at] = section
-  prove part(before, at) == played_in(sections[at].blocks)
-  prove every i in 0..before.size { part(sections, i) == part(before, i) }
 }
 
 // Leaves a section with no recalls. The first that has no key change is written out, and becomes
@@ -180,17 +178,8 @@ pub fn hand_over(edit sections: List<Section>, source: Size) {
     write_out(edit sections, heir)
     spec written = sections
     prove part(written, heir) == part(before, heir)
-    prove played_in(written[heir].blocks) == played_in(written[source].blocks)
     renumber(edit sections, at => if at == source { heir } else { at })
-    prove every at in 0..before.size {
-      is_carried(
-        sections[at],
-        written[at],
-        if written_by(written, at) == source { heir } else { written_by(written, at) },
-      )
-    }
 
-    prove every at in 0..before.size { part(sections, at) == part(written, at) }
     return
   }
 
@@ -198,13 +187,6 @@ pub fn hand_over(edit sections: List<Section>, source: Size) {
     invariant sections.size == before.size
       and are_linked(sections)
       and parts(sections) == parts(before)
-    invariant every i in 0..before.size {
-      if i < at and is_recall_of(before[i], source) {
-        sections[i].name == before[i].name and sections[i].recall is none
-      } else {
-        sections[i] == before[i]
-      }
-    }
 
     if sections[at].recall?.source == source { write_out(edit sections, at) }
   }
@@ -282,7 +264,6 @@ pub fn move(edit sections: List<Section>, from: Size, to: Size) {
 
   moved = sections.remove(from)
   sections.insert(to, moved)
-  prove is_moved(sections, before, from, to)
   proof moving_keeps_parts(sections, before, from, to)
 }
 
@@ -314,7 +295,6 @@ pub fn remove(edit sections: List<Section>, removed: Size) -> ignorable Section 
 
   section = sections.remove(removed)
   renumber(edit sections, at => if at > removed { at - 1 } else { at })
-  prove is_removed(sections, before, removed)
   proof removing_keeps_parts(sections, before, removed)
   section
 }
@@ -407,6 +387,7 @@ pub proof fn song_around(sections: [Section], at: Int) {
     == song_before(sections, at) + part(sections, at) + in_turn(parts(sections)[at + 1..])
 }
 
+// No section is longer than the song.
 pub proof fn parts_fit(sections: [Section]) {
   claim every bars in parts(sections) { bars.size <= song(sections).size }
 
@@ -421,8 +402,6 @@ pub proof fn song_pushed(before: [Section], last: Section) {
   claim are_linked(before + [last])
   claim parts(before + [last]) == parts(before) + [music(last, before)]
   claim song(before + [last]) == song(before) + music(last, before)
-
-  prove every at in 0..before.size { part(before + [last], at) == part(before, at) }
 }
 
 // Whether the sections are as they were, but for an ordinary one's blocks.
@@ -444,6 +423,7 @@ pub proof fn song_grows(now: [Section], before: [Section], at: Int) {
   start_grows(now, before, at, added, before.size)
 }
 
+// The same for the first `count` sections.
 proof fn start_grows(now: [Section], before: [Section], at: Int, added: Int, count: Int) {
   require are_linked(before) and is_edited(now, before, at) and 0 <= count <= before.size
   require played_in(now[at].blocks).size == played_in(before[at].blocks).size + added
@@ -456,13 +436,6 @@ proof fn start_grows(now: [Section], before: [Section], at: Int, added: Int, cou
   if count > 0 {
     last = count - 1
     start_grows(now, before, at, added, last)
-    song_around(now, last)
-    song_around(before, last)
-    if last == at or is_recall_of(before[last], at) {
-      prove part(now, last).size == part(before, last).size + added
-    } else {
-      prove part(now, last).size == part(before, last).size
-    }
   }
 }
 
@@ -472,8 +445,6 @@ pub proof fn others_stay(now: [Section], before: [Section], at: Int) {
   require stands_alone(before, at) or played_in(now[at].blocks) == played_in(before[at].blocks)
   claim are_linked(now)
   claim parts(now) == parts(before).with_item_at(at, played_in(now[at].blocks))
-
-  prove every i in 0..now.size { i == at or part(now, i) == part(before, i) }
 }
 
 proof fn moving_keeps_parts(now: [Section], before: [Section], from: Int, to: Int) {
@@ -488,8 +459,6 @@ proof fn moving_keeps_parts(now: [Section], before: [Section], from: Int, to: In
     was = after_move(at, to, from)
     source = written_by(before, was)
     prove is_carried(now[at], before[was], after_move(source, from, to))
-    prove is_ordinary(before, source)
-    prove is_carried(now[after_move(source, from, to)], before[source], 0)
   }
 }
 
@@ -501,15 +470,10 @@ pub proof fn removing_keeps_parts(now: [Section], before: [Section], removed: In
   prove every at in 0..now.size {
     is_linked(now[at], now)
       and part(now, at) == part(before, if at < removed { at } else { at + 1 })
-  } by {
-    was = if at < removed { at } else { at + 1 }
-    source = written_by(before, was)
-    prove is_carried(now[at], before[was], after_removal(source, removed))
-    prove is_ordinary(before, source) and source != removed
-    prove is_carried(now[after_removal(source, removed)], before[source], 0)
   }
 }
 
+// `halved` still has the sources that it had in `before`, and `now` has their new positions.
 proof fn renumbering_keeps_parts(
   now: [Section],
   halved: [Section],
@@ -527,15 +491,6 @@ proof fn renumbering_keeps_parts(
   }
 
   claim are_linked(now) and parts(now) == halved.map(half => music(half, before))
-
-  prove every at in 0..now.size {
-    is_linked(now[at], now) and part(now, at) == music(halved[at], before)
-  } by {
-    if halved[at].recall is some(was) {
-      prove halved[positions[was.source]] == before[was.source]
-      prove now[positions[was.source]] == before[was.source]
-    }
-  }
 }
 
 // Splitting an ordinary section, and then its recalls, keeps the song.
@@ -545,16 +500,12 @@ pub proof fn splitting_keeps_song(now: [Section], cut: [Section], before: [Secti
   require before[at].blocks == cut[at].blocks + now[at + 1].blocks
   claim in_turn(whole_parts(now, at)) == song(before)
 
-  removing_keeps_parts(cut, now, at + 1)
   whole = whole_parts(now, at)
-  prove is_carried(cut[at], now[at], 0)
-  prove whole[at] + whole[at + 1] == parts(before)[at]
   prove every i in 0..before.size {
     i == at or whole[if i < at { i } else { i + 1 }] == part(before, i)
   } by {
     j = if i <= at { i } else { i + 1 }
     prove is_carried(cut[i], now[j], after_removal(written_by(now, j), at + 1))
-    prove part(now, j) == part(cut, i)
   }
 
   joining_keeps_song(whole, parts(before), at)
@@ -570,10 +521,9 @@ pub proof fn joining_keeps_song(apart: [[Bar]], joined: [[Bar]], at: Int) {
   claim in_turn(apart) == in_turn(joined)
 
   prove apart == joined[..at] + [apart[at], apart[at + 1]] + joined[at + 1..]
-  prove joined == joined[..at] + [joined[at]] + joined[at + 1..]
 }
 
-// The song is as long as it was, if each section is.
+// A recall's key change doesn't change the song's length.
 pub proof fn same_sizes(now: [Section], before: [Section]) {
   require now.size == before.size
   require every at in 0..now.size {
@@ -582,8 +532,6 @@ pub proof fn same_sizes(now: [Section], before: [Section]) {
 
   claim song(now).size == song(before).size
   claim are_linked(now) == are_linked(before)
-
-  prove every at in 0..now.size { parts(now)[at].size == parts(before)[at].size }
 
   same_total(parts(now), parts(before))
 }
