@@ -350,6 +350,11 @@ fn check_recallable(chart: Chart) {
 
   expect chart.recallable().map(found => (Int(found.section), Int(found.source), Int(found.saved)))
     == listed
+
+  // None of them is another's source, so they can all be turned.
+  var turned = copy chart
+  for (at, source, _) in listed { turned.make_recall(at, source) }
+  expect turned.played() == chart.played() and turned.recallable().is_empty()
 }
 
 fn check_page(chart: Chart) {
