@@ -179,7 +179,6 @@ pub fn hand_over(edit sections: List<Section>, source: Size) {
     spec written = sections
     prove part(written, heir) == part(before, heir)
     renumber(edit sections, at => if at == source { heir } else { at })
-
     return
   }
 
@@ -294,6 +293,7 @@ pub fn remove(edit sections: List<Section>, removed: Size) -> ignorable Section 
   claim are_linked(sections) and parts(sections) == parts(before).without(removed)
 
   section = sections.remove(removed)
+  sections.shrink_to_fit()  // Or the chart would keep room for the most that it ever had.
   renumber(edit sections, at => if at > removed { at - 1 } else { at })
   proof removing_keeps_parts(sections, before, removed)
   section

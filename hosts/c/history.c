@@ -82,13 +82,26 @@ static size_t allowance(const numchart_Chart *chart) {
   return bytes;
 }
 
+// The 64 MB is for a chart's sections as they stand, however many it once had.
+static bool gives_back_sections(void) {
+  numchart_Chart chart;
+  numchart_Chart_new(&chart);
+  for (int i = 0; i < 1000; i++) numchart_Chart_add_section(&chart, (numchart_Str){"Tag", 3});
+  for (int i = 1; i < 1000; i++) (void)numchart_Chart_remove_section(&chart, 0);
+  size_t allowed = allowance(&chart);
+  bool fits = in_use <= allowed;
+  if (!fits) fprintf(stderr, "history.c: one section that's left of many takes %zu bytes\n", in_use);
+  numchart_drop_Chart(&chart);
+  return fits;
+}
+
 int main(void) {
   static const numchart_Allocator counting = {allocate, allocate_zeros, resize, release};
   numchart_use_allocator(&counting);
   numchart_Slot rest = {.beats = 4};
   for (int i = 0; i < MOST_BARS; i++) bars[i] = (numchart_Bar){.slots = {&rest, 1, 0}};
 
-  int failures = 0;
+  int failures = !gives_back_sections();
   for (int round = 0; round < ROUNDS; round++) {
     numchart_Chart chart;
     numchart_Chart_new(&chart);
