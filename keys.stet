@@ -1,0 +1,53 @@
+// Tells whether two ways of marking a song's key changes lead through the same keys. It works on
+// the key changes alone, one for each played bar, so that no chords have to be copied.
+
+import ./bar { Bar }
+import ./pitch { Accidental, Key, KeyChange, Letter }
+
+pub spec fn changes_in(bars: [Bar]) -> [KeyChange?] { bars.map(bar => bar.key_change) }
+
+// The key that some changes lead to, in a song that began in `home`.
+pub spec fn reached(changes: [KeyChange?], home: Key) -> Key {
+  if changes.size == 0 { return home }
+  before = reached(changes[..changes.size - 1], home)
+  if changes[changes.size - 1] is some(change) { change.new_key(home, before) } else { before }
+}
+
+// Whether each bar is in the same key either way, in a song that began in `home`.
+pub spec fn run_alike(one: [KeyChange?], other: [KeyChange?], home: Key) -> Bool {
+  one.size == other.size
+    and every n in 0..=one.size { reached(one[..n], home) == reached(other[..n], home) }
+}
+
+// Returns whether each bar is in the same key either way, whatever key the song begins in. One
+// opening key would settle the pitches, but not the names: two ways to a pitch can end in F# and
+// Gb.
+pub fn agree(one: [KeyChange?], other: [KeyChange?]) -> Bool {
+  proved require one.size == other.size
+  claim result == every home: Key { run_alike(one, other, home) }
+
+  Letter.all.all(letter => {
+    Accidental.all.all(accidental => agree_from(one, other, Key { letter, accidental }))
+  })
+}
+
+fn agree_from(one: [KeyChange?], other: [KeyChange?], home: Key) -> Bool {
+  proved require one.size == other.size
+  claim result == run_alike(one, other, home)
+
+  var key = home
+  for at, change in one {
+    invariant key == reached(one[..at], home)
+    invariant every n in 0..=at { reached(one[..n], home) == reached(other[..n], home) }
+
+    next = follow(change, home, key)
+    if follow(other[at], home, key) != next { return false }
+    key = next
+  }
+
+  true
+}
+
+fn follow(change: KeyChange?, home: Key, current: Key) -> Key {
+  if change is some(made) { made.new_key(home, current) } else { current }
+}
