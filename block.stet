@@ -3,7 +3,9 @@
 
 import ./bar { Bar }
 import ./growth
+import ./keys { changes_in }
 import ./performance { count_beats, total_beats }
+import ./pitch { KeyChange }
 import ./tally { PlayedBeats }
 
 // The ending that a pass takes, as a position in its repeat's endings, or none for a pass that's
@@ -78,6 +80,33 @@ pub fn Block.played(self) -> List<Bar> {
     :plain(bar) => [bar]
     :repeat(repeat) => write_out(repeat.body, repeat.endings, repeat.passes)
   }
+}
+
+// Returns the key change, or none, of each bar that's played for some blocks.
+pub fn key_changes(blocks: [Block]) -> List<KeyChange?> {
+  claim result == changes_in(played_in(blocks))
+
+  var changes = List<KeyChange?>()
+  for block in blocks {
+    match block {
+      :plain(bar) => changes.push(bar.key_change)
+      :repeat(repeat) => changes.append(repeat.key_changes())
+    }
+  }
+
+  changes
+}
+
+fn Repeat.key_changes(self) -> List<KeyChange?> {
+  claim result == changes_in(repeated(@body, @endings, @passes))
+
+  var changes = List<KeyChange?>()
+  for pass in @passes {
+    changes.append(@body.map(bar => bar.key_change))
+    if pass is some(at) { changes.append(@endings[at].map(bar => bar.key_change)) }
+  }
+
+  changes
 }
 
 // Returns the bars of some blocks as they stand on the page.

@@ -13,7 +13,7 @@ import ./fold { Shape }
 import ./growth
 import ./layout { SectionLayout }
 import ./order { Visit }
-import ./performance { NamedBar, key_after }
+import ./performance { NamedBar, has_same_keys, key_after, restates_all }
 import ./pitch { Key, KeyChange }
 import ./problem { Problem }
 import ./recall {
@@ -22,7 +22,7 @@ import ./recall {
   written_by,
 }
 import ./search { Found }
-import ./section { Recall, Section, check_room }
+import ./section { Recall, Section, are_blocks, check_room }
 import ./tally { PlayedBeats, too_large }
 
 // The most played bars that a song may have, over all its sections, recalls, passes and endings.
@@ -161,6 +161,37 @@ pub spec fn is_joined(joined: [Section], apart: [Section], at: Int) -> Bool {
 pub spec fn keeps_sections(sections: [Section], before: [Section]) -> Bool {
   sections.size == before.size and every at, section in sections {
     section.name == before[at].name and part(sections, at).size == part(before, at).size
+  }
+}
+
+// Whether a passage is whole blocks that play as a repeat of its shape could, and the song would
+// keep its keys if every pass began as the first does.
+pub spec fn can_fold(sections: [Section], passage: Passage) -> Bool {
+  Passage { first, count, shape } = passage
+  blocks = blocks_of(sections, first)
+  any to in 0..=blocks.size {
+    any from in 0..to {
+      played = block.played_in(blocks[from..to])
+      repeated = fold.opened_alike(played, shape, shape.endings.size)
+      are_blocks(blocks, first.bar, count, from, to)
+        and fold.fits(played, shape)
+        and has_same_keys(
+          recall.song_with(sections, first.section, from, to, repeated),
+          song(sections),
+        )
+    }
+  }
+}
+
+// Whether a passage is whole blocks that play just as a repeat of its shape would, with the same
+// key changes on every pass.
+pub spec fn repeats_exactly(sections: [Section], passage: Passage) -> Bool {
+  blocks = blocks_of(sections, passage.first)
+  any to in 0..=blocks.size {
+    any from in 0..to {
+      are_blocks(blocks, passage.first.bar, passage.count, from, to)
+        and fold.fits_exactly(block.played_in(blocks[from..to]), passage.shape)
+    }
   }
 }
 
@@ -695,29 +726,37 @@ export fn Chart.unfold(edit self, place: Place) fails Problem {
   @sections[at].unfold(place.bar)
 }
 
-// Rewrites a passage as one repeat. The passage may include whole repeats. It's refused if the new
-// repeat would play anything different.
+// Rewrites a passage as one repeat. The passage may include whole repeats. If it opens with a `to`
+// key change, later passes may leave that out, and the repeat then has it on every pass. It's
+// refused if any played bar would have other chords or beats, or be in another key, even in a
+// recall.
 export fn Chart.fold(edit self, passage: Passage) fails Problem {
+  spec before = old @sections
+
   claim never panics except [too_large]
 
-  // **Folding never changes what's played.**
-  claim song(@sections) == song(old @sections)
-  claim keeps_sections(@sections, old @sections)
+  // **Folding never changes the chords, beats or keys that are played.**
+  claim restates_all(song(@sections), song(before))
+  claim has_same_keys(song(@sections), song(before))
+  claim keeps_sections(@sections, before)
 
   // **Any shape that plays the same is accepted.**
-  claim succeeds == section.can_fold(
-    blocks_of(old @sections, passage.first),
-    passage.first.bar,
-    passage.count,
-    passage.shape,
-  )
+  claim succeeds == can_fold(before, passage)
+
+  // **Passes that are alike in their key changes too always fold, and no played bar changes.**
+  claim if repeats_exactly(before, passage) { succeeds and song(@sections) == song(before) }
 
   at = @ordinary_section(passage.first.section)
   proof song_around(@sections, at)
   proof growth.plays_all_written(@sections[at].blocks)
-  @sections[at].fold(passage.first.bar, passage.count, passage.shape)
-  proof recall.others_stay(@sections, old @sections, at)
-  prove parts(@sections) == parts(old @sections)
+  (from, to) = @sections[at].blocks_holding(passage.first.bar, passage.count)
+  repeat =
+    fold.folded(block.played(@sections[at].blocks[from..to]), passage.shape) else fail :not_repeated
+  if repeat.adds_key_change and not recall.keeps_keys(@sections, at, from, to, repeat.blocks) {
+    fail :not_repeated
+  }
+
+  @sections[at].replace_blocks(from, to, repeat.blocks)
 }
 
 // Returns passages that would be at least two bars shorter as repeats. They're in order, and don't

@@ -360,6 +360,81 @@ test "a fold may have an ending that's longer than its body" {
   expect chart.page() == "|: 1 4 [0] 5 6m 2m [1] 1 :|x2"
 }
 
+// Case 1.
+test "a phrase that opens with a change to a key folds, and then has it on every pass" {
+  var chart = chart_of(["1 4", "to2:4 5 1 4 5 1"])
+  chart.fold(Passage { ..passage(0, 6, 3, [0, 0]), first: at(1, 0) })
+  expect chart.page() == "1 4 / |: to2:4 5 1 :|x2"
+  expect chart.in_g() == "G C D E A D E A" and chart.running_time(120) == 16s
+  expect chart.played() == bars("1 4 to2:4 5 1 to2:4 5 1")
+  expect chart.order()[2] == Link { written: at(1, 0), pass: 0, playing: 1 }
+  expect chart.order()[5] == Link { written: at(1, 0), pass: 1, playing: 1 }
+}
+
+// Case 2.
+test "a phrase that opens with a change to a key can have endings" {
+  var chart = chart_of(["tob3:1 4 5 1 4 1"])
+  chart.fold(passage(0, 6, 2, [1, 1]))
+  expect chart.page() == "|: tob3:1 4 [0] 5 [1] 1 :|x2" and chart.in_g() == "Bb Eb F Bb Eb Bb"
+}
+
+// Case 3.
+test "each later pass may have the opening key change or leave it out" {
+  var chart = chart_of(["1 5 to2:1 4 1 4 to2:1 4 5"])
+  chart.fold(passage(2, 6, 2, [0, 0, 0]))
+  expect chart.page() == "1 5 |: to2:1 4 :|x3 5" and chart.in_g() == "G D A D A D A D E"
+}
+
+// Case 4.
+test "the passes that leave out the opening key change may be in a repeat" {
+  var chart = chart_of(["to2:1 4 1 4"])
+  chart.add_repeat(at(0, 2), 2, 2)
+  chart.fold(passage(0, 4, 2, [0, 0, 0]))
+  expect chart.page() == "|: to2:1 4 :|x3"
+  chart.unfold(at(0, 0))
+  expect chart.page() == "to2:1 4 to2:1 4 to2:1 4"
+}
+
+// Returns the page once all of `text` is folded as two passes, or none if that's refused.
+fn folded_in_two(text: Str, ending: Int) -> Text? {
+  var chart = chart_of([text])
+  size = bars(text).size
+  chart.fold(passage(0, size, size / 2 - ending, [ending, ending])) catch problem {
+    expect problem is :not_repeated and chart == chart_of([text])
+    return none
+  }
+
+  chart.page()
+}
+
+// Case 6.
+test "nothing else is overlooked in comparing passes" {
+  text = each("by2:1 4 1 4", "1 4 to2:1 4", "to2:1 4 to3:1 4", "1 to2:4 1 4", "to2:1 4 1m 4")
+  expect folded_in_two(text, 0) is none
+}
+
+test folded_in_two {
+  "to2:1 4 1*3 4", 0                     => none
+
+  // These would keep their keys, but don't just leave out an opening `to`.
+  "by1:1 4 1 4", 0                       => none
+  "1 4 to1:1 4", 0                       => none
+  "to2:1 4 by1:1 4", 0                   => none
+  "to2:1 to2:4 1 4", 0                   => none
+
+  // The second pass begins in another key, or in some songs under another name.
+  "to2:1 to3:4 1 to3:4", 0               => none
+  "to2:1 by2:4 1 by2:4", 0               => none
+  "to2:1 4 to3:5 1 4 1", 1               => none
+  "to2:1 by2:1 byb7:1 1 by2:1 byb7:1", 0 => none
+
+  // Here it begins in the opening key.
+  "to2:1 to3:4 to2:1 to3:4", 0           => "|: to2:1 to3:4 :|x2"
+  "to2:1 to3:4 to2:5 1 to3:4 to2:5", 0   => "|: to2:1 to3:4 to2:5 :|x2"
+  "to1:1 by2:4 byb7:5 1 by2:4 byb7:5", 0 => "|: to1:1 by2:4 byb7:5 :|x2"
+  "to2:1 4 5 1 4 to3:1", 1               => "|: to2:1 4 [0] 5 [1] to3:1 :|x2"
+}
+
 type Length = Int where 0 <= it <= 6
 
 // An ending's bars, which are so many of one chord.
@@ -418,6 +493,7 @@ test all_folded {
   "1 1 4 1 1 4 1 4 1 4 1"     => "|: 1 1 [0] 4 :|x2 |: 4 1 :|x3"
   "by2:1 5 by2:1 5"           => "|: by2:1 5 :|x2"
   "by2:1 5 1 5"               => "by2:1 5 1 5"
+  "to2:1 5 1 5"               => "to2:1 5 1 5"
   "1 5/7*3 1 5/7*3"           => "|: 1 5/7*3 :|x2"
   "1 5/7*3 1 5/7"             => "1 5/7*3 1 5/7"
   "1 5/7 1 5/b7"              => "1 5/7 1 5/b7"

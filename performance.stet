@@ -27,6 +27,23 @@ pub spec fn opened_by(change: KeyChange?, bars: [Bar]) -> [Bar] {
   bars.with_item_at(0, Bar { ..bars[0], key_change: change })
 }
 
+// Whether every bar is in the key that it was in, whatever key the song begins in.
+pub spec fn has_same_keys(now: [Bar], before: [Bar]) -> Bool {
+  now.size == before.size and every home: Key {
+    every n in 0..=before.size { key_after(now[..n], home) == key_after(before[..n], home) }
+  }
+}
+
+// Whether `marked` is `bar`, except that it may have a `to` key change where `bar` has none.
+pub spec fn restates(marked: Bar, bar: Bar) -> Bool {
+  marked == bar
+    or (marked.slots == bar.slots and bar.key_change is none and marked.key_change is some(:to(_)))
+}
+
+pub spec fn restates_all(marked: [Bar], bars: [Bar]) -> Bool {
+  marked.size == bars.size and every i in 0..bars.size { restates(marked[i], bars[i]) }
+}
+
 pub spec fn names_slot(named: NamedSlot, key: Key, slot: Slot) -> Bool {
   named.beats == slot.beats and match slot.chord {
     some(chord) => named.chord is some(name) and names_chord(name, key, chord)

@@ -3,7 +3,8 @@
 
 import ./bar { Bar }
 import ./block { Block, played_in }
-import ./performance { opened_by }
+import ./keys { changes_in }
+import ./performance { has_same_keys, opened_by }
 import ./pitch { KeyChange }
 import ./section { Recall, Section }
 
@@ -91,6 +92,25 @@ pub spec fn song_before(sections: [Section], at: Int) -> [Bar] {
   in_turn(parts(sections)[..at])
 }
 
+// What each section would play, if the ordinary one at `source` played `bars`.
+pub spec fn parts_with(sections: [Section], source: Int, bars: [Bar]) -> [[Bar]] {
+  range_list(0, sections.size).map(at => {
+    if written_by(sections, at) == source {
+      opened_by(own_change(sections, at), bars)
+    } else {
+      part(sections, at)
+    }
+  })
+}
+
+// The song, if `bars` were played in place of an ordinary section's blocks `from..to`.
+pub spec fn song_with(sections: [Section], at: Int, from: Int, to: Int, bars: [Bar]) -> [Bar] {
+  require 0 <= at < sections.size and 0 <= from <= to <= sections[at].blocks.size
+
+  blocks = sections[at].blocks
+  in_turn(parts_with(sections, at, played_in(blocks[..from]) + bars + played_in(blocks[to..])))
+}
+
 // Whether each section's played bars can be counted in a Size.
 pub spec fn is_countable(sections: [Section]) -> Bool {
   every bars in parts(sections) { bars.size <= 1 << 56 }
@@ -141,6 +161,44 @@ pub fn played_bar(sections: [Section], at: Size, position: Size) -> Bar {
   var bar = sections[source_of(sections, at)].played_bar(position)
   if position == 0 and sections[at].recall?.key_change is some(change) { bar.key_change = change }
   bar
+}
+
+// Returns whether every played bar of the song would stay in its key, if an ordinary section had
+// `others` in place of its blocks `from..to`. It takes the whole song to tell, since a recall's
+// `by` key change counts from whatever was played before it.
+pub fn keeps_keys(sections: [Section], at: Size, from: Size, to: Size, others: [Block]) -> Bool {
+  proved require are_linked(sections) and is_ordinary(sections, at)
+  proved require from <= to <= sections[at].blocks.size
+  proved require played_in(others).size == played_in(sections[at].blocks[from..to]).size
+  claim result
+    == has_same_keys(song_with(sections, at, from, to, played_in(others)), song(sections))
+
+  blocks = sections[at].blocks
+  now = block.key_changes(blocks)
+  then =
+    block.key_changes(blocks[..from]) + block.key_changes(others) + block.key_changes(blocks[to..])
+  keys.agree(key_changes_with(sections, at, then), key_changes_with(sections, at, now))
+}
+
+// Returns the key change, or none, of each played bar of the song, given those of one ordinary
+// section.
+fn key_changes_with(sections: [Section], source: Size, given: [KeyChange?]) -> List<KeyChange?> {
+  proved require are_linked(sections)
+
+  var changes = List<KeyChange?>()
+  for at, section in sections {
+    written = source_of(sections, at)
+    var own = if written == source {
+      copy given
+    } else {
+      block.key_changes(sections[written].blocks)
+    }
+
+    if section.recall?.key_change is some(change) and not own.is_empty() { own[0] = change }
+    changes.append(own)
+  }
+
+  changes
 }
 
 // Makes a recall an ordinary section, with a copy of its source's blocks.

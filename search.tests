@@ -1,5 +1,5 @@
 import ./notation { Lookalike, bars, one_bar }
-import ./section { Section }
+import ./numchart { Chart, Passage, Place }
 
 test "prefix_matches agrees with a plain count" (bits: List<Bool>) {
   ids: List<Size> = bits.map(bit => if bit { 1 } else { 0 })
@@ -27,7 +27,7 @@ test "a fold saves what it says, however its passes share their endings" (ending
   for passage in find_folds(block.plain_blocks(played)) {
     repeat = fold.folded(played[passage.first..passage.first + passage.count], passage.shape)
       else panic("the fold was refused")
-    expect block.written(repeat).size == passage.count - passage.saved
+    expect block.written(repeat.blocks).size == passage.count - passage.saved
   }
 }
 
@@ -46,7 +46,8 @@ fn may_be_suggested(shape: Shape) -> Bool {
     and (ending == 0 or (shape.body >= 2 and ending <= shape.body))
 }
 
-// Returns the most that folding all of `played` could save, by offering `fold` each shape.
+// Returns the most that folding all of `played` could save, by offering `fold` each shape. A fold
+// that adds a key change is never suggested.
 fn most_saved(played: [Bar]) -> Int {
   var most = 0
   for period in 1..played.size {
@@ -55,8 +56,10 @@ fn most_saved(played: [Bar]) -> Int {
       if played.size % period != 0 { endings.push(0) }
 
       shape = Shape { body, endings }
-      if may_be_suggested(shape) and fold.folded(played, shape) is some(repeat) {
-        most = max(most, played.size - block.written(repeat).size)
+      if may_be_suggested(shape)
+          and fold.folded(played, shape) is some(repeat)
+          and not repeat.adds_key_change {
+        most = max(most, played.size - block.written(repeat.blocks).size)
       }
     }
   }
@@ -100,6 +103,24 @@ fn picked(picks: [Bool], one: Bar, other: Bar) -> List<Bar> {
   picks.map(pick => if pick { one } else { other })
 }
 
+// Returns a chart whose one section has some blocks from `blocks_of`.
+fn chart_of(blocks: [Block]) -> Chart {
+  var chart = Chart.new()
+  start = Place { section: chart.add_section(""), bar: 0 }
+  for _, part in reverse blocks {
+    match part {
+      :plain(bar) => chart.add_bars(start, [bar])
+      :repeat(repeat) => {
+        chart.add_bars(start, repeat.body)
+        chart.add_repeat(start, repeat.body.size, 2)
+        for ending in repeat.endings { chart.set_ending(start, [0], ending) }
+      }
+    }
+  }
+
+  chart
+}
+
 test "every suggestion can be folded, and no others would save more" (
   parts: Parts,
   one: Lookalike,
@@ -109,14 +130,16 @@ test "every suggestion can be folded, and no others would save more" (
   found = find_folds(blocks)
   expect found.sum(passage => passage.saved - 1) == best_gain(blocks)
 
-  var section = Section { name: "", blocks }
+  var chart = chart_of(blocks)
   var end = block.written(blocks).size
   for _, passage in reverse found {
     expect may_be_suggested(passage.shape) and passage.first + passage.count <= end
     end = passage.first
 
-    written = block.written(section.blocks).size
-    section.fold(passage.first, passage.count, passage.shape)
-    expect block.written(section.blocks).size == written - passage.saved
+    written = chart.layout()[0].bars.size
+    first = Place { section: 0, bar: passage.first }
+    chart.fold(Passage { first, count: passage.count, shape: passage.shape })
+    expect chart.layout()[0].bars.size == written - passage.saved
+    expect chart.played() == block.played(blocks)
   }
 }

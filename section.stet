@@ -3,7 +3,6 @@
 
 import ./bar { Bar }
 import ./block { Block, Pass, Repeat, notate, played_for, played_in, written_for, written_in }
-import ./fold { Shape }
 import ./growth { holder }
 import ./performance { total_beats }
 import ./pitch { KeyChange }
@@ -32,16 +31,11 @@ pub fn check_room(added: i128, room: Size) fails Problem {
   if added > room { fail :too_many_bars }
 }
 
-// Whether `count` written bars, from `first` on, are whole blocks that play as a repeat of this
-// shape could.
-pub spec fn can_fold(blocks: [Block], first: Int, count: Int, shape: Shape) -> Bool {
-  any to in 0..=blocks.size {
-    any from in 0..to {
-      written_in(blocks[..from]).size == first
-        and written_in(blocks[..to]).size == first + count
-        and fold.fits(played_in(blocks[from..to]), shape)
-    }
-  }
+// Whether `count` written bars, from `first` on, are just those of the blocks `from..to`.
+pub spec fn are_blocks(blocks: [Block], first: Int, count: Int, from: Int, to: Int) -> Bool {
+  0 <= from < to <= blocks.size
+    and written_in(blocks[..from]).size == first
+    and written_in(blocks[..to]).size == first + count
 }
 
 // Returns the position of the block that begins at a written bar. One past the last bar counts as
@@ -72,7 +66,7 @@ fn Section.boundary(self, bar: Int) -> Size fails Problem {
 }
 
 // Returns the blocks that hold `count` written bars, from `first` on, as a start and an end.
-fn Section.blocks_holding(self, first: Int, count: Int) -> (Size, Size) fails Problem {
+pub fn Section.blocks_holding(self, first: Int, count: Int) -> (Size, Size) fails Problem {
   claim never fails :too_many_bars
   claim if succeeds { result.0 <= result.1 <= @blocks.size }
   claim if succeeds { written_in(@blocks[result.0..result.1]).size == count }
@@ -141,7 +135,7 @@ fn Section.find_repeat(self, bar: Int) -> (Size, Repeat) fails Problem {
 
 // A list keeps its capacity, so without shrinking, every section could take the memory of the
 // longest song.
-fn Section.replace_blocks(edit self, from: Int, to: Int, take blocks: List<Block>) {
+pub fn Section.replace_blocks(edit self, from: Int, to: Int, take blocks: List<Block>) {
   spec before = old @blocks
 
   require 0 <= from <= to <= @blocks.size
@@ -308,15 +302,6 @@ pub fn Section.unfold(edit self, bar: Int) fails Problem {
 
   (at, _) = @find_repeat(bar)
   @replace_blocks(at, at + 1, block.plain_blocks(@blocks[at].played()))
-}
-
-pub fn Section.fold(edit self, first: Int, count: Int, shape: Shape) fails Problem {
-  claim if first + count <= 1 << 56 { succeeds == can_fold(old @blocks, first, count, shape) }
-  claim played_in(@blocks) == played_in(old @blocks)
-
-  (from, to) = @blocks_holding(first, count)
-  repeat = fold.folded(block.played(@blocks[from..to]), shape) else fail :not_repeated
-  @replace_blocks(from, to, repeat)
 }
 
 pub fn Section.played_size(self) -> Size {
