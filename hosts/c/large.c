@@ -107,6 +107,29 @@ static void most_recalls(void) {
   report("the most recalls: turn them all");
 }
 
+// Folds a section of `size` bars whose first has a `to` key change. Recalls that have the same key
+// change fill the rest of the song.
+static void opening_key(int size, const char *what) {
+  static int64_t endings[numchart_max_played_bars];
+  numchart_KeyChangeOrNone to = {true, {.kind = numchart_KeyChange_to, .to = {.number = 2}}};
+  numchart_Slot slot = slot_of(1);
+  numchart_Bar bars[] = {{.slots = {&slot, 1, 0}, .key_change = to}, {.slots = {&slot, 1, 0}}};
+  numchart_Chart chart;
+  make_chart(&chart, 0, 1);
+  EXPECT_OK(numchart_Chart_add_bars(&chart, &START, (numchart_BarSlice){bars, 2}));
+  if (size > 2) EXPECT_OK(numchart_Chart_add_repeat(&chart, &(numchart_Place){0, 1}, 1, size - 1));
+  for (int i = 1; i < numchart_max_played_bars / size; i++) {
+    EXPECT(numchart_Chart_add_recall(&chart, (numchart_Str){"Again", 5}, 0).kind == numchart_IntOrProblem_ok);
+    EXPECT_OK(numchart_Chart_set_recall_key(&chart, i, to));
+  }
+  report("an opening key change: write the song");
+
+  EXPECT_OK(numchart_Chart_fold(&chart, &(numchart_Passage){.count = 2, .shape = {1, {endings, size, 0}}}));
+  expect_bars(&chart, numchart_max_played_bars);
+  numchart_drop_Chart(&chart);
+  report(what);
+}
+
 static void long_section(int size, int rarity, const char *what) {
   numchart_Chart chart;
   make_chart(&chart, size, rarity);
@@ -125,6 +148,8 @@ int main(int argc, char **argv) {
   many_passes();
   most_passes();
   most_recalls();
+  opening_key(numchart_max_played_bars, "an opening key change: fold the most passes");
+  opening_key(2, "an opening key change: fold a source of the most recalls");
   long_section(size, 1, "one long section of random chords: fold all");
   long_section(size, 200, "one long section that's nearly all one chord: fold all");
   long_section(size, RAND_MAX, "one long section of one chord: fold all");

@@ -197,6 +197,20 @@ static void largest_edits(const char *what) {
   FITS_IN(MEMORY, plain, HALF, OK(numchart_Chart_add_recall(&chart, NAME, 0)));
 }
 
+// Two passes with a body of one bar, of which only the first has a `to` key change.
+static void opening_key(numchart_Chart *chart, int size) {
+  numchart_Bar opening = bars[0];
+  opening.key_change = (numchart_KeyChangeOrNone){true, {.kind = numchart_KeyChange_to, .to = {.number = 2}}};
+  plain(chart, size - 1);
+  EXPECT(OK(numchart_Chart_add_bars(chart, AT(0, 0), (numchart_BarSlice){&opening, 1})));
+}
+
+// This fold also follows the keys through the whole song.
+static void largest_fold_with_key(const char *what) {
+  numchart_Passage all = {.count = LONGEST, .shape = {1, {(int64_t[]){0, LONGEST - 2}, 2, 0}}};
+  FITS_IN(MEMORY, opening_key, LONGEST, OK(numchart_Chart_fold(&chart, &all)));
+}
+
 // Asks for too much on a short song, in a heap that has no room for what's asked.
 static void too_much(const char *what) {
   enum { LITTLE = 100000 };
@@ -229,6 +243,7 @@ int main(void) {
   song_with_recalls(plain_recalled, "plain bars, recalled");
   song_with_recalls(long_ending_recalled, "a long ending, recalled");
   largest_edits("the largest edits");
+  largest_fold_with_key("an opening key change");
   too_much("too much");
   return failures > 0;
 }
