@@ -76,6 +76,10 @@ pub fn folded(played: [Bar], shape: Shape) -> Folded? {
 
     invariant 0 <= done <= played.size and has_endings(passes, endings.size)
     invariant repeated(body, endings, passes) + played[done..] == opened_alike(played, shape, pass)
+    invariant restates_all(repeated(body, endings, passes), played[..done])
+    invariant adds_key_change or repeated(body, endings, passes) == played[..done]
+    invariant adds_key_change
+      == any earlier in 0..pass { played.get(pass_start(shape, earlier)) != played.get(0) }
 
     if not 0 <= size <= played.size - done - body.size { return none }
     if played[done + 1..done + body.size] != body[1..] { return none }

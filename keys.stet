@@ -2,6 +2,7 @@
 // the key changes alone, one for each played bar, so that no chords have to be copied.
 
 import ./bar { Bar }
+import ./performance { has_same_keys, key_after }
 import ./pitch { Accidental, Key, KeyChange, Letter }
 
 pub spec fn changes_in(bars: [Bar]) -> [KeyChange?] { bars.map(bar => bar.key_change) }
@@ -50,4 +51,29 @@ fn agree_from(one: [KeyChange?], other: [KeyChange?], home: Key) -> Bool {
 
 fn follow(change: KeyChange?, home: Key, current: Key) -> Key {
   if change is some(made) { made.new_key(home, current) } else { current }
+}
+
+// The keys of two songs depend on nothing but their key changes.
+pub proof fn changes_decide(one: [Bar], other: [Bar]) {
+  require one.size == other.size
+  claim has_same_keys(one, other)
+    == every home: Key { run_alike(changes_in(one), changes_in(other), home) }
+
+  prove every home: Key {
+    every n in 0..=one.size {
+      reached(changes_in(one)[..n], home) == key_after(one[..n], home)
+        and reached(changes_in(other)[..n], home) == key_after(other[..n], home)
+    }
+  } by {
+    reaches_key(one, home, n)
+    reaches_key(other, home, n)
+  }
+}
+
+proof fn reaches_key(bars: [Bar], home: Key, count: Int) {
+  require 0 <= count <= bars.size
+  decreases count
+  claim reached(changes_in(bars)[..count], home) == key_after(bars[..count], home)
+
+  if count > 0 { reaches_key(bars, home, count - 1) }
 }

@@ -750,6 +750,7 @@ export fn Chart.fold(edit self, passage: Passage) fails Problem {
   proof song_around(@sections, at)
   proof growth.plays_all_written(@sections[at].blocks)
   (from, to) = @sections[at].blocks_holding(passage.first.bar, passage.count)
+  proof recall.same_passage(@sections, at, from, to)
   repeat =
     fold.folded(block.played(@sections[at].blocks[from..to]), passage.shape) else fail :not_repeated
   if repeat.adds_key_change and not recall.keeps_keys(@sections, at, from, to, repeat.blocks) {
@@ -757,6 +758,7 @@ export fn Chart.fold(edit self, passage: Passage) fails Problem {
   }
 
   @sections[at].replace_blocks(from, to, repeat.blocks)
+  proof recall.song_restated(@sections, before, at)
 }
 
 // Returns passages that would be at least two bars shorter as repeats. They're in order, and don't

@@ -4,7 +4,7 @@
 import ./bar { Bar }
 import ./block { Block, played_in }
 import ./keys { changes_in }
-import ./performance { has_same_keys, opened_by }
+import ./performance { has_same_keys, opened_by, restates_all }
 import ./pitch { KeyChange }
 import ./section { Recall, Section }
 
@@ -92,23 +92,31 @@ pub spec fn song_before(sections: [Section], at: Int) -> [Bar] {
   in_turn(parts(sections)[..at])
 }
 
-// What each section would play, if the ordinary one at `source` played `bars`.
+// What's played for some blocks, with `bars` in place of those in `from..to`.
+pub spec fn played_with(blocks: [Block], from: Int, to: Int, bars: [Bar]) -> [Bar] {
+  if not 0 <= from <= to <= blocks.size { return played_in(blocks) }
+  played_in(blocks[..from]) + bars + played_in(blocks[to..])
+}
+
+// What the section at `at` would play, if the ordinary one at `source` played `bars`.
+pub spec fn part_with(sections: [Section], source: Int, bars: [Bar], at: Int) -> [Bar] {
+  if written_by(sections, at) != source { return part(sections, at) }
+  opened_by(own_change(sections, at), bars)
+}
+
+// The same for each section, in order.
 pub spec fn parts_with(sections: [Section], source: Int, bars: [Bar]) -> [[Bar]] {
-  range_list(0, sections.size).map(at => {
-    if written_by(sections, at) == source {
-      opened_by(own_change(sections, at), bars)
-    } else {
-      part(sections, at)
-    }
-  })
+  opaque
+
+  claim result.size == sections.size
+  claim every at in 0..sections.size { result[at] == part_with(sections, source, bars, at) }
+
+  range_list(0, sections.size).map(at => part_with(sections, source, bars, at))
 }
 
 // The song, if `bars` were played in place of an ordinary section's blocks `from..to`.
 pub spec fn song_with(sections: [Section], at: Int, from: Int, to: Int, bars: [Bar]) -> [Bar] {
-  require 0 <= at < sections.size and 0 <= from <= to <= sections[at].blocks.size
-
-  blocks = sections[at].blocks
-  in_turn(parts_with(sections, at, played_in(blocks[..from]) + bars + played_in(blocks[to..])))
+  in_turn(parts_with(sections, at, played_with(blocks_read(sections, at), from, to, bars)))
 }
 
 // Whether each section's played bars can be counted in a Size.
@@ -173,28 +181,47 @@ pub fn keeps_keys(sections: [Section], at: Size, from: Size, to: Size, others: [
   claim result
     == has_same_keys(song_with(sections, at, from, to, played_in(others)), song(sections))
 
-  blocks = sections[at].blocks
-  now = block.key_changes(blocks)
-  then =
-    block.key_changes(blocks[..from]) + block.key_changes(others) + block.key_changes(blocks[to..])
-  keys.agree(key_changes_with(sections, at, then), key_changes_with(sections, at, now))
+  now = key_changes_with(sections, at, from, to, sections[at].blocks[from..to])
+  then = key_changes_with(sections, at, from, to, others)
+  proof same_passage(sections, at, from, to)
+  proof same_total(
+    parts_with(sections, at, played_with(sections[at].blocks, from, to, played_in(others))),
+    parts(sections),
+  )
+  proof keys.changes_decide(song_with(sections, at, from, to, played_in(others)), song(sections))
+  keys.agree(then, now)
 }
 
-// Returns the key change, or none, of each played bar of the song, given those of one ordinary
-// section.
-fn key_changes_with(sections: [Section], source: Size, given: [KeyChange?]) -> List<KeyChange?> {
-  proved require are_linked(sections)
+// Returns the key change, or none, that each played bar of the song would then have.
+fn key_changes_with(
+  sections: [Section],
+  source: Size,
+  from: Size,
+  to: Size,
+  others: [Block],
+) -> List<KeyChange?> {
+  proved require are_linked(sections) and is_ordinary(sections, source)
+  proved require from <= to <= sections[source].blocks.size
+  claim result == changes_in(song_with(sections, source, from, to, played_in(others)))
+
+  blocks = sections[source].blocks
+  edited =
+    block.key_changes(blocks[..from]) + block.key_changes(others) + block.key_changes(blocks[to..])
+  spec heard = parts_with(sections, source, played_with(blocks, from, to, played_in(others)))
 
   var changes = List<KeyChange?>()
   for at, section in sections {
+    invariant changes == changes_in(in_turn(heard[..at]))
+
     written = source_of(sections, at)
     var own = if written == source {
-      copy given
+      copy edited
     } else {
       block.key_changes(sections[written].blocks)
     }
 
     if section.recall?.key_change is some(change) and not own.is_empty() { own[0] = change }
+    prove own == changes_in(heard[at])
     changes.append(own)
   }
 
@@ -503,6 +530,40 @@ pub proof fn others_stay(now: [Section], before: [Section], at: Int) {
   require stands_alone(before, at) or played_in(now[at].blocks) == played_in(before[at].blocks)
   claim are_linked(now)
   claim parts(now) == parts(before).with_item_at(at, played_in(now[at].blocks))
+}
+
+// Playing a passage in place of itself leaves the song as it is.
+pub proof fn same_passage(sections: [Section], at: Int, from: Int, to: Int) {
+  require are_linked(sections) and is_ordinary(sections, at)
+  require 0 <= from <= to <= sections[at].blocks.size
+
+  spec blocks = sections[at].blocks
+  claim song_with(sections, at, from, to, played_in(blocks[from..to])) == song(sections)
+
+  prove played_with(blocks, from, to, played_in(blocks[from..to])) == played_in(blocks)
+  prove parts_with(sections, at, played_in(blocks)) == parts(sections)
+}
+
+// If a section only gains `to` key changes, so do its recalls, and the song.
+pub proof fn song_restated(now: [Section], before: [Section], at: Int) {
+  require are_linked(before) and is_edited(now, before, at)
+  require restates_all(played_in(now[at].blocks), played_in(before[at].blocks))
+  claim are_linked(now) and parts(now) == parts_with(before, at, played_in(now[at].blocks))
+  claim every i in 0..now.size { part(now, i).size == part(before, i).size }
+  claim restates_all(song(now), song(before))
+
+  prove every i in 0..now.size { restates_all(part(now, i), part(before, i)) }
+
+  each_restated(parts(now), parts(before))
+}
+
+proof fn each_restated(marked: [[Bar]], others: [[Bar]]) {
+  require marked.size == others.size and every at, bars in marked { restates_all(bars, others[at]) }
+  claim restates_all(in_turn(marked), in_turn(others))
+
+  if others.size > 0 {
+    each_restated(marked[..others.size - 1], others[..others.size - 1])
+  }
 }
 
 proof fn moving_keeps_parts(now: [Section], before: [Section], from: Int, to: Int) {
