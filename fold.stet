@@ -74,7 +74,6 @@ pub fn folded(played: [Bar], shape: Shape) -> Folded? {
       shape.endings[earlier] >= 0 and has_body_at(played, shape.body, pass_start(shape, earlier))
     }
 
-    invariant 0 <= done <= played.size and has_endings(passes, endings.size)
     invariant repeated(body, endings, passes) + played[done..] == opened_alike(played, shape, pass)
     invariant restates_all(repeated(body, endings, passes), played[..done])
     invariant adds_key_change or repeated(body, endings, passes) == played[..done]

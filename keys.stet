@@ -64,16 +64,5 @@ pub proof fn changes_decide(one: [Bar], other: [Bar]) {
       reached(changes_in(one)[..n], home) == key_after(one[..n], home)
         and reached(changes_in(other)[..n], home) == key_after(other[..n], home)
     }
-  } by {
-    reaches_key(one, home, n)
-    reaches_key(other, home, n)
   }
-}
-
-proof fn reaches_key(bars: [Bar], home: Key, count: Int) {
-  require 0 <= count <= bars.size
-  decreases count
-  claim reached(changes_in(bars)[..count], home) == key_after(bars[..count], home)
-
-  if count > 0 { reaches_key(bars, home, count - 1) }
 }

@@ -552,8 +552,6 @@ pub proof fn song_restated(now: [Section], before: [Section], at: Int) {
   claim every i in 0..now.size { part(now, i).size == part(before, i).size }
   claim restates_all(song(now), song(before))
 
-  prove every i in 0..now.size { restates_all(part(now, i), part(before, i)) }
-
   each_restated(parts(now), parts(before))
 }
 
