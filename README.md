@@ -56,6 +56,7 @@ Each name begins with `numchart_Chart_`, and dist/c/numchart.h describes it. A w
 - A *recall* is a section that has no written bars, and plays another, its *source*. In `layout`, its `recall` gives the source and any key change. In `order`, `written` is the source's bar, and `playing` is the section that's being played. A call on a `Place` in a recall is refused with `is_recall`.
 - An edit to a source is heard in all its recalls. But `change_pass`, `split_pass` and `remove_section` leave every other bar as it was, so they may write recalls out, and give others a new source. Read `layout` again afterward. [NOTES.md](NOTES.md) has the rules.
 - The key in force is the last one that was played. So **a `by` key change inside a repeat climbs on every pass**: in G, `by` 2 leads to A, then B, and then Db. To avoid that, use `to`, which counts from the song's opening key, so `to` 2 is A on every pass.
+- `fold` accepts a phrase that opens with a `to` key change, even if later passes leave it out. So `to2:1 4 1 4` becomes `|: to2:1 4 :|`, and `played` and `unfold` then give the key change on every pass. It's refused with `not_repeated` if that would change any bar's key, or that key's name, in any key that the song could begin in. That can happen if a pass leaves the key, or if a recall's own key change replaces the opening one, in which case `write_out` the recall first. `foldable` doesn't suggest these folds.
 - A song may have at most `numchart_max_played_bars` played bars, which is 10,000, over all its sections, recalls, passes and endings. An edit that would leave more is refused with `too_many_bars`, before it takes memory for them, unless there's another reason to refuse it. A full song can still be edited in any way that doesn't lengthen it.
 - A value outside its type aborts the process. That's a chord number outside 1 to 7, no beats, a bar with no slots, an unknown enum value, or text that isn't UTF-8. To test a user's bar first, call `numchart_try_Bar_beats(NULL, &bar, &beats)`, which is in numchart_try.c and returns a status. To test a section's name, which may be in Latin-1 or cut short in the middle of a letter, call `numchart_is_section_name`. It takes any bytes, and touches no chart:
   ```c
@@ -66,17 +67,18 @@ Each name begins with `numchart_Chart_`, and dist/c/numchart.h describes it. A w
   }
   ```
 - Running out of memory also aborts, but 64 MB is enough for the chart and any one call, on the longest song with up to eight chords in a bar and qualities of up to 16 bytes. That's promised for up to 10,000 sections with names of up to 64 bytes, though sections and names aren't limited. `numchart_TRY` can catch a lack of memory, but the chart may be lost.
-- The longest song takes under 0.1 s to name. `foldable` is slower, since its time grows with a section's written bars times its played bars, or faster. It took up to 0.2 s for 2,000 plain bars, and 10 s for 10,000. `recallable` takes under 0.1 s. Most edits look at every section, which takes up to 0.05 ms for 10,000 of them.
+- The longest song takes under 0.1 s to name. `foldable` is slower, since its time grows with a section's written bars times its played bars, or faster. It took up to 0.2 s for 2,000 plain bars, and 10 s for 10,000. `recallable` takes under 0.1 s. A fold that adds a key change to later passes reads the whole song, which takes under 0.01 s. Most edits look at every section, which takes up to 0.05 ms for 10,000 of them.
 
 ## What's proved
 **No call panics** on arguments that fit their types, except at the run-time checks on the size of a count, which are listed last. That covers every index and sum. It doesn't cover running out of memory, or say how long a call takes.
 
 The rest hold for every call that returns.
 - `change_pass` gives that played bar its new chords, and leaves every other played bar, and the key at every bar, as it was, in sources and recalls too. It's only refused for a bar that isn't played, or for an empty list of slots.
-- `fold`, `unfold`, `split_pass`, `write_out`, `make_recall`, `split_section` and `join_sections` never change the played bars: their chords, beats, key changes or order. The first five, and `change_pass`, also keep each bar in its section, and each section's name.
+- `fold` never changes a played bar's chords, beats or key, in recalls too, whatever key the song begins in. All that can differ is that a bar with no key change gains a `to`.
+- `unfold`, `split_pass`, `write_out`, `make_recall`, `split_section` and `join_sections` never change the played bars: their chords, beats, key changes or order. The first four, `fold` and `change_pass` also keep each bar in its section, and each section's name.
 - A recall always has an ordinary section as its source, and plays just what that plays, apart from its own key change on its first played bar. After `move_section` or `remove_section`, every section that's left plays the bars that it did.
 - `make_recall` is accepted exactly if the section is ordinary and has no recalls, and some recall of that other source plays the same bars. It only gives a key change if one is needed. `recallable` lists just the sections with bars that could recall an earlier one, in order, each with the earliest source and its number of written bars.
-- `fold` is accepted exactly if its passage cuts through no repeat, and plays as two or more passes of that shape with the same body.
+- `fold` is accepted exactly if its passage cuts through no repeat, and plays as two or more passes of that shape with the same body, where later passes may leave out an opening `to` key change so long as playing it on each would keep every bar of the song in its key. If no pass leaves it out, the fold changes no played bar at all.
 - In `names` and `numchart_Chord_name`, each root and bass note has the letter and pitch that its number has in the key in force. The text is that root, the quality and that bass note, with all their sharps and flats, and a quality's own sharp or flat never stands next to the root. Each key change leads to the right pitch, under the name that NOTES.md gives it.
 - `order` lists the very bars and passes that a player would read by following the repeat signs, brackets and recalls in `layout`, even where bars are alike, and the section that's being played. Each of those written bars has the same contents as its played bar, but for a recall's key change on its first.
 - Every written bar is played. `plays_of` lists just the played bars that link to it, and `bar` returns it. Both are only refused for a bar that isn't written.
@@ -88,8 +90,9 @@ The rest hold for every call that returns.
 
 ## What's only tested
 - What the edits to bars, repeats and endings do, apart from keeping to the limit, and for what other reasons they and `split_section` are refused. Generated edits to bars, repeats, sections and recalls are compared with a model that reads the printed page.
-- How the page looks after `change_pass`, `split_pass`, `fold` and `unfold`. So it's only tested that a fold leaves a repeat of its shape, that `unfold` removes one, and that `split_pass` returns a bar that no other pass reads.
+- How the page looks after `change_pass`, `split_pass`, `fold` and `unfold`. So it's only tested that a fold leaves a repeat of its shape, with any opening key change on its first bar, that `unfold` removes one, and that `split_pass` returns a bar that no other pass reads.
 - How the page looks after a recall is written out, which recall takes over from a source, and the names, sources and key changes of the halves when a source is split.
+- That `foldable` suggests no fold that adds a key change.
 - The order of a repeat's endings and of the passes on a bracket, and that no pass is on two brackets.
 - Which passages `foldable` finds in a section, their order, what they save, and that `fold` accepts them. It's compared with a model that tries every shape, on bars that differ only in their beats, a bass note or the like.
 - That a flat lowers a number or a key and a sharp raises it, since the code and the proofs read that from one table.
