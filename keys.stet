@@ -24,7 +24,6 @@ pub spec fn run_alike(one: [KeyChange?], other: [KeyChange?], home: Key) -> Bool
 // opening key would settle the pitches, but not the names: two ways to a pitch can end in F# and
 // Gb.
 pub fn agree(one: [KeyChange?], other: [KeyChange?]) -> Bool {
-  proved require one.size == other.size
   claim result == every home: Key { run_alike(one, other, home) }
 
   Letter.all.all(letter => {
@@ -33,8 +32,9 @@ pub fn agree(one: [KeyChange?], other: [KeyChange?]) -> Bool {
 }
 
 fn agree_from(one: [KeyChange?], other: [KeyChange?], home: Key) -> Bool {
-  proved require one.size == other.size
   claim result == run_alike(one, other, home)
+
+  if one.size != other.size { return false }
 
   var key = home
   for at, change in one {

@@ -6,6 +6,7 @@ fn have_same_keys(one: Str, other: Str) -> Bool {
 
 test have_same_keys {
   "", ""                                         => true
+  "1 1", ""                                      => false
   "1 1", "1 to1:1"                               => true
   "to2:1 1", "to2:1 to2:1"                       => true
   "by2:1 1", "by2:1 to2:1"                       => true
