@@ -72,26 +72,39 @@ Each name begins with `numchart_Chart_`, and dist/c/numchart.h describes it. A w
 ## What's proved
 **No call panics** on arguments that fit their types, except at the run-time checks on the size of a count, which are listed last. That covers every index and sum. It doesn't cover running out of memory, or say how long a call takes.
 
-The rest hold for every call that returns.
+The rest hold for every call that returns. A *bar* here is its numbers, its beats and any key change on it. So bars that stay the same can still sound in another key, if a key change before them is added, moved or removed.
+
+Edits:
+- A refused edit changes nothing.
 - `change_pass` gives that played bar its new chords, and leaves every other played bar, and the key at every bar, as it was, in sources and recalls too. It's only refused for a bar that isn't played, or for an empty list of slots.
 - `fold` never changes a played bar's chords, beats or key, in recalls too, whatever key the song begins in. All that can differ is that a bar with no key change gains a `to`.
-- `unfold`, `split_pass`, `write_out`, `make_recall`, `split_section` and `join_sections` never change the played bars: their chords, beats, key changes or order. The first four, `fold` and `change_pass` also keep each bar in its section, and each section's name.
-- A recall always has an ordinary section as its source, and plays just what that plays, apart from its own key change on its first played bar. After `move_section` or `remove_section`, every section that's left plays the bars that it did.
-- `make_recall` is accepted exactly if the section is ordinary and has no recalls, and some recall of that other source plays the same bars. It only gives a key change if one is needed. `recallable` lists just the sections with bars that could recall an earlier one, in order, each with the earliest source and its number of written bars.
-- `fold` is accepted exactly if its passage cuts through no repeat, and plays as two or more passes of that shape with the same body, where later passes may leave out an opening `to` key change so long as playing it on each would keep every bar of the song in its key. If no pass leaves it out, the fold changes no played bar at all.
-- In `names` and `numchart_Chord_name`, each root and bass note has the letter and pitch that its number has in the key in force. The text is that root, the quality and that bass note, with all their sharps and flats, and a quality's own sharp or flat never stands next to the root. Each key change leads to the right pitch, under the name that NOTES.md gives it.
+- `fold` is accepted exactly if its passage cuts through no repeat, and plays as two or more passes of that shape with the same body. Later passes may leave out an opening `to` key change, but only if playing it on every pass would change no bar's key, or that key's name, in any key that the song could begin in. If no pass leaves it out, the fold changes no played bar at all.
+- `unfold`, `split_pass`, `write_out`, `make_recall`, `split_section` and `join_sections` never change the played bars or their order.
+- `change_pass`, `fold`, `unfold`, `split_pass`, `write_out` and `make_recall` keep each played bar in its section, and keep each section's name.
+- No series of edits makes a song longer than 10,000 played bars, counting its recalls. Only `add_bars`, `replace_bar`, `add_repeat`, `set_passes`, `set_ending`, `add_recall` and `copy_section` are ever refused as too long, and only if the song would pass that limit.
+
+Sections and recalls:
+- A recall always has an ordinary section as its source, and plays the same bars, apart from its own key change on its first played bar.
+- After `move_section` or `remove_section`, every section that's left plays the bars that it did, though perhaps in another key.
+- Each edit to sections does what it says to their names, bars, repeats and sources, and leaves the other sections as they were. There are two gaps. When a recall is written out or given a new source, it's proved to keep its name and play the same bars, but how it's written is only tested. When a source is split, the song is proved to play the same bars, but all else about the sections is only tested.
+- Apart from `split_section` and `make_recall`, an edit to sections is only refused if the section isn't there, a copy or a recall would make the song too long, a join has a recall or a source on either side, or `write_out` or `set_recall_key` is given an ordinary section.
+- `make_recall` is accepted exactly if the section is ordinary and has no recalls, and some recall of that other source plays the same bars. It only gives a key change if one is needed.
+
+Reading the chart:
+- In `names` and `numchart_Chord_name`, each root and bass note has the letter and pitch that its number has in the key in force. The text is that root, the quality and that bass note, with all their sharps and flats. A quality that begins with `b`, `#`, ♭, ♯, ♮, 𝄫 or 𝄪 is put in parentheses, so that it doesn't read as part of the root.
+- Each key change leads to the right pitch, under the name that NOTES.md gives it.
 - `order` lists the very bars and passes that a player would read by following the repeat signs, brackets and recalls in `layout`, even where bars are alike, and the section that's being played. Each of those written bars has the same contents as its played bar, but for a recall's key change on its first.
 - Every written bar is played. `plays_of` lists just the played bars that link to it, and `bar` returns it. Both are only refused for a bar that isn't written.
-- `foldable` searches every section, and suggests all that it finds there. The search itself is only tested.
-- Each edit to sections does what it says to their names, bars, repeats and sources, and leaves the other sections as they were. That leaves out how the page looks after a recall is written out or handed over, or a source is split, which is only tested. All but `split_section` and `make_recall` are only refused for a section that isn't there, a copy or a recall that would make the song too long, a join with a recall or a source, or `write_out` or `set_recall_key` on an ordinary section.
 - `running_time` counts every played beat, and allocates no memory.
-- No series of edits makes a song longer than 10,000 played bars, counting its recalls. Only `add_bars`, `replace_bar`, `add_repeat`, `set_passes`, `set_ending`, `add_recall` and `copy_section` are ever refused as too long, and only if the song would pass that limit.
-- A refused edit changes nothing.
+- `recallable` lists just the sections with bars that `make_recall` could turn into a recall of an earlier ordinary section. They're in order, each with the earliest such source and its number of written bars.
+- `foldable` searches every section, and suggests all that it finds there. The search itself is only tested.
 
 ## What's only tested
 - What the edits to bars, repeats and endings do, apart from keeping to the limit, and for what other reasons they and `split_section` are refused. Generated edits to bars, repeats, sections and recalls are compared with a model that reads the printed page.
 - How the page looks after `change_pass`, `split_pass`, `fold` and `unfold`. So it's only tested that a fold leaves a repeat of its shape, with any opening key change on its first bar, that `unfold` removes one, and that `split_pass` returns a bar that no other pass reads.
-- How the page looks after a recall is written out, which recall takes over from a source, and the names, sources and key changes of the halves when a source is split.
+- How the page looks after a recall is written out, and which recall takes over from a source.
+- When a source is split: where the cut falls, the names, sources and key changes of the halves, and that the other sections stay as they were.
+- That all the sections that `recallable` lists can be turned together.
 - That `foldable` suggests no fold that adds a key change.
 - The order of a repeat's endings and of the passes on a bracket, and that no pass is on two brackets.
 - Which passages `foldable` finds in a section, their order, what they save, and that `fold` accepts them. It's compared with a model that tries every shape, on bars that differ only in their beats, a bass note or the like.
