@@ -20,7 +20,8 @@ done
 
 # Every call on a chart has to fit in the memory that README.md gives.
 for name in $(echo "$exports" | grep '^Chart_'); do
-  grep -q "numchart_$name(" hosts/c/memory.c || { echo "hosts/c/memory.c doesn't call $name" >&2; exit 1; }
+  grep -q "numchart_$name(" hosts/c/memory.c hosts/c/songs.h ||
+    { echo "hosts/c/memory.c doesn't call $name" >&2; exit 1; }
 done
 
 compile test

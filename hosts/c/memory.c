@@ -1,114 +1,6 @@
 // Makes every call on the longest songs, with the fullest bars and the most sections, in the memory
 // that README.md gives. test/hosts.sh fails if a call on a chart is left out of this file.
-#include <stdio.h>
-#include <stdlib.h>
-#include "numchart.h"
-
-#define EXPECT(condition) \
-  ((condition) ? (void)0 : (fprintf(stderr, "memory.c:%d: %s\n", __LINE__, #condition), exit(1)))
-#define OK(call) ((call).kind == 0)  // `ok` is the first case of every result.
-#define AT(s, b) (&(numchart_Place){.section = (s), .bar = (b)})
-#define BARS(count) ((numchart_BarSlice){bars, (count)})
-#define PASS(number) ((numchart_IntSlice){&(int64_t){number}, 1})
-
-enum { LONGEST = 10000, HALF = LONGEST / 2, CHORDS = 8, QUALITY = 16, SECTIONS = 10000, MEMORY = 64000000 };
-
-static const numchart_Str NAME = {"The last chorus, with the long tag and everybody on the harmony.", 64};
-static const numchart_Key KEY = {.letter = numchart_Letter_c, .accidental = numchart_Accidental_sharp};
-static const numchart_KeyChangeOrNone UP = {true, {.kind = numchart_KeyChange_by, .by = {.number = 2}}};
-
-// No two of these are the same. Their names are long too, with parentheses and a bass note.
-static numchart_Bar bars[LONGEST];
-
-static void make_bars(void) {
-  static char qualities[LONGEST][QUALITY + 1];
-  static numchart_Slot slots[LONGEST][CHORDS];
-  numchart_Degree degree = {.number = 7, .accidental = numchart_Accidental_sharp};
-  for (int i = 0; i < LONGEST; i++) {
-    snprintf(qualities[i], sizeof qualities[i], "b%015d", i);
-    numchart_Chord chord = {.root = degree, .quality = {qualities[i], QUALITY, 0}, .bass = {true, degree}};
-    for (int k = 0; k < CHORDS; k++) slots[i][k] = (numchart_Slot){.chord = {true, chord}, .beats = 1};
-    bars[i] = (numchart_Bar){.slots = {slots[i], CHORDS, 0}};
-  }
-}
-
-// ---- Songs. Each fills a chart that has one empty section, so that it plays `size` bars. ----
-
-typedef void Song(numchart_Chart *chart, int size);
-
-static void plain(numchart_Chart *chart, int size) {
-  EXPECT(OK(numchart_Chart_add_bars(chart, AT(0, 0), BARS(size))));
-}
-
-static void many_passes(numchart_Chart *chart, int size) {
-  plain(chart, 1);
-  EXPECT(OK(numchart_Chart_add_repeat(chart, AT(0, 0), 1, size)));
-}
-
-static void long_body(numchart_Chart *chart, int size) {
-  plain(chart, size / 2);
-  EXPECT(OK(numchart_Chart_add_repeat(chart, AT(0, 0), size / 2, 2)));
-}
-
-static void long_ending(numchart_Chart *chart, int size) {
-  many_passes(chart, 2);
-  EXPECT(OK(numchart_Chart_set_ending(chart, AT(0, 0), PASS(1), BARS(size - 2))));
-}
-
-static void many_endings(numchart_Chart *chart, int size) {
-  static numchart_Bar played[LONGEST];
-  static int64_t endings[HALF];
-  for (int i = 0; i < size; i++) played[i] = bars[i % 2 == 0 ? 0 : i];
-  for (int i = 0; i < size / 2; i++) endings[i] = 1;
-  numchart_Passage passage = {.count = size, .shape = {.body = 1, .endings = {endings, size / 2, 0}}};
-  EXPECT(OK(numchart_Chart_add_bars(chart, AT(0, 0), (numchart_BarSlice){played, size})));
-  EXPECT(OK(numchart_Chart_fold(chart, &passage)));
-}
-
-static void many_repeats(numchart_Chart *chart, int size) {
-  plain(chart, size / 2);
-  for (int i = 0; i < size / 2; i++) EXPECT(OK(numchart_Chart_add_repeat(chart, AT(0, i), 1, 2)));
-}
-
-static void many_sections(numchart_Chart *chart, int size) {
-  plain(chart, 1);
-  for (int i = 1; i < size; i++) EXPECT(OK(numchart_Chart_copy_section(chart, 0)));
-}
-
-static void cut_into_choruses(numchart_Chart *chart, int size) {
-  plain(chart, size);
-  for (int i = 0; i < size / 32; i++) EXPECT(OK(numchart_Chart_split_section(chart, AT(i, 32), NAME)));
-}
-
-static void many_recalls(numchart_Chart *chart, int size) {
-  plain(chart, 1);
-  for (int i = 1; i < size; i++) EXPECT(OK(numchart_Chart_add_recall(chart, NAME, 0)));
-}
-
-// With a key change on each, all the recalls are written out when they're handed over.
-static void many_lifted_recalls(numchart_Chart *chart, int size) {
-  many_recalls(chart, size);
-  for (int i = 1; i < size; i++) EXPECT(OK(numchart_Chart_set_recall_key(chart, i, UP)));
-}
-
-static void many_different_sections(numchart_Chart *chart, int size) {
-  plain(chart, 1);
-  for (int i = 1; i < size; i++) {
-    numchart_Place place = {.section = numchart_Chart_add_section(chart, NAME)};
-    EXPECT(OK(numchart_Chart_add_bars(chart, &place, (numchart_BarSlice){&bars[i], 1})));
-  }
-}
-
-static void recalled(Song *song, numchart_Chart *chart, int size) {
-  song(chart, size / 2);
-  EXPECT(OK(numchart_Chart_add_recall(chart, NAME, 0)) && OK(numchart_Chart_set_recall_key(chart, 1, UP)));
-}
-
-static void plain_recalled(numchart_Chart *chart, int size) { recalled(plain, chart, size); }
-
-static void long_ending_recalled(numchart_Chart *chart, int size) { recalled(long_ending, chart, size); }
-
-// ---- Checks ----
+#include "songs.h"
 
 static int failures;
 
@@ -116,11 +8,7 @@ static void make_chart(numchart_Chart *chart, Song *song, int size, bool has_mos
   numchart_Chart_new(chart);
   numchart_Chart_add_section(chart, NAME);
   song(chart, size);
-  if (!has_most_sections) return;
-
-  // Empty sections make up the rest of the most that the memory is promised for.
-  while (numchart_Chart_add_section(chart, NAME) < SECTIONS) continue;
-  EXPECT(OK(numchart_Chart_remove_section(chart, SECTIONS)));
+  if (has_most_sections) fill_sections(chart);
 }
 
 // Checks a condition on a new `chart`, in a heap of `room` bytes. Freeing the heap frees the chart
@@ -228,7 +116,7 @@ static void too_much(const char *what) {
 }
 
 int main(void) {
-  make_bars();
+  make_bars(CHORDS, QUALITY);
   any_song(plain, "plain bars");
   any_song(many_sections, "many sections");
   any_song(many_different_sections, "many different sections");
