@@ -13,7 +13,7 @@
 4. Every played bar points to the written bar that the band is reading, and every written bar gets played.
 5. The running time counts every beat that's played, once for each time that it's played.
 6. An edit that's refused leaves my chart as it was.
-7. No call ends my program, if its arguments fit their types and there's enough memory. On the longest song, with up to eight chords in a bar and qualities of up to 16 bytes, and up to 10,000 sections with names of up to 64 bytes, the chart and any one call fit in 64 MB.
+7. No call ends my program, if its arguments fit their types and there's enough memory. On the longest song, with up to eight chords in a bar and qualities of up to 16 bytes, and up to 10,000 sections with names of up to 64 bytes, the chart and any one call fit in 64 MB, whatever the chart held before, if I keep it as README.md says.
 8. No series of edits makes my song longer than 10,000 played bars, counting those of recalls, and none is refused as too long unless it would be.
 9. A recall plays just what its source plays, apart from its own key change, wherever either is moved.
 10. Writing out a recall, turning a section into one, or splitting a source never changes the chords, beats or keys that are played.

@@ -3,7 +3,7 @@ An editable Nashville number chart, as a library for C programs. You keep the ty
 
 ## Try it
     stet build --lib c numchart.stet -o dist/c
-    cc -O2 -iquote dist/c hosts/c/demo.c dist/c/numchart_rt.c dist/c/libnumchart.a -pthread -o dist/demo
+    cc -O2 -Dnumchart_WITHOUT_SPANS -iquote dist/c hosts/c/demo.c dist/c/numchart_rt.c dist/c/libnumchart.a -pthread -o dist/demo
     dist/demo
 
 [The demo](hosts/c/demo.c) is a small chart writer, and [this](hosts/c/demo.txt) is what it prints. The least that a caller needs is:
@@ -66,8 +66,26 @@ Each name begins with `numchart_Chart_`, and dist/c/numchart.h describes it. A w
     puts("That name isn't UTF-8.");
   }
   ```
-- Running out of memory also aborts, but 64 MB is enough for the chart and any one call, on the longest song with up to eight chords in a bar and qualities of up to 16 bytes. That's promised for up to 10,000 sections with names of up to 64 bytes, though sections and names aren't limited. `numchart_TRY` can catch a lack of memory, but the chart may be lost.
+- Running out of memory also aborts. `numchart_TRY` can catch that, but the chart may be lost. [64 MB is enough](#keeping-a-chart-in-64-mb).
 - The longest song takes under 0.1 s to name. `foldable` is slower, since its time grows with a section's written bars times its played bars, or faster. It took up to 0.2 s for 2,000 plain bars, and 10 s for 10,000. `recallable` takes under 0.1 s. A fold that adds a key change to later passes reads the whole song, which takes under 0.01 s. Most edits look at every section, which takes up to 0.05 ms for 10,000 of them.
+
+## Keeping a chart in 64 MB
+64,000,000 bytes are enough for the chart and any one call, whatever the chart held before. That's for the longest song, with up to eight chords in a bar and qualities of up to 16 bytes, and for up to 10,000 sections with names of up to 64 bytes, though sections and names aren't limited. Earlier results that you haven't freed come on top.
+
+**If you keep a chart in a `numchart_Heap`, compile numchart_rt.c with `-Dnumchart_WITHOUT_SPANS`,** as the command above does. **Without that flag, the promise doesn't hold in a heap that's kept.** The heap then saves each small block that's freed for another of the same size, so it grows with the chart's history, and four full songs can use up the 64 MB. The library can't make it give those back.
+
+With the flag, make every call in the one heap, including those that free results:
+```c
+numchart_Heap heap = {.limit = 64000000};
+numchart_Chart chart;
+numchart_NamedBarList bars;
+if (numchart_TRY(&heap, numchart_Chart_new(&chart)) != numchart_RETURNED) return 1;
+if (numchart_TRY(&heap, bars = numchart_Chart_names(&chart, &key)) != numchart_RETURNED) return 1;
+numchart_TRY(&heap, numchart_drop_NamedBarList(&bars));
+numchart_free_heap(&heap);  // This frees the chart too.
+```
+
+You can also use no heap, as the demo does, and then you don't need the flag. Either way, the 64 MB is what the library asks of `malloc`, which has some overhead of its own. Over 500 full songs with glibc, the process grew by about 66 MB with a heap, and 51 MB with none.
 
 ## What's proved
 **No call panics** on arguments that fit their types, except at the run-time checks on the size of a count, which are listed last. That covers every index and sum. It doesn't cover running out of memory, or say how long a call takes.
@@ -110,7 +128,7 @@ Reading the chart:
 - Which passages `foldable` finds in a section, their order, what they save, and that `fold` accepts them. It's compared with a model that tries every shape, on bars that differ only in their beats, a bass note or the like.
 - That a flat lowers a number or a key and a sharp raises it, since the code and the proofs read that from one table.
 - Which `Problem` a refusal gives, and its words. So it's only tested that any other reason comes before `too_many_bars`.
-- That every call fits in 64 MB, that a section or a chart gives back memory as it shrinks, and that a song that's too long is refused without taking memory for it.
+- That every call fits in 64 MB, that a section or a chart gives back memory as it shrinks, and that a song that's too long is refused without taking memory for it. test/kept.sh writes over 100 full songs in one chart and one heap, compiled as above.
 - That `numchart_is_section_name` accepts just the names that an edit takes.
 - The C interface. test/hosts.sh calls every export under sanitizers, and fails if one is left out.
 
