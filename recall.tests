@@ -153,6 +153,76 @@ test "only a recall has a key change of its own" {
   expect chart.set_recall_key(each(-1, 2), none) fails :no_such_section
 }
 
+// Gives a recall a key change, and returns the words of any refusal, or else the song's names.
+fn lift(edit chart: Chart, section: Int, text: Str) -> Text {
+  before = copy chart
+  chart.set_recall_key(section, change(text)) catch problem {
+    expect chart == before
+    return problem.describe()
+  }
+
+  in_g(chart)
+}
+
+const goes_back = "that source goes back to its own key, so write the recall out first"
+
+// Returns a chart whose first section is two passes of `body`, and whose second recalls that.
+fn repeat_recalled(body: Str) -> Chart {
+  var chart = chart_of([body, "(0)"])
+  chart.add_repeat(at(0, 0), bars(body).size, 2)
+  chart
+}
+
+test "a recall can't be lifted if its second pass would drop back, until it's written out" {
+  var chart = repeat_recalled("to2:1 4")
+  expect lift(edit chart, 1, each("to3", "by2")) == goes_back
+  expect in_g(chart) == "A D A D A D A D" and lift(edit chart, 1, "to2") == "A D A D A D A D"
+  chart.set_recall_key(1, none)
+  expect chart == repeat_recalled("to2:1 4")
+
+  chart.write_out(1)
+  chart.replace_bar(at(1, 0), bars("to3:1"))
+  expect page(chart) == "|: to2:1 4 :|x2 / |: to3:1 4 :|x2" and in_g(chart) == "A D A D B E B E"
+}
+
+fn lifted_to_three(source: Str) -> Text {
+  var chart = chart_of([source, "(0)"])
+  lift(edit chart, 1, "to3")
+}
+
+test lifted_to_three {
+  "to2:1 4 to2:1 4"  => goes_back
+  "to2:1 4 5 to2:6m" => goes_back
+  "to2:1 4 1 4"      => "A D A D B E B E"
+  "to2:1 4"          => "A D B E"
+  "to3:1 to3:4"      => "B E B E"
+  ""                 => ""
+
+  // Only a return to the `to` key change on the first bar counts.
+  "to2:1 to4:1"      => "A C B C"
+  "to2:1 by2:1"      => "A B B Db"
+  "by2:1 by2:1"      => "A B B Db"
+  "1 to2:1 to2:1"    => "G A A B A A"
+}
+
+test "a recall of a repeat with no key change is lifted on every pass" {
+  var chart = repeat_recalled("1 4")
+  expect lift(edit chart, 1, "to3") == "G C G C B E B E"
+}
+
+test "editing a source or turning a section can still give a recall that drops back" {
+  var chart = chart_of(["to2:1 4", "to3:(0)", "to3:1 4 to2:1 4"])
+  chart.add_repeat(at(0, 0), 2, 2)
+  chart.make_recall(2, 0)
+  expect page(chart) == "|: to2:1 4 :|x2 / to3:(0) / to3:(0)"
+  expect in_g(chart) == "A D A D B E A D B E A D"
+
+  // Its key change can be cleared, but not set again.
+  expect lift(edit chart, 1, "to3") == goes_back
+  chart.set_recall_key(1, none)
+  expect in_g(chart) == "A D A D A D A D B E A D"
+}
+
 // Writes out a recall of "|: … [1] 5 :|x3", which has this key change and body.
 fn written_out(prefix: Str, body: Str) -> Text {
   var chart = chart_of([body, "{prefix}(0)", "(0)"])
