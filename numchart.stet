@@ -306,7 +306,12 @@ export fn Chart.set_recall_key(edit self, section: Int, key_change: KeyChange?) 
   spec before = old @sections
 
   claim never panics
-  claim succeeds == (0 <= section < before.size and before[section].recall is not none)
+
+  // **A recall isn't given a key that its source's own `to` would take it back out of.**
+  claim succeeds
+    == (0 <= section < before.size
+      and before[section].recall is not none
+      and not performance.drops_back(key_change, part(before, written_by(before, section))))
   claim if succeeds and before[section].recall is some(was) {
     @sections == before.with_item_at(section, Section {
       ..before[section],

@@ -27,6 +27,16 @@ pub spec fn opened_by(change: KeyChange?, bars: [Bar]) -> [Bar] {
   bars.with_item_at(0, Bar { ..bars[0], key_change: change })
 }
 
+// Whether `bars` open with a `to` key change that's played again later, and `change` would replace
+// it with another on the first bar alone.
+pub spec fn drops_back(change: KeyChange?, bars: [Bar]) -> Bool {
+  opening = bars.first()?.key_change
+  opening is some(:to(_))
+    and change is not none
+    and change != opening
+    and any later in 1..bars.size { bars[later].key_change == opening }
+}
+
 // Whether every bar is in the key that it was in, whatever key the song begins in.
 pub spec fn has_same_keys(now: [Bar], before: [Bar]) -> Bool {
   now.size == before.size and every home: Key {

@@ -1,7 +1,7 @@
 import ./fold { Shape }
 import ./notation { bars, one_bar }
 import ./numchart { Chart, Link, Passage, Place }
-import ./pitch { Key, KeyChange }
+import ./pitch { Degree, Key, KeyChange }
 
 fn at(section: Int, bar: Int) -> Place { Place { section, bar } }
 
@@ -208,6 +208,25 @@ test lifted_to_three {
 test "a recall of a repeat with no key change is lifted on every pass" {
   var chart = repeat_recalled("1 4")
   expect lift(edit chart, 1, "to3") == "G C G C B E B E"
+}
+
+type Changes = List<KeyChange?> where it.size <= 3
+
+test "passes that sound alike through their opening `to` still do so in a recall" (
+  opening: Degree,
+  rest: Changes,
+  own: KeyChange?,
+  home: Key,
+) {
+  body = [Bar { ..one_bar("1"), key_change: :to(opening) }]
+    + rest.map(key_change => Bar { ..one_bar("4"), key_change })
+  var chart = chart_of(["", "(0)"])
+  chart.add_bars(at(0, 0), body)
+  chart.add_repeat(at(0, 0), body.size, 2)
+  chart.set_recall_key(1, own) catch _ {}
+
+  recalled = chart.names(home).last_items(2 * body.size)
+  expect recalled[..body.size] == recalled[body.size..]
 }
 
 test "editing a source or turning a section can still give a recall that drops back" {

@@ -16,6 +16,7 @@ table Word | text: Str {
   uneven   | "4*3_5*1"
   inverted | "4_5/b7"
   lifted   | "by2:1"
+  moved    | "to4:1"
 }
 
 type Words = List<Word> where it.size <= 3
@@ -498,6 +499,11 @@ fn expected_page(page: [SectionLayout], change: SectionEdit, name: Str) -> List<
     :recall(at) => page + [recall_named(name, Recall { source: source_of(page, try all.get(at)) })]
     :set_key(at, lift) => {
       recall = Recall { ..(try page.get(at)?.recall), key_change: one_bar(lift.text).key_change }
+      marks = play_each(page)[recall.source].map(bar => bar.key_change)
+      if marks.first() is some(some(:to(degree))) and marks[1..].has(:to(degree)) {
+        if recall.key_change is some(own) and own != :to(degree) { return none }
+      }
+
       replaced(page, at, recall_named(page[at].name, recall))
     }
     :write_out(at) => if page.get(at)?.recall is none {
@@ -580,6 +586,17 @@ test "edits to sections carry their names, bars and signs along" (steps: Steps) 
 
 test "edits to a chart with recalls leave the page that the model gives" (steps: Steps) {
   check_steps(chart_with_recalls(), steps)
+}
+
+// Returns `chart_with_recalls`, with a Verse that goes to its own key on every pass.
+fn chart_with_keyed_source() -> Chart {
+  var chart = chart_with_recalls()
+  chart.replace_bar(Place { section: 1, bar: 0 }, notation.bars("to4:1"))
+  chart
+}
+
+test "so do edits to a chart whose source goes back to its own key" (steps: Steps) {
+  check_steps(chart_with_keyed_source(), steps)
 }
 
 // Returns the chart with a last section that leaves room for just `room` more played bars.
