@@ -34,6 +34,7 @@
 - Such a fold is accepted exactly if every played bar of the song, in recalls too, stays in the key that it was in, under the same name. A chart has no key of its own, so that has to hold whatever key the song begins in.
 - A recall has a name and no written bars. Its source is an ordinary section, which may be empty, and may stand before or after it. Giving a recall as a source always means that recall's source, without its key change. A copy of a recall has the same source and key change.
 - A recall's key change replaces any on its first played bar, but not on later passes. While the source is empty there's no such bar, so the key doesn't change, and writing the recall out drops its key change.
+- Setting a recall's key change is refused if its source's first played bar has a `to`, a later played bar of the source has that same key change, and the new one is different. That goes by how they're written, so `by` 2 differs from `to` 2 even where it leads to the same key. Clearing is always accepted, and no other call is refused for this.
 - A recall that's written out keeps its name, and gets a copy of its source's bars and repeats. Its key change goes on its first bar. If that changes a bar in a repeat, the first pass is split off.
 - Changing one played bar or splitting one pass in a recall writes it out first. Doing either in a source, or removing a source, first hands its recalls over: the first on the page without a key change is written out, and becomes the source of the others. If all have key changes, all are written out. Every other edit to a source's bars, repeats or endings is heard in its recalls.
 - Splitting a source splits its recalls too, and each second half takes the new name. A recall's key change stays on its first half, or moves to the second if the first is empty.

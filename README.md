@@ -56,6 +56,7 @@ Each name begins with `numchart_Chart_`, and dist/c/numchart.h describes it. A w
 - A *recall* is a section that has no written bars, and plays another, its *source*. In `layout`, its `recall` gives the source and any key change. In `order`, `written` is the source's bar, and `playing` is the section that's being played. A call on a `Place` in a recall is refused with `is_recall`.
 - An edit to a source is heard in all its recalls. But `change_pass`, `split_pass` and `remove_section` leave every other bar as it was, so they may write recalls out, and give others a new source. Read `layout` again afterward. [NOTES.md](NOTES.md) has the rules.
 - The key in force is the last one that was played. So **a `by` key change inside a repeat climbs on every pass**: in G, `by` 2 leads to A, then B, and then Db. To avoid that, use `to`, which counts from the song's opening key, so `to` 2 is A on every pass.
+- A recall's key change only replaces the one on its first played bar. So with `to` 3, a recall of `|: to2:1 4 :|x2` would play B E A D in G. `set_recall_key` refuses that with `drops_back`: the source opens with a `to`, plays that same key change later, and the new one is different. To lift every pass, `write_out` the recall while it has no key change, and `replace_bar` each bar that should move. Here, replacing its first with `to3:1` gives `|: to3:1 4 :|x2`, which is B E B E.
 - `fold` accepts a phrase that opens with a `to` key change, even if later passes leave it out. So `to2:1 4 1 4` becomes `|: to2:1 4 :|`, and `played` and `unfold` then give the key change on every pass. It's refused with `not_repeated` if that would change any bar's key, or that key's name, in any key that the song could begin in. That can happen if a pass leaves the key, or if a recall's own key change replaces the opening one, in which case `write_out` the recall first. `foldable` doesn't suggest these folds.
 - A song may have at most `numchart_max_played_bars` played bars, which is 10,000, over all its sections, recalls, passes and endings. An edit that would leave more is refused with `too_many_bars`, before it takes memory for them, unless there's another reason to refuse it. A full song can still be edited in any way that doesn't lengthen it.
 - A value outside its type aborts the process. That's a chord number outside 1 to 7, no beats, a bar with no slots, an unknown enum value, or text that isn't UTF-8. To test a user's bar first, call `numchart_try_Bar_beats(NULL, &bar, &beats)`, which is in numchart_try.c and returns a status. To test a section's name, which may be in Latin-1 or cut short in the middle of a letter, call `numchart_is_section_name`. It takes any bytes, and touches no chart:
@@ -105,7 +106,8 @@ Sections and recalls:
 - A recall always has an ordinary section as its source, and plays the same bars, apart from its own key change on its first played bar.
 - After `move_section` or `remove_section`, every section that's left plays the bars that it did, though perhaps in another key.
 - Each edit to sections does what it says to their names, bars, repeats and sources, and leaves the other sections as they were. There are two gaps. When a recall is written out or given a new source, it's proved to keep its name and play the same bars, but how it's written is only tested. When a source is split, the song is proved to play the same bars, but all else about the sections is only tested.
-- Apart from `split_section` and `make_recall`, an edit to sections is only refused if the section isn't there, a copy or a recall would make the song too long, a join has a recall or a source on either side, or `write_out` or `set_recall_key` is given an ordinary section.
+- Apart from `split_section` and `make_recall`, an edit to sections is only refused if the section isn't there, a copy or a recall would make the song too long, a join has a recall or a source on either side, `write_out` or `set_recall_key` is given an ordinary section, or the key change would drop back.
+- `set_recall_key` refuses a recall's key change exactly if the source's first played bar has a different one that's a `to`, and a later played bar of the source has that too.
 - `make_recall` is accepted exactly if the section is ordinary and has no recalls, and some recall of that other source plays the same bars. It only gives a key change if one is needed.
 
 Reading the chart:

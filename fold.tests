@@ -36,14 +36,15 @@ fn Phrase.opening_of(self, pass: Later) -> Mark {
 fn Phrase.endings(self) -> List<Marks> { [@ending] + @later.map(pass => pass.ending) }
 
 // Returns a chart with the phrase's lead and body, a section of `between`, and a recall of the
-// first section that has the key change of `lift`.
+// first section that has the key change of `lift`. That's set first, so that it can't be refused.
 fn begun(phrase: Phrase, between: Marks, lift: Mark) -> Chart {
   var chart = Chart.new()
-  for marks in [phrase.lead + [phrase.opening] + phrase.rest, between] {
-    chart.add_bars(Place { section: chart.add_section("Part"), bar: 0 }, bars_of(marks))
+  for name in ["Phrase", "Between"] { _ = chart.add_section(name) }
+  chart.set_recall_key(chart.add_recall("Again", 0), bars(lift.text)[0].key_change)
+  for section, marks in [phrase.lead + [phrase.opening] + phrase.rest, between] {
+    chart.add_bars(Place { section, bar: 0 }, bars_of(marks))
   }
 
-  chart.set_recall_key(chart.add_recall("Again", 0), bars(lift.text)[0].key_change)
   chart
 }
 

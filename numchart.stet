@@ -301,7 +301,8 @@ export fn Chart.add_recall(edit self, name: Str, source: Int) -> Size fails Prob
 }
 
 // Sets or clears a recall's key change. It replaces any on the recall's first played bar, but not
-// on later passes.
+// on later passes. So it's refused if the source opens with a different key change that's a `to`,
+// and plays that again later.
 export fn Chart.set_recall_key(edit self, section: Int, key_change: KeyChange?) fails Problem {
   spec before = old @sections
 
@@ -320,8 +321,9 @@ export fn Chart.set_recall_key(edit self, section: Int, key_change: KeyChange?) 
   }
 
   at = @checked_section(section)
-  edit recalled = @sections[at].recall else fail :not_recall
-  recalled.key_change = key_change
+  recalled = @sections[at].recall else fail :not_recall
+  if key_change is some(change) and @source(at).takes_back(change) { fail :drops_back }
+  @sections[at].recall = Recall { ..recalled, key_change }
   proof recall.same_sizes(@sections, before)
 }
 

@@ -1,4 +1,5 @@
-// Why a call was refused. A call that's refused changes nothing.
+// Why a call was refused. A call that's refused changes nothing. C knows each reason by its
+// position, so a new one goes at the end.
 pub table Problem | message: Str {
   no_such_section | "the chart has no such section"
   no_such_bar     | "the chart has no such bar"
@@ -18,6 +19,7 @@ pub table Problem | message: Str {
   not_recall      | "that section isn't a recall"
   own_source      | "a section can't recall itself"
   not_the_same    | "a recall of that source can't play the same bars"
+  drops_back      | "that source goes back to its own key, so write the recall out first"
 }
 
 // Returns a sentence to show for a problem.

@@ -370,6 +370,16 @@ pub fn Section.open_with(edit self, change: KeyChange) {
   if first.key_change != change { @set_played_bar(0, Bar { ..first, key_change: change }) }
 }
 
+// Returns whether a recall of this section that had `change` would be taken back to the key that
+// the section opens in.
+pub fn Section.takes_back(self, change: KeyChange) -> Bool {
+  claim result == performance.drops_back(change, played_in(@blocks))
+
+  changes = block.key_changes(@blocks)
+  opening = changes.first() else return false
+  opening is some(:to(_)) and opening != change and changes[1..].has(opening)
+}
+
 // Every block has a written bar, so no two begin at the same one.
 proof fn written_grows(blocks: [Block]) {
   claim every to in 0..=blocks.size {

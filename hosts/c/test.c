@@ -327,10 +327,25 @@ static void test_recalls(void) {
   numchart_drop_Chart(&chart);
 }
 
+// A program that was built earlier, or that has saved a reason, knows it by its number.
+static void test_problem_numbers(void) {
+  const numchart_Problem in_order[] = {
+      numchart_Problem_no_such_section, numchart_Problem_no_such_bar,    numchart_Problem_inside_repeat,
+      numchart_Problem_no_such_pass,    numchart_Problem_no_repeat,      numchart_Problem_nested_repeat,
+      numchart_Problem_too_few_passes,  numchart_Problem_ending_in_use,  numchart_Problem_not_repeated,
+      numchart_Problem_empty_bar,       numchart_Problem_bad_tempo,      numchart_Problem_too_long,
+      numchart_Problem_too_many_bars,   numchart_Problem_is_recall,      numchart_Problem_has_recalls,
+      numchart_Problem_not_recall,      numchart_Problem_own_source,     numchart_Problem_not_the_same,
+      numchart_Problem_drops_back,
+  };
+  for (size_t i = 0; i < sizeof in_order / sizeof *in_order; i++) EXPECT(in_order[i] == i);
+}
+
 int main(void) {
   test_chord_name();
   test_names_and_time();
   test_refusals();
+  test_problem_numbers();
   test_layout();
   test_sections();
   test_section_names();
