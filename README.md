@@ -57,6 +57,10 @@ Each name begins with `numchart_Chart_`, and dist/c/numchart.h describes it. A w
 - An edit to a source is heard in all its recalls. But `change_pass`, `split_pass` and `remove_section` leave every other bar as it was, so they may write recalls out, and give others a new source. Read `layout` again afterward. [NOTES.md](NOTES.md) has the rules.
 - The key in force is the last one that was played. So **a `by` key change inside a repeat climbs on every pass**: in G, `by` 2 leads to A, then B, and then Db. To avoid that, use `to`, which counts from the song's opening key, so `to` 2 is A on every pass.
 - A recall's key change only replaces the one on its first played bar. So with `to` 3, a recall of `|: to2:1 4 :|x2` would play B E A D in G. `set_recall_key` refuses that with `drops_back`: the source opens with a `to`, plays that same key change later, and the new one is different. To lift every pass, `write_out` the recall while it has no key change, and `replace_bar` each bar that should move. Here, replacing its first with `to3:1` gives `|: to3:1 4 :|x2`, which is B E B E.
+- **No other call checks for that.** So editing a source, or `make_recall`, can still leave a recall that drops back, with no warning. Its key change can be cleared, but `set_recall_key` would refuse to set it again. So to rebuild any chart from its `layout`, set the recalls' key changes before you write any bars:
+  1. Call `add_section` for every section, in order, even the recalls.
+  2. For each recall, call `make_recall` and then `set_recall_key`. An empty source refuses no key change.
+  3. Write each ordinary section from left to right, with `add_bars`, and with `add_repeat` and `set_ending` after each repeat's body.
 - `fold` accepts a phrase that opens with a `to` key change, even if later passes leave it out. So `to2:1 4 1 4` becomes `|: to2:1 4 :|`, and `played` and `unfold` then give the key change on every pass. It's refused with `not_repeated` if that would change any bar's key, or that key's name, in any key that the song could begin in. That can happen if a pass leaves the key, or if a recall's own key change replaces the opening one, in which case `write_out` the recall first. `foldable` doesn't suggest these folds.
 - A song may have at most `numchart_max_played_bars` played bars, which is 10,000, over all its sections, recalls, passes and endings. An edit that would leave more is refused with `too_many_bars`, before it takes memory for them, unless there's another reason to refuse it. A full song can still be edited in any way that doesn't lengthen it.
 - A value outside its type aborts the process. That's a chord number outside 1 to 7, no beats, a bar with no slots, an unknown enum value, or text that isn't UTF-8. To test a user's bar first, call `numchart_try_Bar_beats(NULL, &bar, &beats)`, which is in numchart_try.c and returns a status. To test a section's name, which may be in Latin-1 or cut short in the middle of a letter, call `numchart_is_section_name`. It takes any bytes, and touches no chart:
@@ -124,6 +128,7 @@ Reading the chart:
 - How the page looks after `change_pass`, `split_pass`, `fold` and `unfold`. So it's only tested that a fold leaves a repeat of its shape, with any opening key change on its first bar, that `unfold` removes one, and that `split_pass` returns a bar that no other pass reads.
 - How the page looks after a recall is written out, and which recall takes over from a source.
 - When a source is split: where the cut falls, the names, sources and key changes of the halves, and that the other sections stay as they were.
+- That a chart can be rebuilt from its `layout`, in the three steps above.
 - That all the sections that `recallable` lists can be turned together.
 - That `foldable` suggests no fold that adds a key change.
 - The order of a repeat's endings and of the passes on a bracket, and that no pass is on two brackets.

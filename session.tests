@@ -567,6 +567,41 @@ fn chart_with_recalls() -> Chart {
   chart
 }
 
+// Builds a chart from its page, in the way that README.md gives.
+fn rebuilt(page: [SectionLayout]) -> Chart {
+  var chart = Chart.new()
+  for section in page { _ = chart.add_section(section.name) }
+  for at, section in page {
+    recall = section.recall else continue
+    chart.make_recall(at, recall.source)
+    chart.set_recall_key(at, recall.key_change)
+  }
+
+  for at, section in page {
+    if section.recall is none { write_section(edit chart, at, section) }
+  }
+
+  chart
+}
+
+fn write_section(edit chart: Chart, at: Int, section: SectionLayout) {
+  var written = 0
+  for repeat in section.repeats {
+    first = Place { section: at, bar: repeat.first }
+    body_end = repeat.endings.first()?.first else (repeat.first + repeat.size)
+    chart.add_bars(Place { section: at, bar: written }, section.bars[written..body_end])
+    chart.add_repeat(first, body_end - repeat.first, repeat.passes)
+    for ending in repeat.endings {
+      bars = section.bars[ending.first..ending.first + ending.size]
+      chart.set_ending(first, ending.passes.map(pass => Int(pass)), bars)
+    }
+
+    written = repeat.first + repeat.size
+  }
+
+  chart.add_bars(Place { section: at, bar: written }, section.bars[written..])
+}
+
 fn check_steps(start: Chart, steps: [Step]) {
   var chart = copy start
   for number, step in steps {
@@ -578,6 +613,8 @@ fn check_steps(start: Chart, steps: [Step]) {
     check_page(chart)
     check_recallable(chart)
   }
+
+  expect rebuilt(chart.layout()) == chart
 }
 
 test "edits to sections carry their names, bars and signs along" (steps: Steps) {
@@ -588,9 +625,11 @@ test "edits to a chart with recalls leave the page that the model gives" (steps:
   check_steps(chart_with_recalls(), steps)
 }
 
-// Returns `chart_with_recalls`, with a Verse that goes to its own key on every pass.
+// Returns `chart_with_recalls`, with a Verse that goes to its own key on every pass, and one recall
+// of it that already drops back.
 fn chart_with_keyed_source() -> Chart {
   var chart = chart_with_recalls()
+  chart.set_recall_key(4, one_bar("by2:1").key_change)
   chart.replace_bar(Place { section: 1, bar: 0 }, notation.bars("to4:1"))
   chart
 }
