@@ -95,14 +95,54 @@ test "an ending can be replaced or removed, for any of its passes" {
   expect chart.set_ending(at(0, 0), [0], bars("5")) fails :no_repeat
 }
 
-test "passes are added and dropped at the end, but never with their ending" {
+test "passes are added and dropped just before the last one" {
   var chart = with_endings()
   chart.set_passes(at(0, 2), 4)
-  expect chart.played() == bars("6m  1 4 5  1 4 5  1 4 2m 5  1 4  1")
+  expect chart.played() == bars("6m  1 4 5  1 4 5  1 4 5  1 4 2m 5  1")
   chart.set_passes(at(0, 2), 3)
   expect chart == with_endings()
-  expect chart.set_passes(at(0, 2), 2) fails :ending_in_use
+  chart.set_passes(at(0, 2), 2)
+  expect chart.page() == "6m |: 1 4 [0] 5 [1] 2m 5 :|x2 1"
   expect chart.set_passes(at(0, 2), 1) fails :too_few_passes
+}
+
+// Returns a repeat of "1 4", with a pass for each of these endings.
+fn ending_in(endings: [Str]) -> Chart {
+  var chart = chart_of(["1 4"])
+  chart.add_repeat(at(0, 0), 2, endings.size)
+  for pass, text in endings { chart.set_ending(at(0, 0), [pass], bars(text)) }
+  chart
+}
+
+test "an added pass shares the ending before it, which counts toward the limit" {
+  var chart = ending_in(["5", "1"])
+  chart.set_passes(at(0, 0), 3)
+  expect chart.page() == "|: 1 4 [0,1] 5 [2] 1 :|x3" and chart.in_g() == "G C D G C D G C G"
+  chart.set_passes(at(0, 0), 2)
+  expect chart == ending_in(["5", "1"])
+
+  expect chart.set_passes(at(0, 0), 3_334) fails :too_many_bars
+  chart.set_passes(at(0, 0), 3_333)
+  expect chart.played().size == 9_999
+}
+
+fn in_three_passes(first: Str, last: Str) -> Text {
+  var chart = ending_in([first, last])
+  chart.set_passes(at(0, 0), 3)
+  chart.in_g()
+}
+
+test in_three_passes {
+  "5", "" => "G C D G C D G C"
+  "", "5" => "G C G C G C D"
+  "", ""  => "G C G C G C"
+}
+
+test "a pass can't be dropped if no other plays its ending" {
+  var chart = ending_in(["5", "6m", "1"])
+  expect chart.set_passes(at(0, 0), 2) fails :ending_in_use
+  chart.set_passes(at(0, 0), 4)
+  expect chart.page() == "|: 1 4 [0] 5 [1,2] 6m [3] 1 :|x4"
 }
 
 test "a mistyped number of passes is refused, before it can use up memory" {

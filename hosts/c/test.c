@@ -244,7 +244,7 @@ static void test_repeats(void) {
   // A bar that the library made can be passed back, and is still the caller's to free.
   numchart_BarOrProblem six = numchart_Chart_bar(&chart, AT(0, 0));
   EXPECT(six.kind == numchart_BarOrProblem_ok && numchart_Bar_beats(&six.ok) == 4);
-  EXPECT_OK(numchart_Chart_set_ending(&chart, AT(0, 1), (numchart_IntSlice){&(int64_t){2}, 1},
+  EXPECT_OK(numchart_Chart_set_ending(&chart, AT(0, 1), (numchart_IntSlice){&(int64_t){1}, 1},
                                       (numchart_BarSlice){&six.ok, 1}));
   numchart_drop_Bar(&six.ok);
   EXPECT_REFUSED(numchart_Chart_set_passes(&chart, AT(0, 1), 2), ending_in_use);
