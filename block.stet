@@ -50,6 +50,17 @@ pub spec fn played_for(block: Block) -> [Bar] {
 
 pub spec fn played_in(blocks: [Block]) -> [Bar] { blocks.flat_map(block => played_for(block)) }
 
+// What's played on a block's last pass. A plain bar has only the one.
+pub spec fn last_pass(block: Block) -> [Bar] {
+  :repeat(repeat) = block else return played_for(block)
+  repeat.body + ending_of(repeat.endings, repeat.passes.last() else none)
+}
+
+// Whether each block ends with the same pass as it did.
+pub spec fn keeps_last_passes(now: [Block], before: [Block]) -> Bool {
+  now.size == before.size and every at, block in now { last_pass(block) == last_pass(before[at]) }
+}
+
 pub spec fn written_for(block: Block) -> [Bar] {
   match block {
     :plain(bar) => [bar]

@@ -608,6 +608,11 @@ export fn Chart.set_passes(edit self, place: Place, passes: Int) fails Problem {
   claim if succeeds { song(@sections).size == size }
   claim if fails :too_many_bars { size > 10_000 }
 
+  // **Changing the number of passes never changes the last pass's bars.**
+  claim @sections.size == (old @sections).size and every at, section in @sections {
+    block.keeps_last_passes(section.blocks, (old @sections)[at].blocks)
+  }
+
   at = @ordinary_section(place.section)
   @sections[at].set_passes(place.bar, passes, @room_in(at))
   proof song_grows(@sections, old @sections, at)

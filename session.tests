@@ -146,7 +146,18 @@ fn expected(before: [SectionLayout], change: Edit, place: Place) -> List<Bar>? {
     :remove_repeat(_) => section.repeats.remove(try holder)
     :set_passes(_, passes) => {
       edit repeat = section.repeats[try holder]
-      if passes < 2 or repeat.endings.any(ending => ending.passes[0] >= passes) { return none }
+      if passes < 2 { return none }
+
+      // Each pass is listed as the old one that it plays like.
+      var like = List.filled_by(repeat.passes, pass => pass)
+      while like.size < passes { like.insert(like.size - 1, like[like.size - 2]) }
+      while like.size > passes { _ = like.remove(like.size - 2) }
+      for edit ending in repeat.endings {
+        ending.passes =
+          List.filled_by(passes, pass => Size(pass)).filter(pass => ending.passes.has(like[pass]))
+        if ending.passes.is_empty() { return none }
+      }
+
       repeat.passes = passes
     }
     :set_ending(_, one, other, words) => {
