@@ -17,6 +17,7 @@
 8. No series of edits makes my song longer than 10,000 played bars, counting those of recalls, and none is refused as too long unless it would be.
 9. A recall plays just what its source plays, apart from its own key change, wherever either is moved.
 10. Writing out a recall, turning a section into one, or splitting a source never changes the chords, beats or keys that are played.
+11. Changing the number of passes never changes the last pass's bars.
 
 ## Other rules
 - A chord's root always has the letter that its number counts up to, even if that takes a double flat: b6 in Db is Bbb.

@@ -61,6 +61,7 @@ Each name begins with `numchart_Chart_`, and dist/c/numchart.h describes it. A w
   1. Call `add_section` for every section, in order, even the recalls.
   2. For each recall, call `make_recall` and then `set_recall_key`. An empty source refuses no key change.
   3. Write each ordinary section from left to right, with `add_bars`, and with `add_repeat` and `set_ending` after each repeat's body.
+- `set_passes` adds or drops passes just before the last one, which keeps its ending, or its lack of one. An added pass shares the ending of the pass before it, if that has one. So with three passes, `|: 1 4 [1.] 5 :| [2.] 1` becomes `|: 1 4 [1.2.] 5 :| [3.] 1`. It's refused with `ending_in_use` if an ending would never be played.
 - `fold` accepts a phrase that opens with a `to` key change, even if later passes leave it out. So `to2:1 4 1 4` becomes `|: to2:1 4 :|`, and `played` and `unfold` then give the key change on every pass. It's refused with `not_repeated` if that would change any bar's key, or that key's name, in any key that the song could begin in. That can happen if a pass leaves the key, or if a recall's own key change replaces the opening one, in which case `write_out` the recall first. `foldable` doesn't suggest these folds.
 - A song may have at most `numchart_max_played_bars` played bars, which is 10,000, over all its sections, recalls, passes and endings. An edit that would leave more is refused with `too_many_bars`, before it takes memory for them, unless there's another reason to refuse it. A full song can still be edited in any way that doesn't lengthen it.
 - A value outside its type aborts the process. That's a chord number outside 1 to 7, no beats, a bar with no slots, an unknown enum value, or text that isn't UTF-8. To test a user's bar first, call `numchart_try_Bar_beats(NULL, &bar, &beats)`, which is in numchart_try.c and returns a status. To test a section's name, which may be in Latin-1 or cut short in the middle of a letter, call `numchart_is_section_name`. It takes any bytes, and touches no chart:
@@ -104,6 +105,7 @@ Edits:
 - `fold` is accepted exactly if its passage cuts through no repeat, and plays as two or more passes of that shape with the same body. Later passes may leave out an opening `to` key change, but only if playing it on every pass would change no bar's key, or that key's name, in any key that the song could begin in. If no pass leaves it out, the fold changes no played bar at all.
 - `unfold`, `split_pass`, `write_out`, `make_recall`, `split_section` and `join_sections` never change the played bars or their order.
 - `change_pass`, `fold`, `unfold`, `split_pass`, `write_out` and `make_recall` keep each played bar in its section, and keep each section's name.
+- `set_passes` never changes the bars of any repeat's last pass.
 - No series of edits makes a song longer than 10,000 played bars, counting its recalls. Only `add_bars`, `replace_bar`, `add_repeat`, `set_passes`, `set_ending`, `add_recall` and `copy_section` are ever refused as too long, and only if the song would pass that limit.
 
 Sections and recalls:
@@ -124,7 +126,7 @@ Reading the chart:
 - `foldable` searches every section, and suggests all that it finds there. The search itself is only tested.
 
 ## What's only tested
-- What the edits to bars, repeats and endings do, apart from keeping to the limit, and for what other reasons they and `split_section` are refused. Generated edits to bars, repeats, sections and recalls are compared with a model that reads the printed page.
+- What the edits to bars, repeats and endings do, apart from keeping to the limit and keeping a last pass, and for what other reasons they and `split_section` are refused. Generated edits to bars, repeats, sections and recalls are compared with a model that reads the printed page.
 - How the page looks after `change_pass`, `split_pass`, `fold` and `unfold`. So it's only tested that a fold leaves a repeat of its shape, with any opening key change on its first bar, that `unfold` removes one, and that `split_pass` returns a bar that no other pass reads.
 - How the page looks after a recall is written out, and which recall takes over from a source.
 - When a source is split: where the cut falls, the names, sources and key changes of the halves, and that the other sections stay as they were.

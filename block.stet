@@ -280,6 +280,9 @@ pub fn plain_blocks(bars: [Bar]) -> List<Block> {
 pub fn notate(body: [Bar], endings: [List<Bar>], passes: [Pass]) -> List<Block> {
   proved require has_endings(passes, endings.size)
   claim played_in(result) == repeated(body, endings, passes)
+  claim if body.size >= 1 and passes.size >= 2 {
+    result.size == 1 and last_pass(result[0]) == body + ending_of(endings, passes[passes.size - 1])
+  }
 
   if body.is_empty() or passes.size < 2 { return plain_blocks(write_out(body, endings, passes)) }
 

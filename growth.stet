@@ -31,8 +31,18 @@ pub spec fn times_played(part: Block, at: Int) -> Int {
 // Giving `count` passes to the repeat that holds a bar.
 pub spec fn by_passes(blocks: [Block], bar: Int, count: Int) -> Int {
   (:repeat(repeat), _) = holder(blocks, bar) else return 0
-  if count >= repeat.passes.size { return (count - repeat.passes.size) * repeat.body.size }
-  -repeated(repeat.body, repeat.endings, repeat.passes[max(count, 0)..]).size
+  before_last(repeat, count)
+}
+
+// The same for a repeat, whose passes are added or dropped just before its last.
+pub spec fn before_last(repeat: Repeat, count: Int) -> Int {
+  earlier = repeat.passes[..repeat.passes.size - 1]
+  if count < repeat.passes.size {
+    return -repeated(repeat.body, repeat.endings, earlier[max(count - 1, 0)..]).size
+  }
+
+  ending = ending_of(repeat.endings, earlier[earlier.size - 1])
+  (count - repeat.passes.size) * (repeat.body.size + ending.size)
 }
 
 // Giving the `chosen` passes an ending of `size` bars, in the repeat that holds a bar.
@@ -85,12 +95,32 @@ pub proof fn with_other_ending(
   }
 }
 
-// A pass with no ending plays just the body.
-pub proof fn without_endings(body: [Bar], endings: [List<Bar>], passes: [Pass]) {
-  require every pass in passes { pass is none }
-  claim repeated(body, endings, passes).size == body.size * passes.size
+// Passes that share an ending, or have none, each play as many bars.
+pub proof fn with_one_ending(body: [Bar], endings: [List<Bar>], passes: [Pass], shared: Pass) {
+  require every pass in passes { pass == shared }
+  claim repeated(body, endings, passes).size
+    == (body.size + ending_of(endings, shared).size) * passes.size
 
-  if passes.size > 0 { without_endings(body, endings, passes[..passes.size - 1]) }
+  if passes.size > 0 {
+    with_one_ending(body, endings, passes[..passes.size - 1], shared)
+  }
+}
+
+// A repeat grows by just the passes that are added before its last, or shrinks by those dropped.
+pub proof fn with_other_passes(repeat: Repeat, passes: [Pass]) {
+  spec was = repeat.passes
+
+  require passes.size >= 2 and passes[passes.size - 1] == was[was.size - 1]
+  require every i in 0..passes.size - 1 { passes[i] == was[min(i, was.size - 2)] }
+
+  claim repeated(repeat.body, repeat.endings, passes).size
+    == repeated(repeat.body, repeat.endings, was).size + before_last(repeat, passes.size)
+
+  kept = min(passes.size, was.size) - 1
+  added = passes[kept..passes.size - 1]
+  with_one_ending(repeat.body, repeat.endings, added, was[was.size - 2])
+  prove passes == was[..kept] + added + [was[was.size - 1]]
+  prove was == was[..kept] + was[kept..was.size - 1] + [was[was.size - 1]]
 }
 
 // Blocks play at least as many bars as they have on the page.

@@ -593,8 +593,9 @@ export fn Chart.remove_repeat(edit self, place: Place) fails Problem {
   proof song_grows(@sections, old @sections, at)
 }
 
-// Sets how many times the repeat that holds a bar is played, by adding or dropping its last passes.
-// A new pass has no ending. It's refused if an ending would never be played.
+// Sets how many times the repeat that holds a bar is played, by adding or dropping passes just
+// before the last one, which keeps its ending or its lack of one. An added pass shares the ending
+// of the pass before it, if that has one. It's refused if an ending would never be played.
 export fn Chart.set_passes(edit self, place: Place, passes: Int) fails Problem {
   claim never panics except [too_large]
 

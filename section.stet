@@ -205,7 +205,7 @@ pub fn Section.add_repeat(edit self, first: Int, count: Int, passes: Int, room: 
   check_room((passes - 1) * count, room)
 
   body = block.written(@blocks[from..to])
-  proof growth.without_endings(body, [], List<Pass>.filled(passes, none))
+  proof growth.with_one_ending(body, [], List<Pass>.filled(passes, none), none)
   proof growth.plain_plays_written(@blocks[from..to])
   prove body.size == count
   prove played_in(@blocks) == played_in(@blocks[..from]) + body + played_in(@blocks[to..])
@@ -228,28 +228,22 @@ pub fn Section.set_passes(edit self, bar: Int, count: Int, room: Size) fails Pro
   }
 
   claim if fails :too_many_bars { added > room }
+  claim block.keeps_last_passes(@blocks, old @blocks)
 
   (at, repeat) = @find_repeat(bar)
   if count < 2 { fail :too_few_passes }
 
   // Only more passes can be too many, and only fewer can drop an ending.
-  check_room((count - repeat.passes.size) * repeat.body.size, room)
+  last = repeat.passes.size - 1
+  check_room((count - repeat.passes.size) * repeat.pass_size(repeat.passes[last - 1]), room)
 
-  passes = List<Pass>.filled_by(count, pass => repeat.passes.get(pass) else none)
+  var passes = List<Pass>.filled_by(count - 1, pass => repeat.passes[min(pass, last - 1)])
+  passes.push(repeat.passes[last])
   for ending in 0..repeat.endings.size {
     if not passes.has(ending) { fail :ending_in_use }
   }
 
-  proof growth.without_endings(
-    repeat.body,
-    repeat.endings,
-    passes[min(count, repeat.passes.size)..],
-  )
-  prove block.repeated(repeat.body, repeat.endings, passes).size
-      == played_for(@blocks[at]).size + added by {
-    cases count >= repeat.passes.size
-  }
-
+  proof growth.with_other_passes(repeat, passes)
   @replace_blocks(at, at + 1, notate(repeat.body, repeat.endings, passes))
 }
 
