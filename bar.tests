@@ -21,6 +21,22 @@ fn over(key: Key, root: pitch.Number, quality: Str, bass: Degree) -> Text {
   Chord { root: Degree { number: root }, quality, bass }.name(key).text
 }
 
+fn one_in_c(quality: Str, bass: pitch.Number?) -> Text {
+  chord = Chord { root: Degree { number: 1 }, quality, bass: bass.map(n => Degree { number: n }) }
+  chord.name(Key { letter: :c }).text
+}
+
+// A full-width or small sign is set apart too, but not every wide character is a sign.
+test one_in_c {
+  "＃11", none   => "C(＃11)"
+  "﹟9", none    => "C(﹟9)"
+  "ｂ5", some(3) => "C(ｂ5)/E"
+  "7＃9", none   => "C7＃9"
+  "ｍ7", none    => "Cｍ7"
+  "Δ7", none     => "CΔ7"
+  "ø7", none     => "Cø7"
+}
+
 const d_flat = Key { letter: :d, accidental: :flat }
 const g_sharp = Key { letter: :g, accidental: :sharp }
 
