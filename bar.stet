@@ -49,6 +49,9 @@ pub spec fn begins_with_sign(text: [u8]) -> Bool {
     or text.starts_with("♮")
     or text.starts_with("𝄫")
     or text.starts_with("𝄪")
+    or text.starts_with("＃")
+    or text.starts_with("ｂ")
+    or text.starts_with("﹟")
 }
 
 // Whether `name` is `chord` in `key`, both in its parts and in its text.
