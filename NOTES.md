@@ -22,7 +22,7 @@
 ## Other rules
 - A chord's root always has the letter that its number counts up to, even if that takes a double flat: b6 in Db is Bbb.
 - Numbers count up the major scale. A minor song is written around 6m, or around 1m with b3, b6 and b7.
-- A quality that begins with an accidental (`b`, `#`, ♭, ♯, ♮, 𝄫 or 𝄪) is put in parentheses in a name's text, as in C(b5).
+- A quality that begins with an accidental (`b`, `#`, ♭, ♯, ♮, 𝄫, 𝄪, ＃, ｂ or ﹟) is put in parentheses in a name's text, as in C(b5).
 - A new key that would have more than six sharps or flats takes its simpler name (B, not Cb). One that comes back to the song's opening pitch takes the opening key's name.
 - Beats and tempos are whole numbers, and a song has one tempo. Running time is rounded down to a microsecond.
 - A repeat can't hold another repeat or cross from one section to the next, and there are no segno or coda jumps. To repeat a verse and a chorus together, join them into one section.

@@ -117,7 +117,7 @@ Sections and recalls:
 - `make_recall` is accepted exactly if the section is ordinary and has no recalls, and some recall of that other source plays the same bars. It only gives a key change if one is needed.
 
 Reading the chart:
-- In `names` and `numchart_Chord_name`, each root and bass note has the letter and pitch that its number has in the key in force. The text is that root, the quality and that bass note, with all their sharps and flats. A quality that begins with `b`, `#`, ♭, ♯, ♮, 𝄫 or 𝄪 is put in parentheses, so that it doesn't read as part of the root.
+- In `names` and `numchart_Chord_name`, each root and bass note has the letter and pitch that its number has in the key in force. The text is that root, the quality and that bass note, with all their sharps and flats. A quality that begins with `b`, `#`, ♭, ♯, ♮, 𝄫, 𝄪, the full-width ＃ or ｂ, or the small ﹟ is put in parentheses, so that it doesn't read as part of the root.
 - Each key change leads to the right pitch, under the name that NOTES.md gives it.
 - `order` lists the very bars and passes that a player would read by following the repeat signs, brackets and recalls in `layout`, even where bars are alike, and the section that's being played. Each of those written bars has the same contents as its played bar, but for a recall's key change on its first.
 - Every written bar is played. `plays_of` lists just the played bars that link to it, and `bar` returns it. Both are only refused for a bar that isn't written.

@@ -82,7 +82,7 @@ export fn Chord.name(self, key: Key) -> ChordName {
   ChordName { text: chord_text(root, @quality, bass), root, quality: @quality, bass }
 }
 
-const accidental_signs: List<Text> = ["b", "#", "♭", "♯", "♮", "𝄫", "𝄪"]
+const accidental_signs: List<Text> = ["b", "#", "♭", "♯", "♮", "𝄫", "𝄪", "＃", "ｂ", "﹟"]
 
 fn chord_text(root: Note, quality: Str, bass: Note?) -> Text {
   claim result == printed(root, quality, bass)
