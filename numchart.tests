@@ -435,13 +435,16 @@ test "the passes that leave out the opening key change may be in a repeat" {
   expect chart.page() == "to2:1 4 to2:1 4 to2:1 4"
 }
 
-// Returns the page once all of `text` is folded as two passes, or none if that's refused.
-fn folded_in_two(text: Str, ending: Int) -> Text? {
+const not_alike = "those bars don't repeat in that way"
+const other_key = "that would change the key of some bars"
+
+// Returns the page once all of `text` is folded as two passes, or the words of its refusal.
+fn folded_in_two(text: Str, ending: Int) -> Text {
   var chart = chart_of([text])
   size = bars(text).size
   chart.fold(passage(0, size, size / 2 - ending, [ending, ending])) catch problem {
-    expect problem is :not_repeated and chart == chart_of([text])
-    return none
+    expect chart == chart_of([text])
+    return problem.describe()
   }
 
   chart.page()
@@ -450,23 +453,26 @@ fn folded_in_two(text: Str, ending: Int) -> Text? {
 // Case 6.
 test "nothing else is overlooked in comparing passes" {
   text = each("by2:1 4 1 4", "1 4 to2:1 4", "to2:1 4 to3:1 4", "1 to2:4 1 4", "to2:1 4 1m 4")
-  expect folded_in_two(text, 0) is none
+  expect folded_in_two(text, 0) == not_alike
 }
 
 test folded_in_two {
-  "to2:1 4 1*3 4", 0                     => none
+  "to2:1 4 1*3 4", 0                     => not_alike
 
   // These would keep their keys, but don't just leave out an opening `to`.
-  "by1:1 4 1 4", 0                       => none
-  "1 4 to1:1 4", 0                       => none
-  "to2:1 4 by1:1 4", 0                   => none
-  "to2:1 to2:4 1 4", 0                   => none
+  "by1:1 4 1 4", 0                       => not_alike
+  "1 4 to1:1 4", 0                       => not_alike
+  "to2:1 4 by1:1 4", 0                   => not_alike
+  "to2:1 to2:4 1 4", 0                   => not_alike
 
   // The second pass begins in another key, or in some songs under another name.
-  "to2:1 to3:4 1 to3:4", 0               => none
-  "to2:1 by2:4 1 by2:4", 0               => none
-  "to2:1 4 to3:5 1 4 1", 1               => none
-  "to2:1 by2:1 byb7:1 1 by2:1 byb7:1", 0 => none
+  "to2:1 to3:4 1 to3:4", 0               => other_key
+  "to2:1 by2:4 1 by2:4", 0               => other_key
+  "to2:1 4 to3:5 1 4 1", 1               => other_key
+  "to2:1 by2:1 byb7:1 1 by2:1 byb7:1", 0 => other_key
+
+  // That's only the reason if there's no other.
+  "to2:1 to3:4 1m to3:4", 0              => not_alike
 
   // Here it begins in the opening key.
   "to2:1 to3:4 to2:1 to3:4", 0           => "|: to2:1 to3:4 :|x2"
