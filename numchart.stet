@@ -164,8 +164,18 @@ pub spec fn keeps_sections(sections: [Section], before: [Section]) -> Bool {
   }
 }
 
-// Whether a passage is whole blocks that play as a repeat of its shape could, and the song would
-// keep its keys if every pass began as the first does.
+// Whether a passage is whole blocks that play as a repeat of its shape could.
+pub spec fn is_repeated(sections: [Section], passage: Passage) -> Bool {
+  blocks = blocks_of(sections, passage.first)
+  any to in 0..=blocks.size {
+    any from in 0..to {
+      are_blocks(blocks, passage.first.bar, passage.count, from, to)
+        and fold.fits(block.played_in(blocks[from..to]), passage.shape)
+    }
+  }
+}
+
+// Whether it does that, and the song would keep its keys if every pass began as the first does.
 pub spec fn can_fold(sections: [Section], passage: Passage) -> Bool {
   Passage { first, count, shape } = passage
   blocks = blocks_of(sections, first)
@@ -755,6 +765,9 @@ export fn Chart.fold(edit self, passage: Passage) fails Problem {
 
   // **Any shape that plays the same is accepted.**
   claim succeeds == can_fold(before, passage)
+
+  // **Bars that repeat are never said not to.**
+  claim if fails :not_repeated { not is_repeated(before, passage) }
 
   // **Passes that are alike in their key changes too always fold, and no played bar changes.**
   claim if repeats_exactly(before, passage) { succeeds and song(@sections) == song(before) }
