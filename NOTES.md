@@ -1,10 +1,7 @@
 # Notes
 
 ## Open questions about the spec
-- Should a phrase that opens with a `to` key change fold even where that would change a key? The ticket says any shape, anywhere, but the repeat plays the key change on every pass, and rule 2 says that the keys stay. Rule 2 is kept, so these folds are refused, with `not_repeated`:
-  - A pass leaves the key, and the next has no key change to bring it back. In G, `to2:1 to3:4 1 to3:4` is A E B E, and would become A E A E.
-  - A recall's own key change replaces the opening one, and leads to another key. In G, a `to` 3 recall of `to2:1 4 1 4` is B E B E, and would become B E A D. I can fold the source once I've written that recall out. Should `fold` do that for me?
-  - A key would keep its pitch but change its name. In E, the second pass of `to2:1 by2:1 byb7:1 1 by2:1 byb7:1` begins in Gb, and would begin in F#.
+None.
 
 ## Rules that must always hold
 1. When I change one played bar, every other is played as it was: on other passes, in the source and in every recall. The same goes for removing a section.
@@ -32,7 +29,10 @@
 - Changing a bar to the chords that it already has changes nothing: no repeat is split, and no recall is written out.
 - A suggested fold has passes of one length, though the last may have no ending. If it has endings, its body is at least two bars and no shorter than they are. Of such folds, those are suggested that save the most bars between them, where each repeat's signs count as one bar. On a tie, the one that begins first wins, then the longer passage, and then the shorter pass. `fold` itself accepts any shape that plays the same.
 - Bars only count as the same for folding if their key changes are too, with one exception, which suggested folds don't use. If a passage's first played bar has a `to` key change, each later pass may begin with that key change or with none. It's written once, on the repeat's first bar, and so is played and unfolded on every pass.
-- Such a fold is accepted exactly if every played bar of the song, in recalls too, stays in the key that it was in, under the same name. A chart has no key of its own, so that has to hold whatever key the song begins in.
+- Such a fold is accepted exactly if every played bar of the song, in recalls too, stays in the key that it was in, under the same name. A chart has no key of its own, so that has to hold whatever key the song begins in. So these are refused, with `changes_key`:
+  - A pass leaves the key, and the next has no key change to bring it back. In G, `to2:1 to3:4 1 to3:4` is A E B E, and would become A E A E.
+  - A recall's own key change replaces the opening one, and leads to another key. In G, a `to` 3 recall of `to2:1 4 1 4` is B E B E, and would become B E A D. A fold never writes a recall out.
+  - A key would keep its pitch but change its name. In E, the second pass of `to2:1 by2:1 byb7:1 1 by2:1 byb7:1` begins in Gb, and would begin in F#.
 - A recall has a name and no written bars. Its source is an ordinary section, which may be empty, and may stand before or after it. Giving a recall as a source always means that recall's source, without its key change. A copy of a recall has the same source and key change.
 - A recall's key change replaces any on its first played bar, but not on later passes. While the source is empty there's no such bar, so the key doesn't change, and writing the recall out drops its key change.
 - Setting a recall's key change is refused if its source's first played bar has a `to`, a later played bar of the source has that same key change, and the new one is different. That goes by how they're written, so `by` 2 differs from `to` 2 even where it leads to the same key. Clearing is always accepted, and no other call is refused for this.

@@ -62,7 +62,7 @@ Each name begins with `numchart_Chart_`, and dist/c/numchart.h describes it. A w
   2. For each recall, call `make_recall` and then `set_recall_key`. An empty source refuses no key change.
   3. Write each ordinary section from left to right, with `add_bars`, and with `add_repeat` and `set_ending` after each repeat's body.
 - `set_passes` adds or drops passes just before the last one, which keeps its ending, or its lack of one. An added pass shares the ending of the pass before it, if that has one. So with three passes, `|: 1 4 [1.] 5 :| [2.] 1` becomes `|: 1 4 [1.2.] 5 :| [3.] 1`. It's refused with `ending_in_use` if an ending would never be played.
-- `fold` accepts a phrase that opens with a `to` key change, even if later passes leave it out. So `to2:1 4 1 4` becomes `|: to2:1 4 :|`, and `played` and `unfold` then give the key change on every pass. It's refused with `not_repeated` if that would change any bar's key, or that key's name, in any key that the song could begin in. That can happen if a pass leaves the key, or if a recall's own key change replaces the opening one, in which case `write_out` the recall first. `foldable` doesn't suggest these folds.
+- `fold` accepts a phrase that opens with a `to` key change, even if later passes leave it out. So `to2:1 4 1 4` becomes `|: to2:1 4 :|`, and `played` and `unfold` then give the key change on every pass. It's refused with `changes_key` if that would change any bar's key, or that key's name, in any key that the song could begin in. That can happen if a pass leaves the key, or if a recall's own key change replaces the opening one, in which case `write_out` the recall first, since a fold never does. Passes that differ in any other way get `not_repeated`. `foldable` doesn't suggest these folds.
 - A song may have at most `numchart_max_played_bars` played bars, which is 10,000, over all its sections, recalls, passes and endings. An edit that would leave more is refused with `too_many_bars`, before it takes memory for them, unless there's another reason to refuse it. A full song can still be edited in any way that doesn't lengthen it.
 - A value outside its type aborts the process. That's a chord number outside 1 to 7, no beats, a bar with no slots, an unknown enum value, or text that isn't UTF-8. To test a user's bar first, call `numchart_try_Bar_beats(NULL, &bar, &beats)`, which is in numchart_try.c and returns a status. To test a section's name, which may be in Latin-1 or cut short in the middle of a letter, call `numchart_is_section_name`. It takes any bytes, and touches no chart:
   ```c
@@ -103,6 +103,7 @@ Edits:
 - `change_pass` gives that played bar its new chords, and leaves every other played bar, and the key at every bar, as it was, in sources and recalls too. It's only refused for a bar that isn't played, or for an empty list of slots.
 - `fold` never changes a played bar's chords, beats or key, in recalls too, whatever key the song begins in. All that can differ is that a bar with no key change gains a `to`.
 - `fold` is accepted exactly if its passage cuts through no repeat, and plays as two or more passes of that shape with the same body. Later passes may leave out an opening `to` key change, but only if playing it on every pass would change no bar's key, or that key's name, in any key that the song could begin in. If no pass leaves it out, the fold changes no played bar at all.
+- `fold` gives `changes_key` exactly if a key, or its name, is the only reason to refuse it.
 - `unfold`, `split_pass`, `write_out`, `make_recall`, `split_section` and `join_sections` never change the played bars or their order.
 - `change_pass`, `fold`, `unfold`, `split_pass`, `write_out` and `make_recall` keep each played bar in its section, and keep each section's name.
 - `set_passes` never changes the bars of any repeat's last pass.
@@ -136,7 +137,7 @@ Reading the chart:
 - The order of a repeat's endings and of the passes on a bracket, and that no pass is on two brackets.
 - Which passages `foldable` finds in a section, their order, what they save, and that `fold` accepts them. It's compared with a model that tries every shape, on bars that differ only in their beats, a bass note or the like.
 - That a flat lowers a number or a key and a sharp raises it, since the code and the proofs read that from one table.
-- Which `Problem` a refusal gives, and its words. So it's only tested that any other reason comes before `too_many_bars`.
+- Which `Problem` a refusal gives, where that isn't said above, and its words. So it's only tested that any other reason comes before `too_many_bars`.
 - That every call fits in 64 MB, that a section or a chart gives back memory as it shrinks, and that a song that's too long is refused without taking memory for it. test/kept.sh writes over 100 full songs in one chart and one heap, compiled as above.
 - That `numchart_is_section_name` accepts just the names that an edit takes.
 - The C interface. test/hosts.sh calls every export under sanitizers, and fails if one is left out.

@@ -87,10 +87,16 @@ fn check_fold(phrase: Phrase, between: Marks, lift: Mark) {
   if is_repeated and has_same_names(typed, signed) {
     chart.fold(passage)
     expect chart == signed
+    return
+  }
+
+  if is_repeated {
+    expect chart.fold(passage) fails :changes_key
   } else {
     expect chart.fold(passage) fails :not_repeated
-    expect chart == typed
   }
+
+  expect chart == typed
 }
 
 test "a phrase folds exactly if its passes match, and no name changes in any key" (

@@ -751,8 +751,8 @@ export fn Chart.unfold(edit self, place: Place) fails Problem {
 
 // Rewrites a passage as one repeat. The passage may include whole repeats. If it opens with a `to`
 // key change, later passes may leave that out, and the repeat then has it on every pass. It's
-// refused if any played bar would have other chords or beats, or be in another key, even in a
-// recall.
+// refused if any played bar would have other chords or beats, or else with `changes_key` if one
+// would be in another key, even in a recall.
 export fn Chart.fold(edit self, passage: Passage) fails Problem {
   spec before = old @sections
 
@@ -766,8 +766,8 @@ export fn Chart.fold(edit self, passage: Passage) fails Problem {
   // **Any shape that plays the same is accepted.**
   claim succeeds == can_fold(before, passage)
 
-  // **Bars that repeat are never said not to.**
-  claim if fails :not_repeated { not is_repeated(before, passage) }
+  // **A fold is said to change a key exactly if that's its only fault.**
+  claim (fails :changes_key) == (fails and is_repeated(before, passage))
 
   // **Passes that are alike in their key changes too always fold, and no played bar changes.**
   claim if repeats_exactly(before, passage) { succeeds and song(@sections) == song(before) }
@@ -780,7 +780,7 @@ export fn Chart.fold(edit self, passage: Passage) fails Problem {
   repeat =
     fold.folded(block.played(@sections[at].blocks[from..to]), passage.shape) else fail :not_repeated
   if repeat.adds_key_change and not recall.keeps_keys(@sections, at, from, to, repeat.blocks) {
-    fail :not_repeated
+    fail :changes_key
   }
 
   @sections[at].replace_blocks(from, to, repeat.blocks)

@@ -20,6 +20,7 @@ pub table Problem | message: Str {
   own_source      | "a section can't recall itself"
   not_the_same    | "a recall of that source can't play the same bars"
   drops_back      | "that source goes back to its own key, so write the recall out first"
+  changes_key     | "that would change the key of some bars"
 }
 
 // Returns a sentence to show for a problem.

@@ -458,10 +458,7 @@ test "a source that opens with a change to a key folds, and keeps its recall" {
 test "a fold is refused if its second pass would take a recall out of its own key" {
   sections: List<Str> = ["to2:1 4 1 4", "(0)", each("to3:(0)", "by2:(0)")]
   var chart = chart_of(sections)
-  _ = chart.fold(twice_two(at(0, 0))) catch problem {
-    expect problem.describe() == "that would change the key of some bars"
-  }
-
+  expect chart.fold(twice_two(at(0, 0))) fails :changes_key
   expect chart == chart_of(sections)
 
   chart.write_out(2)

@@ -68,6 +68,7 @@ fn Section.boundary(self, bar: Int) -> Size fails Problem {
 // Returns the blocks that hold `count` written bars, from `first` on, as a start and an end.
 pub fn Section.blocks_holding(self, first: Int, count: Int) -> (Size, Size) fails Problem {
   claim never fails :too_many_bars
+  claim never fails :changes_key
   claim if succeeds { result.0 <= result.1 <= @blocks.size }
   claim if succeeds { written_in(@blocks[result.0..result.1]).size == count }
   claim if succeeds {

@@ -336,7 +336,7 @@ static void test_problem_numbers(void) {
       numchart_Problem_empty_bar,       numchart_Problem_bad_tempo,      numchart_Problem_too_long,
       numchart_Problem_too_many_bars,   numchart_Problem_is_recall,      numchart_Problem_has_recalls,
       numchart_Problem_not_recall,      numchart_Problem_own_source,     numchart_Problem_not_the_same,
-      numchart_Problem_drops_back,
+      numchart_Problem_drops_back,      numchart_Problem_changes_key,
   };
   for (size_t i = 0; i < sizeof in_order / sizeof *in_order; i++) EXPECT(in_order[i] == i);
 }
