@@ -4,7 +4,7 @@
 None.
 
 ## Rules that must always hold
-1. When I change one played bar, every other is played as it was: on other passes, in the source and in every recall. The same goes for removing a section.
+1. When I change one played bar, every other is played as it was: on other passes, in the source and in every recall. Removing a section leaves every other's bars as they were too, but a key change goes with its bar, so it can put later ones in another key.
 2. Folding or unfolding a repeat never changes the chords, beats or keys that are played.
 3. Every chord is spelled from the key in force at its bar, and sounds at the pitch that its number says.
 4. Every played bar points to the written bar that the band is reading, and every written bar gets played.

@@ -54,7 +54,7 @@ Each name begins with `numchart_Chart_`, and dist/c/numchart.h describes it. A w
 - The chart copies what you pass in. Leave `capacity` 0 in your own lists and texts, and free each result with its `numchart_drop_` function. Don't use a chart from another thread while it's being edited.
 - An edit that can't be made returns a `Problem`, and `numchart_Problem_describe` words it.
 - A *recall* is a section that has no written bars, and plays another, its *source*. In `layout`, its `recall` gives the source and any key change. In `order`, `written` is the source's bar, and `playing` is the section that's being played. A call on a `Place` in a recall is refused with `is_recall`.
-- An edit to a source is heard in all its recalls. But `change_pass`, `split_pass` and `remove_section` leave every other bar as it was, so they may write recalls out, and give others a new source. Read `layout` again afterward. [NOTES.md](NOTES.md) has the rules.
+- An edit to a source is heard in all its recalls. But `change_pass`, `split_pass` and `remove_section` leave every other bar as it was, so they may write recalls out, and give others a new source. Read `layout` again afterward. A key change goes with its bar, so removing a section can put later ones in another key. [NOTES.md](NOTES.md) has the rules.
 - The key in force is the last one that was played. So **a `by` key change inside a repeat climbs on every pass**: in G, `by` 2 leads to A, then B, and then Db. To avoid that, use `to`, which counts from the song's opening key, so `to` 2 is A on every pass.
 - A recall's key change only replaces the one on its first played bar. So with `to` 3, a recall of `|: to2:1 4 :|x2` would play B E A D in G. `set_recall_key` refuses that with `drops_back`: the source opens with a `to`, plays that same key change later, and the new one is different. To lift every pass, `write_out` the recall while it has no key change, and `replace_bar` each bar that should move. Here, replacing its first with `to3:1` gives `|: to3:1 4 :|x2`, which is B E B E.
 - **No other call checks for that.** So editing a source, or `make_recall`, can still leave a recall that drops back, with no warning. Its key change can be cleared, but `set_recall_key` would refuse to set it again. So to rebuild any chart from its `layout`, set the recalls' key changes before you write any bars:

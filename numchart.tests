@@ -49,6 +49,13 @@ test "a key change lasts into later sections" {
   expect chart_of(["1 by2:5", "", "1 4"]).in_g() == "G E A D"
 }
 
+test "removing a section takes its key change along, so later ones may be in another key" {
+  var chart = chart_of(["1", "to2:1 4", "1 5"])
+  expect chart.in_g() == "G A D A E"
+  chart.remove_section(1)
+  expect chart.played() == bars("1 1 5") and chart.in_g() == "G G D"
+}
+
 test "a running time needs a tempo, and has to fit in a Duration" {
   var chart = chart_of(["1"])
   expect chart.running_time(each(Int.min_value(), -1, 0)) fails :bad_tempo
