@@ -77,6 +77,31 @@ static void most_passes(void) {
   report("a repeat with the most passes");
 }
 
+// Gives a repeat the most passes that share an ending, and then tries to lift a recall of it.
+static void most_passes_in_own_key(void) {
+  enum { PASSES = numchart_max_played_bars / 4 };
+  numchart_KeyChangeOrNone to = {true, {.kind = numchart_KeyChange_to, .to = {.number = 2}}};
+  numchart_Slot slot = slot_of(1);
+  numchart_Bar opening = {.slots = {&slot, 1, 0}, .key_change = to}, ending = {.slots = {&slot, 1, 0}};
+  numchart_Chart chart;
+  make_chart(&chart, 0, 1);
+  EXPECT_OK(numchart_Chart_add_bars(&chart, &START, (numchart_BarSlice){&opening, 1}));
+  EXPECT_OK(numchart_Chart_add_repeat(&chart, &START, 1, 2));
+  EXPECT_OK(numchart_Chart_set_ending(&chart, &START, (numchart_IntSlice){(int64_t[]){0, 1}, 2},
+                                      (numchart_BarSlice){&ending, 1}));
+  EXPECT(numchart_Chart_add_recall(&chart, (numchart_Str){"Again", 5}, 0).kind == numchart_IntOrProblem_ok);
+  EXPECT_OK(numchart_Chart_set_passes(&chart, &START, PASSES));
+  expect_bars(&chart, numchart_max_played_bars);
+  report("the most passes that share an ending, recalled");
+
+  EXPECT_OK(numchart_Chart_set_recall_key(&chart, 1, to));
+  to.value.to.number = 3;
+  numchart_NothingOrProblem lifted = numchart_Chart_set_recall_key(&chart, 1, to);
+  EXPECT(lifted.kind == numchart_NothingOrProblem_failed && lifted.failed == numchart_Problem_drops_back);
+  numchart_drop_Chart(&chart);
+  report("the longest recall: set its key change");
+}
+
 static void most_recalls(void) {
   enum { SECTIONS = numchart_max_played_bars };
   numchart_Str name = {"Again", 5};
@@ -147,6 +172,7 @@ int main(int argc, char **argv) {
   int size = argc > 1 ? atoi(argv[1]) : numchart_max_played_bars;
   many_passes();
   most_passes();
+  most_passes_in_own_key();
   most_recalls();
   opening_key(numchart_max_played_bars, "an opening key change: fold the most passes");
   opening_key(2, "an opening key change: fold a source of the most recalls");
