@@ -84,6 +84,7 @@ pub fn find_all(sections: [Section]) -> List<Duplicate> {
   (is_source, sources) = (mark_sources(sections), earliest_sources(sections))
   var found = List<Duplicate>()
   for at, section in sections {
+    // What's been found is right, and comes before this section, which keeps the list in order.
     invariant every other in found { other.section < at and is_duplicate(sections, other) }
 
     prove every source in 0..at {

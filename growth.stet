@@ -120,7 +120,6 @@ pub proof fn with_other_passes(repeat: Repeat, passes: [Pass]) {
   added = passes[kept..passes.size - 1]
   with_one_ending(repeat.body, repeat.endings, added, was[was.size - 2])
   prove passes == was[..kept] + added + [was[was.size - 1]]
-  prove was == was[..kept] + was[kept..was.size - 1] + [was[was.size - 1]]
 }
 
 // Blocks play at least as many bars as they have on the page.
