@@ -127,7 +127,7 @@ Reading the chart:
 - `foldable` searches every section, and suggests all that it finds there. The search itself is only tested.
 
 ## What's only tested
-- What the edits to bars, repeats and endings do, apart from keeping to the limit and keeping a last pass, and for what other reasons they and `split_section` are refused. Generated edits to bars, repeats, sections and recalls are compared with a model that reads the printed page.
+- What the edits to bars, repeats and endings do, apart from keeping to the limit and keeping a last pass. That includes which endings the other passes have after `set_passes`, and for what other reasons these edits and `split_section` are refused. Generated edits to bars, repeats, sections and recalls are compared with a model that reads the printed page.
 - How the page looks after `change_pass`, `split_pass`, `fold` and `unfold`. So it's only tested that a fold leaves a repeat of its shape, with any opening key change on its first bar, that `unfold` removes one, and that `split_pass` returns a bar that no other pass reads.
 - How the page looks after a recall is written out, and which recall takes over from a source.
 - When a source is split: where the cut falls, the names, sources and key changes of the halves, and that the other sections stay as they were.
@@ -137,7 +137,7 @@ Reading the chart:
 - The order of a repeat's endings and of the passes on a bracket, and that no pass is on two brackets.
 - Which passages `foldable` finds in a section, their order, what they save, and that `fold` accepts them. It's compared with a model that tries every shape, on bars that differ only in their beats, a bass note or the like.
 - That a flat lowers a number or a key and a sharp raises it, since the code and the proofs read that from one table.
-- Which `Problem` a refusal gives, where that isn't said above, and its words. So it's only tested that any other reason comes before `too_many_bars`.
+- The words of each `Problem`, and which one a refusal gives, apart from `changes_key`. So it's only tested that any other reason comes before `too_many_bars`, and that a key change that would drop back gives `drops_back`.
 - That every call fits in 64 MB, that a section or a chart gives back memory as it shrinks, and that a song that's too long is refused without taking memory for it. test/kept.sh writes over 100 full songs in one chart and one heap, compiled as above.
 - That `numchart_is_section_name` accepts just the names that an edit takes.
 - The C interface. test/hosts.sh calls every export under sanitizers, and fails if one is left out.
