@@ -1,5 +1,5 @@
 # numchart
-An editable Nashville number chart, as a library for C programs. You keep the typography and printing. The library keeps the bars, sections, recalls, repeats, endings and key changes, and works out what's played. It splits a repeat when you change one pass, names the chords in any key, gives the running time, and finds passages that could be repeats and sections that could be recalls.
+An editable Nashville number chart, as a library for C programs. Its numbers count up the major scale. You keep the typography and printing. The library keeps the bars, sections, recalls, repeats, endings and key changes, and works out what's played. It splits a repeat when you change one pass, names the chords in any key, gives the running time, and finds passages that could be repeats and sections that could be recalls.
 
 ## Try it
     stet build --lib c numchart.stet -o dist/c
@@ -54,15 +54,18 @@ Each name begins with `numchart_Chart_`, and dist/c/numchart.h describes it. A w
 - The chart copies what you pass in. Leave `capacity` 0 in your own lists and texts, and free each result with its `numchart_drop_` function. Don't use a chart from another thread while it's being edited.
 - An edit that can't be made returns a `Problem`, and `numchart_Problem_describe` words it.
 - A *recall* is a section that has no written bars, and plays another, its *source*. In `layout`, its `recall` gives the source and any key change. In `order`, `written` is the source's bar, and `playing` is the section that's being played. A call on a `Place` in a recall is refused with `is_recall`.
-- An edit to a source is heard in all its recalls. But `change_pass`, `split_pass` and `remove_section` leave every other bar as it was, so they may write recalls out, and give others a new source. Read `layout` again afterward. A key change goes with its bar, so removing a section can put later ones in another key. [NOTES.md](NOTES.md) has the rules.
+- An edit to a source is heard in all its recalls. But `change_pass`, `split_pass` and `remove_section` leave every other bar as it was, so they may write recalls out, and give others a new source. Read `layout` again afterward. A key change is moved, copied and removed with its bar, so moving or removing a section can put others in another key. [NOTES.md](NOTES.md) has the rules.
 - The key in force is the last one that was played. So **a `by` key change inside a repeat climbs on every pass**: in G, `by` 2 leads to A, then B, and then Db. To avoid that, use `to`, which counts from the song's opening key, so `to` 2 is A on every pass.
-- A recall's key change only replaces the one on its first played bar. So with `to` 3, a recall of `|: to2:1 4 :|x2` would play B E A D in G. `set_recall_key` refuses that with `drops_back`: the source opens with a `to`, plays that same key change later, and the new one is different. To lift every pass, `write_out` the recall while it has no key change, and `replace_bar` each bar that should move. Here, replacing its first with `to3:1` gives `|: to3:1 4 :|x2`, which is B E B E.
+- A recall's key change only replaces the one on its first played bar. So with `to` 3, a recall of `|: to2:1 4 :|x2` would play B E A D in G. `set_recall_key` refuses that with `drops_back`: the source opens with a `to`, plays that same key change later, and the new one is different. That goes by how they're written, so `by` 2 differs from `to` 2 even where it leads to the same key. Clearing is always accepted. To lift every pass, `write_out` the recall while it has no key change, and `replace_bar` each bar that should move. Here, replacing its first with `to3:1` gives `|: to3:1 4 :|x2`, which is B E B E.
 - **No other call checks for that.** So editing a source, or `make_recall`, can still leave a recall that drops back, with no warning. Its key change can be cleared, but `set_recall_key` would refuse to set it again. So to rebuild any chart from its `layout`, set the recalls' key changes before you write any bars:
   1. Call `add_section` for every section, in order, even the recalls.
   2. For each recall, call `make_recall` and then `set_recall_key`. An empty source refuses no key change.
   3. Write each ordinary section from left to right, with `add_bars`, and with `add_repeat` and `set_ending` after each repeat's body.
 - `set_passes` adds or drops passes just before the last one, which keeps its ending, or its lack of one. An added pass shares the ending of the pass before it, if that has one. So with three passes, `|: 1 4 [1.] 5 :| [2.] 1` becomes `|: 1 4 [1.2.] 5 :| [3.] 1`. It's refused with `ending_in_use` if an ending would never be played.
-- `fold` accepts a phrase that opens with a `to` key change, even if later passes leave it out. So `to2:1 4 1 4` becomes `|: to2:1 4 :|`, and `played` and `unfold` then give the key change on every pass. It's refused with `changes_key` if that would change any bar's key, or that key's name, in any key that the song could begin in. That can happen if a pass leaves the key, or if a recall's own key change replaces the opening one, in which case `write_out` the recall first, since a fold never does. Passes that differ in any other way get `not_repeated`. `foldable` doesn't suggest these folds.
+- `fold` accepts a phrase that opens with a `to` key change, even if later passes leave it out. So `to2:1 4 1 4` becomes `|: to2:1 4 :|`, and `played` and `unfold` then give the key change on every pass. It's refused with `changes_key` if that would change any bar's key, or that key's name, in any key that the song could begin in. Passes that differ in any other way get `not_repeated`. `foldable` doesn't suggest these folds. A key can change in three ways:
+  - A pass leaves the key, and the next has no key change to bring it back. In G, `to2:1 to3:4 1 to3:4` is A E B E, and would become A E A E.
+  - A recall's own key change replaces the opening one, and leads to another key. In G, a `to` 3 recall of `to2:1 4 1 4` is B E B E, and would become B E A D. Call `write_out` on the recall first, since a fold never does.
+  - A key would keep its pitch but change its name. In E, the second pass of `to2:1 by2:1 byb7:1 1 by2:1 byb7:1` begins in Gb, and would begin in F#.
 - A song may have at most `numchart_max_played_bars` played bars, which is 10,000, over all its sections, recalls, passes and endings. An edit that would leave more is refused with `too_many_bars`, before it takes memory for them, unless there's another reason to refuse it. A full song can still be edited in any way that doesn't lengthen it.
 - A value outside its type aborts the process. That's a chord number outside 1 to 7, no beats, a bar with no slots, an unknown enum value, or text that isn't UTF-8. To test a user's bar first, call `numchart_try_Bar_beats(NULL, &bar, &beats)`, which is in numchart_try.c and returns a status. To test a section's name, which may be in Latin-1 or cut short in the middle of a letter, call `numchart_is_section_name`. It takes any bytes, and touches no chart:
   ```c
