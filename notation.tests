@@ -94,7 +94,7 @@ fn bar_text(bar: Bar) -> Text {
 
 // Shows a section as in "|: 1 4 [0,1] 5 [2] 1 :|x3", where brackets list an ending's passes. A
 // recall of section 2 is shown as "(2)", after any key change.
-pub fn page(section: SectionLayout) -> Text {
+pub fn section_text(section: SectionLayout) -> Text {
   if section.recall is some(recall) { return "{change_text(recall.key_change)}({recall.source})" }
 
   var words = section.bars.map(bar => bar_text(bar))

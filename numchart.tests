@@ -1,29 +1,5 @@
+import ./charts { at, chart_of, in_g, page, titles, with_endings }
 import ./notation { bars }
-
-fn at(section: Int, bar: Int) -> Place { Place { section, bar } }
-
-// Makes a chart with a section for each text.
-fn chart_of(sections: [Str]) -> Chart {
-  var chart = Chart.new()
-  for text in sections { chart.add_bars(at(chart.add_section(text), 0), bars(text)) }
-  chart
-}
-
-// Lists the first chord of each played bar, in a song that begins in G.
-fn Chart.in_g(self) -> Text {
-  @names(Key { letter: :g }).map(bar => bar.slots[0].chord?.text else "N.C.").join(" ")
-}
-
-fn Chart.page(self) -> Text { @layout().map(section => notation.page(section)).join(" / ") }
-
-// Returns the chart "6m |: 1 4 [0,1] 5 [2] 2m 5 :|x3 1".
-fn with_endings() -> Chart {
-  var chart = chart_of(["6m 1 4 1"])
-  chart.add_repeat(at(0, 1), 2, 3)
-  chart.set_ending(at(0, 1), [2], bars("2m 5"))
-  chart.set_ending(at(0, 1), [1, 0], bars("5"))
-  chart
-}
 
 test "an empty chart plays nothing" {
   chart = Chart.new()
@@ -46,14 +22,14 @@ test "bars can't be added where the chart doesn't reach" {
 }
 
 test "a key change lasts into later sections" {
-  expect chart_of(["1 by2:5", "", "1 4"]).in_g() == "G E A D"
+  expect in_g(chart_of(["1 by2:5", "", "1 4"])) == "G E A D"
 }
 
 test "removing a section takes its key change along, so later ones may be in another key" {
   var chart = chart_of(["1", "to2:1 4", "1 5"])
-  expect chart.in_g() == "G A D A E"
+  expect in_g(chart) == "G A D A E"
   chart.remove_section(1)
-  expect chart.played() == bars("1 1 5") and chart.in_g() == "G G D"
+  expect chart.played() == bars("1 1 5") and in_g(chart) == "G G D"
 }
 
 test "a running time needs a tempo, and has to fit in a Duration" {
@@ -76,7 +52,7 @@ test "a small chart can play more beats than an Int holds" {
 
 test "a repeat is written once, and played with each pass's ending" {
   chart = with_endings()
-  expect chart.page() == "6m |: 1 4 [0,1] 5 [2] 2m 5 :|x3 1"
+  expect page(chart) == "6m |: 1 4 [0,1] 5 [2] 2m 5 :|x3 1"
   expect chart.played() == bars("6m  1 4 5  1 4 5  1 4 2m 5  1")
   expect chart.running_time(60) == 48s
 }
@@ -93,9 +69,9 @@ test "a repeat needs plain bars and two passes" {
 test "an ending can be replaced or removed, for any of its passes" {
   var chart = with_endings()
   chart.set_ending(at(0, 5), [0, 2], bars("b7"))
-  expect chart.page() == "6m |: 1 4 [0,2] b7 [1] 5 :|x3 1"
+  expect page(chart) == "6m |: 1 4 [0,2] b7 [1] 5 :|x3 1"
   chart.set_ending(at(0, 1), [1], [])
-  expect chart.page() == "6m |: 1 4 [0,2] b7 :|x3 1"
+  expect page(chart) == "6m |: 1 4 [0,2] b7 :|x3 1"
 
   expect chart.set_ending(at(0, 1), [0, each(-1, 3)], bars("5")) fails :no_such_pass
   expect chart.set_ending(at(0, 1), [], bars("5")) fails :no_such_pass
@@ -109,7 +85,7 @@ test "passes are added and dropped just before the last one" {
   chart.set_passes(at(0, 2), 3)
   expect chart == with_endings()
   chart.set_passes(at(0, 2), 2)
-  expect chart.page() == "6m |: 1 4 [0] 5 [1] 2m 5 :|x2 1"
+  expect page(chart) == "6m |: 1 4 [0] 5 [1] 2m 5 :|x2 1"
   expect chart.set_passes(at(0, 2), 1) fails :too_few_passes
 }
 
@@ -124,7 +100,7 @@ fn ending_in(endings: [Str]) -> Chart {
 test "an added pass shares the ending before it, which counts toward the limit" {
   var chart = ending_in(["5", "1"])
   chart.set_passes(at(0, 0), 3)
-  expect chart.page() == "|: 1 4 [0,1] 5 [2] 1 :|x3" and chart.in_g() == "G C D G C D G C G"
+  expect page(chart) == "|: 1 4 [0,1] 5 [2] 1 :|x3" and in_g(chart) == "G C D G C D G C G"
   chart.set_passes(at(0, 0), 2)
   expect chart == ending_in(["5", "1"])
 
@@ -136,7 +112,7 @@ test "an added pass shares the ending before it, which counts toward the limit" 
 fn in_three_passes(first: Str, last: Str) -> Text {
   var chart = ending_in([first, last])
   chart.set_passes(at(0, 0), 3)
-  chart.in_g()
+  in_g(chart)
 }
 
 test in_three_passes {
@@ -149,7 +125,7 @@ test "a pass can't be dropped if no other plays its ending" {
   var chart = ending_in(["5", "6m", "1"])
   expect chart.set_passes(at(0, 0), 2) fails :ending_in_use
   chart.set_passes(at(0, 0), 4)
-  expect chart.page() == "|: 1 4 [0] 5 [1,2] 6m [3] 1 :|x4"
+  expect page(chart) == "|: 1 4 [0] 5 [1,2] 6m [3] 1 :|x4"
 }
 
 test "a mistyped number of passes is refused, before it can use up memory" {
@@ -198,7 +174,7 @@ test "an ending can lengthen some passes of a full song, if it shortens others a
   chart.add_repeat(at(0, 0), 1, 9_998)
   chart.set_ending(at(0, 0), [1], bars("4 5"))
   chart.set_ending(at(0, 0), [0, 0, 1], bars("6m"))
-  expect chart.page() == "|: 1 [0,1] 6m :|x9998"
+  expect page(chart) == "|: 1 [0,1] 6m :|x9998"
 }
 
 test "a copy counts toward the limit, and any other reason to refuse an edit comes first" {
@@ -215,28 +191,28 @@ test "a copy counts toward the limit, and any other reason to refuse an edit com
 test "removing a repeat keeps its written bars" {
   var chart = with_endings()
   chart.remove_repeat(at(0, 3))
-  expect chart.page() == "6m 1 4 5 2m 5 1"
+  expect page(chart) == "6m 1 4 5 2m 5 1"
 }
 
 test "the key in force follows the played order" {
   var rising = chart_of(["1 by2:5"])
   rising.add_repeat(at(0, 0), 2, 3)
-  expect rising.in_g() == "G E A F# B Ab"
+  expect in_g(rising) == "G E A F# B Ab"
 
   // The second ending's key change isn't in force before then, and the first's outlasts its pass.
   var chart = chart_of(["1 1"])
   chart.add_repeat(at(0, 0), 1, 2)
   chart.set_ending(at(0, 0), [1], bars("to4:5"))
-  expect chart.in_g() == "G G G C"
+  expect in_g(chart) == "G G G C"
   chart.set_ending(at(0, 0), [0], bars("to2:5"))
-  expect chart.in_g() == "G E A G C"
+  expect in_g(chart) == "G E A G C"
 }
 
 test "a key change in a repeat climbs on every pass with `by`, and not with `to`" {
   (change, played) = each(("by2:1", "A B Db"), ("to2:1", "A A A"))
   var chart = chart_of([change])
   chart.add_repeat(at(0, 0), 1, 3)
-  expect chart.in_g() == played
+  expect in_g(chart) == played
 }
 
 test "played bars and written bars point to each other" {
@@ -257,7 +233,7 @@ test "played bars and written bars point to each other" {
 fn replaced(bar: Int, text: Str) -> Text {
   var chart = with_endings()
   chart.replace_bar(at(0, bar), bars(text))
-  chart.page()
+  page(chart)
 }
 
 test replaced {
@@ -275,13 +251,13 @@ test "two endings stay apart when they come to have the same bars" {
 
   var chart = with_endings()
   chart.set_ending(at(0, 1), [2], bars("5"))
-  expect chart.page() == "6m |: 1 4 [0,1] 5 [2] 5 :|x3 1"
+  expect page(chart) == "6m |: 1 4 [0,1] 5 [2] 5 :|x3 1"
 }
 
 test "a repeat that loses its whole body has its endings written out" {
   var chart = with_endings()
   for _ in 0..2 { chart.replace_bar(at(0, 1), []) }
-  expect chart.page() == "6m 5 5 2m 5 1"
+  expect page(chart) == "6m 5 5 2m 5 1"
 }
 
 test "only a bar that's written can be read or replaced" {
@@ -299,20 +275,20 @@ test "sections can be copied, moved, renamed and removed" {
   expect chart.copy_section(1) == 3
   chart.replace_bar(at(3, 0), bars("4m"))
   chart.move_section(0, 2)
-  expect chart.page() == "|: 4 :|x2 / 5 / 1 / |: 4m :|x2"
+  expect page(chart) == "|: 4 :|x2 / 5 / 1 / |: 4m :|x2"
 
   chart.move_section(3, 0)
   chart.remove_section(2)
   chart.rename_section(0, "Intro")
   expect chart.played() == bars("4m 4m 4 4 1")
-  expect chart.layout().map(section => section.name) == ["Intro", "4", "1"]
+  expect titles(chart) == "Intro B A"
 }
 
 test "a section can be split between repeats, and joined again" {
   var chart = with_endings()
   expect chart.split_section(at(0, 2), "Tag") fails :inside_repeat
   chart.split_section(at(0, 6), "Tag")
-  expect chart.page() == "6m |: 1 4 [0,1] 5 [2] 2m 5 :|x3 / 1" and chart.layout()[1].name == "Tag"
+  expect page(chart) == "6m |: 1 4 [0,1] 5 [2] 2m 5 :|x3 / 1" and chart.layout()[1].name == "Tag"
 
   expect chart.join_sections(1) fails :no_such_section
   chart.join_sections(0)
@@ -334,7 +310,7 @@ test "changing one pass splits its repeat" {
   var chart = chart_of(["5", "", "1 4"])
   chart.add_repeat(at(2, 0), 2, 5)
   chart.change_pass(6, notation.one_bar("4_4m").slots)
-  expect chart.page() == "5 /  / |: 1 4 :|x2 1 4_4m |: 1 4 :|x2"
+  expect page(chart) == "5 /  / |: 1 4 :|x2 1 4_4m |: 1 4 :|x2"
 }
 
 test "a change to the chords that are already there splits nothing" {
@@ -347,7 +323,7 @@ test "a changed bar keeps its key change" {
   var chart = chart_of(["by2:1 5"])
   chart.add_repeat(at(0, 0), 2, 2)
   chart.change_pass(0, notation.one_bar("6m").slots)
-  expect chart.in_g() == "F#m E B F#"
+  expect in_g(chart) == "F#m E B F#"
 }
 
 test "only a bar that's played can be changed, and not to nothing" {
@@ -362,8 +338,8 @@ test "the last chorus alone can go up a step" {
   var chart = chart_of(["1 5"])
   chart.add_repeat(at(0, 0), 2, 3)
   chart.replace_bar(chart.split_pass(4), bars("by2:1"))
-  expect chart.page() == "|: 1 5 :|x2 by2:1 5"
-  expect chart.in_g() == "G D G D A E"
+  expect page(chart) == "|: 1 5 :|x2 by2:1 5"
+  expect in_g(chart) == "G D G D A E"
 }
 
 fn passage(first: Int, count: Int, body: Int, endings: [Int]) -> Passage {
@@ -374,7 +350,7 @@ test "a repeat unfolds, and folds back as it was" {
   var chart = with_endings()
   expect chart.unfold(at(0, 0)) fails :no_repeat
   chart.unfold(at(0, 3))
-  expect chart.page() == "6m 1 4 5 1 4 5 1 4 2m 5 1"
+  expect page(chart) == "6m 1 4 5 1 4 5 1 4 2m 5 1"
   chart.fold(passage(1, 10, 2, [1, 1, 2]))
   expect chart == with_endings()
 }
@@ -384,7 +360,7 @@ test "a fold can take in whole repeats, but not part of one" {
   chart.add_repeat(at(0, 0), 2, 3)
   expect chart.fold(passage(1, 3, 2, [0, 0])) fails :inside_repeat
   chart.fold(passage(0, 4, 2, [0, 0, 0, 0]))
-  expect chart.page() == "|: 1 4 :|x4"
+  expect page(chart) == "|: 1 4 :|x4"
 }
 
 test "a fold is refused if the bodies differ in a chord, its beats or a key change" {
@@ -404,15 +380,15 @@ test "a fold is refused unless its shape covers the passage exactly" {
 test "a fold may have an ending that's longer than its body" {
   var chart = chart_of(["1 4 5 6m 2m 1 4 1"])
   chart.fold(passage(0, 8, 2, [3, 1]))
-  expect chart.page() == "|: 1 4 [0] 5 6m 2m [1] 1 :|x2"
+  expect page(chart) == "|: 1 4 [0] 5 6m 2m [1] 1 :|x2"
 }
 
 // Case 1.
 test "a phrase that opens with a change to a key folds, and then has it on every pass" {
   var chart = chart_of(["1 4", "to2:4 5 1 4 5 1"])
   chart.fold(Passage { ..passage(0, 6, 3, [0, 0]), first: at(1, 0) })
-  expect chart.page() == "1 4 / |: to2:4 5 1 :|x2"
-  expect chart.in_g() == "G C D E A D E A" and chart.running_time(120) == 16s
+  expect page(chart) == "1 4 / |: to2:4 5 1 :|x2"
+  expect in_g(chart) == "G C D E A D E A" and chart.running_time(120) == 16s
   expect chart.played() == bars("1 4 to2:4 5 1 to2:4 5 1")
   expect chart.order()[2] == Link { written: at(1, 0), pass: 0, playing: 1 }
   expect chart.order()[5] == Link { written: at(1, 0), pass: 1, playing: 1 }
@@ -422,14 +398,14 @@ test "a phrase that opens with a change to a key folds, and then has it on every
 test "a phrase that opens with a change to a key can have endings" {
   var chart = chart_of(["tob3:1 4 5 1 4 1"])
   chart.fold(passage(0, 6, 2, [1, 1]))
-  expect chart.page() == "|: tob3:1 4 [0] 5 [1] 1 :|x2" and chart.in_g() == "Bb Eb F Bb Eb Bb"
+  expect page(chart) == "|: tob3:1 4 [0] 5 [1] 1 :|x2" and in_g(chart) == "Bb Eb F Bb Eb Bb"
 }
 
 // Case 3.
 test "each later pass may have the opening key change or leave it out" {
   var chart = chart_of(["1 5 to2:1 4 1 4 to2:1 4 5"])
   chart.fold(passage(2, 6, 2, [0, 0, 0]))
-  expect chart.page() == "1 5 |: to2:1 4 :|x3 5" and chart.in_g() == "G D A D A D A D E"
+  expect page(chart) == "1 5 |: to2:1 4 :|x3 5" and in_g(chart) == "G D A D A D A D E"
 }
 
 // Case 4.
@@ -437,9 +413,9 @@ test "the passes that leave out the opening key change may be in a repeat" {
   var chart = chart_of(["to2:1 4 1 4"])
   chart.add_repeat(at(0, 2), 2, 2)
   chart.fold(passage(0, 4, 2, [0, 0, 0]))
-  expect chart.page() == "|: to2:1 4 :|x3"
+  expect page(chart) == "|: to2:1 4 :|x3"
   chart.unfold(at(0, 0))
-  expect chart.page() == "to2:1 4 to2:1 4 to2:1 4"
+  expect page(chart) == "to2:1 4 to2:1 4 to2:1 4"
 }
 
 const not_alike = "those bars don't repeat in that way"
@@ -454,7 +430,7 @@ fn folded_in_two(text: Str, ending: Int) -> Text {
     return problem.describe()
   }
 
-  chart.page()
+  page(chart)
 }
 
 // Case 6.
@@ -527,7 +503,7 @@ fn Chart.fold_all(edit self) {
 fn all_folded(text: Str) -> Text {
   var chart = chart_of([text])
   chart.fold_all()
-  chart.page()
+  page(chart)
 }
 
 test all_folded {
@@ -557,7 +533,7 @@ test "a verse is suggested even if the repeat after it begins like its first end
   var chart = chart_of(["1 6m 2m 5 4 1 1 6m 2m 5 {chorus}"])
   chart.add_repeat(at(0, 10), 2, 4)
   chart.fold_all()
-  expect chart.page() == "|: 1 6m 2m 5 [0] 4 1 :|x2 |: {chorus} :|x4"
+  expect page(chart) == "|: 1 6m 2m 5 [0] 4 1 :|x2 |: {chorus} :|x4"
 }
 
 test "of folds that save as much, the earlier wins, then the longer, then the shorter pass" {
@@ -621,12 +597,12 @@ test "a split repeat folds back once its pass is put right" {
   chart.change_pass(position, notation.one_bar("b7").slots)
   chart.change_pass(position, original.slots)
   chart.fold_all()
-  expect chart.page() == "|: 1 4 :|x5"
+  expect page(chart) == "|: 1 4 :|x5"
 }
 
 test "endings of mixed lengths can be folded, but aren't suggested" {
   var chart = chart_of(["1 4 5  1 4 2m 5  1 4 6m"])
   expect chart.foldable().all(suggestion => suggestion.passage.shape.endings.size == 2)
   chart.fold(passage(0, 10, 2, [1, 2, 1]))
-  expect chart.page() == "|: 1 4 [0] 5 [1] 2m 5 [2] 6m :|x3"
+  expect page(chart) == "|: 1 4 [0] 5 [1] 2m 5 [2] 6m :|x3"
 }

@@ -1,39 +1,10 @@
+import ./charts { at, chart_of, in_g, page, titles }
 import ./fold { Shape }
 import ./notation { bars, one_bar }
 import ./numchart { Chart, Link, Passage, Place }
 import ./pitch { Degree, Key, KeyChange }
 
-fn at(section: Int, bar: Int) -> Place { Place { section, bar } }
-
 fn change(text: Str) -> KeyChange? { one_bar("{text}:1").key_change }
-
-// Makes a chart with a section for each text, and names them A, B, C and so on. A text such as
-// "(2)" is a recall of that section, and "by2:(2)" is one with a key change.
-fn chart_of(sections: [Str]) -> Chart {
-  var chart = Chart.new()
-  for number, text in sections {
-    name = "ABCDEFGH"[number..number + 1]
-    (prefix, rest) = text.cut('(')
-    if rest is some(source) {
-      added = chart.add_recall(name, source.trim_suffix(")").to_int() else panic("not a position"))
-      chart.set_recall_key(added, one_bar("{prefix}1").key_change)
-    } else {
-      chart.add_bars(at(chart.add_section(name), 0), bars(text))
-    }
-  }
-
-  chart
-}
-
-fn in_g(chart: Chart) -> Text {
-  chart.names(Key { letter: :g }).map(bar => bar.slots[0].chord?.text else "N.C.").join(" ")
-}
-
-fn page(chart: Chart) -> Text {
-  chart.layout().map(section => notation.page(section)).join(" / ")
-}
-
-fn titles(chart: Chart) -> Text { chart.layout().map(section => section.name).join(" ") }
 
 test "a recall plays its source's repeats, endings and key changes, as they're edited" {
   var chart = chart_of(["", "6m"])
@@ -251,7 +222,7 @@ fn written_out(prefix: Str, body: Str) -> Text {
   chart.write_out(1)
   expect chart.played() == before.played() and titles(chart) == "A B C"
   expect chart.layout()[0] == before.layout()[0] and chart.layout()[2] == before.layout()[2]
-  notation.page(chart.layout()[1])
+  notation.section_text(chart.layout()[1])
 }
 
 test written_out {

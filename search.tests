@@ -104,7 +104,7 @@ fn picked(picks: [Bool], one: Bar, other: Bar) -> List<Bar> {
 }
 
 // Returns a chart whose one section has some blocks from `blocks_of`.
-fn chart_of(blocks: [Block]) -> Chart {
+fn chart_with(blocks: [Block]) -> Chart {
   var chart = Chart.new()
   start = Place { section: chart.add_section(""), bar: 0 }
   for _, part in reverse blocks {
@@ -130,7 +130,7 @@ test "every suggestion can be folded, and no others would save more" (
   found = find_folds(blocks)
   expect found.sum(passage => passage.saved - 1) == best_gain(blocks)
 
-  var chart = chart_of(blocks)
+  var chart = chart_with(blocks)
   var end = block.written(blocks).size
   for _, passage in reverse found {
     expect may_be_suggested(passage.shape) and passage.first + passage.count <= end

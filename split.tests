@@ -7,7 +7,7 @@ fn changed_at(at: Size) -> Text {
   [repeat] = notate(bars("1 4"), [bars("5"), bars("2m"), bars("6m")], [0, 0, 0, 1, 2])
     else panic("no repeat")
   blocks = with_played_bar(repeat, at, one_bar("b7"))
-  notation.page(layout.of_section(Section { name: "", blocks }))
+  notation.section_text(layout.of_section(Section { name: "", blocks }))
 }
 
 // A change to the body takes that pass out of the repeat.
