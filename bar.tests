@@ -1,49 +1,40 @@
-fn in_a(number: pitch.Number, quality: Str, bass: pitch.Number?) -> Text {
-  chord = Chord { root: Degree { number }, quality, bass: bass.map(n => Degree { number: n }) }
-  chord.name(Key { letter: :a }).text
-}
+import ./notation { one_bar }
 
-test in_a {
-  1, "", none     => "A"
-  6, "m7", none   => "F#m7"
-  5, "", some(7)  => "E/G#"
-  2, "m", some(4) => "Bm/D"
-  1, "b5", none   => "A(b5)"
-  4, "#11", none  => "D(#11)"
-  5, "7b9", none  => "E7b9"
-  1, "♭5", none   => "A(♭5)"
-  4, "♯11", none  => "D(♯11)"
-  5, "7♭9", none  => "E7♭9"
-  7, "°7", none   => "G#°7"
-}
-
-fn over(key: Key, root: pitch.Number, quality: Str, bass: Degree) -> Text {
-  Chord { root: Degree { number: root }, quality, bass }.name(key).text
-}
-
-fn one_in_c(quality: Str, bass: pitch.Number?) -> Text {
-  chord = Chord { root: Degree { number: 1 }, quality, bass: bass.map(n => Degree { number: n }) }
-  chord.name(Key { letter: :c }).text
-}
-
-// A full-width or small sign is set apart too, but not every wide character is a sign.
-test one_in_c {
-  "＃11", none   => "C(＃11)"
-  "﹟9", none    => "C(﹟9)"
-  "ｂ5", some(3) => "C(ｂ5)/E"
-  "7＃9", none   => "C7＃9"
-  "ｍ7", none    => "Cｍ7"
-  "Δ7", none     => "CΔ7"
-  "ø7", none     => "Cø7"
-}
-
+const a = Key { letter: :a }
+const c = Key { letter: :c }
 const d_flat = Key { letter: :d, accidental: :flat }
 const g_sharp = Key { letter: :g, accidental: :sharp }
 
-// A bass note keeps all its flats and sharps.
-test over {
-  d_flat, 2, "m", Degree { number: 4 }                      => "Ebm/Gb"
-  d_flat, 4, "m", Degree { number: 6, accidental: :flat }   => "Gbm/Bbb"
-  d_flat, 1, "b5", Degree { number: 4, accidental: :sharp } => "Db(b5)/G"
-  g_sharp, 5, "7", Degree { number: 7 }                     => "D#7/F##"
+fn name_in(key: Key, numbers: Str) -> Text {
+  chord = one_bar(numbers).slots[0].chord else panic("not a chord")
+  chord.name(key).text
+}
+
+test name_in {
+  a, "1"           => "A"
+  a, "6m7"         => "F#m7"
+  a, "5/7"         => "E/G#"
+  a, "2m/4"        => "Bm/D"
+  a, "1b5"         => "A(b5)"
+  a, "4#11"        => "D(#11)"
+  a, "57b9"        => "E7b9"
+  a, "1♭5"         => "A(♭5)"
+  a, "4♯11"        => "D(♯11)"
+  a, "57♭9"        => "E7♭9"
+  a, "7°7"         => "G#°7"
+
+  // A full-width or small sign is set apart too, but not every wide character is a sign.
+  c, "1＃11"       => "C(＃11)"
+  c, "1﹟9"        => "C(﹟9)"
+  c, "1ｂ5/3"      => "C(ｂ5)/E"
+  c, "17＃9"       => "C7＃9"
+  c, "1ｍ7"        => "Cｍ7"
+  c, "1Δ7"         => "CΔ7"
+  c, "1ø7"         => "Cø7"
+
+  // A bass note keeps all its flats and sharps.
+  d_flat, "2m/4"   => "Ebm/Gb"
+  d_flat, "4m/b6"  => "Gbm/Bbb"
+  d_flat, "1b5/#4" => "Db(b5)/G"
+  g_sharp, "57/7"  => "D#7/F##"
 }
