@@ -383,7 +383,6 @@ test "a fold may have an ending that's longer than its body" {
   expect page(chart) == "|: 1 4 [0] 5 6m 2m [1] 1 :|x2"
 }
 
-// Case 1.
 test "a phrase that opens with a change to a key folds, and then has it on every pass" {
   var chart = chart_of(["1 4", "to2:4 5 1 4 5 1"])
   chart.fold(Passage { ..passage(0, 6, 3, [0, 0]), first: at(1, 0) })
@@ -394,21 +393,18 @@ test "a phrase that opens with a change to a key folds, and then has it on every
   expect chart.order()[5] == Link { written: at(1, 0), pass: 1, playing: 1 }
 }
 
-// Case 2.
 test "a phrase that opens with a change to a key can have endings" {
   var chart = chart_of(["tob3:1 4 5 1 4 1"])
   chart.fold(passage(0, 6, 2, [1, 1]))
   expect page(chart) == "|: tob3:1 4 [0] 5 [1] 1 :|x2" and in_g(chart) == "Bb Eb F Bb Eb Bb"
 }
 
-// Case 3.
 test "each later pass may have the opening key change or leave it out" {
   var chart = chart_of(["1 5 to2:1 4 1 4 to2:1 4 5"])
   chart.fold(passage(2, 6, 2, [0, 0, 0]))
   expect page(chart) == "1 5 |: to2:1 4 :|x3 5" and in_g(chart) == "G D A D A D A D E"
 }
 
-// Case 4.
 test "the passes that leave out the opening key change may be in a repeat" {
   var chart = chart_of(["to2:1 4 1 4"])
   chart.add_repeat(at(0, 2), 2, 2)
@@ -433,7 +429,6 @@ fn folded_in_two(text: Str, ending: Int) -> Text {
   page(chart)
 }
 
-// Case 6.
 test "nothing else is overlooked in comparing passes" {
   text = each("by2:1 4 1 4", "1 4 to2:1 4", "to2:1 4 to3:1 4", "1 to2:4 1 4", "to2:1 4 1m 4")
   expect folded_in_two(text, 0) == not_alike

@@ -71,7 +71,6 @@ test "a recall or a source can't be joined to either neighbor" {
   expect chart.join_sections(5) fails :no_such_section
 }
 
-// Case 8.
 test "a recall's bars count toward the limit" {
   var chart = chart_of(["1"])
   chart.add_repeat(at(0, 0), 1, 2_499)
@@ -86,7 +85,6 @@ test "a recall's bars count toward the limit" {
   expect page(chart) == "|: 1 :|x2499 4 / (0) / (0) / |: 1 :|x2499 5"
 }
 
-// Case 6.
 test "a recall's key change replaces the one on its first bar, until it's cleared" {
   var chart = chart_of(["by2:1 4", "(0)"])
   expect in_g(chart) == "A D B E"
@@ -241,7 +239,7 @@ test "a recall of an empty section is written out as an empty section" {
   expect chart.write_out(each(-1, 3)) fails :no_such_section
 }
 
-// The chart of cases 3 and 4.
+// Returns a source with three recalls, of which only the first has a key change.
 fn three_recalls() -> Chart {
   var chart = chart_of(["1 4", "(0)", "(1)", "(0)"])
   chart.set_recall_key(1, change("by2"))
@@ -249,6 +247,7 @@ fn three_recalls() -> Chart {
   chart
 }
 
+// Changes one played bar of that chart, and returns its page and its names.
 fn changed(position: Int, chord: Str) -> (Text, Text) {
   var chart = three_recalls()
   chart.change_pass(position, one_bar(chord).slots)
@@ -256,7 +255,6 @@ fn changed(position: Int, chord: Str) -> (Text, Text) {
   (page(chart), in_g(chart))
 }
 
-// The first three are case 3.
 test changed {
   5, "4" => ("1 4 / by2:(0) / (0) / (0)", "G C A D A D A D")
   5, "5" => ("1 4 / by2:(0) / 1 5 / (0)", "G C A D A E A D")
@@ -273,7 +271,6 @@ test "splitting a pass gives it a written bar that no other section plays" {
   expect chart.played() == three_recalls().played()
 }
 
-// Case 4.
 test "removing a source hands its recalls over" {
   var chart = three_recalls()
   chart.remove_section(0)
@@ -292,7 +289,6 @@ test "if all of a source's recalls have key changes, all are written out" {
   expect page(chart) == "by2:1 4 / 5 / to4:1 4 / (1)"
 }
 
-// Case 4.
 test "a refusal leaves the recalls as they were" {
   var chart = three_recalls()
   expect chart.add_bars(at(1, 0), bars("5")) fails :is_recall
@@ -302,6 +298,7 @@ test "a refusal leaves the recalls as they were" {
   expect chart == three_recalls()
 }
 
+// Splits the source of a recall that has a key change, and returns the page.
 fn split_at(bar: Int) -> Text {
   var chart = chart_of(["1 4 2m 5", "by2:(0)"])
   chart.split_section(at(0, bar), "Channel")
@@ -309,7 +306,6 @@ fn split_at(bar: Int) -> Text {
   page(chart)
 }
 
-// The first two are case 7.
 test split_at {
   2 => "1 4 / 2m 5 / by2:(0) / (1)"
   0 => " / 1 4 2m 5 / (0) / by2:(1)"
@@ -333,7 +329,6 @@ fn turned(own: Str, source: Str) -> Text {
   page(chart)
 }
 
-// The first two are case 6.
 test turned {
   "1 4", "by2:1 4"     => "refused"
   "by2:1 4", "1 4"     => "by2:(1) / 1 4"
@@ -371,7 +366,6 @@ fn listed(chart: Chart) -> List<(Int, Int, Int)> {
   chart.recallable().map(found => (Int(found.section), Int(found.source), Int(found.saved)))
 }
 
-// Cases 1 and 2.
 test "a song's repeated sections are found and turned, and then each is corrected once" {
   var chart = chart_of(["1 5", "1 4 1 5", "4 5 1", "1 5", "1 4 1 5", "4 5 1", "by2:4 5 1"])
   expect listed(chart) == [(3, 0, 2), (4, 1, 4), (5, 2, 3), (6, 2, 3)]
@@ -391,7 +385,6 @@ test "a song's repeated sections are found and turned, and then each is correcte
   expect in_g(chart).ends_with(" C D Em G D E F#m A D E F#m A")
 }
 
-// Case 5.
 test "a recall that's written out is found again, and turns back as it was" {
   var chart = chart_of(["1 4", "by2:(0)"])
   chart.add_repeat(at(0, 0), 2, 3)
@@ -405,7 +398,6 @@ test "a recall that's written out is found again, and turns back as it was" {
   expect chart == original
 }
 
-// The first is case 6.
 test "a section with no key change needs an earlier source with none" {
   expect listed(chart_of(["by2:1 4", "1 4"])).is_empty()
   expect listed(chart_of(["by2:1 4", "1 4", "1 4", "to4:1 4", "1 4"]))
