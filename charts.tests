@@ -1,7 +1,8 @@
 // Makes charts for tests, and shows what they hold, in the notation of notation.tests.
 
+import ./fold { Shape }
 import ./notation { bars, one_bar }
-import ./numchart { Chart, Place }
+import ./numchart { Chart, Passage, Place }
 import ./pitch { Key }
 
 pub fn at(section: Int, bar: Int) -> Place { Place { section, bar } }
@@ -44,3 +45,8 @@ pub fn page(chart: Chart) -> Text {
 }
 
 pub fn titles(chart: Chart) -> Text { chart.layout().map(section => section.name).join(" ") }
+
+// Returns a passage in the first section.
+pub fn passage(first: Int, count: Int, body: Int, endings: [Int]) -> Passage {
+  Passage { first: at(0, first), count, shape: Shape { body, endings } }
+}

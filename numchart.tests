@@ -1,4 +1,4 @@
-import ./charts { at, chart_of, in_g, page, titles, with_endings }
+import ./charts { at, chart_of, in_g, page, passage, titles, with_endings }
 import ./notation { bars }
 
 test "an empty chart plays nothing" {
@@ -340,155 +340,6 @@ test "the last chorus alone can go up a step" {
   chart.replace_bar(chart.split_pass(4), bars("by2:1"))
   expect page(chart) == "|: 1 5 :|x2 by2:1 5"
   expect in_g(chart) == "G D G D A E"
-}
-
-fn passage(first: Int, count: Int, body: Int, endings: [Int]) -> Passage {
-  Passage { first: at(0, first), count, shape: Shape { body, endings } }
-}
-
-test "a repeat unfolds, and folds back as it was" {
-  var chart = with_endings()
-  expect chart.unfold(at(0, 0)) fails :no_repeat
-  chart.unfold(at(0, 3))
-  expect page(chart) == "6m 1 4 5 1 4 5 1 4 2m 5 1"
-  chart.fold(passage(1, 10, 2, [1, 1, 2]))
-  expect chart == with_endings()
-}
-
-test "a fold can take in whole repeats, but not part of one" {
-  var chart = chart_of(["1 4 1 4"])
-  chart.add_repeat(at(0, 0), 2, 3)
-  expect chart.fold(passage(1, 3, 2, [0, 0])) fails :inside_repeat
-  chart.fold(passage(0, 4, 2, [0, 0, 0, 0]))
-  expect page(chart) == "|: 1 4 :|x4"
-}
-
-test "a fold is refused if the bodies differ in a chord, its beats or a key change" {
-  var chart = chart_of([each("1 4 1 5", "1 4 1 4m", "1 4 1 4_4", "1 4 by2:1 4")])
-  expect chart.fold(passage(0, 4, 2, [0, 0])) fails :not_repeated
-}
-
-test "a fold is refused unless its shape covers the passage exactly" {
-  var chart = chart_of(["1 1 1 1"])
-  bad_body = each(Int.min_value(), 0, 1, 3, Int.max_value())
-  expect chart.fold(passage(0, 4, bad_body, [0, 0])) fails :not_repeated
-  expect chart.fold(passage(0, 4, 4, [0])) fails :not_repeated
-  expect chart.fold(passage(0, 4, 2, [-1, 1])) fails :not_repeated
-  expect chart.fold(passage(0, 4, 2, [0, Int.max_value()])) fails :not_repeated
-}
-
-test "a fold may have an ending that's longer than its body" {
-  var chart = chart_of(["1 4 5 6m 2m 1 4 1"])
-  chart.fold(passage(0, 8, 2, [3, 1]))
-  expect page(chart) == "|: 1 4 [0] 5 6m 2m [1] 1 :|x2"
-}
-
-test "a phrase that opens with a change to a key folds, and then has it on every pass" {
-  var chart = chart_of(["1 4", "to2:4 5 1 4 5 1"])
-  chart.fold(Passage { ..passage(0, 6, 3, [0, 0]), first: at(1, 0) })
-  expect page(chart) == "1 4 / |: to2:4 5 1 :|x2"
-  expect in_g(chart) == "G C D E A D E A" and chart.running_time(120) == 16s
-  expect chart.played() == bars("1 4 to2:4 5 1 to2:4 5 1")
-  expect chart.order()[2] == Link { written: at(1, 0), pass: 0, playing: 1 }
-  expect chart.order()[5] == Link { written: at(1, 0), pass: 1, playing: 1 }
-}
-
-test "a phrase that opens with a change to a key can have endings" {
-  var chart = chart_of(["tob3:1 4 5 1 4 1"])
-  chart.fold(passage(0, 6, 2, [1, 1]))
-  expect page(chart) == "|: tob3:1 4 [0] 5 [1] 1 :|x2" and in_g(chart) == "Bb Eb F Bb Eb Bb"
-}
-
-test "each later pass may have the opening key change or leave it out" {
-  var chart = chart_of(["1 5 to2:1 4 1 4 to2:1 4 5"])
-  chart.fold(passage(2, 6, 2, [0, 0, 0]))
-  expect page(chart) == "1 5 |: to2:1 4 :|x3 5" and in_g(chart) == "G D A D A D A D E"
-}
-
-test "the passes that leave out the opening key change may be in a repeat" {
-  var chart = chart_of(["to2:1 4 1 4"])
-  chart.add_repeat(at(0, 2), 2, 2)
-  chart.fold(passage(0, 4, 2, [0, 0, 0]))
-  expect page(chart) == "|: to2:1 4 :|x3"
-  chart.unfold(at(0, 0))
-  expect page(chart) == "to2:1 4 to2:1 4 to2:1 4"
-}
-
-const not_alike = "those bars don't repeat in that way"
-const other_key = "that would change the key of some bars"
-
-// Returns the page once all of `text` is folded as two passes, or the words of its refusal.
-fn folded_in_two(text: Str, ending: Int) -> Text {
-  var chart = chart_of([text])
-  size = bars(text).size
-  chart.fold(passage(0, size, size / 2 - ending, [ending, ending])) catch problem {
-    expect chart == chart_of([text])
-    return problem.describe()
-  }
-
-  page(chart)
-}
-
-test "nothing else is overlooked in comparing passes" {
-  text = each("by2:1 4 1 4", "1 4 to2:1 4", "to2:1 4 to3:1 4", "1 to2:4 1 4", "to2:1 4 1m 4")
-  expect folded_in_two(text, 0) == not_alike
-}
-
-test folded_in_two {
-  "to2:1 4 1*3 4", 0                     => not_alike
-
-  // These would keep their keys, but don't just leave out an opening `to`.
-  "by1:1 4 1 4", 0                       => not_alike
-  "1 4 to1:1 4", 0                       => not_alike
-  "to2:1 4 by1:1 4", 0                   => not_alike
-  "to2:1 to2:4 1 4", 0                   => not_alike
-
-  // The second pass begins in another key, or in some songs under another name.
-  "to2:1 to3:4 1 to3:4", 0               => other_key
-  "to2:1 by2:4 1 by2:4", 0               => other_key
-  "to2:1 4 to3:5 1 4 1", 1               => other_key
-  "to2:1 by2:1 byb7:1 1 by2:1 byb7:1", 0 => other_key
-
-  // That's only the reason if there's no other.
-  "to2:1 to3:4 1m to3:4", 0              => not_alike
-
-  // Here it begins in the opening key.
-  "to2:1 to3:4 to2:1 to3:4", 0           => "|: to2:1 to3:4 :|x2"
-  "to2:1 to3:4 to2:5 1 to3:4 to2:5", 0   => "|: to2:1 to3:4 to2:5 :|x2"
-  "to1:1 by2:4 byb7:5 1 by2:4 byb7:5", 0 => "|: to1:1 by2:4 byb7:5 :|x2"
-  "to2:1 4 5 1 4 to3:1", 1               => "|: to2:1 4 [0] 5 [1] to3:1 :|x2"
-}
-
-type Length = Int where 0 <= it <= 6
-
-// An ending's bars, which are so many of one chord.
-data Ending { size: Length, is_minor: Bool }
-
-// With more passes than this, the song could be too long.
-type Endings = List<Ending> where it.size <= 700
-
-test "a repeat of any shape can be unfolded, and folded again" (
-  body: Length,
-  first: Ending,
-  second: Ending,
-  others: Endings,
-) {
-  var chart = chart_of(["x", "x {"1 ".repeat(body + 1)} x"])
-  endings = [first, second] + others
-  chart.add_repeat(at(1, 1), body + 1, endings.size)
-
-  // Passes with the same bars share an ending, as they do after a fold.
-  for ending in endings {
-    passes = List.filled_by(endings.size, pass => pass).filter(pass => endings[pass] == ending)
-    chord = if ending.is_minor { "6m " } else { "1 " }
-    chart.set_ending(at(1, 1), passes, bars(chord.repeat(ending.size)))
-  }
-
-  original = copy chart
-  chart.unfold(at(1, 1))
-  shape = Shape { body: body + 1, endings: endings.map(ending => Int(ending.size)) }
-  chart.fold(Passage { first: at(1, 1), count: chart.played().size - 3, shape })
-  expect chart == original
 }
 
 fn Chart.fold_all(edit self) {

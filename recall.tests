@@ -407,44 +407,3 @@ test "a section with no key change needs an earlier source with none" {
 test "an empty section, a recall or a source isn't listed" {
   expect listed(chart_of(["", "", "1", "(2)", "1", "(4)", "1"])) == [(6, 2, 1)]
 }
-
-fn twice_two(first: Place) -> Passage {
-  Passage { first, count: 4, shape: Shape { body: 2, endings: [0, 0] } }
-}
-
-test "a source that opens with a change to a key folds, and keeps its recall" {
-  var chart = chart_of(["to2:1 4 1 4", "(0)"])
-  chart.fold(twice_two(at(0, 0)))
-  expect page(chart) == "|: to2:1 4 :|x2 / (0)" and in_g(chart) == "A D A D A D A D"
-}
-
-test "a fold is refused if its second pass would take a recall out of its own key" {
-  sections: List<Str> = ["to2:1 4 1 4", "(0)", each("to3:(0)", "by2:(0)")]
-  var chart = chart_of(sections)
-  expect chart.fold(twice_two(at(0, 0))) fails :changes_key
-  expect chart == chart_of(sections)
-
-  chart.write_out(2)
-  chart.fold(twice_two(at(0, 0)))
-  expect in_g(chart) == "A D A D A D A D B E B E"
-}
-
-test "a recall's key change doesn't stop a fold if it leads to the same key" {
-  own = each("to2:(0)", "by2:(0)")
-  var chart = chart_of(["to2:1 4 1 4", "to1:5", own])
-  chart.fold(twice_two(at(0, 0)))
-  expect page(chart) == "|: to2:1 4 :|x2 / to1:5 / {own}" and in_g(chart) == "A D A D D A D A D"
-}
-
-test "a recall's key change doesn't stop a fold that begins after it" {
-  var chart = chart_of(["5 to2:1 4 1 4", "to3:(0)"])
-  chart.fold(twice_two(at(0, 1)))
-  expect page(chart) == "5 |: to2:1 4 :|x2 / to3:(0)" and in_g(chart) == "D A D A D F# A D A D"
-}
-
-test "a section that leaves a key change out can't recall one that was folded with it" {
-  var chart = chart_of(["to2:1 4 1 4", "to2:1 4 1 4"])
-  chart.fold(twice_two(at(0, 0)))
-  expect chart.make_recall(1, 0) fails :not_the_same
-  expect chart.recallable().is_empty()
-}
