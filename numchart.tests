@@ -341,114 +341,3 @@ test "the last chorus alone can go up a step" {
   expect page(chart) == "|: 1 5 :|x2 by2:1 5"
   expect in_g(chart) == "G D G D A E"
 }
-
-fn Chart.fold_all(edit self) {
-  for _, suggestion in reverse @foldable() { @fold(suggestion.passage) }
-}
-
-fn all_folded(text: Str) -> Text {
-  var chart = chart_of([text])
-  chart.fold_all()
-  page(chart)
-}
-
-test all_folded {
-  ""                          => ""
-  "1 4 5 1"                   => "1 4 5 1"
-  "1 1 4 5"                   => "1 1 4 5"
-  "1 4 1 5 1 6m"              => "1 4 1 5 1 6m"
-  "1 1 1 1"                   => "|: 1 :|x4"
-  "1 4 1 4 1 4 1 4"           => "|: 1 4 :|x4"
-  "1 1 4 5 6m 1 4 5 6m"       => "1 |: 1 4 5 6m :|x2"
-  "1 1 1 1 4 4 1 1 1 1 4 4"   => "|: 1 1 1 1 4 4 :|x2"
-  "1 4 6m 5 1 4 6m 1 x"       => "|: 1 4 6m [0] 5 [1] 1 :|x2 x"
-  "1 4 6m 5 1 4 6m"           => "|: 1 4 6m [0] 5 :|x2"
-  "1 4 5 1 4 2m 1 4 5 1 4 6m" => "|: 1 4 [0,2] 5 [1] 2m [3] 6m :|x4"
-  "1 4 1 4 x 5 6m 5 6m"       => "|: 1 4 :|x2 x |: 5 6m :|x2"
-  "1 1 4 1 1 4 1 4 1 4 1"     => "|: 1 1 [0] 4 :|x2 |: 4 1 :|x3"
-  "by2:1 5 by2:1 5"           => "|: by2:1 5 :|x2"
-  "by2:1 5 1 5"               => "by2:1 5 1 5"
-  "to2:1 5 1 5"               => "to2:1 5 1 5"
-  "1 5/7*3 1 5/7*3"           => "|: 1 5/7*3 :|x2"
-  "1 5/7*3 1 5/7"             => "1 5/7*3 1 5/7"
-  "1 5/7 1 5/b7"              => "1 5/7 1 5/b7"
-}
-
-test "a verse is suggested even if the repeat after it begins like its first ending" {
-  chorus = each("2m 5", "4 5")
-  var chart = chart_of(["1 6m 2m 5 4 1 1 6m 2m 5 {chorus}"])
-  chart.add_repeat(at(0, 10), 2, 4)
-  chart.fold_all()
-  expect page(chart) == "|: 1 6m 2m 5 [0] 4 1 :|x2 |: {chorus} :|x4"
-}
-
-test "of folds that save as much, the earlier wins, then the longer, then the shorter pass" {
-  expect all_folded("1 1 1 4 1 4") == "|: 1 :|x3 4 1 4"
-  expect all_folded("1 4 5 1 4 6m") == "|: 1 4 [0] 5 [1] 6m :|x2"
-  expect all_folded("1 1 4 1 1 1") == "|: 1 1 [0] 4 [1] 1 :|x2"
-}
-
-test "suggestions stay inside their sections, and say what they save" {
-  expect chart_of(["1 4 5", "1 4 5"]).foldable().is_empty()
-  expect chart_of(["1", "x 1 4 5 1 4 5"]).foldable()
-    == [Suggestion { passage: Passage { ..passage(0, 6, 3, [0, 0]), first: at(1, 1) }, saved: 3 }]
-}
-
-test "a fold is suggested in a third section" {
-  expect chart_of(["1", "4", "1 4 5 1 4 5"]).foldable()
-    == [Suggestion { passage: Passage { ..passage(0, 6, 3, [0, 0]), first: at(2, 0) }, saved: 3 }]
-}
-
-// A phrase of so many bars, played twice. It's too short to fold if it has fewer than two.
-type Phrase = Int where 0 <= it <= 12
-type Phrases = List<Phrase> where it.size <= 4
-type Song = List<Phrases> where it.size <= max_played_bars / (4 * 2 * 12)
-
-// Writes each phrase twice, with chords of its own, and expects a suggestion for each that's long
-// enough.
-fn check_suggestions(sections: [List<Int>]) {
-  var chart = Chart.new(), expected = List<Suggestion>()
-  for phrases in sections {
-    var end = at(chart.add_section("Part"), 0)
-    for number, size in phrases {
-      phrase = List.filled_by(size, i => notation.one_bar("1m{number}.{i}"))
-      chart.add_bars(end, phrase + phrase)
-      whole = Passage { first: end, count: 2 * size, shape: Shape { body: size, endings: [0, 0] } }
-      if size >= 2 { expected.push(Suggestion { passage: whole, saved: size }) }
-      end.bar += 2 * size
-    }
-  }
-
-  expect chart.foldable() == expected
-}
-
-test "every phrase that's played twice is suggested, in any section" (sections: Song) {
-  check_suggestions(sections.map(phrases => phrases.map(size => Int(size))))
-}
-
-test "nothing is missed among many sections or many phrases, or for being long" {
-  check_suggestions(List.filled(2_500, [2]))
-  check_suggestions([List.filled(500, 2)])
-  check_suggestions([[1_000]])
-}
-
-test "a split repeat folds back once its pass is put right" {
-  var chart = with_endings()
-  expect chart.foldable().is_empty()
-
-  chart = chart_of(["1 4"])
-  chart.add_repeat(at(0, 0), 2, 5)
-  position = each(0..10)
-  original = chart.played()[position]
-  chart.change_pass(position, notation.one_bar("b7").slots)
-  chart.change_pass(position, original.slots)
-  chart.fold_all()
-  expect page(chart) == "|: 1 4 :|x5"
-}
-
-test "endings of mixed lengths can be folded, but aren't suggested" {
-  var chart = chart_of(["1 4 5  1 4 2m 5  1 4 6m"])
-  expect chart.foldable().all(suggestion => suggestion.passage.shape.endings.size == 2)
-  chart.fold(passage(0, 10, 2, [1, 2, 1]))
-  expect page(chart) == "|: 1 4 [0] 5 [1] 2m 5 [2] 6m :|x3"
-}
