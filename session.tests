@@ -1,192 +1,14 @@
-// Makes generated edits to a chart. A model reads the printed page as a player would, and says what
-// should be played after each edit. It uses nothing of the library's but its types.
+// Makes generated edits to a chart, and compares what they leave with the answers of model.tests.
 
 import ./bar { Bar }
 import ./layout { EndingBracket, RepeatSigns, SectionLayout }
+import ./model { Edit, Few, bars_of }
 import ./notation { one_bar }
 import ./numchart { Chart, Link, Place }
 import ./pitch { KeyChange }
 import ./section { Recall }
 
-// With so few bars, passages often repeat by chance, or differ only in their beats or a bass note.
-table Word | text: Str {
-  one      | "1"
-  four     | "4"
-  split    | "4_5"
-  uneven   | "4*3_5*1"
-  inverted | "4_5/b7"
-  lifted   | "by2:1"
-  moved    | "to4:1"
-}
-
-type Words = List<Word> where it.size <= 3
-type Few = Int where 0 <= it <= 4
-
-// A u8 picks a written or played bar, by its remainder.
-type Edit =
-  | add_bars(u8, Words)
-  | replace_bar(u8, Words)
-  | add_repeat(u8, Few, Few)
-  | remove_repeat(u8)
-  | set_passes(u8, Few)
-  | set_ending(u8, Few, Few, Words)
-  | change_pass(u8, Word)
-  | split_pass(u8)
-  | unfold(u8)
-  | fold_each
-
 type Edits = List<Edit> where it.size <= 20
-
-fn bars_of(words: [Word]) -> List<Bar> { words.map(word => one_bar(word.text)) }
-
-// Returns the written bars that are read on one pass of a repeat.
-fn read_pass(repeat: RepeatSigns, pass: Int) -> List<Int> {
-  var positions = List<Int>()
-  for bar in repeat.first..repeat.first + repeat.size {
-    bracket = repeat.endings.first_where(ending => ending.first <= bar < ending.first + ending.size)
-    if bracket.map(ending => ending.passes.has(pass)) else true { positions.push(bar) }
-  }
-
-  positions
-}
-
-fn source_of(page: [SectionLayout], at: Int) -> Int { page[at].recall?.source else at }
-
-fn is_source(page: [SectionLayout], at: Int) -> Bool {
-  page.any(section => section.recall?.source == at)
-}
-
-fn read_page(page: [SectionLayout]) -> List<Link> {
-  var links = List<Link>()
-  for playing in 0..page.size {
-    section = source_of(page, playing)
-    part = page[section]
-    var next = 0
-    while next < part.bars.size {
-      repeat = part.repeats.first_where(signs => signs.first == next)
-        else RepeatSigns { first: next, size: 1, passes: 1, endings: [] }
-      for pass in 0..repeat.passes {
-        for bar in read_pass(repeat, pass) {
-          links.push(Link { written: Place { section, bar }, pass, playing })
-        }
-      }
-
-      next += repeat.size
-    }
-  }
-
-  links
-}
-
-fn bar_at(page: [SectionLayout], place: Place) -> Bar { page[place.section].bars[place.bar] }
-
-// Returns what's played for each section, if each time that a bar is read, it's heard as `hear`
-// says.
-fn play_as(page: [SectionLayout], hear: fn(Link) -> List<Bar>) -> List<List<Bar>> {
-  var parts = List.filled(page.size, List<Bar>())
-  for link in read_page(page) { parts[link.playing].append(hear(link)) }
-  for at, section in page {
-    if section.recall?.key_change is some(change) and not parts[at].is_empty() {
-      parts[at][0].key_change = change
-    }
-  }
-
-  parts
-}
-
-fn play_each(page: [SectionLayout]) -> List<List<Bar>> {
-  play_as(page, link => [bar_at(page, link.written)])
-}
-
-fn play(page: [SectionLayout]) -> List<Bar> { joined(play_each(page)) }
-
-fn joined(parts: [List<Bar>]) -> List<Bar> { parts.flat_map(bars => bars) }
-
-fn places(page: [SectionLayout]) -> List<Place> {
-  var all = List<Place>()
-  for section, part in page {
-    for bar in 0..part.bars.size { all.push(Place { section, bar }) }
-  }
-
-  all
-}
-
-fn repeat_holding(page: [SectionLayout], place: Place) -> Size? {
-  page[place.section].repeats.find_where(signs => {
-    signs.first <= place.bar < signs.first + signs.size
-  })
-}
-
-// Returns what should be played after an edit at `place`, or none if it should be refused.
-fn expected(before: [SectionLayout], change: Edit, place: Place) -> List<Bar>? {
-  var page = copy before
-  links = read_page(before)
-  holder = repeat_holding(before, place)
-  edit section = page[place.section]
-  match change {
-    :add_bars(_, words) => {
-      if holder is some(at) and section.repeats[at].first != place.bar { return none }
-      return joined(play_as(before, link => {
-        added = if link.written == place and link.pass == 0 { bars_of(words) } else { [] }
-        added + [bar_at(before, link.written)]
-      }))
-    }
-    :replace_bar(_, words) => return joined(play_as(before, link => {
-      if link.written == place { bars_of(words) } else { [bar_at(before, link.written)] }
-    }))
-    :add_repeat(_, size, passes) => {
-      end = place.bar + size
-      if size < 1 or passes < 2 or end > section.bars.size { return none }
-      if section.repeats.any(signs => signs.first < end and place.bar < signs.first + signs.size) {
-        return none
-      }
-
-      section.repeats.push(RepeatSigns { first: place.bar, size, passes, endings: [] })
-    }
-    :remove_repeat(_) => section.repeats.remove(try holder)
-    :set_passes(_, passes) => {
-      edit repeat = section.repeats[try holder]
-      if passes < 2 { return none }
-
-      // Each pass is listed as the old one that it plays like.
-      var like = List.filled_by(repeat.passes, pass => pass)
-      while like.size < passes { like.insert(like.size - 1, like[like.size - 2]) }
-      while like.size > passes { _ = like.remove(like.size - 2) }
-      for edit ending in repeat.endings {
-        ending.passes =
-          List.filled_by(passes, pass => Size(pass)).filter(pass => ending.passes.has(like[pass]))
-        if ending.passes.is_empty() { return none }
-      }
-
-      repeat.passes = passes
-    }
-    :set_ending(_, one, other, words) => {
-      repeat = section.repeats[try holder]
-      if max(one, other) >= repeat.passes { return none }
-
-      body_end = repeat.endings.first()?.first else (repeat.first + repeat.size)
-      return joined(play_as(before, link => {
-        bar = link.written.bar
-        is_chosen = link.written.section == place.section
-          and repeat.first <= bar < repeat.first + repeat.size
-          and (link.pass == one or link.pass == other)
-        var bars: List<Bar> = [bar_at(before, link.written)]
-        if is_chosen and bar >= body_end { bars.clear() }
-        if is_chosen and bar == body_end - 1 { bars.append(bars_of(words)) }
-        bars
-      }))
-    }
-    :change_pass(pick, word) => {
-      var played = play(before)
-      played[Int(pick) % links.size].slots = one_bar(word.text).slots
-      return played
-    }
-    :unfold(_) => if holder is none { return none }
-    :split_pass(_) | :fold_each => {}
-  }
-
-  play(page)
-}
 
 fn make(edit chart: Chart, change: Edit, place: Place) {
   match change {
@@ -210,9 +32,10 @@ fn make(edit chart: Chart, change: Edit, place: Place) {
       expect chart.layout()[place.section].repeats.size == repeats - 1
     }
     :fold_each => for _, suggestion in reverse chart.foldable() {
-      written = places(chart.layout()).size
+      written = model.places(chart.layout()).size
       chart.fold(suggestion.passage)
-      expect suggestion.saved >= 2 and places(chart.layout()).size == written - suggestion.saved
+      expect suggestion.saved >= 2
+        and model.places(chart.layout()).size == written - suggestion.saved
     }
   }
 }
@@ -246,11 +69,11 @@ fn starting_chart() -> Chart {
 // Makes an edit to bars or repeats, and compares what's then played with the model's answer.
 fn check_edit(edit chart: Chart, change: Edit) {
   before = chart.layout()
-  written = places(before)
+  written = model.places(before)
   if written.is_empty() { return }
 
   place = written[pick_of(change) % written.size]
-  if expected(before, change, place) is some(played) {
+  if model.played_after(before, change, place) is some(played) {
     make(edit chart, change, place)
     expect chart.played() == played
   } else {
@@ -265,12 +88,12 @@ fn check_edit(edit chart: Chart, change: Edit) {
   }
 
   if change is :change_pass(pick, _) | :split_pass(pick) {
-    if change is :change_pass(_, _) and play(page) == play(before) {
+    if change is :change_pass(_, _) and model.play(page) == model.play(before) {
       expect page == before
       return
     }
 
-    links = read_page(before)
+    links = model.read_page(before)
     playing = links[Int(pick) % links.size].playing
     for at, section in handed_over(before, playing) {
       expect if at == playing { page[at].recall is none } else { page[at] == section }
@@ -281,9 +104,9 @@ fn check_edit(edit chart: Chart, change: Edit) {
 // Returns a section that begins with a repeat, with that repeat's first pass split off.
 fn first_pass_split(section: SectionLayout) -> SectionLayout {
   repeat = section.repeats[0]
-  var bars = read_pass(repeat, 0).map(bar => section.bars[bar]), repeats = List<RepeatSigns>()
+  var bars = model.read_pass(repeat, 0).map(bar => section.bars[bar]), repeats = List<RepeatSigns>()
   if repeat.passes == 2 {
-    bars.append(read_pass(repeat, 1).map(bar => section.bars[bar]))
+    bars.append(model.read_pass(repeat, 1).map(bar => section.bars[bar]))
   } else {
     first = bars.size
     bars.extend(section.bars[..repeat.endings.first()?.first else repeat.size])
@@ -305,7 +128,7 @@ fn first_pass_split(section: SectionLayout) -> SectionLayout {
 }
 
 fn written_out(page: [SectionLayout], at: Int) -> SectionLayout {
-  var section = SectionLayout { ..page[source_of(page, at)], name: page[at].name }
+  var section = SectionLayout { ..page[model.source_of(page, at)], name: page[at].name }
   change = page[at].recall?.key_change else return section
   if section.bars.is_empty() or section.bars[0].key_change == change { return section }
   if section.repeats.first()?.first == 0 { section = first_pass_split(section) }
@@ -333,14 +156,14 @@ fn positions(page: [SectionLayout]) -> List<Int> { List.filled_by(page.size, at 
 // Returns a recall of an ordinary section that plays as the one at `at` does, by trying it with no
 // key change, and then with each that's played.
 fn recall_playing(page: [SectionLayout], at: Int, source: Int) -> Recall? {
-  if page[at].recall is not none or is_source(page, at) or at == source { return none }
+  if page[at].recall is not none or model.is_source(page, at) or at == source { return none }
 
-  played = play_each(page)
+  played = model.play_each(page)
   var changes: List<KeyChange?> = [none], turned = copy page
   for bar in played[at] { changes.push_unique(bar.key_change) }
   for key_change in changes {
     turned[at] = recall_named("", Recall { source, key_change })
-    if play_each(turned) == played { return turned[at].recall }
+    if model.play_each(turned) == played { return turned[at].recall }
   }
 
   none
@@ -371,16 +194,16 @@ fn check_recallable(chart: Chart) {
 
 fn check_page(chart: Chart) {
   page = chart.layout()
-  links = read_page(page)
-  expect chart.order() == links and chart.played() == play(page)
+  links = model.read_page(page)
+  expect chart.order() == links and chart.played() == model.play(page)
   for repeat in page.flat_map(section => section.repeats) {
     expect repeat.endings.all(ending => ending.passes.is_sorted())
     expect repeat.endings.map(ending => ending.passes[0]).is_sorted()
   }
 
-  for place in places(page) {
+  for place in model.places(page) {
     plays = chart.plays_of(place)
-    expect chart.bar(place) == bar_at(page, place) and not plays.is_empty()
+    expect chart.bar(place) == model.bar_at(page, place) and not plays.is_empty()
     for position, link in links { expect plays.has(position) == (link.written == place) }
   }
 }
@@ -501,16 +324,17 @@ fn expected_page(page: [SectionLayout], change: SectionEdit, name: Str) -> List<
       head = try page.get(at)
       tail = try page.get(at + 1)
       if head.recall is not none or tail.recall is not none { return none }
-      if is_source(page, at) or is_source(page, at + 1) { return none }
+      if model.is_source(page, at) or model.is_source(page, at + 1) { return none }
 
       repeats = head.repeats + moved_by(tail.repeats, head.bars.size)
       whole = SectionLayout { ..head, bars: head.bars + tail.bars, repeats }
       arranged(replaced(page, at, whole), all[..at + 1] + all[at + 2..])
     }
-    :recall(at) => page + [recall_named(name, Recall { source: source_of(page, try all.get(at)) })]
+    :recall(at) =>
+      page + [recall_named(name, Recall { source: model.source_of(page, try all.get(at)) })]
     :set_key(at, lift) => {
       recall = Recall { ..(try page.get(at)?.recall), key_change: one_bar(lift.text).key_change }
-      marks = play_each(page)[recall.source].map(bar => bar.key_change)
+      marks = model.play_each(page)[recall.source].map(bar => bar.key_change)
       if marks.first() is some(some(:to(degree))) and marks[1..].has(:to(degree)) {
         if recall.key_change is some(own) and own != :to(degree) { return none }
       }
@@ -523,7 +347,7 @@ fn expected_page(page: [SectionLayout], change: SectionEdit, name: Str) -> List<
       replaced(page, at, written_out(page, at))
     }
     :turn(at, source) => {
-      recall = try recall_playing(page, try all.get(at), source_of(page, try all.get(source)))
+      recall = try recall_playing(page, try all.get(at), model.source_of(page, try all.get(source)))
       replaced(page, at, recall_named(page[at].name, recall))
     }
   }
@@ -558,7 +382,7 @@ fn check_section_edit(edit chart: Chart, change: SectionEdit, name: Str) {
     make_in_sections(edit chart, change, name)
     expect chart.layout() == page
     if change is :write_out(_) | :turn(_, _) | :split(_, _) {
-      expect chart.played() == play(before)
+      expect chart.played() == model.play(before)
     }
   } else {
     expect make_in_sections(edit chart, change, name) fails _
@@ -677,7 +501,7 @@ fn check_limit(start: Chart, steps: [Step]) {
   var chart = copy start
   for step in steps {
     before = copy chart
-    written = places(before.layout())
+    written = model.places(before.layout())
     if written.is_empty() { return }
 
     place = written[if step is :bars(change) { pick_of(change) % written.size } else { 0 }]
