@@ -50,3 +50,8 @@ pub fn titles(chart: Chart) -> Text { chart.layout().map(section => section.name
 pub fn passage(first: Int, count: Int, body: Int, endings: [Int]) -> Passage {
   Passage { first: at(0, first), count, shape: Shape { body, endings } }
 }
+
+// Lists each section that could be a recall, with its source and the bars that it would save.
+pub fn listed(chart: Chart) -> List<(Int, Int, Int)> {
+  chart.recallable().map(found => (Int(found.section), Int(found.source), Int(found.saved)))
+}

@@ -1,4 +1,4 @@
-import ./charts { at, chart_of, in_g, page, titles }
+import ./charts { at, chart_of, in_g, listed, page, titles }
 import ./fold { Shape }
 import ./notation { bars, one_bar }
 import ./numchart { Chart, Link, Passage, Place }
@@ -359,11 +359,6 @@ test "only an ordinary section that has no recalls can be turned, and not into i
   missing = each(-1, 3)
   expect chart.make_recall(missing, 0) fails :no_such_section
   expect chart.make_recall(2, missing) fails :no_such_section
-}
-
-// Lists each section that could be a recall, with its source and the bars that it would save.
-fn listed(chart: Chart) -> List<(Int, Int, Int)> {
-  chart.recallable().map(found => (Int(found.section), Int(found.source), Int(found.saved)))
 }
 
 test "a song's repeated sections are found and turned, and then each is corrected once" {

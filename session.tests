@@ -1,14 +1,65 @@
 // Makes generated edits to a chart, and compares what they leave with the answers of model.tests.
 
-import ./bar { Bar }
-import ./layout { EndingBracket, RepeatSigns, SectionLayout }
-import ./model { Edit, Few, bars_of }
+import ./charts
+import ./layout { SectionLayout }
+import ./model { Edit, SectionEdit, bars_of }
 import ./notation { one_bar }
-import ./numchart { Chart, Link, Place }
-import ./pitch { KeyChange }
-import ./section { Recall }
+import ./numchart { Chart, Place }
 
 type Edits = List<Edit> where it.size <= 20
+type Step = bars(Edit) | sections(SectionEdit)
+type Steps = List<Step> where it.size <= 20
+
+// ---- Charts to start from ----
+
+// Returns "|: 1 4 [0,2] 5 [1] 1 4 :|x4 1 / 1 4 1 4 by2:1 |: 4 :|x3", and a tag that nearly repeats.
+fn starting_chart() -> Chart {
+  var chart = Chart.new()
+  verse = Place { section: chart.add_section("Verse"), bar: 0 }
+  chart.add_bars(verse, notation.bars("1 4 1"))
+  chart.add_repeat(verse, 2, 4)
+  chart.set_ending(verse, [0, 2], notation.bars("5"))
+  chart.set_ending(verse, [1], notation.bars("1 4"))
+
+  chorus = Place { section: chart.add_section("Chorus"), bar: 0 }
+  chart.add_bars(chorus, notation.bars("1 4 1 4 by2:1 4"))
+  chart.add_repeat(Place { ..chorus, bar: 5 }, 1, 3)
+
+  tag = Place { section: chart.add_section("Tag"), bar: 0 }
+  chart.add_bars(tag, notation.bars("4_5 4*3_5*1 4_5 4_5/b7 4_5"))
+  chart
+}
+
+// Returns "by2:(2) / Verse / Chorus / (2) / (1) / to4:(1) / Verse / Tag".
+fn chart_with_recalls() -> Chart {
+  var chart = starting_chart()
+  for source in [1, 0, 0] { _ = chart.add_recall("Recall of {source}", source) }
+  chart.set_recall_key(5, one_bar("to4:1").key_change)
+  _ = chart.copy_section(0)
+  chart.move_section(2, 6)
+  chart.set_recall_key(chart.add_recall("Intro", 1), one_bar("by2:1").key_change)
+  chart.move_section(7, 0)
+  chart
+}
+
+// Returns `chart_with_recalls`, with a Verse that goes to its own key on every pass, and one recall
+// of it that already drops back.
+fn chart_with_keyed_source() -> Chart {
+  var chart = chart_with_recalls()
+  chart.set_recall_key(4, one_bar("by2:1").key_change)
+  chart.replace_bar(Place { section: 1, bar: 0 }, notation.bars("to4:1"))
+  chart
+}
+
+// ---- Calling the library ----
+
+fn pick_of(change: Edit) -> Int {
+  match change {
+    :add_bars(pick, _) | :replace_bar(pick, _) | :add_repeat(pick, _, _) => pick
+    :remove_repeat(pick) | :set_passes(pick, _) | :set_ending(pick, _, _, _) | :unfold(pick) => pick
+    :change_pass(_, _) | :split_pass(_) | :fold_each => 0
+  }
+}
 
 fn make(edit chart: Chart, change: Edit, place: Place) {
   match change {
@@ -40,319 +91,6 @@ fn make(edit chart: Chart, change: Edit, place: Place) {
   }
 }
 
-fn pick_of(change: Edit) -> Int {
-  match change {
-    :add_bars(pick, _) | :replace_bar(pick, _) | :add_repeat(pick, _, _) => pick
-    :remove_repeat(pick) | :set_passes(pick, _) | :set_ending(pick, _, _, _) | :unfold(pick) => pick
-    :change_pass(_, _) | :split_pass(_) | :fold_each => 0
-  }
-}
-
-// Returns "|: 1 4 [0,2] 5 [1] 1 4 :|x4 1 / 1 4 1 4 by2:1 |: 4 :|x3", and a tag that nearly repeats.
-fn starting_chart() -> Chart {
-  var chart = Chart.new()
-  verse = Place { section: chart.add_section("Verse"), bar: 0 }
-  chart.add_bars(verse, notation.bars("1 4 1"))
-  chart.add_repeat(verse, 2, 4)
-  chart.set_ending(verse, [0, 2], notation.bars("5"))
-  chart.set_ending(verse, [1], notation.bars("1 4"))
-
-  chorus = Place { section: chart.add_section("Chorus"), bar: 0 }
-  chart.add_bars(chorus, notation.bars("1 4 1 4 by2:1 4"))
-  chart.add_repeat(Place { ..chorus, bar: 5 }, 1, 3)
-
-  tag = Place { section: chart.add_section("Tag"), bar: 0 }
-  chart.add_bars(tag, notation.bars("4_5 4*3_5*1 4_5 4_5/b7 4_5"))
-  chart
-}
-
-// Makes an edit to bars or repeats, and compares what's then played with the model's answer.
-fn check_edit(edit chart: Chart, change: Edit) {
-  before = chart.layout()
-  written = model.places(before)
-  if written.is_empty() { return }
-
-  place = written[pick_of(change) % written.size]
-  if model.played_after(before, change, place) is some(played) {
-    make(edit chart, change, place)
-    expect chart.played() == played
-  } else {
-    expect make(edit chart, change, place) fails _
-    expect chart.layout() == before
-  }
-
-  page = chart.layout()
-  expect page.map(section => section.name) == before.map(section => section.name)
-  if change is not (:change_pass(_, _) | :split_pass(_) | :fold_each) {
-    for at, section in page { expect at == place.section or section == before[at] }
-  }
-
-  if change is :change_pass(pick, _) | :split_pass(pick) {
-    if change is :change_pass(_, _) and model.play(page) == model.play(before) {
-      expect page == before
-      return
-    }
-
-    links = model.read_page(before)
-    playing = links[Int(pick) % links.size].playing
-    for at, section in handed_over(before, playing) {
-      expect if at == playing { page[at].recall is none } else { page[at] == section }
-    }
-  }
-}
-
-// Returns a section that begins with a repeat, with that repeat's first pass split off.
-fn first_pass_split(section: SectionLayout) -> SectionLayout {
-  repeat = section.repeats[0]
-  var bars = model.read_pass(repeat, 0).map(bar => section.bars[bar]), repeats = List<RepeatSigns>()
-  if repeat.passes == 2 {
-    bars.append(model.read_pass(repeat, 1).map(bar => section.bars[bar]))
-  } else {
-    first = bars.size
-    bars.extend(section.bars[..repeat.endings.first()?.first else repeat.size])
-    var endings = List<EndingBracket>()
-    for pass in 1..repeat.passes {
-      for ending in repeat.endings {
-        passes: List<Size> = ending.passes.filter_map(listed => Size.of(listed - 1))
-        if passes.first() != pass - 1 { continue }
-        endings.push(EndingBracket { first: bars.size, size: ending.size, passes })
-        bars.extend(section.bars[ending.first..ending.first + ending.size])
-      }
-    }
-
-    repeats.push(RepeatSigns { first, size: bars.size - first, passes: repeat.passes - 1, endings })
-  }
-
-  repeats.append(moved_by(section.repeats[1..], bars.size - repeat.size))
-  SectionLayout { name: section.name, bars: bars + section.bars[repeat.size..], repeats }
-}
-
-fn written_out(page: [SectionLayout], at: Int) -> SectionLayout {
-  var section = SectionLayout { ..page[model.source_of(page, at)], name: page[at].name }
-  change = page[at].recall?.key_change else return section
-  if section.bars.is_empty() or section.bars[0].key_change == change { return section }
-  if section.repeats.first()?.first == 0 { section = first_pass_split(section) }
-  section.bars[0].key_change = change
-  section
-}
-
-fn handed_over(before: [SectionLayout], source: Int) -> List<SectionLayout> {
-  var page = copy before
-  recalls = positions(page).filter(at => page[at].recall?.source == source)
-  heir = recalls.first_where(at => before[at].recall?.key_change is none)
-  for at in recalls {
-    if heir is some(other) and other != at {
-      page[at].recall = Recall { source: other, key_change: before[at].recall?.key_change }
-    } else {
-      page[at] = written_out(before, at)
-    }
-  }
-
-  page
-}
-
-fn positions(page: [SectionLayout]) -> List<Int> { List.filled_by(page.size, at => at) }
-
-// Returns a recall of an ordinary section that plays as the one at `at` does, by trying it with no
-// key change, and then with each that's played.
-fn recall_playing(page: [SectionLayout], at: Int, source: Int) -> Recall? {
-  if page[at].recall is not none or model.is_source(page, at) or at == source { return none }
-
-  played = model.play_each(page)
-  var changes: List<KeyChange?> = [none], turned = copy page
-  for bar in played[at] { changes.push_unique(bar.key_change) }
-  for key_change in changes {
-    turned[at] = recall_named("", Recall { source, key_change })
-    if model.play_each(turned) == played { return turned[at].recall }
-  }
-
-  none
-}
-
-fn recall_named(name: Str, recall: Recall) -> SectionLayout {
-  SectionLayout { name, bars: [], repeats: [], recall }
-}
-
-fn check_recallable(chart: Chart) {
-  page = chart.layout()
-  listed = positions(page).filter_map(at => {
-    if page[at].bars.is_empty() { return none }
-    source = try positions(page[..at]).find_where(
-      earlier => page[earlier].recall is none and recall_playing(page, at, earlier) is not none
-    )
-    (at, Int(source), Int(page[at].bars.size))
-  })
-
-  expect chart.recallable().map(found => (Int(found.section), Int(found.source), Int(found.saved)))
-    == listed
-
-  // None of them is another's source, so they can all be turned.
-  var turned = copy chart
-  for (at, source, _) in listed { turned.make_recall(at, source) }
-  expect turned.played() == chart.played() and turned.recallable().is_empty()
-}
-
-fn check_page(chart: Chart) {
-  page = chart.layout()
-  links = model.read_page(page)
-  expect chart.order() == links and chart.played() == model.play(page)
-  for repeat in page.flat_map(section => section.repeats) {
-    expect repeat.endings.all(ending => ending.passes.is_sorted())
-    expect repeat.endings.map(ending => ending.passes[0]).is_sorted()
-  }
-
-  for place in model.places(page) {
-    plays = chart.plays_of(place)
-    expect chart.bar(place) == model.bar_at(page, place) and not plays.is_empty()
-    for position, link in links { expect plays.has(position) == (link.written == place) }
-  }
-}
-
-test "after any edits, the chart plays what a player would read from its page" (edits: Edits) {
-  var chart = starting_chart()
-  for change in edits {
-    check_edit(edit chart, change)
-    check_page(chart)
-  }
-}
-
-// A section or a bar that may not be there.
-type Position = Int where -1 <= it <= 7
-
-type SectionEdit =
-  | add
-  | rename(Few)
-  | remove(Few)
-  | move(Few, Few)
-  | duplicate(Few)
-  | split(Few, Position)
-  | join(Few)
-  | recall(Position)
-  | set_key(Position, Lift)
-  | write_out(Position)
-  | turn(Position, Position)
-
-// Each is a bar with that key change.
-table Lift | text: Str {
-  cleared  | "1"
-  by_two   | "by2:1"
-  to_four  | "to4:1"
-}
-
-type Step = bars(Edit) | sections(SectionEdit)
-type Steps = List<Step> where it.size <= 20
-
-fn moved_by(repeats: [RepeatSigns], bars: Int) -> List<RepeatSigns> {
-  repeats.map(signs => RepeatSigns {
-    ..signs,
-    first: signs.first + bars,
-    endings: signs.endings.map(ending => EndingBracket { ..ending, first: ending.first + bars }),
-  })
-}
-
-// Returns the sections at some positions, in that order, with each recall following its source.
-fn arranged(page: [SectionLayout], order: [Int]) -> List<SectionLayout> {
-  order.map(at => {
-    recall = page[at].recall else return page[at]
-    source = order.find(recall.source) else panic("a recall has lost its source")
-    recall_named(page[at].name, Recall { ..recall, source })
-  })
-}
-
-// Returns the page with a section's two halves in its place, and its recalls split to match.
-fn halved(
-  before: [SectionLayout],
-  source: Int,
-  head: SectionLayout,
-  tail: SectionLayout,
-) -> List<SectionLayout> {
-  var page = replaced(before, source, head) + [tail], order = List<Int>()
-  for at, section in before {
-    order.push(at)
-    if at == source { order.push(before.size) }
-    if section.recall?.source != source { continue }
-
-    var second = Recall { source: before.size }
-    if head.bars.is_empty() {
-      second.key_change = section.recall?.key_change
-      page[at].recall = Recall { source }
-    }
-
-    order.push(page.size)
-    page.push(recall_named(tail.name, second))
-  }
-
-  arranged(page, order)
-}
-
-fn replaced(page: [SectionLayout], at: Int, section: SectionLayout) -> List<SectionLayout> {
-  page[..at] + [section] + page[at + 1..]
-}
-
-// Returns the page after an edit to its sections, or none if it should be refused.
-fn expected_page(page: [SectionLayout], change: SectionEdit, name: Str) -> List<SectionLayout>? {
-  all = positions(page)
-  match change {
-    :add => page + [SectionLayout { name, bars: [], repeats: [] }]
-    :rename(at) => {
-      renamed = SectionLayout { ..(try page.get(at)), name }
-      page[..at] + [renamed] + page[at + 1..]
-    }
-    :remove(at) => if at < page.size {
-      arranged(handed_over(page, at), all[..at] + all[at + 1..])
-    } else {
-      none
-    }
-    :move(from, to) => {
-      if max(from, to) >= page.size { return none }
-      others = all[..from] + all[from + 1..]
-      arranged(page, others[..to] + [all[from]] + others[to..])
-    }
-    :duplicate(at) => page + [try page.get(at)]
-    :split(at, bar) => {
-      whole = try page.get(at)
-      if whole.recall is not none or not 0 <= bar <= whole.bars.size { return none }
-      if whole.repeats.any(signs => signs.first < bar < signs.first + signs.size) { return none }
-
-      earlier = whole.repeats.filter(signs => signs.first < bar)
-      later = moved_by(whole.repeats[earlier.size..], -bar)
-      head = SectionLayout { name: whole.name, bars: whole.bars[..bar], repeats: earlier }
-      tail = SectionLayout { name, bars: whole.bars[bar..], repeats: later }
-      halved(page, at, head, tail)
-    }
-    :join(at) => {
-      head = try page.get(at)
-      tail = try page.get(at + 1)
-      if head.recall is not none or tail.recall is not none { return none }
-      if model.is_source(page, at) or model.is_source(page, at + 1) { return none }
-
-      repeats = head.repeats + moved_by(tail.repeats, head.bars.size)
-      whole = SectionLayout { ..head, bars: head.bars + tail.bars, repeats }
-      arranged(replaced(page, at, whole), all[..at + 1] + all[at + 2..])
-    }
-    :recall(at) =>
-      page + [recall_named(name, Recall { source: model.source_of(page, try all.get(at)) })]
-    :set_key(at, lift) => {
-      recall = Recall { ..(try page.get(at)?.recall), key_change: one_bar(lift.text).key_change }
-      marks = model.play_each(page)[recall.source].map(bar => bar.key_change)
-      if marks.first() is some(some(:to(degree))) and marks[1..].has(:to(degree)) {
-        if recall.key_change is some(own) and own != :to(degree) { return none }
-      }
-
-      replaced(page, at, recall_named(page[at].name, recall))
-    }
-    :write_out(at) => if page.get(at)?.recall is none {
-      none
-    } else {
-      replaced(page, at, written_out(page, at))
-    }
-    :turn(at, source) => {
-      recall = try recall_playing(page, try all.get(at), model.source_of(page, try all.get(source)))
-      replaced(page, at, recall_named(page[at].name, recall))
-    }
-  }
-}
-
 fn make_in_sections(edit chart: Chart, change: SectionEdit, name: Str) {
   end = chart.layout().size
   match change {
@@ -374,32 +112,6 @@ fn make_in_sections(edit chart: Chart, change: SectionEdit, name: Str) {
     :write_out(at) => chart.write_out(at)
     :turn(at, source) => chart.make_recall(at, source)
   }
-}
-
-fn check_section_edit(edit chart: Chart, change: SectionEdit, name: Str) {
-  before = chart.layout()
-  if expected_page(before, change, name) is some(page) {
-    make_in_sections(edit chart, change, name)
-    expect chart.layout() == page
-    if change is :write_out(_) | :turn(_, _) | :split(_, _) {
-      expect chart.played() == model.play(before)
-    }
-  } else {
-    expect make_in_sections(edit chart, change, name) fails _
-    expect chart.layout() == before
-  }
-}
-
-// Returns "by2:(2) / Verse / Chorus / (2) / (1) / to4:(1) / Verse / Tag".
-fn chart_with_recalls() -> Chart {
-  var chart = starting_chart()
-  for source in [1, 0, 0] { _ = chart.add_recall("Recall of {source}", source) }
-  chart.set_recall_key(5, one_bar("to4:1").key_change)
-  _ = chart.copy_section(0)
-  chart.move_section(2, 6)
-  chart.set_recall_key(chart.add_recall("Intro", 1), one_bar("by2:1").key_change)
-  chart.move_section(7, 0)
-  chart
 }
 
 // Builds a chart from its page, in the way that README.md gives.
@@ -437,6 +149,83 @@ fn write_section(edit chart: Chart, at: Int, section: SectionLayout) {
   chart.add_bars(Place { section: at, bar: written }, section.bars[written..])
 }
 
+// ---- Comparing it with the model ----
+
+// Makes an edit to bars or repeats, and compares what's then played with the model's answer.
+fn check_edit(edit chart: Chart, change: Edit) {
+  before = chart.layout()
+  written = model.places(before)
+  if written.is_empty() { return }
+
+  place = written[pick_of(change) % written.size]
+  if model.played_after(before, change, place) is some(played) {
+    make(edit chart, change, place)
+    expect chart.played() == played
+  } else {
+    expect make(edit chart, change, place) fails _
+    expect chart.layout() == before
+  }
+
+  page = chart.layout()
+  expect page.map(section => section.name) == before.map(section => section.name)
+  if change is not (:change_pass(_, _) | :split_pass(_) | :fold_each) {
+    for at, section in page { expect at == place.section or section == before[at] }
+  }
+
+  if change is :change_pass(pick, _) | :split_pass(pick) {
+    if change is :change_pass(_, _) and model.play(page) == model.play(before) {
+      expect page == before
+      return
+    }
+
+    links = model.read_page(before)
+    playing = links[Int(pick) % links.size].playing
+    for at, section in model.handed_over(before, playing) {
+      expect if at == playing { page[at].recall is none } else { page[at] == section }
+    }
+  }
+}
+
+fn check_section_edit(edit chart: Chart, change: SectionEdit, name: Str) {
+  before = chart.layout()
+  if model.page_after(before, change, name) is some(page) {
+    make_in_sections(edit chart, change, name)
+    expect chart.layout() == page
+    if change is :write_out(_) | :turn(_, _) | :split(_, _) {
+      expect chart.played() == model.play(before)
+    }
+  } else {
+    expect make_in_sections(edit chart, change, name) fails _
+    expect chart.layout() == before
+  }
+}
+
+fn check_page(chart: Chart) {
+  page = chart.layout()
+  links = model.read_page(page)
+  expect chart.order() == links and chart.played() == model.play(page)
+  for repeat in page.flat_map(section => section.repeats) {
+    expect repeat.endings.all(ending => ending.passes.is_sorted())
+    expect repeat.endings.map(ending => ending.passes[0]).is_sorted()
+  }
+
+  for place in model.places(page) {
+    plays = chart.plays_of(place)
+    expect chart.bar(place) == model.bar_at(page, place) and not plays.is_empty()
+    for position, link in links { expect plays.has(position) == (link.written == place) }
+  }
+}
+
+fn check_recallable(chart: Chart) {
+  expected = model.recallable(chart.layout())
+  expect charts.listed(chart) == expected
+
+  // None of them is another's source, so they can all be turned.
+  var turned = copy chart
+  for (at, source, _) in expected { turned.make_recall(at, source) }
+  expect turned.played() == chart.played() and turned.recallable().is_empty()
+}
+
 fn check_steps(start: Chart, steps: [Step]) {
   var chart = copy start
   for number, step in steps {
@@ -452,6 +241,14 @@ fn check_steps(start: Chart, steps: [Step]) {
   expect rebuilt(chart.layout()) == chart
 }
 
+test "after any edits, the chart plays what a player would read from its page" (edits: Edits) {
+  var chart = starting_chart()
+  for change in edits {
+    check_edit(edit chart, change)
+    check_page(chart)
+  }
+}
+
 test "edits to sections carry their names, bars and signs along" (steps: Steps) {
   check_steps(starting_chart(), steps)
 }
@@ -460,18 +257,11 @@ test "edits to a chart with recalls leave the page that the model gives" (steps:
   check_steps(chart_with_recalls(), steps)
 }
 
-// Returns `chart_with_recalls`, with a Verse that goes to its own key on every pass, and one recall
-// of it that already drops back.
-fn chart_with_keyed_source() -> Chart {
-  var chart = chart_with_recalls()
-  chart.set_recall_key(4, one_bar("by2:1").key_change)
-  chart.replace_bar(Place { section: 1, bar: 0 }, notation.bars("to4:1"))
-  chart
-}
-
 test "so do edits to a chart whose source goes back to its own key" (steps: Steps) {
   check_steps(chart_with_keyed_source(), steps)
 }
+
+// ---- The limit on played bars ----
 
 // Returns the chart with a last section that leaves room for just `room` more played bars.
 fn nearly_full(chart: Chart, room: Int) -> Chart {
