@@ -32,6 +32,12 @@ test "removing a section takes its key change along, so later ones may be in ano
   expect chart.played() == bars("1 1 5") and in_g(chart) == "G G D"
 }
 
+test "moving a section takes its key change along too" {
+  var chart = chart_of(["1", "to2:1 4", "1 5"])
+  chart.move_section(1, 2)
+  expect in_g(chart) == "G G D A D"
+}
+
 test "a running time needs a tempo, and has to fit in a Duration" {
   var chart = chart_of(["1"])
   expect chart.running_time(each(Int.min_value(), -1, 0)) fails :bad_tempo
@@ -39,6 +45,11 @@ test "a running time needs a tempo, and has to fit in a Duration" {
   longest = Bar { slots: [bar.Slot { chord: none, beats: u32.max_value() }] }
   chart.add_bars(at(0, 0), List.filled(5, longest))
   expect chart.running_time(1) fails :too_long
+}
+
+test "a running time counts short bars and rests, and is rounded down to a microsecond" {
+  chart = chart_of(["1*3 x*2"])
+  expect chart.running_time(7) == 42_857_142us and chart.running_time(90) == 3_333_333us
 }
 
 test "a small chart can play more beats than an Int holds" {

@@ -21,6 +21,17 @@ test "a recall plays its source's repeats, endings and key changes, as they're e
   expect chart.layout()[2].bars.is_empty() and chart.layout()[2].repeats.is_empty()
 }
 
+test "a pass that's added to a source is played in its recall, in the recall's key" {
+  var chart = chart_of(["1 4", "by2:(0)"])
+  chart.add_repeat(at(0, 0), 2, 2)
+  for pass, ending in ["5", "1"] { chart.set_ending(at(0, 0), [pass], bars(ending)) }
+
+  chart.set_passes(at(0, 0), 3)
+  expect page(chart) == "|: 1 4 [0,1] 5 [2] 1 :|x3 / by2:(0)"
+  expect in_g(chart) == "G C D G C D G C G A D E A D E A D A"
+  expect chart.plays_of(at(0, 2)) == [2, 5, 11, 14] and chart.running_time(120) == 36s
+}
+
 test "a recall of a recall, or a copy of one, has the same source" {
   var chart = chart_of(["5", "1 4", "(1)", "(2)"])
   expect chart.copy_section(3) == 4 and chart.copy_section(1) == 5
@@ -174,6 +185,16 @@ test lifted_to_three {
   "1 to2:1 to2:1"    => "G A A B A A"
 }
 
+test "a recall can't be lifted while an ending goes back to its source's key" {
+  var chart = chart_of(["to2:1 4", "(0)"])
+  chart.add_repeat(at(0, 1), 1, 2)
+  chart.set_ending(at(0, 1), [1], bars("to2:5"))
+  expect chart.set_recall_key(1, change("to3")) fails :drops_back
+
+  chart.set_ending(at(0, 1), [1], [])
+  expect lift(edit chart, 1, "to3") == "A D D B E E"
+}
+
 test "a recall of a repeat with no key change is lifted on every pass" {
   var chart = repeat_recalled("1 4")
   expect lift(edit chart, 1, "to3") == "G C G C B E B E"
@@ -264,6 +285,12 @@ test changed {
   2, "5" => ("1 4 / by2:5 4 / (0) / (0)", "G C E D A D A D")
 }
 
+test "changing a source's bar and changing it back leaves its recalls handed over" {
+  var chart = chart_of(["1 4", "(0)", "(0)"])
+  for chord in ["5", "4"] { chart.change_pass(1, one_bar(chord).slots) }
+  expect page(chart) == "1 4 / 1 4 / (1)" and chart.recallable().is_empty()
+}
+
 test "splitting a pass gives it a written bar that no other section plays" {
   var chart = three_recalls()
   position = each(0..8)
@@ -310,6 +337,15 @@ test split_at {
   2 => "1 4 / 2m 5 / by2:(0) / (1)"
   0 => " / 1 4 2m 5 / (0) / by2:(1)"
   4 => "1 4 2m 5 /  / by2:(0) / (1)"
+}
+
+test "the halves of a source can't be joined again, and nor can its recall's" {
+  var chart = chart_of(["1 4 5 1", "(0)"])
+  chart.split_section(at(0, 2), "Tag")
+  expect page(chart) == "1 4 / 5 1 / (0) / (1)"
+  expect chart.join_sections(0) fails :has_recalls
+  expect chart.join_sections(2) fails :is_recall
+  expect in_g(chart) == "G C D G G C D G"
 }
 
 test "a split reaches recalls on each side of their source, and no others" {

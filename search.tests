@@ -50,6 +50,15 @@ test "of folds that save as much, the earlier wins, then the longer, then the sh
   expect all_folded("1 1 4 1 1 1") == "|: 1 1 [0] 4 [1] 1 :|x2"
 }
 
+test "the signs of the repeats that a fold would replace don't count as saved" {
+  var chart = chart_of(["1 1"])
+  for bar in 0..2 { chart.add_repeat(at(0, bar), 1, 4) }
+  expect page(chart) == "|: 1 :|x4 |: 1 :|x4" and chart.foldable().is_empty()
+
+  chart.fold(passage(0, 2, 1, List.filled(8, 0)))
+  expect page(chart) == "|: 1 :|x8"
+}
+
 test "suggestions stay inside their sections, and say what they save" {
   expect chart_of(["1 4 5", "1 4 5"]).foldable().is_empty()
   expect chart_of(["1", "x 1 4 5 1 4 5"]).foldable()
