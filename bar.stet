@@ -24,7 +24,7 @@ export fn Bar.beats(self) -> Int {
   claim result == @slots.sum(slot => Int(slot.beats))
 
   var beats = 0
-  for slot in @slots { beats = tally.add_beats(beats, slot.beats) }
+  for slot in @slots { beats = tally.sum_beats(beats, slot.beats) }
 
   beats
 }

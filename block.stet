@@ -89,7 +89,7 @@ pub fn Block.played(self) -> List<Bar> {
 
   match self {
     :plain(bar) => [bar]
-    :repeat(repeat) => write_out(repeat.body, repeat.endings, repeat.passes)
+    :repeat(repeat) => play_passes(repeat.body, repeat.endings, repeat.passes)
   }
 }
 
@@ -141,7 +141,7 @@ pub fn Block.written_size(self) -> Size {
 
   :repeat(repeat) = self else return 1
   var size: Size = repeat.body.size
-  for ending in repeat.endings { size = tally.add_bars(size, ending.size) }
+  for ending in repeat.endings { size = tally.sum_bars(size, ending.size) }
 
   size
 }
@@ -173,9 +173,9 @@ fn Repeat.played_beats(self) -> PlayedBeats {
   body = count_beats(@body)
   var beats: PlayedBeats = 0
   for pass in @passes {
-    beats = tally.add_played_beats(beats, body)
+    beats = tally.sum_played_beats(beats, body)
     if pass is some(at) {
-      beats = tally.add_played_beats(beats, count_beats(@endings[at]))
+      beats = tally.sum_played_beats(beats, count_beats(@endings[at]))
     }
   }
 
@@ -204,7 +204,7 @@ pub fn Repeat.ending_starts(self) -> List<Size> {
     invariant start == ending_start(self, at)
 
     starts.push(start)
-    start = tally.add_bars(start, ending.size)
+    start = tally.sum_bars(start, ending.size)
   }
 
   starts
@@ -255,7 +255,8 @@ pub fn Block.with_bars(self, at: Size, bars: [Bar]) -> List<Block> {
   notate(body, endings, repeat.passes)
 }
 
-fn write_out(body: [Bar], endings: [List<Bar>], passes: [Pass]) -> List<Bar> {
+// Returns the body and then the ending, for each pass in turn.
+fn play_passes(body: [Bar], endings: [List<Bar>], passes: [Pass]) -> List<Bar> {
   proved require has_endings(passes, endings.size)
   claim result == repeated(body, endings, passes)
 
@@ -284,7 +285,7 @@ pub fn notate(body: [Bar], endings: [List<Bar>], passes: [Pass]) -> List<Block> 
     result.size == 1 and last_pass(result[0]) == body + ending_of(endings, passes[passes.size - 1])
   }
 
-  if body.is_empty() or passes.size < 2 { return plain_blocks(write_out(body, endings, passes)) }
+  if body.is_empty() or passes.size < 2 { return plain_blocks(play_passes(body, endings, passes)) }
 
   used = used_endings(endings, passes)
   repeat = Repeat {

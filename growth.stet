@@ -2,7 +2,7 @@
 // number is negative for an edit that shortens the song, and 0 if there's no such bar or repeat.
 
 import ./bar { Bar }
-import ./block { Block, Pass, Repeat, ending_of, repeated, written_for }
+import ./block { Block, Pass, Repeat, ending_of, ending_start, repeated, written_for }
 
 // The block that holds a written bar, and the bar's position among that block's.
 pub spec fn holder(blocks: [Block], bar: Int) -> (Block, Int)? {
@@ -13,18 +13,18 @@ pub spec fn holder(blocks: [Block], bar: Int) -> (Block, Int)? {
 
 // Replacing a written bar with `count` others.
 pub spec fn by_replacing(blocks: [Block], bar: Int, count: Int) -> Int {
-  (part, offset) = holder(blocks, bar) else return 0
-  (count - 1) * times_played(part, offset)
+  (block, offset) = holder(blocks, bar) else return 0
+  (count - 1) * times_played(block, offset)
 }
 
 // How many passes play one of a block's written bars.
-pub spec fn times_played(part: Block, at: Int) -> Int {
-  :repeat(repeat) = part else return 1
+pub spec fn times_played(block: Block, at: Int) -> Int {
+  :repeat(repeat) = block else return 1
   if at < repeat.body.size { return repeat.passes.size }
   repeat.passes.count(pass => {
     pass is some(ending)
       and ending < repeat.endings.size
-      and block.ending_start(repeat, ending) <= at < block.ending_start(repeat, ending + 1)
+      and ending_start(repeat, ending) <= at < ending_start(repeat, ending + 1)
   })
 }
 
@@ -155,6 +155,6 @@ proof fn plays_endings(body: [Bar], endings: [List<Bar>], passes: [Pass], count:
 
 // Without a repeat, each written bar is played once.
 pub proof fn plain_plays_written(blocks: [Block]) {
-  require every part in blocks { part is :plain(_) }
+  require every block in blocks { block is :plain(_) }
   claim block.played_in(blocks) == block.written_in(blocks)
 }

@@ -56,13 +56,13 @@ pub fn of_section(section: Section) -> SectionLayout {
   claim read_signs(result.repeats, result.bars.size) == route(section.blocks)
 
   var repeats = List<RepeatSigns>(), first: Size = 0
-  for at, part in section.blocks {
+  for at, block in section.blocks {
     invariant first == written_in(section.blocks[..at]).size
     invariant if repeats.last() is some(last) { last.first + last.size <= first }
     invariant read_signs(repeats, first) == route(section.blocks[..at])
 
-    if part is :repeat(repeat) { repeats.push(signs(repeat, first)) }
-    first = tally.add_bars(first, part.written_size())
+    if block is :repeat(repeat) { repeats.push(signs(repeat, first)) }
+    first = tally.sum_bars(first, block.written_size())
   }
 
   SectionLayout {
@@ -102,12 +102,12 @@ fn signs(repeat: Repeat, first: Size) -> RepeatSigns {
     }
 
     endings.push(EndingBracket {
-      first: tally.add_bars(first, size),
+      first: tally.sum_bars(first, size),
       size: ending.size,
       passes: [],
     })
 
-    size = tally.add_bars(size, ending.size)
+    size = tally.sum_bars(size, ending.size)
   }
 
   for number, pass in repeat.passes {

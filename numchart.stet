@@ -332,7 +332,7 @@ export fn Chart.set_recall_key(edit self, section: Int, key_change: KeyChange?) 
 
   at = @checked_section(section)
   recalled = @sections[at].recall else fail :not_recall
-  if key_change is some(change) and @source(at).takes_back(change) { fail :drops_back }
+  if key_change is some(change) and @source(at).drops_back(change) { fail :drops_back }
   @sections[at].recall = Recall { ..recalled, key_change }
   proof recall.same_sizes(@sections, before)
 }
@@ -917,10 +917,10 @@ export fn Chart.plays_of(self, place: Place) -> List<Size> fails Problem {
       spec way = earlier + in_section(source, number, order.through(runs[..i]))
       proof one_more_run(way, source, number, run.first, run.count, run.pass, place)
       if source == at and run.first <= place.bar < run.first + run.count {
-        positions.push(tally.add_bars(played, place.bar - run.first))
+        positions.push(tally.sum_bars(played, place.bar - run.first))
       }
 
-      played = tally.add_bars(played, run.count)
+      played = tally.sum_bars(played, run.count)
     }
   }
 
@@ -954,7 +954,7 @@ export fn Chart.running_time(self, tempo: Int) -> Duration fails Problem {
   for at in 0..@sections.size {
     invariant total == performance.total_beats(song_before(@sections, at))
 
-    total = tally.add_played_beats(total, @source(at).played_beats())
+    total = tally.sum_played_beats(total, @source(at).played_beats())
   }
 
   performance.running_time(total, tempo) else fail :too_long

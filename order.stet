@@ -78,7 +78,7 @@ pub fn steps(blocks: [Block]) -> List<Step> {
 fn Run.steps(self) -> List<Step> {
   claim visits(result) == straight(@first, @count, @pass)
 
-  List.filled_by(@count, i => Step { bar: tally.add_bars(@first, i), pass: @pass })
+  List.filled_by(@count, i => Step { bar: tally.sum_bars(@first, i), pass: @pass })
 }
 
 // Returns the written bar that's read for the played bar at `position`.
@@ -91,7 +91,7 @@ pub fn written_at(blocks: [Block], position: Size) -> Size {
   for at, run in all {
     invariant through(all[..at]).size + left == position
 
-    if left < run.count { return tally.add_bars(run.first, left) }
+    if left < run.count { return tally.sum_bars(run.first, left) }
     left -= run.count
   }
 
@@ -108,7 +108,7 @@ pub fn runs(blocks: [Block]) -> List<Run> {
     invariant first == written_in(blocks[..at]).size
 
     all.append(block_runs(block, first))
-    first = tally.add_bars(first, block.written_size())
+    first = tally.sum_bars(first, block.written_size())
   }
 
   all
@@ -142,7 +142,7 @@ fn repeat_runs(repeat: Repeat, first: Size) -> List<Run> {
 
     all.push(Run { first, count: repeat.body.size, pass: number })
     if pass is some(at) {
-      start = tally.add_bars(first, starts[at])
+      start = tally.sum_bars(first, starts[at])
       all.push(Run { first: start, count: repeat.endings[at].size, pass: number })
     }
   }

@@ -108,7 +108,7 @@ pub fn count_beats(played: [Bar]) -> PlayedBeats {
   claim result == total_beats(played)
 
   var beats: PlayedBeats = 0
-  for bar in played { beats = tally.add_played_beats(beats, bar.beats()) }
+  for bar in played { beats = tally.sum_played_beats(beats, bar.beats()) }
 
   beats
 }

@@ -65,7 +65,7 @@ pub spec fn music(section: Section, sections: [Section]) -> [Bar] {
   opened_by(recall.key_change, played_in(source.blocks))
 }
 
-// The same for the section at `at`.
+// The same for the section at `at`. These played bars are called its part.
 pub spec fn part(sections: [Section], at: Int) -> [Bar] {
   if 0 <= at < sections.size { music(sections[at], sections) } else { [] }
 }

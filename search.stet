@@ -83,7 +83,7 @@ pub fn find_folds(blocks: [Block]) -> List<Found> {
       if worth <= 0 { return }
 
       // On a tie, the longer passage wins, so that a first ending is followed by a second.
-      total = tally.add_bars(worth, gain[candidate.end])
+      total = tally.sum_bars(worth, gain[candidate.end])
       if (total, candidate.end) > (gain[start], choice[start]?.candidate.end else 0) {
         (gain[start], choice[start]) = (total, Choice { candidate, first, count: last - first })
       }
@@ -129,9 +129,9 @@ fn block_edges(blocks: [Block]) -> List<Size?> {
   claim result.size == block.played_in(blocks).size + 1
 
   var edges: List<Size?> = [0], written: Size = 0
-  for part in blocks {
-    edges.grow_by(part.played_size() - 1, none)
-    written = tally.add_bars(written, part.written_size())
+  for block in blocks {
+    edges.grow_by(block.played_size() - 1, none)
+    written = tally.sum_bars(written, block.written_size())
     edges.push(written)
   }
 

@@ -1,4 +1,4 @@
-// A named part of a song, and the edits that are made inside one. Bars are given by their position
+// A section of a song, and the edits that are made inside one. Bars are given by their position
 // among the section's written bars, which this module turns into blocks.
 
 import ./bar { Bar }
@@ -314,7 +314,7 @@ pub fn Section.played_beats(self) -> PlayedBeats {
   claim result == total_beats(played_in(@blocks))
 
   var beats: PlayedBeats = 0
-  for block in @blocks { beats = tally.add_played_beats(beats, block.played_beats()) }
+  for block in @blocks { beats = tally.sum_played_beats(beats, block.played_beats()) }
 
   beats
 }
@@ -367,7 +367,7 @@ pub fn Section.open_with(edit self, change: KeyChange) {
 
 // Returns whether a recall of this section that had `change` would be taken back to the key that
 // the section opens in.
-pub fn Section.takes_back(self, change: KeyChange) -> Bool {
+pub fn Section.drops_back(self, change: KeyChange) -> Bool {
   claim result == performance.drops_back(change, played_in(@blocks))
 
   changes = block.key_changes(@blocks)

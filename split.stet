@@ -3,13 +3,13 @@
 import ./bar { Bar }
 import ./block { Block, Pass, Repeat, notate, played_for, played_in, repeated }
 
-// Returns blocks that play as `part` does, but with `bar` for the played bar at `at`. That bar
+// Returns blocks that play as `block` does, but with `bar` for the played bar at `at`. That bar
 // gets a written bar of its own, which no other pass reads.
-pub fn with_played_bar(part: Block, at: Size, bar: Bar) -> List<Block> {
-  proved require at < played_for(part).size
-  claim played_in(result) == played_for(part).with_item_at(at, bar)
+pub fn with_played_bar(block: Block, at: Size, bar: Bar) -> List<Block> {
+  proved require at < played_for(block).size
+  claim played_in(result) == played_for(block).with_item_at(at, bar)
 
-  :repeat(repeat) = part else return [:plain(bar)]
+  :repeat(repeat) = block else return [:plain(bar)]
   (pass, offset) = find_pass(repeat, at)
   var bars = pass_bars(repeat, pass)
   bars[offset] = bar
@@ -21,11 +21,11 @@ pub fn with_played_bar(part: Block, at: Size, bar: Bar) -> List<Block> {
 }
 
 // Returns the bar that's played at `at` in a block.
-pub fn played_bar(part: Block, at: Size) -> Bar {
-  proved require at < played_for(part).size
-  claim result == played_for(part)[at]
+pub fn played_bar(block: Block, at: Size) -> Bar {
+  proved require at < played_for(block).size
+  claim result == played_for(block)[at]
 
-  match part {
+  match block {
     :plain(bar) => bar
     :repeat(repeat) => {
       (pass, offset) = find_pass(repeat, at)

@@ -8,19 +8,19 @@ pub type PlayedBeats = i128 where 0 <= it <= 1 << 100
 // That takes more than 2^56 bars, 2^63 beats in one bar, or 2^100 beats in all.
 pub fn too_large() -> never { panic("the chart is too large to count") }
 
-pub fn add_bars(so_far: Size, more: Size) -> Size {
+pub fn sum_bars(so_far: Size, more: Size) -> Size {
   claim result == so_far + more
 
   Size.of(so_far + more) else too_large()
 }
 
-pub fn add_beats(so_far: Int, more: Int) -> Int {
+pub fn sum_beats(so_far: Int, more: Int) -> Int {
   claim result == so_far + more
 
   so_far.checked_add(more) else too_large()
 }
 
-pub fn add_played_beats(so_far: PlayedBeats, more: PlayedBeats) -> PlayedBeats {
+pub fn sum_played_beats(so_far: PlayedBeats, more: PlayedBeats) -> PlayedBeats {
   claim result == so_far + more
 
   PlayedBeats.of(so_far + more) else too_large()
