@@ -147,7 +147,7 @@ pub fn Block.written_size(self) -> Size {
 }
 
 pub fn Block.played_size(self) -> Size {
-  proved require played_for(self).size <= 1 << 56
+  proved require played_for(self).size <= Size.largest()
   claim never panics
   claim result == played_for(self).size
 

@@ -47,7 +47,8 @@ pub data Suggestion { passage: Passage, saved: Size }
 pub type Chart { sections: List<Section> }
   claim are_linked(@sections)
 
-  // **No series of edits makes the song longer than 10,000 played bars.**
+  // **No series of edits makes the song longer than 10,000 played bars.** Claims spell that number
+  // out, since they check the code's `max_played_bars`. If they used it, they'd hold at any value.
   claim song(@sections).size <= 10_000
 
   // **Nothing is refused as too long unless it would be.** `add_section` can't be refused, and the

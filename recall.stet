@@ -121,7 +121,7 @@ pub spec fn song_with(sections: [Section], at: Int, from: Int, to: Int, bars: [B
 
 // Whether each section's played bars can be counted in a Size.
 pub spec fn is_countable(sections: [Section]) -> Bool {
-  every bars in parts(sections) { bars.size <= 1 << 56 }
+  every bars in parts(sections) { bars.size <= Size.largest() }
 }
 
 // Whether `now` is `was`, except that if it's a recall, its source is at `source`.
@@ -163,7 +163,7 @@ pub fn played(sections: [Section], at: Size) -> List<Bar> {
 pub fn played_bar(sections: [Section], at: Size, position: Size) -> Bar {
   proved require are_linked(sections)
     and at < sections.size
-    and position < part(sections, at).size <= 1 << 56
+    and position < part(sections, at).size <= Size.largest()
   claim result == part(sections, at)[position]
 
   var bar = sections[source_of(sections, at)].played_bar(position)

@@ -125,7 +125,7 @@ fn bar_ids(bars: [Bar]) -> List<Size> {
 // For each gap around the played bars, returns how many written bars come before it, or none if
 // it's inside a repeat.
 fn block_edges(blocks: [Block]) -> List<Size?> {
-  proved require block.played_in(blocks).size <= 1 << 56
+  proved require block.played_in(blocks).size <= Size.largest()
   claim result.size == block.played_in(blocks).size + 1
 
   var edges: List<Size?> = [0], written: Size = 0

@@ -81,7 +81,7 @@ pub fn Section.blocks_holding(self, first: Int, count: Int) -> (Size, Size) fail
     every from in 0..to {
       if written_in(@blocks[..from]).size == first
           and written_in(@blocks[..to]).size == first + count
-          and first + count <= 1 << 56 {
+          and first + count <= Size.largest() {
         succeeds and result.0 == from and result.1 == to
       }
     }
@@ -300,7 +300,7 @@ pub fn Section.unfold(edit self, bar: Int) fails Problem {
 }
 
 pub fn Section.played_size(self) -> Size {
-  proved require played_in(@blocks).size <= 1 << 56
+  proved require played_in(@blocks).size <= Size.largest()
   claim never panics
   claim result == played_in(@blocks).size
 
@@ -322,7 +322,7 @@ pub fn Section.played_beats(self) -> PlayedBeats {
 // Returns the block that has one of the section's played bars, and the bar's position among those
 // that are played for that block.
 fn Section.find_played(self, position: Size) -> (Size, Size) {
-  proved require position < played_in(@blocks).size <= 1 << 56
+  proved require position < played_in(@blocks).size <= Size.largest()
   claim result.0 < @blocks.size and result.1 < played_for(@blocks[result.0]).size
   claim played_in(@blocks[..result.0]).size + result.1 == position
 
@@ -340,7 +340,7 @@ fn Section.find_played(self, position: Size) -> (Size, Size) {
 }
 
 pub fn Section.played_bar(self, position: Size) -> Bar {
-  proved require position < played_in(@blocks).size <= 1 << 56
+  proved require position < played_in(@blocks).size <= Size.largest()
   claim result == played_in(@blocks)[position]
 
   (at, offset) = @find_played(position)
@@ -348,7 +348,7 @@ pub fn Section.played_bar(self, position: Size) -> Bar {
 }
 
 pub fn Section.set_played_bar(edit self, position: Size, bar: Bar) {
-  proved require position < played_in(@blocks).size <= 1 << 56
+  proved require position < played_in(@blocks).size <= Size.largest()
   claim played_in(@blocks) == played_in(old @blocks).with_item_at(position, bar)
 
   (at, offset) = @find_played(position)
@@ -357,7 +357,7 @@ pub fn Section.set_played_bar(edit self, position: Size, bar: Bar) {
 
 // Puts a key change on the first played bar, if there is one, and on no other pass.
 pub fn Section.open_with(edit self, change: KeyChange) {
-  proved require played_in(@blocks).size <= 1 << 56
+  proved require played_in(@blocks).size <= Size.largest()
   claim played_in(@blocks) == performance.opened_by(change, played_in(old @blocks))
 
   if @played_size() == 0 { return }
