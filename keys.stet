@@ -3,7 +3,7 @@
 
 import ./bar { Bar }
 import ./performance { has_same_keys, key_after }
-import ./pitch { Accidental, Key, KeyChange, Letter }
+import ./pitch { Accidental, Key, KeyChange, Letter, next_key }
 
 pub spec fn changes_in(bars: [Bar]) -> [KeyChange?] { bars.map(bar => bar.key_change) }
 
@@ -41,16 +41,12 @@ fn agree_from(one: [KeyChange?], other: [KeyChange?], home: Key) -> Bool {
     invariant key == reached(one[..at], home)
     invariant every n in 0..=at { reached(one[..n], home) == reached(other[..n], home) }
 
-    next = follow(change, home, key)
-    if follow(other[at], home, key) != next { return false }
+    next = next_key(change, home, key)
+    if next_key(other[at], home, key) != next { return false }
     key = next
   }
 
   true
-}
-
-fn follow(change: KeyChange?, home: Key, current: Key) -> Key {
-  if change is some(made) { made.new_key(home, current) } else { current }
 }
 
 // The keys of two songs depend on nothing but their key changes.

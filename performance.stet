@@ -81,7 +81,7 @@ pub fn name_bars(played: [Bar], home: Key) -> List<NamedBar> {
   for at, bar in played {
     invariant key == key_after(played[..at], home)
 
-    if bar.key_change is some(change) { key = change.new_key(home, key) }
+    key = pitch.next_key(bar.key_change, home, key)
     named.push(name_bar(bar, key))
   }
 

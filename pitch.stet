@@ -158,6 +158,11 @@ pub fn KeyChange.new_key(self, home: Key, current: Key) -> Key {
   Key { letter: note.letter, accidental }
 }
 
+// Returns a bar's key, from any key change on it and the `current` key before it.
+pub fn next_key(change: KeyChange?, home: Key, current: Key) -> Key {
+  if change is some(made) { made.new_key(home, current) } else { current }
+}
+
 // Returns the key's name in ASCII, such as "Eb".
 export fn Key.name(self) -> Text {
   claim never panics
