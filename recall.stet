@@ -146,14 +146,20 @@ pub fn count_recalls(sections: [Section], source: Size) -> Size {
   sections.count(section => section.recall?.source == source)
 }
 
+// Returns the key change that a section plays at `position`, where the written bar has `written`. A
+// recall's own replaces that on its first played bar, and on no other.
+fn change_played(section: Section, position: Size, written: KeyChange?) -> KeyChange? {
+  if position == 0 { section.recall?.key_change else written } else { written }
+}
+
 // Returns the bars that are played for a section.
 pub fn played(sections: [Section], at: Size) -> List<Bar> {
   proved require are_linked(sections) and at < sections.size
   claim result == part(sections, at)
 
   var bars = block.played(sections[source_of(sections, at)].blocks)
-  if sections[at].recall?.key_change is some(change) and not bars.is_empty() {
-    bars[0].key_change = change
+  for position, edit bar in bars {
+    bar.key_change = change_played(sections[at], position, bar.key_change)
   }
 
   bars
@@ -167,7 +173,7 @@ pub fn played_bar(sections: [Section], at: Size, position: Size) -> Bar {
   claim result == part(sections, at)[position]
 
   var bar = sections[source_of(sections, at)].played_bar(position)
-  if position == 0 and sections[at].recall?.key_change is some(change) { bar.key_change = change }
+  bar.key_change = change_played(sections[at], position, bar.key_change)
   bar
 }
 
@@ -220,7 +226,7 @@ fn key_changes_with(
       block.key_changes(sections[written].blocks)
     }
 
-    if section.recall?.key_change is some(change) and not own.is_empty() { own[0] = change }
+    for position, edit change in own { change = change_played(section, position, change) }
     prove own == changes_in(heard[at])
     changes.append(own)
   }
