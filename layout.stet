@@ -61,8 +61,9 @@ pub fn of_section(section: Section) -> SectionLayout {
     invariant if repeats.last() is some(last) { last.first + last.size <= first }
     invariant read_signs(repeats, first) == route(section.blocks[..at])
 
-    if block is :repeat(repeat) { repeats.push(signs(repeat, first)) }
-    first = tally.sum_bars(first, block.written_size())
+    size = block.written_size()
+    if block is :repeat(repeat) { repeats.push(signs(repeat, first, size)) }
+    first = tally.sum_bars(first, size)
   }
 
   SectionLayout {
@@ -88,27 +89,17 @@ spec fn are_brackets(brackets: [EndingBracket], repeat: Repeat, first: Int, pass
     }
 }
 
-fn signs(repeat: Repeat, first: Size) -> RepeatSigns {
+fn signs(repeat: Repeat, first: Size, size: Size) -> RepeatSigns {
+  proved require size == written_for(:repeat(repeat)).size
   claim result.first == first and result.size == written_for(:repeat(repeat)).size
   claim read_repeat(result) == block_route(:repeat(repeat), first)
 
-  var endings = List<EndingBracket>(), size: Size = repeat.body.size
-  for at, ending in repeat.endings {
-    invariant size == ending_start(repeat, at) and endings.size == at
-    invariant every i, bracket in endings {
-      bracket.first == first + ending_start(repeat, i)
-        and bracket.size == repeat.endings[i].size
-        and bracket.passes.is_empty()
-    }
-
-    endings.push(EndingBracket {
-      first: tally.sum_bars(first, size),
-      size: ending.size,
-      passes: [],
-    })
-
-    size = tally.sum_bars(size, ending.size)
-  }
+  starts = repeat.ending_starts()
+  var endings = List.filled_by(starts.size, at => EndingBracket {
+    first: tally.sum_bars(first, starts[at]),
+    size: repeat.endings[at].size,
+    passes: [],
+  })
 
   for number, pass in repeat.passes {
     invariant are_brackets(endings, repeat, first, number)
