@@ -69,19 +69,10 @@ fn Section.boundary(self, bar: Int) -> Size fails Problem {
 pub fn Section.blocks_holding(self, first: Int, count: Int) -> (Size, Size) fails Problem {
   claim never fails :too_many_bars
   claim never fails :changes_key
-  claim if succeeds { result.0 <= result.1 <= @blocks.size }
-  claim if succeeds { written_in(@blocks[result.0..result.1]).size == count }
-  claim if succeeds {
-    result.0 < result.1
-      and written_in(@blocks[..result.0]).size == first
-      and written_in(@blocks[..result.1]).size == first + count
-  }
-
+  claim if succeeds { are_blocks(@blocks, first, count, result.0, result.1) }
   claim every to in 0..=@blocks.size {
     every from in 0..to {
-      if written_in(@blocks[..from]).size == first
-          and written_in(@blocks[..to]).size == first + count
-          and first + count <= Size.largest() {
+      if are_blocks(@blocks, first, count, from, to) and first + count <= Size.largest() {
         succeeds and result.0 == from and result.1 == to
       }
     }
