@@ -5,8 +5,8 @@ import ./bar { Bar }
 import ./block { played_in }
 import ./performance { opened_by }
 import ./pitch { KeyChange }
-import ./recall { are_linked, is_ordinary, part, stands_alone }
 import ./section { Recall, Section }
+import ./song { are_linked, is_ordinary, is_recall_of, part, stands_alone }
 
 // A section that could be a recall of `source`, and how many written bars that would save.
 pub data Duplicate { section: Size, source: Size, saved: Size }
@@ -112,7 +112,7 @@ fn mark_sources(sections: [Section]) -> List<Bool> {
   proved require are_linked(sections)
   claim result.size == sections.size
   claim every at, is_source in result {
-    is_source == sections.any(section => recall.is_recall_of(section, at))
+    is_source == sections.any(section => is_recall_of(section, at))
   }
 
   var is_source = List.filled(sections.size, false)

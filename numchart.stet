@@ -16,13 +16,13 @@ import ./order { Visit }
 import ./performance { NamedBar, has_same_keys, key_after, restates_all }
 import ./pitch { Key, KeyChange }
 import ./problem { Problem }
-import ./recall {
-  after_move, after_removal, are_linked, blocks_read, in_turn, is_carried, is_ordinary,
-  is_recall_of, part, parts, song, song_around, song_before, song_grows, stands_alone, times_heard,
-  written_by,
-}
+import ./recall { after_move, after_removal, is_carried }
 import ./search { Found }
 import ./section { Recall, Section, are_blocks, check_room }
+import ./song {
+  are_linked, blocks_read, in_turn, is_ordinary, is_recall_of, part, parts, song, song_around,
+  song_before, song_grows, stands_alone, times_heard, written_by,
+}
 import ./tally { PlayedBeats, too_large }
 
 // The most played bars that a song may have, over all its sections, recalls, passes and endings.
@@ -135,7 +135,7 @@ pub spec fn is_read_from(sections: [Section], link: Link, position: Int, bar: Ba
   written =
     block.written_in(blocks_of(sections, link.written)).get(link.written.bar) else return false
   is_first = link.playing < sections.size and position == song_before(sections, link.playing).size
-  change = if is_first { recall.own_change(sections, link.playing) } else { none }
+  change = if is_first { song.own_change(sections, link.playing) } else { none }
   bar.slots == written.slots and bar.key_change == (change else written.key_change)
 }
 
@@ -237,7 +237,7 @@ fn Chart.ordinary_section(self, section: Int) -> Size fails Problem {
 // The same, for an edit that can't be made to a source either.
 fn Chart.lone_section(self, section: Int) -> Size fails Problem {
   at = @ordinary_section(section)
-  if recall.count_recalls(@sections, at) > 0 { fail :has_recalls }
+  if song.count_recalls(@sections, at) > 0 { fail :has_recalls }
   at
 }
 
@@ -248,7 +248,7 @@ fn Chart.source(self, at: Size) -> read Section {
   claim block.played_in(result.blocks).size == part(@sections, at).size <= 10_000
 
   proof song_around(@sections, at)
-  @sections[recall.source_of(@sections, at)]
+  @sections[song.source_of(@sections, at)]
 }
 
 // Returns how many more played bars the song may have.
@@ -273,7 +273,7 @@ fn Chart.room_in(self, at: Size) -> Size {
   claim never panics
   claim times * result <= 10_000 - song(@sections).size < times * (result + 1)
 
-  @room() / (1 + recall.count_recalls(@sections, at))
+  @room() / (1 + song.count_recalls(@sections, at))
 }
 
 // Adds an empty section at the end of the chart, and returns its position.
@@ -281,7 +281,7 @@ export fn Chart.add_section(edit self, name: Str) -> Size {
   claim never panics
   claim result == (old @sections).size and @sections == old @sections + [Section { name }]
 
-  proof recall.song_pushed(@sections, Section { name })
+  proof song.song_pushed(@sections, Section { name })
   @sections.push(Section { name })
   @sections.size - 1
 }
@@ -301,12 +301,12 @@ export fn Chart.add_recall(edit self, name: Str, source: Int) -> Size fails Prob
       and @sections[..result] == before
       and @sections[result].name == name
       and is_recall_of(@sections[result], written_by(before, source))
-      and recall.own_change(@sections, result) is none
+      and song.own_change(@sections, result) is none
   }
 
-  at = recall.source_of(@sections, @checked_section(source))
+  at = song.source_of(@sections, @checked_section(source))
   check_room(@source(at).played_size(), @room())
-  proof recall.song_pushed(@sections, Section { name, recall: Recall { source: at } })
+  proof song.song_pushed(@sections, Section { name, recall: Recall { source: at } })
   @sections.push(Section { name, recall: Recall { source: at } })
   @sections.size - 1
 }
@@ -335,7 +335,7 @@ export fn Chart.set_recall_key(edit self, section: Int, key_change: KeyChange?) 
   recalled = @sections[at].recall else fail :not_recall
   if key_change is some(change) and @source(at).drops_back(change) { fail :drops_back }
   @sections[at].recall = Recall { ..recalled, key_change }
-  proof recall.same_sizes(@sections, before)
+  proof song.same_sizes(@sections, before)
 }
 
 // Makes a recall an ordinary section, with a copy of its source's bars and repeats. Its key change
@@ -356,7 +356,7 @@ export fn Chart.write_out(edit self, section: Int) fails Problem {
 
   at = @checked_section(section)
   if @sections[at].recall is none { fail :not_recall }
-  proof recall.parts_fit(@sections)
+  proof song.parts_fit(@sections)
   recall.write_out(edit @sections, at)
 }
 
@@ -375,7 +375,7 @@ export fn Chart.make_recall(edit self, section: Int, source: Int) fails Problem 
       and can_recall(part(before, section), part(before, original)))
   claim if succeeds {
     is_recall_of(@sections[section], original)
-      and (recall.own_change(@sections, section) is none)
+      and (song.own_change(@sections, section) is none)
         == (part(before, section) == part(before, original))
       and @sections == before.with_item_at(section, @sections[section])
   }
@@ -384,15 +384,12 @@ export fn Chart.make_recall(edit self, section: Int, source: Int) fails Problem 
   claim song(@sections) == song(before)
   claim keeps_sections(@sections, before)
 
-  from = recall.source_of(@sections, @checked_section(source))
+  from = song.source_of(@sections, @checked_section(source))
   at = @lone_section(section)
   if at == from { fail :own_source }
 
-  recalled = duplicates.as_recall(
-    recall.played(@sections, at),
-    from,
-    recall.played(@sections, from),
-  ) else fail :not_the_same
+  recalled = duplicates.as_recall(song.played(@sections, at), from, song.played(@sections, from))
+    else fail :not_the_same
   @sections[at] = Section { name: @sections[at].name, recall: recalled }
 }
 
@@ -436,7 +433,7 @@ export fn Chart.remove_section(edit self, section: Int) fails Problem {
   claim if succeeds { parts(@sections) == parts(before).without(section) }
 
   at = @checked_section(section)
-  proof recall.parts_fit(@sections)
+  proof song.parts_fit(@sections)
   proof song_around(@sections, at)
   recall.hand_over(edit @sections, at)
   recall.remove(edit @sections, at)
@@ -486,7 +483,7 @@ export fn Chart.copy_section(edit self, section: Int) -> Size fails Problem {
   }
 
   at = @checked_section(section)
-  proof recall.song_pushed(@sections, @sections[at])
+  proof song.song_pushed(@sections, @sections[at])
   check_room(@source(at).played_size(), @room())
   @sections.push(@sections[at])
   @sections.size - 1
@@ -529,7 +526,7 @@ export fn Chart.join_sections(edit self, section: Int) fails Problem {
   removed = recall.remove(edit @sections, next)
   spec shorter = @sections
   @sections[at].blocks.append(removed.blocks)
-  proof recall.others_stay(@sections, shorter, at)
+  proof song.others_stay(@sections, shorter, at)
   proof recall.joining_keeps_song(parts(old @sections), parts(@sections), at)
 }
 
@@ -705,13 +702,13 @@ export fn Chart.change_pass(edit self, position: Int, slots: [Slot]) fails Probl
   (at, offset) = @find_played(position)
   if slots.is_empty() { fail :empty_bar }
 
-  current = recall.played_bar(@sections, at, offset)
+  current = song.played_bar(@sections, at, offset)
   if current.slots == slots { return }
-  proof recall.parts_fit(@sections)
+  proof song.parts_fit(@sections)
   recall.set_apart(edit @sections, at)
   spec apart = @sections
   @sections[at].set_played_bar(offset, Bar { slots, key_change: current.key_change })
-  proof recall.others_stay(@sections, apart, at)
+  proof song.others_stay(@sections, apart, at)
   prove parts(@sections)[..at] == parts(old @sections)[..at]
     and parts(@sections)[at + 1..] == parts(old @sections)[at + 1..]
   proof song_around(@sections, at)
@@ -729,7 +726,7 @@ export fn Chart.split_pass(edit self, position: Int) -> Place fails Problem {
   claim keeps_sections(@sections, old @sections)
 
   (at, offset) = @find_played(position)
-  proof recall.parts_fit(@sections)
+  proof song.parts_fit(@sections)
   recall.set_apart(edit @sections, at)
   spec apart = @sections
   prove part(apart, at) == part(old @sections, at)
@@ -852,7 +849,7 @@ export fn Chart.played(self) -> List<Bar> {
   for at in 0..@sections.size {
     invariant bars == song_before(@sections, at)
 
-    bars.append(recall.played(@sections, at))
+    bars.append(song.played(@sections, at))
   }
 
   bars
@@ -876,7 +873,7 @@ export fn Chart.order(self) -> List<Link> {
     }
 
     proof song_around(@sections, at)
-    source = recall.source_of(@sections, at)
+    source = song.source_of(@sections, at)
     links.append(order.steps(@sections[source].blocks).map(step => {
       Link { written: Place { section: source, bar: step.bar }, pass: step.pass, playing: at }
     }))
@@ -907,7 +904,7 @@ export fn Chart.plays_of(self, place: Place) -> List<Size> fails Problem {
     invariant played == song_route(@sections, number).size
     invariant positions == positions_at(song_route(@sections, number), place)
 
-    source = recall.source_of(@sections, number)
+    source = song.source_of(@sections, number)
     runs = order.runs(@sections[source].blocks)
     spec earlier = song_route(@sections, number)
     for i, run in runs {

@@ -1,5 +1,4 @@
-// Works out what each section plays, whether it's written or recalled, and keeps each recall with
-// its source as sections come and go.
+// Writes recalls out, and keeps each with its source as sections come and go.
 
 import ./bar { Bar }
 import ./block { Block, played_in }
@@ -7,89 +6,10 @@ import ./keys { changes_in }
 import ./performance { has_same_keys, opened_by, restates_all }
 import ./pitch { KeyChange }
 import ./section { Recall, Section }
-
-// Whether a recall has no bars of its own, and has an ordinary section as its source.
-pub spec fn is_linked(section: Section, sections: [Section]) -> Bool {
-  if section.recall is some(recall) {
-    section.blocks.is_empty() and is_ordinary(sections, recall.source)
-  }
-}
-
-pub spec fn are_linked(sections: [Section]) -> Bool {
-  every section in sections { is_linked(section, sections) }
-}
-
-pub spec fn is_ordinary(sections: [Section], at: Int) -> Bool {
-  0 <= at < sections.size and sections[at].recall is none
-}
-
-pub spec fn is_recall_of(section: Section, source: Int) -> Bool {
-  section.recall is some(recall) and recall.source == source
-}
-
-// Whether a section is ordinary, and has no recalls.
-pub spec fn stands_alone(sections: [Section], at: Int) -> Bool {
-  is_ordinary(sections, at) and every section in sections { not is_recall_of(section, at) }
-}
-
-// How many sections play an ordinary one's bars, itself included.
-pub spec fn times_heard(sections: [Section], at: Int) -> Int {
-  1 + sections.count(section => is_recall_of(section, at))
-}
-
-// The section whose written bars are read for the one at `at`.
-pub spec fn written_by(sections: [Section], at: Int) -> Int {
-  if sections.get(at) is some(section) and section.recall is some(recall) {
-    recall.source
-  } else {
-    at
-  }
-}
-
-// The blocks that are read for a section.
-pub spec fn blocks_read(sections: [Section], at: Int) -> [Block] {
-  source = written_by(sections, at)
-  if 0 <= source < sections.size { sections[source].blocks } else { [] }
-}
-
-// A recall's own key change.
-pub spec fn own_change(sections: [Section], at: Int) -> KeyChange? {
-  sections.get(at)?.recall?.key_change
-}
-
-// The bars that are played for a section. A recall plays what its source among `sections` does,
-// apart from its own key change.
-pub spec fn music(section: Section, sections: [Section]) -> [Bar] {
-  recall = section.recall else return played_in(section.blocks)
-  source = sections.get(recall.source) else return []
-  opened_by(recall.key_change, played_in(source.blocks))
-}
-
-// The same for the section at `at`. These played bars are called its part.
-pub spec fn part(sections: [Section], at: Int) -> [Bar] {
-  if 0 <= at < sections.size { music(sections[at], sections) } else { [] }
-}
-
-// The same for each section, in order.
-pub spec fn parts(sections: [Section]) -> [[Bar]] {
-  opaque
-
-  claim result.size == sections.size
-  claim every at in 0..sections.size { result[at] == part(sections, at) }
-
-  range_list(0, sections.size).map(at => part(sections, at))
-}
-
-pub spec fn in_turn(parts: [[Bar]]) -> [Bar] { parts.flat_map(bars => bars) }
-
-// The bars that are played for some sections, in order.
-pub spec fn song(sections: [Section]) -> [Bar] { in_turn(parts(sections)) }
-
-// The bars that are played before a section begins.
-pub spec fn song_before(sections: [Section], at: Int) -> [Bar] {
-  require 0 <= at <= sections.size
-
-  in_turn(parts(sections)[..at])
+import ./song {
+  are_linked, blocks_read, change_played, count_recalls, in_turn, is_countable, is_edited,
+  is_linked, is_ordinary, is_recall_of, music, own_change, part, parts, same_total, song, source_of,
+  stands_alone, written_by,
 }
 
 // What's played for some blocks, with `bars` in place of those in `from..to`.
@@ -119,62 +39,12 @@ pub spec fn song_with(sections: [Section], at: Int, from: Int, to: Int, bars: [B
   in_turn(parts_with(sections, at, played_with(blocks_read(sections, at), from, to, bars)))
 }
 
-// Whether each section's played bars can be counted in a Size.
-pub spec fn is_countable(sections: [Section]) -> Bool {
-  every bars in parts(sections) { bars.size <= Size.largest() }
-}
-
 // Whether `now` is `was`, except that if it's a recall, its source is at `source`.
 pub spec fn is_carried(now: Section, was: Section, source: Int) -> Bool {
   now.name == was.name and now.blocks == was.blocks and match was.recall {
     some(recall) => is_recall_of(now, source) and now.recall?.key_change == recall.key_change
     none => now.recall is none
   }
-}
-
-// Returns the position of a recall's source, or an ordinary section's own.
-pub fn source_of(sections: [Section], at: Size) -> Size {
-  proved require are_linked(sections) and at < sections.size
-  claim result == written_by(sections, at) and is_ordinary(sections, result)
-
-  sections[at].recall?.source else at
-}
-
-pub fn count_recalls(sections: [Section], source: Size) -> Size {
-  claim result == times_heard(sections, source) - 1
-
-  sections.count(section => section.recall?.source == source)
-}
-
-// Returns the key change that a section plays at `position`, where the written bar has `written`. A
-// recall's own replaces that on its first played bar, and on no other.
-fn change_played(section: Section, position: Size, written: KeyChange?) -> KeyChange? {
-  if position == 0 { section.recall?.key_change else written } else { written }
-}
-
-// Returns the bars that are played for a section.
-pub fn played(sections: [Section], at: Size) -> List<Bar> {
-  proved require are_linked(sections) and at < sections.size
-  claim result == part(sections, at)
-
-  var bars = block.played(sections[source_of(sections, at)].blocks)
-  for position, edit bar in bars {
-    bar.key_change = change_played(sections[at], position, bar.key_change)
-  }
-
-  bars
-}
-
-// Returns one of those bars.
-pub fn played_bar(sections: [Section], at: Size, position: Size) -> Bar {
-  proved require are_linked(sections)
-    and at < sections.size
-    and position < part(sections, at).size <= Size.largest()
-  claim result == part(sections, at)[position]
-
-  var bar = sections[source_of(sections, at)].played_bar(position)
-  bar.key_change = change_played(sections[at], position, bar.key_change)
-  bar
 }
 
 // Returns whether every played bar of the song would stay in its key, if an ordinary section had
@@ -470,74 +340,6 @@ pub fn split_recalls(edit sections: List<Section>, source: Size, name: Str) {
   sections = halved
 }
 
-// The song is what comes before a section, then that section, and then the rest.
-pub proof fn song_around(sections: [Section], at: Int) {
-  require 0 <= at < sections.size
-  claim song_before(sections, at + 1) == song_before(sections, at) + part(sections, at)
-  claim song(sections)
-    == song_before(sections, at) + part(sections, at) + in_turn(parts(sections)[at + 1..])
-}
-
-// No section is longer than the song.
-pub proof fn parts_fit(sections: [Section]) {
-  claim every bars in parts(sections) { bars.size <= song(sections).size }
-
-  prove every at in 0..sections.size { parts(sections)[at].size <= song(sections).size } by {
-    song_around(sections, at)
-  }
-}
-
-// Adding a section at the end adds what it plays.
-pub proof fn song_pushed(before: [Section], last: Section) {
-  require are_linked(before) and is_linked(last, before)
-  claim are_linked(before + [last])
-  claim parts(before + [last]) == parts(before) + [music(last, before)]
-  claim song(before + [last]) == song(before) + music(last, before)
-}
-
-// Whether the sections are as they were, but for an ordinary one's blocks.
-pub spec fn is_edited(now: [Section], before: [Section], at: Int) -> Bool {
-  now.size == before.size
-    and is_ordinary(now, at)
-    and is_ordinary(before, at)
-    and every i in 0..now.size { i == at or now[i] == before[i] }
-}
-
-// If just one section is edited, the song grows by as much each time that it's heard.
-pub proof fn song_grows(now: [Section], before: [Section], at: Int) {
-  require are_linked(before) and is_edited(now, before, at)
-
-  spec added = played_in(now[at].blocks).size - played_in(before[at].blocks).size
-  claim are_linked(now)
-  claim song(now).size == song(before).size + times_heard(before, at) * added
-
-  start_grows(now, before, at, added, before.size)
-}
-
-// The same for the first `count` sections.
-proof fn start_grows(now: [Section], before: [Section], at: Int, added: Int, count: Int) {
-  require are_linked(before) and is_edited(now, before, at) and 0 <= count <= before.size
-  require played_in(now[at].blocks).size == played_in(before[at].blocks).size + added
-  decreases count
-
-  spec heard = before[..count].count(section => is_recall_of(section, at))
-    + if at < count { 1 } else { 0 }
-  claim song_before(now, count).size == song_before(before, count).size + heard * added
-
-  if count > 0 {
-    last = count - 1
-    start_grows(now, before, at, added, last)
-  }
-}
-
-// An edit is heard in no other section, unless it's made to a source and changes what that plays.
-pub proof fn others_stay(now: [Section], before: [Section], at: Int) {
-  require are_linked(before) and is_edited(now, before, at)
-  require stands_alone(before, at) or played_in(now[at].blocks) == played_in(before[at].blocks)
-  claim are_linked(now)
-  claim parts(now) == parts(before).with_item_at(at, played_in(now[at].blocks))
-}
-
 // Playing a passage in place of itself leaves the song as it is.
 pub proof fn same_passage(sections: [Section], at: Int, from: Int, to: Int) {
   require are_linked(sections) and is_ordinary(sections, at)
@@ -644,27 +446,4 @@ pub proof fn joining_keeps_song(apart: [[Bar]], joined: [[Bar]], at: Int) {
   claim in_turn(apart) == in_turn(joined)
 
   prove apart == joined[..at] + [apart[at], apart[at + 1]] + joined[at + 1..]
-}
-
-// A recall's key change doesn't change the song's length.
-pub proof fn same_sizes(now: [Section], before: [Section]) {
-  require now.size == before.size
-  require every at in 0..now.size {
-    now[at].blocks == before[at].blocks and now[at].recall?.source == before[at].recall?.source
-  }
-
-  claim song(now).size == song(before).size
-  claim are_linked(now) == are_linked(before)
-
-  same_total(parts(now), parts(before))
-}
-
-proof fn same_total(some_parts: [[Bar]], others: [[Bar]]) {
-  require some_parts.size == others.size
-    and every at, bars in some_parts { bars.size == others[at].size }
-  claim in_turn(some_parts).size == in_turn(others).size
-
-  if others.size > 0 {
-    same_total(some_parts[..others.size - 1], others[..others.size - 1])
-  }
 }
