@@ -3,8 +3,7 @@
 
 import ./bar { Bar }
 import ./growth
-import ./keys { changes_in }
-import ./performance { count_beats, total_beats }
+import ./performance { changes_in, count_beats, total_beats }
 import ./pitch { KeyChange }
 import ./tally { PlayedBeats }
 

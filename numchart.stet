@@ -11,6 +11,7 @@ import ./block { Block }
 import ./duplicates { Duplicate, can_recall }
 import ./fold { Shape }
 import ./growth
+import ./keys
 import ./layout { SectionLayout }
 import ./order { Visit }
 import ./performance { NamedBar, has_same_keys, key_after, restates_all }
@@ -187,7 +188,7 @@ pub spec fn can_fold(sections: [Section], passage: Passage) -> Bool {
       are_blocks(blocks, first.bar, count, from, to)
         and fold.fits(played, shape)
         and has_same_keys(
-          recall.song_with(sections, first.section, from, to, repeated),
+          keys.song_with(sections, first.section, from, to, repeated),
           song(sections),
         )
     }
@@ -774,15 +775,15 @@ export fn Chart.fold(edit self, passage: Passage) fails Problem {
   proof song_around(@sections, at)
   proof growth.plays_all_written(@sections[at].blocks)
   (from, to) = @sections[at].blocks_holding(passage.first.bar, passage.count)
-  proof recall.same_passage(@sections, at, from, to)
+  proof keys.same_passage(@sections, at, from, to)
   repeat =
     fold.folded(block.played(@sections[at].blocks[from..to]), passage.shape) else fail :not_repeated
-  if repeat.adds_key_change and not recall.keeps_keys(@sections, at, from, to, repeat.blocks) {
+  if repeat.adds_key_change and not keys.keeps_keys(@sections, at, from, to, repeat.blocks) {
     fail :changes_key
   }
 
   @sections[at].replace_blocks(from, to, repeat.blocks)
-  proof recall.song_restated(@sections, before, at)
+  proof keys.song_restated(@sections, before, at)
 }
 
 // Returns passages that would be at least two bars shorter as repeats. They're in order, and don't

@@ -21,6 +21,9 @@ pub spec fn key_after(played: [Bar], home: Key) -> Key {
   if last.key_change is some(change) { change.new_key(home, before) } else { before }
 }
 
+// The key change, or none, on each bar.
+pub spec fn changes_in(bars: [Bar]) -> [KeyChange?] { bars.map(bar => bar.key_change) }
+
 // `bars`, but beginning with `change`, if there is one.
 pub spec fn opened_by(change: KeyChange?, bars: [Bar]) -> [Bar] {
   if change is none or bars.size == 0 { return bars }

@@ -2,7 +2,6 @@
 
 import ./bar { Bar }
 import ./block { Block, played_in }
-import ./keys { changes_in }
 import ./performance { has_same_keys, opened_by, restates_all }
 import ./pitch { KeyChange }
 import ./section { Recall, Section }
@@ -12,96 +11,12 @@ import ./song {
   stands_alone, written_by,
 }
 
-// What's played for some blocks, with `bars` in place of those in `from..to`.
-pub spec fn played_with(blocks: [Block], from: Int, to: Int, bars: [Bar]) -> [Bar] {
-  if not 0 <= from <= to <= blocks.size { return played_in(blocks) }
-  played_in(blocks[..from]) + bars + played_in(blocks[to..])
-}
-
-// What the section at `at` would play, if the ordinary one at `source` played `bars`.
-pub spec fn part_with(sections: [Section], source: Int, bars: [Bar], at: Int) -> [Bar] {
-  if written_by(sections, at) != source { return part(sections, at) }
-  opened_by(own_change(sections, at), bars)
-}
-
-// The same for each section, in order.
-pub spec fn parts_with(sections: [Section], source: Int, bars: [Bar]) -> [[Bar]] {
-  opaque
-
-  claim result.size == sections.size
-  claim every at in 0..sections.size { result[at] == part_with(sections, source, bars, at) }
-
-  range_list(0, sections.size).map(at => part_with(sections, source, bars, at))
-}
-
-// The song, if `bars` were played in place of an ordinary section's blocks `from..to`.
-pub spec fn song_with(sections: [Section], at: Int, from: Int, to: Int, bars: [Bar]) -> [Bar] {
-  in_turn(parts_with(sections, at, played_with(blocks_read(sections, at), from, to, bars)))
-}
-
 // Whether `now` is `was`, except that if it's a recall, its source is at `source`.
 pub spec fn is_carried(now: Section, was: Section, source: Int) -> Bool {
   now.name == was.name and now.blocks == was.blocks and match was.recall {
     some(recall) => is_recall_of(now, source) and now.recall?.key_change == recall.key_change
     none => now.recall is none
   }
-}
-
-// Returns whether every played bar of the song would stay in its key, if an ordinary section had
-// `others` in place of its blocks `from..to`. It takes the whole song to tell, since a recall's
-// `by` key change counts from whatever was played before it.
-pub fn keeps_keys(sections: [Section], at: Size, from: Size, to: Size, others: [Block]) -> Bool {
-  proved require are_linked(sections) and is_ordinary(sections, at)
-  proved require from <= to <= sections[at].blocks.size
-  proved require played_in(others).size == played_in(sections[at].blocks[from..to]).size
-  claim result
-    == has_same_keys(song_with(sections, at, from, to, played_in(others)), song(sections))
-
-  now = key_changes_with(sections, at, from, to, sections[at].blocks[from..to])
-  then = key_changes_with(sections, at, from, to, others)
-  proof same_passage(sections, at, from, to)
-  proof same_total(
-    parts_with(sections, at, played_with(sections[at].blocks, from, to, played_in(others))),
-    parts(sections),
-  )
-  proof keys.changes_decide(song_with(sections, at, from, to, played_in(others)), song(sections))
-  keys.agree(then, now)
-}
-
-// Returns the key change, or none, that each played bar of the song would then have.
-fn key_changes_with(
-  sections: [Section],
-  source: Size,
-  from: Size,
-  to: Size,
-  others: [Block],
-) -> List<KeyChange?> {
-  proved require are_linked(sections) and is_ordinary(sections, source)
-  proved require from <= to <= sections[source].blocks.size
-  claim result == changes_in(song_with(sections, source, from, to, played_in(others)))
-
-  blocks = sections[source].blocks
-  edited =
-    block.key_changes(blocks[..from]) + block.key_changes(others) + block.key_changes(blocks[to..])
-  spec heard = parts_with(sections, source, played_with(blocks, from, to, played_in(others)))
-
-  var changes = List<KeyChange?>()
-  for at, section in sections {
-    invariant changes == changes_in(in_turn(heard[..at]))
-
-    written = source_of(sections, at)
-    var own = if written == source {
-      copy edited
-    } else {
-      block.key_changes(sections[written].blocks)
-    }
-
-    for position, edit change in own { change = change_played(section, position, change) }
-    prove own == changes_in(heard[at])
-    changes.append(own)
-  }
-
-  changes
 }
 
 // Makes a recall an ordinary section, with a copy of its source's blocks.
@@ -338,38 +253,6 @@ pub fn split_recalls(edit sections: List<Section>, source: Size, name: Str) {
   renumber(edit halved, at => positions[at])
   proof renumbering_keeps_parts(halved, unnumbered, positions, before)
   sections = halved
-}
-
-// Playing a passage in place of itself leaves the song as it is.
-pub proof fn same_passage(sections: [Section], at: Int, from: Int, to: Int) {
-  require are_linked(sections) and is_ordinary(sections, at)
-  require 0 <= from <= to <= sections[at].blocks.size
-
-  spec blocks = sections[at].blocks
-  claim song_with(sections, at, from, to, played_in(blocks[from..to])) == song(sections)
-
-  prove played_with(blocks, from, to, played_in(blocks[from..to])) == played_in(blocks)
-  prove parts_with(sections, at, played_in(blocks)) == parts(sections)
-}
-
-// If a section only gains `to` key changes, so do its recalls, and the song.
-pub proof fn song_restated(now: [Section], before: [Section], at: Int) {
-  require are_linked(before) and is_edited(now, before, at)
-  require restates_all(played_in(now[at].blocks), played_in(before[at].blocks))
-  claim are_linked(now) and parts(now) == parts_with(before, at, played_in(now[at].blocks))
-  claim every i in 0..now.size { part(now, i).size == part(before, i).size }
-  claim restates_all(song(now), song(before))
-
-  each_restated(parts(now), parts(before))
-}
-
-proof fn each_restated(marked: [[Bar]], others: [[Bar]]) {
-  require marked.size == others.size and every at, bars in marked { restates_all(bars, others[at]) }
-  claim restates_all(in_turn(marked), in_turn(others))
-
-  if others.size > 0 {
-    each_restated(marked[..others.size - 1], others[..others.size - 1])
-  }
 }
 
 proof fn moving_keeps_parts(now: [Section], before: [Section], from: Int, to: Int) {
