@@ -6,6 +6,7 @@
 // A panic would end the host's program, and lose the chart.
 must only panic explicitly
 
+import ./arrange { after_move, after_removal, is_carried }
 import ./bar { Bar, Slot }
 import ./block { Block }
 import ./duplicates { Duplicate, can_recall }
@@ -17,7 +18,7 @@ import ./order { Visit }
 import ./performance { NamedBar, has_same_keys, key_after, restates_all }
 import ./pitch { Key, KeyChange }
 import ./problem { Problem }
-import ./recall { after_move, after_removal, is_carried }
+import ./recall
 import ./search { Found }
 import ./section { Recall, Section, are_blocks, check_room }
 import ./song {
@@ -437,7 +438,7 @@ export fn Chart.remove_section(edit self, section: Int) fails Problem {
   proof song.parts_fit(@sections)
   proof song_around(@sections, at)
   recall.hand_over(edit @sections, at)
-  recall.remove(edit @sections, at)
+  arrange.remove(edit @sections, at)
 }
 
 // Moves a section, so that its position is then `to`.
@@ -464,7 +465,7 @@ export fn Chart.move_section(edit self, section: Int, to: Int) fails Problem {
   }
 
   (from, target) = (@checked_section(section), @checked_section(to))
-  recall.move(edit @sections, from, target)
+  arrange.move(edit @sections, from, target)
   proof song_around(@sections, target)
   proof song_around(before, from)
   prove song(@sections).size
@@ -507,10 +508,10 @@ export fn Chart.split_section(edit self, first: Place, name: Str) fails Problem 
   at = @ordinary_section(first.section)
   rest = @sections[at].split_off(first.bar, name)
   spec cut = @sections
-  recall.insert(edit @sections, at + 1, rest)
-  proof recall.splitting_keeps_song(@sections, cut, old @sections, at)
+  arrange.insert(edit @sections, at + 1, rest)
+  proof arrange.splitting_keeps_song(@sections, cut, old @sections, at)
 
-  recall.split_recalls(edit @sections, at, name)
+  arrange.split_recalls(edit @sections, at, name)
 }
 
 // Moves the next section's bars to the end of this one, and removes that section. Neither may be a
@@ -524,11 +525,11 @@ export fn Chart.join_sections(edit self, section: Int) fails Problem {
 
   if not 0 <= section < @sections.size - 1 { fail :no_such_section }
   (at, next) = (@lone_section(section), @lone_section(section + 1))
-  removed = recall.remove(edit @sections, next)
+  removed = arrange.remove(edit @sections, next)
   spec shorter = @sections
   @sections[at].blocks.append(removed.blocks)
   proof song.others_stay(@sections, shorter, at)
-  proof recall.joining_keeps_song(parts(old @sections), parts(@sections), at)
+  proof arrange.joining_keeps_song(parts(old @sections), parts(@sections), at)
 }
 
 // Writes bars that are played once, so that the first of them is at `place`. That may be one past

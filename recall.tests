@@ -1,3 +1,4 @@
+import ./bar { Bar }
 import ./charts { at, chart_of, in_g, listed, page, titles }
 import ./fold { Shape }
 import ./notation { bars, one_bar }
