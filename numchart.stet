@@ -6,6 +6,8 @@
 // A panic would end the host's program, and lose the chart.
 must only panic explicitly
 
+part terms, proofs/numchart
+
 import ./arrange { after_move, after_removal, is_carried }
 import ./bar { Bar, Slot }
 import ./block { Block }
@@ -71,152 +73,6 @@ pub type Chart { sections: List<Section> }
     if fails { identical(self, old self) }
   }
 
-// A `Link` for claims, whose numbers have no limit.
-pub spec data Reading { section: Int, bar: Int, pass: Int, playing: Int }
-
-pub spec fn readings(links: [Link]) -> [Reading] {
-  links.map(link => Reading {
-    section: link.written.section,
-    bar: link.written.bar,
-    pass: link.pass,
-    playing: link.playing,
-  })
-}
-
-pub spec fn in_section(section: Int, playing: Int, visits: [Visit]) -> [Reading] {
-  visits.map(visit => Reading { section, bar: visit.bar, pass: visit.pass, playing })
-}
-
-// The way that the band goes through the first `count` sections.
-pub spec fn song_route(sections: [Section], count: Int) -> [Reading] {
-  if count <= 0 { return [] }
-  at = count - 1
-  song_route(sections, at)
-    + in_section(written_by(sections, at), at, order.route(blocks_read(sections, at)))
-}
-
-// The way that a player would go through the first `count` sections of a printed chart. At a
-// recall, they turn to its source.
-pub spec fn read_page(page: [SectionLayout], count: Int) -> [Reading] {
-  if not 0 < count <= page.size { return [] }
-  at = count - 1
-  source = if page[at].recall is some(recall) { recall.source } else { at }
-  written = page.get(source) else return []
-  read_page(page, at)
-    + in_section(source, at, layout.read_signs(written.repeats, written.bars.size))
-}
-
-pub spec fn has_bar(sections: [Section], place: Place) -> Bool {
-  0 <= place.section < sections.size
-    and 0 <= place.bar < block.written_in(sections[place.section].blocks).size
-}
-
-// The blocks of the section that `place` is in, if there is one.
-pub spec fn blocks_of(sections: [Section], place: Place) -> [Block] {
-  if 0 <= place.section < sections.size { sections[place.section].blocks } else { [] }
-}
-
-pub spec fn is_at(reading: Reading, place: Place) -> Bool {
-  reading.section == place.section and reading.bar == place.bar
-}
-
-// Where `way` comes to a written bar.
-pub spec fn positions_at(way: [Reading], place: Place) -> [Int] {
-  range_list(0, way.size).filter(i => is_at(way[i], place))
-}
-
-// Whether `bar` is written at `place`.
-pub spec fn is_written_at(sections: [Section], place: Place, bar: Bar) -> Bool {
-  0 <= place.section < sections.size
-    and block.written_in(sections[place.section].blocks).get(place.bar) == bar
-}
-
-// Whether `bar`, which is played at `position`, is the written bar that `link` gives. Only a
-// recall's first played bar may differ, by having the recall's key change.
-pub spec fn is_read_from(sections: [Section], link: Link, position: Int, bar: Bar) -> Bool {
-  written =
-    block.written_in(blocks_of(sections, link.written)).get(link.written.bar) else return false
-  is_first = link.playing < sections.size and position == song_before(sections, link.playing).size
-  change = if is_first { song.own_change(sections, link.playing) } else { none }
-  bar.slots == written.slots and bar.key_change == (change else written.key_change)
-}
-
-// Whether `joined` is `apart`, but with the bars of the section after `at` moved to the end of that
-// one.
-pub spec fn is_joined(joined: [Section], apart: [Section], at: Int) -> Bool {
-  0 <= at < joined.size
-    and apart.size == joined.size + 1
-    and joined[at].name == apart[at].name
-    and joined[at].blocks == apart[at].blocks + apart[at + 1].blocks
-    and joined[at].recall is none
-    and every i, was in apart {
-      i == at
-        or i == at + 1
-        or is_carried(
-          joined[after_removal(i, at + 1)],
-          was,
-          after_removal(written_by(apart, i), at + 1),
-        )
-    }
-}
-
-// Whether the sections have the names that they had, and each plays as many bars as it did.
-pub spec fn keeps_sections(sections: [Section], before: [Section]) -> Bool {
-  sections.size == before.size and every at, section in sections {
-    section.name == before[at].name and part(sections, at).size == part(before, at).size
-  }
-}
-
-// Whether a passage is whole blocks that play as a repeat of its shape could.
-pub spec fn is_repeated(sections: [Section], passage: Passage) -> Bool {
-  blocks = blocks_of(sections, passage.first)
-  any to in 0..=blocks.size {
-    any from in 0..to {
-      are_blocks(blocks, passage.first.bar, passage.count, from, to)
-        and fold.fits(block.played_in(blocks[from..to]), passage.shape)
-    }
-  }
-}
-
-// Whether it does that, and the song would keep its keys if every pass began as the first does.
-pub spec fn can_fold(sections: [Section], passage: Passage) -> Bool {
-  Passage { first, count, shape } = passage
-  blocks = blocks_of(sections, first)
-  any to in 0..=blocks.size {
-    any from in 0..to {
-      played = block.played_in(blocks[from..to])
-      repeated = fold.opened_alike(played, shape, shape.endings.size)
-      are_blocks(blocks, first.bar, count, from, to)
-        and fold.fits(played, shape)
-        and has_same_keys(
-          keys.song_with(sections, first.section, from, to, repeated),
-          song(sections),
-        )
-    }
-  }
-}
-
-// Whether a passage is whole blocks that play just as a repeat of its shape would, with the same
-// key changes on every pass.
-pub spec fn repeats_exactly(sections: [Section], passage: Passage) -> Bool {
-  blocks = blocks_of(sections, passage.first)
-  any to in 0..=blocks.size {
-    any from in 0..to {
-      are_blocks(blocks, passage.first.bar, passage.count, from, to)
-        and fold.fits_exactly(block.played_in(blocks[from..to]), passage.shape)
-    }
-  }
-}
-
-// Whether `suggestion` is the fold that was found in a section.
-pub spec fn suggests(suggestion: Suggestion, section: Int, found: Found) -> Bool {
-  suggestion.passage.first.section == section
-    and suggestion.passage.first.bar == found.first
-    and suggestion.passage.count == found.count
-    and suggestion.passage.shape == found.shape
-    and suggestion.saved == found.saved
-}
-
 // Returns a chart with no sections.
 export fn Chart.new() -> Chart {
   claim never panics
@@ -224,59 +80,7 @@ export fn Chart.new() -> Chart {
   Chart { sections: [] }
 }
 
-fn Chart.checked_section(self, section: Int) -> Size fails Problem {
-  if not 0 <= section < @sections.size { fail :no_such_section }
-  section
-}
-
-// The same, for a call that needs the section's own bars.
-fn Chart.ordinary_section(self, section: Int) -> Size fails Problem {
-  at = @checked_section(section)
-  if @sections[at].recall is not none { fail :is_recall }
-  at
-}
-
-// The same, for an edit that can't be made to a source either.
-fn Chart.lone_section(self, section: Int) -> Size fails Problem {
-  at = @ordinary_section(section)
-  if song.count_recalls(@sections, at) > 0 { fail :has_recalls }
-  at
-}
-
-// Returns the section whose written bars are read for this one.
-fn Chart.source(self, at: Size) -> read Section {
-  proved require at < @sections.size
-  claim result.blocks == blocks_read(@sections, at)
-  claim block.played_in(result.blocks).size == part(@sections, at).size <= 10_000
-
-  proof song_around(@sections, at)
-  @sections[song.source_of(@sections, at)]
-}
-
-// Returns how many more played bars the song may have.
-fn Chart.room(self) -> Size {
-  claim never panics
-  claim result == 10_000 - song(@sections).size
-
-  var room: Size = max_played_bars
-  for at in 0..@sections.size {
-    invariant room == max_played_bars - song_before(@sections, at).size
-
-    room -= @source(at).played_size()
-  }
-
-  room
-}
-
-// Returns how many more an ordinary section may have, since each is played in its recalls too.
-fn Chart.room_in(self, at: Size) -> Size {
-  spec times = times_heard(@sections, at)
-
-  claim never panics
-  claim times * result <= 10_000 - song(@sections).size < times * (result + 1)
-
-  @room() / (1 + song.count_recalls(@sections, at))
-}
+// ---- Sections and recalls ----
 
 // Adds an empty section at the end of the chart, and returns its position.
 export fn Chart.add_section(edit self, name: Str) -> Size {
@@ -532,6 +336,8 @@ export fn Chart.join_sections(edit self, section: Int) fails Problem {
   proof arrange.joining_keeps_song(parts(old @sections), parts(@sections), at)
 }
 
+// ---- Bars, repeats and endings ----
+
 // Writes bars that are played once, so that the first of them is at `place`. That may be one past
 // the section's last bar, but not inside a repeat.
 export fn Chart.add_bars(edit self, place: Place, bars: [Bar]) fails Problem {
@@ -650,29 +456,7 @@ export fn Chart.set_ending(edit self, place: Place, passes: [Int], bars: [Bar]) 
   proof song_grows(@sections, old @sections, at)
 }
 
-// Returns the section that has a played bar, and the bar's position among that section's.
-fn Chart.find_played(self, position: Int) -> (Size, Size) fails Problem {
-  claim succeeds == (0 <= position < song(@sections).size)
-  claim if succeeds {
-    result.0 < @sections.size
-      and result.1 < part(@sections, result.0).size
-      and song_before(@sections, result.0).size + result.1 == position
-  }
-
-  if position < 0 { fail :no_such_bar }
-
-  var left = position
-  for at in 0..@sections.size {
-    invariant left >= 0 and song_before(@sections, at).size + left == position
-
-    proof song_around(@sections, at)
-    size = @source(at).played_size()
-    if left < size { return (at, left) }
-    left -= size
-  }
-
-  fail :no_such_bar
-}
+// ---- One pass ----
 
 // Changes the chords of the played bar at `position`, and of no other. If other passes or
 // sections read the same written bar, it first gets its own, as by `split_pass`. The bar keeps its
@@ -736,6 +520,8 @@ export fn Chart.split_pass(edit self, position: Int) -> Place fails Problem {
   prove parts(@sections) == parts(old @sections)
   Place { section: at, bar: order.written_at(@sections[at].blocks, offset) }
 }
+
+// ---- Folds and suggestions ----
 
 // Writes out the repeat that holds a bar, pass after pass.
 export fn Chart.unfold(edit self, place: Place) fails Problem {
@@ -823,6 +609,8 @@ export fn Chart.recallable(self) -> List<Duplicate> {
 
   duplicates.find_all(@sections)
 }
+
+// ---- Reading the chart ----
 
 // Returns what there is to print for each section.
 export fn Chart.layout(self) -> List<SectionLayout> {
@@ -960,49 +748,82 @@ export fn Chart.running_time(self, tempo: Int) -> Duration fails Problem {
   performance.running_time(total, tempo) else fail :too_long
 }
 
-proof fn song_reaches(sections: [Section], count: Int, place: Place) {
-  require is_ordinary(sections, place.section)
-    and has_bar(sections, place)
-    and place.section < count
-  claim song_route(sections, count).any(reading => is_at(reading, place))
+// ---- Helpers ----
 
-  last = count - 1
-  if place.section < last {
-    song_reaches(sections, last, place)
-  } else {
-    order.route_reaches(sections[last].blocks, place.bar)
-  }
+fn Chart.checked_section(self, section: Int) -> Size fails Problem {
+  if not 0 <= section < @sections.size { fail :no_such_section }
+  section
 }
 
-// Reading straight through some bars comes to `place` once if it's among them, and otherwise never.
-proof fn one_more_run(
-  way: [Reading],
-  section: Int,
-  playing: Int,
-  first: Int,
-  count: Int,
-  pass: Int,
-  place: Place,
-) {
-  require count >= 0
-  decreases count
-
-  spec is_among = section == place.section and first <= place.bar < first + count
-  claim positions_at(way + in_section(section, playing, order.straight(first, count, pass)), place)
-    == positions_at(way, place) + if is_among { [way.size + place.bar - first] } else { [] }
-
-  if count > 0 {
-    one_more_run(way, section, playing, first, count - 1, pass, place)
-    before = way + in_section(section, playing, order.straight(first, count - 1, pass))
-    last = Reading { section, bar: first + count - 1, pass, playing }
-    one_more_reading(before, last, place)
-  }
+// The same, for a call that needs the section's own bars.
+fn Chart.ordinary_section(self, section: Int) -> Size fails Problem {
+  at = @checked_section(section)
+  if @sections[at].recall is not none { fail :is_recall }
+  at
 }
 
-proof fn one_more_reading(way: [Reading], last: Reading, place: Place) {
-  claim positions_at(way + [last], place)
-    == positions_at(way, place) + if is_at(last, place) { [way.size] } else { [] }
+// The same, for an edit that can't be made to a source either.
+fn Chart.lone_section(self, section: Int) -> Size fails Problem {
+  at = @ordinary_section(section)
+  if song.count_recalls(@sections, at) > 0 { fail :has_recalls }
+  at
+}
 
-  longer = way + [last]
-  filter_same(range_list(0, way.size), i => is_at(way[i], place), i => is_at(longer[i], place))
+// Returns the section whose written bars are read for this one.
+fn Chart.source(self, at: Size) -> read Section {
+  proved require at < @sections.size
+  claim result.blocks == blocks_read(@sections, at)
+  claim block.played_in(result.blocks).size == part(@sections, at).size <= 10_000
+
+  proof song_around(@sections, at)
+  @sections[song.source_of(@sections, at)]
+}
+
+// Returns how many more played bars the song may have.
+fn Chart.room(self) -> Size {
+  claim never panics
+  claim result == 10_000 - song(@sections).size
+
+  var room: Size = max_played_bars
+  for at in 0..@sections.size {
+    invariant room == max_played_bars - song_before(@sections, at).size
+
+    room -= @source(at).played_size()
+  }
+
+  room
+}
+
+// Returns how many more an ordinary section may have, since each is played in its recalls too.
+fn Chart.room_in(self, at: Size) -> Size {
+  spec times = times_heard(@sections, at)
+
+  claim never panics
+  claim times * result <= 10_000 - song(@sections).size < times * (result + 1)
+
+  @room() / (1 + song.count_recalls(@sections, at))
+}
+
+// Returns the section that has a played bar, and the bar's position among that section's.
+fn Chart.find_played(self, position: Int) -> (Size, Size) fails Problem {
+  claim succeeds == (0 <= position < song(@sections).size)
+  claim if succeeds {
+    result.0 < @sections.size
+      and result.1 < part(@sections, result.0).size
+      and song_before(@sections, result.0).size + result.1 == position
+  }
+
+  if position < 0 { fail :no_such_bar }
+
+  var left = position
+  for at in 0..@sections.size {
+    invariant left >= 0 and song_before(@sections, at).size + left == position
+
+    proof song_around(@sections, at)
+    size = @source(at).played_size()
+    if left < size { return (at, left) }
+    left -= size
+  }
+
+  fail :no_such_bar
 }
