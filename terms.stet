@@ -98,45 +98,41 @@ pub spec fn keeps_sections(sections: [Section], before: [Section]) -> Bool {
   }
 }
 
-// Whether a passage is whole blocks that play as a repeat of its shape could.
-pub spec fn is_repeated(sections: [Section], passage: Passage) -> Bool {
+// Whether a passage is just its section's blocks `from..to`, and `holds(from, to, played)` is true
+// of them and the bars that they play.
+pub spec fn is_whole(
+  sections: [Section],
+  passage: Passage,
+  holds: pure fn(Int, Int, [Bar]) -> Bool,
+) -> Bool {
   blocks = blocks_of(sections, passage.first)
   any to in 0..=blocks.size {
     any from in 0..to {
       are_blocks(blocks, passage.first.bar, passage.count, from, to)
-        and fold.fits(block.played_in(blocks[from..to]), passage.shape)
+        and holds(from, to, block.played_in(blocks[from..to]))
     }
   }
 }
 
+// Whether a passage is whole blocks that play as a repeat of its shape could.
+pub spec fn is_repeated(sections: [Section], passage: Passage) -> Bool {
+  is_whole(sections, passage, (_, _, played) => fold.fits(played, passage.shape))
+}
+
 // Whether it does that, and the song would keep its keys if every pass began as the first does.
 pub spec fn can_fold(sections: [Section], passage: Passage) -> Bool {
-  Passage { first, count, shape } = passage
-  blocks = blocks_of(sections, first)
-  any to in 0..=blocks.size {
-    any from in 0..to {
-      played = block.played_in(blocks[from..to])
-      repeated = fold.opened_alike(played, shape, shape.endings.size)
-      are_blocks(blocks, first.bar, count, from, to)
-        and fold.fits(played, shape)
-        and has_same_keys(
-          keys.song_with(sections, first.section, from, to, repeated),
-          song(sections),
-        )
-    }
-  }
+  shape = passage.shape
+  is_whole(sections, passage, (from, to, played) => {
+    repeated = fold.opened_alike(played, shape, shape.endings.size)
+    folded = keys.song_with(sections, passage.first.section, from, to, repeated)
+    fold.fits(played, shape) and has_same_keys(folded, song(sections))
+  })
 }
 
 // Whether a passage is whole blocks that play just as a repeat of its shape would, with the same
 // key changes on every pass.
 pub spec fn repeats_exactly(sections: [Section], passage: Passage) -> Bool {
-  blocks = blocks_of(sections, passage.first)
-  any to in 0..=blocks.size {
-    any from in 0..to {
-      are_blocks(blocks, passage.first.bar, passage.count, from, to)
-        and fold.fits_exactly(block.played_in(blocks[from..to]), passage.shape)
-    }
-  }
+  is_whole(sections, passage, (_, _, played) => fold.fits_exactly(played, passage.shape))
 }
 
 // Whether `suggestion` is the fold that was found in a section.
