@@ -8,7 +8,7 @@ import ./bar { Bar }
 import ./block { Block, played_in }
 import ./performance { changes_in, has_same_keys, key_after, opened_by, restates_all }
 import ./pitch { Accidental, Key, KeyChange, Letter, next_key }
-import ./section { Section }
+import ./section { FoldPlan, Section }
 import ./song {
   are_linked, blocks_read, change_played, in_turn, is_edited, is_ordinary, own_change, part, parts,
   same_total, song, source_of, written_by,
@@ -41,24 +41,27 @@ pub spec fn song_with(sections: [Section], at: Int, from: Int, to: Int, bars: [B
   in_turn(parts_with(sections, at, played_with(blocks_read(sections, at), from, to, bars)))
 }
 
-// Returns whether every played bar of the song would stay in its key, if an ordinary section had
-// `others` in place of its blocks `from..to`. It takes the whole song to tell, since a recall's
-// `by` key change counts from whatever was played before it.
-pub fn keeps_keys(sections: [Section], at: Size, from: Size, to: Size, others: [Block]) -> Bool {
-  proved require are_linked(sections) and is_ordinary(sections, at)
-  proved require from <= to <= sections[at].blocks.size
-  proved require played_in(others).size == played_in(sections[at].blocks[from..to]).size
-  claim result
-    == has_same_keys(song_with(sections, at, from, to, played_in(others)), song(sections))
+// Returns whether every played bar of the song would stay in its key, if the ordinary section at
+// `at` were folded as planned. It takes the whole song to tell, since a recall's `by` key change
+// counts from whatever was played before it.
+pub fn keeps_keys(sections: [Section], at: Size, plan: FoldPlan) -> Bool {
+  spec repeated = played_in(plan.repeat.blocks)
 
+  proved require are_linked(sections) and is_ordinary(sections, at)
+  proved require plan.from <= plan.to <= sections[at].blocks.size
+  proved require repeated.size == played_in(sections[at].blocks[plan.from..plan.to]).size
+  claim result
+    == has_same_keys(song_with(sections, at, plan.from, plan.to, repeated), song(sections))
+
+  FoldPlan { from, to, repeat } = plan
   now = key_changes_with(sections, at, from, to, sections[at].blocks[from..to])
-  then = key_changes_with(sections, at, from, to, others)
+  then = key_changes_with(sections, at, from, to, repeat.blocks)
   proof same_passage(sections, at, from, to)
   proof same_total(
-    parts_with(sections, at, played_with(sections[at].blocks, from, to, played_in(others))),
+    parts_with(sections, at, played_with(sections[at].blocks, from, to, repeated)),
     parts(sections),
   )
-  proof changes_decide(song_with(sections, at, from, to, played_in(others)), song(sections))
+  proof changes_decide(song_with(sections, at, from, to, repeated), song(sections))
   agree(then, now)
 }
 

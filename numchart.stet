@@ -561,15 +561,11 @@ export fn Chart.fold(edit self, passage: Passage) fails Problem {
   at = @ordinary_section(passage.first.section)
   proof song_around(@sections, at)
   proof growth.plays_all_written(@sections[at].blocks)
-  (from, to) = @sections[at].blocks_holding(passage.first.bar, passage.count)
-  proof keys.same_passage(@sections, at, from, to)
-  repeat =
-    fold.folded(block.played(@sections[at].blocks[from..to]), passage.shape) else fail :not_repeated
-  if repeat.adds_key_change and not keys.keeps_keys(@sections, at, from, to, repeat.blocks) {
-    fail :changes_key
-  }
+  plan = @sections[at].plan_fold(passage.first.bar, passage.count, passage.shape)
+  proof keys.same_passage(@sections, at, plan.from, plan.to)
+  if plan.repeat.adds_key_change and not keys.keeps_keys(@sections, at, plan) { fail :changes_key }
 
-  @sections[at].replace_blocks(from, to, repeat.blocks)
+  @sections[at].fold(plan)
   proof keys.song_restated(@sections, before, at)
 }
 

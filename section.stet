@@ -3,6 +3,7 @@
 
 import ./bar { Bar }
 import ./block { Block, Pass, Repeat, notate, played_for, played_in, written_for, written_in }
+import ./fold { Folded, Shape }
 import ./growth { holder }
 import ./performance { total_beats }
 import ./pitch { KeyChange }
@@ -15,6 +16,9 @@ import ./tally { PlayedBeats }
 pub data Recall { source: Size, key_change: KeyChange? = none }
 
 pub data Section { name: Text, blocks: List<Block> = [], recall: Recall? = none }
+
+// A fold that's been worked out, but not yet made: a repeat to replace the blocks `from..to`.
+pub data FoldPlan { from: Size, to: Size, repeat: Folded }
 
 // Returns whether some bytes can be a section's name, which is whether they're UTF-8. Any other
 // call stops on a name that isn't, but this one takes any bytes, and touches no chart.
@@ -66,7 +70,7 @@ fn Section.boundary(self, bar: Int) -> Size fails Problem {
 }
 
 // Returns the blocks that hold `count` written bars, from `first` on, as a start and an end.
-pub fn Section.blocks_holding(self, first: Int, count: Int) -> (Size, Size) fails Problem {
+fn Section.blocks_holding(self, first: Int, count: Int) -> (Size, Size) fails Problem {
   claim never fails :too_many_bars
   claim never fails :changes_key
   claim if succeeds { are_blocks(@blocks, first, count, result.0, result.1) }
@@ -127,7 +131,7 @@ fn Section.find_repeat(self, bar: Int) -> (Size, Repeat) fails Problem {
 
 // A list keeps its capacity, so without shrinking, every section could take the memory of the
 // longest song.
-pub fn Section.replace_blocks(edit self, from: Int, to: Int, take blocks: List<Block>) {
+fn Section.replace_blocks(edit self, from: Int, to: Int, take blocks: List<Block>) {
   spec before = old @blocks
 
   require 0 <= from <= to <= @blocks.size
@@ -288,6 +292,30 @@ pub fn Section.unfold(edit self, bar: Int) fails Problem {
 
   (at, _) = @find_repeat(bar)
   @replace_blocks(at, at + 1, block.plain_blocks(@blocks[at].played()))
+}
+
+// Works out how to fold `count` written bars, from `first` on. Making the fold is a step of its
+// own, since it takes the whole song to tell whether that would change a key.
+pub fn Section.plan_fold(self, first: Int, count: Int, shape: Shape) -> FoldPlan fails Problem {
+  claim if succeeds { are_blocks(@blocks, first, count, result.from, result.to) }
+  claim every to in 0..=@blocks.size {
+    every from in 0..to {
+      if are_blocks(@blocks, first, count, from, to) and first + count <= Size.largest() {
+        succeeds == fold.fits(played_in(@blocks[from..to]), shape)
+          and if succeeds { result.from == from and result.to == to }
+      }
+    }
+  }
+
+  (from, to) = @blocks_holding(first, count)
+  repeat = fold.folded(block.played(@blocks[from..to]), shape) else fail :not_repeated
+  FoldPlan { from, to, repeat }
+}
+
+pub fn Section.fold(edit self, take plan: FoldPlan) {
+  require plan.from <= plan.to <= @blocks.size
+
+  @replace_blocks(plan.from, plan.to, plan.repeat.blocks)
 }
 
 pub fn Section.played_size(self) -> Size {
