@@ -1,9 +1,6 @@
 // Makes random edits that grow and shrink a chart. After each, the chart's memory has to be in
 // proportion to what it then holds, whatever it held before.
-#include <stdio.h>
-#include <stdlib.h>
-#include <string.h>
-#include "numchart.h"
+#include "testing.h"
 
 enum { MOST_BARS = 300, ROUNDS = 200, EDITS = 100 };
 
@@ -86,7 +83,7 @@ static size_t allowance(const numchart_Chart *chart) {
 static bool gives_back_sections(void) {
   numchart_Chart chart;
   numchart_Chart_new(&chart);
-  for (int i = 0; i < 1000; i++) numchart_Chart_add_section(&chart, (numchart_Str){"Tag", 3});
+  for (int i = 0; i < 1000; i++) numchart_Chart_add_section(&chart, STR("Tag"));
   for (int i = 1; i < 1000; i++) (void)numchart_Chart_remove_section(&chart, 0);
   size_t allowed = allowance(&chart);
   bool fits = in_use <= allowed;

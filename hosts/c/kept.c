@@ -1,6 +1,5 @@
 // Writes full songs one after another in one chart, with every call in one heap that's limited to
 // the memory that README.md gives. test/kept.sh fails if a call on a chart is left out.
-#include <string.h>
 #include "songs.h"
 
 static numchart_Heap heap = {.limit = MEMORY};
@@ -23,16 +22,16 @@ static void begin_song(int chords, const char *quality) {
   for (int k = 0; k < chords; k++) slots[k] = (numchart_Slot){.chord = {true, one}, .beats = 1};
   for (int i = 0; i < LONGEST; i++) bars[i] = (numchart_Bar){.slots = {slots, chords, 0}};
 
-  numchart_Chart_add_section(&chart, (numchart_Str){"A", 1});
-  EXPECT(OK(numchart_Chart_remove_section(&chart, 0)));
+  numchart_Chart_add_section(&chart, STR("A"));
+  EXPECT_OK(numchart_Chart_remove_section(&chart, 0));
 }
 
 static void change_long_ending(int chords) {
   begin_song(chords, "");
-  EXPECT(OK(numchart_Chart_add_bars(&chart, AT(0, 0), BARS(1))));
-  EXPECT(OK(numchart_Chart_add_repeat(&chart, AT(0, 0), 1, 2)));
-  EXPECT(OK(numchart_Chart_set_ending(&chart, AT(0, 0), PASS(1), BARS(LONGEST - 2))));
-  EXPECT(OK(numchart_Chart_change_pass(&chart, 2, (numchart_SlotSlice){bars[0].slots.data, 1})));
+  EXPECT_OK(numchart_Chart_add_bars(&chart, AT(0, 0), BARS(1)));
+  EXPECT_OK(numchart_Chart_add_repeat(&chart, AT(0, 0), 1, 2));
+  EXPECT_OK(numchart_Chart_set_ending(&chart, AT(0, 0), PASS(1), BARS(LONGEST - 2)));
+  EXPECT_OK(numchart_Chart_change_pass(&chart, 2, (numchart_SlotSlice){bars[0].slots.data, 1}));
 }
 
 // Expects the longest song, and so many chords of this name in each bar.
@@ -41,10 +40,7 @@ static void expect_names(size_t chords, const char *name) {
   EXPECT(names.size == LONGEST);
   for (size_t i = 0; i < names.size; i++) {
     EXPECT(names.data[i].slots.size == chords);
-    for (size_t k = 0; k < chords; k++) {
-      numchart_Text text = names.data[i].slots.data[k].chord.value.text;
-      EXPECT(text.size == strlen(name) && memcmp(text.data, name, text.size) == 0);
-    }
+    for (size_t k = 0; k < chords; k++) EXPECT(has_text(names.data[i].slots.data[k].chord.value.text, name));
   }
   numchart_drop_NamedBarList(&names);
 }
@@ -53,14 +49,14 @@ static void four_songs(void) {
   KEEP(change_long_ending(8));
 
   KEEP(begin_song(2, ""));
-  KEEP(EXPECT(OK(numchart_Chart_add_bars(&chart, AT(0, 0), BARS(4)))));
-  KEEP(EXPECT(OK(numchart_Chart_add_repeat(&chart, AT(0, 0), 4, LONGEST / 4))));
+  KEEP(EXPECT_OK(numchart_Chart_add_bars(&chart, AT(0, 0), BARS(4))));
+  KEEP(EXPECT_OK(numchart_Chart_add_repeat(&chart, AT(0, 0), 4, LONGEST / 4)));
   KEEP(expect_names(2, "G"));
 
   KEEP(change_long_ending(2));
 
   KEEP(begin_song(5, "m7"));
-  KEEP(EXPECT(OK(numchart_Chart_add_bars(&chart, AT(0, 0), BARS(LONGEST)))));
+  KEEP(EXPECT_OK(numchart_Chart_add_bars(&chart, AT(0, 0), BARS(LONGEST))));
   KEEP(expect_names(5, "Gm7"));
 }
 
@@ -78,13 +74,13 @@ static Song *const songs[] = {
 
 static int count_sections(void) {
   int count = numchart_Chart_add_section(&chart, NAME);
-  EXPECT(OK(numchart_Chart_remove_section(&chart, count)));
+  EXPECT_OK(numchart_Chart_remove_section(&chart, count));
   return count;
 }
 
 // Leaves the chart with one empty section.
 static void clear(void) {
-  for (int i = numchart_Chart_add_section(&chart, NAME); i-- > 0;) EXPECT(OK(numchart_Chart_remove_section(&chart, i)));
+  for (int i = numchart_Chart_add_section(&chart, NAME); i-- > 0;) EXPECT_OK(numchart_Chart_remove_section(&chart, i));
 }
 
 #define READ(type, call)             \
@@ -99,7 +95,7 @@ static void read_chart(void) {
   READ(LinkList, numchart_Chart_order(&chart));
   READ(SectionLayoutList, numchart_Chart_layout(&chart));
   READ(DuplicateList, numchart_Chart_recallable(&chart));
-  EXPECT(OK(numchart_Chart_running_time(&chart, 120)));
+  EXPECT_OK(numchart_Chart_running_time(&chart, 120));
 
   numchart_BarOrProblem bar = numchart_Chart_bar(&chart, AT(0, 0));
   if (OK(bar)) numchart_drop_Bar(&bar.ok);
@@ -161,7 +157,7 @@ static void long_history(int length) {
 int main(int argc, char **argv) {
   if (argc > 2) srand(atoi(argv[2]));
   KEEP(numchart_Chart_new(&chart));
-  KEEP(numchart_Chart_add_section(&chart, (numchart_Str){"A", 1}));
+  KEEP(numchart_Chart_add_section(&chart, STR("A")));
   four_songs();
   long_history(argc > 1 ? atoi(argv[1]) : SONGS);
   numchart_free_heap(&heap);

@@ -1,14 +1,6 @@
 // Runs each kind of call on the longest songs, and prints how long that takes.
-#include <stdio.h>
-#include <stdlib.h>
 #include <time.h>
-#include "numchart.h"
-
-#define EXPECT(condition) \
-  ((condition) ? (void)0 : (fprintf(stderr, "large.c:%d: %s\n", __LINE__, #condition), exit(1)))
-#define EXPECT_OK(call) EXPECT((call).kind == numchart_NothingOrProblem_ok)
-
-static const numchart_Place START = {.section = 0, .bar = 0};
+#include "testing.h"
 
 static void report(const char *what) {
   static clock_t last;
@@ -16,18 +8,14 @@ static void report(const char *what) {
   last = clock();
 }
 
-static numchart_Slot slot_of(int number) {
-  return (numchart_Slot){.chord = {.is_some = true, .value = {.root = {.number = number}}}, .beats = 4};
-}
-
 // Makes one section of 1s, in which about one bar in `rarity` has a random chord.
-static void make_chart(numchart_Chart *chart, int size, int rarity) {
+static void random_chart(numchart_Chart *chart, int size, int rarity) {
   numchart_Chart_new(chart);
-  numchart_Chart_add_section(chart, (numchart_Str){"Jam", 3});
+  numchart_Chart_add_section(chart, STR("Jam"));
   for (int i = 0; i < size; i++) {
     numchart_Slot slot = slot_of(rand() % rarity == 0 ? 1 + rand() % 7 : 1);
     numchart_Bar bar = {.slots = {&slot, 1, 0}};
-    EXPECT_OK(numchart_Chart_add_bars(chart, &(numchart_Place){0, i}, (numchart_BarSlice){&bar, 1}));
+    EXPECT_OK(numchart_Chart_add_bars(chart, AT(0, i), (numchart_BarSlice){&bar, 1}));
   }
 }
 
@@ -39,8 +27,8 @@ static void expect_bars(const numchart_Chart *chart, int64_t count) {
 static void many_passes(void) {
   enum { BODY = 8, PASSES = numchart_max_played_bars / BODY, PLAYED = BODY * PASSES };
   numchart_Chart chart;
-  make_chart(&chart, BODY, 1);
-  EXPECT_OK(numchart_Chart_add_repeat(&chart, &START, BODY, PASSES));
+  random_chart(&chart, BODY, 1);
+  EXPECT_OK(numchart_Chart_add_repeat(&chart, AT(0, 0), BODY, PASSES));
   numchart_Slot rest = {.beats = 4};
   EXPECT_OK(numchart_Chart_change_pass(&chart, PLAYED / 2, (numchart_SlotSlice){&rest, 1}));
   report("the most played bars: change one pass");
@@ -58,7 +46,7 @@ static void many_passes(void) {
   numchart_drop_SuggestionList(&found);
   report("the most played bars: search for folds");
 
-  EXPECT_OK(numchart_Chart_unfold(&chart, &START));
+  EXPECT_OK(numchart_Chart_unfold(&chart, AT(0, 0)));
   numchart_SectionLayoutList layout = numchart_Chart_layout(&chart);
   EXPECT(layout.data[0].bars.size == PLAYED / 2 + 2 * BODY);
   numchart_drop_SectionLayoutList(&layout);
@@ -68,10 +56,10 @@ static void many_passes(void) {
 
 static void most_passes(void) {
   numchart_Chart chart;
-  make_chart(&chart, 1, 1);
-  EXPECT_OK(numchart_Chart_add_repeat(&chart, &START, 1, numchart_max_played_bars));
-  EXPECT_OK(numchart_Chart_set_passes(&chart, &START, 2));
-  EXPECT_OK(numchart_Chart_set_passes(&chart, &START, numchart_max_played_bars));
+  random_chart(&chart, 1, 1);
+  EXPECT_OK(numchart_Chart_add_repeat(&chart, AT(0, 0), 1, numchart_max_played_bars));
+  EXPECT_OK(numchart_Chart_set_passes(&chart, AT(0, 0), 2));
+  EXPECT_OK(numchart_Chart_set_passes(&chart, AT(0, 0), numchart_max_played_bars));
   expect_bars(&chart, 10000);
   numchart_drop_Chart(&chart);
   report("a repeat with the most passes");
@@ -80,24 +68,22 @@ static void most_passes(void) {
 // Gives a repeat the most passes that share an ending, and then tries to lift a recall of it.
 static void most_passes_in_own_key(void) {
   enum { PASSES = numchart_max_played_bars / 4 };
-  numchart_KeyChangeOrNone to = {true, {.kind = numchart_KeyChange_to, .to = {.number = 2}}};
+  numchart_KeyChangeOrNone to = change_to(2);
   numchart_Slot slot = slot_of(1);
   numchart_Bar opening = {.slots = {&slot, 1, 0}, .key_change = to}, ending = {.slots = {&slot, 1, 0}};
   numchart_Chart chart;
-  make_chart(&chart, 0, 1);
-  EXPECT_OK(numchart_Chart_add_bars(&chart, &START, (numchart_BarSlice){&opening, 1}));
-  EXPECT_OK(numchart_Chart_add_repeat(&chart, &START, 1, 2));
-  EXPECT_OK(numchart_Chart_set_ending(&chart, &START, (numchart_IntSlice){(int64_t[]){0, 1}, 2},
+  random_chart(&chart, 0, 1);
+  EXPECT_OK(numchart_Chart_add_bars(&chart, AT(0, 0), (numchart_BarSlice){&opening, 1}));
+  EXPECT_OK(numchart_Chart_add_repeat(&chart, AT(0, 0), 1, 2));
+  EXPECT_OK(numchart_Chart_set_ending(&chart, AT(0, 0), (numchart_IntSlice){(int64_t[]){0, 1}, 2},
                                       (numchart_BarSlice){&ending, 1}));
-  EXPECT(numchart_Chart_add_recall(&chart, (numchart_Str){"Again", 5}, 0).kind == numchart_IntOrProblem_ok);
-  EXPECT_OK(numchart_Chart_set_passes(&chart, &START, PASSES));
+  EXPECT_OK(numchart_Chart_add_recall(&chart, STR("Again"), 0));
+  EXPECT_OK(numchart_Chart_set_passes(&chart, AT(0, 0), PASSES));
   expect_bars(&chart, numchart_max_played_bars);
   report("the most passes that share an ending, recalled");
 
   EXPECT_OK(numchart_Chart_set_recall_key(&chart, 1, to));
-  to.value.to.number = 3;
-  numchart_NothingOrProblem lifted = numchart_Chart_set_recall_key(&chart, 1, to);
-  EXPECT(lifted.kind == numchart_NothingOrProblem_failed && lifted.failed == numchart_Problem_drops_back);
+  EXPECT_REFUSED(numchart_Chart_set_recall_key(&chart, 1, change_to(3)), drops_back);
   numchart_drop_Chart(&chart);
   report("the longest recall: set its key change");
 }
@@ -105,18 +91,17 @@ static void most_passes_in_own_key(void) {
 static void most_recalls(void) {
   enum { SECTIONS = numchart_max_played_bars };
   numchart_Str name = {"Again", 5};
-  numchart_KeyChangeOrNone up = {true, {.kind = numchart_KeyChange_by, .by = {.number = 2}}};
   numchart_Chart chart;
-  make_chart(&chart, 1, 1);
+  random_chart(&chart, 1, 1);
   for (int i = 1; i < SECTIONS; i++) {
-    EXPECT(numchart_Chart_add_recall(&chart, name, i - 1).kind == numchart_IntOrProblem_ok);
-    EXPECT_OK(numchart_Chart_set_recall_key(&chart, i, up));
+    EXPECT_OK(numchart_Chart_add_recall(&chart, name, i - 1));
+    EXPECT_OK(numchart_Chart_set_recall_key(&chart, i, UP));
   }
   report("the most recalls: add them");
 
-  EXPECT_OK(numchart_Chart_split_section(&chart, &START, name));
+  EXPECT_OK(numchart_Chart_split_section(&chart, AT(0, 0), name));
   EXPECT_OK(numchart_Chart_remove_section(&chart, 0));
-  EXPECT(numchart_Chart_split_pass(&chart, 0).kind == numchart_PlaceOrProblem_ok);
+  EXPECT_OK(numchart_Chart_split_pass(&chart, 0));
   report("the most recalls: split their source, and write them all out");
 
   numchart_DuplicateList found = numchart_Chart_recallable(&chart);
@@ -136,15 +121,15 @@ static void most_recalls(void) {
 // change fill the rest of the song.
 static void opening_key(int size, const char *what) {
   static int64_t endings[numchart_max_played_bars];
-  numchart_KeyChangeOrNone to = {true, {.kind = numchart_KeyChange_to, .to = {.number = 2}}};
+  numchart_KeyChangeOrNone to = change_to(2);
   numchart_Slot slot = slot_of(1);
   numchart_Bar bars[] = {{.slots = {&slot, 1, 0}, .key_change = to}, {.slots = {&slot, 1, 0}}};
   numchart_Chart chart;
-  make_chart(&chart, 0, 1);
-  EXPECT_OK(numchart_Chart_add_bars(&chart, &START, (numchart_BarSlice){bars, 2}));
-  if (size > 2) EXPECT_OK(numchart_Chart_add_repeat(&chart, &(numchart_Place){0, 1}, 1, size - 1));
+  random_chart(&chart, 0, 1);
+  EXPECT_OK(numchart_Chart_add_bars(&chart, AT(0, 0), (numchart_BarSlice){bars, 2}));
+  if (size > 2) EXPECT_OK(numchart_Chart_add_repeat(&chart, AT(0, 1), 1, size - 1));
   for (int i = 1; i < numchart_max_played_bars / size; i++) {
-    EXPECT(numchart_Chart_add_recall(&chart, (numchart_Str){"Again", 5}, 0).kind == numchart_IntOrProblem_ok);
+    EXPECT_OK(numchart_Chart_add_recall(&chart, STR("Again"), 0));
     EXPECT_OK(numchart_Chart_set_recall_key(&chart, i, to));
   }
   report("an opening key change: write the song");
@@ -157,7 +142,7 @@ static void opening_key(int size, const char *what) {
 
 static void long_section(int size, int rarity, const char *what) {
   numchart_Chart chart;
-  make_chart(&chart, size, rarity);
+  random_chart(&chart, size, rarity);
   numchart_SuggestionList found = numchart_Chart_foldable(&chart);
   EXPECT(found.size > 0);
   for (size_t i = found.size; i-- > 0;) EXPECT_OK(numchart_Chart_fold(&chart, &found.data[i].passage));

@@ -4,7 +4,7 @@
 
 static int failures;
 
-static void make_chart(numchart_Chart *chart, Song *song, int size, bool has_most_sections) {
+static void chart_of_song(numchart_Chart *chart, Song *song, int size, bool has_most_sections) {
   numchart_Chart_new(chart);
   numchart_Chart_add_section(chart, NAME);
   song(chart, size);
@@ -19,7 +19,7 @@ static void make_chart(numchart_Chart *chart, Song *song, int size, bool has_mos
     numchart_Chart chart;                                                                     \
     bool holds = false;                                                                       \
     bool is_full = heap.limit == MEMORY;                                                      \
-    bool returned = numchart_TRY(&heap, make_chart(&chart, song, size, is_full))              \
+    bool returned = numchart_TRY(&heap, chart_of_song(&chart, song, size, is_full))           \
                         == numchart_RETURNED                                                  \
                  && numchart_TRY(&heap, holds = (__VA_ARGS__)) == numchart_RETURNED;          \
     if (!returned || !holds) {                                                                \
@@ -88,9 +88,9 @@ static void largest_edits(const char *what) {
 // Two passes with a body of one bar, of which only the first has a `to` key change.
 static void opening_key(numchart_Chart *chart, int size) {
   numchart_Bar opening = bars[0];
-  opening.key_change = (numchart_KeyChangeOrNone){true, {.kind = numchart_KeyChange_to, .to = {.number = 2}}};
+  opening.key_change = change_to(2);
   plain(chart, size - 1);
-  EXPECT(OK(numchart_Chart_add_bars(chart, AT(0, 0), (numchart_BarSlice){&opening, 1})));
+  EXPECT_OK(numchart_Chart_add_bars(chart, AT(0, 0), (numchart_BarSlice){&opening, 1}));
 }
 
 // This fold also follows the keys through the whole song.

@@ -1,20 +1,12 @@
 // The longest songs, in many shapes, for the tests of memory.
-#include <stdio.h>
-#include <stdlib.h>
-#include "numchart.h"
+#include "testing.h"
 
-#define EXPECT(condition) \
-  ((condition) ? (void)0 : (fprintf(stderr, "%s:%d: %s\n", __FILE__, __LINE__, #condition), exit(1)))
-#define OK(call) ((call).kind == 0)  // `ok` is the first case of every result.
-#define AT(s, b) (&(numchart_Place){.section = (s), .bar = (b)})
 #define BARS(count) ((numchart_BarSlice){bars, (count)})
-#define PASS(number) ((numchart_IntSlice){&(int64_t){number}, 1})
 
 enum { LONGEST = 10000, HALF = LONGEST / 2, CHORDS = 8, QUALITY = 16, SECTIONS = 10000, MEMORY = 64000000 };
 
 static const numchart_Str NAME = {"The last chorus, with the long tag and everybody on the harmony.", 64};
 static const numchart_Key KEY = {.letter = numchart_Letter_c, .accidental = numchart_Accidental_sharp};
-static const numchart_KeyChangeOrNone UP = {true, {.kind = numchart_KeyChange_by, .by = {.number = 2}}};
 
 static numchart_Bar bars[LONGEST];
 
@@ -36,7 +28,7 @@ static void make_bars(int chords, int quality_size) {
 // Adds empty sections, up to the most that the memory is promised for.
 static void fill_sections(numchart_Chart *chart) {
   while (numchart_Chart_add_section(chart, NAME) < SECTIONS) continue;
-  EXPECT(OK(numchart_Chart_remove_section(chart, SECTIONS)));
+  EXPECT_OK(numchart_Chart_remove_section(chart, SECTIONS));
 }
 
 // ---- Songs. Each fills a chart that has one empty section, so that it plays `size` bars. ----
@@ -44,22 +36,22 @@ static void fill_sections(numchart_Chart *chart) {
 typedef void Song(numchart_Chart *chart, int size);
 
 static void plain(numchart_Chart *chart, int size) {
-  EXPECT(OK(numchart_Chart_add_bars(chart, AT(0, 0), BARS(size))));
+  EXPECT_OK(numchart_Chart_add_bars(chart, AT(0, 0), BARS(size)));
 }
 
 static void many_passes(numchart_Chart *chart, int size) {
   plain(chart, 1);
-  EXPECT(OK(numchart_Chart_add_repeat(chart, AT(0, 0), 1, size)));
+  EXPECT_OK(numchart_Chart_add_repeat(chart, AT(0, 0), 1, size));
 }
 
 static void long_body(numchart_Chart *chart, int size) {
   plain(chart, size / 2);
-  EXPECT(OK(numchart_Chart_add_repeat(chart, AT(0, 0), size / 2, 2)));
+  EXPECT_OK(numchart_Chart_add_repeat(chart, AT(0, 0), size / 2, 2));
 }
 
 static void long_ending(numchart_Chart *chart, int size) {
   many_passes(chart, 2);
-  EXPECT(OK(numchart_Chart_set_ending(chart, AT(0, 0), PASS(1), BARS(size - 2))));
+  EXPECT_OK(numchart_Chart_set_ending(chart, AT(0, 0), PASS(1), BARS(size - 2)));
 }
 
 static void many_endings(numchart_Chart *chart, int size) {
@@ -68,41 +60,41 @@ static void many_endings(numchart_Chart *chart, int size) {
   for (int i = 0; i < size; i++) played[i] = bars[i % 2 == 0 ? 0 : i];
   for (int i = 0; i < size / 2; i++) endings[i] = 1;
   numchart_Passage passage = {.count = size, .shape = {.body = 1, .endings = {endings, size / 2, 0}}};
-  EXPECT(OK(numchart_Chart_add_bars(chart, AT(0, 0), (numchart_BarSlice){played, size})));
-  EXPECT(OK(numchart_Chart_fold(chart, &passage)));
+  EXPECT_OK(numchart_Chart_add_bars(chart, AT(0, 0), (numchart_BarSlice){played, size}));
+  EXPECT_OK(numchart_Chart_fold(chart, &passage));
 }
 
 static void many_repeats(numchart_Chart *chart, int size) {
   plain(chart, size / 2);
-  for (int i = 0; i < size / 2; i++) EXPECT(OK(numchart_Chart_add_repeat(chart, AT(0, i), 1, 2)));
+  for (int i = 0; i < size / 2; i++) EXPECT_OK(numchart_Chart_add_repeat(chart, AT(0, i), 1, 2));
 }
 
 static void many_sections(numchart_Chart *chart, int size) {
   plain(chart, 1);
-  for (int i = 1; i < size; i++) EXPECT(OK(numchart_Chart_copy_section(chart, 0)));
+  for (int i = 1; i < size; i++) EXPECT_OK(numchart_Chart_copy_section(chart, 0));
 }
 
 static void cut_into_choruses(numchart_Chart *chart, int size) {
   plain(chart, size);
-  for (int i = 0; i < size / 32; i++) EXPECT(OK(numchart_Chart_split_section(chart, AT(i, 32), NAME)));
+  for (int i = 0; i < size / 32; i++) EXPECT_OK(numchart_Chart_split_section(chart, AT(i, 32), NAME));
 }
 
 static void many_recalls(numchart_Chart *chart, int size) {
   plain(chart, 1);
-  for (int i = 1; i < size; i++) EXPECT(OK(numchart_Chart_add_recall(chart, NAME, 0)));
+  for (int i = 1; i < size; i++) EXPECT_OK(numchart_Chart_add_recall(chart, NAME, 0));
 }
 
 // With a key change on each, all the recalls are written out when they're handed over.
 static void many_lifted_recalls(numchart_Chart *chart, int size) {
   many_recalls(chart, size);
-  for (int i = 1; i < size; i++) EXPECT(OK(numchart_Chart_set_recall_key(chart, i, UP)));
+  for (int i = 1; i < size; i++) EXPECT_OK(numchart_Chart_set_recall_key(chart, i, UP));
 }
 
 static void many_different_sections(numchart_Chart *chart, int size) {
   plain(chart, 1);
   for (int i = 1; i < size; i++) {
     numchart_Place place = {.section = numchart_Chart_add_section(chart, NAME)};
-    EXPECT(OK(numchart_Chart_add_bars(chart, &place, (numchart_BarSlice){&bars[i], 1})));
+    EXPECT_OK(numchart_Chart_add_bars(chart, &place, (numchart_BarSlice){&bars[i], 1}));
   }
 }
 

@@ -1,37 +1,13 @@
 // Calls the library from C. The musical rules are tested in Stet, so these tests are about what
 // crosses the boundary: values, refusals and who frees what.
-#include <stdio.h>
-#include <stdlib.h>
-#include <string.h>
-#include "numchart.h"
-
-#define EXPECT(condition) \
-  ((condition) ? (void)0 : (fprintf(stderr, "test.c:%d: %s\n", __LINE__, #condition), exit(1)))
-#define EXPECT_OK(call) EXPECT((call).kind == numchart_NothingOrProblem_ok)
-#define EXPECT_REFUSED(call, problem)                           \
-  do {                                                          \
-    numchart_NothingOrProblem answer = (call);                  \
-    EXPECT(answer.kind == numchart_NothingOrProblem_failed);    \
-    EXPECT(answer.failed == numchart_Problem_##problem);        \
-  } while (0)
-#define AT(s, b) (&(numchart_Place){.section = (s), .bar = (b)})
-#define STR(literal) ((numchart_Str){literal, sizeof literal - 1})
+#include "testing.h"
 
 static const numchart_Key E_FLAT = {.letter = numchart_Letter_e, .accidental = numchart_Accidental_flat};
 
-static bool has_text(numchart_Text text, const char *expected) {
-  return text.size == strlen(expected) && memcmp(text.data, expected, text.size) == 0;
-}
-
-// Four beats of a major chord.
-static numchart_Slot slot_of(int number) {
-  return (numchart_Slot){.chord = {.is_some = true, .value = {.root = {.number = number}}}, .beats = 4};
-}
-
 // Makes a chart with one section, which has a bar for each digit.
-static void make_chart(numchart_Chart *chart, const char *digits) {
+static void chart_of_digits(numchart_Chart *chart, const char *digits) {
   numchart_Chart_new(chart);
-  EXPECT(numchart_Chart_add_section(chart, (numchart_Str){"Verse", 5}) == 0);
+  EXPECT(numchart_Chart_add_section(chart, STR("Verse")) == 0);
   for (int i = 0; digits[i]; i++) {
     numchart_Slot slot = slot_of(digits[i] - '0');
     numchart_Bar bar = {.slots = {&slot, 1, 0}};
@@ -88,14 +64,13 @@ static void test_chord_name(void) {
 
 static void test_names_and_time(void) {
   numchart_Chart chart;
-  make_chart(&chart, "14");
+  chart_of_digits(&chart, "14");
 
   char quality[] = "m7";
   numchart_Slot slots[] = {slot_of(6), {.beats = 2}};
   slots[0].chord.value.quality = (numchart_Text){quality, 2, 0};
   slots[0].chord.value.bass = (numchart_DegreeOrNone){true, {.number = 3}};
-  numchart_Bar bar = {.slots = {slots, 2, 0},
-                      .key_change = {true, {.kind = numchart_KeyChange_by, .by = {.number = 2}}}};
+  numchart_Bar bar = {.slots = {slots, 2, 0}, .key_change = UP};
   EXPECT_OK(numchart_Chart_add_bars(&chart, AT(0, 2), (numchart_BarSlice){&bar, 1}));
   quality[0] = '?';  // The chart has its own copy.
 
@@ -115,7 +90,7 @@ static void test_names_and_time(void) {
 
 static void test_refusals(void) {
   numchart_Chart chart;
-  make_chart(&chart, "14");
+  chart_of_digits(&chart, "14");
   numchart_BarSlice no_bars = {NULL, 0};
   EXPECT_REFUSED(numchart_Chart_add_bars(&chart, AT(-1, 0), no_bars), no_such_section);
   EXPECT_REFUSED(numchart_Chart_add_bars(&chart, AT(0, 3), no_bars), no_such_bar);
@@ -138,7 +113,7 @@ static void test_refusals(void) {
 
 static void test_layout(void) {
   numchart_Chart chart;
-  make_chart(&chart, "614");
+  chart_of_digits(&chart, "614");
   numchart_Slot five = slot_of(5);
   numchart_Bar ending = {.slots = {&five, 1, 0}};
   int64_t passes[] = {0, 2};
@@ -162,7 +137,7 @@ static void test_layout(void) {
 
 static void test_sections(void) {
   numchart_Chart chart;
-  make_chart(&chart, "14562");
+  chart_of_digits(&chart, "14562");
   EXPECT_OK(numchart_Chart_add_repeat(&chart, AT(0, 3), 2, 2));
 
   char name[] = "Chorus";
@@ -209,7 +184,7 @@ static bool is_taken(const char *bytes, size_t size) {
 
 static void test_section_names(void) {
   numchart_Chart chart;
-  make_chart(&chart, "14");
+  chart_of_digits(&chart, "14");
   EXPECT(is_name("Refr\xC3\xA3o", 7) && is_name(NULL, 0));
   EXPECT(!is_name("Refr\xE3o", 6));      // In Latin-1.
   EXPECT(!is_name("Refr\xC3\xA3o", 5));  // Cut short.
@@ -226,7 +201,7 @@ static void test_section_names(void) {
 
 static void test_repeats(void) {
   numchart_Chart chart;
-  make_chart(&chart, "614");
+  chart_of_digits(&chart, "614");
   EXPECT_OK(numchart_Chart_add_repeat(&chart, AT(0, 1), 2, 2));
   EXPECT_OK(numchart_Chart_set_passes(&chart, AT(0, 2), 3));
   EXPECT_REFUSED(numchart_Chart_set_passes(&chart, AT(0, 2), 1), too_few_passes);
@@ -244,8 +219,7 @@ static void test_repeats(void) {
   // A bar that the library made can be passed back, and is still the caller's to free.
   numchart_BarOrProblem six = numchart_Chart_bar(&chart, AT(0, 0));
   EXPECT(six.kind == numchart_BarOrProblem_ok && numchart_Bar_beats(&six.ok) == 4);
-  EXPECT_OK(numchart_Chart_set_ending(&chart, AT(0, 1), (numchart_IntSlice){&(int64_t){1}, 1},
-                                      (numchart_BarSlice){&six.ok, 1}));
+  EXPECT_OK(numchart_Chart_set_ending(&chart, AT(0, 1), PASS(1), (numchart_BarSlice){&six.ok, 1}));
   numchart_drop_Bar(&six.ok);
   EXPECT_REFUSED(numchart_Chart_set_passes(&chart, AT(0, 1), 2), ending_in_use);
 
@@ -257,7 +231,7 @@ static void test_repeats(void) {
 
 static void test_one_pass(void) {
   numchart_Chart chart;
-  make_chart(&chart, "14");
+  chart_of_digits(&chart, "14");
   EXPECT_OK(numchart_Chart_add_repeat(&chart, AT(0, 0), 2, 4));
 
   numchart_Slot five = slot_of(5);
@@ -274,7 +248,7 @@ static void test_one_pass(void) {
 
 static void test_folding(void) {
   numchart_Chart chart;
-  make_chart(&chart, "14651461");
+  chart_of_digits(&chart, "14651461");
 
   numchart_SuggestionList found = numchart_Chart_foldable(&chart);
   EXPECT(found.size == 1 && found.data[0].saved == 3 && found.data[0].passage.shape.body == 3);
@@ -291,14 +265,13 @@ static void test_folding(void) {
 
 static void test_recalls(void) {
   numchart_Chart chart;
-  make_chart(&chart, "14");
+  chart_of_digits(&chart, "14");
   char name[] = "Again";
   numchart_IntOrProblem added = numchart_Chart_add_recall(&chart, STR(name), 0);
   name[0] = '?';  // The chart has its own copy.
   EXPECT(added.kind == numchart_IntOrProblem_ok && added.ok == 1);
-  numchart_KeyChangeOrNone up = {true, {.kind = numchart_KeyChange_by, .by = {.number = 2}}};
-  EXPECT_OK(numchart_Chart_set_recall_key(&chart, 1, up));
-  EXPECT_REFUSED(numchart_Chart_set_recall_key(&chart, 0, up), not_recall);
+  EXPECT_OK(numchart_Chart_set_recall_key(&chart, 1, UP));
+  EXPECT_REFUSED(numchart_Chart_set_recall_key(&chart, 0, UP), not_recall);
   EXPECT_OK(numchart_Chart_move_section(&chart, 1, 0));
   EXPECT_REFUSED(numchart_Chart_unfold(&chart, AT(0, 0)), is_recall);
   EXPECT(has_sections(&chart, "Again:0 Verse:2") && plays(&chart, "1414"));
