@@ -20,7 +20,7 @@ pub spec fn is_carried(now: Section, was: Section, source: Int) -> Bool {
 }
 
 // Points each recall at the position that `moved` gives for its source.
-pub inline fn renumber(edit sections: List<Section>, moved: pure fn(Size) -> Size) {
+inline fn renumber(edit sections: List<Section>, moved: pure fn(Size) -> Size) {
   spec before = sections
   for at, edit section in sections {
     invariant sections.size == before.size
@@ -34,6 +34,11 @@ pub inline fn renumber(edit sections: List<Section>, moved: pure fn(Size) -> Siz
 
     if edit section.recall is some(recall) { recall.source = moved(recall.source) }
   }
+}
+
+// Points each recall of `source` at `heir`.
+pub inline fn redirect(edit sections: List<Section>, source: Size, heir: Size) {
+  renumber(edit sections, at => if at == source { heir } else { at })
 }
 
 // Where the section at `at` ends up, when the one at `from` is moved to `to`.

@@ -1,6 +1,6 @@
 // Writes recalls out, so that a section can be changed or removed while the others play as before.
 
-import ./arrange { renumber }
+import ./arrange
 import ./section { Recall, Section }
 import ./song {
   are_linked, count_recalls, is_countable, is_ordinary, is_recall_of, part, parts, stands_alone,
@@ -41,7 +41,7 @@ pub fn hand_over(edit sections: List<Section>, source: Size) {
     write_out(edit sections, heir)
     spec written = sections
     prove part(written, heir) == part(before, heir)
-    renumber(edit sections, at => if at == source { heir } else { at })
+    arrange.redirect(edit sections, source, heir)
     return
   }
 

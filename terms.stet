@@ -100,7 +100,7 @@ pub spec fn keeps_sections(sections: [Section], before: [Section]) -> Bool {
 
 // Whether a passage is just its section's blocks `from..to`, and `holds(from, to, played)` is true
 // of them and the bars that they play.
-pub spec fn is_whole(
+spec fn is_whole(
   sections: [Section],
   passage: Passage,
   holds: pure fn(Int, Int, [Bar]) -> Bool,
