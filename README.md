@@ -141,7 +141,7 @@ Reading the chart:
 - Which passages `foldable` finds in a section, their order, what they save, and that `fold` accepts them. It's compared with a model that tries every shape, on bars that differ only in their beats, a bass note or the like.
 - That a flat lowers a number or a key and a sharp raises it, since the code and the proofs read that from one table.
 - The words of each `Problem`, and which one a refusal gives, apart from `changes_key`. So it's only tested that any other reason comes before `too_many_bars`, and that a key change that would drop back gives `drops_back`.
-- That every call fits in 64 MB, that a section or a chart gives back memory as it shrinks, and that a song that's too long is refused without taking memory for it. test/kept.sh writes over 100 full songs in one chart and one heap, compiled as above.
+- That every call fits in 64 MB, that a section or a chart gives back memory as it shrinks, and that a song that's too long is refused without taking memory for it. test/long_history.sh writes over 100 full songs in one chart and one heap, compiled as above.
 - That `numchart_is_section_name` accepts just the names that an edit takes.
 - The C interface. test/hosts.sh calls every export under sanitizers, and fails if one is left out.
 

@@ -20,8 +20,8 @@ done
 
 # Every call on a chart has to fit in the memory that README.md gives.
 for name in $(echo "$exports" | grep '^Chart_'); do
-  grep -q "numchart_$name(" hosts/c/memory.c hosts/c/songs.h ||
-    { echo "hosts/c/memory.c doesn't call $name" >&2; exit 1; }
+  grep -q "numchart_$name(" hosts/c/each_call_fits.c hosts/c/songs.h ||
+    { echo "hosts/c/each_call_fits.c doesn't call $name" >&2; exit 1; }
 done
 
 compile test
@@ -31,13 +31,13 @@ compile demo
 "$out/demo" >"$out/demo.txt"
 diff hosts/c/demo.txt "$out/demo.txt"
 
-compile history
-"$out/history"
+compile gives_back_memory
+"$out/gives_back_memory"
 
 # These two are the slow ones, so they run side by side.
 compile large
-compile memory
-"$out/memory" &
+compile each_call_fits
+"$out/each_call_fits" &
 status=0
 "$out/large" || status=$?
 wait $!

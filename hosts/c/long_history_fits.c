@@ -1,16 +1,16 @@
 // Writes full songs one after another in one chart, with every call in one heap that's limited to
-// the memory that README.md gives. test/kept.sh fails if a call on a chart is left out.
+// the memory that README.md gives. test/long_history.sh fails if a call on a chart is left out.
 #include "songs.h"
 
 static numchart_Heap heap = {.limit = MEMORY};
 static numchart_Chart chart;
 
 // Makes calls in the heap, which all have to return.
-#define KEEP(...)                                                                       \
-  do {                                                                                  \
-    if (numchart_TRY(&heap, __VA_ARGS__) == numchart_RETURNED) break;                   \
-    fprintf(stderr, "kept.c:%d: %s: %s\n", __LINE__, numchart_stopped(), #__VA_ARGS__); \
-    exit(1);                                                                            \
+#define KEEP(...)                                                                             \
+  do {                                                                                        \
+    if (numchart_TRY(&heap, __VA_ARGS__) == numchart_RETURNED) break;                         \
+    fprintf(stderr, "%s:%d: %s: %s\n", __FILE__, __LINE__, numchart_stopped(), #__VA_ARGS__); \
+    exit(1);                                                                                  \
   } while (0)
 
 // ---- Four songs, whose bars take blocks of different sizes ----
@@ -139,7 +139,7 @@ static void long_history(int length) {
     // Nothing that the chart held before may count against its next song.
     KEEP(clear());
     if (heap.size > EMPTY) {
-      fprintf(stderr, "kept.c: after %d drawn songs, an empty chart's heap holds %zu bytes\n", i, heap.size);
+      fprintf(stderr, "%s: after %d drawn songs, an empty chart's heap holds %zu bytes\n", __FILE__, i, heap.size);
       exit(1);
     }
 

@@ -13,21 +13,21 @@ static void chart_of_song(numchart_Chart *chart, Song *song, int size, bool has_
 
 // Checks a condition on a new `chart`, in a heap of `room` bytes. Freeing the heap frees the chart
 // and any results.
-#define FITS_IN(room, song, size, ...)                                                        \
-  do {                                                                                        \
-    numchart_Heap heap = {.limit = (room)};                                                   \
-    numchart_Chart chart;                                                                     \
-    bool holds = false;                                                                       \
-    bool is_full = heap.limit == MEMORY;                                                      \
-    bool returned = numchart_TRY(&heap, chart_of_song(&chart, song, size, is_full))           \
-                        == numchart_RETURNED                                                  \
-                 && numchart_TRY(&heap, holds = (__VA_ARGS__)) == numchart_RETURNED;          \
-    if (!returned || !holds) {                                                                \
-      const char *why = returned ? "false" : numchart_stopped();                              \
-      fprintf(stderr, "memory.c:%d: %s: %s: %s\n", __LINE__, what, why, #__VA_ARGS__);        \
-      failures++;                                                                             \
-    }                                                                                         \
-    numchart_free_heap(&heap);                                                                \
+#define FITS_IN(room, song, size, ...)                                                     \
+  do {                                                                                     \
+    numchart_Heap heap = {.limit = (room)};                                                \
+    numchart_Chart chart;                                                                  \
+    bool holds = false;                                                                    \
+    bool is_full = heap.limit == MEMORY;                                                   \
+    bool returned = numchart_TRY(&heap, chart_of_song(&chart, song, size, is_full))        \
+                        == numchart_RETURNED                                               \
+                 && numchart_TRY(&heap, holds = (__VA_ARGS__)) == numchart_RETURNED;       \
+    if (!returned || !holds) {                                                             \
+      const char *why = returned ? "false" : numchart_stopped();                           \
+      fprintf(stderr, "%s:%d: %s: %s: %s\n", __FILE__, __LINE__, what, why, #__VA_ARGS__); \
+      failures++;                                                                          \
+    }                                                                                      \
+    numchart_free_heap(&heap);                                                             \
   } while (0)
 #define FITS(...) FITS_IN(MEMORY, song, LONGEST, __VA_ARGS__)
 

@@ -11,11 +11,12 @@ stet build --lib c numchart.stet -o "$out"
 calls=$(sed -n 's/^export fn Chart\.\([a-z_]*\)(.*/\1/p' numchart.stet)
 test -n "$calls"
 for name in $calls; do
-  grep -q "numchart_Chart_$name(" hosts/c/kept.c hosts/c/songs.h ||
-    { echo "hosts/c/kept.c doesn't call $name" >&2; exit 1; }
+  grep -q "numchart_Chart_$name(" hosts/c/long_history_fits.c hosts/c/songs.h ||
+    { echo "hosts/c/long_history_fits.c doesn't call $name" >&2; exit 1; }
 done
 
 flags=$(sed -n 's/^    cc \(.*\) -iquote .*/\1/p' README.md)
 test -n "$flags"
-cc $flags -Wall -Werror -iquote "$out" hosts/c/kept.c "$out/numchart_rt.c" "$out/libnumchart.a" -pthread -o "$out/kept"
-"$out/kept" "$@"
+cc $flags -Wall -Werror -iquote "$out" hosts/c/long_history_fits.c \
+  "$out/numchart_rt.c" "$out/libnumchart.a" -pthread -o "$out/long_history_fits"
+"$out/long_history_fits" "$@"

@@ -87,7 +87,7 @@ static bool gives_back_sections(void) {
   for (int i = 1; i < 1000; i++) (void)numchart_Chart_remove_section(&chart, 0);
   size_t allowed = allowance(&chart);
   bool fits = in_use <= allowed;
-  if (!fits) fprintf(stderr, "history.c: one section that's left of many takes %zu bytes\n", in_use);
+  if (!fits) fprintf(stderr, "%s: one section that's left of many takes %zu bytes\n", __FILE__, in_use);
   numchart_drop_Chart(&chart);
   return fits;
 }
@@ -106,7 +106,7 @@ int main(void) {
       const char *call = edit(&chart);
       size_t allowed = allowance(&chart);
       if (in_use <= allowed) continue;
-      fprintf(stderr, "history.c: after %s, the chart takes %zu bytes, and may take %zu\n", call, in_use, allowed);
+      fprintf(stderr, "%s: after %s, the chart takes %zu bytes, and may take %zu\n", __FILE__, call, in_use, allowed);
       failures++;
       break;
     }
