@@ -143,7 +143,7 @@ Reading the chart:
 - The words of each `Problem`, and which one a refusal gives, apart from `changes_key`. So it's only tested that any other reason comes before `too_many_bars`, and that a key change that would drop back gives `drops_back`.
 - That every call fits in 64 MB, that a section or a chart gives back memory as it shrinks, and that a song that's too long is refused without taking memory for it. test/long_history.sh writes over 100 full songs in one chart and one heap, compiled as above.
 - That `numchart_is_section_name` accepts just the names that an edit takes.
-- The C interface. test/hosts.sh calls every export under sanitizers, and fails if one is left out.
+- The C interface. test/hosts.sh calls every export under sanitizers, and test/exports.sh fails if one is left out.
 
 ## What's checked at run time
 - That each value from C fits its type. One that doesn't aborts the process, as described above.

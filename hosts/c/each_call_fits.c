@@ -1,5 +1,5 @@
 // Makes every call on the longest songs, with the fullest bars and the most sections, in the memory
-// that README.md gives. test/hosts.sh fails if a call on a chart is left out of this file.
+// that README.md gives. test/exports.sh fails if a call on a chart is left out of this file.
 #include "songs.h"
 
 static int failures;

@@ -1,5 +1,5 @@
 // Writes full songs one after another in one chart, with every call in one heap that's limited to
-// the memory that README.md gives. test/long_history.sh fails if a call on a chart is left out.
+// the memory that README.md gives. test/exports.sh fails if a call on a chart is left out.
 #include "songs.h"
 
 static numchart_Heap heap = {.limit = MEMORY};
