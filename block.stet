@@ -131,7 +131,12 @@ pub fn Block.written(self) -> List<Bar> {
 
   match self {
     :plain(bar) => [bar]
-    :repeat(repeat) => repeat.body + repeat.endings.flat_map(ending => ending)
+    :repeat(repeat) => {
+      var bars = copy repeat.body
+      for ending in repeat.endings { bars.extend(ending) }
+
+      bars
+    }
   }
 }
 
