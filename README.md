@@ -76,7 +76,7 @@ Each name begins with `numchart_Chart_`, and dist/c/numchart.h describes it. A w
   }
   ```
 - Running out of memory also aborts. `numchart_TRY` can catch that, but the chart may be lost. [64 MB is enough](#keeping-a-chart-in-64-mb).
-- The longest song takes under 0.1 s to name. `foldable` is slower, since its time grows with a section's written bars times its played bars, or faster. It took up to 0.2 s for 2,000 plain bars, and 10 s for 10,000. `recallable` takes under 0.1 s. A fold that adds a key change to later passes reads the whole song, which takes under 0.01 s. Most edits look at every section, which takes up to 0.05 ms for 10,000 of them.
+- The longest song takes under 0.1 s to name. `foldable` is slower, since its time grows with a section's written bars times its played bars, or faster. It took up to 0.2 s for 2,000 plain bars, and 10 s for 10,000. `recallable` takes under 0.1 s. Folding the longest song takes under 0.03 s if its passes share a few endings, and up to 1 s with 5,000 different ones, whether or not it adds a key change. Most edits look at every section, which takes up to 0.05 ms for 10,000 of them.
 
 ## Keeping a chart in 64 MB
 64,000,000 bytes are enough for the chart and any one call, whatever the chart held before. That's for the longest song, with up to eight chords in a bar and qualities of up to 16 bytes, and for up to 10,000 sections with names of up to 64 bytes, though sections and names aren't limited. Earlier results that you haven't freed come on top.

@@ -140,6 +140,36 @@ static void opening_key(int size, const char *what) {
   report(what);
 }
 
+// The slowest fold that README.md gives. Each pass has an ending of its own, and it takes all eight
+// chords to tell two apart.
+static void most_endings(void) {
+  enum { PLAYED = numchart_max_played_bars, PASSES = PLAYED / 2, CHORDS = 8 };
+  static numchart_Slot slots[PLAYED][CHORDS];
+  static numchart_Bar bars[PLAYED];
+  static int64_t endings[PASSES];
+  numchart_Slot slot = slot_of(1);
+  slot.chord.value.quality = (numchart_Text){"maj13#11(no5)add", 16, 0};
+  for (int i = 0; i < PLAYED; i++) {
+    for (int k = 0; k < CHORDS; k++) slots[i][k] = slot;
+    bars[i] = (numchart_Bar){.slots = {slots[i], CHORDS, 0}};
+  }
+  for (int pass = 0; pass < PASSES; pass++) {
+    slots[2 * pass + 1][CHORDS - 1].beats = 1 + pass;
+    endings[pass] = 1;
+  }
+  bars[0].key_change = change_to(2);
+
+  numchart_Chart chart;
+  random_chart(&chart, 0, 1);
+  EXPECT_OK(numchart_Chart_add_bars(&chart, AT(0, 0), (numchart_BarSlice){bars, PLAYED}));
+  report("the most endings: write the song");
+
+  numchart_Passage all = {.count = PLAYED, .shape = {1, {endings, PASSES, 0}}};
+  EXPECT_OK(numchart_Chart_fold(&chart, &all));
+  report("the most endings: fold them, with an opening key change");
+  numchart_drop_Chart(&chart);
+}
+
 static void long_section(int size, int rarity, const char *what) {
   numchart_Chart chart;
   random_chart(&chart, size, rarity);
@@ -161,6 +191,7 @@ int main(int argc, char **argv) {
   most_recalls();
   opening_key(numchart_max_played_bars, "an opening key change: fold the most passes");
   opening_key(2, "an opening key change: fold a source of the most recalls");
+  most_endings();
   long_section(size, 1, "one long section of random chords: fold all");
   long_section(size, 200, "one long section that's nearly all one chord: fold all");
   long_section(size, RAND_MAX, "one long section of one chord: fold all");
