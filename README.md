@@ -224,22 +224,40 @@ Reading the chart:
 - `foldable` searches every section, and suggests all that it finds there. The search itself is only tested.
 
 ## What's only tested
-The rest is tested on chosen and generated inputs, by `stet test --thorough --scripts`. These things aren't proved:
-- What the edits to bars, repeats and endings do, apart from keeping to the limit and keeping a last pass. That includes which endings the other passes have after `set_passes`, and for what other reasons these edits and `split_section` are refused. Generated edits to bars, repeats, sections and recalls are compared with a model that reads the printed page.
-- How the page looks after `change_pass`, `split_pass`, `fold` and `unfold`. So it's only tested that a fold leaves a repeat of its shape, with any opening key change on its first bar, that `unfold` removes one, and that `split_pass` returns a bar that no other pass reads.
-- How the page looks after a recall is written out, and which recall takes over from a source.
-- When a source is split: where the cut falls, the names, sources and key changes of the halves, and that the other sections stay as they were.
-- That a chart can be rebuilt from its `layout`, in the three steps above.
-- That all the sections that `recallable` lists can be turned together.
-- That `foldable` suggests no fold that adds a key change.
-- The order of a repeat's endings and of the passes on a bracket, and that no pass is on two brackets.
-- Which passages `foldable` finds in a section, their order, what they save, and that `fold` accepts them. It's compared with a model that tries every shape, on bars that differ only in their beats, a bass note or the like.
-- That a flat lowers a number or a key and a sharp raises it, since the code and the proofs read that from one table.
-- The words of each `Problem`, and which one a refusal gives, apart from `changes_key`. So it's only tested that any other reason comes before `too_many_bars`, and that a key change that would drop back gives `drops_back`.
-- That every call fits in 64 MB, that a section or a chart gives back memory as it shrinks, and that a song that's too long is refused without taking memory for it. test/long_history.sh writes over 100 full songs in one chart and one heap, compiled as above.
-- That `numchart_is_section_name` accepts just the names that an edit takes.
-- The C interface. test/hosts.sh calls every export under sanitizers, and test/exports.sh fails if one is left out.
+These aren't proved, but are tested on chosen and generated inputs. To run the tests, use `stet test --thorough --scripts`.
+
+Edits:
+- The edits to bars, repeats and endings do what they say. (It's only proved that they keep to the limit, and that `set_passes` keeps a last pass.) That includes which endings the other passes have after `set_passes`, and for what other reasons these edits and `split_section` are refused. Generated edits to bars, repeats, sections and recalls are compared with a model that reads the printed page.
+- `change_pass`, `split_pass`, `fold` and `unfold` leave the right page. So a fold leaves a repeat of its shape, with any opening key change on its first bar, `unfold` removes one, and `split_pass` returns a bar that no other pass reads.
+- Writing out a recall leaves the right page, and the right recall takes over from a source.
+- When a source is split, the cut falls in the right place, the halves have the right names, sources and key changes, and the other sections stay as they were.
+- A chart can be rebuilt from its `layout`, in [the three steps above](#rebuilding-a-saved-chart).
+- A refusal gives the right `Problem`, in the right words. That's only proved of when `fold` gives `changes_key`. So it's only tested that any other reason comes before `too_many_bars`, and that a key change that would drop back gives `drops_back`.
+
+Reading the chart:
+- A repeat's endings, and the passes on a bracket, are in order, and no pass is on two brackets.
+- `foldable` finds the right passages in a section, in order, and says what they save. `fold` accepts them, and none adds a key change. It's compared with a model that tries every shape, on bars that differ only in their beats, a bass note or the like.
+- All the sections that `recallable` lists can be turned into recalls together.
+- A flat lowers a number or a key, and a sharp raises it. The code and the proofs read that from one table.
+
+Memory and C:
+- Every call fits in 64 MB, a section or a chart gives back memory as it shrinks, and a song that's too long is refused without taking memory for it. test/long_history.sh writes over 100 full songs in one chart and one heap, compiled as above.
+- `numchart_is_section_name` accepts just the names that an edit takes.
+- Every call works from C. test/hosts.sh calls every export under sanitizers, and test/exports.sh fails if one is left out. test/readme.sh runs the programs on this page.
 
 ## What's checked at run time
-- That each value from C fits its type. One that doesn't aborts the process, as described above.
-- That a count of bars is at most 2^56, that a bar has fewer than 2^63 beats, and that the song has at most 2^100. Those checks are all of [tally.stet](tally.stet), and within the limit on played bars, it takes a bar of many gigabytes to fail one.
+- Each value from C has to fit its type. One that doesn't aborts the process, as described above.
+- A count of bars has to be at most 2^56, a bar has to have fewer than 2^63 beats, and the song at most 2^100. Those checks are all of [tally.stet](tally.stet), and within the limit on played bars, it takes a bar of many gigabytes to fail one.
+
+## Finding your way in the source
+| For | Read |
+|-|-|
+| The calls and their claims | numchart.stet, terms.stet for the claims' terms, and problem.stet for refusals |
+| What each section plays | song.stet |
+| Moving sections, writing recalls out, and finding new ones | arrange.stet, recall.stet, duplicates.stet |
+| Edits inside a section | section.stet, block.stet for repeats, split.stet for one pass, and growth.stet for the bars that each edit adds |
+| Folds | fold.stet for a repeat's shape, keys.stet for the key check, and search.stet for suggestions |
+| The page, and the way through it | layout.stet, order.stet |
+| Chords, keys and time | bar.stet, pitch.stet, performance.stet |
+
+The lemmas of numchart, song, arrange and keys are in proofs/. A module's tests are in the .tests file of its name, and they share the helpers in notation.tests and charts.tests. session.tests makes generated edits, and compares them with model.tests. The C tests are in hosts/c/, and the scripts in test/ run them.
