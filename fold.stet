@@ -1,7 +1,7 @@
 // Writes played bars as a repeat.
 
 import ./bar { Bar }
-import ./block { Block, Pass, ending_of, has_endings, notate, played_in, repeated }
+import ./block { Block, Pass, has_endings, notate, played_in, repeated }
 import ./performance { restates, restates_all }
 
 // How played bars divide into passes. Each pass has the same `body` bars, and then an ending.

@@ -1,4 +1,4 @@
-import ./charts { at, chart_of, in_g, page, passage, titles, with_endings }
+import ./charts { at, chart_of, in_g, page, titles, with_endings }
 import ./notation { bars }
 
 test "an empty chart plays nothing" {

@@ -2,7 +2,7 @@ import ./bar { Bar }
 import ./charts { at, chart_of, in_g, listed, page, titles }
 import ./fold { Shape }
 import ./notation { bars, one_bar }
-import ./numchart { Chart, Link, Passage, Place }
+import ./numchart { Chart, Link, Passage }
 import ./pitch { Degree, Key, KeyChange }
 
 fn change(text: Str) -> KeyChange? { one_bar("{text}:1").key_change }

@@ -1,7 +1,7 @@
 // Changes what's played on just one pass, by splitting that pass from the rest of its repeat.
 
 import ./bar { Bar }
-import ./block { Block, Pass, Repeat, notate, played_for, played_in, repeated }
+import ./block { Block, Repeat, notate, played_for, played_in, repeated }
 
 // Returns blocks that play as `block` does, but with `bar` for the played bar at `at`. That bar
 // gets a written bar of its own, which no other pass reads.
