@@ -37,6 +37,8 @@ pub fn check_room(added: i128, room: Size) fails Problem {
 
 // Whether `count` written bars, from `first` on, are just those of the blocks `from..to`.
 pub spec fn are_blocks(blocks: [Block], first: Int, count: Int, from: Int, to: Int) -> Bool {
+  claim if result { first + count <= written_in(blocks).size }
+
   0 <= from < to <= blocks.size
     and written_in(blocks[..from]).size == first
     and written_in(blocks[..to]).size == first + count
@@ -204,7 +206,6 @@ pub fn Section.add_repeat(edit self, first: Int, count: Int, passes: Int, room: 
   proof growth.with_one_ending(body, [], List<Pass>.filled(passes, none), none)
   proof growth.plain_plays_written(@blocks[from..to])
   prove body.size == count
-  prove played_in(@blocks) == played_in(@blocks[..from]) + body + played_in(@blocks[to..])
   @replace_blocks(from, to, notate(body, [], List<Pass>.filled(passes, none)))
 }
 
