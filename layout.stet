@@ -102,6 +102,7 @@ fn signs(repeat: Repeat, first: Size, size: Size) -> RepeatSigns {
   })
 
   for number, pass in repeat.passes {
+    // Each pass so far is on the bracket of its ending.
     invariant are_brackets(endings, repeat, first, number)
 
     if pass is some(at) { endings[at].passes.push(number) }

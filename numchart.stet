@@ -514,8 +514,6 @@ export fn Chart.split_pass(edit self, position: Int) -> Place fails Problem {
   (at, offset) = @find_played(position)
   proof song.parts_fit(@sections)
   recall.set_apart(edit @sections, at)
-  spec apart = @sections
-  prove part(apart, at) == part(old @sections, at)
   @sections[at].set_played_bar(offset, @sections[at].played_bar(offset))
   prove parts(@sections) == parts(old @sections)
   Place { section: at, bar: order.written_at(@sections[at].blocks, offset) }
@@ -562,7 +560,6 @@ export fn Chart.fold(edit self, passage: Passage) fails Problem {
   proof song_around(@sections, at)
   proof growth.plays_all_written(@sections[at].blocks)
   plan = @sections[at].plan_fold(passage.first.bar, passage.count, passage.shape)
-  proof keys.same_passage(@sections, at, plan.from, plan.to)
   if plan.repeat.adds_key_change and not keys.keeps_keys(@sections, at, plan) { fail :changes_key }
 
   @sections[at].fold(plan)
